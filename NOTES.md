@@ -1,0 +1,17 @@
+# Notes
+
+## Open questions
+- **What is a table's value past its end?** SPEC.md doesn't say. Here it's unknown unless the caller
+  says that zeros follow or that the table repeats, and a question that goes past the end is refused.
+  That also holds for whatever is made from the table, even its product with its own inverse, since
+  two tables that start alike may stand for different functions.
+
+## Rules that must always hold
+1. Every value and total is exact, however large. Nothing wraps or rounds.
+2. A product's value at n is the sum over every way of splitting n into two factors.
+3. A function combined with its inverse gives one at one and zero elsewhere.
+4. An inverse is refused exactly when the first value is neither one nor minus one.
+5. The prime-power shortcut is used only when the construction guarantees it, and never because the
+   values look right.
+6. I get the same values singly as in bulk, and a running total is their sum.
+7. A value that my table doesn't give is never made up.

@@ -1,0 +1,3 @@
+// Number-theoretic functions as values under Dirichlet convolution.
+
+pub module
