@@ -1,0 +1,172 @@
+// Whole numbers of any size, which allocate nothing while they fit in an Int. Most values of most
+// functions do, so a list of a million takes one allocation where big.Integer would take a million.
+
+import big
+import hint
+
+type Form = small(Int) | large(Frozen<big.Integer>)
+
+// An exact whole number of any size.
+pub type Number { form: Form }
+  // Each number has just one form, so `==` compares values.
+  claim if @form is :large(n) { n.value.to_int() is none }
+
+pub Number is Equal
+
+pub Number is Shown {
+  fn text(self) -> Text {
+    match @form {
+      :small(n) => "{n}"
+      :large(n) => n.value.decimal()
+    }
+  }
+}
+
+// The number's value, for use in claims.
+pub spec fn Number.value(self) -> Int {
+  match @form {
+    :small(n) => n
+    :large(n) => n.value.value()
+  }
+}
+
+pub fn Number.new(n: Int) -> Number {
+  claim result.value() == n
+
+  Number { form: :small(n) }
+}
+
+pub fn Number.from_integer(take n: big.Integer) -> Number {
+  claim result.value() == (old n).value()
+
+  if n.to_int() is some(small) { Number(small) } else { Number { form: :large(Frozen.of(n)) } }
+}
+
+pub fn Number.from_i128(n: i128) -> Number {
+  claim result.value() == n
+
+  if Int.of(n) is some(small) {
+    Number(small)
+  } else {
+    Number.from_integer(big.Integer.from_i128(n))
+  }
+}
+
+// Returns the number as an Int, or none if it doesn't fit.
+pub fn Number.to_int(self) -> Int? {
+  claim (result is not none) == (Int.min_value() <= @value() <= Int.max_value())
+  claim if result is some(n) { n == @value() }
+
+  if @form is :small(n) { n } else { none }
+}
+
+pub fn Number.to_integer(self) -> big.Integer {
+  claim result.value() == @value()
+
+  match @form {
+    :small(n) => big.Integer.from_int(n)
+    :large(n) => n.value
+  }
+}
+
+pub fn Number.is_zero(self) -> Bool {
+  claim result == (@value() == 0)
+
+  @form is :small(0)
+}
+
+// Whether the number is 1 or -1, the only whole numbers whose reciprocals are whole.
+pub fn Number.is_unit(self) -> Bool {
+  claim result == (@value() == 1 or @value() == -1)
+
+  @form is :small(1) | :small(-1)
+}
+
+pub inline fn Number.add(self, other: Number) -> Number {
+  claim result.value() == @value() + other.value()
+
+  if @form is :small(a) and other.form is :small(b) and a.checked_add(b) is some(sum) {
+    return Number(sum)
+  }
+
+  large_sum(self, other)
+}
+
+pub inline fn Number.sub(self, other: Number) -> Number {
+  claim result.value() == @value() - other.value()
+
+  if @form is :small(a) and other.form is :small(b) and a.checked_sub(b) is some(difference) {
+    return Number(difference)
+  }
+
+  large_sum(self, large_product(other, Number(-1)))
+}
+
+pub inline fn Number.mul(self, other: Number) -> Number {
+  claim result.value() == @value() * other.value()
+
+  if @form is :small(a) and other.form is :small(b) and a.checked_mul(b) is some(product) {
+    return Number(product)
+  }
+
+  large_product(self, other)
+}
+
+pub fn Number.neg(self) -> Number {
+  claim result.value() == -@value()
+
+  Number(0).sub(self)
+}
+
+// Returns this number to the power `exponent`. Anything to the power 0 is 1.
+pub fn Number.pow(self, exponent: Int) -> Number {
+  require exponent >= 0
+
+  var power = Number(1)
+  for bit in reverse 0..exponent.bit_width() {
+    power = power.mul(power)
+    if (exponent >> bit) & 1 == 1 { power = power.mul(self) }
+  }
+
+  power
+}
+
+// Returns the quotient, or none if `divisor` is zero or leaves a remainder.
+pub fn Number.exact_div(self, divisor: Int) -> Number? {
+  claim if result is some(quotient) { quotient.value() * divisor == @value() }
+
+  if @form is :small(n) and divisor > 0 {
+    return if n % divisor == 0 { Number(n / divisor) } else { none }
+  }
+
+  division = try @to_integer().div_rem_truncated(big.Integer.from_int(divisor))
+  if division.remainder.is_zero() { Number.from_integer(division.quotient) } else { none }
+}
+
+fn large_sum(a: Number, b: Number) -> Number {
+  claim result.value() == a.value() + b.value()
+
+  hint.no_inline()
+  match (a.form, b.form) {
+    (:small(x), :small(y)) => Number.from_i128(i128(x) + y)
+    (:small(x), :large(y)) | (:large(y), :small(x)) => Number.from_integer(y.value.add_int(x))
+    (:large(x), :large(y)) => Number.from_integer(x.value.add(y.value))
+  }
+}
+
+fn large_product(a: Number, b: Number) -> Number {
+  claim result.value() == a.value() * b.value()
+
+  hint.no_inline()
+  match (a.form, b.form) {
+    (:small(x), :small(y)) => Number.from_i128(i128(x) * y)
+    (:small(x), :large(y)) | (:large(y), :small(x)) => Number.from_integer(y.value.mul_int(x))
+    (:large(x), :large(y)) => Number.from_integer(x.value.mul(y.value))
+  }
+}
+
+pub proof fn equal_by_value(a: Number, b: Number) {
+  claim (a == b) == (a.value() == b.value())
+
+  if a.form is :large(x) and b.form is :large(y) { x.value.equals_by_value(y.value) }
+}
