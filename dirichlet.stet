@@ -2,8 +2,88 @@
 
 pub module
 
+import ./internal/base { Base }
+import ./internal/bulk
 import ./internal/number
+import ./internal/product { Product }
+import ./internal/table { Table }
 
 // An exact whole number of any size. `Number(5)` makes one, and `to_int` and `to_integer` convert
 // it.
 pub type Number = number.Number
+
+// What follows a table's last value: `:unknown`, `:zeros`, or `:repeats` for the table again.
+pub type Tail = table.Tail
+
+// A function from 1, 2, 3, … to the whole numbers. It's a recipe, which is cheap to copy and to
+// combine, and only does work when you ask for its values.
+pub type Function {
+  product: Product,
+  // The value at 1.
+  pub readonly first: Number,
+  // The last number at which the value is known, or none if it's known everywhere.
+  pub readonly known_up_to: Int?,
+}
+
+// A table has to give at least the value at 1.
+pub data EmptyTable {}
+
+EmptyTable is Shown {
+  fn text(self) -> Text { "a table needs at least one value" }
+}
+
+// The answer would need a value that a table doesn't give.
+pub data PastTable { asked: Int, known_up_to: Int }
+
+PastTable is Shown {
+  fn text(self) -> Text {
+    "{@asked} is past the end of a table, which stops at {@known_up_to}"
+  }
+}
+
+fn from_base(take base: Base, known_up_to: Int? = none) -> Function {
+  first = base.at(1)
+  Function { product: Product.of(base), first, known_up_to }
+}
+
+// The function that's 1 at 1 and 0 elsewhere. Convolving with it changes nothing.
+pub fn identity() -> Function { from_base(:identity) }
+
+// Returns the function whose values at 1, 2, 3, … are `values`, followed by what `then` says.
+pub fn from_table(values: [Int], then: Tail = :unknown) -> Function fails EmptyTable {
+  from_number_table(values.map(value => Number(value)), then)
+}
+
+// The same as `from_table`, for values of any size, such as those that `values` returns.
+pub fn from_number_table(take values: List<Number>, then: Tail = :unknown) -> Function
+    fails EmptyTable {
+  if values.is_empty() { fail EmptyTable {} }
+  given = Table.new(values, then)
+  known_up_to = given.known_up_to()
+  from_base(:table(Frozen.of(given)), known_up_to)
+}
+
+// Returns the Dirichlet product, whose value at n is the sum of `self(a) * other(b)` over every `a`
+// and `b` with `a * b == n`.
+pub fn Function.convolve(self, other: Function) -> Function {
+  Function {
+    product: @product.convolve(other.product),
+    first: @first.mul(other.first),
+    known_up_to: match (@known_up_to, other.known_up_to) {
+      (some(a), some(b)) => min(a, b)
+      (a, b) => a else b
+    },
+  }
+}
+
+// Returns the values at 1 to `count`, so item 0 is the value at 1.
+pub fn Function.values(self, count: Size) -> List<Number> fails PastTable {
+  @check_known(count)
+  @product.evaluate(each => each.values(count), (f, g) => bulk.convolve(f, g))
+}
+
+fn Function.check_known(self, n: Int) fails PastTable {
+  if @known_up_to is some(known_up_to) and n > known_up_to {
+    fail PastTable { asked: n, known_up_to }
+  }
+}

@@ -1,0 +1,20 @@
+// Arithmetic on the first values of functions. Item `n - 1` of each list is the value at `n`.
+
+import ./number { Number }
+
+// Returns the first values of the product of two functions, in about `n log n` steps.
+pub fn convolve(f: [Number], g: [Number]) -> List<Number> {
+  require f.size == g.size
+
+  var product = List.filled(f.size, Number(0))
+  for a in 1..f.size + 1 { add_to_multiples(edit product, a, f[a - 1], g, 1) }
+  product
+}
+
+// Adds `weight * g(b)` to the value at `a * b`, for each `b` from `first` on.
+inline fn add_to_multiples(edit sums: [Number], a: Int, weight: Number, g: [Number], first: Int) {
+  require a >= 1, first >= 1, g.size == sums.size
+
+  if weight.is_zero() { return }
+  for b in first..sums.size / a + 1 { sums[a * b - 1] = sums[a * b - 1].add(weight.mul(g[b - 1])) }
+}

@@ -1,0 +1,30 @@
+// Functions that are given by a list of their first values.
+
+import ./number { Number }
+
+// What follows a table's last value.
+pub type Tail = unknown | zeros | repeats
+
+pub type Table { values: List<Number>, tail: Tail } where not values.is_empty()
+
+pub fn Table.new(take values: List<Number>, tail: Tail) -> Table {
+  require not values.is_empty()
+
+  Table { values, tail }
+}
+
+// Returns the last number at which the value is known, or none if it's known everywhere.
+pub fn Table.known_up_to(self) -> Int? {
+  if @tail is :unknown { @values.size } else { none }
+}
+
+pub fn Table.at(self, n: Int) -> Number {
+  require n >= 1
+
+  if n <= @values.size { return @values[n - 1] }
+  match @tail {
+    :unknown => panic("a question past the table's end should have been refused")
+    :zeros => Number(0)
+    :repeats => @values[(n - 1) % @values.size]
+  }
+}

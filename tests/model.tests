@@ -1,0 +1,20 @@
+// A slow, plain model, written from the definitions. It shares no arithmetic with the package.
+// Item `n - 1` of each list is the value at `n`.
+
+import big { Integer }
+import dirichlet { Number }
+
+pub fn integers(values: [Int]) -> List<Integer> { values.map(value => Integer.from_int(value)) }
+
+pub fn from_numbers(values: [Number]) -> List<Integer> { values.map(value => value.to_integer()) }
+
+pub fn divisors(n: Int) -> List<Int> { List.filled_by(n, i => i + 1).filter(d => n % d == 0) }
+
+pub fn convolve(f: [Integer], g: [Integer]) -> List<Integer> {
+  List.filled_by(min(f.size, g.size), i => {
+    n = i + 1
+    var sum = Integer.from_int(0)
+    for d in divisors(n) { sum = sum.add(f[d - 1].mul(g[n / d - 1])) }
+    sum
+  })
+}
