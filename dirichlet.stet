@@ -41,6 +41,15 @@ PastTable is Shown {
   }
 }
 
+// The function's first value isn't 1 or -1, so no function with whole values is its inverse.
+pub data NoInverse { first: Number }
+
+NoInverse is Shown {
+  fn text(self) -> Text {
+    "there's no inverse, since the first value is {@first} and not 1 or -1"
+  }
+}
+
 fn from_base(take base: Base, known_up_to: Int? = none) -> Function {
   first = base.at(1)
   Function { product: Product.of(base), first, known_up_to }
@@ -76,10 +85,20 @@ pub fn Function.convolve(self, other: Function) -> Function {
   }
 }
 
+// Returns the function whose product with this one is `identity()`.
+pub fn Function.inverse(self) -> Function fails NoInverse {
+  if not @first.is_unit() { fail NoInverse { first: @first } }
+  Function { ..self, product: @product.inverse() }
+}
+
 // Returns the values at 1 to `count`, so item 0 is the value at 1.
 pub fn Function.values(self, count: Size) -> List<Number> fails PastTable {
   @check_known(count)
-  @product.evaluate(each => each.values(count), (f, g) => bulk.convolve(f, g))
+  @product.evaluate(
+    each => each.values(count),
+    (f, g) => bulk.convolve(f, g),
+    (h, g) => bulk.divide(h, g),
+  )
 }
 
 fn Function.check_known(self, n: Int) fails PastTable {

@@ -11,6 +11,22 @@ pub fn convolve(f: [Number], g: [Number]) -> List<Number> {
   product
 }
 
+// Returns the first values of the function whose product with `g` is `h`.
+pub fn divide(h: [Number], g: [Number]) -> List<Number> {
+  require h.size == g.size, g.is_empty() or g[0].is_unit()
+
+  // By the time `a` is reached, its proper divisors' terms have been taken from it, which leaves
+  // `quotient(a) * g(1)`. And `g(1)` is its own reciprocal.
+  var quotient = copy h
+  for a in 1..h.size + 1 {
+    value = quotient[a - 1].mul(g[0])
+    add_to_multiples(edit quotient, a, value.neg(), g, 2)
+    quotient[a - 1] = value
+  }
+
+  quotient
+}
+
 // Adds `weight * g(b)` to the value at `a * b`, for each `b` from `first` on.
 inline fn add_to_multiples(edit sums: [Number], a: Int, weight: Number, g: [Number], first: Int) {
   require a >= 1, first >= 1, g.size == sums.size

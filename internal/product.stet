@@ -7,7 +7,8 @@ import big
 import ./base { Base }
 import ./number { Number }
 
-// A base function, convolved with itself `exponent` times.
+// A base function, convolved with itself `exponent` times. If that's negative, it's the inverse
+// that's convolved, and the base's first value is 1 or -1.
 pub data Factor { base: Base, exponent: Number } where not exponent.is_zero()
 
 // No two factors have the same base. With no factors, it's the identity.
@@ -31,16 +32,42 @@ pub fn Product.convolve(self, other: Product) -> Product {
   Product { factors }
 }
 
+// The caller has to check that the first value is 1 or -1. Each base's first value divides it, and
+// so is 1 or -1 too.
+pub fn Product.inverse(self) -> Product {
+  Product { factors: @factors.map(factor => Factor { ..factor, exponent: factor.exponent.neg() }) }
+}
+
 // Works the product out in some view T of a function, such as its first values, given the view of
-// each base and a way to convolve two views.
-pub fn Product.evaluate<T: Owned + Copy>(self, view: fn(Base) -> T, convolve: fn(T, T) -> T) -> T {
+// each base and the arithmetic on views. However many inverses there are, it divides at most once.
+pub fn Product.evaluate<T: Owned + Copy>(
+  self,
+  view: fn(Base) -> T,
+  convolve: fn(T, T) -> T,
+  divide: fn(T, T) -> T,
+) -> T {
+  numerator = @multiply_out(view, convolve, negative: false) else view(:identity)
+  denominator = @multiply_out(view, convolve, negative: true) else return numerator
+  divide(numerator, denominator)
+}
+
+// Convolves the factors whose exponents have this sign, as if those were positive. Returns none if
+// there are no such factors.
+fn Product.multiply_out<T: Owned + Copy>(
+  self,
+  view: fn(Base) -> T,
+  convolve: fn(T, T) -> T,
+  negative: Bool,
+) -> T? {
   var product: T? = none
   for factor in @factors {
-    next = power(view(factor.base), factor.exponent.to_integer().magnitude, convolve)
+    exponent = factor.exponent.to_integer()
+    if exponent.negative != negative { continue }
+    next = power(view(factor.base), exponent.magnitude, convolve)
     product = if product is some(so_far) { convolve(so_far, next) } else { next }
   }
 
-  product else view(:identity)
+  product
 }
 
 // Convolves a function with itself `exponent` times, by repeated squaring.

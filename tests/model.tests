@@ -18,3 +18,7 @@ pub fn convolve(f: [Integer], g: [Integer]) -> List<Integer> {
     sum
   })
 }
+
+pub fn identity(count: Size) -> List<Integer> {
+  List.filled_by(count, i => Integer.from_int(if i == 0 { 1 } else { 0 }))
+}
