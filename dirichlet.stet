@@ -2,6 +2,8 @@
 
 pub module
 
+part standard
+
 import ./internal/base { Base }
 import ./internal/bulk
 import ./internal/number
@@ -55,9 +57,6 @@ fn from_base(take base: Base, known_up_to: Int? = none) -> Function {
   Function { product: Product.of(base), first, known_up_to }
 }
 
-// The function that's 1 at 1 and 0 elsewhere. Convolving with it changes nothing.
-pub fn identity() -> Function { from_base(:identity) }
-
 // Returns the function whose values at 1, 2, 3, … are `values`, followed by what `then` says.
 pub fn from_table(values: [Int], then: Tail = :unknown) -> Function fails EmptyTable {
   from_number_table(values.map(value => Number(value)), then)
@@ -71,6 +70,10 @@ pub fn from_number_table(take values: List<Number>, then: Tail = :unknown) -> Fu
   known_up_to = given.known_up_to()
   from_base(:table(Frozen.of(given)), known_up_to)
 }
+
+// Returns the function whose value at n is `rule(n)`. The rule is a named function, which may have
+// some of its arguments filled in, as in `digit_sum(_, 10)`.
+pub fn from_rule(take rule: fn(Int) -> Number) -> Function { from_base(:rule(rule)) }
 
 // Returns the Dirichlet product, whose value at n is the sum of `self(a) * other(b)` over every `a`
 // and `b` with `a * b == n`.

@@ -8,7 +8,7 @@ pub fn integers(values: [Int]) -> List<Integer> { values.map(value => Integer.fr
 
 pub fn from_numbers(values: [Number]) -> List<Integer> { values.map(value => value.to_integer()) }
 
-pub fn divisors(n: Int) -> List<Int> { List.filled_by(n, i => i + 1).filter(d => n % d == 0) }
+pub fn divisors(n: Int) -> List<Int> { one_to(n).filter(d => n % d == 0) }
 
 pub fn convolve(f: [Integer], g: [Integer]) -> List<Integer> {
   List.filled_by(min(f.size, g.size), i => {
@@ -21,4 +21,19 @@ pub fn convolve(f: [Integer], g: [Integer]) -> List<Integer> {
 
 pub fn identity(count: Size) -> List<Integer> {
   List.filled_by(count, i => Integer.from_int(if i == 0 { 1 } else { 0 }))
+}
+
+pub fn one_to(count: Int) -> List<Int> { List.filled_by(count, i => i + 1) }
+
+// Returns the primes whose product is n, smallest first, with repeats.
+pub fn prime_factors(n: Int) -> List<Int> {
+  var factors = List<Int>(), rest = n
+  for d in 2..n + 1 {
+    while rest % d == 0 {
+      factors.push(d)
+      rest /= d
+    }
+  }
+
+  factors
 }
