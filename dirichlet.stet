@@ -5,7 +5,6 @@ pub module
 part standard
 
 import ./internal/base { Base }
-import ./internal/bulk
 import ./internal/number
 import ./internal/product { Product }
 import ./internal/table { Table }
@@ -32,6 +31,13 @@ pub data EmptyTable {}
 
 EmptyTable is Shown {
   fn text(self) -> Text { "a table needs at least one value" }
+}
+
+// A function has values only at 1, 2, 3 and so on.
+pub data NotPositive { asked: Int }
+
+NotPositive is Shown {
+  fn text(self) -> Text { "there's no value at {@asked}, since functions start at 1" }
 }
 
 // The answer would need a value that a table doesn't give.
@@ -94,14 +100,17 @@ pub fn Function.inverse(self) -> Function fails NoInverse {
   Function { ..self, product: @product.inverse() }
 }
 
+// Returns the value at n. It only looks at n's divisors, so n may be as large as any Int.
+pub fn Function.at(self, n: Int) -> Number fails NotPositive | PastTable {
+  if n < 1 { fail NotPositive { asked: n } }
+  @check_known(n)
+  @product.at(n)
+}
+
 // Returns the values at 1 to `count`, so item 0 is the value at 1.
 pub fn Function.values(self, count: Size) -> List<Number> fails PastTable {
   @check_known(count)
-  @product.evaluate(
-    each => each.values(count),
-    (f, g) => bulk.convolve(f, g),
-    (h, g) => bulk.divide(h, g),
-  )
+  @product.values(count)
 }
 
 fn Function.check_known(self, n: Int) fails PastTable {

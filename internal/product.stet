@@ -5,7 +5,10 @@
 
 import big
 import ./base { Base }
+import ./bulk
+import ./divisors
 import ./number { Number }
+import ./primes { PrimePower }
 
 // A base function, convolved with itself `exponent` times. If that's negative, it's the inverse
 // that's convolved, and the base's first value is 1 or -1.
@@ -38,9 +41,31 @@ pub fn Product.inverse(self) -> Product {
   Product { factors: @factors.map(factor => Factor { ..factor, exponent: factor.exponent.neg() }) }
 }
 
+// Returns the values at 1 to `count`.
+pub fn Product.values(self, count: Size) -> List<Number> {
+  @evaluate(base => base.values(count), (f, g) => bulk.convolve(f, g), (h, g) => bulk.divide(h, g))
+}
+
+pub fn Product.at(self, n: Int) -> Number {
+  require n >= 1
+
+  values = @at_divisors(primes.factorize(n))
+  values[values.size - 1]
+}
+
+// Returns the values at the divisors of the product of `parts`, in the order of `divisors.list`.
+fn Product.at_divisors(self, parts: [PrimePower]) -> List<Number> {
+  points = divisors.list(parts)
+  @evaluate(
+    base => points.map(n => base.at(n)),
+    (f, g) => divisors.convolve(parts, f, g),
+    (h, g) => divisors.divide(parts, h, g),
+  )
+}
+
 // Works the product out in some view T of a function, such as its first values, given the view of
 // each base and the arithmetic on views. However many inverses there are, it divides at most once.
-pub fn Product.evaluate<T: Owned + Copy>(
+fn Product.evaluate<T: Owned + Copy>(
   self,
   view: fn(Base) -> T,
   convolve: fn(T, T) -> T,

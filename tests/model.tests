@@ -37,3 +37,19 @@ pub fn prime_factors(n: Int) -> List<Int> {
 
   factors
 }
+
+// Returns the inverse of a function whose first value is 1 or -1. Each of its values is the one
+// that makes the product's value there zero.
+pub fn inverse(f: [Integer]) -> List<Integer> {
+  var inverse: List<Integer> = [f[0]]
+  for n in 2..f.size + 1 {
+    var sum = Integer.from_int(0)
+    for d in divisors(n) {
+      if d < n { sum = sum.add(inverse[d - 1].mul(f[n / d - 1])) }
+    }
+
+    inverse.push(sum.mul(f[0]).neg())
+  }
+
+  inverse
+}
