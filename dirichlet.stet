@@ -81,6 +81,13 @@ pub fn from_number_table(take values: List<Number>, then: Tail = :unknown) -> Fu
 // some of its arguments filled in, as in `digit_sum(_, 10)`.
 pub fn from_rule(take rule: fn(Int) -> Number) -> Function { from_base(:rule(rule)) }
 
+// Returns the multiplicative function whose value at a prime to a power is `rule(prime, exponent)`.
+// The exponent is at least 1. The value at 1 is 1, and any other is the product of the values at
+// its prime powers.
+pub fn from_prime_powers(take rule: fn(Int, Int) -> Number) -> Function {
+  from_base(:prime_powers(rule))
+}
+
 // Returns the Dirichlet product, whose value at n is the sum of `self(a) * other(b)` over every `a`
 // and `b` with `a * b == n`.
 pub fn Function.convolve(self, other: Function) -> Function {
@@ -99,6 +106,11 @@ pub fn Function.inverse(self) -> Function fails NoInverse {
   if not @first.is_unit() { fail NoInverse { first: @first } }
   Function { ..self, product: @product.inverse() }
 }
+
+// Whether the way that the function was built guarantees that its values at prime powers determine
+// it. Only then is that shortcut used. A table or a plain rule gives no guarantee, whatever its
+// values are.
+pub fn Function.is_known_multiplicative(self) -> Bool { @product.is_multiplicative() }
 
 // Returns the value at n. It only looks at n's divisors, so n may be as large as any Int.
 pub fn Function.at(self, n: Int) -> Number fails NotPositive | PastTable {

@@ -1,5 +1,7 @@
 // Splits any positive Int into primes.
 
+import ./number { Number }
+
 // No composite below 2^64 passes the Miller-Rabin test for all of these (Sorenson and Webster).
 const witnesses = [2, 3, 5, 7, 11, 13, 17, 19, 23, 29, 31, 37]
 
@@ -33,6 +35,15 @@ pub fn factorize(n: Int) -> List<PrimePower> {
 
   primes.sort()
   primes.chunks_by(prime => prime).map(run => PrimePower { prime: run[0], exponent: run.size })
+}
+
+// Returns the product of `value` over the prime powers that make up n.
+pub fn multiply_over(n: Int, value: fn(PrimePower) -> Number) -> Number {
+  require n >= 1
+
+  var product = Number(1)
+  for part in factorize(n) { product = product.mul(value(part)) }
+  product
 }
 
 // The Miller-Rabin test.

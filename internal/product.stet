@@ -41,6 +41,11 @@ pub fn Product.inverse(self) -> Product {
   Product { factors: @factors.map(factor => Factor { ..factor, exponent: factor.exponent.neg() }) }
 }
 
+// Products and inverses of multiplicative functions are multiplicative.
+pub fn Product.is_multiplicative(self) -> Bool {
+  @factors.all(factor => factor.base.is_multiplicative())
+}
+
 // Returns the values at 1 to `count`.
 pub fn Product.values(self, count: Size) -> List<Number> {
   @evaluate(base => base.values(count), (f, g) => bulk.convolve(f, g), (h, g) => bulk.divide(h, g))
@@ -48,6 +53,10 @@ pub fn Product.values(self, count: Size) -> List<Number> {
 
 pub fn Product.at(self, n: Int) -> Number {
   require n >= 1
+
+  if @is_multiplicative() {
+    return primes.multiply_over(n, part => @at_divisors([part])[part.exponent])
+  }
 
   values = @at_divisors(primes.factorize(n))
   values[values.size - 1]

@@ -18,12 +18,27 @@ type Start =
   | table(Letters, List<Int>)
   | repeating(Letters, List<i8>)
   | rule(Letters)
+  | prime_powers(i8)
 
 type Step = multiply(Start) | divide(Start) | invert | square
 
 data Pair { real: Function, plain: List<Integer> }
 
 fn line(n: Int, first: Int) -> Number { Number(first + 3 * (n - 1)) }
+
+fn at_prime_power(prime: Int, exponent: Int, shift: Int) -> Number {
+  Number(prime * exponent + shift)
+}
+
+fn over_prime_powers(n: Int, shift: Int) -> Int {
+  factors = model.prime_factors(n)
+  var product = 1
+  for prime in Set.of(factors) {
+    product *= prime * factors.count(each => each == prime) + shift
+  }
+
+  product
+}
 
 fn pair(take real: Function, definition: fn(Int) -> Int) -> Pair {
   Pair { real, plain: model.integers(model.one_to(count).map(definition)) }
@@ -51,6 +66,10 @@ fn begin(start: Start) -> Pair {
       pair(dirichlet.from_table(values, then: :repeats), n => values[(n - 1) % values.size])
     }
     :rule(first) => pair(dirichlet.from_rule(line(_, first)), n => first + 3 * (n - 1))
+    :prime_powers(shift) => pair(
+      dirichlet.from_prime_powers(at_prime_power(_, _, Int(shift))),
+      n => over_prime_powers(n, shift),
+    )
   }
 }
 
@@ -94,4 +113,17 @@ test "values in bulk agree with the model" (start: Start, steps: [Step?; 4]) {
 test "single values agree with the model" (start: Start, steps: [Step?; 4]) {
   built = build(start, steps)
   for i, expected in built.plain { expect built.real.at(i + 1).to_integer() == expected }
+}
+
+test "what's said to be multiplicative is so in the model" (start: Start, steps: [Step?; 4]) {
+  built = build(start, steps)
+  if not built.real.is_known_multiplicative() { return }
+  expect built.plain[0] == Integer.from_int(1)
+  for a in 2..count {
+    for b in 2..count / a + 1 {
+      if a.gcd(b) == 1 {
+        expect built.plain[a * b - 1] == built.plain[a - 1].mul(built.plain[b - 1])
+      }
+    }
+  }
 }

@@ -1,0 +1,51 @@
+import dirichlet { Number }
+
+fn two(_prime: Int, _exponent: Int) -> Number { Number(2) }
+
+test "the guarantee passes through products and inverses" {
+  own = dirichlet.from_prime_powers(two)
+  standard = [
+    dirichlet.identity(),
+    dirichlet.one(),
+    dirichlet.power(5),
+    dirichlet.squares(),
+    dirichlet.mobius(),
+    dirichlet.totient(),
+    dirichlet.divisor_count(),
+    dirichlet.divisor_sum(),
+    dirichlet.liouville(),
+    dirichlet.squarefree(),
+  ]
+
+  for f in standard {
+    expect f.is_known_multiplicative() and f.convolve(own).inverse().is_known_multiplicative()
+  }
+}
+
+test "a rule on prime powers gives a value everywhere" {
+  // Two to the number of n's primes counts its divisors that are free of squares.
+  own = dirichlet.from_prime_powers(two)
+  expect own.values(500) == dirichlet.squarefree().convolve(dirichlet.one()).values(500)
+  expect own.at(614_889_782_588_491_410) == Number(1 << 15)
+}
+
+test "a table that's multiplicative until its last value gets no shortcut" {
+  almost = dirichlet.from_table(List.filled(209, 1) + [2].list())
+  f = almost.convolve(dirichlet.one())
+  expect not f.is_known_multiplicative() and not f.inverse().is_known_multiplicative()
+  expect f.at(210) == Number(17) and f.values(210)[209] == Number(17)
+}
+
+fn always_one(_n: Int) -> Number { Number(1) }
+
+test "values that happen to be multiplicative are no guarantee" {
+  expect not dirichlet.from_table([1], then: each(dirichlet.Tail.all)).is_known_multiplicative()
+  expect not dirichlet.from_rule(always_one).is_known_multiplicative()
+  expect not dirichlet.exponential(1).is_known_multiplicative()
+}
+
+test "a table that's canceled by its inverse leaves the guarantee" {
+  table = dirichlet.from_table([-1, 5, 6], then: :zeros)
+  f = dirichlet.totient().convolve(table).convolve(table.inverse())
+  expect f.is_known_multiplicative() and f.values(50) == dirichlet.totient().values(50)
+}
