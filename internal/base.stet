@@ -2,6 +2,7 @@
 
 import ./number { Number }
 import ./primes
+import ./sieve { Sieve }
 import ./table { Table }
 
 pub type Base =
@@ -36,5 +37,32 @@ pub fn Base.at(self, n: Int) -> Number {
   }
 }
 
+// The same as `at`, but it doesn't have to find out that its argument is prime.
+pub fn Base.at_prime(self, prime: Int) -> Number {
+  match self {
+    :squares => Number(0)
+    :prime_powers(rule) => rule(prime, 1)
+    else => @at(prime)
+  }
+}
+
 // Returns the values at 1 to `count`.
-pub fn Base.values(self, count: Size) -> List<Number> { List.filled_by(count, i => @at(i + 1)) }
+pub fn Base.values(self, count: Size) -> List<Number> {
+  var values = List<Number>()
+  values.reserve(count)
+  @each(count, value => values.push(value))
+  values
+}
+
+// Calls `visit` with the values at 1 to `count`, in order.
+fn Base.each(self, count: Int, visit: fn(Number)) {
+  if self is :prime_powers(rule) {
+    sieve = Sieve.new(count, part => {
+      List.filled_by(part.exponent + 1, k => if k == 0 { Number(1) } else { rule(part.prime, k) })
+    })
+
+    sieve.each(prime => rule(prime, 1), visit)
+  } else {
+    for i in 0..count { visit(@at(i + 1)) }
+  }
+}

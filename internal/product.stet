@@ -9,6 +9,7 @@ import ./bulk
 import ./divisors
 import ./number { Number }
 import ./primes { PrimePower }
+import ./sieve { Sieve }
 
 // A base function, convolved with itself `exponent` times. If that's negative, it's the inverse
 // that's convolved, and the base's first value is 1 or -1.
@@ -48,18 +49,45 @@ pub fn Product.is_multiplicative(self) -> Bool {
 
 // Returns the values at 1 to `count`.
 pub fn Product.values(self, count: Size) -> List<Number> {
+  if @is_multiplicative() { return @values_by_sieve(count) }
   @evaluate(base => base.values(count), (f, g) => bulk.convolve(f, g), (h, g) => bulk.divide(h, g))
+}
+
+fn Product.values_by_sieve(self, count: Size) -> List<Number> {
+  proved require @is_multiplicative()
+
+  var values = List<Number>()
+  values.reserve(count)
+  sieve = Sieve.new(count, part => @at_divisors([part]))
+  sieve.each(prime => @at_prime(prime), value => values.push(value))
+  values
+}
+
+// A prime only splits into 1 and itself. So where the first values are 1, a product adds the values
+// at a prime, and an inverse negates them.
+fn Product.at_prime(self, prime: Int) -> Number {
+  proved require @is_multiplicative()
+
+  var sum = Number(0)
+  for factor in @factors {
+    sum = sum.add(factor.exponent.mul(factor.base.at_prime(prime)))
+  }
+
+  sum
 }
 
 pub fn Product.at(self, n: Int) -> Number {
   require n >= 1
 
-  if @is_multiplicative() {
-    return primes.multiply_over(n, part => @at_divisors([part])[part.exponent])
-  }
-
+  if @is_multiplicative() { return @at_by_prime_powers(n) }
   values = @at_divisors(primes.factorize(n))
   values[values.size - 1]
+}
+
+fn Product.at_by_prime_powers(self, n: Int) -> Number {
+  proved require @is_multiplicative()
+
+  primes.multiply_over(n, part => @at_divisors([part])[part.exponent])
 }
 
 // Returns the values at the divisors of the product of `parts`, in the order of `divisors.list`.

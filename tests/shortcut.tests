@@ -1,4 +1,5 @@
 import dirichlet { Number }
+import ./model
 
 fn two(_prime: Int, _exponent: Int) -> Number { Number(2) }
 
@@ -48,4 +49,31 @@ test "a table that's canceled by its inverse leaves the guarantee" {
   table = dirichlet.from_table([-1, 5, 6], then: :zeros)
   f = dirichlet.totient().convolve(table).convolve(table.inverse())
   expect f.is_known_multiplicative() and f.values(50) == dirichlet.totient().values(50)
+}
+
+fn prime_to_exponent_less_three(prime: Int, exponent: Int) -> Number {
+  Number(prime).pow(exponent).sub(Number(3))
+}
+
+test "the sieve agrees with plain convolution and single values, over several blocks" {
+  count = 40_000
+  own = dirichlet.from_prime_powers(prime_to_exponent_less_three)
+  f = each(own, dirichlet.divisor_sum(5), dirichlet.squarefree().convolve(own.inverse()))
+  values = f.values(count)
+  for n in 1..=count by 7 { expect values[n - 1] == f.at(n) }
+
+  // This table is the identity, but it takes the guarantee away.
+  plain = f.convolve(dirichlet.from_table([1], then: :zeros))
+  expect not plain.is_known_multiplicative() and plain.values(count) == values
+}
+
+fn strict(prime: Int, exponent: Int) -> Number {
+  if exponent < 1 or model.divisors(prime).size != 2 { panic("that isn't a prime power") }
+  Number(exponent)
+}
+
+test "a rule is only asked about prime powers" {
+  f = dirichlet.from_prime_powers(strict).convolve(each(dirichlet.one(), dirichlet.exponential(1)))
+  count = each(1..50)
+  expect f.values(count)[count - 1] == f.at(count)
 }
