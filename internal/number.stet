@@ -132,14 +132,14 @@ pub fn Number.pow(self, exponent: Int) -> Number {
 }
 
 // Returns the quotient, or none if `divisor` is zero or leaves a remainder.
-pub fn Number.exact_div(self, divisor: Int) -> Number? {
-  claim if result is some(quotient) { quotient.value() * divisor == @value() }
+pub fn Number.exact_div(self, divisor: Number) -> Number? {
+  claim if result is some(quotient) { quotient.value() * divisor.value() == @value() }
 
-  if @form is :small(n) and divisor > 0 {
-    return if n % divisor == 0 { Number(n / divisor) } else { none }
+  if @form is :small(n) and divisor.form is :small(d) and d > 0 {
+    return if n % d == 0 { Number(n / d) } else { none }
   }
 
-  division = try @to_integer().div_rem_truncated(big.Integer.from_int(divisor))
+  division = try @to_integer().div_rem_truncated(divisor.to_integer())
   if division.remainder.is_zero() { Number.from_integer(division.quotient) } else { none }
 }
 

@@ -33,12 +33,15 @@ test "powers agree with big integers" (base: Int, exponent: u8) {
 
 expect Number(-1).pow(Int.max_value()) == Number(-1)
 
-test "exact division undoes multiplication" (n: i128, divisor: Int) {
-  product = Number.from_i128(n).mul(Number(divisor))
-  if divisor == 0 {
+test "exact division undoes multiplication" (n: i128, d: i128) {
+  divisor = Number.from_i128(d)
+  product = Number.from_i128(n).mul(divisor)
+  if d == 0 {
     expect product.exact_div(divisor) is none
   } else {
     expect product.exact_div(divisor) == Number.from_i128(n)
-    expect (product.add(Number(1)).exact_div(divisor) is not none) == Number(divisor).is_unit()
+    expect (product.add(Number(1)).exact_div(divisor) is not none) == divisor.is_unit()
   }
 }
+
+expect Number(Int.min_value()).exact_div(Number(-1)) == Number(2).pow(63)
