@@ -27,6 +27,13 @@ pub fn divide(h: [Number], g: [Number]) -> List<Number> {
   quotient
 }
 
+// Item n is the sum of the values up to n, so item 0 is 0.
+pub fn running_totals(values: [Number]) -> List<Number> {
+  var totals = List.filled(values.size + 1, Number(0))
+  for i, value in values { totals[i + 1] = totals[i].add(value) }
+  totals
+}
+
 // Adds `weight * g(b)` to the value at `a * b`, for each `b` from `first` on.
 inline fn add_to_multiples(edit sums: [Number], a: Int, weight: Number, g: [Number], first: Int) {
   require a >= 1, first >= 1, g.size == sums.size

@@ -143,6 +143,33 @@ pub fn Number.exact_div(self, divisor: Number) -> Number? {
   if division.remainder.is_zero() { Number.from_integer(division.quotient) } else { none }
 }
 
+// Adds up products, without allocating while they're of Ints and the sum fits in an i128.
+pub type SumOfProducts { recent: i128, rest: Number }
+
+pub spec fn SumOfProducts.value(self) -> Int { @recent + @rest.value() }
+
+pub fn SumOfProducts.new() -> SumOfProducts {
+  claim result.value() == 0
+
+  SumOfProducts { recent: 0, rest: Number(0) }
+}
+
+pub inline fn SumOfProducts.add(edit self, a: Number, b: Number) {
+  claim @value() == (old self).value() + a.value() * b.value()
+
+  if a.form is :small(x) and b.form is :small(y) and @recent.checked_add(i128(x) * y) is some(sum) {
+    @recent = sum
+  } else {
+    @rest = large_sum(@rest, large_product(a, b))
+  }
+}
+
+pub fn SumOfProducts.total(self) -> Number {
+  claim result.value() == @value()
+
+  @rest.add(Number.from_i128(@recent))
+}
+
 fn large_sum(a: Number, b: Number) -> Number {
   claim result.value() == a.value() + b.value()
 

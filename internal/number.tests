@@ -45,3 +45,14 @@ test "exact division undoes multiplication" (n: i128, d: i128) {
 }
 
 expect Number(Int.min_value()).exact_div(Number(-1)) == Number(2).pow(63)
+
+test "a sum of products is exact past an i128" {
+  var sum = SumOfProducts.new(), expected = big.Integer.from_int(0)
+  for a in edges() {
+    for _ in 0..4 {
+      sum.add(Number.from_integer(a), Number.from_integer(a))
+      expected = expected.add(a.mul(a))
+      expect sum.total().to_integer() == expected
+    }
+  }
+}
