@@ -125,6 +125,16 @@ pub fn Function.values(self, count: Size) -> List<Number> fails PastTable {
   @product.values(count)
 }
 
+// Returns the sum of the values at 1 to n, which is 0 if n is less than 1.
+//
+// It takes about `n^(2/3)` steps and memory for `√n` numbers. A function from a rule has no formula
+// for its own totals, so it adds a pass over all n of its values.
+pub fn Function.total(self, n: Int) -> Number fails PastTable {
+  if n < 1 { return Number(0) }
+  @check_known(n)
+  @product.total(n)
+}
+
 fn Function.check_known(self, n: Int) fails PastTable {
   if @known_up_to is some(known_up_to) and n > known_up_to {
     fail PastTable { asked: n, known_up_to }

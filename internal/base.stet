@@ -1,6 +1,7 @@
 // The functions that all others are made from.
 
 import ./number { Number }
+import ./power_sums { PowerSum }
 import ./primes
 import ./sieve { Sieve }
 import ./table { Table }
@@ -52,6 +53,41 @@ pub fn Base.values(self, count: Size) -> List<Number> {
   values.reserve(count)
   @each(count, value => values.push(value))
   values
+}
+
+// Returns the totals up to `n / z`, for each z from `first` to `last`.
+pub fn Base.totals(self, n: Int, first: Int, last: Int) -> List<Number> {
+  require 1 <= first <= last + 1, last <= n
+
+  limits = List.filled_by(last - first + 1, i => n / (first + i))
+  match self {
+    :identity => limits.map(_ => Number(1))
+    :power(exponent) => {
+      formula = PowerSum.new(exponent, n)
+      limits.map(limit => formula.up_to(limit))
+    }
+    :squares => limits.map(limit => Number(limit.isqrt()))
+    :exponential(ratio) => limits.map(limit => power_sums.geometric(Number(ratio), limit))
+    :table(table) => limits.map(limit => table.total(limit))
+    :rule(_) | :prime_powers(_) => @totals_by_adding(limits)
+  }
+}
+
+// Returns the totals up to each of `limits`, which are largest first, in one pass over the values.
+fn Base.totals_by_adding(self, limits: [Int]) -> List<Number> {
+  largest = limits.first() else return []
+  var totals = List.filled(limits.size, Number(0)), left = limits.size
+  var sum = Number(0), done = 0
+  @each(largest, value => {
+    sum = sum.add(value)
+    done += 1
+    while left > 0 and limits[left - 1] == done {
+      left -= 1
+      totals[left] = sum
+    }
+  })
+
+  totals
 }
 
 // Calls `visit` with the values at 1 to `count`, in order.

@@ -9,6 +9,7 @@ import ./bulk
 import ./divisors
 import ./number { Number }
 import ./primes { PrimePower }
+import ./quotients { Totals }
 import ./sieve { Sieve }
 
 // A base function, convolved with itself `exponent` times. If that's negative, it's the inverse
@@ -98,6 +99,19 @@ fn Product.at_divisors(self, parts: [PrimePower]) -> List<Number> {
     (f, g) => divisors.convolve(parts, f, g),
     (h, g) => divisors.divide(parts, h, g),
   )
+}
+
+// Returns the sum of the values at 1 to n.
+pub fn Product.total(self, n: Int) -> Number {
+  require n >= 1
+
+  totals = @evaluate(
+    base => Totals.new(n, base.values(n.isqrt()), base.totals(n, 1, quotients.high_count(n))),
+    quotients.convolve,
+    quotients.divide,
+  )
+
+  totals.whole()
 }
 
 // Works the product out in some view T of a function, such as its first values, given the view of

@@ -127,3 +127,12 @@ test "what's said to be multiplicative is so in the model" (start: Start, steps:
     }
   }
 }
+
+test "running totals agree with the model" (start: Start, steps: [Step?; 4]) {
+  built = build(start, steps)
+  var sum = Integer.from_int(0)
+  for i, value in built.plain {
+    sum = sum.add(value)
+    expect built.real.total(i + 1).to_integer() == sum
+  }
+}

@@ -1,0 +1,52 @@
+import dirichlet { Function, Number, PastTable }
+import ./model
+
+test "totals agree with published values" {
+  n = 100_000_000
+  expect dirichlet.mobius().total(n) == Number(1928)
+  expect dirichlet.totient().total(n) == Number(3_039_635_516_365_908)
+  expect dirichlet.divisor_count().total(n) == Number(1_857_511_568)
+  expect dirichlet.squarefree().total(n) == Number(60_792_694)
+  expect dirichlet.liouville().total(n) == Number(-3884)
+}
+
+test "the totient's total counts coprime pairs" {
+  n = each(1..40)
+  pairs = model.one_to(n).sum(a => model.one_to(n).count(b => a.gcd(b) == 1))
+  expect dirichlet.totient().total(n).mul(Number(2)).sub(Number(1)) == Number(pairs)
+}
+
+test "a repeating table counts the points in a circle" {
+  quarter = dirichlet.from_table([1, 0, -1, 0], then: :repeats).convolve(dirichlet.one())
+  expect quarter.total(1000 * 1000) == Number((3_141_549 - 1) / 4)
+}
+
+fn last_digit(n: Int) -> Number { Number(n % 10) }
+
+fn prime_less_exponent(prime: Int, exponent: Int) -> Number { Number(prime - exponent) }
+
+fn examples() -> List<Function> {
+  [
+    dirichlet.divisor_sum(7),
+    dirichlet.totient().convolve(dirichlet.divisor_sum(2).inverse()),
+    dirichlet.from_rule(last_digit),
+    dirichlet.from_rule(last_digit).inverse(),
+    dirichlet.from_prime_powers(prime_less_exponent).convolve(dirichlet.one()),
+    dirichlet.exponential(-1).convolve(dirichlet.squares()),
+  ]
+}
+
+test "a total is the sum of the values in bulk" {
+  f = examples()[each(0..6)]
+  n = 50_000
+  var sum = Number(0)
+  for value in f.values(n) { sum = sum.add(value) }
+  expect f.total(n) == sum
+}
+
+test "a total of nothing is zero, and one past a table is refused" {
+  f = dirichlet.from_table([1, 2, 3]).inverse()
+  expect f.total(each(0, -1, Int.min_value())) == Number(0)
+  expect f.total(3) == Number(-4)
+  expect f.total(4) fails PastTable { asked: 4, known_up_to: 3 }
+}
