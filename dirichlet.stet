@@ -127,8 +127,9 @@ pub fn Function.values(self, count: Size) -> List<Number> fails PastTable {
 
 // Returns the sum of the values at 1 to n, which is 0 if n is less than 1.
 //
-// It takes about `n^(2/3)` steps and memory for `√n` numbers. A function from a rule has no formula
-// for its own totals, so it adds a pass over all n of its values.
+// It takes about `n^(2/3)` steps and memory for `√n` numbers. A plain product of two tables, powers
+// or `squares()`, such as `divisor_sum()`, takes `√n` steps and almost no memory. A function from a
+// rule has no formula for its own totals, so it adds a pass over all n of its values.
 pub fn Function.total(self, n: Int) -> Number fails PastTable {
   if n < 1 { return Number(0) }
   @check_known(n)

@@ -1,10 +1,13 @@
 // The functions that all others are made from.
 
-import ./number { Number }
+import ./number { Number, SumOfProducts }
 import ./power_sums { PowerSum }
 import ./primes
 import ./sieve { Sieve }
 import ./table { Table }
+
+// How many totals `sum_of_rows` holds at once.
+const batch_size = 4096
 
 pub type Base =
   | identity
@@ -55,6 +58,21 @@ pub fn Base.values(self, count: Size) -> List<Number> {
   values
 }
 
+// Whether `totals` can answer without a pass over all the values.
+pub fn Base.has_total_formula(self) -> Bool {
+  match self {
+    :identity | :power(_) | :squares | :exponential(_) | :table(_) => true
+    :rule(_) | :prime_powers(_) => false
+  }
+}
+
+// Returns the sum of the values at 1 to n.
+pub fn Base.total(self, n: Int) -> Number {
+  require n >= 1
+
+  @totals(n, 1, 1)[0]
+}
+
 // Returns the totals up to `n / z`, for each z from `first` to `last`.
 pub fn Base.totals(self, n: Int, first: Int, last: Int) -> List<Number> {
   require 1 <= first <= last + 1, last <= n
@@ -101,4 +119,28 @@ fn Base.each(self, count: Int, visit: fn(Number)) {
   } else {
     for i in 0..count { visit(@at(i + 1)) }
   }
+}
+
+// Returns the total up to n of the product of two bases, by Dirichlet's hyperbola method. With
+// formulas for their totals, it takes about `√n` steps and keeps only a batch of them at a time.
+pub fn total_of_product(f: Base, g: Base, n: Int) -> Number {
+  require n >= 1
+
+  // In each pair whose product is at most n, one number or both are at most the root.
+  root = n.isqrt()
+  f_small = sum_of_rows(f, g, n, root)
+  g_small = if f == g { f_small } else { sum_of_rows(g, f, n, root) }
+  f_small.add(g_small).sub(f.total(root).mul(g.total(root)))
+}
+
+// Returns the sum of `f(x) * g(y)` where `x * y <= n` and x is at most `rows`.
+fn sum_of_rows(f: Base, g: Base, n: Int, rows: Int) -> Number {
+  var sum = SumOfProducts.new()
+  for first in 1..rows + 1 by batch_size {
+    for i, total in g.totals(n, first, min(first + batch_size - 1, rows)) {
+      sum.add(f.at(first + i), total)
+    }
+  }
+
+  sum.total()
 }

@@ -16,6 +16,10 @@ import ./sieve { Sieve }
 // that's convolved, and the base's first value is 1 or -1.
 pub data Factor { base: Base, exponent: Number } where not exponent.is_zero()
 
+fn Factor.is_formula_times(self, count: Int) -> Bool {
+  @exponent == Number(count) and @base.has_total_formula()
+}
+
 // No two factors have the same base. With no factors, it's the identity.
 pub type Product { pub readonly factors: List<Factor> }
 
@@ -104,6 +108,16 @@ fn Product.at_divisors(self, parts: [PrimePower]) -> List<Number> {
 // Returns the sum of the values at 1 to n.
 pub fn Product.total(self, n: Int) -> Number {
   require n >= 1
+
+  // The shortest products need no lists of totals, so they reach much further.
+  match @factors {
+    [] => return Number(1)
+    [f] if f.exponent == Number(1) => return f.base.total(n)
+    [f] if f.is_formula_times(2) => return base.total_of_product(f.base, f.base, n)
+    [f, g] if f.is_formula_times(1) and g.is_formula_times(1) =>
+      return base.total_of_product(f.base, g.base, n)
+    else => {}
+  }
 
   totals = @evaluate(
     base => Totals.new(n, base.values(n.isqrt()), base.totals(n, 1, quotients.high_count(n))),

@@ -50,3 +50,22 @@ test "a total of nothing is zero, and one past a table is refused" {
   expect f.total(3) == Number(-4)
   expect f.total(4) fails PastTable { asked: 4, known_up_to: 3 }
 }
+
+test "a function with a formula has a total up to the largest Int" {
+  n = Int.max_value()
+  expect dirichlet.one().total(n) == Number(n)
+  expect dirichlet.power(1).total(n) == Number(n).mul(Number(1 << 62))
+  expect dirichlet.squares().total(n) == Number(3_037_000_499)
+  expect dirichlet.exponential(-1).total(n) == Number(-1)
+  expect dirichlet.from_table([5, -2], then: :repeats).total(n)
+    == Number(1 << 62).mul(Number(3)).add(Number(2))
+  expect dirichlet.totient().convolve(dirichlet.totient().inverse()).total(n) == Number(1)
+}
+
+test "a product of two formulas agrees with the general method, on both sides of a batch's end" {
+  n = each(4096, 4097) * 4096 + each(-1, 4097)
+  f = each(dirichlet.divisor_count(), dirichlet.divisor_sum(2))
+
+  // This table is the identity, but it makes a third factor.
+  expect f.total(n) == f.convolve(dirichlet.from_table([1], then: :zeros)).total(n)
+}
