@@ -54,6 +54,7 @@ pub fn Product.is_multiplicative(self) -> Bool {
 
 // Returns the values at 1 to `count`.
 pub fn Product.values(self, count: Size) -> List<Number> {
+  if count == 0 { return [] }
   if @is_multiplicative() { return @values_by_sieve(count) }
   @evaluate(base => base.values(count), (f, g) => bulk.convolve(f, g), (h, g) => bulk.divide(h, g))
 }
