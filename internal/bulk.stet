@@ -1,19 +1,46 @@
 // Arithmetic on the first values of functions. Item `n - 1` of each list is the value at `n`.
 
+part bulk_proofs
+
 import ./number { Number }
 
 // Results are worked out a block at a time, and one of this size fits in a processor's cache.
 const block_size = 1 << 15
 
+// The definition of the product's value at n.
+pub spec fn product_at(f: [Number], g: [Number], n: Int) -> Int { splits_up_to(f, g, n, n) }
+
+// The sum of `f(a) * g(n / a)` over the divisors `a` of n that are at most `last`.
+spec fn splits_up_to(f: [Number], g: [Number], n: Int, last: Int) -> Int {
+  decreases last
+
+  if last < 1 { return 0 }
+  term = if n % last == 0 { value_at(f, last) * value_at(g, n / last) } else { 0 }
+  splits_up_to(f, g, n, last - 1) + term
+}
+
+spec fn value_at(f: [Number], n: Int) -> Int {
+  if 1 <= n <= f.size { f[n - 1].value() } else { 0 }
+}
+
 // Returns the first values of the product of two functions, in about `n log n` steps.
 pub fn convolve(f: [Number], g: [Number]) -> List<Number> {
   require f.size == g.size, f.size >= 1
+  claim result.size == f.size
+  claim every i in 0..f.size { result[i].value() == product_at(f, g, i + 1) }
 
   var product: List<Number> = [f[0].mul(g[0])]
   product.reserve(f.size - 1)
   while product.size < f.size {
+    invariant 1 <= product.size <= f.size
+    invariant every k in 0..product.size { product[k].value() == product_at(f, g, k + 1) }
+
     done = product.size
     for i, sum in proper_splits(f, g, done, min(done + block_size, f.size)) {
+      invariant product.size == done + i
+      invariant every k in 0..product.size { product[k].value() == product_at(f, g, k + 1) }
+
+      proof whole_from_proper(f, g, done + i + 1)
       product.push(sum.add(f[0].mul(g[done + i])).add(f[done + i].mul(g[0])))
     }
   }
@@ -21,18 +48,35 @@ pub fn convolve(f: [Number], g: [Number]) -> List<Number> {
   product
 }
 
+// Whether the product of `quotient` and `g` has the values of `h`, as far as `quotient` goes.
+pub spec fn is_quotient(quotient: [Number], h: [Number], g: [Number]) -> Bool {
+  every n in 1..quotient.size + 1 { product_at(quotient, g, n) == value_at(h, n) }
+}
+
 // Returns the first values of the function whose product with `g` is `h`.
 pub fn divide(h: [Number], g: [Number]) -> List<Number> {
   require h.size == g.size, h.size >= 1, g[0].is_unit()
+  claim result.size == h.size
+  claim is_quotient(result, h, g)
 
   // Multiplying by `g(1)` divides by it too, since it's 1 or -1.
   var quotient: List<Number> = [h[0].mul(g[0])]
   quotient.reserve(h.size - 1)
   while quotient.size < h.size {
+    invariant 1 <= quotient.size <= h.size and is_quotient(quotient, h, g)
+
+    spec known = quotient
+
     // A proper divisor is at most half its number, so up to `2 * done` they're all known.
     done = quotient.size
     for i, sum in proper_splits(quotient, g, done, min(done + min(done, block_size), h.size)) {
-      quotient.push(h[done + i].sub(sum).sub(quotient[0].mul(g[done + i])).mul(g[0]))
+      invariant quotient.size == done + i and is_quotient(quotient, h, g)
+      invariant every k in 0..done { quotient[k].value() == known[k].value() }
+
+      value = h[done + i].sub(sum).sub(quotient[0].mul(g[done + i])).mul(g[0])
+      proof same_proper_splits(known, quotient, g, done + i + 1, done + i)
+      proof quotient_grows(quotient, value, h, g)
+      quotient.push(value)
     }
   }
 
@@ -43,22 +87,48 @@ pub fn divide(h: [Number], g: [Number]) -> List<Number> {
 // neither is 1.
 fn proper_splits(f: [Number], g: [Number], done: Int, last: Int) -> List<Number> {
   require 1 <= done <= last, last / 2 <= f.size, last / 2 <= g.size
+  claim result.size == last - done
+  claim every i in 0..result.size { result[i].value() == proper_at(f, g, done + i + 1) }
 
   // Taking both orders of a pair together keeps `a` small, and so the inner loop long.
   var sums = List.filled(last - done, Number(0))
   for a in 2..last.isqrt() + 1 {
-    (f_a, g_a) = (f[a - 1], g[a - 1])
-    if a * a > done {
-      sums[a * a - done - 1] = sums[a * a - done - 1].add(f_a.mul(g_a))
-    }
+    invariant sums.size == last - done
+    invariant every i in 0..sums.size { sums[i].value() == pairs_up_to(f, g, done + i + 1, a - 1) }
 
-    for b in max(a, done / a) + 1..last / a + 1 {
-      edit sum = sums[a * b - done - 1]
-      sum = sum.add(f_a.mul(g[b - 1])).add(f[b - 1].mul(g_a))
-    }
+    add_pairs(edit sums, f, g, done, a)
+  }
+
+  prove every i in 0..sums.size { sums[i].value() == proper_at(f, g, done + i + 1) } by {
+    pairs_are_proper(f, g, done + i + 1, last.isqrt())
   }
 
   sums
+}
+
+// Adds the splits whose smaller factor is `a` to the sums for the numbers above `done`.
+fn add_pairs(edit sums: [Number], f: [Number], g: [Number], done: Int, a: Int) {
+  proved require done >= 1, a >= 2, a * a <= done + sums.size
+  claim every i in 0..sums.size {
+    sums[i].value() == (old sums)[i].value() + pair(f, g, done + i + 1, a)
+  }
+
+  (f_a, g_a) = (f[a - 1], g[a - 1])
+  if a * a > done {
+    sums[a * a - done - 1] = sums[a * a - done - 1].add(f_a.mul(g_a))
+  }
+
+  for b in max(a, done / a) + 1..(done + sums.size) / a + 1 {
+    invariant every i in 0..sums.size {
+      sums[i].value()
+        == (old sums)[i].value()
+          + if done + i + 1 < a * b { pair(f, g, done + i + 1, a) } else { 0 }
+    }
+
+    proof next_multiple(f, g, a, b)
+    edit sum = sums[a * b - done - 1]
+    sum = sum.add(f_a.mul(g[b - 1])).add(f[b - 1].mul(g_a))
+  }
 }
 
 // Item n is the sum of the values up to n, so item 0 is 0.

@@ -1,0 +1,107 @@
+// Why adding up pairs of factors gives the sum over divisors.
+
+part of bulk
+
+// The product's value at n, without the two splits that have a 1.
+spec fn proper_at(f: [Number], g: [Number], n: Int) -> Int {
+  splits_up_to(f, g, n, n - 1) - value_at(f, 1) * value_at(g, n)
+}
+
+// The terms of the splits of n whose smaller factor is `a`.
+spec fn pair(f: [Number], g: [Number], n: Int, a: Int) -> Int {
+  if a < 1 or n % a != 0 or n / a < a { return 0 }
+  mirror = if n / a == a { 0 } else { value_at(f, n / a) * value_at(g, a) }
+  value_at(f, a) * value_at(g, n / a) + mirror
+}
+
+// The terms of the splits of n whose smaller factor is from 2 to `last`.
+spec fn pairs_up_to(f: [Number], g: [Number], n: Int, last: Int) -> Int {
+  decreases last
+
+  if last < 2 { 0 } else { pairs_up_to(f, g, n, last - 1) + pair(f, g, n, last) }
+}
+
+proof fn whole_from_proper(f: [Number], g: [Number], n: Int) {
+  require n >= 2
+  claim product_at(f, g, n)
+    == proper_at(f, g, n) + value_at(f, 1) * value_at(g, n) + value_at(f, n) * value_at(g, 1)
+}
+
+proof fn next_multiple(f: [Number], g: [Number], a: Int, b: Int) {
+  require 1 <= a < b
+  claim pair(f, g, a * b, a) == value_at(f, a) * value_at(g, b) + value_at(f, b) * value_at(g, a)
+  claim every n in a * b + 1..a * (b + 1) { pair(f, g, n, a) == 0 }
+}
+
+// The only divisor whose partner is `a` is `n / a`.
+proof fn one_partner(f: [Number], g: [Number], n: Int, a: Int, last: Int) {
+  require n >= 1, a >= 1, n / (a + 1) <= last <= n / a
+  decreases last
+  claim splits_up_to(f, g, n, last) - splits_up_to(f, g, n, n / (a + 1))
+    == if last * a == n { value_at(f, last) * value_at(g, a) } else { 0 }
+
+  if last > n / (a + 1) {
+    prove n / last == a
+    prove (n % last == 0) == (last * a == n)
+    prove (last - 1) * a < n
+    one_partner(f, g, n, a, last - 1)
+  } else {
+    prove last * a < n
+  }
+}
+
+// The pairs so far cover the divisors up to `last`, and those above `n / (last + 1)`.
+proof fn pairs_close_in(f: [Number], g: [Number], n: Int, last: Int) {
+  require n >= 2, last >= 1
+  decreases last
+  claim pairs_up_to(f, g, n, last)
+      + value_at(f, 1) * value_at(g, n)
+      + value_at(f, n) * value_at(g, 1)
+    == product_at(f, g, n)
+      + splits_up_to(f, g, n, last)
+      - splits_up_to(f, g, n, max(last, n / (last + 1)))
+
+  prove n / (last + 1) <= n / last
+
+  one_partner(f, g, n, last, n / last)
+  prove (n % last == 0) == (n / last * last == n)
+  if last > 1 {
+    pairs_close_in(f, g, n, last - 1)
+    prove if n / last > last { n / (last + 1) >= last } else { n / (last + 1) <= last }
+  }
+}
+
+proof fn pairs_are_proper(f: [Number], g: [Number], n: Int, last: Int) {
+  require n >= 2, last >= 1, (last + 1) * (last + 1) > n
+  claim pairs_up_to(f, g, n, last) == proper_at(f, g, n)
+
+  prove n / (last + 1) <= last
+
+  pairs_close_in(f, g, n, last)
+  whole_from_proper(f, g, n)
+}
+
+// Apart from n itself, no divisor is more than half of n.
+proof fn same_proper_splits(f: [Number], other: [Number], g: [Number], n: Int, last: Int) {
+  require last < n, every a in 1..n / 2 + 1 { value_at(f, a) == value_at(other, a) }
+  decreases last
+  claim splits_up_to(f, g, n, last) == splits_up_to(other, g, n, last)
+
+  if last >= 1 {
+    prove if n % last == 0 { last <= n / 2 }
+    same_proper_splits(f, other, g, n, last - 1)
+  }
+}
+
+proof fn quotient_grows(quotient: [Number], next: Number, h: [Number], g: [Number]) {
+  spec n = quotient.size + 1
+
+  require n >= 2, is_quotient(quotient, h, g), value_at(g, 1) == 1 or value_at(g, 1) == -1
+  require next.value() == (value_at(h, n) - splits_up_to(quotient, g, n, n - 1)) * value_at(g, 1)
+
+  claim is_quotient(quotient + [next], h, g)
+
+  prove every m in 1..n + 1 { product_at(quotient + [next], g, m) == value_at(h, m) } by {
+    same_proper_splits(quotient, quotient + [next], g, m, m - 1)
+  }
+}
