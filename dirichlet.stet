@@ -65,12 +65,34 @@ fn from_base(take base: Base, known_up_to: Int? = none) -> Function {
 
 // Returns the function whose values at 1, 2, 3, … are `values`, followed by what `then` says.
 pub fn from_table(values: [Int], then: Tail = :unknown) -> Function fails EmptyTable {
+  claim fails == values.is_empty()
+  claim if succeeds {
+    result.first.value() == values[0] and not result.is_known_multiplicative()
+  }
+
+  claim if succeeds {
+    every n: Int {
+      result.is_known_at(n) == (n <= values.size or then is not :unknown)
+    }
+  }
+
   from_number_table(values.map(value => Number(value)), then)
 }
 
 // The same as `from_table`, for values of any size, such as those that `values` returns.
 pub fn from_number_table(take values: List<Number>, then: Tail = :unknown) -> Function
     fails EmptyTable {
+  claim fails == (old values).is_empty()
+  claim if succeeds {
+    result.first == (old values)[0] and not result.is_known_multiplicative()
+  }
+
+  claim if succeeds {
+    every n: Int {
+      result.is_known_at(n) == (n <= (old values).size or then is not :unknown)
+    }
+  }
+
   if values.is_empty() { fail EmptyTable {} }
   given = Table.new(values, then)
   known_up_to = given.known_up_to()
@@ -79,7 +101,11 @@ pub fn from_number_table(take values: List<Number>, then: Tail = :unknown) -> Fu
 
 // Returns the function whose value at n is `rule(n)`. The rule is a named function, which may have
 // some of its arguments filled in, as in `digit_sum(_, 10)`.
-pub fn from_rule(take rule: fn(Int) -> Number) -> Function { from_base(:rule(rule)) }
+pub fn from_rule(take rule: fn(Int) -> Number) -> Function {
+  claim not result.is_known_multiplicative()
+
+  from_base(:rule(rule))
+}
 
 // Returns the multiplicative function whose value at a prime to a power is `rule(prime, exponent)`.
 // The exponent is at least 1. The value at 1 is 1, and any other is the product of the values at
@@ -91,6 +117,11 @@ pub fn from_prime_powers(take rule: fn(Int, Int) -> Number) -> Function {
 // Returns the Dirichlet product, whose value at n is the sum of `self(a) * other(b)` over every `a`
 // and `b` with `a * b == n`.
 pub fn Function.convolve(self, other: Function) -> Function {
+  claim result.first.value() == @first.value() * other.first.value()
+  claim every n: Int {
+    result.is_known_at(n) == (@is_known_at(n) and other.is_known_at(n))
+  }
+
   Function {
     product: @product.convolve(other.product),
     first: @first.mul(other.first),
@@ -103,6 +134,13 @@ pub fn Function.convolve(self, other: Function) -> Function {
 
 // Returns the function whose product with this one is `identity()`.
 pub fn Function.inverse(self) -> Function fails NoInverse {
+  claim fails == (@first.value() != 1 and @first.value() != -1)
+  claim if succeeds { result.first.value() * @first.value() == 1 }
+  claim if succeeds { result.known_up_to == @known_up_to }
+  claim if succeeds {
+    result.is_known_multiplicative() == @is_known_multiplicative()
+  }
+
   if not @first.is_unit() { fail NoInverse { first: @first } }
   Function { ..self, product: @product.inverse() }
 }
@@ -114,6 +152,8 @@ pub fn Function.is_known_multiplicative(self) -> Bool { @product.is_multiplicati
 
 // Returns the value at n. It only looks at n's divisors, so n may be as large as any Int.
 pub fn Function.at(self, n: Int) -> Number fails NotPositive | PastTable {
+  claim fails == (n < 1 or not @is_known_at(n))
+
   if n < 1 { fail NotPositive { asked: n } }
   @check_known(n)
   @product.at(n)
@@ -121,6 +161,8 @@ pub fn Function.at(self, n: Int) -> Number fails NotPositive | PastTable {
 
 // Returns the values at 1 to `count`, so item 0 is the value at 1.
 pub fn Function.values(self, count: Size) -> List<Number> fails PastTable {
+  claim fails == not @is_known_at(count)
+
   @check_known(count)
   @product.values(count)
 }
@@ -131,6 +173,8 @@ pub fn Function.values(self, count: Size) -> List<Number> fails PastTable {
 // or `squares()`, such as `divisor_sum()`, takes `√n` steps and almost no memory. A function from a
 // rule has no formula for its own totals, so it adds a pass over all n of its values.
 pub fn Function.total(self, n: Int) -> Number fails PastTable {
+  claim fails == (n >= 1 and not @is_known_at(n))
+
   if n < 1 { return Number(0) }
   @check_known(n)
   @product.total(n)
@@ -140,4 +184,9 @@ fn Function.check_known(self, n: Int) fails PastTable {
   if @known_up_to is some(known_up_to) and n > known_up_to {
     fail PastTable { asked: n, known_up_to }
   }
+}
+
+// For claims: whether every table that the function was made from reaches n.
+pub spec fn Function.is_known_at(self, n: Int) -> Bool {
+  if @known_up_to is some(last) { n <= last } else { true }
 }

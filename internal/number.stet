@@ -192,6 +192,7 @@ fn large_product(a: Number, b: Number) -> Number {
   }
 }
 
+// Two numbers are equal exactly when their values are.
 pub proof fn equal_by_value(a: Number, b: Number) {
   claim (a == b) == (a.value() == b.value())
 
