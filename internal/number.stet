@@ -2,7 +2,6 @@
 // functions do, so a list of a million takes one allocation where big.Integer would take a million.
 
 import big
-import hint
 
 type Form = small(Int) | large(Frozen<big.Integer>)
 
@@ -173,7 +172,6 @@ pub fn SumOfProducts.total(self) -> Number {
 fn large_sum(a: Number, b: Number) -> Number {
   claim result.value() == a.value() + b.value()
 
-  hint.no_inline()
   match (a.form, b.form) {
     (:small(x), :small(y)) => Number.from_i128(i128(x) + y)
     (:small(x), :large(y)) | (:large(y), :small(x)) => Number.from_integer(y.value.add_int(x))
@@ -184,7 +182,6 @@ fn large_sum(a: Number, b: Number) -> Number {
 fn large_product(a: Number, b: Number) -> Number {
   claim result.value() == a.value() * b.value()
 
-  hint.no_inline()
   match (a.form, b.form) {
     (:small(x), :small(y)) => Number.from_i128(i128(x) * y)
     (:small(x), :large(y)) | (:large(y), :small(x)) => Number.from_integer(y.value.mul_int(x))
