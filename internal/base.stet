@@ -80,8 +80,10 @@ pub fn Base.totals(self, n: Int, first: Int, last: Int) -> List<Number> {
   limits = List.filled_by(last - first + 1, i => n / (first + i))
   match self {
     :identity => limits.map(_ => Number(1))
+    // Here it would take longer to make the formula than to add the powers up.
+    :power(exponent) if exponent > n.isqrt() => @totals_by_adding(limits)
     :power(exponent) => {
-      formula = PowerSum.new(exponent, n)
+      formula = PowerSum.new(exponent)
       limits.map(limit => formula.up_to(limit))
     }
     :squares => limits.map(limit => Number(limit.isqrt()))

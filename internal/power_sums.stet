@@ -2,17 +2,14 @@
 
 import ./number { Number }
 
-// Works out `1^k + 2^k + … + n^k` for one k and any n up to a limit, in about k steps.
+// Works out `1^k + 2^k + … + n^k` for one k and any n, in about k steps. Making it takes k² steps.
 //
 // A power is a sum of falling products `i (i - 1) … (i - j + 1)`, weighted by the Stirling numbers
 // of the second kind, and the total of each of those is a longer falling product over `j + 1`.
-pub type PowerSum { exponent: Size, limit: Int, stirling: List<Number> }
+pub type PowerSum { exponent: Size, stirling: List<Number> }
 
-pub fn PowerSum.new(exponent: Size, limit: Int) -> PowerSum {
-  require limit >= 0
-
-  // A falling product that's longer than the limit is zero, so its weight isn't needed.
-  var stirling = List.filled(min(exponent, limit) + 1, Number(0))
+pub fn PowerSum.new(exponent: Size) -> PowerSum {
+  var stirling = List.filled(exponent + 1, Number(0))
   stirling[0] = Number(1)
   for _ in 0..exponent {
     for j in reverse 1..stirling.size {
@@ -22,11 +19,11 @@ pub fn PowerSum.new(exponent: Size, limit: Int) -> PowerSum {
     stirling[0] = Number(0)
   }
 
-  PowerSum { exponent, limit, stirling }
+  PowerSum { exponent, stirling }
 }
 
 pub fn PowerSum.up_to(self, n: Int) -> Number {
-  require 0 <= n <= @limit
+  require n >= 0
 
   if @exponent == 0 { return Number(n) }
   if @exponent == 1 { return Number.from_i128(i128(n) * (i128(n) + 1) / 2) }

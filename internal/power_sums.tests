@@ -1,9 +1,8 @@
 test "sums of powers agree with adding them up" {
   exponent = each(0..20)
-  limit = each(0, 1, 5, 40)
-  formula = PowerSum.new(exponent, limit)
+  formula = PowerSum.new(exponent)
   var sum = Number(0)
-  for n in 0..limit + 1 {
+  for n in 0..=40 {
     expect formula.up_to(n) == sum
     sum = sum.add(Number(n + 1).pow(exponent))
   }
@@ -11,7 +10,7 @@ test "sums of powers agree with adding them up" {
 
 test "the sum of the cubes is the square of the sum, up to the largest Int" {
   n = Int.max_value()
-  expect PowerSum.new(3, n).up_to(n) == PowerSum.new(1, n).up_to(n).pow(2)
+  expect PowerSum.new(3).up_to(n) == PowerSum.new(1).up_to(n).pow(2)
 }
 
 test "geometric sums agree with adding them up" {

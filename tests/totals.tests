@@ -69,3 +69,8 @@ test "a product of two formulas agrees with the general method, on both sides of
   // This table is the identity, but it makes a third factor.
   expect f.total(n) == f.convolve(dirichlet.from_table([1], then: :zeros)).total(n)
 }
+
+test "a short total of a huge power doesn't wait for a formula" {
+  expect dirichlet.power(1 << 50).total(1) == Number(1)
+  expect dirichlet.divisor_sum(100_000).total(2) == Number(2).pow(100_000).add(Number(2))
+}
