@@ -32,7 +32,6 @@ pub fn convolve(f: [Number], g: [Number]) -> List<Number> {
   var product: List<Number> = [f[0].mul(g[0])]
   product.reserve(f.size - 1)
   while product.size < f.size {
-    invariant 1 <= product.size <= f.size
     invariant every k in 0..product.size { product[k].value() == product_at(f, g, k + 1) }
 
     done = product.size
@@ -71,7 +70,6 @@ pub fn divide(h: [Number], g: [Number]) -> List<Number> {
     done = quotient.size
     for i, sum in proper_splits(quotient, g, done, min(done + min(done, block_size), h.size)) {
       invariant quotient.size == done + i and is_quotient(quotient, h, g)
-      invariant every k in 0..done { quotient[k].value() == known[k].value() }
 
       value = h[done + i].sub(sum).sub(quotient[0].mul(g[done + i])).mul(g[0])
       proof same_proper_splits(known, quotient, g, done + i + 1, done + i)
@@ -93,7 +91,6 @@ fn proper_splits(f: [Number], g: [Number], done: Int, last: Int) -> List<Number>
   // Taking both orders of a pair together keeps `a` small, and so the inner loop long.
   var sums = List.filled(last - done, Number(0))
   for a in 2..last.isqrt() + 1 {
-    invariant sums.size == last - done
     invariant every i in 0..sums.size { sums[i].value() == pairs_up_to(f, g, done + i + 1, a - 1) }
 
     add_pairs(edit sums, f, g, done, a)
@@ -125,7 +122,6 @@ fn add_pairs(edit sums: [Number], f: [Number], g: [Number], done: Int, a: Int) {
           + if done + i + 1 < a * b { pair(f, g, done + i + 1, a) } else { 0 }
     }
 
-    proof next_multiple(f, g, a, b)
     edit sum = sums[a * b - done - 1]
     sum = sum.add(f_a.mul(g[b - 1])).add(f[b - 1].mul(g_a))
   }

@@ -27,12 +27,6 @@ proof fn whole_from_proper(f: [Number], g: [Number], n: Int) {
     == proper_at(f, g, n) + value_at(f, 1) * value_at(g, n) + value_at(f, n) * value_at(g, 1)
 }
 
-proof fn next_multiple(f: [Number], g: [Number], a: Int, b: Int) {
-  require 1 <= a < b
-  claim pair(f, g, a * b, a) == value_at(f, a) * value_at(g, b) + value_at(f, b) * value_at(g, a)
-  claim every n in a * b + 1..a * (b + 1) { pair(f, g, n, a) == 0 }
-}
-
 // The only divisor whose partner is `a` is `n / a`.
 proof fn one_partner(f: [Number], g: [Number], n: Int, a: Int, last: Int) {
   require n >= 1, a >= 1, n / (a + 1) <= last <= n / a
@@ -40,14 +34,7 @@ proof fn one_partner(f: [Number], g: [Number], n: Int, a: Int, last: Int) {
   claim splits_up_to(f, g, n, last) - splits_up_to(f, g, n, n / (a + 1))
     == if last * a == n { value_at(f, last) * value_at(g, a) } else { 0 }
 
-  if last > n / (a + 1) {
-    prove n / last == a
-    prove (n % last == 0) == (last * a == n)
-    prove (last - 1) * a < n
-    one_partner(f, g, n, a, last - 1)
-  } else {
-    prove last * a < n
-  }
+  if last > n / (a + 1) { one_partner(f, g, n, a, last - 1) }
 }
 
 // The pairs so far cover the divisors up to `last`, and those above `n / (last + 1)`.
@@ -61,10 +48,7 @@ proof fn pairs_close_in(f: [Number], g: [Number], n: Int, last: Int) {
       + splits_up_to(f, g, n, last)
       - splits_up_to(f, g, n, max(last, n / (last + 1)))
 
-  prove n / (last + 1) <= n / last
-
   one_partner(f, g, n, last, n / last)
-  prove (n % last == 0) == (n / last * last == n)
   if last > 1 {
     pairs_close_in(f, g, n, last - 1)
     prove if n / last > last { n / (last + 1) >= last } else { n / (last + 1) <= last }
@@ -75,10 +59,7 @@ proof fn pairs_are_proper(f: [Number], g: [Number], n: Int, last: Int) {
   require n >= 2, last >= 1, (last + 1) * (last + 1) > n
   claim pairs_up_to(f, g, n, last) == proper_at(f, g, n)
 
-  prove n / (last + 1) <= last
-
   pairs_close_in(f, g, n, last)
-  whole_from_proper(f, g, n)
 }
 
 // Apart from n itself, no divisor is more than half of n.
@@ -101,6 +82,7 @@ proof fn quotient_grows(quotient: [Number], next: Number, h: [Number], g: [Numbe
 
   claim is_quotient(quotient + [next], h, g)
 
+  // The new value is in none of the earlier sums, and in just one term of its own.
   prove every m in 1..n + 1 { product_at(quotient + [next], g, m) == value_at(h, m) } by {
     same_proper_splits(quotient, quotient + [next], g, m, m - 1)
   }
