@@ -49,6 +49,11 @@ pub fn Product.inverse(self) -> Product {
 
 // Products and inverses of multiplicative functions are multiplicative.
 pub fn Product.is_multiplicative(self) -> Bool {
+  // Values that a caller chose freely are never taken on trust.
+  claim if result {
+    every factor in @factors { factor.base is not :table(_) | :rule(_) | :exponential(_) }
+  }
+
   @factors.all(factor => factor.base.is_multiplicative())
 }
 
