@@ -15,3 +15,11 @@
    values look right.
 6. I get the same values singly as in bulk, and a running total is their sum.
 7. A value that my table doesn't give is never made up.
+
+## Other rules
+- A total up to a number below 1 is 0, and `values(0)` is empty.
+- Equal tables, and the same rule with the same arguments, cancel against their inverses. So a
+  product gets the shortcut back once its tables and plain rules have all canceled.
+- `from_rule` calls its rule at 1 straight away. A rule may be called more than once for a number.
+- A prime-power rule is only called with a prime and an exponent of at least 1.
+- Functions can't be compared with `==`, since different recipes can have the same values.
