@@ -17,7 +17,7 @@ fn by_trial_division(n: Int) -> List<Int> {
   primes
 }
 
-test "small numbers agree with trial division, on both sides of its limit" {
+test "small numbers agree with plain trial division, on both sides of its limit" {
   for n in 1..70_000 { expect with_repeats(n) == by_trial_division(n) }
 }
 
@@ -26,8 +26,53 @@ test "a product has the primes of both its parts" (a: u32, b: u32) {
   expect with_repeats(x * y) == (by_trial_division(x) + by_trial_division(y)).sorted()
 }
 
-test "products of primes just past the limit of trial division are split" {
-  primes = List.filled_by(200, i => trial_limit + i).filter(n => by_trial_division(n).size == 1)
+fn primes_from(first: Int, span: Size) -> List<Int> {
+  List.filled_by(span, i => first + i).filter(n => by_trial_division(n).size == 1)
+}
+
+test "products of primes around the limit of trial division are split" {
+  primes = primes_from(trial_limit - 50, 200)
+  for p in primes {
+    for q in primes {
+      expect with_repeats(p * q) == [min(p, q), max(p, q)]
+      expect with_repeats(p * p * q) == [p, p, q].sorted()
+      expect with_repeats(p * p * q * q) == [p, p, q, q].sorted()
+    }
+  }
+}
+
+test "two primes of any size are split" {
+  (p, q) =
+    (primes_from(1 << each(17, 21, 25, 29), 60)[0], primes_from(1 << each(20, 31, 33), 60)[0])
+  expect with_repeats(p * q) == [min(p, q), max(p, q)]
+}
+
+test "the curves find a divisor without help, in both kinds of arithmetic" {
+  q = primes_from(1 << each(20, 27, 28, 33, 38), 60)[0]
+  for p in primes_from(1 << 22, 300) {
+    divisor = curves.find_divisor(Modulus.new(p * q))
+    expect divisor == p or divisor == q
+  }
+}
+
+test "the test for primes agrees with trial division" {
+  first = each(65_537, 1_000_001, 4_294_966_001)
+  for n in first..first + 3000 by 2 {
+    if n.isqrt().pow(2) == n { continue }
+    expect primality.is_prime(Modulus.new(n)) == (by_trial_division(n).size == 1)
+  }
+}
+
+test "composites that pass either half of the test for primes fail the other" {
+  strong_to_base_two = [74_665, 80_581, 85_489, 88_357, 90_751, 3_215_031_751, 2_152_302_898_747]
+  extra_strong_lucas = [72_389, 73_919, 75_077, 100_127, 113_573, 125_249, 137_549]
+  for n in strong_to_base_two.list() + extra_strong_lucas.list() {
+    expect not primality.is_prime(Modulus.new(n))
+  }
+}
+
+test "high powers of primes are split" {
+  primes = primes_from(256, 200)
   for p in primes {
     for q in primes {
       expect with_repeats(p * q) == [min(p, q), max(p, q)]
@@ -45,6 +90,6 @@ test "the hardest Ints are split" {
   expect with_repeats(3_037_000_493 * 3_037_000_493) == [3_037_000_493, 3_037_000_493]
   expect with_repeats(3_037_000_453 * 3_037_000_493) == [3_037_000_453, 3_037_000_493]
 
-  // This passes for a prime with every witness but the last.
+  // This passes the strong test for primes to each of the first eleven prime bases.
   expect with_repeats(3_825_123_056_546_413_051) == [149_491, 747_451, 34_233_211]
 }

@@ -69,7 +69,7 @@ fn Product.values_by_sieve(self, count: Size) -> List<Number> {
 
   var values = List<Number>()
   values.reserve(count)
-  sieve = Sieve.new(count, part => @at_divisors([part]))
+  sieve = Sieve.new(count, part => @at_powers(part))
   sieve.each(prime => @at_prime(prime), value => values.push(value))
   values
 }
@@ -98,7 +98,36 @@ pub fn Product.at(self, n: Int) -> Number {
 fn Product.at_by_prime_powers(self, n: Int) -> Number {
   proved require @is_multiplicative()
 
-  primes.multiply_over(n, part => @at_divisors([part])[part.exponent])
+  primes.multiply_over(n, part => {
+    if part.exponent == 1 { @at_prime(part.prime) } else { @at_powers(part)[part.exponent] }
+  })
+}
+
+// Returns the values at a prime's powers, from 0 up to the exponent.
+fn Product.at_powers(self, part: PrimePower) -> List<Number> {
+  var series = List.filled(part.exponent + 1, Number(0))
+  series[0] = Number(1)
+  for factor in @factors {
+    // At a prime, a power's values are the series of `1 / (1 - ratio * x)`, and the squares' are
+    // that of `1 / (1 - x²)`. A factor that's taken a few times is worked in, once for each.
+    (ratio, gap) = match factor.base {
+      :power(k) => (Number(part.prime).pow(k), 1)
+      :squares => (Number(1), 2)
+      else => return @at_divisors([part])
+    }
+
+    times = factor.exponent.to_int() else return @at_divisors([part])
+    if not -8 <= times <= 8 { return @at_divisors([part]) }
+    for _ in 0..times {
+      for i in gap..series.size { series[i] = series[i].add(ratio.mul(series[i - gap])) }
+    }
+
+    for _ in times..0 {
+      for i in reverse gap..series.size { series[i] = series[i].sub(ratio.mul(series[i - gap])) }
+    }
+  }
+
+  series
 }
 
 // Returns the values at the divisors of the product of `parts`, in the order of `divisors.list`.

@@ -17,7 +17,7 @@ pub type Sieve { limit: Int, small_primes: List<Series> }
 pub fn Sieve.new(limit: Int, at_powers: fn(PrimePower) -> List<Number>) -> Sieve {
   require limit >= 0
 
-  small_primes = primes_up_to(limit.isqrt()).map(prime => {
+  small_primes = primes.up_to(limit.isqrt()).map(prime => {
     var exponent = 1, power = prime
     while power <= limit / prime { (exponent, power) = (exponent + 1, power * prime) }
     Series { prime, values: at_powers(PrimePower { prime, exponent }) }
@@ -67,16 +67,4 @@ fn Series.apply(self, done: Int, edit values: [Number], edit found: [Int]) {
       at += power
     }
   }
-}
-
-// The sieve of Eratosthenes.
-fn primes_up_to(limit: Int) -> List<Int> {
-  var is_composite = List.filled(limit + 1, false), found = List<Int>()
-  for n in 2..limit + 1 {
-    if is_composite[n] { continue }
-    found.push(n)
-    for k in n..limit / n + 1 { is_composite[k * n] = true }
-  }
-
-  found
 }
