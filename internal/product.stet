@@ -8,6 +8,7 @@ import ./base { Base }
 import ./bulk
 import ./divisors
 import ./number { Number }
+import ./periodic
 import ./primes { PrimePower }
 import ./quotients { Totals }
 import ./sieve { Sieve }
@@ -91,8 +92,28 @@ pub fn Product.at(self, n: Int) -> Number {
   require n >= 1
 
   if @is_multiplicative() { return @at_by_prime_powers(n) }
-  values = @at_divisors(primes.factorize(n))
+  parts = primes.factorize(n)
+  for i, factor in @factors {
+    if factor.exponent != Number(-1) { continue }
+    :table(table) = factor.base else continue
+    period = table.period() else continue
+    if not periodic.is_worthwhile(parts, period) { continue }
+    values = table.first_ints(period) else continue
+    value = if @factors.size == 1 {
+      periodic.inverse_at(parts, values)
+    } else {
+      periodic.quotient_at(parts, values, order => @without(i).at_divisors(order))
+    }
+
+    return value else continue
+  }
+
+  values = @at_divisors(parts)
   values[values.size - 1]
+}
+
+fn Product.without(self, index: Int) -> Product {
+  Product { factors: @factors[..index].list() + @factors[index + 1..].list() }
 }
 
 fn Product.at_by_prime_powers(self, n: Int) -> Number {

@@ -22,6 +22,18 @@ pub fn Table.known_up_to(self) -> Int? {
   if @tail is :unknown { @values.size } else { none }
 }
 
+// Returns the table's length, if it repeats.
+pub fn Table.period(self) -> Int? {
+  if @tail is :repeats { @values.size } else { none }
+}
+
+// Returns the values at 1 to `count`, if they all fit in Ints.
+pub fn Table.first_ints(self, count: Size) -> List<Int>? {
+  var values = List<Int>()
+  for n in 1..=count { values.push(try @at(n).to_int()) }
+  values
+}
+
 pub fn Table.at(self, n: Int) -> Number {
   require n >= 1
 

@@ -1,0 +1,46 @@
+import dirichlet
+
+fn expect_agreement(n: Int, table: [Int], dividend: fn(Int) -> Number) {
+  parts = primes.factorize(n)
+  points = divisors.list(parts)
+  g = points.map(d => Number(table[(d - 1) % table.size]))
+  h = points.map(dividend)
+  expect quotient_at(parts, table, order => divisors.list(order).map(dividend))
+    == divisors.divide(parts, h, g)[points.size - 1]
+
+  identity = points.map(d => Number(Int(d == 1)))
+  expect inverse_at(parts, table) == divisors.divide(parts, identity, g)[points.size - 1]
+}
+
+type Small = Int where -100 <= it <= 100
+type Exponent = Int where 0 <= it <= 3
+
+test "a repeating table divides as it does pair by pair" (
+  exponents: [Exponent; 5],
+  rest: List<Small>,
+) {
+  var n = 1
+  for i, prime in [2, 3, 5, 7, 11] { n *= prime.pow(exponents[i]) }
+  expect_agreement(n, [each(1, -1)].list() + rest.map(value => Int(value)), d => Number(d % 13 - 6))
+}
+
+test "every short period is right, whichever of the primes it shares" {
+  table = List.filled_by(each(1..=16), i => if i == 0 { -1 } else { i * i % 11 - 5 })
+  expect_agreement(each(1, 13, 720_720, 2_822_400), table, d => Number(d))
+}
+
+test "values with many digits are exact" {
+  expect_agreement(
+    each(1 << 24, 3 << 20, 720_720 * 8),
+    [1, -150, 100, -99, 7],
+    d => Number(d).pow(4),
+  )
+}
+
+test "a table with huge values is left to the plain method" {
+  expect inverse_at(primes.factorize(30), [1, Int.min_value()]) is none
+
+  f = dirichlet.from_table([1, 1 << each(10, 40)], then: :repeats).inverse()
+  even = f.at(2).neg()
+  expect f.at(1 << 60) == even.neg().mul(Number(1).sub(even).pow(59))
+}
