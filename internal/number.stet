@@ -1,14 +1,20 @@
-// Whole numbers of any size, which allocate nothing while they fit in an Int. Most values of most
+// Whole numbers of any size, which allocate nothing while they fit in 96 bits. Most values of most
 // functions do, so a list of a million takes one allocation where big.Integer would take a million.
 
 import big
 
-type Form = small(Int) | large(Frozen<big.Integer>)
+// The middle case has a high and a low part, and takes no more room than the others.
+type Form = small(Int) | wide(i32, u64) | large(Frozen<big.Integer>)
+
+const wide_limit: i128 = 1 << 95
+
+inline fn join(high: i32, low: u64) -> i128 { i128(high) * (1 << 64) + low }
 
 // An exact whole number of any size.
 pub type Number { form: Form }
   // Each number has just one form, so `==` compares values.
-  claim if @form is :large(n) { n.value.to_int() is none }
+  claim if @form is :wide(high, low) { not Int.min_value() <= join(high, low) <= Int.max_value() }
+  claim if @form is :large(n) { not -wide_limit <= n.value.value() < wide_limit }
 
 pub Number is Equal
 
@@ -16,6 +22,7 @@ pub Number is Shown {
   fn text(self) -> Text {
     match @form {
       :small(n) => "{n}"
+      :wide(high, low) => "{join(high, low)}"
       :large(n) => n.value.decimal()
     }
   }
@@ -25,6 +32,7 @@ pub Number is Shown {
 pub spec fn Number.value(self) -> Int {
   match @form {
     :small(n) => n
+    :wide(high, low) => join(high, low)
     :large(n) => n.value.value()
   }
 }
@@ -38,16 +46,33 @@ pub fn Number.new(n: Int) -> Number {
 pub fn Number.from_integer(take n: big.Integer) -> Number {
   claim result.value() == (old n).value()
 
-  if n.to_int() is some(small) { Number(small) } else { Number { form: :large(Frozen.of(n)) } }
+  if n.to_i128() is some(exact) and -wide_limit <= exact < wide_limit {
+    return Number.from_i128(exact)
+  }
+
+  Number { form: :large(Frozen.of(n)) }
 }
 
-pub fn Number.from_i128(n: i128) -> Number {
+pub inline fn Number.from_i128(n: i128) -> Number {
   claim result.value() == n
 
   if Int.of(n) is some(small) {
     Number(small)
+  } else if -wide_limit <= n < wide_limit {
+    Number { form: :wide(i32(n >> 64), u64.wrap(n)) }
   } else {
-    Number.from_integer(big.Integer.from_i128(n))
+    Number { form: :large(Frozen.of(big.Integer.from_i128(n))) }
+  }
+}
+
+// Returns the number if it's of a size that allocates nothing.
+inline fn Number.unboxed(self) -> i128? {
+  claim if result is some(n) { n == @value() and -wide_limit <= n < wide_limit }
+
+  match @form {
+    :small(n) => i128(n)
+    :wide(high, low) => join(high, low)
+    :large(_) => none
   }
 }
 
@@ -64,6 +89,7 @@ pub fn Number.to_integer(self) -> big.Integer {
 
   match @form {
     :small(n) => big.Integer.from_int(n)
+    :wide(high, low) => big.Integer.from_i128(join(high, low))
     :large(n) => n.value
   }
 }
@@ -98,7 +124,7 @@ pub inline fn Number.sub(self, other: Number) -> Number {
     return Number(difference)
   }
 
-  large_sum(self, large_product(other, Number(-1)))
+  large_difference(self, other)
 }
 
 pub inline fn Number.mul(self, other: Number) -> Number {
@@ -138,6 +164,10 @@ pub fn Number.exact_div(self, divisor: Number) -> Number? {
     return if n % d == 0 { Number(n / d) } else { none }
   }
 
+  if @unboxed() is some(n) and divisor.unboxed() is some(d) and d > 0 {
+    return if n % d == 0 { Number.from_i128(n / d) } else { none }
+  }
+
   division = try @to_integer().div_rem_truncated(divisor.to_integer())
   if division.remainder.is_zero() { Number.from_integer(division.quotient) } else { none }
 }
@@ -172,21 +202,38 @@ pub fn SumOfProducts.total(self) -> Number {
 fn large_sum(a: Number, b: Number) -> Number {
   claim result.value() == a.value() + b.value()
 
-  match (a.form, b.form) {
-    (:small(x), :small(y)) => Number.from_i128(i128(x) + y)
-    (:small(x), :large(y)) | (:large(y), :small(x)) => Number.from_integer(y.value.add_int(x))
-    (:large(x), :large(y)) => Number.from_integer(x.value.add(y.value))
-  }
+  if a.unboxed() is some(x) and b.unboxed() is some(y) { return Number.from_i128(x + y) }
+  Number.from_integer(match (a.form, b.form) {
+    (:small(x), :large(y)) | (:large(y), :small(x)) => y.value.add_int(x)
+    (:large(x), :large(y)) => x.value.add(y.value)
+    (:large(x), _) => x.value.add(b.to_integer())
+    (_, :large(y)) => y.value.add(a.to_integer())
+    else => a.to_integer().add(b.to_integer())
+  })
+}
+
+fn large_difference(a: Number, b: Number) -> Number {
+  claim result.value() == a.value() - b.value()
+
+  if a.unboxed() is some(x) and b.unboxed() is some(y) { return Number.from_i128(x - y) }
+  large_sum(a, large_product(b, Number(-1)))
 }
 
 fn large_product(a: Number, b: Number) -> Number {
   claim result.value() == a.value() * b.value()
 
-  match (a.form, b.form) {
-    (:small(x), :small(y)) => Number.from_i128(i128(x) * y)
-    (:small(x), :large(y)) | (:large(y), :small(x)) => Number.from_integer(y.value.mul_int(x))
-    (:large(x), :large(y)) => Number.from_integer(x.value.mul(y.value))
+  if a.form is :small(x) and b.form is :small(y) { return Number.from_i128(i128(x) * y) }
+  if a.unboxed() is some(x) and b.unboxed() is some(y) and x.checked_mul(y) is some(product) {
+    return Number.from_i128(product)
   }
+
+  Number.from_integer(match (a.form, b.form) {
+    (:small(x), :large(y)) | (:large(y), :small(x)) => y.value.mul_int(x)
+    (:large(x), :large(y)) => x.value.mul(y.value)
+    (:large(x), _) => x.value.mul(b.to_integer())
+    (_, :large(y)) => y.value.mul(a.to_integer())
+    else => a.to_integer().mul(b.to_integer())
+  })
 }
 
 // Two numbers are equal exactly when their values are.

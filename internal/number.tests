@@ -1,6 +1,6 @@
 // Numbers on both sides of each place where the form changes.
 fn edges() -> List<big.Integer> {
-  [0, 31, 32, 63, 64, 127, 128].flat_map(bits => {
+  [0, 31, 32, 63, 64, 95, 96, 127, 128].flat_map(bits => {
     power = big.Integer.from_int(1).shl(bits)
     [-1, 0, 1].flat_map(step => [power.add_int(step), power.add_int(step).neg()].list())
   })
