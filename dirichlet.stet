@@ -5,6 +5,7 @@ pub module
 part standard
 
 import ./internal/base { Base }
+import ./internal/column { Column }
 import ./internal/number
 import ./internal/product { Product }
 import ./internal/table { Table }
@@ -58,9 +59,9 @@ NoInverse is Shown {
   }
 }
 
-fn from_base(take base: Base, known_up_to: Int? = none) -> Function {
+fn from_base(take base: Base) -> Function {
   first = base.at(1)
-  Function { product: Product.of(base), first, known_up_to }
+  Function { product: Product.of(base), first, known_up_to: none }
 }
 
 // Returns the function whose values at 1, 2, 3, … are `values`, followed by what `then` says.
@@ -76,7 +77,8 @@ pub fn from_table(values: [Int], then: Tail = :unknown) -> Function fails EmptyT
     }
   }
 
-  from_number_table(values.map(value => Number(value)), then)
+  if values.is_empty() { fail EmptyTable {} }
+  from_column(Column.filled_by(values.size, i => Number(values[i])), Number(values[0]), then)
 }
 
 // The same as `from_table`, for values of any size, such as those that `values` returns.
@@ -94,9 +96,14 @@ pub fn from_number_table(take values: List<Number>, then: Tail = :unknown) -> Fu
   }
 
   if values.is_empty() { fail EmptyTable {} }
-  given = Table.new(values, then)
-  known_up_to = given.known_up_to()
-  from_base(:table(Frozen.of(given)), known_up_to)
+  from_column(Column.filled_by(values.size, i => values[i]), values[0], then)
+}
+
+fn from_column(take values: Column, take first: Number, then: Tail) -> Function {
+  require not values.cells.is_empty()
+
+  known_up_to: Int? = if then is :unknown { values.cells.size } else { none }
+  Function { product: Product.of(:table(Frozen.of(Table.new(values, then)))), first, known_up_to }
 }
 
 // Returns the function whose value at n is `rule(n)`. The rule is a named function, which may have

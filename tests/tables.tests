@@ -46,3 +46,19 @@ test "a product is known as far as its shortest table" {
 
 expect dirichlet.from_table([]) fails EmptyTable {}
 expect dirichlet.from_table([1]).convolve(dirichlet.from_table([2])).values(0).is_empty()
+
+test "a long table's totals are the sums of its values" {
+  values = List.filled_by(70_001, i => if i % 9999 == 5 { Int.min_value() } else { i % 11 - 4 })
+  f = dirichlet.from_table(values, then: :repeats)
+  var sum = Number(0)
+  for n in 1..=2 * values.size {
+    sum = sum.add(Number(values[(n - 1) % values.size]))
+    if n % 37 == 0 or n % values.size <= 1 { expect f.total(n) == sum }
+  }
+}
+
+test "equal tables cancel, whichever call made them" {
+  ints = dirichlet.from_table([1, Int.min_value(), 3], then: :zeros)
+  numbers = dirichlet.from_number_table(ints.values(3), then: :zeros)
+  expect ints.convolve(numbers.inverse()).is_known_multiplicative()
+}
