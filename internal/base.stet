@@ -1,8 +1,10 @@
 // The functions that all others are made from.
 
+import ./column { Source }
 import ./number { Number, SumOfProducts }
 import ./power_sums { PowerSum }
 import ./primes
+import ./product { Product }
 import ./sieve { Sieve }
 import ./table { Table }
 
@@ -112,12 +114,11 @@ fn Base.totals_by_adding(self, limits: [Int]) -> List<Number> {
 
 // Calls `visit` with the values at 1 to `count`, in order.
 fn Base.each(self, count: Int, visit: fn(Number)) {
-  if self is :prime_powers(rule) {
-    sieve = Sieve.new(count, part => {
-      List.filled_by(part.exponent + 1, k => if k == 0 { Number(1) } else { rule(part.prime, k) })
-    })
-
-    sieve.each(prime => rule(prime, 1), visit)
+  if self is :prime_powers(_) {
+    sieve = Sieve.new(Product.of(self), count)
+    for start in 0..count by column.block_size {
+      sieve.produce(start, min(column.block_size, count - start), (_, value) => visit(value))
+    }
   } else {
     for i in 0..count { visit(@at(i + 1)) }
   }

@@ -4,6 +4,7 @@
 // arithmetic could make factoring slow, but not wrong.
 
 import big
+import ./floats { rounder }
 import ./montgomery { Modulus }
 import ./primes
 
@@ -30,9 +31,6 @@ inline fn by_lane<T: Plain>(zero: T, lane: fn(Int) -> T) -> [T; lanes] {
   row
 }
 
-// Adding this to a float and taking it away again rounds it to a whole number.
-const rounder = 6_755_399_441_055_744.0
-
 data Floats { n: F64, reciprocal: F64 }
 
 Floats is Ring {
@@ -41,7 +39,7 @@ Floats is Ring {
   inline fn row(self, numbers: [Int; lanes]) -> [F64; lanes] { by_lane(0.0, k => F64(numbers[k])) }
 
   inline fn numbers(self, row: [F64; lanes]) -> [Int; lanes] {
-    by_lane(0, k => row[k].to_int() else 0)
+    by_lane(0, k => floats.whole(row[k]))
   }
 
   inline fn add(self, a: [F64; lanes], b: [F64; lanes]) -> [F64; lanes] {

@@ -6,6 +6,7 @@
 // primes so far. Taking in the prime p then adds `sum(d / p, r * p)` to it.
 
 import ./divisors
+import ./floats { rounder }
 import ./number { Number, SumOfProducts }
 import ./primes { PrimePower }
 
@@ -15,9 +16,6 @@ const lanes = 8
 // Floats add and multiply whole numbers exactly, as long as each result is below 2^53. So the
 // inverse is found a digit at a time, in a base that keeps every result below 2^51.
 type Row = [F64; lanes]
-
-// Adding this to such a float leaves it in the lowest bits, rounded to a whole number.
-const rounder = 6_755_399_441_055_744.0
 
 // Convolves a row with a fixed function. Item i is what 1 in lane i turns into.
 type Matrix = [Row; lanes]
@@ -343,9 +341,7 @@ inline fn split(row: Row, base: F64) -> (Row, Row) {
 
 inline fn to_ints(row: Row) -> [Int; lanes] {
   var ints = [0; lanes]
-  for k in 0..lanes {
-    ints[k] = Int.wrap((row[k] + rounder).bits() -% rounder.bits())
-  }
+  for k in 0..lanes { ints[k] = floats.whole(row[k]) }
 
   ints
 }

@@ -6,6 +6,7 @@
 import big
 import ./base { Base }
 import ./bulk
+import ./column
 import ./divisors
 import ./number { Number }
 import ./periodic
@@ -68,16 +69,31 @@ pub fn Product.values(self, count: Size) -> List<Number> {
 fn Product.values_by_sieve(self, count: Size) -> List<Number> {
   proved require @is_multiplicative()
 
-  var values = List<Number>()
-  values.reserve(count)
-  sieve = Sieve.new(count, part => @at_powers(part))
-  sieve.each(prime => @at_prime(prime), value => values.push(value))
+  var values = List.filled(count, Number(0))
+  column.fill_list(edit values, Sieve.new(self, count))
   values
+}
+
+// Returns the coefficients, highest first, of a polynomial that gives the value at every prime. It
+// returns none unless the degree is low and the coefficients' sizes add up to at most `limit`.
+pub fn Product.polynomial_at_primes(self, limit: Int) -> List<Int>? {
+  var coefficients = List<Int>(), room = limit
+  for factor in @factors {
+    if factor.base is :squares { continue }
+    :power(degree) = factor.base else return none
+    coefficient = try factor.exponent.to_int()
+    if degree > 8 or not -room <= coefficient <= room { return none }
+    room -= coefficient.abs()
+    coefficients.grow_to(degree + 1, 0)
+    coefficients[degree] = coefficient
+  }
+
+  coefficients.reversed()
 }
 
 // A prime only splits into 1 and itself. So where the first values are 1, a product adds the values
 // at a prime, and an inverse negates them.
-fn Product.at_prime(self, prime: Int) -> Number {
+pub fn Product.at_prime(self, prime: Int) -> Number {
   proved require @is_multiplicative()
 
   var sum = Number(0)
@@ -125,7 +141,7 @@ fn Product.at_by_prime_powers(self, n: Int) -> Number {
 }
 
 // Returns the values at a prime's powers, from 0 up to the exponent.
-fn Product.at_powers(self, part: PrimePower) -> List<Number> {
+pub fn Product.at_powers(self, part: PrimePower) -> List<Number> {
   var series = List.filled(part.exponent + 1, Number(0))
   series[0] = Number(1)
   for factor in @factors {

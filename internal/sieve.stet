@@ -1,70 +1,224 @@
 // Lists a multiplicative function's values from its values at prime powers, in about `n log log n`
 // steps. It works on a block at a time, so it needs memory only for about the square root of n.
+//
+// A block is first worked out in floats. A product of whole numbers is exact there if it comes out
+// below 2^51, since no factor but 0 makes it smaller. Up to 2^100, it's near enough that the same
+// product modulo 2^64 pins it down. Only past that is the block done again in Numbers.
 
+import ./column { Source }
+import ./floats { exact_limit, whole }
 import ./number { Number }
 import ./primes { PrimePower }
+import ./product { Product }
 
-// Blocks of this size fit in a processor's second-level cache.
-const cached_block_size = 1 << 14
+// 2^100.
+const near_limit = exact_limit * 562_949_953_421_312.0
 
-// A prime, and the function's values at its powers from 0 up.
-type Series { prime: Int, values: List<Number> }
+// The low powers of 2, 3 and 5 make a third of the steps. They repeat with this period, so they're
+// copied from a pattern.
+const period = 16 * 9 * 25
 
-pub type Sieve { limit: Int, small_primes: List<Series> }
+// A number's value so far, and the part of the number that has been accounted for.
+type Slot = [F64; 2]
 
-// Prepares to find the values up to `limit`. `at_powers` returns the values at a prime's powers,
-// from 0 up to the exponent that it's given.
-pub fn Sieve.new(limit: Int, at_powers: fn(PrimePower) -> List<Number>) -> Sieve {
-  require limit >= 0
+// A prime's power, and the function's value there in each kind of arithmetic.
+data Power { power: Int, value: Number, slot: Slot, low_bits: u64 }
 
-  small_primes = primes.up_to(limit.isqrt()).map(prime => {
-    var exponent = 1, power = prime
-    while power <= limit / prime { (exponent, power) = (exponent + 1, power * prime) }
-    Series { prime, values: at_powers(PrimePower { prime, exponent }) }
-  })
+data Series { prime: Int, powers: List<Power> }
 
-  Sieve { limit, small_primes }
+pub type Sieve {
+  product: Product,
+  small_primes: List<Series>,
+  // If it's there, the value at a larger prime is the polynomial with these coefficients, highest
+  // first. They're too small to cancel much of the highest term.
+  polynomial: List<Int>?,
+  pattern: List<Slot>,
 }
 
-// Calls `visit` with each value from 1 to the limit, in order. `at_prime` gives the value at a
-// prime that's above the limit's square root, of which a number has at most one.
-pub fn Sieve.each(self, at_prime: fn(Int) -> Number, visit: fn(Number)) {
-  var done = 0
-  while done < @limit {
-    // Each block looks at every small prime, so it mustn't be short beside their list.
-    size = min(max(cached_block_size, 4 * @small_primes.size), @limit - done)
-    var values = List.filled(size, Number(1)), found = List.filled(size, 1)
-    for series in @small_primes { series.apply(done, edit values, edit found) }
-    for i, value in values {
-      rest = (done + i + 1) / found[i]
-      visit(if rest == 1 or value.is_zero() { value } else { value.mul(at_prime(rest)) })
-    }
+// Prepares to find the values up to `limit`.
+pub fn Sieve.new(take product: Product, limit: Int) -> Sieve {
+  proved require product.is_multiplicative()
+  require limit >= 0
 
-    done += size
+  root = limit.isqrt()
+  small_primes = primes.up_to(root).map(prime => {
+    var exponent = 1, power = prime
+    while power <= limit / prime { (exponent, power) = (exponent + 1, power * prime) }
+    values = product.at_powers(PrimePower { prime, exponent })
+    Series {
+      prime,
+      powers: List.filled_by(exponent, i => Power.new(prime.pow(i + 1), values[i + 1])),
+    }
+  })
+
+  polynomial = product.polynomial_at_primes(root / 2)
+  var sieve = Sieve { product, small_primes, polynomial, pattern: [] }
+  if limit > 2 * period {
+    var pattern = List.filled(period, [1.0, 1.0])
+    sieve.apply(0, edit pattern, is_in_pattern, multiply_slot)
+    sieve.pattern = pattern
+  }
+
+  sieve
+}
+
+fn Power.new(power: Int, take value: Number) -> Power {
+  if value.to_int() is some(n) {
+    return Power { power, value, slot: [F64(n), F64(power)], low_bits: u64.wrap(n) }
+  }
+
+  exact = value.to_integer()
+  low_bits = exact.magnitude.limbs[0]
+  Power {
+    power,
+    value,
+    slot: [exact.to_float() else F64.infinity(), F64(power)],
+    low_bits: if exact.negative { 0 -% low_bits } else { low_bits },
   }
 }
 
-// For each multiple of the prime in the block that follows `done`, multiplies `found` by the
-// prime's power in that number, and `values` by the value at that power.
-fn Series.apply(self, done: Int, edit values: [Number], edit found: [Int]) {
-  require values.size == found.size
+// Whether the pattern can tell that a number has just this power of the prime.
+inline fn is_in_pattern(prime: Int, power: Int) -> Bool {
+  prime <= 5 and power < period and period % (power * prime) == 0
+}
 
-  var power = 1
-  for value in @values[1..] {
-    power *= @prime
+inline fn multiply_slot(edit slot: Slot, power: Power) {
+  for k in 0..2 { slot[k] *= power.slot[k] }
+}
 
-    // Every prime-th multiple of this power belongs to a higher one.
-    var at = power - 1 - done % power, until_higher = @prime - 1 - done / power % @prime
-    while at < values.size {
-      if until_higher == 0 {
-        until_higher = @prime
-      } else {
-        values[at] = values[at].mul(value)
-        found[at] *= power
+pub Sieve is Source {
+  fn produce(self, start: Int, size: Int, emit: fn(Int, Number)) {
+    var slots = List<Slot>()
+    if @pattern.is_empty() { slots.grow_to(size, [1.0, 1.0]) } else { slots.reserve(size) }
+    while slots.size < size {
+      slots.extend(@pattern[(start + slots.size) % period..].first_items(size - slots.size))
+    }
+
+    has_pattern = not @pattern.is_empty()
+    @apply(
+      start,
+      edit slots,
+      (prime, power) => not (has_pattern and is_in_pattern(prime, power)),
+      multiply_slot,
+    )
+
+    if @polynomial is some(polynomial) {
+      (inexact, far) = finish(start, edit slots, polynomial)
+      if inexact == 0 {
+        for i, slot in slots { emit(i, Number(whole(slot[0]))) }
+        return
       }
 
-      until_higher -= 1
-      at += power
+      if far == 0 {
+        return @produce_from_low_bits(start, slots, polynomial, emit)
+      }
+    } else {
+      _ = finish(start, edit slots, [])
+    }
+
+    var values = List.filled(size, Number(1))
+    @apply(
+      start,
+      edit values,
+      (_, _) => true,
+      (edit value, power) => { value = value.mul(power.value) },
+    )
+    for i, value in values {
+      rest = whole(slots[i][1])
+      emit(i, if rest == 1 or value.is_zero() { value } else { value.mul(@product.at_prime(rest)) })
+    }
+  }
+}
+
+inline fn Sieve.produce_from_low_bits(
+  self,
+  start: Int,
+  slots: [Slot],
+  polynomial: [Int],
+  emit: fn(Int, Number),
+) {
+  var low_bits = List.filled(slots.size, u64(1))
+  @apply(start, edit low_bits, (_, _) => true, (edit low, power) => { low = low *% power.low_bits })
+  for i, slot in slots {
+    rest = whole(slot[1])
+    var at_rest = 0
+    for coefficient in polynomial { at_rest = at_rest *% rest +% coefficient }
+    is_one = Int(rest == 1)
+    low = Int.wrap(low_bits[i]) *% ((at_rest & (is_one - 1)) | is_one)
+    high = whole((slot[0] - F64(low)) * (1.0 / 18_446_744_073_709_551_616.0))
+    emit(i, Number.from_i128(i128(high) * (1 << 64) + low))
+  }
+}
+
+// Leaves in each slot the number's value, and what the small primes left of the number. That's 1 or
+// a prime. Returns how many values may not be exact, and how many may not even be near.
+simd fn finish(start: Int, edit slots: [Slot], polynomial: [Int]) -> (Int, Int) {
+  var inexact = 0, far = 0
+  for at in 0..slots.size by 8 {
+    edit row = slots[at..].first_items(8)
+    var values = [0.0; 8], rests = [1.0; 8], at_rests = [0.0; 8]
+    if row.size == 8 {
+      for k in 0..8 { (values[k], rests[k]) = (row[k][0], row[k][1]) }
+    } else {
+      for k, slot in row { (values[k], rests[k]) = (slot[0], slot[1]) }
+    }
+
+    first = F64(start + at + 1)
+    for k in 0..8 { rests[k] = (first + F64(k)) / rests[k] }
+    for coefficient in polynomial {
+      for k in 0..8 {
+        at_rests[k] = at_rests[k].mul_add(rests[k], F64(coefficient))
+      }
+    }
+
+    for k in 0..8 {
+      values[k] *= if rests[k] == 1.0 { 1.0 } else { at_rests[k] }
+      inexact += if values[k].abs() < exact_limit { 0 } else { 1 }
+      far += if values[k].abs() < near_limit { 0 } else { 1 }
+    }
+
+    if row.size == 8 {
+      for k in 0..8 { row[k] = [values[k], rests[k]] }
+    } else {
+      for k, edit slot in row { slot = [values[k], rests[k]] }
+    }
+  }
+
+  (inexact, far)
+}
+
+// The items stand for the numbers after `start`. This calls `multiply` on each of them, with each
+// small prime's power in that number that's wanted.
+inline fn Sieve.apply<T>(
+  self,
+  start: Int,
+  edit items: [T],
+  is_wanted: fn(Int, Int) -> Bool,
+  multiply: fn(edit T, Power),
+) {
+  for series in @small_primes {
+    prime = series.prime
+    var gap = prime - 1 - start % prime
+    for power in series.powers {
+      if gap >= items.size { break }
+
+      // Every prime-th multiple of this power belongs to a higher one.
+      step = power.power
+      higher_gap = step * prime - 1 - start % (step * prime)
+      if is_wanted(prime, step) {
+        var at = gap, end = higher_gap
+        while at < items.size {
+          stop = min(end, items.size)
+          while at < stop {
+            multiply(edit items[at], power)
+            at += step
+          }
+
+          (at, end) = (at + step, end + step * prime)
+        }
+      }
+
+      gap = higher_gap
     }
   }
 }
