@@ -6,6 +6,7 @@ part standard
 
 import ./internal/base { Base }
 import ./internal/column { Column }
+import ./internal/listing
 import ./internal/number
 import ./internal/product { Product }
 import ./internal/table { Table }
@@ -171,7 +172,7 @@ pub fn Function.values(self, count: Size) -> List<Number> fails PastTable {
   claim fails == not @is_known_at(count)
 
   @check_known(count)
-  @product.values(count)
+  listing.list(@product, count)
 }
 
 // Returns the sum of the values at 1 to n, which is 0 if n is less than 1.

@@ -5,14 +5,11 @@
 
 import big
 import ./base { Base }
-import ./bulk
-import ./column
 import ./divisors
 import ./number { Number }
 import ./periodic
 import ./primes { PrimePower }
 import ./quotients { Totals }
-import ./sieve { Sieve }
 
 // A base function, convolved with itself `exponent` times. If that's negative, it's the inverse
 // that's convolved, and the base's first value is 1 or -1.
@@ -59,19 +56,14 @@ pub fn Product.is_multiplicative(self) -> Bool {
   @factors.all(factor => factor.base.is_multiplicative())
 }
 
-// Returns the values at 1 to `count`.
-pub fn Product.values(self, count: Size) -> List<Number> {
-  if count == 0 { return [] }
-  if @is_multiplicative() { return @values_by_sieve(count) }
-  @evaluate(base => base.values(count), (f, g) => bulk.convolve(f, g), (h, g) => bulk.divide(h, g))
-}
+// Returns the factors that are sure to be multiplicative, and the others.
+pub fn Product.split_off_multiplicative(self) -> (Product, Product) {
+  claim result.0.is_multiplicative()
 
-fn Product.values_by_sieve(self, count: Size) -> List<Number> {
-  proved require @is_multiplicative()
-
-  var values = List.filled(count, Number(0))
-  column.fill_list(edit values, Sieve.new(self, count))
-  values
+  (
+    Product { factors: @factors.filter(factor => factor.base.is_multiplicative()) },
+    Product { factors: @factors.filter(factor => not factor.base.is_multiplicative()) },
+  )
 }
 
 // Returns the coefficients, highest first, of a polynomial that gives the value at every prime. It
@@ -170,8 +162,10 @@ pub fn Product.at_powers(self, part: PrimePower) -> List<Number> {
 // Returns the values at the divisors of the product of `parts`, in the order of `divisors.list`.
 fn Product.at_divisors(self, parts: [PrimePower]) -> List<Number> {
   points = divisors.list(parts)
-  @evaluate(
+  @evaluate<List<Number>>(
+    none,
     base => points.map(n => base.at(n)),
+    values => values,
     (f, g) => divisors.convolve(parts, f, g),
     (h, g) => divisors.divide(parts, h, g),
   )
@@ -191,8 +185,10 @@ pub fn Product.total(self, n: Int) -> Number {
     else => {}
   }
 
-  totals = @evaluate(
+  totals = @evaluate<Totals>(
+    none,
     base => Totals.new(n, base.values(n.isqrt()), base.totals(n, 1, quotients.high_count(n))),
+    each => each,
     quotients.convolve,
     quotients.divide,
   )
@@ -202,30 +198,35 @@ pub fn Product.total(self, n: Int) -> Number {
 
 // Works the product out in some view T of a function, such as its first values, given the view of
 // each base and the arithmetic on views. However many inverses there are, it divides at most once.
-fn Product.evaluate<T: Owned + Copy>(
+// `start` is another function to multiply by, and `keep` readies a view to be used more than once.
+pub fn Product.evaluate<T: Owned + Copy>(
   self,
+  take start: T?,
   view: fn(Base) -> T,
+  keep: fn(take T) -> T,
   convolve: fn(T, T) -> T,
   divide: fn(T, T) -> T,
 ) -> T {
-  numerator = @multiply_out(view, convolve, negative: false) else view(:identity)
-  denominator = @multiply_out(view, convolve, negative: true) else return numerator
+  numerator = @multiply_out(start, view, keep, convolve, negative: false) else view(:identity)
+  denominator = @multiply_out(none, view, keep, convolve, negative: true) else return numerator
   divide(numerator, denominator)
 }
 
-// Convolves the factors whose exponents have this sign, as if those were positive. Returns none if
-// there are no such factors.
+// Convolves `start` and the factors whose exponents have this sign, as if those were positive.
+// Returns none if there's nothing to convolve.
 fn Product.multiply_out<T: Owned + Copy>(
   self,
+  take start: T?,
   view: fn(Base) -> T,
+  keep: fn(take T) -> T,
   convolve: fn(T, T) -> T,
   negative: Bool,
 ) -> T? {
-  var product: T? = none
+  var product = start
   for factor in @factors {
     exponent = factor.exponent.to_integer()
     if exponent.negative != negative { continue }
-    next = power(view(factor.base), exponent.magnitude, convolve)
+    next = power(view(factor.base), exponent.magnitude, keep, convolve)
     product = if product is some(so_far) { convolve(so_far, next) } else { next }
   }
 
@@ -233,14 +234,21 @@ fn Product.multiply_out<T: Owned + Copy>(
 }
 
 // Convolves a function with itself `exponent` times, by repeated squaring.
-fn power<T: Owned + Copy>(take function: T, exponent: big.Nat, convolve: fn(T, T) -> T) -> T {
+fn power<T: Owned + Copy>(
+  take function: T,
+  exponent: big.Nat,
+  keep: fn(take T) -> T,
+  convolve: fn(T, T) -> T,
+) -> T {
   require not exponent.is_zero()
 
   if exponent.bit_length() == 1 { return function }
-  var so_far = function
+  once = keep(function)
+  var so_far = once
   for bit in reverse 0..exponent.bit_length() - 1 {
+    so_far = keep(so_far)
     so_far = convolve(so_far, so_far)
-    if exponent.has_bit(bit) { so_far = convolve(so_far, function) }
+    if exponent.has_bit(bit) { so_far = convolve(so_far, once) }
   }
 
   so_far
