@@ -1,11 +1,9 @@
 // The functions that all others are made from.
 
-import ./column { Source }
 import ./number { Number, SumOfProducts }
 import ./power_sums { PowerSum }
 import ./primes
-import ./product { Product }
-import ./sieve { Sieve }
+import ./rules
 import ./table { Table }
 
 // How many totals `sum_of_rows` holds at once.
@@ -52,14 +50,6 @@ pub fn Base.at_prime(self, prime: Int) -> Number {
   }
 }
 
-// Returns the values at 1 to `count`.
-pub fn Base.values(self, count: Size) -> List<Number> {
-  var values = List<Number>()
-  values.reserve(count)
-  @each(count, value => values.push(value))
-  values
-}
-
 // Whether `totals` can answer without a pass over all the values.
 pub fn Base.has_total_formula(self) -> Bool {
   match self {
@@ -91,7 +81,8 @@ pub fn Base.totals(self, n: Int, first: Int, last: Int) -> List<Number> {
     :squares => limits.map(limit => Number(limit.isqrt()))
     :exponential(ratio) => limits.map(limit => power_sums.geometric(Number(ratio), limit))
     :table(table) => limits.map(limit => table.total(limit))
-    :rule(_) | :prime_powers(_) => @totals_by_adding(limits)
+    :rule(rule) => rules.totals(rule, n, last)[first - 1..]
+    :prime_powers(rule) => rules.prime_power_totals(rule, n, last)[first - 1..]
   }
 }
 
@@ -99,29 +90,16 @@ pub fn Base.totals(self, n: Int, first: Int, last: Int) -> List<Number> {
 fn Base.totals_by_adding(self, limits: [Int]) -> List<Number> {
   largest = limits.first() else return []
   var totals = List.filled(limits.size, Number(0)), left = limits.size
-  var sum = Number(0), done = 0
-  @each(largest, value => {
-    sum = sum.add(value)
-    done += 1
+  var sum = Number(0)
+  for done in 1..=largest {
+    sum = sum.add(@at(done))
     while left > 0 and limits[left - 1] == done {
       left -= 1
       totals[left] = sum
     }
-  })
+  }
 
   totals
-}
-
-// Calls `visit` with the values at 1 to `count`, in order.
-fn Base.each(self, count: Int, visit: fn(Number)) {
-  if self is :prime_powers(_) {
-    sieve = Sieve.new(Product.of(self), count)
-    for start in 0..count by column.block_size {
-      sieve.produce(start, min(column.block_size, count - start), (_, value) => visit(value))
-    }
-  } else {
-    for i in 0..count { visit(@at(i + 1)) }
-  }
 }
 
 // Returns the total up to n of the product of two bases, by Dirichlet's hyperbola method. With

@@ -6,6 +6,7 @@
 import big
 import ./base { Base }
 import ./divisors
+import ./listing
 import ./number { Number }
 import ./periodic
 import ./primes { PrimePower }
@@ -187,7 +188,11 @@ pub fn Product.total(self, n: Int) -> Number {
 
   totals = @evaluate<Totals>(
     none,
-    base => Totals.new(n, base.values(n.isqrt()), base.totals(n, 1, quotients.high_count(n))),
+    base => Totals.new(
+      n,
+      listing.list(Product.of(base), n.isqrt()),
+      base.totals(n, 1, quotients.high_count(n)),
+    ),
     each => each,
     quotients.convolve,
     quotients.divide,

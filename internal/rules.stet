@@ -1,0 +1,122 @@
+// Running totals of a caller's rules. They have no formula, so a rule has to be asked about every
+// number, or every prime.
+
+import parallel
+import ./number { Number }
+import ./primes
+import ./wheel
+
+// A core is given at least this many numbers at a time, or 32 times as many to look for primes in.
+const least_share = 1 << 15
+
+// Returns the totals up to `n / z`, for each z from 1 to `count`.
+pub fn totals(take rule: fn(Int) -> Number, n: Int, count: Int) -> List<Number> {
+  require 0 <= count <= n
+
+  limits = List.filled_by(count, i => n / (count - i))
+  var found = totals_at(limits, least_share, cuts => {
+    List.filled_by(cuts.size - 1, i => {
+      var sum = Tally {}
+      for done in cuts[i]..cuts[i + 1] { sum.add(rule(done + 1)) }
+      sum.total()
+    })
+  })
+
+  found.reverse()
+  found
+}
+
+// The same for the multiplicative function that has these values at prime powers.
+pub fn prime_power_totals(take rule: fn(Int, Int) -> Number, n: Int, count: Int) -> List<Number> {
+  require n >= 1, 0 <= count <= max(n / (n.isqrt() + 1), 1)
+
+  // The totals are kept at each different `n / z`, smallest first.
+  root = n.isqrt()
+  size = root + n / (root + 1)
+  limits = List.filled_by(size, i => if i < root { i + 1 } else { n / (size - i) })
+  sieve_limit = max(root, 17)
+  small_primes = primes.up_to(sieve_limit)
+  var sums = totals_at(limits, 30 * least_share, cuts => {
+    var pieces = List<Number>(), sum = Tally {}, cut = cuts[1]
+    wheel.each_prime(cuts[0], cuts[cuts.size - 1], small_primes, sieve_limit, prime => {
+      while prime > cut {
+        pieces.push(replace(edit sum, Tally {}).total())
+        cut = cuts[pieces.size + 1]
+      }
+
+      sum.add(rule(prime, 1))
+    })
+
+    pieces.push(sum.total())
+    pieces.grow_to(cuts.size - 1, Number(0))
+    pieces
+  })
+
+  // So far they cover the primes. Each round adds the other numbers whose least prime is this one:
+  // its higher powers, and its powers times the numbers that are made of larger primes.
+  for prime in reverse small_primes {
+    if prime > root { continue }
+    var values: List<Number> = [rule(prime, 1)], power = prime
+    while power <= n / prime {
+      power *= prime
+      values.push(rule(prime, values.size + 1))
+    }
+
+    up_to_prime = copy sums[prime - 1]
+    for i in reverse 0..size {
+      if limits[i] < prime * prime { break }
+      var sum = sums[i], rest = limits[i] / prime, z = size - i, exponent = 1
+      while rest >= prime {
+        if rest > root { z *= prime }
+        larger = sums[if rest > root { size - z } else { rest - 1 }].sub(up_to_prime)
+        sum = sum.add(values[exponent - 1].mul(larger)).add(values[exponent])
+        (rest, exponent) = (rest / prime, exponent + 1)
+      }
+
+      sums[i] = sum
+    }
+  }
+
+  List.filled_by(count, i => sums[size - 1 - i].add(Number(1)))
+}
+
+// Returns the totals up to each of `limits`, which are smallest first. `sum_between` is given some
+// numbers in order, and returns the sum from above each one up to the next.
+fn totals_at(
+  limits: [Int],
+  least: Int,
+  sum_between: pure fn([Int]) -> List<Number>,
+) -> List<Number> {
+  largest = limits.last() else return []
+  share = least * (largest / least / 1024 + 1)
+  shares = parallel.filled_by(largest.ceil_div(share), i => {
+    low = i * share
+    high = low + min(share, largest - low)
+    inside = limits[limits.partition_point(x => x <= low)..limits.partition_point(x => x <= high)]
+    sum_between([low].list() + inside.list() + [high].list())
+  })
+
+  var found = List<Number>(), sum = Number(0)
+  for pieces in shares {
+    for i, piece in pieces {
+      sum = sum.add(piece)
+      if i < pieces.size - 1 { found.push(sum) }
+    }
+  }
+
+  found
+}
+
+// A sum that stays in a register while it fits in an Int.
+type Tally { recent: Int = 0, rest: Number = Number(0) }
+
+inline fn Tally.add(edit self, take number: Number) {
+  if number.to_int() is some(n) and @recent.checked_add(n) is some(sum) {
+    @recent = sum
+  } else {
+    @rest = @rest.add(number).add(Number(@recent))
+    @recent = 0
+  }
+}
+
+fn Tally.total(self) -> Number { @rest.add(Number(@recent)) }
