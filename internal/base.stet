@@ -1,13 +1,10 @@
 // The functions that all others are made from.
 
-import ./number { Number, SumOfProducts }
-import ./power_sums { PowerSum }
+import ./formula { Formula }
+import ./number { Number }
 import ./primes
 import ./rules
 import ./table { Table }
-
-// How many totals `sum_of_rows` holds at once.
-const batch_size = 4096
 
 pub type Base =
   | identity
@@ -50,10 +47,12 @@ pub fn Base.at_prime(self, prime: Int) -> Number {
   }
 }
 
-// Whether `totals` can answer without a pass over all the values.
-pub fn Base.has_total_formula(self) -> Bool {
+// Whether the totals up to n are best found by a formula, and not by a pass over all the values.
+pub fn Base.has_total_formula(self, n: Int) -> Bool {
   match self {
-    :identity | :power(_) | :squares | :exponential(_) | :table(_) => true
+    // It takes about `exponent²` steps to make the formula.
+    :power(exponent) => n >= 0 and exponent <= n.isqrt()
+    :identity | :squares | :exponential(_) | :table(_) => true
     :rule(_) | :prime_powers(_) => false
   }
 }
@@ -62,28 +61,19 @@ pub fn Base.has_total_formula(self) -> Bool {
 pub fn Base.total(self, n: Int) -> Number {
   require n >= 1
 
-  @totals(n, 1, 1)[0]
+  if @has_total_formula(n) { Formula.new(self, n).total(n) } else { @totals(n, 1)[0] }
 }
 
-// Returns the totals up to `n / z`, for each z from `first` to `last`.
-pub fn Base.totals(self, n: Int, first: Int, last: Int) -> List<Number> {
-  require 1 <= first <= last + 1, last <= n
+// Returns the totals up to `n / z`, for each z from 1 to `count`.
+pub fn Base.totals(self, n: Int, count: Int) -> List<Number> {
+  require 0 <= count <= n
 
-  limits = List.filled_by(last - first + 1, i => n / (first + i))
-  match self {
-    :identity => limits.map(_ => Number(1))
-    // Here it would take longer to make the formula than to add the powers up.
-    :power(exponent) if exponent > n.isqrt() => @totals_by_adding(limits)
-    :power(exponent) => {
-      formula = PowerSum.new(exponent)
-      limits.map(limit => formula.up_to(limit))
-    }
-    :squares => limits.map(limit => Number(limit.isqrt()))
-    :exponential(ratio) => limits.map(limit => power_sums.geometric(Number(ratio), limit))
-    :table(table) => limits.map(limit => table.total(limit))
-    :rule(rule) => rules.totals(rule, n, last)[first - 1..]
-    :prime_powers(rule) => rules.prime_power_totals(rule, n, last)[first - 1..]
-  }
+  if self is :rule(rule) { return rules.totals(rule, n, count) }
+  if self is :prime_powers(rule) { return rules.prime_power_totals(rule, n, count) }
+  limits = List.filled_by(count, i => n / (i + 1))
+  if not @has_total_formula(n) { return @totals_by_adding(limits) }
+  formula = Formula.new(self, n)
+  limits.map(limit => formula.total(limit))
 }
 
 // Returns the totals up to each of `limits`, which are largest first, in one pass over the values.
@@ -100,28 +90,4 @@ fn Base.totals_by_adding(self, limits: [Int]) -> List<Number> {
   }
 
   totals
-}
-
-// Returns the total up to n of the product of two bases, by Dirichlet's hyperbola method. With
-// formulas for their totals, it takes about `√n` steps and keeps only a batch of them at a time.
-pub fn total_of_product(f: Base, g: Base, n: Int) -> Number {
-  require n >= 1
-
-  // In each pair whose product is at most n, one number or both are at most the root.
-  root = n.isqrt()
-  f_small = sum_of_rows(f, g, n, root)
-  g_small = if f == g { f_small } else { sum_of_rows(g, f, n, root) }
-  f_small.add(g_small).sub(f.total(root).mul(g.total(root)))
-}
-
-// Returns the sum of `f(x) * g(y)` where `x * y <= n` and x is at most `rows`.
-fn sum_of_rows(f: Base, g: Base, n: Int, rows: Int) -> Number {
-  var sum = SumOfProducts.new()
-  for first in 1..rows + 1 by batch_size {
-    for i, total in g.totals(n, first, min(first + batch_size - 1, rows)) {
-      sum.add(f.at(first + i), total)
-    }
-  }
-
-  sum.total()
 }

@@ -9,7 +9,7 @@ import ./product { Product }
 import ./sieve { Sieve }
 import ./splits { Convolution, Quotient }
 
-type Recipe =
+pub type Recipe =
   | identity
   | stored(Frozen<Column>)
   | one_by_one(Base)
@@ -17,7 +17,7 @@ type Recipe =
   | convolution(Convolution)
   | quotient(Frozen<Quotient>)
 
-Recipe is Source {
+pub Recipe is Source {
   fn produce(self, start: Int, size: Int, emit: fn(Int, Number)) {
     match self {
       :identity => for i in 0..size { emit(i, Number(Int(start + i == 0))) }
@@ -52,7 +52,7 @@ pub fn column_of(product: Product, count: Size) -> Column {
   Column.from_source(count, Recipe.new(product, count))
 }
 
-fn Recipe.new(product: Product, count: Size) -> Recipe {
+pub fn Recipe.new(product: Product, count: Size) -> Recipe {
   // The factors that are sure to be multiplicative are sieved together, whatever the others are.
   (sure, others) = product.split_off_multiplicative()
   others.evaluate(

@@ -6,6 +6,8 @@
 import big
 import ./base { Base }
 import ./divisors
+import ./formula { Formula }
+import ./hyperbola
 import ./listing
 import ./number { Number }
 import ./periodic
@@ -16,8 +18,13 @@ import ./quotients { Totals }
 // that's convolved, and the base's first value is 1 or -1.
 pub data Factor { base: Base, exponent: Number } where not exponent.is_zero()
 
-fn Factor.is_formula_times(self, count: Int) -> Bool {
-  @exponent == Number(count) and @base.has_total_formula()
+fn Factor.is_formula_times(self, count: Int, n: Int) -> Bool {
+  @exponent == Number(count) and @base.has_total_formula(n)
+}
+
+// A power of the squares is 0 except at each `x²`, where it has this function's value at x.
+fn Factor.at_roots(self) -> Product {
+  Product { factors: [Factor { base: :power(0), exponent: @exponent }] }
 }
 
 // No two factors have the same base. With no factors, it's the identity.
@@ -180,9 +187,18 @@ pub fn Product.total(self, n: Int) -> Number {
   match @factors {
     [] => return Number(1)
     [f] if f.exponent == Number(1) => return f.base.total(n)
-    [f] if f.is_formula_times(2) => return base.total_of_product(f.base, f.base, n)
-    [f, g] if f.is_formula_times(1) and g.is_formula_times(1) =>
-      return base.total_of_product(f.base, g.base, n)
+    [f] if f.base is :squares => return f.at_roots().total(n.isqrt())
+    [f] if f.is_formula_times(2, n) => {
+      formula = Formula.new(f.base, n)
+      return hyperbola.total_of_pair(formula, formula, n)
+    }
+    [f] if f.is_formula_times(3, n) => return hyperbola.total_of_cube(Formula.new(f.base, n), n)
+    [f, g] if f.base is :squares and g.is_formula_times(1, n) =>
+      return hyperbola.total_over_squares(f.at_roots(), Formula.new(g.base, n), n)
+    [g, f] if f.base is :squares and g.is_formula_times(1, n) =>
+      return hyperbola.total_over_squares(f.at_roots(), Formula.new(g.base, n), n)
+    [f, g] if f.is_formula_times(1, n) and g.is_formula_times(1, n) =>
+      return hyperbola.total_of_pair(Formula.new(f.base, n), Formula.new(g.base, n), n)
     else => {}
   }
 
@@ -191,7 +207,7 @@ pub fn Product.total(self, n: Int) -> Number {
     base => Totals.new(
       n,
       listing.list(Product.of(base), n.isqrt()),
-      base.totals(n, 1, quotients.high_count(n)),
+      base.totals(n, quotients.high_count(n)),
     ),
     each => each,
     quotients.convolve,
