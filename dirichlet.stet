@@ -10,6 +10,7 @@ import ./internal/listing
 import ./internal/number
 import ./internal/product { Product }
 import ./internal/table { Table }
+import ./internal/totals
 
 // An exact whole number of any size. `Number(5)` makes one, and `to_int` and `to_integer` convert
 // it.
@@ -185,7 +186,7 @@ pub fn Function.total(self, n: Int) -> Number fails PastTable {
 
   if n < 1 { return Number(0) }
   @check_known(n)
-  @product.total(n)
+  totals.total(@product, n)
 }
 
 fn Function.check_known(self, n: Int) fails PastTable {

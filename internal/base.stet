@@ -1,8 +1,10 @@
 // The functions that all others are made from.
 
+import ./column { Column }
 import ./formula { Formula }
 import ./number { Number }
 import ./primes
+import ./rough
 import ./rules
 import ./table { Table }
 
@@ -10,6 +12,7 @@ pub type Base =
   | identity
   | power(Size)       // n to this power.
   | squares           // 1 at the perfect squares, and 0 elsewhere.
+  | rough             // 1 where no small prime divides n, and 0 elsewhere.
   | exponential(Int)  // This number to the power n.
   | table(Frozen<Table>)
   | rule(fn(Int) -> Number)
@@ -19,7 +22,7 @@ pub type Base =
 // by the kind of base alone, since no number of values can show that it's so for all the rest.
 pub fn Base.is_multiplicative(self) -> Bool {
   match self {
-    :identity | :power(_) | :squares | :prime_powers(_) => true
+    :identity | :power(_) | :squares | :rough | :prime_powers(_) => true
     :exponential(_) | :table(_) | :rule(_) => false
   }
 }
@@ -31,6 +34,7 @@ pub fn Base.at(self, n: Int) -> Number {
     :identity => Number(Int(n == 1))
     :power(exponent) => Number(n).pow(exponent)
     :squares => Number(Int(n.isqrt() * n.isqrt() == n))
+    :rough => Number(Int(rough.is_rough(n)))
     :exponential(ratio) => Number(ratio).pow(n)
     :table(table) => table.at(n)
     :rule(rule) => rule(n)
@@ -52,7 +56,7 @@ pub fn Base.has_total_formula(self, n: Int) -> Bool {
   match self {
     // It takes about `exponent²` steps to make the formula.
     :power(exponent) => n >= 0 and exponent <= n.isqrt()
-    :identity | :squares | :exponential(_) | :table(_) => true
+    :identity | :squares | :rough | :exponential(_) | :table(_) => true
     :rule(_) | :prime_powers(_) => false
   }
 }
@@ -61,19 +65,25 @@ pub fn Base.has_total_formula(self, n: Int) -> Bool {
 pub fn Base.total(self, n: Int) -> Number {
   require n >= 1
 
-  if @has_total_formula(n) { Formula.new(self, n).total(n) } else { @totals(n, 1)[0] }
+  if @has_total_formula(n) { Formula.new(self, n).total(n) } else { @totals(n, 1).at(0) }
 }
 
 // Returns the totals up to `n / z`, for each z from 1 to `count`.
-pub fn Base.totals(self, n: Int, count: Int) -> List<Number> {
+pub fn Base.totals(self, n: Int, count: Int) -> Column {
   require 0 <= count <= n
 
-  if self is :rule(rule) { return rules.totals(rule, n, count) }
-  if self is :prime_powers(rule) { return rules.prime_power_totals(rule, n, count) }
-  limits = List.filled_by(count, i => n / (i + 1))
-  if not @has_total_formula(n) { return @totals_by_adding(limits) }
-  formula = Formula.new(self, n)
-  limits.map(limit => formula.total(limit))
+  if @has_total_formula(n) {
+    formula = Formula.new(self, n)
+    return Column.filled_by(count, i => formula.total(n / (i + 1)))
+  }
+
+  totals = match self {
+    :rule(rule) => rules.totals(rule, n, count)
+    :prime_powers(rule) => rules.prime_power_totals(rule, n, count)
+    else => @totals_by_adding(List.filled_by(count, i => n / (i + 1)))
+  }
+
+  Column.filled_by(count, i => totals[i])
 }
 
 // Returns the totals up to each of `limits`, which are largest first, in one pass over the values.

@@ -74,6 +74,12 @@ pub inline fn store(edit cells: [Int], edit spill: List<Number>, i: Int, number:
   }
 }
 
+// Sets a cell that hasn't been spilled before.
+pub inline fn Column.set(edit self, i: Int, number: Number) {
+  block = i / block_size
+  store(edit @cells.chunk_up_to(block, block_size), edit @spills[block], i % block_size, number)
+}
+
 // A column, or its first blocks.
 pub data View { cells: [Int], spills: [List<Number>] }
 

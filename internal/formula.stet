@@ -3,6 +3,7 @@
 import ./base { Base }
 import ./number { Number }
 import ./power_sums { PowerSum }
+import ./rough
 
 // Vector code takes a step for each place in a period, so it's only for short ones.
 const longest_period = 32
@@ -41,6 +42,7 @@ pub inline fn Formula.total(self, n: Int) -> Number {
   match @base {
     :identity => Number(Int(n >= 1))
     :squares => Number(n.isqrt())
+    :rough => Number(rough.count_to(n))
     :exponential(ratio) => power_sums.geometric(Number(ratio), n)
     :table(table) => table.total(n)
     :power(_) | :rule(_) | :prime_powers(_) => panic("that has no formula of this kind")

@@ -189,11 +189,31 @@ pub inline fn SumOfProducts.add(edit self, a: Number, b: Number) {
   if a.form is :small(x) and b.form is :small(y) and @recent.checked_add(i128(x) * y) is some(sum) {
     @recent = sum
   } else {
+    @add_large(a, b)
+  }
+}
+
+pub inline fn SumOfProducts.add_wide(edit self, n: i128) {
+  claim @value() == (old self).value() + n
+
+  if @recent.checked_add(n) is some(sum) {
+    @recent = sum
+  } else {
+    @rest = large_sum(@rest, Number.from_i128(n))
+  }
+}
+
+fn SumOfProducts.add_large(edit self, a: Number, b: Number) {
+  claim @value() == (old self).value() + a.value() * b.value()
+
+  if a.unboxed() is some(x) and b.unboxed() is some(y) and x.checked_mul(y) is some(product) {
+    @add_wide(product)
+  } else {
     @rest = large_sum(@rest, large_product(a, b))
   }
 }
 
-pub fn SumOfProducts.total(self) -> Number {
+pub inline fn SumOfProducts.total(self) -> Number {
   claim result.value() == @value()
 
   @rest.add(Number.from_i128(@recent))

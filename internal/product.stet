@@ -6,26 +6,14 @@
 import big
 import ./base { Base }
 import ./divisors
-import ./formula { Formula }
-import ./hyperbola
-import ./listing
 import ./number { Number }
 import ./periodic
 import ./primes { PrimePower }
-import ./quotients { Totals }
+import ./rough
 
 // A base function, convolved with itself `exponent` times. If that's negative, it's the inverse
 // that's convolved, and the base's first value is 1 or -1.
 pub data Factor { base: Base, exponent: Number } where not exponent.is_zero()
-
-fn Factor.is_formula_times(self, count: Int, n: Int) -> Bool {
-  @exponent == Number(count) and @base.has_total_formula(n)
-}
-
-// A power of the squares is 0 except at each `x²`, where it has this function's value at x.
-fn Factor.at_roots(self) -> Product {
-  Product { factors: [Factor { base: :power(0), exponent: @exponent }] }
-}
 
 // No two factors have the same base. With no factors, it's the identity.
 pub type Product { pub readonly factors: List<Factor> }
@@ -33,6 +21,8 @@ pub type Product { pub readonly factors: List<Factor> }
 pub fn Product.of(take base: Base) -> Product {
   Product { factors: if base is :identity { [] } else { [Factor { base, exponent: Number(1) }] } }
 }
+
+pub fn Product.of_factor(take factor: Factor) -> Product { Product { factors: [factor] } }
 
 pub fn Product.convolve(self, other: Product) -> Product {
   var factors = @factors
@@ -64,6 +54,24 @@ pub fn Product.is_multiplicative(self) -> Bool {
   @factors.all(factor => factor.base.is_multiplicative())
 }
 
+// Returns a numerator and a denominator, neither of which has an inverse in it.
+pub fn Product.as_fraction(self) -> (Product, Product) {
+  (
+    Product { factors: @factors.filter(factor => not factor.exponent.to_integer().negative) },
+    Product { factors: @factors.filter(factor => factor.exponent.to_integer().negative) }.inverse(),
+  )
+}
+
+// Returns the product with half the exponents, if they're all even.
+pub fn Product.square_root(self) -> Product? {
+  var factors = List<Factor>()
+  for factor in @factors {
+    factors.push(Factor { ..factor, exponent: try factor.exponent.exact_div(Number(2)) })
+  }
+
+  Product { factors }
+}
+
 // Returns the factors that are sure to be multiplicative, and the others.
 pub fn Product.split_off_multiplicative(self) -> (Product, Product) {
   claim result.0.is_multiplicative()
@@ -74,18 +82,24 @@ pub fn Product.split_off_multiplicative(self) -> (Product, Product) {
   )
 }
 
-// Returns the coefficients, highest first, of a polynomial that gives the value at every prime. It
-// returns none unless the degree is low and the coefficients' sizes add up to at most `limit`.
-pub fn Product.polynomial_at_primes(self, limit: Int) -> List<Int>? {
-  var coefficients = List<Int>(), room = limit
+// Returns the coefficients, highest first, of a polynomial that gives the value at each prime above
+// `root`. It's none unless the degree is low and the coefficients' sizes add up to at most half of
+// `root`.
+pub fn Product.polynomial_at_primes(self, root: Int) -> List<Int>? {
+  var coefficients = List<Int>(), room = root / 2
   for factor in @factors {
-    if factor.base is :squares { continue }
-    :power(degree) = factor.base else return none
+    degree = match factor.base {
+      :squares => continue
+      :power(exponent) => exponent
+      :rough if root >= rough.largest_prime => 0
+      else => return none
+    }
+
     coefficient = try factor.exponent.to_int()
     if degree > 8 or not -room <= coefficient <= room { return none }
     room -= coefficient.abs()
     coefficients.grow_to(degree + 1, 0)
-    coefficients[degree] = coefficient
+    coefficients[degree] += coefficient
   }
 
   coefficients.reversed()
@@ -149,6 +163,7 @@ pub fn Product.at_powers(self, part: PrimePower) -> List<Number> {
     // that of `1 / (1 - x²)`. A factor that's taken a few times is worked in, once for each.
     (ratio, gap) = match factor.base {
       :power(k) => (Number(part.prime).pow(k), 1)
+      :rough => (Number(Int(part.prime > rough.largest_prime)), 1)
       :squares => (Number(1), 2)
       else => return @at_divisors([part])
     }
@@ -177,44 +192,6 @@ fn Product.at_divisors(self, parts: [PrimePower]) -> List<Number> {
     (f, g) => divisors.convolve(parts, f, g),
     (h, g) => divisors.divide(parts, h, g),
   )
-}
-
-// Returns the sum of the values at 1 to n.
-pub fn Product.total(self, n: Int) -> Number {
-  require n >= 1
-
-  // The shortest products need no lists of totals, so they reach much further.
-  match @factors {
-    [] => return Number(1)
-    [f] if f.exponent == Number(1) => return f.base.total(n)
-    [f] if f.base is :squares => return f.at_roots().total(n.isqrt())
-    [f] if f.is_formula_times(2, n) => {
-      formula = Formula.new(f.base, n)
-      return hyperbola.total_of_pair(formula, formula, n)
-    }
-    [f] if f.is_formula_times(3, n) => return hyperbola.total_of_cube(Formula.new(f.base, n), n)
-    [f, g] if f.base is :squares and g.is_formula_times(1, n) =>
-      return hyperbola.total_over_squares(f.at_roots(), Formula.new(g.base, n), n)
-    [g, f] if f.base is :squares and g.is_formula_times(1, n) =>
-      return hyperbola.total_over_squares(f.at_roots(), Formula.new(g.base, n), n)
-    [f, g] if f.is_formula_times(1, n) and g.is_formula_times(1, n) =>
-      return hyperbola.total_of_pair(Formula.new(f.base, n), Formula.new(g.base, n), n)
-    else => {}
-  }
-
-  totals = @evaluate<Totals>(
-    none,
-    base => Totals.new(
-      n,
-      listing.list(Product.of(base), n.isqrt()),
-      base.totals(n, quotients.high_count(n)),
-    ),
-    each => each,
-    quotients.convolve,
-    quotients.divide,
-  )
-
-  totals.whole()
 }
 
 // Works the product out in some view T of a function, such as its first values, given the view of

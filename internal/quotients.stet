@@ -1,126 +1,117 @@
-// Arithmetic on running totals.
-//
-// A product's total up to n is the sum of `f(x) * G(n / x)`, where G is g's total. Those quotients
-// take only about `2 √n` different values, and a quotient of one of them is another. So a
-// function's totals at the quotients are all that a product or an inverse needs to find its own.
-// That takes about `n^(2/3)` steps, and memory for `√n` numbers.
+// Arithmetic on running totals, in about `n^(2/3)` steps and with memory for `√n` numbers.
 
-import ./bulk
+import parallel
+import ./column { Column }
 import ./number { Number, SumOfProducts }
+import ./operand { Operand, add_rows, sum_of_pairs }
+import ./sharing
+import ./splits { Convolution }
 
-pub type Totals {
-  n: Int,
-  // Item `x - 1` is the value at x, up to the square root of n.
-  values: List<Number>,
-  // Item x is the total up to x, from 0 to the square root of n.
-  low: List<Number>,
-  // Item `z - 1` is the total up to `n / z`, while that's above the square root of n.
-  high: List<Number>,
-} where low.size == values.size + 1
-
-// Returns how many of `n / 1`, `n / 2` and so on are above the square root of n.
-pub fn high_count(n: Int) -> Int { n / (n.isqrt() + 1) }
-
-pub fn Totals.new(n: Int, take values: List<Number>, take high: List<Number>) -> Totals {
-  require n >= 1, values.size == n.isqrt(), high.size == high_count(n)
-
-  low = bulk.running_totals(values)
-  Totals { n, values, low, high }
-}
-
-// Returns the total up to n itself.
-pub fn Totals.whole(self) -> Number {
-  if @n == 1 { @low[1] } else { @high[0] }
-}
+// Below this, a total takes less time than waking the other cores.
+const least_shared = 1 << 20
 
 // Returns the totals of the product of two functions.
-pub fn convolve(f: Totals, g: Totals) -> Totals {
-  require f.n == g.n
+pub fn convolve(f: Operand, g: Operand) -> Operand {
+  require f.totals.n == g.totals.n
 
-  var high = corners(f, g)
-  for i, edit total in high { total = product_total(f, g, i + 1, total) }
-  Totals.new(f.n, bulk.convolve(f.values, g.values), high)
-}
-
-// Returns the totals of the function whose product with `g` is `h`.
-pub fn divide(h: Totals, g: Totals) -> Totals {
-  require h.n == g.n, g.values[0].is_unit()
-
-  var quotient =
-    Totals.new(h.n, bulk.divide(h.values, g.values), List.filled(h.high.size, Number(0)))
-
-  // The product's total up to a number uses the quotient's total there just once, times `g(1)`, and
-  // otherwise only earlier ones. So while that total is still 0, the shortfall gives it away.
-  for i, corner in reverse corners(quotient, g) {
-    shortfall = h.high[i].sub(product_total(quotient, g, i + 1, corner))
-    quotient.high[i] = shortfall.mul(g.values[0])
+  (n, root, count) = (f.totals.n, f.totals.root, f.totals.high_count)
+  var bounds: List<Int> = [1]
+  while bounds[bounds.size - 1] <= count {
+    z = bounds[bounds.size - 1]
+    bounds.push(min(z + min(z / 8 + if n < least_shared { count } else { 1 }, 4096), count + 1))
   }
 
-  quotient
+  runs = parallel.filled_by(bounds.size - 1, i => totals_in_run(f, g, bounds[i], bounds[i + 1] - 1))
+  var high = Column.zeros(count)
+  for i, run in runs {
+    for j, total in run { high.set(bounds[i] - 1 + j, total) }
+  }
+
+  values = Convolution { f: values_of(f), g: values_of(g) }
+  Operand.new(n, Column.from_source(root, values), high)
 }
 
-// Returns the sum of `f(x) * g(y)` where `x * y <= n / z`, given its part where both are at most z.
+fn values_of(f: Operand) -> Frozen<Column> {
+  Frozen.of(Column.filled_by(f.totals.root, i => f.totals.at(i + 1)))
+}
+
+// Returns the product's totals up to `n / z`, for each z from `first` to `last`.
 //
-// The pairs lie under a hyperbola. They're split into a square at the origin and two arms, in which
-// each row is a value times a total. The square's side is at least z, which keeps the arms short.
-fn product_total(f: Totals, g: Totals, z: Int, corner: Number) -> Number {
-  limit = f.n / z
-  side = max(z, limit.isqrt())
-  rows = limit / (side + 1)
-
-  var sum = SumOfProducts.new()
-  high_rows = min(rows, f.high.size / z)
-  for x in 1..high_rows + 1 {
-    sum.add(f.values[x - 1], g.high[x * z - 1])
-    sum.add(g.values[x - 1], f.high[x * z - 1])
+// Once those limits are close together, few pairs lie between one and the next. So only the pairs
+// with a small number in them are taken by rows for each total. The rest are each visited once.
+fn totals_in_run(f: Operand, g: Operand, first: Int, last: Int) -> List<Number> {
+  n = f.totals.n
+  (top, bottom) = (n / first, n / last)
+  sparseness = 4.0 * f.density() * g.density() / (f.density() + g.density())
+  small = max((F64(top / first) * sparseness).to_int_clamped(), top / (f.totals.root + 1))
+  if small >= bottom.isqrt() {
+    return List.filled_by(last - first + 1, i => sum_of_pairs(f, g, first + i, 0, 0))
   }
 
-  for x in high_rows + 1..rows + 1 {
-    y = limit / x
-    sum.add(f.values[x - 1], g.low[y])
-    sum.add(g.values[x - 1], f.low[y])
+  // Item `z - first` is for the pairs that are under `n / z`, but not under the next limit.
+  var steps = List.filled(last - first + 1, SumOfProducts.new())
+  add_steps(edit steps, f, g, first, small, with_equal: true)
+  add_steps(edit steps, g, f, first, small, with_equal: false)
+
+  var totals = List.filled(steps.size, Number(0))
+  corner = f.totals.up_to(small).mul(g.totals.up_to(small))
+  var rest = sum_of_pairs(f, g, last, small, small).sub(corner)
+  for i, edit total in reverse totals {
+    (z, limit) = (first + i, n / (first + i))
+    rest = rest.add(steps[i].total())
+    var sum = SumOfProducts.new()
+    add_rows(edit sum, f, g.totals, z, limit, 0, small)
+    add_rows(edit sum, g, f.totals, z, limit, 0, small)
+    total = rest.add(sum.total())
   }
 
-  // The rows started at 1, so their parts in the square are taken out.
-  sum.add(f.low[rows].neg(), g.low[side])
-  sum.add(g.low[rows].neg(), f.low[side])
-  sum.total().add(if side == z { corner } else { f.low[side].mul(g.low[side]) })
+  totals
 }
 
-// Item `z - 1` is the sum of `f(x) * g(y)` where x and y are at most z, and `x * y <= n / z`. It
-// doesn't read the high totals.
-//
-// As z grows, a pair joins the sum when z reaches its larger number, and leaves when z passes
-// `n / (x * y)`. So each pair is visited once for all the items.
-fn corners(f: Totals, g: Totals) -> List<Number> {
-  var sums = leaving_pairs(f, g), sum = Number(0)
-  for i, edit item in sums {
-    z = i + 1
-    last = min(z, f.n / z / z)
-    joining = f.values[i].mul(g.low[last]).add(g.values[i].mul(f.low[min(last, z - 1)]))
-    sum = sum.add(joining).sub(item)
-    item = copy sum
-  }
-
-  sums
-}
-
-// Item `z - 1` is the sum of `f(x) * g(y)` over the pairs that are in corner `z - 1` but not in
-// corner z.
-fn leaving_pairs(f: Totals, g: Totals) -> List<Number> {
-  count = f.high.size
-  var sums = List.filled(count, Number(0))
-  for x in 1..count + 1 {
-    limit = f.n / x
-    (first, last) = (limit / count + 1, min(count, limit.isqrt()))
-    if x > last { break }
-    (f_x, g_x) = (f.values[x - 1], g.values[x - 1])
-    if x >= first { sums[limit / x] = sums[limit / x].add(f_x.mul(g_x)) }
-    for y in max(x + 1, first)..last + 1 {
-      edit sum = sums[limit / y]
-      sum = sum.add(f_x.mul(g.values[y - 1])).add(g_x.mul(f.values[y - 1]))
+// Adds `f(x) * g(y)` to its step, where x is above `small` and y is above x, or else equal to it.
+fn add_steps(
+  edit steps: [SumOfProducts],
+  f: Operand,
+  g: Operand,
+  first: Int,
+  small: Int,
+  with_equal: Bool,
+) {
+  n = f.totals.n
+  (top, bottom) = (n / first, n / (first + steps.size - 1))
+  for i in f.count_to(small)..f.count_to(top.isqrt()) {
+    x = Int(f.places[i])
+    (value, limit) = (f.value(i), n / x)
+    for j in g.count_to(max(x - Int(with_equal), bottom / x))..g.count_to(top / x) {
+      steps[limit / g.places[j] - first].add(value, g.value(j))
     }
   }
+}
 
-  sums
+// Returns the total up to n of the product of three functions.
+pub fn total_of_triple(f: Operand, g: Operand, h: Operand) -> Number {
+  require f.totals.n == g.totals.n, f.totals.n == h.totals.n
+
+  // One of a triple's numbers has to be within its side of a box whose volume is about n. It's
+  // least work when each side has as many terms.
+  (n, root) = (f.totals.n, f.totals.root)
+  terms = (F64(n) * f.density() * g.density() * h.density()).cbrt()
+  f_side = (terms / f.density()).to_int_clamped(0, root)
+  g_side = (terms / g.density()).to_int_clamped(root / (f_side + 1), root)
+  h_side = n / (f_side + 1) / (g_side + 1)
+
+  (f_count, g_count, h_count) = (f.count_to(f_side), g.count_to(g_side), h.count_to(h_side))
+  sharing.sum(max(f_count, max(g_count, h_count)), n >= least_shared, i => {
+    var sum = SumOfProducts.new()
+    if i < f_count { sum.add(f.value(i), sum_of_pairs(g, h, f.places[i], 0, 0)) }
+    if i < g_count {
+      sum.add(g.value(i), sum_of_pairs(f, h, g.places[i], f_side, 0))
+    }
+
+    if i < h_count {
+      sum.add(h.value(i), sum_of_pairs(f, g, h.places[i], f_side, g_side))
+    }
+
+    sum.total()
+  })
 }

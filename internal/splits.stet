@@ -26,9 +26,7 @@ pub fn Quotient.new(take h: Frozen<Column>, take g: Frozen<Column>, count: Size)
   first_size = min(count, block_size)
   first_block =
     bulk.divide(List.filled_by(first_size, i => h.at(i)), List.filled_by(first_size, i => g.at(i)))
-  for i, value in first_block {
-    column.store(edit known.cells[..first_size], edit known.spills[0], i, value)
-  }
+  for i, value in first_block { known.set(i, value) }
 
   var blocks = 1
   while blocks < known.spills.size {

@@ -1,0 +1,42 @@
+import random
+import ./bulk
+import ./table { Table }
+
+fn table_of(values: [Number], tail: table.Tail) -> Product {
+  Product.of(:table(Frozen.of(Table.new(Column.filled_by(values.size, i => values[i]), tail))))
+}
+
+fn noise(first: Int, count: Size, bound: Int, seed: u64) -> List<Number> {
+  var rng = random.new(seed)
+  List.filled_by(count, i => Number(if i == 0 { first } else { rng.below(bound) - bound / 2 }))
+}
+
+// Expects a division's total to undo a plain convolution, at each of the sizes.
+fn expect_division(f: [Number], g: [Number], sizes: [Int]) {
+  (h, d) = (table_of(bulk.convolve(f, g), :unknown), table_of(g, :unknown))
+  totals = bulk.running_totals(f)
+  for n in sizes {
+    expect total_of_fraction(h, d, n, is_rough: false) == totals[n]
+  }
+}
+
+test "a fraction's total is right for every small n" {
+  sizes = List.filled_by(1100, i => i + 1)
+  expect_division(noise(7, 1100, 1000, 1), noise(each(1, -1), 1100, 1000, 2), sizes)
+}
+
+test "it's right around a sixth power, with values as large as an Int" {
+  (f, g) = (noise(-3, 15_750, Int.max_value(), 3), noise(-1, 15_750, Int.max_value(), 4))
+  expect_division(f, g, [15_624, 15_625, 15_626, 15_749, 15_750])
+}
+
+test "leaving out the multiples of small primes changes nothing" {
+  ones = Product.of(:power(0))
+  table = table_of(noise(1, 5, 7, 5), :repeats)
+  h = each(Product.of(:identity), Product.of(:power(3)), table.convolve(Product.of(:squares)))
+  d = each(ones, ones.convolve(ones), ones.convolve(table_of(noise(-1, 4, 5, 6), :repeats)))
+  totals = bulk.running_totals(listing.list(h.convolve(d.inverse()), 62_000))
+  for n in [1, 2, 12, 13, 168, 169, 170, 28_560, 28_561, 30_029, 30_030, 30_031, 62_000] {
+    expect total_of_fraction(h, d, n, is_rough: true) == totals[n]
+  }
+}
