@@ -27,11 +27,13 @@ pub fn Base.is_multiplicative(self) -> Bool {
   }
 }
 
-pub fn Base.at(self, n: Int) -> Number {
+pub inline fn Base.at(self, n: Int) -> Number {
   require n >= 1
 
   match self {
     :identity => Number(Int(n == 1))
+    :power(0) => Number(1)
+    :power(1) => Number(n)
     :power(exponent) => Number(n).pow(exponent)
     :squares => Number(Int(n.isqrt() * n.isqrt() == n))
     :rough => Number(Int(rough.is_rough(n)))

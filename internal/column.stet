@@ -116,10 +116,27 @@ pub fn Column.accumulate(edit self) {
     edit chunk = cells.chunk_up_to(block, block_size)
     edit spill = spills[block]
     items = spill.take()
-    var sum = before[block]
-    for i in 0..chunk.size {
+    var sum = before[block], done = 0
+    if items.is_empty() and sum.to_int() is some(start) {
+      done = accumulate_ints(edit chunk, start)
+      if done > 0 { sum = Number(chunk[done - 1]) }
+    }
+
+    for i in done..chunk.size {
       sum = sum.add(if chunk[i] != spilled { Number(chunk[i]) } else { items[i] })
       store(edit chunk, edit spill, i, sum)
     }
   })
+}
+
+// Returns how many cells it did before a sum didn't fit in one.
+fn accumulate_ints(edit cells: [Int], start: Int) -> Int {
+  var sum = start
+  for i, edit cell in cells {
+    sum = sum.checked_add(cell) else return i
+    if sum == spilled { return i }
+    cell = sum
+  }
+
+  cells.size
 }

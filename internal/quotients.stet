@@ -3,8 +3,8 @@
 import parallel
 import ./column { Column }
 import ./number { Number, SumOfProducts }
-import ./operand { Operand, add_rows, sum_of_pairs }
-import ./sharing
+import ./operand { Operand }
+import ./rows { Pairs, Rows, add_rows, sum_of_pairs }
 import ./splits { Convolution }
 
 // Below this, a total takes less time than waking the other cores.
@@ -42,7 +42,7 @@ fn values_of(f: Operand) -> Frozen<Column> {
 fn totals_in_run(f: Operand, g: Operand, first: Int, last: Int) -> List<Number> {
   n = f.totals.n
   (top, bottom) = (n / first, n / last)
-  sparseness = 4.0 * f.density() * g.density() / (f.density() + g.density())
+  sparseness = 12.0 * f.density() * g.density() / (f.density() + g.density())
   small = max((F64(top / first) * sparseness).to_int_clamped(), top / (f.totals.root + 1))
   if small >= bottom.isqrt() {
     return List.filled_by(last - first + 1, i => sum_of_pairs(f, g, first + i, 0, 0))
@@ -57,11 +57,11 @@ fn totals_in_run(f: Operand, g: Operand, first: Int, last: Int) -> List<Number> 
   corner = f.totals.up_to(small).mul(g.totals.up_to(small))
   var rest = sum_of_pairs(f, g, last, small, small).sub(corner)
   for i, edit total in reverse totals {
-    (z, limit) = (first + i, n / (first + i))
+    arm = Rows { z: first + i, limit: n / (first + i), after: 0, last: small }
     rest = rest.add(steps[i].total())
     var sum = SumOfProducts.new()
-    add_rows(edit sum, f, g.totals, z, limit, 0, small)
-    add_rows(edit sum, g, f.totals, z, limit, 0, small)
+    add_rows(edit sum, f, g.totals, arm)
+    add_rows(edit sum, g, f.totals, arm)
     total = rest.add(sum.total())
   }
 
@@ -100,18 +100,30 @@ pub fn total_of_triple(f: Operand, g: Operand, h: Operand) -> Number {
   g_side = (terms / g.density()).to_int_clamped(root / (f_side + 1), root)
   h_side = n / (f_side + 1) / (g_side + 1)
 
-  (f_count, g_count, h_count) = (f.count_to(f_side), g.count_to(g_side), h.count_to(h_side))
-  sharing.sum(max(f_count, max(g_count, h_count)), n >= least_shared, i => {
-    var sum = SumOfProducts.new()
-    if i < f_count { sum.add(f.value(i), sum_of_pairs(g, h, f.places[i], 0, 0)) }
-    if i < g_count {
-      sum.add(g.value(i), sum_of_pairs(f, h, g.places[i], f_side, 0))
-    }
+  sum_of_slices(f, f_side, g, h, 0, 0)
+    .add(sum_of_slices(g, g_side, f, h, f_side, 0))
+    .add(sum_of_slices(h, h_side, f, g, f_side, g_side))
+}
 
-    if i < h_count {
-      sum.add(h.value(i), sum_of_pairs(f, g, h.places[i], f_side, g_side))
-    }
+// Returns the sum over the triples whose number for `outer` is at most `side`, and whose numbers
+// for f and g are above `f_after` and `g_after`.
+fn sum_of_slices(
+  outer: Operand,
+  side: Int,
+  f: Operand,
+  g: Operand,
+  f_after: Int,
+  g_after: Int,
+) -> Number {
+  var f_rows = List<(Number, Rows)>(), g_rows = List<(Number, Rows)>(), sum = SumOfProducts.new()
+  for i in 0..outer.count_to(side) {
+    (weight, pairs) = (outer.value(i), Pairs.new(f, g, outer.places[i], f_after, g_after))
+    sum.add(weight, pairs.correction)
+    f_rows.push((weight, pairs.f_rows))
+    g_rows.push((weight, pairs.g_rows))
+  }
 
-    sum.total()
-  })
+  sum.total()
+    .add(rows.weighted_sum(f, g.totals, f_rows))
+    .add(rows.weighted_sum(g, f.totals, g_rows))
 }

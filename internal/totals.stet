@@ -5,17 +5,19 @@ import ./column { Column }
 import ./formula { Formula }
 import ./hyperbola
 import ./listing
-import ./number { Number, SumOfProducts }
-import ./operand { Operand, Totals, add_rows, sum_of_pairs }
+import ./number { Number }
+import ./operand { Operand, Totals }
 import ./product { Factor, Product }
 import ./quotients
 import ./rough
+import ./rows { Rows, sum_of_pairs }
 import ./sharing
 
 // Below this, leaving out the multiples of small primes costs more than it saves.
 const least_rough = 1 << 22
 
 // Returns the sum of the values at 1 to n.
+// allow(may-not-terminate): it only calls itself for the squares, and then without them.
 pub fn total(product: Product, n: Int) -> Number {
   require n >= 1
 
@@ -99,13 +101,11 @@ fn total_with_shifts(c: Operand, h: Product, shifts: [(Int, Int)]) -> Number {
     )
   }
 
-  totals = totals_of(h, n)
-  sharing.sum(shifts.size, n >= least_rough, i => {
-    (z, sign) = shifts[i]
-    var sum = SumOfProducts.new()
-    add_rows(edit sum, c, totals, z, n / z, 0, min(root, n / z))
-    sum.total().mul(Number(sign))
+  weighted = shifts.map(((z, sign)) => {
+    (Number(sign), Rows { z, limit: n / z, after: 0, last: min(root, n / z) })
   })
+
+  rows.weighted_sum(c, totals_of(h, n), weighted)
 }
 
 // These are for a product with no inverses.
