@@ -137,7 +137,7 @@ pub inline fn Number.mul(self, other: Number) -> Number {
   large_product(self, other)
 }
 
-pub fn Number.neg(self) -> Number {
+pub inline fn Number.neg(self) -> Number {
   claim result.value() == -@value()
 
   Number(0).sub(self)

@@ -14,6 +14,8 @@ import ./product { Product }
 // 2^100.
 const near_limit = exact_limit * 562_949_953_421_312.0
 
+const two_to_32 = 4_294_967_296.0
+
 // The low powers of 2, 3 and 5 make a third of the steps. They repeat with this period, so they're
 // copied from a pattern.
 const period = 16 * 9 * 25
@@ -87,7 +89,9 @@ inline fn multiply_slot(edit slot: Slot, power: Power) {
 }
 
 pub Sieve is Source {
-  fn produce(self, start: Int, size: Int, emit: fn(Int, Number)) {
+  fn produce(self, start: Int, wanted: Int, emit: fn(Int, Number)) {
+    // Vectors take eight at a time. The extra numbers may be past the limit, and come out wrong.
+    size = wanted.round_up(8)
     var slots = List<Slot>()
     if @pattern.is_empty() { slots.grow_to(size, [1.0, 1.0]) } else { slots.reserve(size) }
     while slots.size < size {
@@ -105,12 +109,12 @@ pub Sieve is Source {
     if @polynomial is some(polynomial) {
       (inexact, far) = finish(start, edit slots, polynomial)
       if inexact == 0 {
-        for i, slot in slots { emit(i, Number(whole(slot[0]))) }
+        for i, slot in slots[..wanted] { emit(i, Number(whole(slot[0]))) }
         return
       }
 
       if far == 0 {
-        return @produce_from_low_bits(start, slots, polynomial, emit)
+        return @produce_from_low_bits(start, wanted, slots, polynomial, emit)
       }
     } else {
       _ = finish(start, edit slots, [])
@@ -123,7 +127,7 @@ pub Sieve is Source {
       (_, _) => true,
       (edit value, power) => { value = value.mul(power.value) },
     )
-    for i, value in values {
+    for i, value in values[..wanted] {
       rest = whole(slots[i][1])
       emit(i, if rest == 1 or value.is_zero() { value } else { value.mul(@product.at_prime(rest)) })
     }
@@ -133,21 +137,48 @@ pub Sieve is Source {
 inline fn Sieve.produce_from_low_bits(
   self,
   start: Int,
+  wanted: Int,
   slots: [Slot],
   polynomial: [Int],
   emit: fn(Int, Number),
 ) {
   var low_bits = List.filled(slots.size, u64(1))
   @apply(start, edit low_bits, (_, _) => true, (edit low, power) => { low = low *% power.low_bits })
-  for i, slot in slots {
-    rest = whole(slot[1])
-    var at_rest = 0
-    for coefficient in polynomial { at_rest = at_rest *% rest +% coefficient }
-    is_one = Int(rest == 1)
-    low = Int.wrap(low_bits[i]) *% ((at_rest & (is_one - 1)) | is_one)
-    high = whole((slot[0] - F64(low)) * (1.0 / 18_446_744_073_709_551_616.0))
-    emit(i, Number.from_i128(i128(high) * (1 << 64) + low))
+  highs = finish_low_bits(edit low_bits, slots, polynomial)
+  for i, high in highs[..wanted] {
+    emit(i, Number.from_i128(i128(high) * (1 << 64) + Int.wrap(low_bits[i])))
   }
+}
+
+// Multiplies in the value at each number's large prime. Returns how many times 2^64 has to be added
+// to each result, read as an Int, to make the true value.
+simd fn finish_low_bits(edit low_bits: [u64], slots: [Slot], polynomial: [Int]) -> List<Int> {
+  require low_bits.size == slots.size
+
+  var highs = List.filled(slots.size, 0)
+  for at in 0..slots.size by 8 {
+    edit lows = low_bits[at..at + 8]
+    row = slots[at..at + 8]
+    var rests = [0; 8], at_rests = [0; 8], found = [0; 8]
+    for k in 0..8 { rests[k] = whole(row[k][1]) }
+    for coefficient in polynomial {
+      for k in 0..8 { at_rests[k] = at_rests[k] *% rests[k] +% coefficient }
+    }
+
+    for k in 0..8 {
+      lows[k] = lows[k] *% u64.wrap(if rests[k] == 1 { 1 } else { at_rests[k] })
+    }
+
+    // The high half of the low bits is as much of them as the float can see.
+    for k in 0..8 {
+      seen = F64(i32.wrap(lows[k] >> 32))
+      found[k] = whole(row[k][0].mul_add(1.0 / two_to_32, -seen) * (1.0 / two_to_32))
+    }
+
+    highs[at..at + 8].copy_from(found)
+  }
+
+  highs
 }
 
 // Leaves in each slot the number's value, and what the small primes left of the number. That's 1 or
@@ -155,14 +186,9 @@ inline fn Sieve.produce_from_low_bits(
 simd fn finish(start: Int, edit slots: [Slot], polynomial: [Int]) -> (Int, Int) {
   var inexact = 0, far = 0
   for at in 0..slots.size by 8 {
-    edit row = slots[at..].first_items(8)
-    var values = [0.0; 8], rests = [1.0; 8], at_rests = [0.0; 8]
-    if row.size == 8 {
-      for k in 0..8 { (values[k], rests[k]) = (row[k][0], row[k][1]) }
-    } else {
-      for k, slot in row { (values[k], rests[k]) = (slot[0], slot[1]) }
-    }
-
+    edit row = slots[at..at + 8]
+    var values = [0.0; 8], rests = [0.0; 8], at_rests = [0.0; 8]
+    for k in 0..8 { (values[k], rests[k]) = (row[k][0], row[k][1]) }
     first = F64(start + at + 1)
     for k in 0..8 { rests[k] = (first + F64(k)) / rests[k] }
     for coefficient in polynomial {
@@ -177,11 +203,7 @@ simd fn finish(start: Int, edit slots: [Slot], polynomial: [Int]) -> (Int, Int) 
       far += if values[k].abs() < near_limit { 0 } else { 1 }
     }
 
-    if row.size == 8 {
-      for k in 0..8 { row[k] = [values[k], rests[k]] }
-    } else {
-      for k, edit slot in row { slot = [values[k], rests[k]] }
-    }
+    for k in 0..8 { row[k] = [values[k], rests[k]] }
   }
 
   (inexact, far)

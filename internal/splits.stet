@@ -5,6 +5,11 @@ import ./bulk
 import ./column { Column, Source, View, block_size, spilled }
 import ./number { Number }
 
+const lanes = 8
+
+// The smaller number of a split, which is at most the square root of a list's size.
+type Stride = Int where 1 <= it <= 1 << 28
+
 // The product of two functions, as far as the shorter column goes.
 pub data Convolution { f: Frozen<Column>, g: Frozen<Column> }
 
@@ -64,12 +69,14 @@ data Step { known: View, h: View, g: View }
 
 Step is Source {
   fn produce(self, start: Int, size: Int, emit: fn(Int, Number)) {
-    sums = Sums.of_splits(@known, @g, start, size, 2)
-
-    // Multiplying by `g(1)` divides by it too, since it's 1 or -1.
-    (first, unit) = (@known.at(0), @g.at(0))
-    for i in 0..size {
-      emit(i, @h.at(start + i).sub(sums.at(i)).sub(first.mul(@g.at(start + i))).mul(unit))
+    // This is what the product has so far, less what it should have. Multiplying by `g(1)` divides
+    // by it too, since it's 1 or -1.
+    var excess = Sums.of_splits(@known, @g, start, size, 2)
+    excess.add_row(0, 1, @known.at(0), @g, Number(-1), @h, start, start + size)
+    if @g.at(0) == Number(1) {
+      for i in 0..size { emit(i, excess.at(i).neg()) }
+    } else {
+      for i in 0..size { emit(i, excess.at(i)) }
     }
   }
 }
@@ -86,48 +93,84 @@ fn Sums.of_splits(f: View, g: View, start: Int, size: Int, least: Int) -> Sums {
   // Taking both orders of a pair together keeps `a` small, and so the inner loop long.
   last = start + size
   for a in least..=last.isqrt() {
-    (f_a, g_a) = (f.cells[a - 1], g.cells[a - 1])
-    if f_a == 0 and g_a == 0 { continue }
-    if a * a > start {
-      sums.add_slowly(a * a - start - 1, f.at(a - 1).mul(g.at(a - 1)))
-    }
-
-    // This is the index of b, and so one less than it.
-    var next = max(a, start / a)
-    end = last / a
-    while next < end {
-      if f_a != spilled and g_a != spilled {
-        edit ints = sums.ints[a * (next + 1) - start - 1..]
-        next += add_pairs(edit ints, a, f_a, g.cells[next..end], g_a, f.cells[next..end])
-        if next == end { break }
-      }
-
-      term = f.at(a - 1).mul(g.at(next)).add(g.at(a - 1).mul(f.at(next)))
-      sums.add_slowly(a * (next + 1) - start - 1, term)
-      next += 1
-    }
+    if f.cells[a - 1] == 0 and g.cells[a - 1] == 0 { continue }
+    (f_a, g_a) = (f.at(a - 1), g.at(a - 1))
+    if a * a > start { sums.add_slowly(a * a - start - 1, f_a.mul(g_a)) }
+    after = max(a, start / a)
+    sums.add_row(a * (after + 1) - start - 1, a, f_a, g, g_a, f, after, last / a)
   }
 
   sums
 }
 
-// Adds `x * xs[i] + y * ys[i]` to `sums[i * stride]` for each i, until something doesn't fit in an
-// Int. Returns how many it did.
-inline fn add_pairs(edit sums: [Int], stride: Int, x: Int, xs: [Int], y: Int, ys: [Int]) -> Int {
+// For each b above `after` and up to `last`, adds `x * xs(b) + y * ys(b)` to a sum. The first goes
+// at `first`, and each of the others `stride` further on.
+inline fn Sums.add_row(
+  edit self,
+  first: Int,
+  stride: Int,
+  x: Number,
+  xs: View,
+  y: Number,
+  ys: View,
+  after: Int,
+  last: Int,
+) {
+  var done = after
+  while done < last {
+    if x.to_int() is some(small_x) and y.to_int() is some(small_y) {
+      edit ints = @ints[first + (done - after) * stride..]
+      done += add_pairs(
+        edit ints,
+        stride,
+        small_x,
+        xs.cells[done..last],
+        small_y,
+        ys.cells[done..last],
+      )
+      if done == last { break }
+    }
+
+    @add_slowly(first + (done - after) * stride, x.mul(xs.at(done)).add(y.mul(ys.at(done))))
+    done += 1
+  }
+}
+
+// Adds `x * xs[i] + y * ys[i]` to `sums[i * stride]` for each i, and stops early if something may
+// not fit in an Int. Returns how many it did.
+simd fn add_pairs(edit sums: [Int], stride: Stride, x: Int, xs: [Int], y: Int, ys: [Int]) -> Int {
   require xs.size == ys.size
 
-  var at = 0
-  for i, by_x in xs {
-    by_y = ys[i]
-    if by_x == spilled or by_y == spilled { return i }
-    first = x.checked_mul(by_x) else return i
-    second = y.checked_mul(by_y) else return i
-    both = first.checked_add(second) else return i
-    sums[at] = sums[at].checked_add(both) else return i
-    at += stride
+  // With values from `-half` up to `half`, each product is at most 2^61, so the terms that are used
+  // haven't wrapped. A spilled cell is outside that range.
+  weight_bits = ((x ^ (x >> 63)) | (y ^ (y >> 63))).bit_width()
+  if weight_bits > 60 { return 0 }
+  half = 1 << (61 - weight_bits)
+
+  var done = 0
+  while done + lanes <= xs.size {
+    (by_x, by_y) = (xs[done..done + lanes], ys[done..done + lanes])
+    var terms = [0; lanes], seen = 0
+    for k in 0..lanes {
+      terms[k] = x *% by_x[k] +% y *% by_y[k]
+      seen |= (by_x[k] +% half) | (by_y[k] +% half)
+    }
+
+    if u64.wrap(seen) >= u64(2 * half) { break }
+    edit span = sums[done * stride..][..=(lanes - 1) * stride]
+    for k in 0..lanes {
+      span[k * stride] = span[k * stride].checked_add(terms[k]) else return done + k
+    }
+
+    done += lanes
   }
 
-  xs.size
+  for i in done..min(done + lanes, xs.size) {
+    if u64.wrap((xs[i] +% half) | (ys[i] +% half)) >= u64(2 * half) { return i }
+    sums[i * stride] = sums[i * stride].checked_add(x *% xs[i] +% y *% ys[i]) else return i
+  }
+
+  min(done + lanes, xs.size)
 }
 
 fn Sums.add_slowly(edit self, i: Int, term: Number) {
@@ -140,5 +183,9 @@ fn Sums.add_slowly(edit self, i: Int, term: Number) {
 }
 
 inline fn Sums.at(self, i: Int) -> Number {
-  if @rest.is_empty() { Number(@ints[i]) } else { Number(@ints[i]).add(@rest[i]) }
+  if @rest.is_empty() or @rest[i].is_zero() {
+    Number(@ints[i])
+  } else {
+    Number(@ints[i]).add(@rest[i])
+  }
 }
