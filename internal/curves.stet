@@ -4,14 +4,13 @@
 // arithmetic could make factoring slow, but not wrong.
 
 import big
-import ./floats { rounder }
 import ./montgomery { Modulus }
 import ./primes
 
 const lanes = 8
 
-// The largest sizes, in bits, for which each kind of row's numbers stay in range.
-const float_bits = 50
+// The largest sizes, in bits, for which each kind of row's numbers nearly always stay in range.
+const float_bits = 51
 const max_bits = 61
 
 // Arithmetic modulo n on a row of numbers of either sign. Only `mul` reduces, and it has room for
@@ -39,7 +38,7 @@ Floats is Ring {
   inline fn row(self, numbers: [Int; lanes]) -> [F64; lanes] { by_lane(0.0, k => F64(numbers[k])) }
 
   inline fn numbers(self, row: [F64; lanes]) -> [Int; lanes] {
-    by_lane(0, k => floats.whole(row[k]))
+    by_lane(0, k => row[k].to_int() else 0)
   }
 
   inline fn add(self, a: [F64; lanes], b: [F64; lanes]) -> [F64; lanes] {
@@ -54,7 +53,7 @@ Floats is Ring {
   inline fn mul(self, a: [F64; lanes], b: [F64; lanes]) -> [F64; lanes] {
     by_lane(0.0, k => {
       product = a[k] * b[k]
-      quotient = product.mul_add(@reciprocal, rounder) - rounder
+      quotient = (product * @reciprocal).round_half_even()
       quotient.mul_add(-@n, product) + a[k].mul_add(b[k], -product)
     })
   }
@@ -110,8 +109,9 @@ data Attempt {
   start: Ratio<[Int; lanes]>,
   // `(A + 2) / 4`, for the curve `B y² = x³ + A x² + x`.
   shape: Ratio<[Int; lanes]>,
-  // Its bits, after the highest.
+  // The bits of its odd part, after the highest, and how many times 2 divides it.
   multiplier: List<Bool>,
+  twos: Int,
   strides: Int,
 }
 
@@ -126,6 +126,7 @@ fn Attempt.new(first_seed: Int, bound: Int, strides: Int) -> Attempt {
     multiplier = multiplier.mul(big.Nat.from_u64(u64(power)))
   }
 
+  twos = multiplier.trailing_zeros() else panic("the multiplier isn't 0")
   bits = multiplier.bit_length() - 1
   Attempt {
     start: Ratio { x: by_lane(0, k => u[k].pow(3)), z: by_lane(0, k => v[k].pow(3)) },
@@ -133,7 +134,8 @@ fn Attempt.new(first_seed: Int, bound: Int, strides: Int) -> Attempt {
       x: by_lane(0, k => (v[k] - u[k]).pow(3) * (3 * u[k] + v[k])),
       z: by_lane(0, k => 16 * u[k].pow(3) * v[k]),
     },
-    multiplier: List.filled_by(bits, i => multiplier.has_bit(bits - 1 - i)),
+    multiplier: List.filled_by(bits - twos, i => multiplier.has_bit(bits - 1 - i)),
+    twos,
     strides,
   }
 }
@@ -189,6 +191,7 @@ simd fn run<R: Ring>(ring: R, attempt: Attempt) -> [Int; lanes] {
     }
   }
 
+  for _ in 0..attempt.twos { low = double(ring, low, shape) }
   ring.numbers(look_for_last_factor(ring, low, shape, attempt.strides))
 }
 
