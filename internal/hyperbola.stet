@@ -8,7 +8,7 @@ import ./floats { exact_limit, rounder, whole }
 import ./formula { Formula }
 import ./listing { Recipe }
 import ./number { Number, SumOfProducts }
-import ./power_sums { PowerSum }
+import ./power_sums { Polynomial }
 import ./product { Product }
 import ./sharing
 
@@ -174,11 +174,12 @@ fn sum_of_batch(f: Formula, g: Formula, n: Int, start: Int, size: Int) -> Number
   }
 
   if g.power_sum is some(power_sum)
+      and power_sum.polynomial is some(polynomial)
       and fill_weights(f, start, edit weights[..size]) is some(largest)
-      and quotients[0].checked_pow(power_sum.coefficients.size - 2)?.checked_mul(largest)
+      and quotients[0].checked_pow(polynomial.coefficients.size - 2)?.checked_mul(largest)
         is some(top)
       and top.bit_width() + quotients[0].bit_width() <= 116 {
-    return sum_by_moments(power_sum, edit weights[..size], quotients[..size])
+    return sum_by_moments(polynomial, edit weights[..size], quotients[..size])
   }
 
   var sum = SumOfProducts.new()
@@ -226,19 +227,19 @@ fn fill_weights(f: Formula, start: Int, edit weights: [Int]) -> Int? {
 
 // The total of a power is a polynomial, so the rows only need a sum for each of its terms. That
 // keeps the large numbers out of the loops.
-fn sum_by_moments(power_sum: PowerSum, edit terms: [Int], quotients: [Int]) -> Number {
+fn sum_by_moments(polynomial: Polynomial, edit terms: [Int], quotients: [Int]) -> Number {
   require terms.size == quotients.size
 
   var sum = Number(0)
-  for degree in 1..power_sum.coefficients.size {
+  for degree in 1..polynomial.coefficients.size {
     if degree > 1 {
       for i, edit term in terms { term *= quotients[i] }
     }
 
     var moment: i128 = 0
     for i, term in terms { moment += i128(term) * quotients[i] }
-    sum = sum.add(power_sum.coefficients[degree].mul(Number.from_i128(moment)))
+    sum = sum.add(polynomial.coefficients[degree].mul(Number.from_i128(moment)))
   }
 
-  power_sum.finish(sum)
+  polynomial.finish(sum)
 }

@@ -1,20 +1,20 @@
 // Closed forms for sums of powers.
 
 import ./number { Number }
-import ./primes
 
-// `1^k + 2^k + … + n^k` for one k, as a polynomial in n over a denominator. Item j of the
-// coefficients is for `n^j`, and the first is 0.
-pub data PowerSum { coefficients: List<Number>, denominator: Number }
+// Past this, multiplying the formula out takes longer than it's likely to save.
+const largest_expanded = 24
 
+// Works out `1^k + 2^k + … + n^k` for one k and any n, in about k steps. Making it takes k² steps.
+//
 // A power is a sum of falling products `i (i - 1) … (i - j + 1)`, weighted by the Stirling numbers
 // of the second kind, and the total of each of those is a longer falling product over `j + 1`.
-// This takes about k² steps.
-pub fn PowerSum.new(exponent: Size) -> PowerSum {
-  if exponent == 0 {
-    return PowerSum { coefficients: [Number(0), Number(1)], denominator: Number(1) }
-  }
+pub type PowerSum { exponent: Size, stirling: List<Number>, pub readonly polynomial: Polynomial? }
 
+// The same sum as a polynomial in n, over a denominator. Item j is for `n^j`, and the first is 0.
+pub data Polynomial { coefficients: List<Number>, denominator: Number }
+
+pub fn PowerSum.new(exponent: Size) -> PowerSum {
   var stirling = List.filled(exponent + 1, Number(0))
   stirling[0] = Number(1)
   for _ in 0..exponent {
@@ -25,39 +25,60 @@ pub fn PowerSum.new(exponent: Size) -> PowerSum {
     stirling[0] = Number(0)
   }
 
-  var denominator = Number(1)
-  for prime in primes.up_to(exponent + 1) {
-    var power = prime
-    while power <= (exponent + 1) / prime { power *= prime }
-    denominator = denominator.mul(Number(power))
+  polynomial: Polynomial? = if exponent <= largest_expanded { expand(stirling) } else { none }
+  PowerSum { exponent, stirling, polynomial }
+}
+
+fn expand(stirling: [Number]) -> Polynomial {
+  degree = stirling.size
+  if degree == 1 {
+    return Polynomial { coefficients: [Number(0), Number(1)], denominator: Number(1) }
   }
 
+  var denominator = 1
+  for j in 2..=degree { denominator = denominator / denominator.gcd(j) * j }
+
   // The falling products start from `n + 1`, and are multiplied out from the inside.
-  var coefficients = List.filled(exponent + 2, Number(0))
-  for j in reverse 0..=exponent {
-    share = denominator.exact_div(Number(j + 1)) else panic("each number up to k + 1 divides it")
-    coefficients[0] = coefficients[0].add(share.mul(stirling[j]))
-    for i in reverse 0..=exponent - j + 1 {
+  var coefficients = List.filled(degree + 1, Number(0))
+  for j in reverse 0..degree {
+    coefficients[0] = coefficients[0].add(stirling[j].mul(Number(denominator / (j + 1))))
+    for i in reverse 0..=degree - j {
       scaled = coefficients[i].mul(Number(1 - j))
       coefficients[i] = if i == 0 { scaled } else { scaled.add(coefficients[i - 1]) }
     }
   }
 
-  PowerSum { coefficients, denominator }
+  Polynomial { coefficients, denominator: Number(denominator) }
 }
 
 pub inline fn PowerSum.up_to(self, n: Int) -> Number {
   require n >= 0
 
-  if @coefficients.size == 2 { return Number(n) }
-  if @coefficients.size == 3 { return Number.from_i128((i128(n) * n + n) >> 1) }
+  if @exponent == 0 { return Number(n) }
+  if @exponent == 1 { return Number.from_i128((i128(n) * n + n) >> 1) }
+  if @polynomial is some(polynomial) { polynomial.at(n) } else { @by_falling_products(n) }
+}
+
+fn PowerSum.by_falling_products(self, n: Int) -> Number {
+  var sum = Number(0), falling = Number(n).add(Number(1))
+  for j in 1..@stirling.size {
+    falling = falling.mul(Number(n - (j - 1)))
+    share =
+      falling.exact_div(Number(j + 1)) else panic("j + 1 numbers in a row have a multiple of it")
+    sum = sum.add(share.mul(@stirling[j]))
+  }
+
+  sum
+}
+
+fn Polynomial.at(self, n: Int) -> Number {
   var sum = Number(0)
   for coefficient in reverse @coefficients[1..] { sum = sum.add(coefficient).mul(Number(n)) }
   @finish(sum)
 }
 
-// Turns the polynomial's value, or a sum of multiples of its values, into that of the formula.
-pub fn PowerSum.finish(self, value: Number) -> Number {
+// Divides the numerator's value, or a sum of multiples of its values, by the denominator.
+pub fn Polynomial.finish(self, value: Number) -> Number {
   value.exact_div(@denominator) else panic("a sum of powers is whole")
 }
 

@@ -1,5 +1,5 @@
 test "sums of powers agree with adding them up" {
-  exponent = each(0..20)
+  exponent = each(0..largest_expanded + 3)
   formula = PowerSum.new(exponent)
   var sum = Number(0)
   for n in 0..=40 {

@@ -13,6 +13,9 @@ import ./rough
 import ./rows { Rows, sum_of_pairs }
 import ./sharing
 
+// Up to this, it's quicker to add up the values than to make lists of totals.
+const most_added = 48
+
 // Below this, leaving out the multiples of small primes costs more than it saves.
 const least_rough = 1 << 22
 
@@ -38,6 +41,11 @@ pub fn total(product: Product, n: Int) -> Number {
     [f, g] if is_formula_times(f, 1, n) and is_formula_times(g, 1, n) =>
       return hyperbola.total_of_pair(Formula.new(f.base, n), Formula.new(g.base, n), n)
     else => {}
+  }
+
+  if n <= most_added {
+    values = listing.list(product, n)
+    return sharing.sum(n, false, i => values[i])
   }
 
   (numerator, denominator) = product.as_fraction()

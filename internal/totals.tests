@@ -40,3 +40,11 @@ test "leaving out the multiples of small primes changes nothing" {
     expect total_of_fraction(h, d, n, is_rough: true) == totals[n]
   }
 }
+
+test "a product with no inverses is right for every small n, with even exponents or odd" {
+  (f, g) = (table_of(noise(3, 200, 9, 7), :unknown), table_of(noise(0, 9, 9, 8), :zeros))
+  square = f.convolve(f).convolve(g).convolve(g)
+  product = each(square, square.convolve(square), square.convolve(g))
+  totals = bulk.running_totals(listing.list(product, 200))
+  for n in 1..=200 { expect total_without_inverses(product, n) == totals[n] }
+}
