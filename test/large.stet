@@ -1,5 +1,5 @@
 // Runs sizes that are too large for the ordinary tests, and compares the answers with published
-// ones or with each other.
+// ones or with each other. Unlike those tests, it runs on all the cores at once.
 
 import dirichlet { Number }
 
@@ -27,4 +27,60 @@ fn main() {
   values = f.values(2_000_000)
   check("a table's total", f.total(values.size), "{sum(values)}")
   check("a table's single value", f.at(1_441_440), "{values[1_441_439]}")
+
+  check_totals()
+  check_values()
+}
+
+// The answers with no source named are the ones that the package gave before it was tuned.
+fn check_totals() {
+  // OEIS A084237 and A064018. From 10^13, the first rows are too long for a reciprocal.
+  n = 1_000_000_000_000
+  check("a far Möbius total", dirichlet.mobius().total(10 * n), "599582")
+  check("a far totient total", dirichlet.totient().total(n), "303963550927059804025910")
+
+  (one, divisors) = (dirichlet.one(), dirichlet.divisor_count())
+  turns = dirichlet.from_table([1, 0, -1, 0], then: :repeats)
+  check("a cube", divisors.convolve(one).total(n), "402439152166882")
+  check("a fourth power", divisors.convolve(divisors).total(30_000_000_000), "82345630120798")
+  check(
+    "two divisors",
+    dirichlet.totient().convolve(turns.inverse()).total(n / 10),
+    "3318504023074286188914",
+  )
+  check(
+    "a high power over ones",
+    dirichlet.power(3).convolve(dirichlet.mobius()).total(n / 100),
+    "2309846007730762014017003326108618752478",
+  )
+  check("the circle", turns.convolve(one).total(10_000 * n), "7853981633966990")
+  check(
+    "the divisors' squares",
+    dirichlet.divisor_sum(2).total(100 * n),
+    "400685634386538617388893397396627474838123",
+  )
+  check("the divisors of every Int", divisors.total(Int.max_value()), "404193099932803760669")
+  check("a prime-power rule", dirichlet.from_prime_powers(two).total(100_000_000), "1198530315")
+}
+
+fn two(_prime: Int, _exponent: Int) -> Number { Number(2) }
+
+fn check_values() {
+  cubes = dirichlet.divisor_sum(3)
+  values = cubes.values(10_000_000)
+  check("the sum of wide values", sum(values), "{cubes.total(values.size)}")
+
+  var singly = Number(0)
+  for i in 0..100_000 {
+    singly = singly.add(dirichlet.totient().at(1_000_000_000_000_000_000 + i))
+  }
+
+  check("the totient from 10^18 on", singly, "60793033433847380703274")
+
+  // With 103,680 divisors, this is solved a prime at a time, and so is its product with the table.
+  table = dirichlet.from_table([1, 2, -1, 3, 0, -2, 1], then: :repeats)
+  twice = dirichlet.from_table([1, 2, -1, 3, 0, -2, 1].repeat(2), then: :repeats)
+  n = 897_612_484_786_617_600
+  check("a table over itself", twice.convolve(table.inverse()).at(n), "0")
+  check("two tables' inverses", table.inverse().at(n), "{twice.inverse().at(n)}")
 }
