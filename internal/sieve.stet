@@ -36,6 +36,7 @@ pub type Sieve {
   polynomial: List<Int>?,
   pattern: List<Slot>,
 }
+  claim @product.is_multiplicative()
 
 // Prepares to find the values up to `limit`.
 pub fn Sieve.new(take product: Product, limit: Int) -> Sieve {
