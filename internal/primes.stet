@@ -1,6 +1,5 @@
 // Splits any positive Int into primes.
 
-import arrays
 import masks
 import ./curves
 import ./montgomery { Modulus }
@@ -38,7 +37,9 @@ fn make_groups() -> List<Group> {
       }
     }
 
-    Group { inverses, bounds: arrays.map(primes, run => u64.max_value() / run[0]), primes }
+    var bounds = [u64(0); lanes]
+    for k, run in primes { bounds[k] = u64.max_value() / run[0] }
+    Group { inverses, bounds, primes }
   })
 }
 

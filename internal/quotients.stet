@@ -42,6 +42,8 @@ fn values_of(f: Operand) -> Frozen<Column> {
 fn totals_in_run(f: Operand, g: Operand, first: Int, last: Int) -> List<Number> {
   n = f.totals.n
   (top, bottom) = (n / first, n / last)
+
+  // Visiting a pair takes about six times as long as a row does, and this balances the two.
   sparseness = 12.0 * f.density() * g.density() / (f.density() + g.density())
   small = max((F64(top / first) * sparseness).to_int_clamped(), top / (f.totals.root + 1))
   if small >= bottom.isqrt() {

@@ -1,6 +1,5 @@
 // Sums over the pairs under a hyperbola, in which each row is a value times a total.
 
-import hint
 import ./column { spilled }
 import ./number { Number, SumOfProducts }
 import ./operand { Operand, Term, Totals }
@@ -22,15 +21,15 @@ pub fn add_rows(edit sum: SumOfProducts, f: Operand, g: Totals, rows: Rows) {
   if z * f.places[term] <= g.high_count {
     last_high = min(last, g.high_count / z)
     high_end = f.count_to(last_high)
-    if g.high is none {
-      sum.add(f.totals.up_to(last_high).sub(f.totals.up_to(after)), g.up_to(g.root))
-    } else if g.high is some(high) {
+    if g.high is some(high) {
       if high_rows(f.terms[term..high_end], f.places[term..high_end], high.cells, z)
           is some(quick) {
         sum.add_wide(quick)
       } else {
         for i in term..high_end { sum.add(f.value(i), high.at(z * f.places[i] - 1)) }
       }
+    } else {
+      sum.add(f.totals.up_to(last_high).sub(f.totals.up_to(after)), g.up_to(g.root))
     }
 
     term = high_end
@@ -55,7 +54,6 @@ pub fn add_rows(edit sum: SumOfProducts, f: Operand, g: Totals, rows: Rows) {
 fn high_rows(terms: [Term], places: [u32], totals: [Int], z: Int) -> Int? {
   require terms.size == places.size
 
-  hint.no_inline()
   var sum = 0
   for i, term in terms {
     total = totals[z * places[i] - 1]
@@ -66,9 +64,9 @@ fn high_rows(terms: [Term], places: [u32], totals: [Int], z: Int) -> Int? {
   sum
 }
 
-// Most of a total's time is spent here.
-fn low_rows(terms: [Term], totals: [Int], limit: u64) -> Int? {
-  hint.no_inline()
+// Most of a total's time is spent here. It has no vectors, but `simd` gets it a copy with the newer
+// multiplication and keeps it from sharing its caller's registers.
+simd fn low_rows(terms: [Term], totals: [Int], limit: u64) -> Int? {
   var sum = 0, at = 0
   while at + 4 <= terms.size {
     four = terms[at..at + 4]
@@ -90,27 +88,30 @@ inline fn total_for(term: Term, totals: [Int], limit: u64) -> Int {
   totals[Int(limit.mul_high(term.reciprocal)) - 1]
 }
 
+// The rows whose `z * x` is above one number and up to another, or one of several pieces of them.
+data Band { above: Int, top: Int, piece: Int = 0, pieces: Int = 1 }
+
 // Returns the sum of some rows' sums, each times its weight.
 //
 // One row after another reads totals that are far apart. So this goes through g's totals a band at
 // a time, and takes from all the rows the parts that fall in that band.
 pub fn weighted_sum(f: Operand, g: Totals, weighted: [(Number, Rows)]) -> Number {
-  // Each band is for the rows whose `z * x` is above its first number and up to its second. Most
-  // rows are in the first few, so those are shared by several cores.
-  var bands = List<(Int, Int, Int, Int)>()
+  // Most rows are in the first few bands, so those are shared by several cores.
+  is_long = g.root > band_size / 8
+  var bands = List<Band>()
   for y in 0..g.root by band_size {
-    pieces = if g.root <= band_size / 8 { 1 } else { max(16 >> min(y / band_size, 4), 1) }
+    pieces = if is_long { 16 >> min(y / band_size, 4) } else { 1 }
     (above, top) = (g.n / (min(y + band_size, g.root) + 1), g.n / (y + 1))
-    for piece in 0..pieces { bands.push((above, top, piece, pieces)) }
+    for piece in 0..pieces { bands.push(Band { above, top, piece, pieces }) }
   }
 
   high_step = if g.high is none { g.high_count + 1 } else { 2 * band_size }
   for above in 0..g.high_count by high_step {
-    bands.push((above, min(above + high_step, g.high_count), 0, 1))
+    bands.push(Band { above, top: min(above + high_step, g.high_count) })
   }
 
-  sharing.sum(bands.size, g.root > band_size / 8, band => {
-    (above, top, piece, pieces) = bands[band]
+  sharing.sum(bands.size, is_long, band => {
+    Band { above, top, piece, pieces } = bands[band]
     var total = SumOfProducts.new()
     for i in piece..weighted.size by pieces {
       (weight, rows) = weighted[i]
