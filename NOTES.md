@@ -20,6 +20,7 @@
 - A total up to a number below 1 is 0, and `values(0)` is empty.
 - Equal tables, and the same rule with the same arguments, cancel against their inverses. So a
   product gets the shortcut back once its tables and plain rules have all canceled.
-- `from_rule` calls its rule at 1 straight away. A rule may be called more than once for a number.
+- `from_rule` calls its rule at 1 straight away. A rule may be called more than once for a number,
+  in any order, and on several cores at once.
 - A prime-power rule is only called with a prime and an exponent of at least 1.
 - Functions can't be compared with `==`, since different recipes can have the same values.

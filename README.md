@@ -43,32 +43,41 @@ demo/main.stet counts reduced fractions, coprime pairs, words that never repeat 
 | `f.total(n)` | The sum of those values, usually without listing them |
 | `f.is_known_multiplicative()` | Whether `at` and `values` will take the prime-power shortcut |
 
-The first three fail with `PastTable` if n is past the end of a table whose later values are unknown. The shortcut is for `from_prime_powers`, every standard function but `exponential`, and their products and inverses.
+The first three fail with `PastTable` if n is past the end of a table whose later values are unknown. The shortcut is for `from_prime_powers`, every standard function but `exponential`, and their products and inverses. In any other product, `values` and `total` take it for just those parts.
 
 Answers are `Number`s, which are whole numbers of any size. They print, compare with `==`, and have `add`, `sub`, `mul`, `neg`, `pow` and `exact_div`. `Number(5)` makes one. `to_int()` returns an Int if it fits, and `to_integer()` returns a `big.Integer`.
 
 ## Time and memory
-There's no limit but the machine's, so a call that needs more memory than there is stops the program. These were measured on one core.
+There's no limit but the machine's, so a call that needs more memory than there is stops the program. Long calls of `values` and `total` use every core, and `STET_CORES=1` keeps them to one. These were measured on four cores with AVX-512. Values that outgrow an Int take longer.
 
 | Call | Steps | Example | Time | Memory |
 |-|-|-|-|-|
-| `at`, with the shortcut | Factoring n | A product of two 10-digit primes | 2 ms | |
-| `at`, without it | Pairs of n's divisors | An Int with 161,280 divisors | 2 s | |
-| `values`, with the shortcut | n log log n | φ to 10^8 | 4 s | 1.5 GB |
-| `values`, without it | n log n | A table's inverse to 10^7 | 0.6 s | |
-| `total` | n^(2/3), and memory for √n numbers | φ to 10^12 | 4 to 5 s | 160 MB |
-| `total` of a product of two tables, powers or `squares()` | √n | Divisors to 10^18 | 9 s | 13 MB |
-| `total` of anything made from a rule | n | A prime-power rule to 10^9 | 18 s | 13 MB |
+| `at`, with the shortcut | Factoring n | An average number near 10^18 | 2 µs | |
+| | | A product of two primes near 3 × 10^9 | 0.8 ms | |
+| `at`, without it | Pairs of n's divisors | An Int with 161,280 divisors | 1 s | 12 MB |
+| `at` of a short repeating table's inverse | n's divisors × its primes × the period | The same Int, with a period of 7 | 5 ms | 7 MB |
+| `values`, with the shortcut | n log log n | φ to 10^8 | 0.3 s | 1.5 GB |
+| `values`, without it | n log n | A table's inverse to 10^7 | 50 ms | 300 MB |
+| `total` | n^(2/3), and memory for √n numbers | φ to 10^12 | 45 ms | 75 MB |
+| | | φ to 10^14 | 0.9 s | 700 MB |
+| `total` of a product of two tables, powers or `squares()`, or of `squarefree()` | √n | Divisors to 10^18 | 50 ms | 2 MB |
+| `total` of one table or power, taken three times | n^(2/3) | Ordered triples to 10^15 | 0.7 s | 2 MB |
+| `total` of anything made from a prime-power rule | A call for each prime | To 10^9 | 0.1 s | 6 MB |
+| `total` of anything made from a plain rule | A call for each number | The last digit to 10^9 | 0.3 s | 2 MB |
+
+bench/main.stet times a batch of such questions. Build it with `stet build bench/main.stet -o tmp/bench`.
 
 ## What's proved
 - Adding, subtracting and multiplying Numbers is exact, and so is converting them.
-- The routine that convolves two lists of values gives the sum over every split. The one that divides lists gives values whose product with the divisor is the dividend, which for an inverse is one at one and zero elsewhere. `values` uses these two when it has no shortcut.
+- The plain routine that convolves two lists of values gives the sum over every split. The plain one that divides lists gives values whose product with the divisor is the dividend, which for an inverse is one at one and zero elsewhere. `values` uses the second for a quotient's first 32,768 values. Otherwise it uses faster routines, which are only tested against these two.
 - An inverse is refused exactly when `f.first` isn't 1 or -1. A table's `first` is its first item, and a product's is the product of its parts'.
-- The shortcut is taken only if every part that's left in a function, once inverses have canceled, is of a kind that's multiplicative. A table or a plain rule never counts as one.
+- The shortcut is only ever given parts that are of a kind that's multiplicative. A table or a plain rule never counts as one.
 - `at`, `values` and `total` fail exactly when n is past a table that the function was made from, or for `at`, when n is below 1.
 
 ## What's only tested
-- That `at`, `values` and `total` give the right answers from end to end. Generated products and inverses of every kind of function are compared with a plain model, and large totals with published values.
-- So these parts are tested and not proved: the standard functions, canceling and repeating factors, factoring, the prime-power shortcut's arithmetic, running totals, and `pow`.
+- That `at`, `values` and `total` give the right answers from end to end. Generated products and inverses of every kind of function are compared with a plain model, and large totals with published values and with the answers from before the package was tuned.
+- So these parts are tested and not proved: the standard functions, storing a table, canceling and repeating factors, the fast products and quotients of lists, a repeating table's inverse at one number, factoring, the prime-power shortcut's arithmetic, running totals, and `pow`.
+- The fast routines work in floats, or modulo 2^64, where a bound says that the result is exact, and otherwise fall back on Numbers. The bounds are argued in comments and tested on both sides, but not proved.
+- Factoring relies on the published result that no composite below 2^64 passes the Baillie-PSW test.
 
 Indexes and Int arithmetic that aren't proved safe are checked at run time, and so are the exponents of `power`, `divisor_sum` and `pow` and the count for `values`, which panic if they're negative.

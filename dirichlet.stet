@@ -155,8 +155,8 @@ pub fn Function.inverse(self) -> Function fails NoInverse {
 }
 
 // Whether the way that the function was built guarantees that its values at prime powers determine
-// it. Only then is that shortcut used. A table or a plain rule gives no guarantee, whatever its
-// values are.
+// it. Only then is that shortcut used for the whole of it. A table or a plain rule gives no
+// guarantee, whatever its values are.
 pub fn Function.is_known_multiplicative(self) -> Bool { @product.is_multiplicative() }
 
 // Returns the value at n. It only looks at n's divisors, so n may be as large as any Int.
@@ -180,7 +180,8 @@ pub fn Function.values(self, count: Size) -> List<Number> fails PastTable {
 //
 // It takes about `n^(2/3)` steps and memory for `√n` numbers. A plain product of two tables, powers
 // or `squares()`, such as `divisor_sum()`, takes `√n` steps and almost no memory. A function from a
-// rule has no formula for its own totals, so it adds a pass over all n of its values.
+// rule has no formula for its own totals, so it adds a pass over all n of its values, or over the
+// primes if the rule is for prime powers.
 pub fn Function.total(self, n: Int) -> Number fails PastTable {
   claim fails == (n >= 1 and not @is_known_at(n))
 

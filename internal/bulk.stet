@@ -1,4 +1,7 @@
 // Arithmetic on the first values of functions. Item `n - 1` of each list is the value at `n`.
+//
+// These are the plain, proved versions. splits.stet has the fast ones, which are tested against
+// them.
 
 part bulk_proofs
 
