@@ -3,46 +3,34 @@
 // These are the plain, proved versions. splits.stet has the fast ones, which are tested against
 // them.
 
-part bulk_proofs
-
-import ./number { Number }
+import ./definitions { is_quotient, product_at }
+import ./number { Number, exact }
+import ./pairs { pair, pairs_up_to, proper_at }
 
 // Results are worked out a block at a time, and one of this size fits in a processor's cache.
 const block_size = 1 << 15
-
-// The definition of the product's value at n.
-pub spec fn product_at(f: [Number], g: [Number], n: Int) -> Int { splits_up_to(f, g, n, n) }
-
-// The sum of `f(a) * g(n / a)` over the divisors `a` of n that are at most `last`.
-spec fn splits_up_to(f: [Number], g: [Number], n: Int, last: Int) -> Int {
-  decreases last
-
-  if last < 1 { return 0 }
-  term = if n % last == 0 { value_at(f, last) * value_at(g, n / last) } else { 0 }
-  splits_up_to(f, g, n, last - 1) + term
-}
-
-spec fn value_at(f: [Number], n: Int) -> Int {
-  if 1 <= n <= f.size { f[n - 1].value() } else { 0 }
-}
 
 // Returns the first values of the product of two functions, in about `n log n` steps.
 pub fn convolve(f: [Number], g: [Number]) -> List<Number> {
   require f.size == g.size, f.size >= 1
   claim result.size == f.size
-  claim every i in 0..f.size { result[i].value() == product_at(f, g, i + 1) }
+  claim every i in 0..f.size { result[i].value() == product_at(exact(f), exact(g), i + 1) }
 
   var product: List<Number> = [f[0].mul(g[0])]
   product.reserve(f.size - 1)
   while product.size < f.size {
-    invariant every k in 0..product.size { product[k].value() == product_at(f, g, k + 1) }
+    invariant every k in 0..product.size {
+      product[k].value() == product_at(exact(f), exact(g), k + 1)
+    }
 
     done = product.size
     for i, sum in proper_splits(f, g, done, min(done + block_size, f.size)) {
       invariant product.size == done + i
-      invariant every k in 0..product.size { product[k].value() == product_at(f, g, k + 1) }
+      invariant every k in 0..product.size {
+        product[k].value() == product_at(exact(f), exact(g), k + 1)
+      }
 
-      proof whole_from_proper(f, g, done + i + 1)
+      proof pairs.whole_from_proper(exact(f), exact(g), done + i + 1)
       product.push(sum.add(f[0].mul(g[done + i])).add(f[done + i].mul(g[0])))
     }
   }
@@ -50,33 +38,34 @@ pub fn convolve(f: [Number], g: [Number]) -> List<Number> {
   product
 }
 
-// Whether the product of `quotient` and `g` has the values of `h`, as far as `quotient` goes.
-pub spec fn is_quotient(quotient: [Number], h: [Number], g: [Number]) -> Bool {
-  every n in 1..quotient.size + 1 { product_at(quotient, g, n) == value_at(h, n) }
-}
-
 // Returns the first values of the function whose product with `g` is `h`.
 pub fn divide(h: [Number], g: [Number]) -> List<Number> {
   require h.size == g.size, h.size >= 1, g[0].is_unit()
   claim result.size == h.size
-  claim is_quotient(result, h, g)
+  claim is_quotient(exact(result), exact(h), exact(g))
 
   // Multiplying by `g(1)` divides by it too, since it's 1 or -1.
   var quotient: List<Number> = [h[0].mul(g[0])]
   quotient.reserve(h.size - 1)
   while quotient.size < h.size {
-    invariant 1 <= quotient.size <= h.size and is_quotient(quotient, h, g)
+    invariant 1 <= quotient.size <= h.size and is_quotient(exact(quotient), exact(h), exact(g))
 
     spec known = quotient
 
     // A proper divisor is at most half its number, so up to `2 * done` they're all known.
     done = quotient.size
     for i, sum in proper_splits(quotient, g, done, min(done + min(done, block_size), h.size)) {
-      invariant quotient.size == done + i and is_quotient(quotient, h, g)
+      invariant quotient.size == done + i and is_quotient(exact(quotient), exact(h), exact(g))
 
       value = h[done + i].sub(sum).sub(quotient[0].mul(g[done + i])).mul(g[0])
-      proof same_proper_splits(known, quotient, g, done + i + 1, done + i)
-      proof quotient_grows(quotient, value, h, g)
+      proof pairs.same_proper_splits(
+        exact(known),
+        exact(quotient),
+        exact(g),
+        done + i + 1,
+        done + i,
+      )
+      proof pairs.quotient_grows(exact(quotient), value.value(), exact(h), exact(g))
       quotient.push(value)
     }
   }
@@ -89,18 +78,24 @@ pub fn divide(h: [Number], g: [Number]) -> List<Number> {
 fn proper_splits(f: [Number], g: [Number], done: Int, last: Int) -> List<Number> {
   require 1 <= done <= last, last / 2 <= f.size, last / 2 <= g.size
   claim result.size == last - done
-  claim every i in 0..result.size { result[i].value() == proper_at(f, g, done + i + 1) }
+  claim every i in 0..result.size {
+    result[i].value() == proper_at(exact(f), exact(g), done + i + 1)
+  }
 
   // Taking both orders of a pair together keeps `a` small, and so the inner loop long.
   var sums = List.filled(last - done, Number(0))
   for a in 2..last.isqrt() + 1 {
-    invariant every i in 0..sums.size { sums[i].value() == pairs_up_to(f, g, done + i + 1, a - 1) }
+    invariant every i in 0..sums.size {
+      sums[i].value() == pairs_up_to(exact(f), exact(g), done + i + 1, a - 1)
+    }
 
     add_pairs(edit sums, f, g, done, a)
   }
 
-  prove every i in 0..sums.size { sums[i].value() == proper_at(f, g, done + i + 1) } by {
-    pairs_are_proper(f, g, done + i + 1, last.isqrt())
+  prove every i in 0..sums.size {
+    sums[i].value() == proper_at(exact(f), exact(g), done + i + 1)
+  } by {
+    pairs.pairs_are_proper(exact(f), exact(g), done + i + 1, last.isqrt())
   }
 
   sums
@@ -110,7 +105,7 @@ fn proper_splits(f: [Number], g: [Number], done: Int, last: Int) -> List<Number>
 fn add_pairs(edit sums: [Number], f: [Number], g: [Number], done: Int, a: Int) {
   proved require done >= 1, a >= 2, a * a <= done + sums.size
   claim every i in 0..sums.size {
-    sums[i].value() == (old sums)[i].value() + pair(f, g, done + i + 1, a)
+    sums[i].value() == (old sums)[i].value() + pair(exact(f), exact(g), done + i + 1, a)
   }
 
   (f_a, g_a) = (f[a - 1], g[a - 1])
@@ -122,7 +117,7 @@ fn add_pairs(edit sums: [Number], f: [Number], g: [Number], done: Int, a: Int) {
     invariant every i in 0..sums.size {
       sums[i].value()
         == (old sums)[i].value()
-          + if done + i + 1 < a * b { pair(f, g, done + i + 1, a) } else { 0 }
+          + if done + i + 1 < a * b { pair(exact(f), exact(g), done + i + 1, a) } else { 0 }
     }
 
     edit sum = sums[a * b - done - 1]

@@ -37,6 +37,14 @@ pub spec fn Number.value(self) -> Int {
   }
 }
 
+// The same for a list.
+pub spec fn exact(numbers: [Number]) -> [Int] {
+  claim result.size == numbers.size
+  claim every i in 0..numbers.size { result[i] == numbers[i].value() }
+
+  numbers.map(number => number.value())
+}
+
 pub fn Number.new(n: Int) -> Number {
   claim result.value() == n
 
@@ -46,8 +54,8 @@ pub fn Number.new(n: Int) -> Number {
 pub fn Number.from_integer(take n: big.Integer) -> Number {
   claim result.value() == (old n).value()
 
-  if n.to_i128() is some(exact) and -wide_limit <= exact < wide_limit {
-    return Number.from_i128(exact)
+  if n.to_i128() is some(wide) and -wide_limit <= wide < wide_limit {
+    return Number.from_i128(wide)
   }
 
   Number { form: :large(Frozen.of(n)) }

@@ -1,34 +1,34 @@
 // Why adding up pairs of factors gives the sum over divisors.
 
-part of bulk
+import ./definitions { is_invertible, is_quotient, product_at, splits_up_to, value_at }
 
 // The product's value at n, without the two splits that have a 1.
-spec fn proper_at(f: [Number], g: [Number], n: Int) -> Int {
+pub spec fn proper_at(f: [Int], g: [Int], n: Int) -> Int {
   splits_up_to(f, g, n, n - 1) - value_at(f, 1) * value_at(g, n)
 }
 
 // The terms of the splits of n whose smaller factor is `a`.
-spec fn pair(f: [Number], g: [Number], n: Int, a: Int) -> Int {
+pub spec fn pair(f: [Int], g: [Int], n: Int, a: Int) -> Int {
   if a < 1 or n % a != 0 or n / a < a { return 0 }
   mirror = if n / a == a { 0 } else { value_at(f, n / a) * value_at(g, a) }
   value_at(f, a) * value_at(g, n / a) + mirror
 }
 
 // The terms of the splits of n whose smaller factor is from 2 to `last`.
-spec fn pairs_up_to(f: [Number], g: [Number], n: Int, last: Int) -> Int {
+pub spec fn pairs_up_to(f: [Int], g: [Int], n: Int, last: Int) -> Int {
   decreases last
 
   if last < 2 { 0 } else { pairs_up_to(f, g, n, last - 1) + pair(f, g, n, last) }
 }
 
-proof fn whole_from_proper(f: [Number], g: [Number], n: Int) {
+pub proof fn whole_from_proper(f: [Int], g: [Int], n: Int) {
   require n >= 2
   claim product_at(f, g, n)
     == proper_at(f, g, n) + value_at(f, 1) * value_at(g, n) + value_at(f, n) * value_at(g, 1)
 }
 
 // The only divisor whose partner is `a` is `n / a`.
-proof fn one_partner(f: [Number], g: [Number], n: Int, a: Int, last: Int) {
+proof fn one_partner(f: [Int], g: [Int], n: Int, a: Int, last: Int) {
   require n >= 1, a >= 1, n / (a + 1) <= last <= n / a
   decreases last
   claim splits_up_to(f, g, n, last) - splits_up_to(f, g, n, n / (a + 1))
@@ -38,7 +38,7 @@ proof fn one_partner(f: [Number], g: [Number], n: Int, a: Int, last: Int) {
 }
 
 // The pairs so far cover the divisors up to `last`, and those above `n / (last + 1)`.
-proof fn pairs_close_in(f: [Number], g: [Number], n: Int, last: Int) {
+proof fn pairs_close_in(f: [Int], g: [Int], n: Int, last: Int) {
   require n >= 2, last >= 1
   decreases last
   claim pairs_up_to(f, g, n, last)
@@ -55,7 +55,7 @@ proof fn pairs_close_in(f: [Number], g: [Number], n: Int, last: Int) {
   }
 }
 
-proof fn pairs_are_proper(f: [Number], g: [Number], n: Int, last: Int) {
+pub proof fn pairs_are_proper(f: [Int], g: [Int], n: Int, last: Int) {
   require n >= 2, last >= 1, (last + 1) * (last + 1) > n
   claim pairs_up_to(f, g, n, last) == proper_at(f, g, n)
 
@@ -63,7 +63,7 @@ proof fn pairs_are_proper(f: [Number], g: [Number], n: Int, last: Int) {
 }
 
 // Apart from n itself, no divisor is more than half of n.
-proof fn same_proper_splits(f: [Number], other: [Number], g: [Number], n: Int, last: Int) {
+pub proof fn same_proper_splits(f: [Int], other: [Int], g: [Int], n: Int, last: Int) {
   require last < n, every a in 1..n / 2 + 1 { value_at(f, a) == value_at(other, a) }
   decreases last
   claim splits_up_to(f, g, n, last) == splits_up_to(other, g, n, last)
@@ -74,11 +74,11 @@ proof fn same_proper_splits(f: [Number], other: [Number], g: [Number], n: Int, l
   }
 }
 
-proof fn quotient_grows(quotient: [Number], next: Number, h: [Number], g: [Number]) {
+pub proof fn quotient_grows(quotient: [Int], next: Int, h: [Int], g: [Int]) {
   spec n = quotient.size + 1
 
-  require n >= 2, is_quotient(quotient, h, g), value_at(g, 1) == 1 or value_at(g, 1) == -1
-  require next.value() == (value_at(h, n) - splits_up_to(quotient, g, n, n - 1)) * value_at(g, 1)
+  require n >= 2, is_quotient(quotient, h, g), is_invertible(g)
+  require next == (value_at(h, n) - splits_up_to(quotient, g, n, n - 1)) * value_at(g, 1)
 
   claim is_quotient(quotient + [next], h, g)
 

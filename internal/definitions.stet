@@ -1,0 +1,28 @@
+// What the package's answers are meant to be. The claims are written in these terms, and none of
+// this is built into a program.
+//
+// A function is given by a list of its first values, so item `n - 1` is the value at n.
+
+pub spec fn value_at(f: [Int], n: Int) -> Int {
+  if 1 <= n <= f.size { f[n - 1] } else { 0 }
+}
+
+// The product's value at n, which is the sum over every way of splitting n into two factors.
+pub spec fn product_at(f: [Int], g: [Int], n: Int) -> Int { splits_up_to(f, g, n, n) }
+
+// The sum of `f(a) * g(n / a)` over the divisors `a` of n that are at most `last`.
+pub spec fn splits_up_to(f: [Int], g: [Int], n: Int, last: Int) -> Int {
+  decreases last
+
+  if last < 1 { return 0 }
+  term = if n % last == 0 { value_at(f, last) * value_at(g, n / last) } else { 0 }
+  splits_up_to(f, g, n, last - 1) + term
+}
+
+// Whether the first value is 1 or -1.
+pub spec fn is_invertible(f: [Int]) -> Bool { value_at(f, 1) == 1 or value_at(f, 1) == -1 }
+
+// Whether the product of q and g has the values of h, as far as q goes.
+pub spec fn is_quotient(q: [Int], h: [Int], g: [Int]) -> Bool {
+  every n in 1..q.size + 1 { product_at(q, g, n) == value_at(h, n) }
+}
