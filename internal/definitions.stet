@@ -26,3 +26,10 @@ pub spec fn is_invertible(f: [Int]) -> Bool { value_at(f, 1) == 1 or value_at(f,
 pub spec fn is_quotient(q: [Int], h: [Int], g: [Int]) -> Bool {
   every n in 1..q.size + 1 { product_at(q, g, n) == value_at(h, n) }
 }
+
+// The sum of the values at 1 to n.
+pub spec fn total_to(f: [Int], n: Int) -> Int {
+  decreases n
+
+  if n < 1 { 0 } else { total_to(f, n - 1) + value_at(f, n) }
+}
