@@ -136,8 +136,22 @@ inline fn fill_block(edit cells: [Int], edit spill: List<Number>, start: Int, so
 
 // Replaces the numbers with the source's first items.
 pub fn fill_list(edit numbers: [Number], source: any Source) {
+  claim every i in 0..numbers.size { source.may_give(i, numbers[i].value()) }
+
   numbers.parallel_chunks(block_size, (start, edit chunk) => {
-    source.produce(start, chunk.size, (i, number) => { chunk[i] = number })
+    invariant every k in 0..min(start, numbers.size) { source.may_give(k, numbers[k].value()) }
+
+    fill_chunk(edit chunk, start, source)
+  })
+}
+
+inline fn fill_chunk(edit numbers: [Number], start: Int, source: any Source) {
+  claim every i in 0..numbers.size { source.may_give(start + i, numbers[i].value()) }
+
+  source.produce(start, numbers.size, (i, number) => {
+    invariant every k in 0..min(i, numbers.size) { source.may_give(start + k, numbers[k].value()) }
+
+    numbers[i] = number
   })
 }
 

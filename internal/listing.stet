@@ -28,6 +28,13 @@ pub Recipe is Source {
       :quotient(quotient) => quotient.value.produce(start, size, emit)
     }
   }
+
+  spec fn may_give(self, i: Int, item: Int) -> Bool {
+    match self {
+      :convolution(convolution) => convolution.may_give(i, item)
+      else => true
+    }
+  }
 }
 
 // Returns the values at 1 to `count`.

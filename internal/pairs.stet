@@ -87,3 +87,25 @@ pub proof fn quotient_grows(quotient: [Int], next: Int, h: [Int], g: [Int]) {
     same_proper_splits(quotient, quotient + [next], g, m, m - 1)
   }
 }
+
+// The terms of the splits of n whose smaller factor is from `least`, which is 1 or 2, to `last`.
+pub spec fn between(f: [Int], g: [Int], n: Int, least: Int, last: Int) -> Int {
+  pairs_up_to(f, g, n, last) + if least <= 1 <= last { pair(f, g, n, 1) } else { 0 }
+}
+
+// The same with no last.
+pub spec fn all_from(f: [Int], g: [Int], n: Int, least: Int) -> Int {
+  if least == 1 { product_at(f, g, n) } else { proper_at(f, g, n) }
+}
+
+pub proof fn root_is_far_enough(f: [Int], g: [Int], n: Int, least: Int, root: Int) {
+  require 1 <= least <= 2, n >= least, root >= 1, (root + 1) * (root + 1) > n
+  claim between(f, g, n, least, root) == all_from(f, g, n, least)
+
+  if n >= 2 {
+    pairs_are_proper(f, g, n, root)
+    whole_from_proper(f, g, n)
+  } else {
+    prove every last in 0..root + 1 { pairs_up_to(f, g, n, last) == 0 }
+  }
+}

@@ -1,9 +1,13 @@
 // Products and quotients of columns, a block at a time. Item `n - 1` of each is the value at n.
 // The tests compare these with the plain, proved versions in bulk.stet.
 
+part splits_proofs
+
 import ./bulk
 import ./column { Column, Source, View, block_size, spilled }
+import ./definitions { product_at, value_at }
 import ./number { Number }
+import ./pairs { pair }
 
 const lanes = 8
 
@@ -17,6 +21,10 @@ pub Convolution is Source {
   fn produce(self, start: Int, size: Int, emit: fn(Int, Number)) {
     sums = Sums.of_splits(@f.view(), @g.view(), start, size, 1)
     for i in 0..size { emit(i, sums.at(i)) }
+  }
+
+  spec fn may_give(self, i: Int, item: Int) -> Bool {
+    item == product_at(@f.items(), @g.items(), i + 1)
   }
 }
 
@@ -85,22 +93,81 @@ Step is Source {
 // empty until one does.
 type Sums { ints: List<Int>, rest: List<Number> }
 
+spec fn Sums.item(self, i: Int) -> Int {
+  if not 0 <= i < @ints.size { return 0 }
+  @ints[i] + if i < @rest.size { @rest[i].value() } else { 0 }
+}
+
 // For each of the `size` numbers after `start`, returns the sum of `f(a) * g(b)` over its splits
 // in which neither factor is below `least`.
 fn Sums.of_splits(f: View, g: View, start: Int, size: Int, least: Int) -> Sums {
+  require start >= 0, least == 1 or (least == 2 and start >= 1)
+  claim result.ints.size == size
+  claim every i in 0..size {
+    result.item(i) == pairs.all_from(f.items(), g.items(), start + i + 1, least)
+  }
+
   var sums = Sums { ints: List.filled(size, 0), rest: [] }
 
   // Taking both orders of a pair together keeps `a` small, and so the inner loop long.
   last = start + size
-  for a in least..=last.isqrt() {
-    if f.cells[a - 1] == 0 and g.cells[a - 1] == 0 { continue }
-    (f_a, g_a) = (f.at(a - 1), g.at(a - 1))
-    if a * a > start { sums.add_slowly(a * a - start - 1, f_a.mul(g_a)) }
-    after = max(a, start / a)
-    sums.add_row(a * (after + 1) - start - 1, a, f_a, g, g_a, f, after, last / a)
+  root = last.isqrt()
+  for a in least..root + 1 {
+    invariant sums.ints.size == size
+    invariant every i in 0..size {
+      sums.item(i) == pairs.between(f.items(), g.items(), start + i + 1, least, a - 1)
+    }
+
+    sums.add_splits_by(a, f, g, start)
+  }
+
+  prove every i in 0..size {
+    sums.item(i) == pairs.all_from(f.items(), g.items(), start + i + 1, least)
+  } by {
+    pairs.root_is_far_enough(f.items(), g.items(), start + i + 1, least, root)
   }
 
   sums
+}
+
+// Adds the splits whose smaller factor is `a`.
+inline fn Sums.add_splits_by(edit self, a: Int, f: View, g: View, start: Int) {
+  proved require start >= 0, a >= 1, a * a <= start + @ints.size
+  claim @ints.size == old @ints.size
+  claim every i in 0..@ints.size {
+    @item(i) == (old self).item(i) + pair(f.items(), g.items(), start + i + 1, a)
+  }
+
+  if f.cells[a - 1] == 0 and g.cells[a - 1] == 0 { return }
+  (f_a, g_a) = (f.at(a - 1), g.at(a - 1))
+  if a * a > start { @add_slowly(a * a - start - 1, f_a.mul(g_a)) }
+  after = max(a, start / a)
+  last = (start + @ints.size) / a
+  spec before = self
+  @add_row(a * (after + 1) - start - 1, a, f_a, g, g_a, f, after, last)
+  prove every i in 0..@ints.size {
+    @item(i)
+      == before.item(i)
+        + if start + i + 1 == a * a { 0 } else { pair(f.items(), g.items(), start + i + 1, a) }
+  } by {
+    row_has_the_pairs(f.items(), g.items(), a, start, @ints.size, i)
+  }
+}
+
+// What a row adds to the sum that's `offset` past its first, once it has got to `last`.
+spec fn row_term(
+  offset: Int,
+  stride: Int,
+  x: Int,
+  xs: [Int],
+  y: Int,
+  ys: [Int],
+  after: Int,
+  last: Int,
+) -> Int {
+  if offset < 0 or stride < 1 or offset % stride != 0 { return 0 }
+  b = after + 1 + offset / stride
+  if b <= last { x * value_at(xs, b) + y * value_at(ys, b) } else { 0 }
 }
 
 // For each b above `after` and up to `last`, adds `x * xs(b) + y * ys(b)` to a sum. The first goes
@@ -116,8 +183,23 @@ inline fn Sums.add_row(
   after: Int,
   last: Int,
 ) {
+  proved require stride >= 1, first >= 0
+  claim @ints.size == old @ints.size
+  claim every i in 0..@ints.size {
+    @item(i)
+      == (old self).item(i)
+        + row_term(i - first, stride, x.value(), xs.items(), y.value(), ys.items(), after, last)
+  }
+
   var done = after
   while done < last {
+    invariant after <= done <= max(after, last) and @ints.size == old @ints.size
+    invariant every i in 0..@ints.size {
+      @item(i)
+        == (old self).item(i)
+          + row_term(i - first, stride, x.value(), xs.items(), y.value(), ys.items(), after, done)
+    }
+
     if x.to_int() is some(small_x) and y.to_int() is some(small_y) {
       edit ints = @ints[first + (done - after) * stride..]
       done += add_pairs(
@@ -128,6 +210,12 @@ inline fn Sums.add_row(
         small_y,
         ys.cells[done..last],
       )
+      prove every i in 0..@ints.size {
+        @item(i)
+          == (old self).item(i)
+            + row_term(i - first, stride, x.value(), xs.items(), y.value(), ys.items(), after, done)
+      }
+
       if done == last { break }
     }
 
@@ -140,25 +228,53 @@ inline fn Sums.add_row(
 // not fit in an Int. Returns how many it did.
 simd fn add_pairs(edit sums: [Int], stride: Stride, x: Int, xs: [Int], y: Int, ys: [Int]) -> Int {
   require xs.size == ys.size
+  claim 0 <= result <= xs.size
+  claim every b in 0..result { xs[b] != spilled and ys[b] != spilled }
+  claim every i in 0..sums.size {
+    sums[i] == (old sums)[i] + row_term(i, stride, x, xs, y, ys, 0, result)
+  }
 
-  // With values from `-half` up to `half`, each product is at most 2^61, so the terms that are used
-  // haven't wrapped. A spilled cell is outside that range.
-  weight_bits = ((x ^ (x >> 63)) | (y ^ (y >> 63))).bit_width()
+  weight_bits = signed_width(x, y)
   if weight_bits > 60 { return 0 }
   half = 1 << (61 - weight_bits)
 
   var done = 0
   while done + lanes <= xs.size {
+    invariant 0 <= done <= xs.size
+    invariant every b in 0..done { xs[b] != spilled and ys[b] != spilled }
+    invariant every i in 0..sums.size {
+      sums[i] == (old sums)[i] + row_term(i, stride, x, xs, y, ys, 0, done)
+    }
+
     (by_x, by_y) = (xs[done..done + lanes], ys[done..done + lanes])
     var terms = [0; lanes], seen = 0
     for k in 0..lanes {
+      invariant every j in 0..k { terms[j] == x *% by_x[j] +% y *% by_y[j] }
+      invariant if u64.wrap(seen) < 2 * half {
+        every j in 0..k { -half <= by_x[j] < half and -half <= by_y[j] < half }
+      }
+
+      proof keeps_high_bits(seen, (by_x[k] +% half) | (by_y[k] +% half))
+      proof if u64.wrap((by_x[k] +% half) | (by_y[k] +% half)) < 2 * half {
+        are_within(by_x[k], by_y[k], half)
+      }
+
       terms[k] = x *% by_x[k] +% y *% by_y[k]
       seen |= (by_x[k] +% half) | (by_y[k] +% half)
     }
 
     if u64.wrap(seen) >= u64(2 * half) { break }
+    prove every k in 0..lanes { terms[k] == x * by_x[k] + y * by_y[k] } by {
+      fits_in_a_term(x, by_x[k], weight_bits)
+      fits_in_a_term(y, by_y[k], weight_bits)
+    }
+
     edit span = sums[done * stride..][..=(lanes - 1) * stride]
     for k in 0..lanes {
+      invariant every i in 0..sums.size {
+        sums[i] == (old sums)[i] + row_term(i, stride, x, xs, y, ys, 0, done + k)
+      }
+
       span[k * stride] = span[k * stride].checked_add(terms[k]) else return done + k
     }
 
@@ -166,14 +282,38 @@ simd fn add_pairs(edit sums: [Int], stride: Stride, x: Int, xs: [Int], y: Int, y
   }
 
   for i in done..min(done + lanes, xs.size) {
+    invariant every b in 0..i { xs[b] != spilled and ys[b] != spilled }
+    invariant every k in 0..sums.size {
+      sums[k] == (old sums)[k] + row_term(k, stride, x, xs, y, ys, 0, i)
+    }
+
     if u64.wrap((xs[i] +% half) | (ys[i] +% half)) >= u64(2 * half) { return i }
+    proof are_within(xs[i], ys[i], half)
+    proof fits_in_a_term(x, xs[i], weight_bits)
+    proof fits_in_a_term(y, ys[i], weight_bits)
+    prove x *% xs[i] +% y *% ys[i] == x * xs[i] + y * ys[i]
     sums[i * stride] = sums[i * stride].checked_add(x *% xs[i] +% y *% ys[i]) else return i
   }
 
   min(done + lanes, xs.size)
 }
 
+// Returns how many bits the two numbers need, apart from their signs.
+inline fn signed_width(x: Int, y: Int) -> Int {
+  claim 0 <= result <= 63, -(1 << result) <= x < 1 << result, -(1 << result) <= y < 1 << result
+
+  spread = (x ^ (x >> 63)) | (y ^ (y >> 63))
+  prove -spread - 1 <= x <= spread and -spread - 1 <= y <= spread by bits
+  prove spread < 1 << spread.bit_width()
+  spread.bit_width()
+}
+
 fn Sums.add_slowly(edit self, i: Int, term: Number) {
+  claim @ints.size == old @ints.size
+  claim every k in 0..@ints.size {
+    @item(k) == (old self).item(k) + if k == i { term.value() } else { 0 }
+  }
+
   if term.to_int() is some(n) and @ints[i].checked_add(n) is some(sum) {
     @ints[i] = sum
   } else {
@@ -183,6 +323,8 @@ fn Sums.add_slowly(edit self, i: Int, term: Number) {
 }
 
 inline fn Sums.at(self, i: Int) -> Number {
+  claim result.value() == @item(i)
+
   if @rest.is_empty() or @rest[i].is_zero() {
     Number(@ints[i])
   } else {
