@@ -27,6 +27,21 @@ pub spec fn is_quotient(q: [Int], h: [Int], g: [Int]) -> Bool {
   every n in 1..q.size + 1 { product_at(q, g, n) == value_at(h, n) }
 }
 
+// The first values of `h / g`. Each is the one that gives the product with g its value in h, and
+// multiplying by `g(1)` divides by it too, if it's 1 or -1.
+pub spec fn quotient(h: [Int], g: [Int], count: Int) -> [Int] {
+  opaque
+
+  decreases count
+  claim result.size == max(count, 0)
+
+  if count < 1 { return [] }
+  before = quotient(h, g, count - 1)
+  before + [(value_at(h, count) - splits_up_to(before, g, count, count - 1)) * value_at(g, 1)]
+}
+
+pub spec fn quotient_at(h: [Int], g: [Int], n: Int) -> Int { value_at(quotient(h, g, n), n) }
+
 // The sum of the values at 1 to n.
 pub spec fn total_to(f: [Int], n: Int) -> Int {
   decreases n

@@ -32,6 +32,7 @@ pub Recipe is Source {
   spec fn may_give(self, i: Int, item: Int) -> Bool {
     match self {
       :convolution(convolution) => convolution.may_give(i, item)
+      :quotient(quotient) => quotient.value.may_give(i, item)
       else => true
     }
   }

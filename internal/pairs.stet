@@ -1,6 +1,8 @@
 // Why adding up pairs of factors gives the sum over divisors.
 
-import ./definitions { is_invertible, is_quotient, product_at, splits_up_to, value_at }
+import ./definitions {
+  is_invertible, is_quotient, product_at, quotient, quotient_at, splits_up_to, value_at,
+}
 
 // The product's value at n, without the two splits that have a 1.
 pub spec fn proper_at(f: [Int], g: [Int], n: Int) -> Int {
@@ -107,5 +109,81 @@ pub proof fn root_is_far_enough(f: [Int], g: [Int], n: Int, least: Int, root: In
     whole_from_proper(f, g, n)
   } else {
     prove every last in 0..root + 1 { pairs_up_to(f, g, n, last) == 0 }
+  }
+}
+
+pub proof fn quotient_is_right(h: [Int], g: [Int], count: Int) {
+  require is_invertible(g)
+  decreases count
+  claim is_quotient(quotient(h, g, count), h, g)
+
+  if count >= 1 {
+    unfold quotient(h, g, count)
+    quotient_is_right(h, g, count - 1)
+    if count >= 2 {
+      quotient_grows(quotient(h, g, count - 1), quotient_at(h, g, count), h, g)
+    }
+  }
+}
+
+pub proof fn quotient_has_its_values(h: [Int], g: [Int], count: Int) {
+  decreases count
+  claim every i in 0..count { quotient(h, g, count)[i] == quotient_at(h, g, i + 1) }
+
+  if count >= 1 {
+    unfold quotient(h, g, count)
+    quotient_has_its_values(h, g, count - 1)
+  }
+}
+
+// A quotient's value at n follows from those up to half of n.
+pub proof fn quotient_from_half(known: [Int], h: [Int], g: [Int], n: Int) {
+  require n >= 1, n / 2 <= known.size
+  require every i in 0..n / 2 { known[i] == quotient_at(h, g, i + 1) }
+  claim quotient_at(h, g, n) == (value_at(h, n) - splits_up_to(known, g, n, n - 1)) * value_at(g, 1)
+
+  unfold quotient(h, g, n)
+  quotient_has_its_values(h, g, n - 1)
+  same_proper_splits(known, quotient(h, g, n - 1), g, n, n - 1)
+}
+
+pub proof fn only_one_quotient(q: [Int], h: [Int], g: [Int], count: Int) {
+  require is_invertible(g), is_quotient(q, h, g), count <= q.size
+  decreases count
+  claim every i in 0..count { q[i] == quotient_at(h, g, i + 1) }
+
+  if count >= 1 {
+    only_one_quotient(q, h, g, count - 1)
+    quotient_from_half(q, h, g, count)
+    prove product_at(q, g, count) == value_at(h, count)
+  }
+}
+
+// A product's value at n only depends on the values up to n.
+pub proof fn same_splits(f: [Int], g: [Int], other_f: [Int], other_g: [Int], n: Int, last: Int) {
+  require last <= n
+  require every a in 1..n + 1 {
+    value_at(f, a) == value_at(other_f, a) and value_at(g, a) == value_at(other_g, a)
+  }
+
+  decreases last
+  claim splits_up_to(f, g, n, last) == splits_up_to(other_f, other_g, n, last)
+
+  if last >= 1 {
+    prove 1 <= n / last <= n
+    same_splits(f, g, other_f, other_g, n, last - 1)
+  }
+}
+
+pub proof fn still_a_quotient(q: [Int], h: [Int], g: [Int], other_h: [Int], other_g: [Int]) {
+  require is_quotient(q, h, g)
+  require every a in 1..q.size + 1 {
+    value_at(h, a) == value_at(other_h, a) and value_at(g, a) == value_at(other_g, a)
+  }
+
+  claim is_quotient(q, other_h, other_g)
+
+  prove every n in 1..q.size + 1 { product_at(q, other_g, n) == value_at(other_h, n) } by {
+    same_splits(q, g, q, other_g, n, n)
   }
 }

@@ -4,9 +4,9 @@
 part splits_proofs
 
 import ./bulk
-import ./column { Column, Source, View, block_size, spilled }
-import ./definitions { product_at, value_at }
-import ./number { Number }
+import ./column { Column, Source, View, block_size, item_of, spilled }
+import ./definitions { is_invertible, product_at, quotient_at, value_at }
+import ./number { Number, exact }
 import ./pairs { pair }
 
 const lanes = 8
@@ -30,36 +30,77 @@ pub Convolution is Source {
 
 // The function whose product with g is h. A proper divisor is at most half its number, so once the
 // first half of the values is known, the rest can be found in any order.
-pub type Quotient { known: Column, h: Frozen<Column>, g: Frozen<Column> }
+pub type Quotient { known: Column, pub readonly h: Frozen<Column>, pub readonly g: Frozen<Column> }
+  claim is_invertible(@g.items())
+  claim are_known(@known.view(), @h.items(), @g.items(), @known.cells.size)
+
+// Whether the first `count` items are the quotient's.
+spec fn are_known(known: View, h: [Int], g: [Int], count: Int) -> Bool {
+  every i in 0..min(count, known.cells.size) {
+    item_of(known.cells, known.spills, i) == quotient_at(h, g, i + 1)
+  }
+}
 
 pub fn Quotient.new(take h: Frozen<Column>, take g: Frozen<Column>, count: Size) -> Quotient {
   require 1 <= count <= min(h.cells.size, g.cells.size), g.at(0).is_unit()
+  claim result.h.items() == (old h).items(), result.g.items() == (old g).items()
 
   var known = Column.zeros(min(count, (count / 2 + 1).round_up(block_size)))
+  spec size = known.cells.size
   first_size = min(count, block_size)
-  first_block =
-    bulk.divide(List.filled_by(first_size, i => h.at(i)), List.filled_by(first_size, i => g.at(i)))
-  for i, value in first_block { known.set(i, value) }
+  first_block = first_quotients(h.view(), g.view(), first_size)
+  for i, value in first_block {
+    invariant known.cells.size == size and size <= known.spills.size * block_size
+    invariant every k in 0..min(i, size) {
+      known.items()[k] == quotient_at(h.items(), g.items(), k + 1)
+    }
+
+    known.set(i, value)
+  }
 
   var blocks = 1
   while blocks < known.spills.size {
-    done = blocks * block_size
-    known.cells.edit_split(done, (edit cells, edit later_cells) => {
-      known.spills.edit_split(blocks, (edit spills, edit later_spills) => {
-        step = Step { known: View { cells, spills }, h: h.view(), g: g.view() }
-        column.fill(
-          edit later_cells.first_items(done),
-          edit later_spills.first_items(blocks),
-          done,
-          step,
-        )
-      })
-    })
+    invariant blocks >= 1 and known.cells.size <= known.spills.size * block_size
+    invariant are_known(known.view(), h.items(), g.items(), blocks * block_size)
 
+    double_known(edit known.cells, edit known.spills, blocks, h.view(), g.view())
     blocks *= 2
   }
 
   Quotient { known, h, g }
+}
+
+fn first_quotients(h: View, g: View, count: Size) -> List<Number> {
+  claim result.size == count
+  claim every i in 0..count {
+    result[i].value() == quotient_at(h.items(), g.items(), i + 1)
+  }
+
+  (dividend, divisor) = (List.filled_by(count, i => h.at(i)), List.filled_by(count, i => g.at(i)))
+  values = bulk.divide(dividend, divisor)
+  proof pairs.still_a_quotient(exact(values), exact(dividend), exact(divisor), h.items(), g.items())
+  proof pairs.only_one_quotient(exact(values), h.items(), g.items(), count)
+  values
+}
+
+// Works out as many blocks again as are known.
+fn double_known(edit cells: [Int], edit spills: [List<Number>], blocks: Int, h: View, g: View) {
+  proved require blocks >= 1, cells.size <= spills.size * block_size, is_invertible(g.items())
+  proved require are_known(View { cells, spills }, h.items(), g.items(), blocks * block_size)
+  claim are_known(View { cells, spills }, h.items(), g.items(), 2 * blocks * block_size)
+
+  done = blocks * block_size
+  cells.edit_split(done, (edit known_cells, edit later_cells) => {
+    spills.edit_split(blocks, (edit known_spills, edit later_spills) => {
+      step = Step { known: View { cells: known_cells, spills: known_spills }, h, g }
+      column.fill(
+        edit later_cells.first_items(done),
+        edit later_spills.first_items(blocks),
+        done,
+        step,
+      )
+    })
+  })
 }
 
 pub Quotient is Source {
@@ -70,23 +111,52 @@ pub Quotient is Source {
       Step { known: @known.view(), h: @h.view(), g: @g.view() }.produce(start, size, emit)
     }
   }
+
+  spec fn may_give(self, i: Int, item: Int) -> Bool {
+    item == quotient_at(@h.items(), @g.items(), i + 1)
+  }
 }
 
 // A quotient's later values, up to twice as far as those that are known.
-data Step { known: View, h: View, g: View }
+type Step { known: View, h: View, g: View }
+  claim is_invertible(@g.items())
+  claim are_known(@known, @h.items(), @g.items(), @known.cells.size)
 
 Step is Source {
   fn produce(self, start: Int, size: Int, emit: fn(Int, Number)) {
-    // This is what the product has so far, less what it should have. Multiplying by `g(1)` divides
-    // by it too, since it's 1 or -1.
-    var excess = Sums.of_splits(@known, @g, start, size, 2)
-    excess.add_row(0, 1, @known.at(0), @g, Number(-1), @h, start, start + size)
+    // Multiplying by `g(1)` divides by it too, since it's 1 or -1.
+    excess = @excess(start, size)
     if @g.at(0) == Number(1) {
       for i in 0..size { emit(i, excess.at(i).neg()) }
     } else {
       for i in 0..size { emit(i, excess.at(i)) }
     }
   }
+
+  spec fn may_give(self, i: Int, item: Int) -> Bool {
+    item == quotient_at(@h.items(), @g.items(), i + 1)
+  }
+}
+
+// Returns what the product with g has so far, less what it should have.
+fn Step.excess(self, start: Int, size: Int) -> Sums {
+  require start >= 1, (start + size) / 2 <= @known.cells.size
+  claim result.ints.size == size
+  claim every i in 0..size {
+    quotient_at(@h.items(), @g.items(), start + i + 1)
+      == if value_at(@g.items(), 1) == 1 { -result.item(i) } else { result.item(i) }
+  }
+
+  var excess = Sums.of_splits(@known, @g, start, size, 2)
+  excess.add_row(0, 1, @known.at(0), @g, Number(-1), @h, start, start + size)
+  prove every i in 0..size {
+    quotient_at(@h.items(), @g.items(), start + i + 1)
+      == if value_at(@g.items(), 1) == 1 { -excess.item(i) } else { excess.item(i) }
+  } by {
+    pairs.quotient_from_half(@known.items(), @h.items(), @g.items(), start + i + 1)
+  }
+
+  excess
 }
 
 // A sum for each number in a block. A term that doesn't fit in `ints` goes into `rest`, which is
