@@ -211,7 +211,7 @@ pub fn Column.has_spills(self) -> Bool {
 }
 
 // Returns the sum of the items from `start` up to `end`.
-pub fn Column.sum(self, start: Int, end: Int) -> Number {
+pub fn View.sum(self, start: Int, end: Int) -> Number {
   claim result.value() == total_to(@items(), end) - total_to(@items(), start)
 
   var small: i128 = 0, large = Number(0)
@@ -223,6 +223,8 @@ pub fn Column.sum(self, start: Int, end: Int) -> Number {
 
   large.add(Number.from_i128(small))
 }
+
+pub fn Column.sum(self, start: Int, end: Int) -> Number { @view().sum(start, end) }
 
 // Replaces each item with the sum of the items up to it.
 pub fn Column.accumulate(edit self) {

@@ -154,9 +154,16 @@ pub inline fn Number.neg(self) -> Number {
 // Returns this number to the power `exponent`. Anything to the power 0 is 1.
 pub fn Number.pow(self, exponent: Int) -> Number {
   require exponent >= 0
+  claim result.value() == @value().power(exponent)
 
   var power = Number(1)
+  prove exponent >> exponent.bit_width() == 0
   for bit in reverse 0..exponent.bit_width() {
+    invariant power.value() == @value().power(exponent >> bit)
+
+    spec half = exponent >> (bit + 1)
+    prove exponent >> bit == 2 * half + ((exponent >> bit) & 1)
+    proof power_of_sum(@value(), half, half)
     power = power.mul(power)
     if (exponent >> bit) & 1 == 1 { power = power.mul(self) }
   }

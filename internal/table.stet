@@ -1,6 +1,9 @@
 // Functions that are given by a list of their first values.
 
-import ./column { Column }
+part table_proofs
+
+import ./column { Column, Source, View }
+import ./definitions { total_to, value_at }
 import ./number { Number }
 
 // What follows a table's last value.
@@ -15,21 +18,74 @@ pub type Table {
   totals: Column,
   total_shift: Int where 0 <= it <= 4,
   whole: Number,
-  tail: Tail,
+  pub readonly tail: Tail,
 } where not values.cells.is_empty()
+  claim @totals.cells.size == (@values.cells.size >> @total_shift) + 1
+  claim every n in 0..@totals.cells.size {
+    @totals.items()[n] == total_to(@values.items(), n << @total_shift)
+  }
+  claim @whole.value() == total_to(@values.items(), @values.cells.size)
+
+// The value at n of a table with these items. One that's unknown counts as 0.
+pub spec fn value_in(items: [Int], tail: Tail, n: Int) -> Int {
+  if tail is :repeats and n >= 1 and items.size >= 1 {
+    items[(n - 1) % items.size]
+  } else {
+    value_at(items, n)
+  }
+}
+
+pub spec fn Table.value(self, n: Int) -> Int { value_in(@values.items(), @tail, n) }
+
+// The sum of the values at 1 to n.
+pub spec fn Table.sum_to(self, n: Int) -> Int {
+  decreases n
+
+  if n < 1 { 0 } else { @sum_to(n - 1) + @value(n) }
+}
 
 pub fn Table.new(take values: Column, tail: Tail) -> Table {
   require not values.cells.is_empty()
+  claim result.values.items() == (old values).items(), result.tail == tail
 
   size = values.cells.size
   total_shift = if size <= short_size { 0 } else { 4 }
-  var totals = Column.filled_by((size >> total_shift) + 1, n => {
-    values.sum(max(n - 1, 0) << total_shift, n << total_shift)
+  var totals = Column.from_source((size >> total_shift) + 1, Steps {
+    values: values.view(),
+    shift: total_shift,
   })
+
+  spec steps = totals.items()
+  prove every n in 0..steps.size {
+    steps[n]
+      == total_to(values.items(), n << total_shift)
+        - total_to(values.items(), max(n - 1, 0) << total_shift)
+  }
+
+  prove every n in 0..steps.size {
+    total_to(steps, n + 1) == total_to(values.items(), n << total_shift)
+  }
 
   totals.accumulate()
   whole = totals.at(size >> total_shift).add(values.sum(size >> total_shift << total_shift, size))
   Table { values: Frozen.of(values), totals, total_shift, whole, tail }
+}
+
+// What each of the totals that are kept adds to the one before it.
+data Steps { values: View, shift: Int where 0 <= it <= 4 }
+
+Steps is Source {
+  fn produce(self, start: Int, size: Int, emit: fn(Int, Number)) {
+    for i in 0..size {
+      n = start + i
+      emit(i, @values.sum(max(n - 1, 0) << @shift, n << @shift))
+    }
+  }
+
+  spec fn may_give(self, n: Int, item: Int) -> Bool {
+    item
+      == total_to(@values.items(), n << @shift) - total_to(@values.items(), max(n - 1, 0) << @shift)
+  }
 }
 
 pub fn Table.size(self) -> Size { @values.cells.size }
@@ -48,6 +104,10 @@ pub fn Table.first_ints(self, count: Size) -> List<Int>? {
 
 pub fn Table.at(self, n: Int) -> Number {
   require n >= 1
+  claim result.value() == @value(n)
+
+  // No value is made up.
+  claim n <= @size() or @tail is not :unknown
 
   if n <= @size() { return @values.at(n - 1) }
   match @tail {
@@ -60,7 +120,10 @@ pub fn Table.at(self, n: Int) -> Number {
 // Returns the sum of the values at 1 to n.
 pub fn Table.total(self, n: Int) -> Number {
   require n >= 0
+  claim result.value() == @sum_to(n)
+  claim n <= @size() or @tail is not :unknown
 
+  proof sum_by_rounds(self, n)
   size = @size()
   if n <= size { return @total_within(n) }
   match @tail {
@@ -71,6 +134,9 @@ pub fn Table.total(self, n: Int) -> Number {
 }
 
 inline fn Table.total_within(self, n: Int) -> Number {
+  proved require 0 <= n <= @size()
+  claim result.value() == total_to(@values.items(), n)
+
   kept = n >> @total_shift
   if kept << @total_shift == n { return @totals.at(kept) }
   @totals.at(kept).add(@values.sum(kept << @total_shift, n))
