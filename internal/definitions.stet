@@ -19,6 +19,28 @@ pub spec fn splits_up_to(f: [Int], g: [Int], n: Int, last: Int) -> Int {
   splits_up_to(f, g, n, last - 1) + term
 }
 
+// The product, as far as f goes.
+pub spec fn product_of(f: [Int], g: [Int]) -> [Int] {
+  opaque
+
+  claim result.size == f.size
+  claim every i in 0..f.size { result[i] == product_at(f, g, i + 1) }
+
+  range_list(0, f.size).map(i => product_at(f, g, i + 1))
+}
+
+// One at one, and zero elsewhere.
+pub spec fn identity_of(count: Int) -> [Int] {
+  opaque
+
+  claim result.size == max(count, 0)
+  claim every i in 0..count {
+    result[i] == if i == 0 { 1 } else { 0 }
+  }
+
+  range_list(0, count).map(i => if i == 0 { 1 } else { 0 })
+}
+
 // Whether the first value is 1 or -1.
 pub spec fn is_invertible(f: [Int]) -> Bool { value_at(f, 1) == 1 or value_at(f, 1) == -1 }
 
@@ -41,6 +63,23 @@ pub spec fn quotient(h: [Int], g: [Int], count: Int) -> [Int] {
 }
 
 pub spec fn quotient_at(h: [Int], g: [Int], n: Int) -> Int { value_at(quotient(h, g, n), n) }
+
+pub spec fn inverse_of(f: [Int]) -> [Int] { quotient(identity_of(f.size), f, f.size) }
+
+// The product of `times` copies of f, or of its inverse if that's negative.
+pub spec fn power_of(f: [Int], times: Int) -> [Int] {
+  opaque
+
+  decreases max(times, -times)
+  claim result.size == f.size
+
+  if times == 0 { return identity_of(f.size) }
+  if times > 0 {
+    product_of(power_of(f, times - 1), f)
+  } else {
+    product_of(power_of(f, times + 1), inverse_of(f))
+  }
+}
 
 // The sum of the values at 1 to n.
 pub spec fn total_to(f: [Int], n: Int) -> Int {

@@ -1,0 +1,255 @@
+// The laws that let a recipe reorder its factors, merge them and cancel them.
+
+import ./definitions {
+  identity_of, inverse_of, is_invertible, power_of, product_at, product_of, quotient, splits_up_to,
+  value_at,
+}
+import ./pairs { pairs_up_to }
+
+pub proof fn commutes(f: [Int], g: [Int]) {
+  require f.size == g.size
+  claim product_of(f, g) == product_of(g, f)
+
+  prove every i in 0..f.size { product_of(f, g)[i] == product_of(g, f)[i] } by {
+    commutes_at(f, g, i + 1)
+  }
+}
+
+// The splits of n can be taken in pairs, which look the same from either side.
+pub proof fn commutes_at(f: [Int], g: [Int], n: Int) {
+  require n >= 1
+  claim product_at(f, g, n) == product_at(g, f, n)
+
+  pairs.root_is_far_enough(f, g, n, 1, n)
+  pairs.root_is_far_enough(g, f, n, 1, n)
+  prove every last in 0..n + 1 { pairs_up_to(f, g, n, last) == pairs_up_to(g, f, n, last) }
+}
+
+pub proof fn identity_changes_nothing(f: [Int]) {
+  claim product_of(identity_of(f.size), f) == f, product_of(f, identity_of(f.size)) == f
+
+  prove every i in 0..f.size { product_of(identity_of(f.size), f)[i] == f[i] } by {
+    prove every last in 1..i + 2 { splits_up_to(identity_of(f.size), f, i + 1, last) == f[i] }
+  }
+
+  commutes(f, identity_of(f.size))
+}
+
+// The sum of `g(b) * weights(a * b)` for each b up to `last`.
+spec fn weighted_row(g: [Int], weights: [Int], a: Int, last: Int) -> Int {
+  decreases last
+
+  if last < 1 { return 0 }
+  weighted_row(g, weights, a, last - 1) + value_at(g, last) * value_at(weights, a * last)
+}
+
+// The sum of `f(a) * g(b) * weights(a * b)`, where a is at most `last` and `a * b` at most n.
+spec fn weighted_rows(f: [Int], g: [Int], weights: [Int], n: Int, last: Int) -> Int {
+  decreases last
+
+  if last < 1 { return 0 }
+  weighted_rows(f, g, weights, n, last - 1)
+    + value_at(f, last) * weighted_row(g, weights, last, n / last)
+}
+
+pub proof fn quotient_steps(n: Int, a: Int) {
+  require n >= 1, a >= 1
+  claim n / a == (n - 1) / a + if n % a == 0 { 1 } else { 0 }
+}
+
+// Going from `n - 1` to n brings in just the splits of n.
+proof fn rows_gain_splits(f: [Int], g: [Int], weights: [Int], n: Int, last: Int) {
+  require n >= 1
+  decreases last
+  claim weighted_rows(f, g, weights, n, last)
+    == weighted_rows(f, g, weights, n - 1, last)
+      + splits_up_to(f, g, n, last) * value_at(weights, n)
+
+  if last >= 1 {
+    rows_gain_splits(f, g, weights, n, last - 1)
+    quotient_steps(n, last)
+    if n % last == 0 {
+      prove weighted_row(g, weights, last, n / last)
+        == weighted_row(g, weights, last, (n - 1) / last)
+          + value_at(g, n / last) * value_at(weights, n)
+    }
+  }
+}
+
+proof fn product_by_rows(f: [Int], g: [Int], weights: [Int], n: Int) {
+  require 0 <= n <= f.size
+  decreases n
+  claim weighted_row(product_of(f, g), weights, 1, n) == weighted_rows(f, g, weights, n, n)
+
+  if n >= 1 {
+    product_by_rows(f, g, weights, n - 1)
+    rows_gain_splits(f, g, weights, n, n)
+    prove (n - 1) / n == 0
+  }
+}
+
+// Has `h(n / m)` at each divisor m of n, and 0 elsewhere.
+spec fn mirrored(h: [Int], n: Int) -> [Int] {
+  opaque
+
+  claim result.size == max(n, 0)
+  claim every i in 0..n {
+    result[i] == if n % (i + 1) == 0 { value_at(h, n / (i + 1)) } else { 0 }
+  }
+
+  range_list(0, n).map(i => if n % (i + 1) == 0 { value_at(h, n / (i + 1)) } else { 0 })
+}
+
+pub proof fn divides_in_turn(n: Int, a: Int, b: Int) {
+  require n >= 0, a >= 1, b >= 1
+  claim n / (a * b) == n / a / b
+  claim (n % (a * b) == 0) == (n % a == 0 and n / a % b == 0)
+
+  prove n == a * b * (n / a / b) + a * (n / a % b) + n % a
+  prove 0 <= a * (n / a % b) <= a * (b - 1)
+  prove n / (a * b) == n / a / b
+  prove n % (a * b) == a * (n / a % b) + n % a
+}
+
+proof fn mirrored_row(g: [Int], h: [Int], n: Int, a: Int, last: Int) {
+  require n >= 1, a >= 1, last <= n / a
+  decreases last
+  claim weighted_row(g, mirrored(h, n), a, last)
+    == if n % a == 0 { splits_up_to(g, h, n / a, last) } else { 0 }
+
+  if last >= 1 {
+    mirrored_row(g, h, n, a, last - 1)
+    divides_in_turn(n, a, last)
+    prove 1 <= a * last <= n
+  }
+}
+
+proof fn mirrored_rows(f: [Int], g: [Int], h: [Int], n: Int, last: Int) {
+  require 1 <= n <= g.size, last <= n
+  decreases last
+  claim weighted_rows(f, g, mirrored(h, n), n, last) == splits_up_to(f, product_of(g, h), n, last)
+
+  if last >= 1 {
+    mirrored_rows(f, g, h, n, last - 1)
+    mirrored_row(g, h, n, last, n / last)
+    prove 1 <= n / last <= n
+  }
+}
+
+pub proof fn associates(f: [Int], g: [Int], h: [Int]) {
+  require f.size == g.size
+  claim product_of(product_of(f, g), h) == product_of(f, product_of(g, h))
+
+  prove every i in 0..f.size {
+    product_of(product_of(f, g), h)[i] == product_of(f, product_of(g, h))[i]
+  } by {
+    mirrored_row(product_of(f, g), h, i + 1, 1, i + 1)
+    product_by_rows(f, g, mirrored(h, i + 1), i + 1)
+    mirrored_rows(f, g, h, i + 1, i + 1)
+  }
+}
+
+// The last two of three factors can change places.
+pub proof fn exchanges(f: [Int], g: [Int], h: [Int]) {
+  require f.size == g.size, g.size == h.size
+  claim product_of(product_of(f, g), h) == product_of(product_of(f, h), g)
+
+  associates(f, g, h)
+  associates(f, h, g)
+  commutes(g, h)
+}
+
+pub proof fn first_of_product(f: [Int], g: [Int]) {
+  claim value_at(product_of(f, g), 1) == value_at(f, 1) * value_at(g, 1)
+  claim is_invertible(product_of(f, g)) == (is_invertible(f) and is_invertible(g))
+}
+
+pub proof fn quotient_undoes(h: [Int], g: [Int]) {
+  require is_invertible(g)
+  claim product_of(quotient(h, g, h.size), g) == h
+
+  pairs.quotient_is_right(h, g, h.size)
+  prove every i in 0..h.size { product_of(quotient(h, g, h.size), g)[i] == h[i] } by {
+    prove product_at(quotient(h, g, h.size), g, i + 1) == value_at(h, i + 1)
+  }
+}
+
+pub proof fn inverse_cancels(f: [Int]) {
+  require is_invertible(f)
+  claim product_of(inverse_of(f), f) == identity_of(f.size)
+  claim product_of(f, inverse_of(f)) == identity_of(f.size)
+
+  quotient_undoes(identity_of(f.size), f)
+  commutes(f, inverse_of(f))
+}
+
+// Multiplying by f and then by g changes nothing, if they're each other's inverses.
+pub proof fn cancels(h: [Int], f: [Int], g: [Int]) {
+  require h.size == f.size, product_of(f, g) == identity_of(f.size)
+  claim product_of(product_of(h, f), g) == h
+
+  associates(h, f, g)
+  identity_changes_nothing(h)
+}
+
+// Whether `power_of` means anything.
+pub spec fn has_power(f: [Int], times: Int) -> Bool { times >= 0 or is_invertible(f) }
+
+pub proof fn next_power(f: [Int], times: Int) {
+  require has_power(f, times)
+  claim power_of(f, times + 1) == product_of(power_of(f, times), f)
+
+  if times >= 0 {
+    unfold power_of(f, times + 1)
+  } else {
+    unfold power_of(f, times)
+    inverse_cancels(f)
+    cancels(power_of(f, times + 1), inverse_of(f), f)
+  }
+}
+
+pub proof fn previous_power(f: [Int], times: Int) {
+  require is_invertible(f)
+  claim power_of(f, times - 1) == product_of(power_of(f, times), inverse_of(f))
+
+  next_power(f, times - 1)
+  inverse_cancels(f)
+  cancels(power_of(f, times - 1), f, inverse_of(f))
+}
+
+pub proof fn low_powers(f: [Int]) {
+  claim power_of(f, 0) == identity_of(f.size), power_of(f, 1) == f
+
+  unfold power_of(f, 0)
+  next_power(f, 0)
+  identity_changes_nothing(f)
+}
+
+pub proof fn exponents_add(f: [Int], a: Int, b: Int) {
+  require has_power(f, a), has_power(f, b)
+  decreases max(b, -b)
+  claim product_of(power_of(f, a), power_of(f, b)) == power_of(f, a + b)
+
+  if b == 0 {
+    low_powers(f)
+    identity_changes_nothing(power_of(f, a))
+  } else if b > 0 {
+    exponents_add(f, a, b - 1)
+    next_power(f, b - 1)
+    next_power(f, a + b - 1)
+    associates(power_of(f, a), power_of(f, b - 1), f)
+  } else {
+    exponents_add(f, a, b + 1)
+    previous_power(f, b + 1)
+    previous_power(f, a + b + 1)
+    associates(power_of(f, a), power_of(f, b + 1), inverse_of(f))
+  }
+}
+
+pub proof fn first_of_power(f: [Int], times: Int) {
+  require times >= 1, is_invertible(power_of(f, times))
+  claim is_invertible(f)
+
+  next_power(f, times - 1)
+  first_of_product(power_of(f, times - 1), f)
+}
