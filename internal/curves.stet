@@ -1,7 +1,7 @@
 // Lenstra's elliptic curve method, with a curve in each lane of a vector.
 //
 // It only proposes a number, and then takes that number's common divisor with n. So a slip in this
-// arithmetic could make factoring slow, but not wrong.
+// arithmetic could make factoring slow, but not wrong, as `find_divisor` claims.
 
 import big
 import ./montgomery { Modulus }
@@ -152,6 +152,8 @@ const attempts: List<Attempt> = [
 
 // Returns a divisor of n other than 1 and itself, or none if these curves didn't find one.
 pub fn find_divisor(modulus: Modulus) -> Int? {
+  claim if result is some(divisor) { 1 < divisor < modulus.n and modulus.n % divisor == 0 }
+
   n = modulus.n
   if n.bit_width() > max_bits { return none }
   for attempt in attempts {
@@ -164,6 +166,8 @@ pub fn find_divisor(modulus: Modulus) -> Int? {
     // A lane is left out if it would bring in the last of n's primes.
     var product = 1
     for number in found {
+      invariant 0 < product < n
+
       next = modulus.mul(product, number.floor_mod(n))
       if next != 0 { product = next }
     }

@@ -2,9 +2,11 @@
 // is Montgomery's form. Where this code wraps, it's working modulo 2^64 on purpose.
 
 pub type Modulus { pub readonly n: Int, pub readonly inverse: u64 }
+  where n >= 3, u64(n) *% inverse == 1
 
 pub fn Modulus.new(n: Int) -> Modulus {
   require n >= 3, n % 2 == 1
+  claim result.n == n
 
   Modulus { n, inverse: inverse_of_odd(n) }
 }
@@ -21,16 +23,48 @@ pub fn inverse_of_odd(n: Int) -> u64 {
 pub fn Modulus.one(self) -> Int { Int(u64.max_value() % u64(@n)) + 1 }
 
 // These take and return numbers from 0 to n - 1.
-pub inline fn Modulus.add(self, a: Int, b: Int) -> Int { @lift(a - @n + b) }
+pub inline fn Modulus.add(self, a: Int, b: Int) -> Int {
+  claim if 0 <= a < @n and 0 <= b < @n { result == (a + b) % @n }
 
-pub inline fn Modulus.sub(self, a: Int, b: Int) -> Int { @lift(a - b) }
+  @lift(a - @n + b)
+}
+
+pub inline fn Modulus.sub(self, a: Int, b: Int) -> Int {
+  claim if 0 <= a < @n and 0 <= b < @n { result == (a - b + @n) % @n }
+
+  @lift(a - b)
+}
 
 pub inline fn Modulus.mul(self, a: Int, b: Int) -> Int {
+  claim if 0 <= a < @n and 0 <= b < @n {
+    0 <= result < @n and (result * (1 << 64) - a * b) % @n == 0
+  }
+
   // This multiple of n has the same low half as the product.
   (x, y) = (u64.wrap(a), u64.wrap(b))
   multiple = x *% y *% @inverse
+  proof inverse_undoes(x *% y, u64(@n), @inverse)
+  spec gap = Int(x.mul_high(y)) - Int(multiple.mul_high(u64(@n)))
+  prove gap * (1 << 64) == Int(x) * Int(y) - Int(multiple) * @n
+  prove if 0 <= a < @n and 0 <= b < @n { -@n < gap < @n }
+  proof is_multiple(-Int(multiple), @n)
+  proof is_multiple((1 << 64) - Int(multiple), @n)
   @lift(Int.wrap(x.mul_high(y) -% multiple.mul_high(u64.wrap(@n))))
 }
 
+pub proof fn inverse_undoes(x: u64, n: u64, inverse: u64) {
+  require n *% inverse == 1
+  claim x *% inverse *% n == x, x *% n *% inverse == x
+}
+
+proof fn is_multiple(times: Int, n: Int) {
+  require n >= 1
+  claim times * n % n == 0
+}
+
 // Adds n to a negative number, with no branch to mispredict.
-inline fn Modulus.lift(self, a: Int) -> Int { a + (@n & (a >> 63)) }
+inline fn Modulus.lift(self, a: Int) -> Int {
+  claim result == if a < 0 { a + @n } else { a }
+
+  a + (@n & (a >> 63))
+}

@@ -1,5 +1,7 @@
 // Splits any positive Int into primes.
 
+part primes_proofs
+
 import masks
 import ./curves
 import ./montgomery { Modulus }
@@ -13,6 +15,14 @@ const run_size = 16
 
 pub data PrimePower { prime: Int, exponent: Int } where prime >= 2, exponent >= 1
 
+// The number that these are the parts of.
+pub spec fn multiplied(parts: [PrimePower]) -> Int {
+  claim result >= 1, (result == 1) == parts.is_empty()
+
+  last = parts.last() else return 1
+  multiplied(parts[..parts.size - 1]) * last.prime.power(last.exponent)
+}
+
 // Multiplying by an odd prime's inverse modulo 2^64 takes its multiples to their quotients, and so
 // every other number to something larger than any quotient.
 data Group {
@@ -21,6 +31,11 @@ data Group {
   bounds: [u64; lanes],
   primes: [[u16; run_size]; lanes],
 }
+  where every k in 0..lanes {
+    every j in 0..run_size {
+      inverses[j][k] *% u64(primes[k][j]) == 1 and bounds[k] >= u64.max_value() / primes[k][j]
+    }
+  }
 
 const groups: List<Group> = make_groups()
 
@@ -58,10 +73,13 @@ pub fn up_to(limit: Int) -> List<Int> {
 // Returns the prime powers whose product is n, smallest prime first.
 pub fn factorize(n: Int) -> List<PrimePower> {
   require n >= 1
+  claim multiplied(result) == n
 
   var parts = List<PrimePower>()
   parts.reserve(8)
   twos = n.trailing_zeros()
+  proof shift_is_power(twos)
+  prove (n >> twos) * (1 << twos) == n
   if twos > 0 { parts.push(PrimePower { prime: 2, exponent: twos }) }
   rest = remove_small_primes(u64(n >> twos), edit parts)
   if rest > 1 { add_large_primes(Int(rest), edit parts) }
@@ -71,28 +89,25 @@ pub fn factorize(n: Int) -> List<PrimePower> {
 // Adds the small odd primes of n to `parts`. What it returns is 1, a prime, or a product of primes
 // above the trial limit.
 simd fn remove_small_primes(n: u64, edit parts: List<PrimePower>) -> u64 {
+  claim multiplied(parts) * result == multiplied(old parts) * n
+
   var rest = n
   for group in groups {
+    invariant multiplied(parts) * rest == multiplied(old parts) * n
+
     if rest < u64(group.primes[0][0]) * u64(group.primes[0][0]) { break }
 
     // Few runs have a divisor, and one comparison rules out most of the others.
-    var least = [u64.max_value(); lanes]
-    for row in group.inverses {
-      for k in 0..lanes { least[k] = min(least[k], rest *% row[k]) }
-    }
-
+    least = group.least_quotients(rest)
     var runs = u64(masks.bitmask_x32(k => least[k] <= group.bounds[k]))
     while runs != 0 {
+      invariant multiplied(parts) * rest == multiplied(old parts) * n
+
       k = masks.first_set_bit(runs)
       for j, prime in group.primes[k] {
-        // The quotient is a true one if multiplying it back doesn't overflow.
-        inverse = group.inverses[j][k]
-        var exponent = 0
-        while (rest *% inverse).mul_high(prime) == 0 {
-          (rest, exponent) = (rest *% inverse, exponent + 1)
-        }
+        invariant multiplied(parts) * rest == multiplied(old parts) * n
 
-        if exponent > 0 { parts.push(PrimePower { prime, exponent }) }
+        rest = remove_prime(rest, prime, group.inverses[j][k], edit parts)
       }
 
       runs = masks.clear_first_set_bit(runs)
@@ -102,9 +117,66 @@ simd fn remove_small_primes(n: u64, edit parts: List<PrimePower>) -> u64 {
   rest
 }
 
+inline fn Group.least_quotients(self, n: u64) -> [u64; lanes] {
+  // No run that has a divisor is ruled out.
+  claim every k in 0..lanes {
+    every j in 0..run_size {
+      if @primes[k][j] > 0 and n % @primes[k][j] == 0 { result[k] <= @bounds[k] }
+    }
+  }
+
+  var least = [u64.max_value(); lanes]
+  for at, row in @inverses {
+    invariant every k in 0..lanes {
+      every j in 0..at { least[k] <= n *% @inverses[j][k] }
+    }
+
+    spec before = least
+    for k in 0..lanes {
+      invariant every i in 0..lanes {
+        least[i] == if i < k { min(before[i], n *% row[i]) } else { before[i] }
+      }
+
+      least[k] = min(least[k], n *% row[k])
+    }
+  }
+
+  prove every k in 0..lanes {
+    every j in 0..run_size {
+      if @primes[k][j] > 0 and n % @primes[k][j] == 0 { least[k] <= @bounds[k] }
+    }
+  } by {
+    inverse_divides(n, @primes[k][j], @inverses[j][k])
+  }
+
+  least
+}
+
+// Returns what's left of n without this prime, and adds the power that it took out to `parts`.
+inline fn remove_prime(n: u64, prime: u16, inverse: u64, edit parts: List<PrimePower>) -> u64 {
+  proved require inverse *% u64(prime) == 1
+  claim multiplied(parts) * result == multiplied(old parts) * n
+  claim prime > 0 and result % prime != 0
+
+  // The quotient is a true one if multiplying it back doesn't overflow.
+  var rest = n, exponent = 0
+  while (rest *% inverse).mul_high(prime) == 0 {
+    invariant exponent >= 0 and Int(prime).power(exponent) * rest == n
+
+    proof inverse_divides(rest, prime, inverse)
+    (rest, exponent) = (rest *% inverse, exponent + 1)
+  }
+
+  proof inverse_divides(rest, prime, inverse)
+  if exponent > 0 { parts.push(PrimePower { prime, exponent }) }
+  rest
+}
+
 // Adds the primes of a number that trial division has left.
 // allow(may-not-terminate): an Int has at most four such primes, and each call splits some off.
 fn add_large_primes(n: Int, edit parts: List<PrimePower>) {
+  claim multiplied(parts) == multiplied(old parts) * n
+
   if n > trial_limit * trial_limit and find_divisor(n) is some(divisor) {
     add_large_primes(divisor, edit parts)
     add_large_primes(n / divisor, edit parts)
@@ -113,9 +185,14 @@ fn add_large_primes(n: Int, edit parts: List<PrimePower>) {
 
   at = parts.partition_point(part => part.prime < n)
   if at < parts.size and parts[at].prime == n {
+    proof part_between(parts[..at], parts[at], parts[at + 1..])
+    prove parts == parts[..at] + [parts[at]] + parts[at + 1..]
     parts[at] = PrimePower { prime: n, exponent: parts[at].exponent + 1 }
+    prove parts == (old parts)[..at] + [parts[at]] + (old parts)[at + 1..]
+    proof part_between((old parts)[..at], parts[at], (old parts)[at + 1..])
   } else {
     parts.insert(at, PrimePower { prime: n, exponent: 1 })
+    proof part_between((old parts)[..at], parts[at], (old parts)[at..])
   }
 }
 
@@ -130,6 +207,9 @@ pub fn multiply_over(n: Int, value: fn(PrimePower) -> Number) -> Number {
 
 // Returns a divisor of n other than 1 and itself, or none if it's prime.
 fn find_divisor(n: Int) -> Int? {
+  proved require n > 1
+  claim if result is some(divisor) { 1 < divisor < n and n % divisor == 0 }
+
   // Rounding can't move a whole root by as much as a half.
   root = (F64(n).sqrt() + 0.5).to_int() else panic("an Int's root is an Int")
   if i128(root) * root == n { return root }
@@ -152,6 +232,8 @@ fn find_divisor(n: Int) -> Int? {
 // Follows `x * x + shift` until it repeats modulo a divisor of n, and returns that divisor, which
 // may be n itself. It looks for one after each `batch` steps. This is Brent's version.
 fn pollard_rho(modulus: Modulus, shift: Int, batch: Int) -> Int {
+  claim result > 1 and modulus.n % result == 0
+
   var x = 2, gaps = 1, batches = 1
   loop {
     mark = x
