@@ -6,6 +6,8 @@ part standard
 
 import ./internal/base { Base }
 import ./internal/column { Column }
+import ./internal/definitions { identity_of, product_of }
+import ./internal/laws
 import ./internal/listing
 import ./internal/number
 import ./internal/product { Product }
@@ -28,6 +30,8 @@ pub type Function {
   // The last number at which the value is known, or none if it's known everywhere.
   pub readonly known_up_to: Int?,
 }
+  claim @first.value() == @product.first_values(1)[0]
+  claim @product.is_defined() and not @product.has_lookalike_in(@product)
 
 // A table has to give at least the value at 1.
 pub data EmptyTable {}
@@ -62,6 +66,9 @@ NoInverse is Shown {
 }
 
 fn from_base(take base: Base) -> Function {
+  proved require base is not :rough
+  claim every count: Size { result.first_values(count) == (old base).first_values(count) }
+
   first = base.at(1)
   Function { product: Product.of(base), first, known_up_to: none }
 }
@@ -69,6 +76,14 @@ fn from_base(take base: Base) -> Function {
 // Returns the function whose values at 1, 2, 3, … are `values`, followed by what `then` says.
 pub fn from_table(values: [Int], then: Tail = :unknown) -> Function fails EmptyTable {
   claim fails == values.is_empty()
+  claim if succeeds {
+    every count: Size {
+      every i in 0..count {
+        result.first_values(count)[i] == table.value_in(values, then, i + 1)
+      }
+    }
+  }
+
   claim if succeeds {
     result.first.value() == values[0] and not result.is_known_multiplicative()
   }
@@ -88,6 +103,14 @@ pub fn from_number_table(take values: List<Number>, then: Tail = :unknown) -> Fu
     fails EmptyTable {
   claim fails == (old values).is_empty()
   claim if succeeds {
+    every count: Size {
+      every i in 0..count {
+        result.first_values(count)[i] == table.value_in(number.exact(old values), then, i + 1)
+      }
+    }
+  }
+
+  claim if succeeds {
     result.first == (old values)[0] and not result.is_known_multiplicative()
   }
 
@@ -103,6 +126,12 @@ pub fn from_number_table(take values: List<Number>, then: Tail = :unknown) -> Fu
 
 fn from_column(take values: Column, take first: Number, then: Tail) -> Function {
   require not values.cells.is_empty()
+  proved require first.value() == values.items()[0]
+  claim every count: Size {
+    every i in 0..count {
+      result.first_values(count)[i] == table.value_in((old values).items(), then, i + 1)
+    }
+  }
 
   known_up_to: Int? = if then is :unknown { values.cells.size } else { none }
   Function { product: Product.of(:table(Frozen.of(Table.new(values, then)))), first, known_up_to }
@@ -112,6 +141,9 @@ fn from_column(take values: Column, take first: Number, then: Tail) -> Function 
 // some of its arguments filled in, as in `digit_sum(_, 10)`.
 pub fn from_rule(take rule: fn(Int) -> Number) -> Function {
   claim not result.is_known_multiplicative()
+  claim every count: Size {
+    every i in 0..count { result.first_values(count)[i] == (old rule)(i + 1).value() }
+  }
 
   from_base(:rule(rule))
 }
@@ -126,11 +158,18 @@ pub fn from_prime_powers(take rule: fn(Int, Int) -> Number) -> Function {
 // Returns the Dirichlet product, whose value at n is the sum of `self(a) * other(b)` over every `a`
 // and `b` with `a * b == n`.
 pub fn Function.convolve(self, other: Function) -> Function {
+  claim every count: Size {
+    if not @has_lookalike_in(other) {
+      result.first_values(count) == product_of(@first_values(count), other.first_values(count))
+    }
+  }
+
   claim result.first.value() == @first.value() * other.first.value()
   claim every n: Int {
     result.is_known_at(n) == (@is_known_at(n) and other.is_known_at(n))
   }
 
+  proof laws.first_of_product(@first_values(1), other.first_values(1))
   Function {
     product: @product.convolve(other.product),
     first: @first.mul(other.first),
@@ -144,6 +183,13 @@ pub fn Function.convolve(self, other: Function) -> Function {
 // Returns the function whose product with this one is `identity()`.
 pub fn Function.inverse(self) -> Function fails NoInverse {
   claim fails == (@first.value() != 1 and @first.value() != -1)
+  claim if succeeds {
+    every count: Size {
+      product_of(@first_values(count), result.first_values(count)) == identity_of(count)
+    }
+  }
+
+  claim if succeeds { not @has_lookalike_in(result) }
   claim if succeeds { result.first.value() * @first.value() == 1 }
   claim if succeeds { result.known_up_to == @known_up_to }
   claim if succeeds {
@@ -151,7 +197,9 @@ pub fn Function.inverse(self) -> Function fails NoInverse {
   }
 
   if not @first.is_unit() { fail NoInverse { first: @first } }
-  Function { ..self, product: @product.inverse() }
+  product = @product.inverse()
+  proof laws.first_of_product(@first_values(1), product.first_values(1))
+  Function { ..self, product }
 }
 
 // Whether the way that the function was built guarantees that its values at prime powers determine
@@ -162,10 +210,11 @@ pub fn Function.is_known_multiplicative(self) -> Bool { @product.is_multiplicati
 // Returns the value at n. It only looks at n's divisors, so n may be as large as any Int.
 pub fn Function.at(self, n: Int) -> Number fails NotPositive | PastTable {
   claim fails == (n < 1 or not @is_known_at(n))
+  claim if succeeds and n == 1 { result == @first }
 
   if n < 1 { fail NotPositive { asked: n } }
   @check_known(n)
-  @product.at(n)
+  if n == 1 { @first } else { @product.at(n) }
 }
 
 // Returns the values at 1 to `count`, so item 0 is the value at 1.
@@ -199,4 +248,20 @@ fn Function.check_known(self, n: Int) fails PastTable {
 // For claims: whether every table that the function was made from reaches n.
 pub spec fn Function.is_known_at(self, n: Int) -> Bool {
   if @known_up_to is some(last) { n <= last } else { true }
+}
+
+// For claims: the values at 1 to `count`, by the definitions of the functions that this one was
+// made from, and of a product and an inverse.
+pub spec fn Function.first_values(self, count: Int) -> [Int] { @product.first_values(count) }
+
+// For claims: whether the two were made from rules that are `==` and yet differ.
+pub spec fn Function.has_lookalike_in(self, other: Function) -> Bool {
+  @product.has_lookalike_in(other.product)
+}
+
+// A function combined with its inverse gives one at one and zero elsewhere.
+pub proof fn inverse_gives_identity(f: Function, count: Size) {
+  claim if f.inverse() returns inverse {
+    if f.convolve(inverse) returns both { both.first_values(count) == identity_of(count) }
+  }
 }

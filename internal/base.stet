@@ -1,6 +1,7 @@
 // The functions that all others are made from.
 
 import ./column { Column }
+import ./definitions { exponent_in, least_divisor, rid_of }
 import ./formula { Formula }
 import ./number { Number }
 import ./primes
@@ -18,6 +19,62 @@ pub type Base =
   | rule(fn(Int) -> Number)
   | prime_powers(fn(Int, Int) -> Number)  // The value at a prime to a power.
 
+// The definition of the value at n.
+pub spec fn Base.value(self, n: Int) -> Int {
+  if not 1 <= n <= Int.max_value() { return 0 }
+  match self {
+    :identity => Int(n == 1)
+    :power(exponent) => n.power(exponent)
+    :squares => Int(n.isqrt() * n.isqrt() == n)
+    :rough => Int(n == 1 or least_divisor(n, 2) > rough.largest_prime)
+    :exponential(ratio) => ratio.power(n)
+    :table(table) => table.value.value(n)
+    :rule(rule) => rule(n).value()
+    :prime_powers(_) => @over_prime_powers(n)
+  }
+}
+
+pub spec fn Base.over_prime_powers(self, n: Int) -> Int {
+  decreases n
+
+  :prime_powers(rule) = self else return 1
+  if not 2 <= n <= Int.max_value() { return 1 }
+  prime = least_divisor(n, 2)
+  rule(prime, exponent_in(n, prime)).value() * @over_prime_powers(rid_of(n, prime))
+}
+
+pub spec fn Base.first_values(self, count: Int) -> [Int] {
+  opaque
+
+  claim result.size == max(count, 0)
+  claim every i in 0..count { result[i] == @value(i + 1) }
+
+  range_list(0, count).map(i => @value(i + 1))
+}
+
+// Whether a product may treat the two as one function.
+pub fn Base.matches(self, other: Base) -> Bool {
+  claim result == (self == other and other == self and @value(1) == other.value(1))
+  claim if result and not @is_lookalike_of(other) { identical(self, other) }
+
+  if self != other { return false }
+  if self is not :rule(_) | :prime_powers(_) { return true }
+
+  // A lookalike mustn't change a product's first value, which decides whether it has an inverse.
+  // The proofs need `==` tried both ways round, since they know nothing of a caller's arguments.
+  proof number.equal_by_value(@at(1), other.at(1))
+  other == self and @at(1) == other.at(1)
+}
+
+// Whether two rules are `==` but not the same, as when one's argument is 0.0 and the other's -0.0.
+// No code can tell such rules apart, except by their values.
+pub spec fn Base.is_lookalike_of(self, other: Base) -> Bool {
+  self is :rule(_) | :prime_powers(_)
+    and self == other
+    and other == self
+    and not identical(self, other)
+}
+
 // Whether the value at 1 is 1, and the others are products of the values at prime powers. This goes
 // by the kind of base alone, since no number of values can show that it's so for all the rest.
 pub fn Base.is_multiplicative(self) -> Bool {
@@ -29,6 +86,8 @@ pub fn Base.is_multiplicative(self) -> Bool {
 
 pub inline fn Base.at(self, n: Int) -> Number {
   require n >= 1
+  claim if self is not :rough | :prime_powers(_) { result.value() == @value(n) }
+  claim if self is :prime_powers(_) and n == 1 { result.value() == 1 }
 
   match self {
     :identity => Number(Int(n == 1))

@@ -87,3 +87,29 @@ pub spec fn total_to(f: [Int], n: Int) -> Int {
 
   if n < 1 { 0 } else { total_to(f, n - 1) + value_at(f, n) }
 }
+
+// The least divisor of n that's at least `from`. From 2, that's n's least prime.
+pub spec fn least_divisor(n: Int, from: Int) -> Int {
+  decreases n - from
+  claim if 1 <= from <= n { from <= result <= n and n % result == 0 }
+
+  if from < 1 or from >= n { return n }
+  if n % from == 0 { from } else { least_divisor(n, from + 1) }
+}
+
+// How many times `prime` divides n.
+pub spec fn exponent_in(n: Int, prime: Int) -> Int {
+  decreases n
+  claim 0 <= result <= max(n, 0)
+
+  if n < 1 or prime < 2 or n % prime != 0 { 0 } else { exponent_in(n / prime, prime) + 1 }
+}
+
+// What's left of n after that.
+pub spec fn rid_of(n: Int, prime: Int) -> Int {
+  decreases n
+  claim if n >= 1 { 1 <= result <= n }
+  claim if n >= 1 and prime >= 2 and n % prime == 0 { result < n }
+
+  if n < 1 or prime < 2 or n % prime != 0 { n } else { rid_of(n / prime, prime) }
+}

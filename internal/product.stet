@@ -3,9 +3,13 @@
 // The order of a convolution doesn't matter, so this flat form loses nothing. Unlike a tree, it
 // doesn't grow when a function is combined with itself, and evaluating it needs no recursion.
 
+part product_proofs
+
 import big
 import ./base { Base }
+import ./definitions { identity_of, is_invertible, power_of, product_of }
 import ./divisors
+import ./laws
 import ./number { Number }
 import ./periodic
 import ./primes { PrimePower }
@@ -15,33 +19,203 @@ import ./rough
 // that's convolved, and the base's first value is 1 or -1.
 pub data Factor { base: Base, exponent: Number } where not exponent.is_zero()
 
+pub spec fn Factor.first_values(self, count: Int) -> [Int] {
+  power_of(@base.first_values(count), @exponent.value())
+}
+
+pub spec fn Factor.is_defined(self) -> Bool {
+  @exponent.value() >= 0 or @base.value(1) == 1 or @base.value(1) == -1
+}
+
 // No two factors have the same base. With no factors, it's the identity.
 pub type Product { pub readonly factors: List<Factor> }
 
+// The definition of the values at 1 to `count`.
+pub spec fn Product.first_values(self, count: Int) -> [Int] { values_of(@factors, count) }
+
+pub spec fn values_of(factors: [Factor], count: Int) -> [Int] {
+  claim result.size == max(count, 0)
+
+  last = factors.last() else return identity_of(count)
+  product_of(values_of(factors[..factors.size - 1], count), last.first_values(count))
+}
+
+// Whether each inverse in it exists.
+pub spec fn Product.is_defined(self) -> Bool {
+  every factor in @factors { factor.is_defined() }
+}
+
+pub spec fn Product.has_lookalike_in(self, other: Product) -> Bool {
+  any factor in other.factors { has_lookalike(@factors, factor.base) }
+}
+
+spec fn has_lookalike(factors: [Factor], base: Base) -> Bool {
+  any factor in factors {
+    factor.base.is_lookalike_of(base) and factor.base.value(1) == base.value(1)
+  }
+}
+
 pub fn Product.of(take base: Base) -> Product {
-  Product { factors: if base is :identity { [] } else { [Factor { base, exponent: Number(1) }] } }
+  claim result.is_defined(), not result.has_lookalike_in(result)
+  claim every count: Int { result.first_values(count) == (old base).first_values(count) }
+
+  prove every count: Int {
+    values_of([], count)
+      == if base is :identity { base.first_values(count) } else { identity_of(count) }
+  }
+
+  spec given = base
+  product = Product {
+    factors: if base is :identity { [] } else { [Factor { base, exponent: Number(1) }] },
+  }
+
+  prove every count: Int { product.first_values(count) == given.first_values(count) } by {
+    laws.low_powers(given.first_values(count))
+    laws.identity_changes_nothing(given.first_values(count))
+  }
+
+  product
 }
 
 pub fn Product.of_factor(take factor: Factor) -> Product { Product { factors: [factor] } }
 
 pub fn Product.convolve(self, other: Product) -> Product {
+  spec are_defined = @is_defined() and other.is_defined()
+  spec is_clear = not @has_lookalike_in(other) and not other.has_lookalike_in(other)
+  claim if are_defined { result.is_defined() }
+  claim if not @has_lookalike_in(self) { not result.has_lookalike_in(result) }
+  claim every count: Int {
+    if are_defined and (count == 1 or (count > 1 and is_clear)) {
+      result.first_values(count) == product_of(@first_values(count), other.first_values(count))
+    }
+  }
+
   var factors = @factors
-  for factor in other.factors {
-    var exponent = factor.exponent
-    if factors.find_where(each => each.base == factor.base) is some(at) {
-      exponent = exponent.add(factors.remove(at).exponent)
+  prove every count: Int {
+    values_of(factors, count) == product_of(@first_values(count), values_of([], count))
+  } by {
+    laws.identity_changes_nothing(@first_values(count))
+  }
+
+  for at, factor in other.factors {
+    invariant if are_defined {
+      every each in factors { each.is_defined() }
     }
 
-    if not exponent.is_zero() { factors.push(Factor { base: factor.base, exponent }) }
+    invariant if is_clear {
+      every each in other.factors { not has_lookalike(factors, each.base) }
+    }
+
+    invariant if not @has_lookalike_in(self) {
+      every each in factors { not has_lookalike(factors, each.base) }
+    }
+
+    invariant every count: Int {
+      if are_defined and (count == 1 or (count > 1 and is_clear)) {
+        values_of(factors, count)
+          == product_of(@first_values(count), values_of(other.factors[..at], count))
+      }
+    }
+
+    multiply_in(edit factors, factor)
+    prove every count: Int {
+      if are_defined and (count == 1 or (count > 1 and is_clear)) {
+        values_of(factors, count)
+          == product_of(@first_values(count), values_of(other.factors[..at + 1], count))
+      }
+    } by {
+      laws.associates(
+        @first_values(count),
+        values_of(other.factors[..at], count),
+        factor.first_values(count),
+      )
+    }
   }
 
   Product { factors }
 }
 
+// Adds a factor, or merges it with the one that has its base. That cancels both if their exponents
+// add up to 0.
+fn multiply_in(edit factors: List<Factor>, factor: Factor) {
+  spec are_defined = factor.is_defined() and every each in old factors { each.is_defined() }
+  claim if are_defined {
+    every each in factors { each.is_defined() }
+  }
+
+  claim every each in factors {
+    (any earlier in old factors { identical(each.base, earlier.base) })
+      or (identical(each.base, factor.base) and not has_lookalike(old factors, factor.base))
+  }
+
+  claim if every each in old factors { not has_lookalike(old factors, each.base) } {
+    every each in factors { not has_lookalike(factors, each.base) }
+  }
+
+  claim every count: Int {
+    if are_defined and (count == 1 or (count > 1 and not has_lookalike(old factors, factor.base))) {
+      values_of(factors, count)
+        == product_of(values_of(old factors, count), factor.first_values(count))
+    }
+  }
+
+  at = factors.find_where(each => each.base.matches(factor.base)) else {
+    factors.push(factor)
+    return
+  }
+
+  found = factors.remove(at)
+  spec (was, others) = (found, factors)
+  exponent = found.exponent.add(factor.exponent)
+  if not exponent.is_zero() { factors.push(Factor { base: found.base, exponent }) }
+  prove every count: Int {
+    if are_defined and (count == 1 or (count > 1 and not has_lookalike(old factors, factor.base))) {
+      values_of(factors, count)
+        == product_of(values_of(old factors, count), factor.first_values(count))
+    }
+  } by {
+    prove was.base.first_values(count) == factor.base.first_values(count)
+    moves_to_end(old factors, at, count)
+    laws.associates(values_of(others, count), was.first_values(count), factor.first_values(count))
+    laws.exponents_add(was.base.first_values(count), was.exponent.value(), factor.exponent.value())
+    laws.low_powers(was.base.first_values(count))
+    laws.identity_changes_nothing(values_of(others, count))
+  }
+}
+
 // The caller has to check that the first value is 1 or -1. Each base's first value divides it, and
 // so is 1 or -1 too.
 pub fn Product.inverse(self) -> Product {
-  Product { factors: @factors.map(factor => Factor { ..factor, exponent: factor.exponent.neg() }) }
+  spec has_inverse = @is_defined() and is_invertible(@first_values(1))
+  claim are_opposite(@factors, result.factors)
+  claim if has_inverse { result.is_defined() }
+  claim every count: Int {
+    if has_inverse and count >= 1 {
+      product_of(@first_values(count), result.first_values(count)) == identity_of(count)
+    }
+  }
+
+  inverse = Product {
+    factors: @factors.map(factor => Factor { ..factor, exponent: factor.exponent.neg() }),
+  }
+
+  prove are_opposite(@factors, inverse.factors)
+  proof if has_inverse { each_is_invertible(@factors) }
+  prove every count: Int {
+    if has_inverse and count >= 1 {
+      product_of(@first_values(count), inverse.first_values(count)) == identity_of(count)
+    }
+  } by {
+    opposites_cancel(@factors, inverse.factors, count)
+  }
+
+  inverse
+}
+
+pub spec fn are_opposite(a: [Factor], b: [Factor]) -> Bool {
+  a.size == b.size and every i in 0..a.size {
+    identical(a[i].base, b[i].base) and b[i].exponent.value() == -a[i].exponent.value()
+  }
 }
 
 // Products and inverses of multiplicative functions are multiplicative.
