@@ -220,6 +220,10 @@ pub fn Function.at(self, n: Int) -> Number fails NotPositive | PastTable {
 // Returns the values at 1 to `count`, so item 0 is the value at 1.
 pub fn Function.values(self, count: Size) -> List<Number> fails PastTable {
   claim fails == not @is_known_at(count)
+  claim if succeeds { result.size == count }
+  claim if succeeds and listing.needs_no_sieve(@product) {
+    number.exact(result) == @first_values(count)
+  }
 
   @check_known(count)
   listing.list(@product, count)

@@ -84,9 +84,12 @@ pub fn Base.is_multiplicative(self) -> Bool {
   }
 }
 
+// Whether a value comes straight from its definition, with no need to know about primes.
+pub spec fn Base.is_direct(self) -> Bool { self is not :rough | :prime_powers(_) }
+
 pub inline fn Base.at(self, n: Int) -> Number {
   require n >= 1
-  claim if self is not :rough | :prime_powers(_) { result.value() == @value(n) }
+  claim if @is_direct() { result.value() == @value(n) }
   claim if self is :prime_powers(_) and n == 1 { result.value() == 1 }
 
   match self {

@@ -3,6 +3,9 @@
 //
 // A function is given by a list of its first values, so item `n - 1` is the value at n.
 
+// Lets a claim be about every such list, however large its values.
+pub spec data Values { items: List<Int> }
+
 pub spec fn value_at(f: [Int], n: Int) -> Int {
   if 1 <= n <= f.size { f[n - 1] } else { 0 }
 }

@@ -4,8 +4,25 @@
 // A divisor's index has its exponents as digits, with the first prime's lowest. So multiplying two
 // divisors adds their indexes, 1 comes first, and each divisor comes after all that divide it.
 
+import ./arithmetic { Arithmetic }
+import ./base { Base }
 import ./number { Number }
 import ./primes { PrimePower }
+
+// Shows a function by its values at the divisors of the product of `parts`.
+pub type Divisors { parts: [PrimePower], points: List<Int> }
+
+pub fn Divisors.new(parts: [PrimePower]) -> Divisors { Divisors { parts, points: list(parts) } }
+
+pub Divisors is Arithmetic {
+  View = List<Number>
+
+  fn view(self, base: Base) -> List<Number> { @points.map(n => base.at(n)) }
+
+  fn convolve(self, f: List<Number>, g: List<Number>) -> List<Number> { convolve(@parts, f, g) }
+
+  fn divide(self, h: List<Number>, g: List<Number>) -> List<Number> { divide(@parts, h, g) }
+}
 
 // Returns the divisors of the product of `parts`, in order of index.
 pub fn list(parts: [PrimePower]) -> List<Int> {

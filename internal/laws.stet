@@ -174,6 +174,14 @@ pub proof fn quotient_undoes(h: [Int], g: [Int]) {
   }
 }
 
+pub proof fn quotient_is_unique(f: [Int], g: [Int]) {
+  require is_invertible(g)
+  claim quotient(product_of(f, g), g, f.size) == f
+
+  pairs.only_one_quotient(f, product_of(f, g), g, f.size)
+  pairs.quotient_has_its_values(product_of(f, g), g, f.size)
+}
+
 pub proof fn inverse_cancels(f: [Int]) {
   require is_invertible(f)
   claim product_of(inverse_of(f), f) == identity_of(f.size)

@@ -187,3 +187,38 @@ pub proof fn still_a_quotient(q: [Int], h: [Int], g: [Int], other_h: [Int], othe
     same_splits(q, g, q, other_g, n, n)
   }
 }
+
+// So does a quotient's.
+pub proof fn same_quotient(h: [Int], g: [Int], other_h: [Int], other_g: [Int], n: Int) {
+  require every a in 1..n + 1 {
+    value_at(h, a) == value_at(other_h, a) and value_at(g, a) == value_at(other_g, a)
+  }
+
+  decreases n
+  claim quotient(h, g, n) == quotient(other_h, other_g, n)
+
+  unfold quotient(h, g, n)
+  unfold quotient(other_h, other_g, n)
+  if n >= 1 {
+    same_quotient(h, g, other_h, other_g, n - 1)
+    same_splits(quotient(h, g, n - 1), g, quotient(h, g, n - 1), other_g, n, n - 1)
+  }
+}
+
+pub proof fn same_start(f: [Int], g: [Int], other_f: [Int], other_g: [Int], count: Int) {
+  require every a in 1..count + 1 {
+    value_at(f, a) == value_at(other_f, a) and value_at(g, a) == value_at(other_g, a)
+  }
+
+  claim every i in 0..count {
+    product_at(f, g, i + 1) == product_at(other_f, other_g, i + 1)
+  } by {
+    same_splits(f, g, other_f, other_g, i + 1, i + 1)
+  }
+
+  claim every i in 0..count {
+    quotient_at(f, g, i + 1) == quotient_at(other_f, other_g, i + 1)
+  } by {
+    same_quotient(f, g, other_f, other_g, i + 1)
+  }
+}

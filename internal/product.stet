@@ -5,7 +5,7 @@
 
 part product_proofs
 
-import big
+import ./arithmetic
 import ./base { Base }
 import ./definitions { identity_of, is_invertible, power_of, product_of }
 import ./divisors
@@ -246,9 +246,29 @@ pub fn Product.square_root(self) -> Product? {
   Product { factors }
 }
 
+pub spec fn sure_of(factors: [Factor]) -> [Factor] {
+  factors.filter(factor => factor.base.is_multiplicative())
+}
+
+pub spec fn others_of(factors: [Factor]) -> [Factor] {
+  factors.filter(factor => not factor.base.is_multiplicative())
+}
+
 // Returns the factors that are sure to be multiplicative, and the others.
 pub fn Product.split_off_multiplicative(self) -> (Product, Product) {
   claim result.0.is_multiplicative()
+  claim identical(result.0.factors, sure_of(@factors)),
+    identical(result.1.factors, others_of(@factors))
+  claim every count: Int {
+    product_of(result.0.first_values(count), result.1.first_values(count)) == @first_values(count)
+  }
+
+  prove every count: Int {
+    product_of(values_of(sure_of(@factors), count), values_of(others_of(@factors), count))
+      == @first_values(count)
+  } by {
+    splits_in_two(@factors, count)
+  }
 
   (
     Product { factors: @factors.filter(factor => factor.base.is_multiplicative()) },
@@ -358,70 +378,5 @@ pub fn Product.at_powers(self, part: PrimePower) -> List<Number> {
 
 // Returns the values at the divisors of the product of `parts`, in the order of `divisors.list`.
 fn Product.at_divisors(self, parts: [PrimePower]) -> List<Number> {
-  points = divisors.list(parts)
-  @evaluate<List<Number>>(
-    none,
-    base => points.map(n => base.at(n)),
-    values => values,
-    (f, g) => divisors.convolve(parts, f, g),
-    (h, g) => divisors.divide(parts, h, g),
-  )
-}
-
-// Works the product out in some view T of a function, such as its first values, given the view of
-// each base and the arithmetic on views. However many inverses there are, it divides at most once.
-// `start` is another function to multiply by, and `keep` readies a view to be used more than once.
-pub fn Product.evaluate<T: Owned + Copy>(
-  self,
-  take start: T?,
-  view: fn(Base) -> T,
-  keep: fn(take T) -> T,
-  convolve: fn(T, T) -> T,
-  divide: fn(T, T) -> T,
-) -> T {
-  numerator = @multiply_out(start, view, keep, convolve, negative: false) else view(:identity)
-  denominator = @multiply_out(none, view, keep, convolve, negative: true) else return numerator
-  divide(numerator, denominator)
-}
-
-// Convolves `start` and the factors whose exponents have this sign, as if those were positive.
-// Returns none if there's nothing to convolve.
-fn Product.multiply_out<T: Owned + Copy>(
-  self,
-  take start: T?,
-  view: fn(Base) -> T,
-  keep: fn(take T) -> T,
-  convolve: fn(T, T) -> T,
-  negative: Bool,
-) -> T? {
-  var product = start
-  for factor in @factors {
-    exponent = factor.exponent.to_integer()
-    if exponent.negative != negative { continue }
-    next = power(view(factor.base), exponent.magnitude, keep, convolve)
-    product = if product is some(so_far) { convolve(so_far, next) } else { next }
-  }
-
-  product
-}
-
-// Convolves a function with itself `exponent` times, by repeated squaring.
-fn power<T: Owned + Copy>(
-  take function: T,
-  exponent: big.Nat,
-  keep: fn(take T) -> T,
-  convolve: fn(T, T) -> T,
-) -> T {
-  require not exponent.is_zero()
-
-  if exponent.bit_length() == 1 { return function }
-  once = keep(function)
-  var so_far = once
-  for bit in reverse 0..exponent.bit_length() - 1 {
-    so_far = keep(so_far)
-    so_far = convolve(so_far, so_far)
-    if exponent.has_bit(bit) { so_far = convolve(so_far, once) }
-  }
-
-  so_far
+  arithmetic.evaluate(divisors.Divisors.new(parts), self, none)
 }

@@ -62,3 +62,19 @@ proof fn opposites_cancel(a: [Factor], b: [Factor], count: Int) {
     laws.identity_changes_nothing(x)
   }
 }
+
+proof fn splits_in_two(factors: [Factor], count: Int) {
+  decreases factors.size
+  claim product_of(values_of(sure_of(factors), count), values_of(others_of(factors), count))
+    == values_of(factors, count)
+
+  if factors.last() is some(last) {
+    spec rest = factors[..factors.size - 1]
+    spec (sure, others) = (values_of(sure_of(rest), count), values_of(others_of(rest), count))
+    splits_in_two(rest, count)
+    laws.associates(sure, others, last.first_values(count))
+    laws.exchanges(sure, others, last.first_values(count))
+  } else {
+    laws.identity_changes_nothing(identity_of(count))
+  }
+}

@@ -1,5 +1,6 @@
 // Chooses how to find a product's running total.
 
+import ./arithmetic { Arithmetic }
 import ./base { Base }
 import ./column { Column }
 import ./formula { Formula }
@@ -130,14 +131,25 @@ fn totals_of(product: Product, n: Int) -> Totals {
 }
 
 fn operand_of(product: Product, n: Int) -> Operand {
-  product.evaluate<Frozen<Operand>>(
-    none,
-    base => {
-      values = listing.column_of(Product.of(base), n.isqrt())
-      Frozen.of(Operand.new(n, values, base.totals(n, operand.high_count(n))))
-    },
-    each => each,
-    (f, g) => Frozen.of(quotients.convolve(f.value, g.value)),
-    (_, _) => panic("the product has no inverses"),
-  ).into_owned()
+  arithmetic.evaluate(Operands { n }, product, none).into_owned()
+}
+
+// Shows a function by its totals at the quotients of n.
+data Operands { n: Int }
+
+Operands is Arithmetic {
+  View = Frozen<Operand>
+
+  fn view(self, base: Base) -> Frozen<Operand> {
+    values = listing.column_of(Product.of(base), @n.isqrt())
+    Frozen.of(Operand.new(@n, values, base.totals(@n, operand.high_count(@n))))
+  }
+
+  fn convolve(self, f: Frozen<Operand>, g: Frozen<Operand>) -> Frozen<Operand> {
+    Frozen.of(quotients.convolve(f.value, g.value))
+  }
+
+  fn divide(self, _h: Frozen<Operand>, _g: Frozen<Operand>) -> Frozen<Operand> {
+    panic("the product has no inverses")
+  }
 }
