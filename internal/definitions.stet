@@ -91,6 +91,10 @@ pub spec fn total_to(f: [Int], n: Int) -> Int {
   if n < 1 { 0 } else { total_to(f, n - 1) + value_at(f, n) }
 }
 
+pub spec fn is_prime(n: Int) -> Bool {
+  n >= 2 and every d in 2..n { n % d != 0 }
+}
+
 // The least divisor of n that's at least `from`. From 2, that's n's least prime.
 pub spec fn least_divisor(n: Int, from: Int) -> Int {
   decreases n - from

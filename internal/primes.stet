@@ -4,6 +4,7 @@ part primes_proofs
 
 import masks
 import ./curves
+import ./definitions { is_prime }
 import ./montgomery { Modulus }
 import ./number { Number }
 import ./primality
@@ -21,6 +22,13 @@ pub spec fn multiplied(parts: [PrimePower]) -> Int {
 
   last = parts.last() else return 1
   multiplied(parts[..parts.size - 1]) * last.prime.power(last.exponent)
+}
+
+// Whether the parts' primes really are primes, and all different.
+pub spec fn are_primes(parts: [PrimePower]) -> Bool {
+  every i in 0..parts.size {
+    is_prime(parts[i].prime) and every j in 0..i { parts[j].prime != parts[i].prime }
+  }
 }
 
 // Multiplying by an odd prime's inverse modulo 2^64 takes its multiples to their quotients, and so
