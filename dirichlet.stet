@@ -6,7 +6,7 @@ part standard
 
 import ./internal/base { Base }
 import ./internal/column { Column }
-import ./internal/definitions { identity_of, product_of }
+import ./internal/definitions { identity_of, is_prime, product_of, splits_at }
 import ./internal/laws
 import ./internal/listing
 import ./internal/number
@@ -268,4 +268,12 @@ pub proof fn inverse_gives_identity(f: Function, count: Size) {
   claim if f.inverse() returns inverse {
     if f.convolve(inverse) returns both { both.first_values(count) == identity_of(count) }
   }
+}
+
+// Whatever gets the shortcut really is determined by its values at prime powers.
+pub proof fn shortcut_is_sound(f: Function, count: Size, prime: Int) {
+  require f.is_known_multiplicative(), count >= 1, is_prime(prime)
+  claim splits_at(f.first_values(count), prime)
+
+  product.splits(f.product.factors, count, prime)
 }

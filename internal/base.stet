@@ -1,7 +1,10 @@
 // The functions that all others are made from.
 
+part base_proofs
+
 import ./column { Column }
-import ./definitions { exponent_in, least_divisor, rid_of }
+import ./definitions { exponent_in, is_prime, least_divisor, rid_of, splits_at, value_at }
+import ./divisibility
 import ./formula { Formula }
 import ./number { Number }
 import ./primes

@@ -99,6 +99,9 @@ pub spec fn is_prime(n: Int) -> Bool {
 pub spec fn least_divisor(n: Int, from: Int) -> Int {
   decreases n - from
   claim if 1 <= from <= n { from <= result <= n and n % result == 0 }
+  claim if from >= 1 {
+    every d in from..result { n % d != 0 }
+  }
 
   if from < 1 or from >= n { return n }
   if n % from == 0 { from } else { least_divisor(n, from + 1) }
@@ -119,4 +122,15 @@ pub spec fn rid_of(n: Int, prime: Int) -> Int {
   claim if n >= 1 and prime >= 2 and n % prime == 0 { result < n }
 
   if n < 1 or prime < 2 or n % prime != 0 { n } else { rid_of(n / prime, prime) }
+}
+
+// Whether the value at 1 is 1, and each value is the one at this prime's power times the one at the
+// rest. A function is multiplicative if that's so for every prime.
+pub spec fn splits_at(f: [Int], prime: Int) -> Bool {
+  opaque
+
+  value_at(f, 1) == 1 and every n in 1..f.size + 1 {
+    value_at(f, n)
+      == value_at(f, prime.power(exponent_in(n, prime))) * value_at(f, rid_of(n, prime))
+  }
 }

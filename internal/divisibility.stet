@@ -1,6 +1,6 @@
 // The facts about primes that the proofs need.
 
-import ./definitions { exponent_in, is_prime, rid_of }
+import ./definitions { exponent_in, is_prime, least_divisor, rid_of }
 
 pub proof fn is_multiple(times: Int, divisor: Int) {
   require divisor >= 1
@@ -83,4 +83,40 @@ pub proof fn other_prime_misses(prime: Int, other: Int, exponent: Int) {
       prime_divides_one(prime, other, other.power(exponent - 1))
     }
   }
+}
+
+pub proof fn least_is_prime(n: Int) {
+  require n >= 2
+  claim is_prime(least_divisor(n, 2))
+
+  prove every d in 2..least_divisor(n, 2) { least_divisor(n, 2) % d != 0 } by {
+    divides_on(d, least_divisor(n, 2), n)
+  }
+}
+
+pub proof fn parts_of_power(prime: Int, exponent: Int) {
+  spec n = prime.power(exponent)
+
+  require is_prime(prime), exponent >= 0
+
+  claim exponent_in(n, prime) == exponent, rid_of(n, prime) == 1
+  claim if exponent >= 1 { n >= 2 and least_divisor(n, 2) == prime }
+
+  puts_together(1, prime, exponent)
+  if exponent >= 1 {
+    prove n >= prime
+    least_is_prime(n)
+    if least_divisor(n, 2) != prime { other_prime_misses(least_divisor(n, 2), prime, exponent) }
+  }
+}
+
+// Taking out one prime leaves another's exponent alone.
+pub proof fn primes_are_apart(n: Int, p: Int, q: Int) {
+  require n >= 1, is_prime(p), is_prime(q), p != q
+  claim exponent_in(rid_of(n, p), q) == exponent_in(n, q)
+  claim rid_of(n, q) == rid_of(rid_of(n, p), q) * p.power(exponent_in(n, p))
+
+  takes_apart(n, p)
+  other_prime_misses(q, p, exponent_in(n, p))
+  parts_of_product(rid_of(n, p), p.power(exponent_in(n, p)), q)
 }

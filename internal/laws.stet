@@ -159,6 +159,16 @@ pub proof fn exchanges(f: [Int], g: [Int], h: [Int]) {
   commutes(g, h)
 }
 
+pub proof fn regroups(a: [Int], b: [Int], c: [Int], d: [Int]) {
+  require a.size == b.size, b.size == c.size, c.size == d.size
+  claim product_of(product_of(a, b), product_of(c, d))
+    == product_of(product_of(a, c), product_of(b, d))
+
+  associates(product_of(a, b), c, d)
+  exchanges(a, b, c)
+  associates(product_of(a, c), b, d)
+}
+
 pub proof fn first_of_product(f: [Int], g: [Int]) {
   claim value_at(product_of(f, g), 1) == value_at(f, 1) * value_at(g, 1)
   claim is_invertible(product_of(f, g)) == (is_invertible(f) and is_invertible(g))
@@ -260,4 +270,41 @@ pub proof fn first_of_power(f: [Int], times: Int) {
 
   next_power(f, times - 1)
   first_of_product(power_of(f, times - 1), f)
+}
+
+// Whether f and g have the same values from 1 to `count`.
+pub spec fn agree(f: [Int], g: [Int], count: Int) -> Bool {
+  every n in 1..count + 1 { value_at(f, n) == value_at(g, n) }
+}
+
+// Working out more values doesn't change the earlier ones.
+pub proof fn products_agree(f: [Int], g: [Int], long_f: [Int], long_g: [Int]) {
+  require f.size <= long_f.size, agree(f, long_f, f.size), agree(g, long_g, f.size)
+  claim agree(product_of(f, g), product_of(long_f, long_g), f.size)
+
+  pairs.same_start(f, g, long_f, long_g, f.size)
+}
+
+pub proof fn powers_agree(f: [Int], long: [Int], times: Int) {
+  require f.size <= long.size, agree(f, long, f.size)
+  decreases max(times, -times)
+  claim agree(power_of(f, times), power_of(long, times), f.size)
+
+  unfold power_of(f, times)
+  unfold power_of(long, times)
+  if times > 0 {
+    powers_agree(f, long, times - 1)
+    products_agree(power_of(f, times - 1), f, power_of(long, times - 1), long)
+  } else if times < 0 {
+    powers_agree(f, long, times + 1)
+    pairs.same_start(identity_of(f.size), f, identity_of(long.size), long, f.size)
+    pairs.quotient_has_its_values(identity_of(f.size), f, f.size)
+    pairs.quotient_has_its_values(identity_of(long.size), long, long.size)
+    products_agree(
+      power_of(f, times + 1),
+      inverse_of(f),
+      power_of(long, times + 1),
+      inverse_of(long),
+    )
+  }
 }

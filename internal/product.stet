@@ -7,9 +7,12 @@ part product_proofs
 
 import ./arithmetic
 import ./base { Base }
-import ./definitions { identity_of, is_invertible, power_of, product_of }
+import ./definitions {
+  identity_of, is_invertible, is_prime, power_of, product_of, splits_at, value_at,
+}
 import ./divisors
 import ./laws
+import ./multiplicative
 import ./number { Number }
 import ./periodic
 import ./primes { PrimePower }
@@ -24,7 +27,7 @@ pub spec fn Factor.first_values(self, count: Int) -> [Int] {
 }
 
 pub spec fn Factor.is_defined(self) -> Bool {
-  @exponent.value() >= 0 or @base.value(1) == 1 or @base.value(1) == -1
+  @base is not :rough and (@exponent.value() >= 0 or @base.value(1) == 1 or @base.value(1) == -1)
 }
 
 // No two factors have the same base. With no factors, it's the identity.
@@ -40,7 +43,7 @@ pub spec fn values_of(factors: [Factor], count: Int) -> [Int] {
   product_of(values_of(factors[..factors.size - 1], count), last.first_values(count))
 }
 
-// Whether each inverse in it exists.
+// Whether each inverse in it exists, and it's made of functions that a caller can name.
 pub spec fn Product.is_defined(self) -> Bool {
   every factor in @factors { factor.is_defined() }
 }
@@ -56,7 +59,8 @@ spec fn has_lookalike(factors: [Factor], base: Base) -> Bool {
 }
 
 pub fn Product.of(take base: Base) -> Product {
-  claim result.is_defined(), not result.has_lookalike_in(result)
+  claim result.is_defined() or old base is :rough
+  claim not result.has_lookalike_in(result)
   claim every count: Int { result.first_values(count) == (old base).first_values(count) }
 
   prove every count: Int {

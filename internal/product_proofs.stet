@@ -78,3 +78,45 @@ proof fn splits_in_two(factors: [Factor], count: Int) {
     laws.identity_changes_nothing(identity_of(count))
   }
 }
+
+pub proof fn splits(factors: [Factor], count: Int, prime: Int) {
+  require is_prime(prime), 1 <= count <= Int.max_value()
+  require every factor in factors { factor.is_defined() and factor.base.is_multiplicative() }
+  decreases factors.size
+  claim splits_at(values_of(factors, count), prime)
+
+  if factors.last() is some(last) {
+    splits(factors[..factors.size - 1], count, prime)
+    base.splits(last.base, count, prime)
+    multiplicative.power_splits(last.base.first_values(count), last.exponent.value(), prime)
+    multiplicative.product_splits(
+      values_of(factors[..factors.size - 1], count),
+      last.first_values(count),
+      prime,
+    )
+  } else {
+    multiplicative.identity_splits(count, prime)
+  }
+}
+
+pub proof fn values_agree(factors: [Factor], count: Int, more: Int) {
+  require 0 <= count <= more
+  decreases factors.size
+  claim laws.agree(values_of(factors, count), values_of(factors, more), count)
+
+  if factors.last() is some(last) {
+    spec rest = factors[..factors.size - 1]
+    values_agree(rest, count, more)
+    laws.powers_agree(
+      last.base.first_values(count),
+      last.base.first_values(more),
+      last.exponent.value(),
+    )
+    laws.products_agree(
+      values_of(rest, count),
+      last.first_values(count),
+      values_of(rest, more),
+      last.first_values(more),
+    )
+  }
+}

@@ -1,0 +1,114 @@
+// Why the bases that are said to be multiplicative are so.
+
+part of base
+
+spec fn is_square(n: Int) -> Bool { 0 <= n <= Int.max_value() and n.isqrt() * n.isqrt() == n }
+
+proof fn has_a_root(root: Int) {
+  require root >= 0, root * root <= Int.max_value()
+  claim is_square(root * root)
+}
+
+pub proof fn square_power(prime: Int, exponent: Int) {
+  spec n = prime.power(exponent)
+
+  require is_prime(prime), exponent >= 0, n <= Int.max_value()
+
+  claim Base.squares.value(n) == Int(exponent % 2 == 0)
+
+  if exponent % 2 == 0 {
+    power_of_sum(prime, exponent / 2, exponent / 2)
+    has_a_root(prime.power(exponent / 2))
+  } else if is_square(n) {
+    divisibility.parts_of_product(n.isqrt(), n.isqrt(), prime)
+    divisibility.parts_of_power(prime, exponent)
+  }
+}
+
+proof fn squares_split(n: Int, prime: Int) {
+  spec power = prime.power(exponent_in(n, prime))
+  spec rest = rid_of(n, prime)
+
+  require is_prime(prime), 1 <= n <= Int.max_value(), power <= n
+
+  claim is_square(n) == (is_square(power) and is_square(rest))
+
+  divisibility.takes_apart(n, prime)
+  if is_square(n) {
+    divisibility.parts_of_product(n.isqrt(), n.isqrt(), prime)
+    square_power(prime, exponent_in(n, prime))
+    has_a_root(rid_of(n.isqrt(), prime))
+  } else if is_square(power) and is_square(rest) {
+    prove n == power.isqrt() * rest.isqrt() * (power.isqrt() * rest.isqrt())
+    has_a_root(power.isqrt() * rest.isqrt())
+  }
+}
+
+proof fn rule_splits(base: Base, n: Int, prime: Int) {
+  spec power = prime.power(exponent_in(n, prime))
+  spec rest = rid_of(n, prime)
+
+  require base is :prime_powers(_), is_prime(prime), 1 <= n <= Int.max_value()
+  decreases n
+
+  claim base.over_prime_powers(n) == base.over_prime_powers(power) * base.over_prime_powers(rest)
+
+  divisibility.takes_apart(n, prime)
+  prove power <= n
+  if n % prime == 0 {
+    spec least = least_divisor(n, 2)
+    divisibility.least_is_prime(n)
+    if least == prime {
+      divisibility.parts_of_power(prime, exponent_in(n, prime))
+    } else {
+      rule_splits(base, rid_of(n, least), prime)
+      divisibility.primes_are_apart(n, least, prime)
+      divisibility.primes_are_apart(n, prime, least)
+      divisibility.takes_apart(rest, least)
+      prove rest % least == 0 and rest >= 2
+      divisibility.is_multiple(power, rest)
+      divisibility.divides_on(least_divisor(rest, 2), rest, n)
+      prove least_divisor(rest, 2) == least
+      prove rid_of(rest, least) == rid_of(rid_of(n, least), prime)
+    }
+  }
+}
+
+pub proof fn value_splits(base: Base, n: Int, prime: Int) {
+  spec power = prime.power(exponent_in(n, prime))
+  spec rest = rid_of(n, prime)
+
+  require base.is_multiplicative(), base is not :rough, is_prime(prime), 1 <= n <= Int.max_value()
+
+  claim 1 <= power <= n, base.value(n) == base.value(power) * base.value(rest), base.value(1) == 1
+
+  divisibility.takes_apart(n, prime)
+  prove power <= n
+  if base is :power(exponent) {
+    power_of_product(power, rest, exponent)
+    prove every k in 0..exponent + 1 { Int(1).power(k) == 1 }
+  }
+
+  if base is :squares { squares_split(n, prime) }
+  if base is :prime_powers(_) { rule_splits(base, n, prime) }
+}
+
+pub proof fn splits(base: Base, count: Int, prime: Int) {
+  spec f = base.first_values(count)
+
+  require base.is_multiplicative(),
+    base is not :rough,
+    is_prime(prime),
+    1 <= count <= Int.max_value()
+
+  claim splits_at(f, prime)
+
+  unfold splits_at(f, prime)
+  value_splits(base, 1, prime)
+  prove every n in 1..count + 1 {
+    value_at(f, n)
+      == value_at(f, prime.power(exponent_in(n, prime))) * value_at(f, rid_of(n, prime))
+  } by {
+    value_splits(base, n, prime)
+  }
+}
