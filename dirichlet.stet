@@ -6,10 +6,11 @@ part standard
 
 import ./internal/base { Base }
 import ./internal/column { Column }
-import ./internal/definitions { identity_of, is_prime, product_of, splits_at }
+import ./internal/definitions { identity_of, is_prime, product_of, splits_at, value_at }
 import ./internal/laws
 import ./internal/listing
 import ./internal/number
+import ./internal/primes
 import ./internal/product { Product }
 import ./internal/table { Table }
 import ./internal/totals
@@ -211,6 +212,9 @@ pub fn Function.is_known_multiplicative(self) -> Bool { @product.is_multiplicati
 pub fn Function.at(self, n: Int) -> Number fails NotPositive | PastTable {
   claim fails == (n < 1 or not @is_known_at(n))
   claim if succeeds and n == 1 { result == @first }
+  claim if succeeds and primes.factors_are_primes() and not @product.inverts_a_period() {
+    result.value() == @first_values(n)[n - 1]
+  }
 
   if n < 1 { fail NotPositive { asked: n } }
   @check_known(n)
@@ -276,4 +280,15 @@ pub proof fn shortcut_is_sound(f: Function, count: Size, prime: Int) {
   claim splits_at(f.first_values(count), prime)
 
   product.splits(f.product.factors, count, prime)
+}
+
+// Asking for more values doesn't change the earlier ones, so `at` and `values` mean one function.
+pub proof fn earlier_values_stay(f: Function, count: Size, more: Size) {
+  require count <= more
+  claim f.first_values(count) == f.first_values(more)[..count]
+
+  product.values_agree(f.product.factors, count, more)
+  prove every i in 0..count {
+    value_at(f.first_values(count), i + 1) == value_at(f.first_values(more), i + 1)
+  }
 }

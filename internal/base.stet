@@ -7,9 +7,11 @@ import ./definitions { exponent_in, is_prime, least_divisor, rid_of, splits_at, 
 import ./divisibility
 import ./formula { Formula }
 import ./number { Number }
-import ./primes
+import ./indexes
+import ./primes { PrimePower, are_primes, factors_are_primes, multiplied }
 import ./rough
 import ./rules
+import ./series
 import ./table { Table }
 
 pub type Base =
@@ -90,9 +92,14 @@ pub fn Base.is_multiplicative(self) -> Bool {
 // Whether a value comes straight from its definition, with no need to know about primes.
 pub spec fn Base.is_direct(self) -> Bool { self is not :rough | :prime_powers(_) }
 
+// Whether `at` is claimed to find the value.
+pub spec fn Base.is_found(self) -> Bool {
+  @is_direct() or (self is :prime_powers(_) and factors_are_primes())
+}
+
 pub inline fn Base.at(self, n: Int) -> Number {
   require n >= 1
-  claim if @is_direct() { result.value() == @value(n) }
+  claim if @is_found() { result.value() == @value(n) }
   claim if self is :prime_powers(_) and n == 1 { result.value() == 1 }
 
   match self {
@@ -105,12 +112,41 @@ pub inline fn Base.at(self, n: Int) -> Number {
     :exponential(ratio) => Number(ratio).pow(n)
     :table(table) => table.at(n)
     :rule(rule) => rule(n)
-    :prime_powers(rule) => primes.multiply_over(n, part => rule(part.prime, part.exponent))
+    :prime_powers(_) => @at_by_prime_powers(n)
   }
+}
+
+fn Base.at_by_prime_powers(self, n: Int) -> Number {
+  proved require self is :prime_powers(_), n >= 1
+  claim if n == 1 or factors_are_primes() { result.value() == @value(n) }
+
+  :prime_powers(rule) = self else never
+  parts = primes.factorize(n)
+  var value = Number(1)
+  for at, part in parts {
+    invariant if are_primes(parts) { value.value() == @value(multiplied(parts[..at])) }
+
+    proof if are_primes(parts) {
+      indexes.next_part(parts, at)
+      value_splits(self, multiplied(parts[..at + 1]), part.prime)
+      divisibility.parts_of_power(part.prime, part.exponent)
+    }
+
+    value = value.mul(rule(part.prime, part.exponent))
+  }
+
+  value
 }
 
 // The same as `at`, but it doesn't have to find out that its argument is prime.
 pub fn Base.at_prime(self, prime: Int) -> Number {
+  claim if is_prime(prime) and self is not :rough { result.value() == @value(prime) }
+
+  proof if is_prime(prime) {
+    square_power(prime, 1)
+    divisibility.parts_of_power(prime, 1)
+  }
+
   match self {
     :squares => Number(0)
     :prime_powers(rule) => rule(prime, 1)

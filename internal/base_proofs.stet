@@ -112,3 +112,35 @@ pub proof fn splits(base: Base, count: Int, prime: Int) {
     value_splits(base, n, prime)
   }
 }
+
+pub proof fn is_geometric(base: Base, part: PrimePower) {
+  spec prime = part.prime
+  spec count = part.prime.power(part.exponent)
+
+  require is_prime(part.prime), part.prime.power(part.exponent) <= Int.max_value()
+
+  claim if base is :power(k) {
+    series.is_geometric(base.first_values(count), part, prime.power(k), 1)
+  }
+
+  claim if base is :squares { series.is_geometric(base.first_values(count), part, 1, 2) }
+
+  prove every i in 0..part.exponent + 1 { prime.power(i) <= count } by {
+    power_grows_with_exponent(prime, i, part.exponent)
+  }
+
+  prove every i in 0..part.exponent + 1 {
+    Base.squares.value(prime.power(i)) == Int(i % 2 == 0)
+  } by {
+    square_power(prime, i)
+  }
+
+  if base is :power(k) {
+    value_splits(base, 1, prime)
+    prove every i in 1..part.exponent + 1 {
+      prime.power(i).power(k) == prime.power(k) * prime.power(i - 1).power(k)
+    } by {
+      power_of_product(prime, prime.power(i - 1), k)
+    }
+  }
+}

@@ -9,7 +9,7 @@ part divisors_proofs
 import ./arithmetic { Arithmetic }
 import ./base { Base }
 import ./definitions {
-  Values, is_invertible, product_at, product_of, quotient, splits_up_to, value_at,
+  Values, is_invertible, is_prime, product_of, quotient, splits_up_to, value_at,
 }
 import ./divisibility
 import ./indexes { count_of, fit, index_of, point, spare_of }
@@ -44,7 +44,7 @@ pub Divisors is Arithmetic {
 
   spec fn reach(self) -> Int { multiplied(@parts) }
 
-  spec fn covers(self, base: Base) -> Bool { are_primes(@parts) and base.is_direct() }
+  spec fn covers(self, base: Base) -> Bool { are_primes(@parts) and base.is_found() }
 
   fn view(self, base: Base) -> List<Number> {
     prove every i in 0..@points.size { 1 <= @points[i] <= multiplied(@parts) } by {

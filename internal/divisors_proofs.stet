@@ -237,3 +237,32 @@ proof fn solution_is_the_quotient(
   terms_are_the_product(parts, q_view, g_view, q, g)
   only_one_solution(parts, q_view, h_view, g_view, q_view.size)
 }
+
+// The terms of the product at the prime's i-th power, whose exponent in f is below `end`.
+pub spec fn powers_before(f: [Int], g: [Int], prime: Int, i: Int, end: Int) -> Int {
+  decreases end
+
+  if end < 1 { return 0 }
+  powers_before(f, g, prime, i, end - 1)
+    + value_at(f, prime.power(end - 1)) * value_at(g, prime.power(i - (end - 1)))
+}
+
+pub proof fn one_part(part: PrimePower) {
+  claim count_of([part]) == part.exponent + 1, multiplied([part]) == part.prime.power(part.exponent)
+  claim every i in 0..part.exponent + 1 { point([part], i) == part.prime.power(i) }
+}
+
+pub proof fn at_a_prime_power(f: [Int], g: [Int], part: PrimePower, i: Int) {
+  require is_prime(part.prime), f.size == part.prime.power(part.exponent), 0 <= i <= part.exponent
+  claim value_at(product_of(f, g), part.prime.power(i)) == powers_before(f, g, part.prime, i, i + 1)
+
+  spec f_view = range_list(0, part.exponent + 1).map(k => value_at(f, part.prime.power(k)))
+  spec g_view = range_list(0, part.exponent + 1).map(k => value_at(g, part.prime.power(k)))
+  one_part(part)
+  terms_are_the_product([part], f_view, g_view, f, g)
+  prove every a in 0..i + 1 { fit([part], a, i - a) }
+  prove every end in 0..part.exponent + 2 {
+    terms_before([part], f_view, g_view, i, end)
+      == powers_before(f, g, part.prime, i, min(end, i + 1))
+  }
+}

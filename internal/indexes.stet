@@ -252,3 +252,18 @@ pub proof fn ends(parts: [PrimePower], a: Int) {
     digits(count_of(rest) - 1, last.exponent, count_of(rest))
   }
 }
+
+// Each part is its prime's whole share of the product of the parts up to it.
+pub proof fn next_part(parts: [PrimePower], at: Int) {
+  spec so_far = multiplied(parts[..at + 1])
+
+  require are_primes(parts), 0 <= at < parts.size
+
+  claim exponent_in(so_far, parts[at].prime) == parts[at].exponent
+  claim rid_of(so_far, parts[at].prime) == multiplied(parts[..at])
+  claim parts[at].prime.power(parts[at].exponent) <= so_far <= multiplied(parts)
+
+  prime_is_new(parts[..at], parts[at].prime)
+  puts_together(multiplied(parts[..at]), parts[at].prime, parts[at].exponent)
+  prove every end in at + 1..parts.size + 1 { so_far <= multiplied(parts[..end]) }
+}

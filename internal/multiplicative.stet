@@ -168,3 +168,31 @@ pub proof fn power_splits(f: [Int], times: Int, prime: Int) {
     product_splits(power_of(f, times + 1), inverse_of(f), prime)
   }
 }
+
+// A prime only splits into 1 and itself.
+pub proof fn product_at_prime(f: [Int], g: [Int], prime: Int) {
+  require is_prime(prime), prime <= f.size, value_at(f, 1) == 1, value_at(g, 1) == 1
+  claim value_at(product_of(f, g), prime) == value_at(f, prime) + value_at(g, prime)
+  claim value_at(product_of(f, g), 1) == 1
+
+  prove every last in 1..prime { splits_up_to(f, g, prime, last) == value_at(g, prime) }
+
+  laws.first_of_product(f, g)
+}
+
+pub proof fn power_at_prime(f: [Int], times: Int, prime: Int) {
+  require is_prime(prime), prime <= f.size, value_at(f, 1) == 1
+  decreases max(times, -times)
+  claim value_at(power_of(f, times), prime) == times * value_at(f, prime)
+  claim value_at(power_of(f, times), 1) == 1
+
+  if times == 0 {
+    laws.low_powers(f)
+  } else {
+    spec lower = if times > 0 { times - 1 } else { times }
+    power_at_prime(f, if times > 0 { times - 1 } else { times + 1 }, prime)
+    laws.next_power(f, lower)
+    laws.first_of_product(power_of(f, lower), f)
+    product_at_prime(power_of(f, lower), f, prime)
+  }
+}

@@ -6,7 +6,6 @@ import masks
 import ./curves
 import ./definitions { is_prime }
 import ./montgomery { Modulus }
-import ./number { Number }
 import ./primality
 
 // Trial division tries the odd primes in groups. A group has a run of primes in each vector lane.
@@ -28,6 +27,13 @@ pub spec fn multiplied(parts: [PrimePower]) -> Int {
 pub spec fn are_primes(parts: [PrimePower]) -> Bool {
   every i in 0..parts.size {
     is_prime(parts[i].prime) and every j in 0..i { parts[j].prime != parts[i].prime }
+  }
+}
+
+// What the claims on single values take for granted. It rests on the Baillie-PSW test.
+pub spec fn factors_are_primes() -> Bool {
+  every n: Int {
+    if n >= 1 and factorize(n) returns parts { are_primes(parts) }
   }
 }
 
@@ -202,15 +208,6 @@ fn add_large_primes(n: Int, edit parts: List<PrimePower>) {
     parts.insert(at, PrimePower { prime: n, exponent: 1 })
     proof part_between((old parts)[..at], parts[at], (old parts)[at..])
   }
-}
-
-// Returns the product of `value` over the prime powers that make up n.
-pub fn multiply_over(n: Int, value: fn(PrimePower) -> Number) -> Number {
-  require n >= 1
-
-  var product = Number(1)
-  for part in factorize(n) { product = product.mul(value(part)) }
-  product
 }
 
 // Returns a divisor of n other than 1 and itself, or none if it's prime.

@@ -8,15 +8,17 @@ part product_proofs
 import ./arithmetic
 import ./base { Base }
 import ./definitions {
-  identity_of, is_invertible, is_prime, power_of, product_of, splits_at, value_at,
+  Values, identity_of, is_invertible, is_prime, power_of, product_of, splits_at, value_at,
 }
 import ./divisors
+import ./indexes
 import ./laws
 import ./multiplicative
-import ./number { Number }
+import ./number { Number, exact }
 import ./periodic
-import ./primes { PrimePower }
+import ./primes { PrimePower, are_primes, factors_are_primes, multiplied }
 import ./rough
+import ./series { is_series_of }
 
 // A base function, convolved with itself `exponent` times. If that's negative, it's the inverse
 // that's convolved, and the base's first value is 1 or -1.
@@ -35,6 +37,8 @@ pub type Product { pub readonly factors: List<Factor> }
 
 // The definition of the values at 1 to `count`.
 pub spec fn Product.first_values(self, count: Int) -> [Int] { values_of(@factors, count) }
+
+pub spec fn Product.value(self, n: Int) -> Int { value_at(@first_values(n), n) }
 
 pub spec fn values_of(factors: [Factor], count: Int) -> [Int] {
   claim result.size == max(count, 0)
@@ -307,17 +311,43 @@ pub fn Product.polynomial_at_primes(self, root: Int) -> List<Int>? {
 // at a prime, and an inverse negates them.
 pub fn Product.at_prime(self, prime: Int) -> Number {
   proved require @is_multiplicative()
+  claim if @is_defined() and is_prime(prime) { result.value() == @value(prime) }
 
   var sum = Number(0)
-  for factor in @factors {
+  for at, factor in @factors {
+    invariant if @is_defined() and is_prime(prime) {
+      sum.value() == value_at(values_of(@factors[..at], prime), prime)
+        and value_at(values_of(@factors[..at], prime), 1) == 1
+    }
+
+    proof if @is_defined() and is_prime(prime) {
+      base.value_splits(factor.base, 1, prime)
+      multiplicative.power_at_prime(factor.base.first_values(prime), factor.exponent.value(), prime)
+      multiplicative.product_at_prime(
+        values_of(@factors[..at], prime),
+        factor.first_values(prime),
+        prime,
+      )
+    }
+
     sum = sum.add(factor.exponent.mul(factor.base.at_prime(prime)))
   }
 
   sum
 }
 
+// Whether one factor is the inverse of a repeating table, which `at` may work out in floats.
+pub spec fn Product.inverts_a_period(self) -> Bool {
+  any factor in @factors {
+    factor.exponent.value() == -1 and factor.base is :table(table) and table.tail is :repeats
+  }
+}
+
 pub fn Product.at(self, n: Int) -> Number {
   require n >= 1
+  claim if @is_defined() and factors_are_primes() and not @inverts_a_period() {
+    result.value() == @value(n)
+  }
 
   if @is_multiplicative() { return @at_by_prime_powers(n) }
   parts = primes.factorize(n)
@@ -337,6 +367,7 @@ pub fn Product.at(self, n: Int) -> Number {
   }
 
   values = @at_divisors(parts)
+  proof indexes.ends(parts, 0)
   values[values.size - 1]
 }
 
@@ -345,18 +376,53 @@ fn Product.without(self, index: Int) -> Product {
 }
 
 fn Product.at_by_prime_powers(self, n: Int) -> Number {
-  proved require @is_multiplicative()
+  proved require @is_multiplicative(), n >= 1
+  claim if @is_defined() and factors_are_primes() { result.value() == @value(n) }
 
-  primes.multiply_over(n, part => {
-    if part.exponent == 1 { @at_prime(part.prime) } else { @at_powers(part)[part.exponent] }
-  })
+  parts = primes.factorize(n)
+  spec (f, is_claimed) = (@first_values(n), @is_defined() and factors_are_primes())
+  proof if is_claimed {
+    splits(@factors, n, 2)
+    unfold splits_at(f, 2)
+  }
+
+  var value = Number(1)
+  for at, part in parts {
+    invariant if is_claimed { value.value() == value_at(f, multiplied(parts[..at])) }
+
+    proof if is_claimed {
+      indexes.next_part(parts, at)
+      splits(@factors, n, part.prime)
+      unfold splits_at(f, part.prime)
+      values_agree(@factors, part.prime.power(part.exponent), n)
+      prove value_at(f, multiplied(parts[..at + 1]))
+        == @value(part.prime.power(part.exponent)) * value.value()
+    }
+
+    value = value.mul(
+      if part.exponent == 1 { @at_prime(part.prime) } else { @at_powers(part)[part.exponent] }
+    )
+  }
+
+  value
 }
 
 // Returns the values at a prime's powers, from 0 up to the exponent.
 pub fn Product.at_powers(self, part: PrimePower) -> List<Number> {
-  var series = List.filled(part.exponent + 1, Number(0))
-  series[0] = Number(1)
-  for factor in @factors {
+  spec count = part.prime.power(part.exponent)
+  spec is_claimed =
+    @is_defined() and factors_are_primes() and is_prime(part.prime) and count <= Int.max_value()
+  claim if is_claimed { is_series_of(exact(result), @first_values(count), part) }
+
+  var values = List.filled(part.exponent + 1, Number(0))
+  values[0] = Number(1)
+  proof divisors.one_part(part)
+  prove every i in 1..part.exponent + 1 { part.prime.power(i) >= 2 }
+  for at, factor in @factors {
+    invariant if is_claimed {
+      is_series_of(exact(values), values_of(@factors[..at], count), part)
+    }
+
     // At a prime, a power's values are the series of `1 / (1 - ratio * x)`, and the squares' are
     // that of `1 / (1 - x²)`. A factor that's taken a few times is worked in, once for each.
     (ratio, gap) = match factor.base {
@@ -368,19 +434,31 @@ pub fn Product.at_powers(self, part: PrimePower) -> List<Number> {
 
     times = factor.exponent.to_int() else return @at_divisors([part])
     if not -8 <= times <= 8 { return @at_divisors([part]) }
-    for _ in 0..times {
-      for i in gap..series.size { series[i] = series[i].add(ratio.mul(series[i - gap])) }
+    proof if is_claimed { base.is_geometric(factor.base, part) }
+    spec (f, g) = (
+      Values { items: values_of(@factors[..at], count) },
+      Values { items: factor.base.first_values(count) },
+    )
+    prove if is_claimed {
+      is_series_of(exact(values), f.items, part)
+        and series.is_geometric(g.items, part, ratio.value(), gap)
     }
 
-    for _ in times..0 {
-      for i in reverse gap..series.size { series[i] = series[i].sub(ratio.mul(series[i - gap])) }
-    }
+    series.work_in(edit values, part, ratio, gap, times)
   }
 
-  series
+  values
 }
 
 // Returns the values at the divisors of the product of `parts`, in the order of `divisors.list`.
 fn Product.at_divisors(self, parts: [PrimePower]) -> List<Number> {
-  arithmetic.evaluate(divisors.Divisors.new(parts), self, none)
+  spec count = multiplied(parts)
+  claim if @is_defined() and factors_are_primes() and are_primes(parts) {
+    divisors.is_view_of(parts, exact(result), @first_values(count))
+  }
+
+  points = divisors.Divisors.new(parts)
+  proof laws.identity_changes_nothing(@first_values(count))
+  prove arithmetic.shows_or_none(points, none, Values { items: identity_of(count) })
+  arithmetic.evaluate(points, self, none)
 }
