@@ -174,6 +174,7 @@ pub fn Base.total(self, n: Int) -> Number {
 // Returns the totals up to `n / z`, for each z from 1 to `count`.
 pub fn Base.totals(self, n: Int, count: Int) -> Column {
   require 0 <= count <= n
+  claim result.cells.size == count
 
   if @has_total_formula(n) {
     formula = Formula.new(self, n)

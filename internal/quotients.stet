@@ -24,7 +24,13 @@ pub fn convolve(f: Operand, g: Operand) -> Operand {
   runs = parallel.filled_by(bounds.size - 1, i => totals_in_run(f, g, bounds[i], bounds[i + 1] - 1))
   var high = Column.zeros(count)
   for i, run in runs {
-    for j, total in run { high.set(bounds[i] - 1 + j, total) }
+    invariant high.cells.size == count
+
+    for j, total in run {
+      invariant high.cells.size == count
+
+      high.set(bounds[i] - 1 + j, total)
+    }
   }
 
   values = Convolution { f: values_of(f), g: values_of(g) }
