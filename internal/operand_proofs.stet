@@ -22,3 +22,62 @@ proof fn terms_between(cells: [Int], start: Int, end: Int) {
 
   if end > start { terms_between(cells, start, end - 1) }
 }
+
+// The sum of `f(x) * weights(x)` for each x up to `last`.
+pub spec fn Operand.weighted_to(self, weights: [Int], last: Int) -> Int {
+  decreases last
+
+  if last < 1 {
+    0
+  } else {
+    @weighted_to(weights, last - 1) + @totals.low_value(last) * value_at(weights, last)
+  }
+}
+
+// The same sum over the first `count` terms.
+pub spec fn Operand.weighted_terms(self, weights: [Int], count: Int) -> Int {
+  decreases count
+
+  if count < 1 or count > @places.size { return 0 }
+  x = Int(@places[count - 1])
+  @weighted_terms(weights, count - 1) + @totals.low_value(x) * value_at(weights, x)
+}
+
+pub proof fn counts_grow(f: Operand, x: Int, y: Int) {
+  require 0 <= x <= y <= f.totals.root
+  decreases y
+  claim counted(f.counts, x) <= counted(f.counts, y)
+
+  if x < y { counts_grow(f, x, y - 1) }
+}
+
+// The terms that are counted at x are those whose places are up to it.
+pub proof fn places_up_to(f: Operand, x: Int) {
+  require 0 <= x <= f.totals.root
+  claim counted(f.counts, x) <= f.places.size
+  claim every i in 0..f.places.size { (i < counted(f.counts, x)) == (f.places[i] <= x) } by {
+    if f.places[i] <= x {
+      counts_grow(f, f.places[i], x)
+    } else {
+      counts_grow(f, x, f.places[i] - 1)
+    }
+  }
+
+  counts_grow(f, x, f.totals.root)
+}
+
+// Leaving out the zeros changes no such sum.
+pub proof fn terms_are_enough(f: Operand, weights: [Int], x: Int) {
+  require 0 <= x <= f.totals.root
+  decreases x
+  claim f.weighted_terms(weights, counted(f.counts, x)) == f.weighted_to(weights, x)
+
+  if x >= 1 {
+    terms_are_enough(f, weights, x - 1)
+    if counted(f.counts, x) > counted(f.counts, x - 1) {
+      places_up_to(f, x)
+      places_up_to(f, x - 1)
+      prove f.places[counted(f.counts, x) - 1] == x
+    }
+  }
+}

@@ -1,8 +1,13 @@
 // Sums over the pairs under a hyperbola, in which each row is a value times a total.
 
+part rows_proofs
+
 import ./column { spilled }
+import ./definitions { Values, total_to, value_at }
+import ./laws
 import ./number { Number, SumOfProducts }
-import ./operand { Operand, Term, Totals }
+import ./operand { Operand, Term, Totals, counted }
+import ./regions { pairs_above, rows_to }
 import ./sharing
 
 // This many of a function's totals stay in a processor's second-level cache.
@@ -11,40 +16,208 @@ const band_size = 1 << 15
 // The rows `f(x) * G(limit / x)`, for each x above `after` and up to `last`. `limit` is `n / z`.
 pub data Rows { z: Int, limit: Int, after: Int, last: Int }
 
+pub spec fn Rows.is_for(self, f: Operand, g: Totals) -> Bool {
+  f.totals.n == g.n and f.totals.root == g.root and @z >= 1 and @limit == g.n / @z
+}
+
+// The sum of the rows, by what f and g hold.
+pub spec fn Rows.sum(self, f: Operand, g: Totals) -> Int {
+  between(f, totals_over(g, @z), @after, @last)
+}
+
+pub spec fn between(f: Operand, weights: [Int], after: Int, last: Int) -> Int {
+  f.weighted_to(weights, max(after, last)) - f.weighted_to(weights, after)
+}
+
+// Item `x - 1` is g's total up to `n / (z * x)`.
+pub spec fn totals_over(g: Totals, z: Int) -> [Int] {
+  opaque
+
+  claim result.size == g.root
+  claim every i in 0..g.root { result[i] == g.total_over(z * (i + 1)) }
+
+  range_list(0, g.root).map(i => g.total_over(z * (i + 1)))
+}
+
 pub fn add_rows(edit sum: SumOfProducts, f: Operand, g: Totals, rows: Rows) {
+  claim if rows.is_for(f, g) { sum.value() == (old sum).value() + rows.sum(f, g) }
+
   Rows { z, limit, after, last } = rows
   var term = f.count_to(after)
   end = f.count_to(last)
+  spec (weights, is_right) = (totals_over(g, z), rows.is_for(f, g))
+  proof {
+    operand.terms_are_enough(f, weights, after)
+    operand.terms_are_enough(f, weights, last)
+    operand.places_up_to(f, after)
+    operand.places_up_to(f, last)
+    operand.counts_grow(f, min(after, last), max(after, last))
+  }
+
   if term >= end { return }
 
   // First come the rows whose quotients are above the root.
   if z * f.places[term] <= g.high_count {
     last_high = min(last, g.high_count / z)
     high_end = f.count_to(last_high)
-    if g.high is some(high) {
-      if high_rows(f.terms[term..high_end], f.places[term..high_end], high.cells, z)
-          is some(quick) {
-        sum.add_wide(quick)
-      } else {
-        for i in term..high_end { sum.add(f.value(i), high.at(z * f.places[i] - 1)) }
+    proof if is_right {
+      regions.under_the_curve(g.high_count, z, f.places[term])
+      operand.terms_are_enough(f, weights, last_high)
+      operand.places_up_to(f, last_high)
+      operand.counts_grow(f, last_high, last)
+      prove every i in high_end..end { f.places[i] >= 2 and z * f.places[i] > g.high_count } by {
+        regions.under_the_curve(g.high_count, z, f.places[i])
       }
-    } else {
-      sum.add(f.totals.up_to(last_high).sub(f.totals.up_to(after)), g.up_to(g.root))
     }
 
+    add_high_rows(edit sum, f, g, z, after, last_high)
     term = high_end
-  } else if f.places[term] == 1 {
-    sum.add(f.value(term), g.up_to(limit))
-    term += 1
+  } else {
+    prove if is_right {
+      every i in term..end { f.places[i] >= f.places[term] + Int(i > term) }
+    } by {
+      operand.places_up_to(f, f.places[term])
+      operand.places_up_to(f, f.places[term] - 1)
+    }
+
+    prove if is_right {
+      every i in term..end { z * f.places[i] > g.high_count }
+    }
+
+    if f.places[term] == 1 {
+      sum.add(f.value(term), g.up_to(limit))
+      term += 1
+    }
   }
 
-  // Multiplying by x's reciprocal divides by x exactly, if x isn't 1 and `limit * x` fits in a u64.
-  if f.has_spills or g.has_low_spills or u64(limit).mul_high(u64(last)) != 0 {
-    for i in term..end { sum.add(f.value(i), g.up_to(limit / f.places[i])) }
-  } else if low_rows(f.terms[term..end], g.low.cells, u64(limit)) is some(quick) {
+  prove if is_right {
+    sum.value()
+      == (old sum).value() + f.weighted_terms(weights, term) - f.weighted_to(weights, after)
+  }
+
+  add_low_rows(edit sum, f, g, rows, term, end)
+}
+
+inline fn add_high_rows(
+  edit sum: SumOfProducts,
+  f: Operand,
+  g: Totals,
+  z: Int,
+  after: Int,
+  last: Int,
+) {
+  spec weights = totals_over(g, z)
+  spec is_right = f.totals.root == g.root and z >= 1 and after <= last <= g.high_count / z
+  claim if is_right {
+    sum.value() == (old sum).value() + between(f, weights, after, last)
+  }
+
+  (start, end) = (f.count_to(after), f.count_to(last))
+  proof if is_right {
+    operand.terms_are_enough(f, weights, after)
+    operand.terms_are_enough(f, weights, last)
+    operand.places_up_to(f, last)
+    operand.counts_grow(f, after, last)
+    prove every x in 1..last + 1 { z * x <= g.high_count } by {
+      regions.under_the_curve(g.high_count, z, x)
+    }
+  }
+
+  if g.high is some(high) {
+    prove if is_right {
+      every i in start..end {
+        value_at(weights, f.places[i]) == value_at(high.items(), z * f.places[i])
+      }
+    }
+
+    if high_rows(f.terms[start..end], f.places[start..end], high.cells, z) is some(quick) {
+      prove if is_right {
+        every i in start..end + 1 {
+          high_sum(f.terms[start..end], f.places[start..end], high.cells, z, i - start)
+            == f.weighted_terms(weights, i) - f.weighted_terms(weights, start)
+        }
+      }
+
+      sum.add_wide(quick)
+    } else {
+      for i in start..end {
+        invariant if is_right {
+          sum.value()
+            == (old sum).value() + f.weighted_terms(weights, i) - f.weighted_terms(weights, start)
+        }
+
+        sum.add(f.value(i), high.at(z * f.places[i] - 1))
+      }
+    }
+  } else {
+    proof if is_right { same_weights(f, weights, g.low_total(g.root), after, last) }
+    sum.add(f.totals.up_to(last).sub(f.totals.up_to(after)), g.up_to(g.root))
+  }
+}
+
+// Adds the rows for the terms from `start` up to `end`, none of which is at 1.
+inline fn add_low_rows(
+  edit sum: SumOfProducts,
+  f: Operand,
+  g: Totals,
+  rows: Rows,
+  start: Int,
+  end: Int,
+) {
+  spec weights = totals_over(g, rows.z)
+  spec is_right = rows.is_for(f, g)
+    and 0 <= start <= end <= f.places.size
+    and every i in start..end {
+      2 <= f.places[i] <= rows.last and rows.z * f.places[i] > g.high_count
+    }
+
+  claim if is_right {
+    sum.value()
+      == (old sum).value() + f.weighted_terms(weights, end) - f.weighted_terms(weights, start)
+  }
+
+  limit = rows.limit
+  proof if is_right {
+    prove every i in start..end {
+      value_at(weights, f.places[i]) == g.low_total(limit / f.places[i])
+    } by {
+      laws.divides_in_turn(g.n, rows.z, f.places[i])
+    }
+  }
+
+  if f.has_spills or g.has_low_spills or u64(limit).mul_high(u64(rows.last)) != 0 {
+    for i in start..end {
+      invariant if is_right {
+        sum.value()
+          == (old sum).value() + f.weighted_terms(weights, i) - f.weighted_terms(weights, start)
+      }
+
+      sum.add(f.value(i), g.up_to(limit / f.places[i]))
+    }
+
+    return
+  }
+
+  terms = f.terms[start..end]
+  proof if is_right {
+    prove every i in start..end {
+      Int(u64(limit).mul_high(f.terms[i].reciprocal)) == limit / f.places[i]
+    } by {
+      reciprocal_divides(limit, f.places[i], rows.last)
+    }
+
+    prove every i in start..end + 1 {
+      low_sum(terms, g.low.cells, u64(limit), i - start)
+        == f.weighted_terms(weights, i) - f.weighted_terms(weights, start)
+    }
+  }
+
+  if low_rows(terms, g.low.cells, u64(limit)) is some(quick) {
     sum.add_wide(quick)
   } else {
-    for each in f.terms[term..end] {
+    for i, each in terms {
+      invariant sum.value() == (old sum).value() + low_sum(terms, g.low.cells, u64(limit), i)
+
       sum.add(Number(each.value), Number(total_for(each, g.low.cells, u64(limit))))
     }
   }
@@ -53,9 +226,19 @@ pub fn add_rows(edit sum: SumOfProducts, f: Operand, g: Totals, rows: Rows) {
 // These two return none if something doesn't fit in an Int.
 fn high_rows(terms: [Term], places: [u32], totals: [Int], z: Int) -> Int? {
   require terms.size == places.size
+  claim if result is some(sum) {
+    sum == high_sum(terms, places, totals, z, terms.size) and every i in 0..terms.size {
+      terms[i].value != spilled and value_at(totals, z * places[i]) != spilled
+    }
+  }
 
   var sum = 0
   for i, term in terms {
+    invariant sum == high_sum(terms, places, totals, z, i)
+    invariant every k in 0..i {
+      terms[k].value != spilled and value_at(totals, z * places[k]) != spilled
+    }
+
     total = totals[z * places[i] - 1]
     if total == spilled or term.value == spilled { return none }
     sum = try sum.checked_add(try total.checked_mul(term.value))
@@ -67,17 +250,25 @@ fn high_rows(terms: [Term], places: [u32], totals: [Int], z: Int) -> Int? {
 // Most of a total's time is spent here. It has no vectors, but `simd` gets it a copy with the newer
 // multiplication and keeps it from sharing its caller's registers.
 simd fn low_rows(terms: [Term], totals: [Int], limit: u64) -> Int? {
+  claim if result is some(sum) { sum == low_sum(terms, totals, limit, terms.size) }
+
   var sum = 0, at = 0
   while at + 4 <= terms.size {
+    invariant 0 <= at <= terms.size and sum == low_sum(terms, totals, limit, at)
+
     four = terms[at..at + 4]
     for k in 0..4 {
+      invariant sum == low_sum(terms, totals, limit, at + k)
+
       sum = try sum.checked_add(try total_for(four[k], totals, limit).checked_mul(four[k].value))
     }
 
     at += 4
   }
 
-  for term in terms[at..] {
+  for k, term in terms[at..] {
+    invariant sum == low_sum(terms, totals, limit, at + k)
+
     sum = try sum.checked_add(try total_for(term, totals, limit).checked_mul(term.value))
   }
 
@@ -134,8 +325,32 @@ pub fn weighted_sum(f: Operand, g: Totals, weighted: [(Number, Rows)]) -> Number
 // The sum of `f(x) * g(y)` where `x * y <= n / z`, as some rows of each function and a correction.
 pub data Pairs { f_rows: Rows, g_rows: Rows, correction: Number }
 
+pub spec fn Pairs.sum(self, f: Operand, g: Operand) -> Int {
+  @f_rows.sum(f, g.totals) + @g_rows.sum(g, f.totals) + @correction.value()
+}
+
 // Only x above `f_after` and y above `g_after` count. Those are at most the root.
 pub fn Pairs.new(f: Operand, g: Operand, z: Int, f_after: Int, g_after: Int) -> Pairs {
+  spec is_right = f.totals.n == g.totals.n and z >= 1
+  claim if is_right {
+    result.f_rows.is_for(f, g.totals) and result.g_rows.is_for(g, f.totals)
+  }
+
+  // That's so wherever the floats put the side.
+  claim every a: Values {
+    every b: Values {
+      if is_right and f.totals.are_of(a.items) and g.totals.are_of(b.items) {
+        result.sum(f, g) == pairs_above(a.items, b.items, f.totals.n / z, f_after, g_after)
+      }
+    }
+  } by {
+    regions.rows_and_columns(a.items, b.items, f.totals.n / z, f_after, g_after, result.f_rows.last)
+    rows_are_right(f, g.totals, a.items, b.items, z, f_after)
+    rows_are_right(f, g.totals, a.items, b.items, z, result.f_rows.last)
+    rows_are_right(g, f.totals, b.items, a.items, z, g_after)
+    rows_are_right(g, f.totals, b.items, a.items, z, result.g_rows.last)
+  }
+
   (limit, root) = (f.totals.n / z, f.totals.root)
 
   // The pairs are taken by rows up to some x, and by columns past it. The sparser function gets the
@@ -143,6 +358,9 @@ pub fn Pairs.new(f: Operand, g: Operand, z: Int, f_after: Int, g_after: Int) -> 
   balanced = (F64(limit) * g.density() / f.density()).sqrt().to_int_clamped()
   side = max(min(balanced, min(root, limit / (g_after + 1))), max(f_after, limit / (root + 1)))
   other_side = max(limit / (side + 1), g_after)
+
+  proof if is_right { same_root(f.totals, g.totals) }
+  prove if is_right and 0 <= g_after <= root { limit / (root + 1) <= limit / (g_after + 1) }
 
   // Each row and column starts at 1, so what's outside its own part is taken out.
   (f_side, g_before) = (f.totals.up_to(side), g.totals.up_to(g_after))
@@ -157,6 +375,17 @@ pub fn Pairs.new(f: Operand, g: Operand, z: Int, f_after: Int, g_after: Int) -> 
 }
 
 pub fn sum_of_pairs(f: Operand, g: Operand, z: Int, f_after: Int, g_after: Int) -> Number {
+  claim every a: Values {
+    every b: Values {
+      if f.totals.n == g.totals.n
+          and z >= 1
+          and f.totals.are_of(a.items)
+          and g.totals.are_of(b.items) {
+        result.value() == pairs_above(a.items, b.items, f.totals.n / z, f_after, g_after)
+      }
+    }
+  }
+
   pairs = Pairs.new(f, g, z, f_after, g_after)
   var sum = SumOfProducts.new()
   add_rows(edit sum, f, g.totals, pairs.f_rows)

@@ -1,0 +1,149 @@
+// Why a product's total can be taken by rows and columns under a hyperbola.
+
+import ./definitions { product_of, splits_up_to, total_to, value_at }
+import ./laws
+
+// The sum of `f(x) * g(y)`, where x is above `f_after`, y is above `g_after` and `x * y <= limit`.
+pub spec fn pairs_above(f: [Int], g: [Int], limit: Int, f_after: Int, g_after: Int) -> Int {
+  decreases limit - f_after
+
+  if f_after < 0 or g_after < 0 or f_after >= limit { return 0 }
+  x = f_after + 1
+  row = total_to(g, max(limit / x, g_after)) - total_to(g, g_after)
+  value_at(f, x) * row + pairs_above(f, g, limit, x, g_after)
+}
+
+// The sum of `f(x)` times g's total up to `limit / x`, for each x up to `last`.
+pub spec fn rows_to(f: [Int], g: [Int], limit: Int, last: Int) -> Int {
+  decreases last
+
+  if last < 1 {
+    0
+  } else {
+    rows_to(f, g, limit, last - 1) + value_at(f, last) * total_to(g, limit / last)
+  }
+}
+
+pub proof fn under_the_curve(limit: Int, x: Int, y: Int) {
+  require limit >= 0, x >= 1, y >= 1
+  claim (x * y <= limit) == (y <= limit / x), (x * y <= limit) == (x <= limit / y)
+}
+
+pub proof fn no_pairs(f: [Int], g: [Int], limit: Int, f_after: Int, g_after: Int) {
+  require limit >= 0, f_after >= 0, g_after >= limit / (f_after + 1)
+  decreases limit - f_after
+  claim pairs_above(f, g, limit, f_after, g_after) == 0
+
+  if f_after < limit {
+    prove limit / (f_after + 2) <= limit / (f_after + 1)
+    no_pairs(f, g, limit, f_after + 1, g_after)
+  }
+}
+
+proof fn first_column(f: [Int], g: [Int], limit: Int, f_after: Int, y: Int) {
+  require limit >= 0, f_after >= 0, y >= 1
+  decreases limit - f_after
+  claim pairs_above(f, g, limit, f_after, y - 1)
+    == pairs_above(f, g, limit, f_after, y)
+      + value_at(g, y) * (total_to(f, max(limit / y, f_after)) - total_to(f, f_after))
+
+  if f_after < limit {
+    first_column(f, g, limit, f_after + 1, y)
+    under_the_curve(limit, f_after + 1, y)
+    cases y <= limit / (f_after + 1)
+  } else {
+    prove limit / y <= limit
+  }
+}
+
+pub proof fn by_columns(f: [Int], g: [Int], limit: Int, f_after: Int, g_after: Int) {
+  require limit >= 0, f_after >= 0, g_after >= 0
+  decreases limit - g_after
+  claim pairs_above(f, g, limit, f_after, g_after) == pairs_above(g, f, limit, g_after, f_after)
+
+  if g_after < limit {
+    first_column(f, g, limit, f_after, g_after + 1)
+    by_columns(f, g, limit, f_after, g_after + 1)
+  } else {
+    prove limit / (f_after + 1) <= limit
+    no_pairs(f, g, limit, f_after, g_after)
+  }
+}
+
+// Takes off the rows up to `side`, none of which is too short to reach `g_after`.
+pub proof fn first_rows(f: [Int], g: [Int], limit: Int, f_after: Int, g_after: Int, side: Int) {
+  require limit >= 0,
+    0 <= f_after <= side,
+    g_after >= 0,
+    side == f_after or side <= limit / (g_after + 1)
+  decreases side
+  claim pairs_above(f, g, limit, f_after, g_after)
+    == pairs_above(f, g, limit, side, g_after)
+      + rows_to(f, g, limit, side)
+      - rows_to(f, g, limit, f_after)
+      - (total_to(f, side) - total_to(f, f_after)) * total_to(g, g_after)
+
+  if side > f_after {
+    first_rows(f, g, limit, f_after, g_after, side - 1)
+    under_the_curve(limit, side, g_after + 1)
+    prove side <= limit
+  }
+}
+
+// Dirichlet's hyperbola method: rows up to any side, and columns past it.
+pub proof fn rows_and_columns(
+  f: [Int],
+  g: [Int],
+  limit: Int,
+  f_after: Int,
+  g_after: Int,
+  side: Int,
+) {
+  spec other = max(limit / (side + 1), g_after)
+
+  require limit >= 0,
+    0 <= f_after <= side,
+    g_after >= 0,
+    side == f_after or side <= limit / (g_after + 1)
+
+  claim pairs_above(f, g, limit, f_after, g_after)
+    == rows_to(f, g, limit, side)
+      - rows_to(f, g, limit, f_after)
+      + rows_to(g, f, limit, other)
+      - rows_to(g, f, limit, g_after)
+      - (total_to(f, side) - total_to(f, f_after)) * total_to(g, g_after)
+      - (total_to(g, other) - total_to(g, g_after)) * total_to(f, side)
+
+  first_rows(f, g, limit, f_after, g_after, side)
+  by_columns(f, g, limit, side, g_after)
+  first_rows(g, f, limit, g_after, side, other)
+  by_columns(g, f, limit, other, side)
+  no_pairs(f, g, limit, side, other)
+}
+
+proof fn rows_gain_splits(f: [Int], g: [Int], n: Int, last: Int) {
+  require n >= 1
+  decreases last
+  claim rows_to(f, g, n, last) == rows_to(f, g, n - 1, last) + splits_up_to(f, g, n, last)
+
+  if last >= 1 {
+    rows_gain_splits(f, g, n, last - 1)
+    laws.quotient_steps(n, last)
+    cases n % last == 0
+  }
+}
+
+// The running total of a product is the sum over all the pairs.
+pub proof fn total_of_product(f: [Int], g: [Int], n: Int) {
+  require 0 <= n <= f.size
+  decreases n
+  claim total_to(product_of(f, g), n) == rows_to(f, g, n, n)
+  claim total_to(product_of(f, g), n) == pairs_above(f, g, n, 0, 0)
+
+  first_rows(f, g, n, 0, 0, n)
+  if n >= 1 {
+    total_of_product(f, g, n - 1)
+    rows_gain_splits(f, g, n, n)
+    prove (n - 1) / n == 0
+  }
+}
