@@ -1,10 +1,14 @@
 // Arithmetic on running totals, in about `n^(2/3)` steps and with memory for `√n` numbers.
 
+part quotients_proofs
+
 import parallel
 import ./column { Column }
+import ./definitions { Values, product_of, total_to, value_at }
 import ./number { Number, SumOfProducts }
 import ./operand { Operand }
-import ./rows { Pairs, Rows, add_rows, sum_of_pairs }
+import ./regions { pairs_above, slices_to }
+import ./rows { Pairs, Rows, Weighted, add_rows, sum_of_pairs }
 import ./splits { Convolution }
 
 // Below this, a total takes less time than waking the other cores.
@@ -100,6 +104,19 @@ fn add_steps(
 pub fn total_of_triple(f: Operand, g: Operand, h: Operand) -> Number {
   require f.totals.n == g.totals.n, f.totals.n == h.totals.n
 
+  // That's so wherever the floats put the sides.
+  claim every a: Values {
+    every b: Values {
+      every c: Values {
+        if are_of(f, g, a, b)
+            and h.totals.are_of(c.items)
+            and f.totals.n <= min(a.items.size, b.items.size) {
+          result.value() == total_to(product_of(a.items, product_of(b.items, c.items)), f.totals.n)
+        }
+      }
+    }
+  }
+
   // One of a triple's numbers has to be within its side of a box whose volume is about n. It's
   // least work when each side has as many terms.
   (n, root) = (f.totals.n, f.totals.root)
@@ -108,9 +125,28 @@ pub fn total_of_triple(f: Operand, g: Operand, h: Operand) -> Number {
   g_side = (terms / g.density()).to_int_clamped(root / (f_side + 1), root)
   h_side = n / (f_side + 1) / (g_side + 1)
 
-  sum_of_slices(f, f_side, g, h, 0, 0)
+  total = sum_of_slices(f, f_side, g, h, 0, 0)
     .add(sum_of_slices(g, g_side, f, h, f_side, 0))
     .add(sum_of_slices(h, h_side, f, g, f_side, g_side))
+  prove every a: Values {
+    every b: Values {
+      every c: Values {
+        if are_of(f, g, a, b)
+            and h.totals.are_of(c.items)
+            and n <= min(a.items.size, b.items.size) {
+          total.value() == total_to(product_of(a.items, product_of(b.items, c.items)), n)
+        }
+      }
+    }
+  } by {
+    regions.three_kinds_of_slice(a.items, b.items, c.items, n, f_side, g_side)
+  }
+
+  total
+}
+
+spec fn are_of(f: Operand, g: Operand, a: Values, b: Values) -> Bool {
+  f.totals.n == g.totals.n and f.totals.are_of(a.items) and g.totals.are_of(b.items)
 }
 
 // Returns the sum over the triples whose number for `outer` is at most `side`, and whose numbers
@@ -123,9 +159,44 @@ fn sum_of_slices(
   f_after: Int,
   g_after: Int,
 ) -> Number {
-  var f_rows = List<(Number, Rows)>(), g_rows = List<(Number, Rows)>(), sum = SumOfProducts.new()
+  proved require outer.totals.n == f.totals.n, f.totals.n == g.totals.n
+  claim 0 <= side <= outer.totals.root
+  claim every a: Values {
+    every b: Values {
+      every c: Values {
+        if are_of(f, g, a, b) and outer.totals.are_of(c.items) {
+          result.value() == slices_to(c.items, a.items, b.items, f.totals.n, f_after, g_after, side)
+        }
+      }
+    }
+  } by {
+    terms_are_slices(outer, c.items, a.items, b.items, f_after, g_after, side)
+  }
+
+  var f_rows = List<Weighted>(), g_rows = List<Weighted>(), sum = SumOfProducts.new()
   for i in 0..outer.count_to(side) {
+    invariant rows.are_for(f_rows, f, g.totals) and rows.are_for(g_rows, g, f.totals)
+    invariant every a: Values {
+      every b: Values {
+        if are_of(f, g, a, b) {
+          sum.value()
+              + rows.sum_with_weights(f, g.totals, f_rows)
+              + rows.sum_with_weights(g, f.totals, g_rows)
+            == outer.weighted_terms(slices_of(a.items, b.items, f.totals.n, f_after, g_after), i)
+        }
+      }
+    }
+
     (weight, pairs) = (outer.value(i), Pairs.new(f, g, outer.places[i], f_after, g_after))
+    prove every a: Values {
+      every b: Values {
+        if are_of(f, g, a, b) {
+          pairs.sum(f, g)
+            == value_at(slices_of(a.items, b.items, f.totals.n, f_after, g_after), outer.places[i])
+        }
+      }
+    }
+
     sum.add(weight, pairs.correction)
     f_rows.push((weight, pairs.f_rows))
     g_rows.push((weight, pairs.g_rows))

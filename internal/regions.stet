@@ -147,3 +147,157 @@ pub proof fn total_of_product(f: [Int], g: [Int], n: Int) {
     prove (n - 1) / n == 0
   }
 }
+
+// The sum of `outer(x) * f(y) * g(z)`, where x is at most `last`, y is above `f_after`, z is above
+// `g_after` and `x * y * z <= n`.
+pub spec fn slices_to(
+  outer: [Int],
+  f: [Int],
+  g: [Int],
+  n: Int,
+  f_after: Int,
+  g_after: Int,
+  last: Int,
+) -> Int {
+  decreases last
+
+  if last < 1 { return 0 }
+  slices_to(outer, f, g, n, f_after, g_after, last - 1)
+    + value_at(outer, last) * pairs_above(f, g, n / last, f_after, g_after)
+}
+
+// The same where x is above `f_after`, with no last.
+spec fn triples_above(
+  f: [Int],
+  g: [Int],
+  h: [Int],
+  n: Int,
+  f_after: Int,
+  g_after: Int,
+  h_after: Int,
+) -> Int {
+  decreases n - f_after
+
+  if f_after < 0 or f_after >= n { return 0 }
+  value_at(f, f_after + 1) * pairs_above(g, h, n / (f_after + 1), g_after, h_after)
+    + triples_above(f, g, h, n, f_after + 1, g_after, h_after)
+}
+
+proof fn first_of_second(f: [Int], g: [Int], h: [Int], n: Int, f_after: Int, y: Int, h_after: Int) {
+  require n >= 0, f_after >= 0, y >= 1, h_after >= 0
+  decreases n - f_after
+  claim triples_above(f, g, h, n, f_after, y - 1, h_after)
+    == triples_above(f, g, h, n, f_after, y, h_after)
+      + value_at(g, y) * pairs_above(f, h, n / y, f_after, h_after)
+
+  if f_after < n {
+    spec x = f_after + 1
+    spec row = total_to(h, max(n / x / y, h_after)) - total_to(h, h_after)
+    first_of_second(f, g, h, n, x, y, h_after)
+    laws.divides_in_turn(n, x, y)
+    laws.divides_in_turn(n, y, x)
+    prove pairs_above(g, h, n / x, y - 1, h_after)
+      == value_at(g, y) * row + pairs_above(g, h, n / x, y, h_after)
+    prove pairs_above(f, h, n / y, f_after, h_after)
+      == value_at(f, x) * row + pairs_above(f, h, n / y, x, h_after)
+  } else {
+    prove n / y <= n
+  }
+}
+
+proof fn last_two_swap(
+  f: [Int],
+  g: [Int],
+  h: [Int],
+  n: Int,
+  f_after: Int,
+  g_after: Int,
+  h_after: Int,
+) {
+  require n >= 0, f_after >= 0, g_after >= 0, h_after >= 0
+  decreases n - f_after
+  claim triples_above(f, g, h, n, f_after, g_after, h_after)
+    == triples_above(f, h, g, n, f_after, h_after, g_after)
+
+  if f_after < n {
+    last_two_swap(f, g, h, n, f_after + 1, g_after, h_after)
+    by_columns(g, h, n / (f_after + 1), g_after, h_after)
+  }
+}
+
+proof fn slices_of_second(
+  f: [Int],
+  g: [Int],
+  h: [Int],
+  n: Int,
+  f_after: Int,
+  side: Int,
+  h_after: Int,
+) {
+  require n >= 0, f_after >= 0, side >= 0, h_after >= 0
+  decreases side
+  claim triples_above(f, g, h, n, f_after, 0, h_after)
+    == triples_above(f, g, h, n, f_after, side, h_after)
+      + slices_to(g, f, h, n, f_after, h_after, side)
+
+  if side >= 1 {
+    slices_of_second(f, g, h, n, f_after, side - 1, h_after)
+    first_of_second(f, g, h, n, f_after, side, h_after)
+  }
+}
+
+proof fn no_triples(
+  f: [Int],
+  g: [Int],
+  h: [Int],
+  n: Int,
+  f_after: Int,
+  g_after: Int,
+  h_after: Int,
+) {
+  require n >= 0, f_after >= 0, g_after >= 0, h_after >= n / (f_after + 1) / (g_after + 1)
+  decreases n - f_after
+  claim triples_above(f, g, h, n, f_after, g_after, h_after) == 0
+
+  if f_after < n {
+    no_pairs(g, h, n / (f_after + 1), g_after, h_after)
+    prove n / (f_after + 2) <= n / (f_after + 1)
+    prove n / (f_after + 2) / (g_after + 1) <= n / (f_after + 1) / (g_after + 1)
+    no_triples(f, g, h, n, f_after + 1, g_after, h_after)
+  }
+}
+
+proof fn slices_of_first(f: [Int], g: [Int], h: [Int], n: Int, side: Int) {
+  require 0 <= side <= n <= g.size
+  decreases side
+  claim triples_above(f, g, h, n, 0, 0, 0)
+    == triples_above(f, g, h, n, side, 0, 0) + slices_to(f, g, h, n, 0, 0, side)
+  claim slices_to(f, g, h, n, 0, 0, side) == rows_to(f, product_of(g, h), n, side)
+
+  if side >= 1 {
+    slices_of_first(f, g, h, n, side - 1)
+    prove 0 <= n / side <= n
+    total_of_product(g, h, n / side)
+  }
+}
+
+// Every triple has a number within its side of a box, if the box's volume is enough.
+pub proof fn three_kinds_of_slice(f: [Int], g: [Int], h: [Int], n: Int, f_side: Int, g_side: Int) {
+  spec h_side = n / (f_side + 1) / (g_side + 1)
+
+  require 0 <= f_side <= n, g_side >= 0, n <= f.size, n <= g.size
+
+  claim total_to(product_of(f, product_of(g, h)), n)
+    == slices_to(f, g, h, n, 0, 0, f_side)
+      + slices_to(g, f, h, n, f_side, 0, g_side)
+      + slices_to(h, f, g, n, f_side, g_side, h_side)
+
+  total_of_product(f, product_of(g, h), n)
+  slices_of_first(f, g, h, n, n)
+  slices_of_first(f, g, h, n, f_side)
+  slices_of_second(f, g, h, n, f_side, g_side, 0)
+  last_two_swap(f, g, h, n, f_side, g_side, 0)
+  slices_of_second(f, h, g, n, f_side, h_side, g_side)
+  last_two_swap(f, g, h, n, f_side, g_side, h_side)
+  no_triples(f, g, h, n, f_side, g_side, h_side)
+}

@@ -2,13 +2,13 @@
 
 part rows_proofs
 
+import parallel
 import ./column { spilled }
 import ./definitions { Values, total_to, value_at }
 import ./laws
 import ./number { Number, SumOfProducts }
 import ./operand { Operand, Term, Totals, counted }
 import ./regions { pairs_above, rows_to }
-import ./sharing
 
 // This many of a function's totals stay in a processor's second-level cache.
 const band_size = 1 << 15
@@ -17,7 +17,12 @@ const band_size = 1 << 15
 pub data Rows { z: Int, limit: Int, after: Int, last: Int }
 
 pub spec fn Rows.is_for(self, f: Operand, g: Totals) -> Bool {
-  f.totals.n == g.n and f.totals.root == g.root and @z >= 1 and @limit == g.n / @z
+  f.totals.n == g.n
+    and f.totals.root == g.root
+    and @z >= 1
+    and @limit == g.n / @z
+    and @after >= 0
+    and (@last <= @after or @last <= @limit)
 }
 
 // The sum of the rows, by what f and g hold.
@@ -281,45 +286,115 @@ inline fn total_for(term: Term, totals: [Int], limit: u64) -> Int {
 
 // The rows whose `z * x` is above one number and up to another, or one of several pieces of them.
 data Band { above: Int, top: Int, piece: Int = 0, pieces: Int = 1 }
+  where 0 <= above <= top, pieces >= 1
+
+// Some rows, each with a weight.
+pub type Weighted = (Number, Rows)
+
+pub spec fn are_for(weighted: [Weighted], f: Operand, g: Totals) -> Bool {
+  every each in weighted { each.1.is_for(f, g) }
+}
+
+pub spec fn sum_with_weights(f: Operand, g: Totals, weighted: [Weighted]) -> Int {
+  weighted.sum(each => each.0.value() * each.1.sum(f, g))
+}
 
 // Returns the sum of some rows' sums, each times its weight.
 //
 // One row after another reads totals that are far apart. So this goes through g's totals a band at
 // a time, and takes from all the rows the parts that fall in that band.
-pub fn weighted_sum(f: Operand, g: Totals, weighted: [(Number, Rows)]) -> Number {
+pub fn weighted_sum(f: Operand, g: Totals, weighted: [Weighted]) -> Number {
+  claim if are_for(weighted, f, g) { result.value() == sum_with_weights(f, g, weighted) }
+
   // Most rows are in the first few bands, so those are shared by several cores.
   is_long = g.root > band_size / 8
-  var bands = List<Band>()
-  for y in 0..g.root by band_size {
+  var bands = List<Band>(), y = 0
+  while y < g.root {
+    invariant 0 <= y <= g.root
+    invariant sum_of_bands(f, g, weighted, bands)
+      == all_up_to(f, g, weighted, g.n) - all_up_to(f, g, weighted, g.n / (y + 1))
+
     pieces = if is_long { 16 >> min(y / band_size, 4) } else { 1 }
-    (above, top) = (g.n / (min(y + band_size, g.root) + 1), g.n / (y + 1))
-    for piece in 0..pieces { bands.push(Band { above, top, piece, pieces }) }
+    next = min(y + band_size, g.root)
+    (above, top) = (g.n / (next + 1), g.n / (y + 1))
+    spec before = sum_of_bands(f, g, weighted, bands)
+    for piece in 0..pieces {
+      invariant sum_of_bands(f, g, weighted, bands)
+        == before
+          + pieces_up_to(f, g, weighted, top, 0, piece, pieces)
+          - pieces_up_to(f, g, weighted, above, 0, piece, pieces)
+
+      bands.push(Band { above, top, piece, pieces })
+    }
+
+    proof pieces_are_all(f, g, weighted, top, 0, pieces)
+    proof pieces_are_all(f, g, weighted, above, 0, pieces)
+    y = next
   }
 
   high_step = if g.high is none { g.high_count + 1 } else { 2 * band_size }
-  for above in 0..g.high_count by high_step {
-    bands.push(Band { above, top: min(above + high_step, g.high_count) })
+  var above = 0
+  while above < g.high_count {
+    invariant 0 <= above <= g.high_count
+    invariant sum_of_bands(f, g, weighted, bands)
+      == all_up_to(f, g, weighted, g.n)
+        - all_up_to(f, g, weighted, g.high_count)
+        + all_up_to(f, g, weighted, above)
+        - all_up_to(f, g, weighted, 0)
+
+    top = min(above + high_step, g.high_count)
+    bands.push(Band { above, top })
+    above = top
   }
 
-  sharing.sum(bands.size, is_long, band => {
-    Band { above, top, piece, pieces } = bands[band]
-    var total = SumOfProducts.new()
-    for i in piece..weighted.size by pieces {
-      (weight, rows) = weighted[i]
-      if rows.z * rows.last <= above or rows.z * (rows.after + 1) > top { continue }
-      var sum = SumOfProducts.new()
-      part = Rows {
-        ..rows,
-        after: max(rows.after, above / rows.z),
-        last: min(rows.last, top / rows.z),
-      }
+  proof if are_for(weighted, f, g) { nothing_or_everything(f, g, weighted, 0) }
+  sums = if is_long {
+    parallel.filled_by(bands.size, i => sum_in_band(f, g, weighted, bands[i]))
+  } else {
+    List.filled_by(bands.size, i => sum_in_band(f, g, weighted, bands[i]))
+  }
 
-      add_rows(edit sum, f, g, part)
-      total.add(weight, sum.total())
+  var total = Number(0)
+  for i, sum in sums {
+    invariant if are_for(weighted, f, g) {
+      total.value() == sum_of_bands(f, g, weighted, bands[..i])
     }
 
-    total.total()
-  })
+    total = total.add(sum)
+  }
+
+  total
+}
+
+fn sum_in_band(f: Operand, g: Totals, weighted: [Weighted], band: Band) -> Number {
+  claim if are_for(weighted, f, g) { result.value() == band.sum(f, g, weighted) }
+
+  Band { above, top, piece, pieces } = band
+  var total = SumOfProducts.new(), i = piece
+  while i < weighted.size {
+    invariant if are_for(weighted, f, g) {
+      total.value()
+          + piece_up_to(f, g, weighted, top, i, pieces)
+          - piece_up_to(f, g, weighted, above, i, pieces)
+        == band.sum(f, g, weighted)
+    }
+
+    (weight, rows) = weighted[i]
+    i += pieces
+    proof if rows.is_for(f, g) { part_in_band(f, g, rows, above, top) }
+    if rows.z * rows.last <= above or rows.z * (rows.after + 1) > top { continue }
+    var sum = SumOfProducts.new()
+    part = Rows {
+      ..rows,
+      after: max(rows.after, above / rows.z),
+      last: min(rows.last, top / rows.z),
+    }
+
+    add_rows(edit sum, f, g, part)
+    total.add(weight, sum.total())
+  }
+
+  total.total()
 }
 
 // The sum of `f(x) * g(y)` where `x * y <= n / z`, as some rows of each function and a correction.
@@ -344,11 +419,7 @@ pub fn Pairs.new(f: Operand, g: Operand, z: Int, f_after: Int, g_after: Int) -> 
       }
     }
   } by {
-    regions.rows_and_columns(a.items, b.items, f.totals.n / z, f_after, g_after, result.f_rows.last)
-    rows_are_right(f, g.totals, a.items, b.items, z, f_after)
-    rows_are_right(f, g.totals, a.items, b.items, z, result.f_rows.last)
-    rows_are_right(g, f.totals, b.items, a.items, z, g_after)
-    rows_are_right(g, f.totals, b.items, a.items, z, result.g_rows.last)
+    sides_are_enough(result, f, g, a.items, b.items, z, f_after, g_after)
   }
 
   (limit, root) = (f.totals.n / z, f.totals.root)
