@@ -4,7 +4,7 @@
 // share a quotient, so those are grouped by it, which is the same sum with f and g exchanged.
 
 import ./column { Source }
-import ./floats { exact_limit, rounder, whole }
+import ./floats { rounder, whole }
 import ./formula { Formula }
 import ./listing { Recipe }
 import ./number { Number, SumOfProducts }
@@ -84,14 +84,10 @@ fn sum_of_rows(f: Formula, g: Formula, n: Int, after: Int, last: Int) -> Number 
 }
 
 fn sum_of_share(f: Formula, g: Formula, n: Int, after: Int, last: Int) -> Number {
-  if f.period is some(weights) and g.period is some(values) {
-    // No lane's sum may reach the limit.
-    steps = F64((last - after) / lanes + 1)
-    gain = F64(values.sum(value => value.abs()) + 32)
-    if can_divide_in_floats(n, after + 1)
-        and F64(n / (after + 1) + 1) * steps * gain < exact_limit {
-      return sum_of_periods(weights, values, n, after, last)
-    }
+  if f.period is some(weights)
+      and g.period is some(values)
+      and can_add_in_floats(values, n, after, last) {
+    return sum_of_periods(weights, values, n, after, last)
   }
 
   var sum = Number(0)
@@ -105,24 +101,77 @@ fn sum_of_share(f: Formula, g: Formula, n: Int, after: Int, last: Int) -> Number
 // An Int as the sum of two floats.
 data Dividend { near: F64, rest: F64 }
 
+// Returns the part of n that a float may have no bits for.
+inline fn rest_of(n: Int) -> Int {
+  claim if n >= 0 { n - result < 1 << 53 or (n - result) % 1024 == 0 }
+
+  if n < 1 << 53 { 0 } else { n & 1023 }
+}
+
 inline fn Dividend.new(n: Int) -> Dividend {
-  rest = if n < 1 << 53 { 0 } else { n & 1023 }
+  rest = rest_of(n)
   Dividend { near: F64(n - rest), rest: F64(rest) }
 }
 
-// Returns the quotient, rounded down, if that's below 2^50 and x is above 4096 or the dividend is
-// below 2^53. The first guess is then at most 1 too large, and its exact remainder shows if it is.
+// Returns the quotient, rounded down, if `has_room_to_divide`. The first guess is then at most 1
+// too large, and its exact remainder shows if it is.
 inline fn Dividend.over(self, x: F64) -> F64 {
   guess = (@near / x + rounder) - rounder
   if guess.mul_add(x, -@near) > @rest { guess - 1.0 } else { guess }
 }
 
+// Whether the float that's divided is within a quarter of `n / x`, and small enough for its own
+// rounding to be less than that. Rounding it to a whole number then can't land below the quotient.
+spec fn has_room_to_divide(n: Int, x: Int) -> Bool {
+  x >= 1 and 0 <= n <= Int.max_value() and 4 * rest_of(n) < x and n < x * (1 << 50)
+}
+
+// Whether this many rows can share a lane. No row's total is more than its quotient times the sizes
+// of a period's values, and their sum has to be below 2^51. Counting periods in a quotient takes
+// another five bits.
+spec fn has_room_to_add(values: [Int], quotient: Int, rows: Int) -> Bool {
+  rows * quotient * values.sum(value => max(value, -value)) < 1 << 51 and quotient < 1 << 46
+}
+
 inline fn can_divide_in_floats(n: Int, least_divisor: Int) -> Bool {
+  claim if result and n >= 0 and least_divisor >= 1 {
+    every x: Int {
+      if x >= least_divisor { has_room_to_divide(n, x) }
+    }
+  }
+
   n / least_divisor < 1 << 50 and (n < 1 << 53 or least_divisor > 4096)
+}
+
+fn can_add_in_floats(values: [Int], n: Int, after: Int, last: Int) -> Bool {
+  require n >= 0, 0 <= after <= last
+  claim if result {
+    every x in after + 1..last + 1 {
+      has_room_to_divide(n, x) and has_room_to_add(values, n / x, (last - after).ceil_div(lanes))
+    }
+  }
+
+  steps = (last - after) / lanes + 1
+  gain = values.sum(value => value.abs()) + 32
+  largest = n / (after + 1)
+  prove gain - 32 == values.sum(value => max(value, -value))
+  prove gain >= 32
+  prove every x in after + 1..last + 1 {
+    0 <= n / x <= largest
+      and (last - after).ceil_div(lanes) * (n / x) * (gain - 32) <= steps * largest * gain
+  } by {
+    prove 0 <= (last - after).ceil_div(lanes) * (n / x) <= steps * largest
+  }
+
+  can_divide_in_floats(n, after + 1) and (i128(largest) + 1) * steps * gain < 1 << 51
 }
 
 // Both functions repeat. The rows with the same weight are taken together, so zeros cost nothing.
 simd fn sum_of_periods(weights: [Int], values: [Int], n: Int, after: Int, last: Int) -> Number {
+  proved require every x in after + 1..last + 1 {
+    has_room_to_divide(n, x) and has_room_to_add(values, n / x, (last - after).ceil_div(lanes))
+  }
+
   dividend = Dividend.new(n)
   (stride, end, reciprocal) = (F64(lanes * weights.size), F64(last), 1.0 / F64(values.size))
   var total: i128 = 0
@@ -164,7 +213,7 @@ simd fn sum_of_periods(weights: [Int], values: [Int], n: Int, after: Int, last: 
 
 // Does the `size` rows after `start`.
 fn sum_of_batch(f: Formula, g: Formula, n: Int, start: Int, size: Int) -> Number {
-  require 1 <= size <= batch_size
+  require 1 <= size <= batch_size, n >= 0, start >= 0
 
   var quotients = [0; batch_size], weights = [0; batch_size]
   if size >= lanes and can_divide_in_floats(n, start + 1) {
@@ -192,6 +241,10 @@ fn sum_of_batch(f: Formula, g: Formula, n: Int, start: Int, size: Int) -> Number
 }
 
 simd fn divide_batch(n: Int, start: Int, edit quotients: [Int; batch_size]) {
+  proved require every x: Int {
+    if x > start { has_room_to_divide(n, x) }
+  }
+
   dividend = Dividend.new(n)
   var x = [0.0; lanes]
   for k in 0..lanes { x[k] = F64(start + 1) + F64(k) }

@@ -74,3 +74,39 @@ test "a cube's total is the sum of its values" {
     expect total_of_cube(Formula.new(base, Int.max_value()), i + 1) == sum
   }
 }
+
+// Returns the least number from 1 that passes a test, which every larger one does too.
+fn least_where(limit: Int, passes: fn(Int) -> Bool) -> Int {
+  limit.partition_point(x => x == 0 or not passes(x))
+}
+
+// The next two tests ask the code where its limits are, so they follow a limit that's moved.
+test "floats divide exactly from the least divisor that they're allowed" (bits: Bits, low: Int) {
+  for top in [Int.max_value(), (1 << bits) + low.floor_mod(1 << bits), 3 << each(50..=60)] {
+    least = least_where(1 << 32, x => can_divide_in_floats(top, x))
+    for x in [least, least + 1, least + low.floor_mod(1 << 12), least + low.floor_mod(1 << 32)] {
+      // A guess is most easily wrong beside a multiple.
+      for k in 0..min(40, top / x) {
+        multiple = (top / x - k) * x
+        for n in [multiple, multiple - 1, multiple - x / 2, multiple - x + 1] {
+          expect whole(Dividend.new(n).over(F64(x))) == n / x
+        }
+      }
+    }
+  }
+}
+
+test "periods add up exactly in the earliest rows that floats are allowed" {
+  values = each(
+    [1].list(),
+    [-1023].list(),
+    List.filled(3, 1023),
+    List.filled_by(31, i => Int(i == 30)),
+    List.filled_by(32, i => 1023 - i % 2),
+  )
+  (n, size) = (Int.max_value() >> each(0, 7, 10), each(1, 31, 2 * lanes + 1, 4099))
+  after = least_where(1 << 32, x => can_add_in_floats(values, n, x, x + size))
+  (f, g) = (Formula.new(:power(0), n), Formula.new(repeating(values), n))
+  expect g.period is not none
+  expect sum_of_share(f, g, n, after, after + size) == plain_rows(f, g, n, after, after + size)
+}
