@@ -5,6 +5,8 @@
 // this keeps `sum(d, r)`, the sum of `inverse(d / b) * g(r * b)` over the b that are made of the
 // primes so far. Taking in the prime p then adds `sum(d / p, r * p)` to it.
 
+part periodic_proofs
+
 import ./divisors
 import ./floats { rounder }
 import ./number { Number, SumOfProducts }
@@ -141,32 +143,71 @@ fn Plan.with_rows_of(room: Int, parts: [PrimePower], table: [Int], kept: Int) ->
   points = divisors.list(inner)
   g = points.map(d => Number(table[(d - 1) % period]))
   inverse = divisors.divide(inner, points.map(d => Number(Int(d == 1))), g)
-  var solver_values = List<F64>()
-  for value in inverse { solver_values.push(F64(try value.to_int())) }
-
-  // No digit is multiplied by more than `gain` before it's split. What's carried is at most half of
-  // that, and goes through the solver once more.
-  solver_gain = solver_values.sum(value => value.abs())
-  var gain = solver_gain
-  for value in table {
-    gain = max(gain, F64(value).abs() * F64(row_count * lanes_used))
-  }
-
-  if gain * solver_gain > F64(1 << 49) { return none }
-  digit_bits = 50 - (try gain.to_int(1, 1 << 32)).bit_width()
+  var solver_values = List<Int>()
+  for value in inverse { solver_values.push(try value.to_int()) }
+  digit_bits = try digit_bits_for(solver_values, table, row_count * lanes_used)
 
   Plan {
     parts: inner + outer.reversed(),
     lanes_used,
     row_count,
     levels,
-    solver: matrix(points, i => solver_values[i]),
+    solver: matrix(points, i => F64(solver_values[i])),
     weights: remainders.map(r => {
       matrix(points, i => F64(table[(r * (points[i] % period) + period - 1) % period]))
     }),
     one,
     digit_bits,
   }
+}
+
+// Whether every float stays below 2^51 when a digit has this many bits, where `count` is the number
+// of divisors, the table has `value` in it, and the solver's values add up to `gain` in size.
+spec fn has_room(bits: Int, gain: Int, value: Int, count: Int) -> Bool {
+  if bits < 2 { return false }
+  digit = 1 << (bits - 1)
+  shortfall = count * max(value, -value) * digit
+
+  // A row is solved from a digit of its shortfall and its carry. The next carry is solved from the
+  // rest of the shortfall, and has what was over from this one.
+  carry = 1 << 50
+  next_carry = gain * (shortfall / (2 * digit) + 1) + (1 << 51) / (2 * digit) + 1
+  shortfall < 1 << 51 and gain * digit + carry < 1 << 51 and next_carry <= carry and gain <= carry
+}
+
+// Returns how many bits a digit may have, or none if the values are too large for floats.
+fn digit_bits_for(solver: [Int], table: [Int], count: Int) -> Int? {
+  require count >= 1
+  claim if result is some(bits) {
+    every value in table {
+      has_room(bits, solver.sum(each => max(each, -each)), value, count)
+    }
+  }
+
+  // No digit is multiplied by more than `gain` before it's split. What's carried is at most half of
+  // that, and goes through the solver once more.
+  var solver_gain = 0
+  for at, value in solver {
+    invariant solver_gain >= 0 and solver_gain == solver[..at].sum(each => max(each, -each))
+
+    solver_gain = try solver_gain.checked_add(try value.checked_mul(value.sign()))
+  }
+
+  var gain = solver_gain
+  for at, value in table {
+    invariant gain >= solver_gain and every each in table[..at] { count * max(each, -each) <= gain }
+
+    gain = max(gain, try value.checked_mul(value.sign() * count))
+  }
+
+  if not 1 <= gain <= 1 << 32 or i128(gain) * solver_gain > 1 << 49 { return none }
+  bits = 50 - gain.bit_width()
+  prove gain < 1 << gain.bit_width() and 17 <= bits <= 49
+  prove every value in table { has_room(bits, solver_gain, value, count) } by {
+    room_for_digits(bits, gain, solver_gain, value, count)
+  }
+
+  bits
 }
 
 fn divisor_count(parts: [PrimePower]) -> Int {

@@ -44,3 +44,28 @@ test "a table with huge values is left to the plain method" {
   even = f.at(2).neg()
   expect f.at(1 << 60) == even.neg().mul(Number(1).sub(even).pow(59))
 }
+
+// With no positive value past the first, nothing in the inverse cancels and the digits' sums are as
+// large as they can be.
+fn uncanceling(size: Int, period: Int) -> List<Int> {
+  List.filled_by(period, i => if i == 0 { 1 } else { -size + i % 2 * min(size, 2) })
+}
+
+test "the largest values that floats are allowed are exact, and leave the room that's claimed" {
+  n = each(1 << 40, 6.pow(7), 2 * 3 * 5 * 7 * 11 * 13, 30 << 12)
+  (parts, period) = (primes.factorize(n).sorted_by(part => part.exponent), each(2, 7, 11))
+
+  // This asks the code where its limit is, for each width of row, so it follows one that's moved.
+  room = each(8, 4, 2, 1)
+  largest = (1 << 60).partition_point(size => {
+    Plan.with_rows_of(room, parts, uncanceling(size, period), 1) is not none
+  }) - 1
+
+  table = uncanceling(largest, period)
+  expect_agreement(n, table, d => Number(d % 13 - 6))
+  plan = Plan.with_rows_of(room, parts, table, 1) else panic("that size was allowed")
+  for digit in plan.solve() {
+    expect digit.inverse.all(row => row.all(value => value.abs() <= 1 << (plan.digit_bits - 1)))
+    expect digit.sums.all(row => row.all(value => value.abs() <= 1 << 49))
+  }
+}

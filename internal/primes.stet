@@ -215,9 +215,8 @@ fn find_divisor(n: Int) -> Int? {
   proved require n > 1
   claim if result is some(divisor) { 1 < divisor < n and n % divisor == 0 }
 
-  // Rounding can't move a whole root by as much as a half.
-  root = (F64(n).sqrt() + 0.5).to_int() else panic("an Int's root is an Int")
-  if i128(root) * root == n { return root }
+  root = n.isqrt()
+  if root * root == n { return root }
   modulus = Modulus.new(n)
   if primality.is_prime(modulus) { return none }
   if curves.find_divisor(modulus) is some(divisor) { return divisor }

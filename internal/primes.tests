@@ -1,3 +1,5 @@
+import random
+
 fn with_repeats(n: Int) -> List<Int> {
   factorize(n).flat_map(part => List.filled(part.exponent, part.prime))
 }
@@ -92,4 +94,64 @@ test "the hardest Ints are split" {
 
   // This passes the strong test for primes to each of the first eleven prime bases.
   expect with_repeats(3_825_123_056_546_413_051) == [149_491, 747_451, 34_233_211]
+}
+
+// Miller and Rabin's test to the first twelve primes, which no composite below 3 × 10^23 passes.
+// It shares nothing with the package's own test.
+fn passes_every_base(n: Int) -> Bool {
+  bases = [2, 3, 5, 7, 11, 13, 17, 19, 23, 29, 31, 37]
+  if n < 2 or bases.any(base => n % base == 0) { return bases.has(n) }
+  twos = (n - 1).trailing_zeros()
+  bases.all(base => {
+    var x = i128(1)
+    for bit in reverse twos..63 {
+      x = x * x % n
+      if ((n - 1) >> bit) & 1 == 1 { x = x * base % n }
+    }
+
+    if x == 1 { return true }
+    for _ in 0..twos {
+      if x == n - 1 { return true }
+      x = x * x % n
+    }
+
+    false
+  })
+}
+
+// The claims on single values take this for granted.
+fn expect_primes(n: Int) {
+  parts = factorize(n)
+  expect parts.all(part => passes_every_base(part.prime))
+  expect every i in 1..parts.size { parts[i - 1].prime < parts[i].prime }
+}
+
+test "the factors of numbers of every size are different primes" (seed: u64) {
+  var rng = random.new(seed)
+  for bits in 20..63 { expect_primes((1 << bits) + rng.below(1 << bits)) }
+}
+
+test "trial division finds each of its primes, alone or beside another" {
+  primes = up_to(trial_limit + 100)
+  for i in 1..primes.size {
+    (p, q) = (primes[i - 1], primes[i])
+    expect with_repeats(p * p) == [p, p] and with_repeats(p * q) == [p, q]
+
+    // The largest multiple has the largest quotient that a run's bound has to let through.
+    expect factorize(Int.max_value() / p * p).any(part => part.prime == p)
+    expect_primes(Int.max_value() / p * p)
+  }
+}
+
+test "large composites that are built to look prime are split" {
+  // Many a `p * (2 * p - 1)` passes the strong test to base 2, and many a `p * (p + 2)` passes
+  // Lucas's.
+  first = each(trial_limit, 1 << 26, 2_147_400_000)
+  for p in first..first + 20_000 {
+    for q in [2 * p - 1, p + 2] {
+      if p % 2 == 1 and p % 3 != 0 and passes_every_base(p) and passes_every_base(q) {
+        expect with_repeats(p * q) == [p, q]
+      }
+    }
+  }
 }

@@ -284,12 +284,19 @@ pub fn Product.split_off_multiplicative(self) -> (Product, Product) {
   )
 }
 
+pub spec fn sizes_of(coefficients: [Int]) -> Int { coefficients.sum(each => max(each, -each)) }
+
 // Returns the coefficients, highest first, of a polynomial that gives the value at each prime above
 // `root`. It's none unless the degree is low and the coefficients' sizes add up to at most half of
 // `root`.
 pub fn Product.polynomial_at_primes(self, root: Int) -> List<Int>? {
+  claim if result is some(found) and root >= 0 { found.size <= 9 and 2 * sizes_of(found) <= root }
+
   var coefficients = List<Int>(), room = root / 2
   for factor in @factors {
+    invariant coefficients.size <= 9
+    invariant if root >= 0 { room >= 0 and sizes_of(coefficients) + room <= root / 2 }
+
     degree = match factor.base {
       :squares => continue
       :power(exponent) => exponent

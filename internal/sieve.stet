@@ -9,7 +9,7 @@ import ./column { Source }
 import ./floats { exact_limit, whole }
 import ./number { Number }
 import ./primes { PrimePower }
-import ./product { Product }
+import ./product { Product, sizes_of }
 
 // 2^100.
 const near_limit = exact_limit * 562_949_953_421_312.0
@@ -42,6 +42,11 @@ pub type Sieve {
 pub fn Sieve.new(take product: Product, limit: Int) -> Sieve {
   proved require product.is_multiplicative()
   require limit >= 0
+
+  // At a prime above the root, the other terms come to less than a quarter of the highest.
+  claim if result.polynomial is some(found) {
+    found.size <= 9 and 4 * sizes_of(found) <= limit.isqrt()
+  }
 
   root = limit.isqrt()
   small_primes = primes.up_to(root).map(prime => {
