@@ -2,7 +2,7 @@
 
 import ./definitions {
   identity_of, inverse_of, is_invertible, power_of, product_at, product_of, quotient, splits_up_to,
-  value_at,
+  total_to, value_at,
 }
 import ./pairs { pairs_up_to }
 
@@ -307,4 +307,28 @@ pub proof fn powers_agree(f: [Int], long: [Int], times: Int) {
       inverse_of(long),
     )
   }
+}
+
+pub proof fn product_agrees(found: [Int], f: [Int], g: [Int], long_f: [Int], long_g: [Int]) {
+  require found.size <= long_f.size, agree(f, long_f, found.size), agree(g, long_g, found.size)
+  require every i in 0..found.size { found[i] == product_at(f, g, i + 1) }
+  claim agree(found, product_of(long_f, long_g), found.size)
+
+  pairs.same_start(f, g, long_f, long_g, found.size)
+}
+
+pub proof fn totals_agree(f: [Int], g: [Int], count: Int) {
+  require agree(f, g, count)
+  claim every n in 0..count + 1 { total_to(f, n) == total_to(g, n) }
+}
+
+// Two divisions can go in either order, and a larger divisor leaves no more.
+pub proof fn quotients_swap(n: Int, x: Int, low: Int, high: Int) {
+  require n >= 0, x >= 1, 1 <= low <= high
+  claim n / low / x == n / x / low, n / high / x == n / x / high, 0 <= n / x / high <= n / x / low
+
+  divides_in_turn(n, x, low)
+  divides_in_turn(n, low, x)
+  divides_in_turn(n, x, high)
+  divides_in_turn(n, high, x)
 }

@@ -6,7 +6,7 @@
 part operand_proofs
 
 import parallel
-import ./column { Column, block_size, spilled }
+import ./column { Column, Source, block_size, spilled }
 import ./definitions { total_to, value_at }
 import ./number { Number }
 
@@ -84,6 +84,15 @@ pub inline fn Totals.up_to_quotient(self, z: Int) -> Number {
 
   if z > @high_count { return @up_to(@n / z) }
   if @high is some(high) { high.at(z - 1) } else { @up_to(@root) }
+}
+
+// Gives the values up to the root.
+pub Totals is Source {
+  fn produce(self, start: Int, size: Int, emit: fn(Int, Number)) {
+    for i in 0..size { emit(i, @at(start + i + 1)) }
+  }
+
+  spec fn may_give(self, i: Int, item: Int) -> Bool { item == @low_value(i + 1) }
 }
 
 // A value that isn't 0, and `2^64 / x` rounded up for the x that it's at.

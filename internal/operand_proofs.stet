@@ -81,3 +81,8 @@ pub proof fn terms_are_enough(f: Operand, weights: [Int], x: Int) {
     }
   }
 }
+
+pub proof fn root_of(totals: Totals) {
+  claim totals.root == totals.n.isqrt(), totals.high_count == high_count(totals.n)
+  claim totals.root <= totals.n, 0 <= totals.high_count <= totals.n
+}

@@ -5,9 +5,10 @@ part quotients_proofs
 import parallel
 import ./column { Column }
 import ./definitions { Values, product_of, total_to, value_at }
-import ./number { Number, SumOfProducts }
-import ./operand { Operand }
-import ./regions { pairs_above, slices_to }
+import ./laws
+import ./number { Number, SumOfProducts, exact }
+import ./operand { Operand, Totals, counted }
+import ./regions { pairs_above, slices_to, wedge_to }
 import ./rows { Pairs, Rows, Weighted, add_rows, sum_of_pairs }
 import ./splits { Convolution }
 
@@ -18,9 +19,62 @@ const least_shared = 1 << 20
 pub fn convolve(f: Operand, g: Operand) -> Operand {
   require f.totals.n == g.totals.n
 
-  (n, root, count) = (f.totals.n, f.totals.root, f.totals.high_count)
+  claim result.totals.n == f.totals.n
+  claim every a: Values {
+    every b: Values {
+      if are_of(f, g, a, b) and f.totals.n <= a.items.size {
+        result.totals.are_of(product_of(a.items, b.items))
+      }
+    }
+  }
+
+  (n, root) = (f.totals.n, f.totals.root)
+  proof operand.root_of(f.totals)
+  proof rows.same_root(f.totals, g.totals)
+  high = high_totals(f, g)
+  products = Convolution { f: values_of(f.totals), g: values_of(g.totals) }
+  values = Column.from_source(root, products)
+  prove every a: Values {
+    every b: Values {
+      if are_of(f, g, a, b) and n <= a.items.size {
+        (every x in 0..root + 1 {
+          total_to(values.items(), x) == total_to(product_of(a.items, b.items), x)
+        })
+          and every z in 1..high.cells.size + 1 {
+            value_at(high.items(), z) == total_to(product_of(a.items, b.items), n / z)
+          }
+      }
+    }
+  } by {
+    prove laws.agree(products.f.items(), a.items, root)
+      and laws.agree(products.g.items(), b.items, root)
+    laws.product_agrees(values.items(), products.f.items(), products.g.items(), a.items, b.items)
+    laws.totals_agree(values.items(), product_of(a.items, b.items), root)
+    regions.totals_of_product(a.items, b.items, n)
+  }
+
+  Operand.new(n, values, high)
+}
+
+// Returns the product's totals up to `n / z`, while that's above the root.
+fn high_totals(f: Operand, g: Operand) -> Column {
+  claim result.cells.size == f.totals.high_count
+  claim every a: Values {
+    every b: Values {
+      if are_of(f, g, a, b) {
+        are_totals(result.items(), f.totals.high_count, 1, a, b, f.totals.n)
+      }
+    }
+  }
+
+  (n, count) = (f.totals.n, f.totals.high_count)
   var bounds: List<Int> = [1]
   while bounds[bounds.size - 1] <= count {
+    invariant bounds.size >= 1 and bounds[0] == 1
+    invariant every k in 0..bounds.size {
+      1 <= bounds[k] <= count + 1 and (k == 0 or bounds[k - 1] < bounds[k])
+    }
+
     z = bounds[bounds.size - 1]
     bounds.push(min(z + min(z / 8 + if n < least_shared { count } else { 1 }, 4096), count + 1))
   }
@@ -29,20 +83,39 @@ pub fn convolve(f: Operand, g: Operand) -> Operand {
   var high = Column.zeros(count)
   for i, run in runs {
     invariant high.cells.size == count
+    invariant every a: Values {
+      every b: Values {
+        if are_of(f, g, a, b) { are_totals(high.items(), bounds[i] - 1, 1, a, b, n) }
+      }
+    }
 
     for j, total in run {
       invariant high.cells.size == count
+      invariant every a: Values {
+        every b: Values {
+          if are_of(f, g, a, b) { are_totals(high.items(), bounds[i] - 1 + j, 1, a, b, n) }
+        }
+      }
 
       high.set(bounds[i] - 1 + j, total)
     }
   }
 
-  values = Convolution { f: values_of(f), g: values_of(g) }
-  Operand.new(n, Column.from_source(root, values), high)
+  high
 }
 
-fn values_of(f: Operand) -> Frozen<Column> {
-  Frozen.of(Column.filled_by(f.totals.root, i => f.totals.at(i + 1)))
+// Whether the first `count` items are the sums over the pairs under `n / z`, from the first z on.
+spec fn are_totals(items: [Int], count: Int, first: Int, a: Values, b: Values, n: Int) -> Bool {
+  first >= 1 and count <= items.size and every i in 0..count {
+    items[i] == pairs_above(a.items, b.items, n / (first + i), 0, 0)
+  }
+}
+
+fn values_of(totals: Totals) -> Frozen<Column> {
+  claim result.cells.size == totals.root
+  claim every i in 0..totals.root { result.items()[i] == totals.low_value(i + 1) }
+
+  Frozen.of(Column.from_source(totals.root, totals))
 }
 
 // Returns the product's totals up to `n / z`, for each z from `first` to `last`.
@@ -50,6 +123,18 @@ fn values_of(f: Operand) -> Frozen<Column> {
 // Once those limits are close together, few pairs lie between one and the next. So only the pairs
 // with a small number in them are taken by rows for each total. The rest are each visited once.
 fn totals_in_run(f: Operand, g: Operand, first: Int, last: Int) -> List<Number> {
+  require 1 <= first <= last, f.totals.n == g.totals.n
+  claim result.size == last - first + 1
+
+  // That's so whatever the floats take to be small.
+  claim every a: Values {
+    every b: Values {
+      if are_of(f, g, a, b) {
+        are_totals(exact(result), result.size, first, a, b, f.totals.n)
+      }
+    }
+  }
+
   n = f.totals.n
   (top, bottom) = (n / first, n / last)
 
@@ -60,43 +145,176 @@ fn totals_in_run(f: Operand, g: Operand, first: Int, last: Int) -> List<Number> 
     return List.filled_by(last - first + 1, i => sum_of_pairs(f, g, first + i, 0, 0))
   }
 
-  // Item `z - first` is for the pairs that are under `n / z`, but not under the next limit.
-  var steps = List.filled(last - first + 1, SumOfProducts.new())
-  add_steps(edit steps, f, g, first, small, with_equal: true)
-  add_steps(edit steps, g, f, first, small, with_equal: false)
-
+  proof regions.under_the_curve(top, small + 1, f.totals.root + 1)
+  prove (small + 1) * (small + 1) <= bottom
+  steps = steps_in_run(f, g, first, last, small)
   var totals = List.filled(steps.size, Number(0))
   corner = f.totals.up_to(small).mul(g.totals.up_to(small))
   var rest = sum_of_pairs(f, g, last, small, small).sub(corner)
-  for i, edit total in reverse totals {
-    arm = Rows { z: first + i, limit: n / (first + i), after: 0, last: small }
+  for i in reverse 0..steps.size {
+    invariant totals.size == steps.size
+    invariant every a: Values {
+      every b: Values {
+        if are_of(f, g, a, b) {
+          rest.value()
+              == pairs_above(a.items, b.items, n / min(first + i, last), small, small)
+                - corner.value()
+            and every k in i..totals.size {
+              totals[k].value() == pairs_above(a.items, b.items, n / (first + k), 0, 0)
+            }
+        }
+      }
+    }
+
     rest = rest.add(steps[i].total())
-    var sum = SumOfProducts.new()
-    add_rows(edit sum, f, g.totals, arm)
-    add_rows(edit sum, g, f.totals, arm)
-    total = rest.add(sum.total())
+    prove bottom <= n / (first + i)
+    prove (small + 1) * (small + 1) <= bottom
+    totals[i] = rest.add(sum_of_arms(f, g, first + i, small))
   }
 
   totals
 }
 
-// Adds `f(x) * g(y)` to its step, where x is above `small` and y is above x, or else equal to it.
+// Returns the sum of each function's rows up to `small`, under `n / z`.
+inline fn sum_of_arms(f: Operand, g: Operand, z: Int, small: Int) -> Number {
+  spec limit = f.totals.n / z
+  proved require z >= 1, 0 <= small <= f.totals.root, (small + 1) * (small + 1) <= limit
+  claim every a: Values {
+    every b: Values {
+      if are_of(f, g, a, b) {
+        result.value()
+          == pairs_above(a.items, b.items, limit, 0, 0)
+            - pairs_above(a.items, b.items, limit, small, small)
+            + f.totals.low_total(small) * g.totals.low_total(small)
+      }
+    }
+  } by {
+    rows.same_root(f.totals, g.totals)
+    regions.arms_and_rest(a.items, b.items, limit, small)
+    rows.rows_are_right(f, g.totals, a.items, b.items, z, small)
+    rows.rows_are_right(g, f.totals, b.items, a.items, z, small)
+    prove f.totals.low_total(small) == total_to(a.items, small)
+      and g.totals.low_total(small) == total_to(b.items, small)
+  }
+
+  arm = Rows { z, limit: f.totals.n / z, after: 0, last: small }
+  proof if f.totals.n == g.totals.n { rows.same_root(f.totals, g.totals) }
+  var sum = SumOfProducts.new()
+  add_rows(edit sum, f, g.totals, arm)
+  add_rows(edit sum, g, f.totals, arm)
+  sum.total()
+}
+
+// Item `z - first` is for the pairs that are under `n / z`, but not under the run's next limit.
+fn steps_in_run(f: Operand, g: Operand, first: Int, last: Int, small: Int) -> List<SumOfProducts> {
+  spec n = f.totals.n
+  proved require 1 <= first <= last, small >= 0, small * small <= n / last
+  proved require f.totals.n == g.totals.n, n / first / (small + 1) <= f.totals.root
+
+  claim result.size == last - first + 1
+  claim every a: Values {
+    every b: Values {
+      if are_of(f, g, a, b) {
+        every k in 0..result.size {
+          result[k].value()
+            == pairs_above(a.items, b.items, n / (first + k), small, small)
+              - pairs_above(a.items, b.items, n / min(first + k + 1, last), small, small)
+        }
+      }
+    }
+  } by {
+    run_is_in_wedges(a.items, b.items, n, first, last, small)
+  }
+
+  proof rows.same_root(f.totals, g.totals)
+  prove n / last <= n / first
+  prove small <= (n / first).isqrt()
+  var steps = List.filled(last - first + 1, SumOfProducts.new())
+  add_steps(edit steps, f, g, first, small, slack: 1)
+  add_steps(edit steps, g, f, first, small, slack: 0)
+  steps
+}
+
+// Adds `f(x) * g(y)` to its step, where x is above `small` and y is above `x - slack`.
 fn add_steps(
   edit steps: [SumOfProducts],
   f: Operand,
   g: Operand,
   first: Int,
   small: Int,
-  with_equal: Bool,
+  slack: Int,
 ) {
-  n = f.totals.n
-  (top, bottom) = (n / first, n / (first + steps.size - 1))
-  for i in f.count_to(small)..f.count_to(top.isqrt()) {
-    x = Int(f.places[i])
-    (value, limit) = (f.value(i), n / x)
-    for j in g.count_to(max(x - Int(with_equal), bottom / x))..g.count_to(top / x) {
-      steps[limit / g.places[j] - first].add(value, g.value(j))
+  spec last = first + (old steps).size - 1
+  proved require first >= 1, steps.size >= 1, 0 <= slack <= 1
+  proved require small >= 0 and f.totals.n / first / (small + 1) <= f.totals.root
+  claim every a: Values {
+    every b: Values {
+      if are_of(f, g, a, b) and small <= (f.totals.n / first).isqrt() {
+        every k in 0..steps.size {
+          steps[k].value()
+            == (old steps)[k].value()
+              + wedge_step(
+                a.items,
+                b.items,
+                f.totals.n,
+                first + k,
+                last,
+                slack,
+                (f.totals.n / first).isqrt(),
+              )
+              - wedge_step(a.items, b.items, f.totals.n, first + k, last, slack, small)
+        }
+      }
     }
+  } by {
+    terms_are_wedges(f, g, a.items, b.items, first, last, slack, small)
+  }
+
+  n = f.totals.n
+  (start, end) = (f.count_to(small), f.count_to((n / first).isqrt()))
+  proof if small <= (n / first).isqrt() { operand.counts_grow(f, small, (n / first).isqrt()) }
+  for i in start..end {
+    invariant every k in 0..steps.size {
+      steps[k].value()
+        == (old steps)[k].value()
+          + f.weighted_terms(row_steps(g.totals, n, first + k, last, slack), i)
+          - f.weighted_terms(row_steps(g.totals, n, first + k, last, slack), start)
+    }
+
+    add_row_of_steps(edit steps, f.value(i), f.places[i], g, n, first, slack)
+  }
+}
+
+inline fn add_row_of_steps(
+  edit steps: [SumOfProducts],
+  value: Number,
+  x: Int,
+  g: Operand,
+  n: Int,
+  first: Int,
+  slack: Int,
+) {
+  spec last = first + (old steps).size - 1
+  proved require first >= 1, steps.size >= 1, 0 <= slack <= 1, 1 <= x <= n
+  claim every k in 0..steps.size {
+    steps[k].value()
+      == (old steps)[k].value() + value.value() * row_step(g.totals, n, first + k, last, slack, x)
+  } by {
+    row_has_its_step(g, n, x, first, last, first + k, slack)
+  }
+
+  limit = n / x
+  start = g.count_to(max(x - slack, n / (first + steps.size - 1) / x))
+  for j in start..g.count_to(n / first / x) {
+    invariant every k in 0..steps.size {
+      steps[k].value()
+        == (old steps)[k].value() + value.value() * (
+          g.weighted_terms(with_quotient(limit, first + k), j)
+            - g.weighted_terms(with_quotient(limit, first + k), start)
+        )
+    }
+
+    steps[limit / g.places[j] - first].add(value, g.value(j))
   }
 }
 

@@ -36,3 +36,169 @@ proof fn terms_are_slices(
     outer.weighted_to(weights, x) == slices_to(values, f, g, outer.totals.n, f_after, g_after, x)
   }
 }
+
+// The part of a wedge that's under `n / z`, but not under the next limit of a run.
+spec fn wedge_step(f: [Int], g: [Int], n: Int, z: Int, last: Int, slack: Int, end: Int) -> Int {
+  if z < 1 or last < 1 { return 0 }
+  wedge_to(f, g, n / z, slack, end) - wedge_to(f, g, n / min(z + 1, last), slack, end)
+}
+
+// The same for the sum of g's values in row x.
+spec fn row_step(g: Totals, n: Int, z: Int, last: Int, slack: Int, x: Int) -> Int {
+  if z < 1 or last < 1 or x < 1 { return 0 }
+  g.low_total(max(n / z / x, x - slack)) - g.low_total(max(n / min(z + 1, last) / x, x - slack))
+}
+
+spec fn row_steps(g: Totals, n: Int, z: Int, last: Int, slack: Int) -> [Int] {
+  opaque
+
+  claim result.size == max(n, 0)
+  claim every i in 0..n { result[i] == row_step(g, n, z, last, slack, i + 1) }
+
+  range_list(0, n).map(i => row_step(g, n, z, last, slack, i + 1))
+}
+
+// Has 1 at each y where `limit / y` is z, and 0 elsewhere.
+spec fn with_quotient(limit: Int, z: Int) -> [Int] {
+  opaque
+
+  claim result.size == max(limit, 0)
+  claim every i in 0..limit { result[i] == Int(limit / (i + 1) == z) }
+
+  range_list(0, limit).map(i => Int(limit / (i + 1) == z))
+}
+
+proof fn same_quotients(g: Operand, limit: Int, z: Int, end: Int) {
+  require limit >= 0, z >= 1, end >= 0
+  decreases end
+  claim g.weighted_to(with_quotient(limit, z), end)
+    == g.totals.low_total(min(end, limit / z)) - g.totals.low_total(min(end, limit / (z + 1)))
+
+  prove limit / (z + 1) <= limit / z <= limit
+
+  if end >= 1 {
+    same_quotients(g, limit, z, end - 1)
+    regions.under_the_curve(limit, z, end)
+    regions.under_the_curve(limit, z + 1, end)
+    prove value_at(with_quotient(limit, z), end) == Int(limit / (z + 1) < end <= limit / z)
+  }
+}
+
+proof fn row_has_its_step(g: Operand, n: Int, x: Int, first: Int, last: Int, z: Int, slack: Int) {
+  spec weights = with_quotient(n / x, z)
+  spec after = max(x - slack, n / last / x)
+  spec end = n / first / x
+
+  require 1 <= x <= n,
+    1 <= first <= z <= last,
+    0 <= slack <= 1,
+    after <= g.totals.root,
+    end <= g.totals.root
+
+  claim g.weighted_terms(weights, max(counted(g.counts, after), counted(g.counts, end)))
+      - g.weighted_terms(weights, counted(g.counts, after))
+    == row_step(g.totals, n, z, last, slack, x)
+
+  operand.terms_are_enough(g, weights, after)
+  operand.terms_are_enough(g, weights, end)
+  operand.counts_grow(g, min(after, end), max(after, end))
+  same_quotients(g, n / x, z, after)
+  same_quotients(g, n / x, z, end)
+  laws.quotients_swap(n, x, z, z + 1)
+  laws.quotients_swap(n, x, first, z)
+  laws.quotients_swap(n, x, z, last)
+  if z < last { laws.quotients_swap(n, x, z + 1, last) }
+}
+
+proof fn rows_are_a_wedge(
+  f: Operand,
+  g: Operand,
+  a: [Int],
+  b: [Int],
+  z: Int,
+  last: Int,
+  slack: Int,
+  after: Int,
+  end: Int,
+) {
+  spec n = f.totals.n
+  spec weights = row_steps(g.totals, n, z, last, slack)
+
+  require f.totals.are_of(a), g.totals.are_of(b), f.totals.root == g.totals.root
+  require 1 <= z <= last,
+    0 <= slack <= 1,
+    0 <= after <= end <= f.totals.root,
+    n / z / (after + 1) <= f.totals.root
+  decreases end
+
+  claim f.weighted_to(weights, end) - f.weighted_to(weights, after)
+    == wedge_step(a, b, n, z, last, slack, end) - wedge_step(a, b, n, z, last, slack, after)
+
+  if after < end {
+    rows_are_a_wedge(f, g, a, b, z, last, slack, after, end - 1)
+    laws.quotients_swap(n, z, after + 1, end)
+    laws.quotients_swap(n, end, z, min(z + 1, last))
+    laws.quotients_swap(n, z, end, end)
+    prove 0 <= n / min(z + 1, last) / end <= n / z / end <= f.totals.root
+    prove f.totals.low_value(end) == value_at(a, end)
+    prove value_at(weights, end)
+      == total_to(b, max(n / z / end, end - slack))
+        - total_to(b, max(n / min(z + 1, last) / end, end - slack))
+  }
+}
+
+proof fn terms_are_wedges(
+  f: Operand,
+  g: Operand,
+  a: [Int],
+  b: [Int],
+  first: Int,
+  last: Int,
+  slack: Int,
+  small: Int,
+) {
+  spec n = f.totals.n
+  spec end = (n / first).isqrt()
+
+  require first >= 1,
+    f.totals.n == g.totals.n,
+    f.totals.are_of(a),
+    g.totals.are_of(b),
+    0 <= slack <= 1
+  require 0 <= small <= end <= f.totals.root, n / first / (small + 1) <= f.totals.root
+
+  claim every z in first..last + 1 {
+    f.weighted_terms(row_steps(g.totals, n, z, last, slack), counted(f.counts, end))
+        - f.weighted_terms(row_steps(g.totals, n, z, last, slack), counted(f.counts, small))
+      == wedge_step(a, b, n, z, last, slack, end) - wedge_step(a, b, n, z, last, slack, small)
+  } by {
+    rows.same_root(f.totals, g.totals)
+    laws.quotients_swap(n, small + 1, first, z)
+    operand.terms_are_enough(f, row_steps(g.totals, n, z, last, slack), end)
+    operand.terms_are_enough(f, row_steps(g.totals, n, z, last, slack), small)
+    rows_are_a_wedge(f, g, a, b, z, last, slack, small, end)
+  }
+}
+
+proof fn run_is_in_wedges(f: [Int], g: [Int], n: Int, first: Int, last: Int, small: Int) {
+  spec end = (n / first).isqrt()
+
+  require 1 <= n <= Int.max_value(), 1 <= first <= last, small >= 0, small * small <= n / last
+
+  claim small <= end
+  claim every k in 0..last - first + 1 {
+    pairs_above(f, g, n / (first + k), small, small)
+        - pairs_above(f, g, n / min(first + k + 1, last), small, small)
+      == wedge_step(f, g, n, first + k, last, 1, end)
+        - wedge_step(f, g, n, first + k, last, 1, small)
+        + wedge_step(g, f, n, first + k, last, 0, end)
+        - wedge_step(g, f, n, first + k, last, 0, small)
+  } by {
+    prove 0 <= n / (first + k) <= n / first and 0 <= n / min(first + k + 1, last) <= n / first
+    regions.two_wedges(f, g, n / (first + k), small, end)
+    regions.two_wedges(f, g, n / min(first + k + 1, last), small, end)
+  }
+
+  prove n / last <= n / first
+  prove small <= end
+}

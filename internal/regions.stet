@@ -148,6 +148,64 @@ pub proof fn total_of_product(f: [Int], g: [Int], n: Int) {
   }
 }
 
+pub proof fn totals_of_product(f: [Int], g: [Int], n: Int) {
+  require 0 <= n <= f.size
+  claim every z in 1..n + 1 {
+    total_to(product_of(f, g), n / z) == pairs_above(f, g, n / z, 0, 0)
+  } by {
+    prove 0 <= n / z <= n
+    total_of_product(f, g, n / z)
+  }
+}
+
+// The sum of `f(x) * g(y)`, where x is at most `last`, y is above `x - slack` and `x * y <= limit`.
+pub spec fn wedge_to(f: [Int], g: [Int], limit: Int, slack: Int, last: Int) -> Int {
+  decreases last
+
+  if last < 1 { return 0 }
+  row = total_to(g, max(limit / last, last - slack)) - total_to(g, last - slack)
+  wedge_to(f, g, limit, slack, last - 1) + value_at(f, last) * row
+}
+
+// The pairs on or above the diagonal, and those below it.
+pub spec fn wedges(f: [Int], g: [Int], limit: Int, after: Int, last: Int) -> Int {
+  wedge_to(f, g, limit, 1, last)
+    - wedge_to(f, g, limit, 1, after)
+    + wedge_to(g, f, limit, 0, last)
+    - wedge_to(g, f, limit, 0, after)
+}
+
+pub proof fn two_wedges(f: [Int], g: [Int], limit: Int, after: Int, last: Int) {
+  require 0 <= after <= last, 0 <= limit < (last + 1) * (last + 1)
+  decreases last - after
+  claim pairs_above(f, g, limit, after, after) == wedges(f, g, limit, after, last)
+
+  if after < last {
+    two_wedges(f, g, limit, after + 1, last)
+    first_column(f, g, limit, after + 1, after + 1)
+    prove after < limit or limit / (after + 1) == 0
+  } else {
+    under_the_curve(limit, last + 1, last + 1)
+    no_pairs(f, g, limit, last, last)
+  }
+}
+
+// The pairs with a small number in them are in two arms, which share a corner.
+pub proof fn arms_and_rest(f: [Int], g: [Int], limit: Int, small: Int) {
+  require small >= 0, (small + 1) * (small + 1) <= limit
+  claim pairs_above(f, g, limit, 0, 0)
+    == pairs_above(f, g, limit, small, small)
+      + rows_to(f, g, limit, small)
+      + rows_to(g, f, limit, small)
+      - total_to(f, small) * total_to(g, small)
+
+  under_the_curve(limit, small + 1, small + 1)
+  first_rows(f, g, limit, 0, 0, small)
+  by_columns(f, g, limit, small, 0)
+  first_rows(g, f, limit, 0, small, small)
+  by_columns(f, g, limit, small, small)
+}
+
 // The sum of `outer(x) * f(y) * g(z)`, where x is at most `last`, y is above `f_after`, z is above
 // `g_after` and `x * y * z <= n`.
 pub spec fn slices_to(
