@@ -6,7 +6,7 @@ part standard
 
 import ./internal/base { Base }
 import ./internal/column { Column }
-import ./internal/definitions { identity_of, is_prime, product_of, splits_at, value_at }
+import ./internal/definitions { identity_of, is_prime, product_of, splits_at, total_to, value_at }
 import ./internal/laws
 import ./internal/listing
 import ./internal/number
@@ -241,6 +241,9 @@ pub fn Function.values(self, count: Size) -> List<Number> fails PastTable {
 // primes if the rule is for prime powers.
 pub fn Function.total(self, n: Int) -> Number fails PastTable {
   claim fails == (n >= 1 and not @is_known_at(n))
+  claim if succeeds and totals.is_proved_for(@product) {
+    result.value() == total_to(@first_values(n), n)
+  }
 
   if n < 1 { return Number(0) }
   @check_known(n)

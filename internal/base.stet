@@ -3,11 +3,12 @@
 part base_proofs
 
 import ./column { Column }
-import ./definitions { exponent_in, is_prime, least_divisor, rid_of, splits_at, value_at }
+import ./definitions { exponent_in, is_prime, least_divisor, rid_of, splits_at, total_to, value_at }
 import ./divisibility
-import ./formula { Formula }
+import ./formula { AtQuotients, Formula }
 import ./number { Number }
 import ./indexes
+import ./power_sums
 import ./primes { PrimePower, are_primes, factors_are_primes, multiplied }
 import ./rough
 import ./rules
@@ -164,9 +165,22 @@ pub fn Base.has_total_formula(self, n: Int) -> Bool {
   }
 }
 
+// The definition of the total up to n.
+pub spec fn Base.sum_to(self, n: Int) -> Int {
+  decreases n
+
+  if n < 1 { 0 } else { @sum_to(n - 1) + @value(n) }
+}
+
+// Whether it has a formula for its totals that's proved. Those of the higher powers aren't.
+pub spec fn Base.has_plain_total(self) -> Bool {
+  self is :identity | :power(0) | :power(1) | :squares | :exponential(_) | :table(_)
+}
+
 // Returns the sum of the values at 1 to n.
 pub fn Base.total(self, n: Int) -> Number {
   require n >= 1
+  claim if @has_plain_total() { result.value() == @sum_to(n) }
 
   if @has_total_formula(n) { Formula.new(self, n).total(n) } else { @totals(n, 1).at(0) }
 }
@@ -175,10 +189,12 @@ pub fn Base.total(self, n: Int) -> Number {
 pub fn Base.totals(self, n: Int, count: Int) -> Column {
   require 0 <= count <= n
   claim result.cells.size == count
+  claim if @has_plain_total() {
+    every z in 1..count + 1 { result.items()[z - 1] == @sum_to(n / z) }
+  }
 
   if @has_total_formula(n) {
-    formula = Formula.new(self, n)
-    return Column.filled_by(count, i => formula.total(n / (i + 1)))
+    return Column.from_source(count, AtQuotients { formula: Formula.new(self, n), n })
   }
 
   totals = match self {

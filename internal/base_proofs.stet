@@ -144,3 +144,23 @@ pub proof fn is_geometric(base: Base, part: PrimePower) {
     }
   }
 }
+
+pub proof fn closed_form(base: Base, n: Int) {
+  require 0 <= n <= Int.max_value()
+  decreases n
+  claim if base is :identity { base.sum_to(n) == Int(n >= 1) }
+  claim if base is :power(0) { base.sum_to(n) == n }
+  claim if base is :power(1) { 2 * base.sum_to(n) == n * n + n }
+  claim if base is :squares { base.sum_to(n) == n.isqrt() }
+  claim if base is :exponential(ratio) { base.sum_to(n) == power_sums.powers_to(ratio, n) }
+  claim if base is :table(table) { base.sum_to(n) == table.sum_to(n) }
+
+  if n >= 1 {
+    closed_form(base, n - 1)
+    prove n.isqrt() == (n - 1).isqrt() + Int(n.isqrt() * n.isqrt() == n)
+  }
+}
+
+pub proof fn sums_are_totals(base: Base, count: Int) {
+  claim every n in 0..count + 1 { base.sum_to(n) == total_to(base.first_values(count), n) }
+}

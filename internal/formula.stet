@@ -1,6 +1,7 @@
 // A base whose totals have a formula, made ready to be asked for a great many of them.
 
 import ./base { Base }
+import ./column { Source }
 import ./number { Number }
 import ./power_sums { PowerSum }
 import ./rough
@@ -15,10 +16,12 @@ pub type Formula {
   // If the function repeats a few small values, these are they.
   pub readonly period: List<Int>?,
 }
+  claim if @power_sum is some(sum) { @base is :power(exponent) and exponent == sum.exponent }
 
 // The totals that are asked for will go up to `limit`.
 pub fn Formula.new(take base: Base, limit: Int) -> Formula {
   require base.has_total_formula(limit)
+  claim identical(result.base, old base)
 
   power_sum: PowerSum? = if base is :power(exponent) { PowerSum.new(exponent) } else { none }
   period = short_period(base)
@@ -37,6 +40,9 @@ fn short_period(base: Base) -> List<Int>? {
 // Returns the sum of the values at 1 to n.
 pub inline fn Formula.total(self, n: Int) -> Number {
   require n >= 0
+  claim if @base.has_plain_total() { result.value() == @base.sum_to(n) }
+
+  proof base.closed_form(@base, n)
 
   if @power_sum is some(power_sum) { return power_sum.up_to(n) }
   match @base {
@@ -46,5 +52,18 @@ pub inline fn Formula.total(self, n: Int) -> Number {
     :exponential(ratio) => power_sums.geometric(Number(ratio), n)
     :table(table) => table.total(n)
     :power(_) | :rule(_) | :prime_powers(_) => panic("that has no formula of this kind")
+  }
+}
+
+// Gives the totals up to `n / 1`, `n / 2` and so on.
+pub data AtQuotients { formula: Formula, n: Int }
+
+pub AtQuotients is Source {
+  fn produce(self, start: Int, size: Int, emit: fn(Int, Number)) {
+    for i in 0..size { emit(i, @formula.total(@n / (start + i + 1))) }
+  }
+
+  spec fn may_give(self, i: Int, item: Int) -> Bool {
+    i < 0 or not @formula.base.has_plain_total() or item == @formula.base.sum_to(@n / (i + 1))
   }
 }

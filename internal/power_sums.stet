@@ -9,12 +9,18 @@ const largest_expanded = 24
 //
 // A power is a sum of falling products `i (i - 1) … (i - j + 1)`, weighted by the Stirling numbers
 // of the second kind, and the total of each of those is a longer falling product over `j + 1`.
-pub type PowerSum { exponent: Size, stirling: List<Number>, pub readonly polynomial: Polynomial? }
+pub type PowerSum {
+  pub readonly exponent: Size,
+  stirling: List<Number>,
+  pub readonly polynomial: Polynomial?,
+}
 
 // The same sum as a polynomial in n, over a denominator. Item j is for `n^j`, and the first is 0.
 pub data Polynomial { coefficients: List<Number>, denominator: Number }
 
 pub fn PowerSum.new(exponent: Size) -> PowerSum {
+  claim result.exponent == exponent
+
   var stirling = List.filled(exponent + 1, Number(0))
   stirling[0] = Number(1)
   for _ in 0..exponent {
@@ -53,6 +59,8 @@ fn expand(stirling: [Number]) -> Polynomial {
 
 pub inline fn PowerSum.up_to(self, n: Int) -> Number {
   require n >= 0
+  claim if @exponent == 0 { result.value() == n }
+  claim if @exponent == 1 { result.value() == (n * n + n) / 2 }
 
   if @exponent == 0 { return Number(n) }
   if @exponent == 1 { return Number.from_i128((i128(n) * n + n) >> 1) }
@@ -82,9 +90,28 @@ pub fn Polynomial.finish(self, value: Number) -> Number {
   value.exact_div(@denominator) else panic("a sum of powers is whole")
 }
 
+pub spec fn powers_to(ratio: Int, n: Int) -> Int {
+  decreases n
+
+  if n < 1 { 0 } else { powers_to(ratio, n - 1) + ratio.power(n) }
+}
+
+proof fn closed_form(ratio: Int, n: Int) {
+  require n >= 0
+  decreases n
+  claim powers_to(ratio, n) * (ratio - 1) == (ratio.power(n) - 1) * ratio
+  claim if ratio == 1 { powers_to(ratio, n) == n and ratio.power(n) == 1 }
+
+  if n >= 1 { closed_form(ratio, n - 1) }
+}
+
 // Returns `ratio + ratio^2 + … + ratio^n`.
 pub fn geometric(ratio: Number, n: Int) -> Number {
   require n >= 0
+  claim result.value() == powers_to(ratio.value(), n)
+
+  proof closed_form(ratio.value(), n)
+  proof number.equal_by_value(ratio, Number(1))
 
   if ratio == Number(1) { return Number(n) }
   ratio.pow(n).sub(Number(1)).mul(ratio).exact_div(ratio.sub(Number(1)))

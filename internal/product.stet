@@ -65,6 +65,10 @@ spec fn has_lookalike(factors: [Factor], base: Base) -> Bool {
 pub fn Product.of(take base: Base) -> Product {
   claim result.is_defined() or old base is :rough
   claim not result.has_lookalike_in(result)
+  claim result.factors.size <= 1 and every factor in result.factors {
+    identical(factor.base, old base) and factor.exponent.value() == 1
+  }
+
   claim every count: Int { result.first_values(count) == (old base).first_values(count) }
 
   prove every count: Int {

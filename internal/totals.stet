@@ -1,10 +1,14 @@
 // Chooses how to find a product's running total.
 
+part totals_proofs
+
 import ./arithmetic { Arithmetic }
 import ./base { Base }
 import ./column { Column }
+import ./definitions { Values, identity_of, product_of, total_to }
 import ./formula { Formula }
 import ./hyperbola
+import ./laws
 import ./listing
 import ./number { Number }
 import ./operand { Operand, Totals }
@@ -20,10 +24,21 @@ const most_added = 48
 // Below this, leaving out the multiples of small primes costs more than it saves.
 const least_rough = 1 << 22
 
+// Whether `total` is proved from end to end for this product. The others go through the sieve, the
+// rows in floats, a caller's rule or a higher power's formula.
+pub spec fn is_proved_for(product: Product) -> Bool {
+  product.factors.size <= 1 and every factor in product.factors {
+    factor.exponent.value() == 1 and factor.base.has_plain_total()
+  }
+}
+
 // Returns the sum of the values at 1 to n.
 // allow(may-not-terminate): it only calls itself for the squares, and then without them.
 pub fn total(product: Product, n: Int) -> Number {
   require n >= 1
+  claim if is_proved_for(product) { result.value() == total_to(product.first_values(n), n) }
+
+  proof shortest_totals(product, n)
 
   // The shortest products need no lists of totals, so they reach much further.
   match product.factors {
@@ -131,6 +146,17 @@ fn totals_of(product: Product, n: Int) -> Totals {
 }
 
 fn operand_of(product: Product, n: Int) -> Operand {
+  claim if n >= 1
+      and product.is_defined()
+      and every factor in product.factors { factor.base.has_plain_total() } {
+    result.totals.n == n and result.totals.are_of(product.first_values(n))
+  }
+
+  proof laws.identity_changes_nothing(product.first_values(n))
+  prove if n >= 1 {
+    arithmetic.shows_or_none(Operands { n }, none, Values { items: identity_of(n) })
+  }
+
   arithmetic.evaluate(Operands { n }, product, none).into_owned()
 }
 
@@ -140,8 +166,17 @@ data Operands { n: Int }
 Operands is Arithmetic {
   View = Frozen<Operand>
 
+  spec fn shows(self, view: Frozen<Operand>, f: Values) -> Bool {
+    view.totals.n == @n and view.totals.are_of(f.items)
+  }
+
+  spec fn reach(self) -> Int { @n }
+
+  spec fn covers(self, base: Base) -> Bool { base.has_plain_total() }
+
   fn view(self, base: Base) -> Frozen<Operand> {
     values = listing.column_of(Product.of(base), @n.isqrt())
+    proof if base.has_plain_total() { totals_of_base(base, values.items(), @n) }
     Frozen.of(Operand.new(@n, values, base.totals(@n, operand.high_count(@n))))
   }
 
