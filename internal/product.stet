@@ -52,6 +52,16 @@ pub spec fn Product.is_defined(self) -> Bool {
   every factor in @factors { factor.is_defined() }
 }
 
+// Whether every base has an inverse.
+pub spec fn Product.has_only_units(self) -> Bool {
+  every factor in @factors { factor.base.value(1) == 1 or factor.base.value(1) == -1 }
+}
+
+// Whether it's made of tables and exponentials alone.
+pub spec fn Product.is_of_tables(self) -> Bool {
+  @is_defined() and every factor in @factors { factor.base is :table(_) | :exponential(_) }
+}
+
 pub spec fn Product.has_lookalike_in(self, other: Product) -> Bool {
   any factor in other.factors { has_lookalike(@factors, factor.base) }
 }
@@ -95,6 +105,7 @@ pub fn Product.convolve(self, other: Product) -> Product {
   spec are_defined = @is_defined() and other.is_defined()
   spec is_clear = not @has_lookalike_in(other) and not other.has_lookalike_in(other)
   claim if are_defined { result.is_defined() }
+  claim if @is_of_tables() and other.is_of_tables() { result.is_of_tables() }
   claim if not @has_lookalike_in(self) { not result.has_lookalike_in(result) }
   claim every count: Int {
     if are_defined and (count == 1 or (count > 1 and is_clear)) {
@@ -110,6 +121,10 @@ pub fn Product.convolve(self, other: Product) -> Product {
   }
 
   for at, factor in other.factors {
+    invariant if @is_of_tables() and other.is_of_tables() {
+      every each in factors { each.base is :table(_) | :exponential(_) }
+    }
+
     invariant if are_defined {
       every each in factors { each.is_defined() }
     }
@@ -198,9 +213,10 @@ fn multiply_in(edit factors: List<Factor>, factor: Factor) {
 // The caller has to check that the first value is 1 or -1. Each base's first value divides it, and
 // so is 1 or -1 too.
 pub fn Product.inverse(self) -> Product {
-  spec has_inverse = @is_defined() and is_invertible(@first_values(1))
+  spec has_inverse = @is_defined() and (is_invertible(@first_values(1)) or @has_only_units())
   claim are_opposite(@factors, result.factors)
-  claim if has_inverse { result.is_defined() }
+  claim if has_inverse { result.is_defined() and result.has_only_units() }
+  claim if has_inverse and @is_of_tables() { result.is_of_tables() }
   claim every count: Int {
     if has_inverse and count >= 1 {
       product_of(@first_values(count), result.first_values(count)) == identity_of(count)
@@ -212,7 +228,7 @@ pub fn Product.inverse(self) -> Product {
   }
 
   prove are_opposite(@factors, inverse.factors)
-  proof if has_inverse { each_is_invertible(@factors) }
+  proof if has_inverse and not @has_only_units() { each_is_invertible(@factors) }
   prove every count: Int {
     if has_inverse and count >= 1 {
       product_of(@first_values(count), inverse.first_values(count)) == identity_of(count)
@@ -242,10 +258,33 @@ pub fn Product.is_multiplicative(self) -> Bool {
 
 // Returns a numerator and a denominator, neither of which has an inverse in it.
 pub fn Product.as_fraction(self) -> (Product, Product) {
-  (
-    Product { factors: @factors.filter(factor => not factor.exponent.to_integer().negative) },
-    Product { factors: @factors.filter(factor => factor.exponent.to_integer().negative) }.inverse(),
-  )
+  claim result.1.factors.is_empty() == every factor in @factors { factor.exponent.value() >= 0 }
+  claim if @is_of_tables() {
+    result.0.is_of_tables() and result.1.is_of_tables() and result.1.has_only_units()
+  }
+
+  claim every count: Int {
+    if @is_defined() and count >= 1 {
+      product_of(@first_values(count), result.1.first_values(count)) == result.0.first_values(count)
+    }
+  }
+
+  above = Product { factors: @factors.filter(factor => not factor.exponent.to_integer().negative) }
+  inverses = Product { factors: @factors.filter(factor => factor.exponent.to_integer().negative) }
+  prove identical(above.factors, with_sign(@factors, false))
+    and identical(inverses.factors, with_sign(@factors, true))
+  prove if @is_defined() { inverses.is_defined() and inverses.has_only_units() }
+  below = inverses.inverse()
+  prove every count: Int {
+    if @is_defined() and count >= 1 {
+      product_of(@first_values(count), below.first_values(count)) == above.first_values(count)
+    }
+  } by {
+    splits_by_sign(@factors, count)
+    laws.cancels(above.first_values(count), inverses.first_values(count), below.first_values(count))
+  }
+
+  (above, below)
 }
 
 // Returns the product with half the exponents, if they're all even.

@@ -120,3 +120,26 @@ pub proof fn values_agree(factors: [Factor], count: Int, more: Int) {
     )
   }
 }
+
+spec fn with_sign(factors: [Factor], negative: Bool) -> [Factor] {
+  factors.filter(factor => (factor.exponent.value() < 0) == negative)
+}
+
+proof fn splits_by_sign(factors: [Factor], count: Int) {
+  decreases factors.size
+  claim product_of(
+    values_of(with_sign(factors, false), count),
+    values_of(with_sign(factors, true), count),
+  ) == values_of(factors, count)
+
+  if factors.last() is some(last) {
+    spec rest = factors[..factors.size - 1]
+    spec (above, below) =
+      (values_of(with_sign(rest, false), count), values_of(with_sign(rest, true), count))
+    splits_by_sign(rest, count)
+    laws.associates(above, below, last.first_values(count))
+    laws.exchanges(above, below, last.first_values(count))
+  } else {
+    laws.identity_changes_nothing(identity_of(count))
+  }
+}

@@ -7,16 +7,17 @@ import ./base { Base }
 import ./column { Column }
 import ./definitions { Values, identity_of, product_of, total_to }
 import ./formula { Formula }
+import ./fractions { head_of }
 import ./hyperbola
 import ./laws
 import ./listing
-import ./number { Number }
+import ./number { Number, exact }
 import ./operand { Operand, Totals }
 import ./product { Factor, Product }
 import ./quotients
+import ./regions { rows_to }
 import ./rough
 import ./rows { Rows, sum_of_pairs }
-import ./sharing
 
 // Up to this, it's quicker to add up the values than to make lists of totals.
 const most_added = 48
@@ -24,12 +25,15 @@ const most_added = 48
 // Below this, leaving out the multiples of small primes costs more than it saves.
 const least_rough = 1 << 22
 
+const no_shift: List<(Int, Int)> = [(1, 1)]
+
 // Whether `total` is proved from end to end for this product. The others go through the sieve, the
 // rows in floats, a caller's rule or a higher power's formula.
 pub spec fn is_proved_for(product: Product) -> Bool {
-  product.factors.size <= 1 and every factor in product.factors {
-    factor.exponent.value() == 1 and factor.base.has_plain_total()
-  }
+  (product.is_of_tables() and any factor in product.factors { factor.exponent.value() < 0 })
+    or (product.factors.size <= 1 and every factor in product.factors {
+      factor.exponent.value() == 1 and factor.base.has_plain_total()
+    })
 }
 
 // Returns the sum of the values at 1 to n.
@@ -59,14 +63,37 @@ pub fn total(product: Product, n: Int) -> Number {
     else => {}
   }
 
-  if n <= most_added {
-    values = listing.list(product, n)
-    return sharing.sum(n, false, i => values[i])
-  }
-
+  if n <= most_added { return total_by_adding(product, n) }
   (numerator, denominator) = product.as_fraction()
   if denominator.factors.is_empty() { return total_without_inverses(product, n) }
+  spec q = Values { items: product.first_values(n) }
+  prove if product.is_of_tables() { is_fraction(q, numerator, denominator, n) }
   total_of_fraction(numerator, denominator, n, is_rough: n >= least_rough)
+}
+
+fn total_by_adding(product: Product, count: Size) -> Number {
+  claim if product.is_of_tables() {
+    result.value() == total_to(product.first_values(count), count)
+  }
+
+  values = listing.list(product, count)
+  var sum = Number(0)
+  for i, value in values {
+    invariant sum.value() == total_to(exact(values), i)
+
+    sum = sum.add(value)
+  }
+
+  sum
+}
+
+// Whether q is `h / d`, and those are made of tables.
+spec fn is_fraction(q: Values, h: Product, d: Product, n: Int) -> Bool {
+  h.is_of_tables()
+    and d.is_of_tables()
+    and d.has_only_units()
+    and q.items.size == n
+    and product_of(q.items, d.first_values(n)) == h.first_values(n)
 }
 
 fn is_formula_times(factor: Factor, count: Int, n: Int) -> Bool {
@@ -97,9 +124,17 @@ fn total_without_inverses(product: Product, n: Int) -> Number {
 //
 // If `is_rough` and d has a factor of all ones, both h and d are first rid of that factor's small
 // primes. That leaves c and d with far fewer values that aren't 0.
-fn total_of_fraction(h: Product, take d: Product, n: Int, is_rough: Bool) -> Number {
+fn total_of_fraction(h: Product, d: Product, n: Int, is_rough: Bool) -> Number {
+  require n >= 1
+  claim every f: Values {
+    if is_fraction(f, h, d, n) { result.value() == total_to(f.items, n) }
+  }
+
   root = n.isqrt()
-  q = Operand.new(n, listing.column_of(h.convolve(d.inverse()), root), none)
+  inverse = d.inverse()
+  spec undoing = inverse.first_values(n)
+  whole = h.convolve(inverse)
+  q = head_operand(whole, n)
   has_ones = is_rough and d.factors.any(factor => factor.base is :power(0))
   sparse = if has_ones {
     d.convolve(Product.of(:power(0)).inverse()).convolve(Product.of(:rough))
@@ -107,39 +142,117 @@ fn total_of_fraction(h: Product, take d: Product, n: Int, is_rough: Bool) -> Num
     d
   }
 
-  c = Operand.new(n, listing.column_of(sparse.inverse(), root), none)
-  shifts = rough.signed_divisors[..if has_ones { rough.signed_divisors.size } else { 1 }]
+  c = head_operand(if has_ones { sparse.inverse() } else { inverse }, n)
+  with_h = total_with_shifts(c, h, if has_ones { rough.signed_divisors } else { no_shift })
+  triple = quotients.total_of_triple(c, operand_of(sparse, n), q)
 
-  with_h = total_with_shifts(c, h, shifts)
-  q.totals.up_to(root).add(with_h).sub(quotients.total_of_triple(c, operand_of(sparse, n), q))
+  spec is_proved = h.is_of_tables() and d.is_of_tables() and d.has_only_units()
+  spec q_head = Values { items: head_of(whole.first_values(n), root) }
+  spec c_head = Values { items: head_of(undoing, root) }
+  spec divisor = Values { items: d.first_values(n) }
+  proof if is_proved {
+    operand.root_of(q.totals)
+    prove not has_ones and whole.first_values(n) == product_of(h.first_values(n), undoing)
+    prove c.totals.are_of(c_head.items) and q.totals.are_of(q_head.items)
+    fractions.head_ends(undoing, h.first_values(n), n, root)
+    fractions.head_ends(whole.first_values(n), h.first_values(n), n, root)
+    regions.total_of_product(c_head.items, h.first_values(n), n)
+    prove with_h.value() == total_to(product_of(c_head.items, h.first_values(n)), n)
+    prove triple.value()
+      == total_to(product_of(c_head.items, product_of(divisor.items, q_head.items)), n)
+    prove q.totals.low_total(root) == total_to(q_head.items, n)
+  }
+
+  total = q.totals.up_to(root).add(with_h).sub(triple)
+  prove every f: Values {
+    if is_fraction(f, h, d, n) { total.value() == total_to(f.items, n) }
+  } by {
+    laws.cancels(f.items, divisor.items, undoing)
+    fractions.from_heads(f.items, divisor.items, undoing, root)
+  }
+
+  total
+}
+
+// Returns the operand of the function that has these values up to the root of n, and zeros after.
+fn head_operand(product: Product, n: Int) -> Operand {
+  require n >= 1
+  claim result.totals.n == n
+  claim if product.is_of_tables() {
+    result.totals.are_of(head_of(product.first_values(n), n.isqrt()))
+  }
+
+  values = listing.column_of(product, n.isqrt())
+  proof if product.is_of_tables() { totals_of_head(product, values.items(), n) }
+  Operand.new(n, values, none)
 }
 
 // Returns the total of the product of c, h and the function that has these signs at these numbers.
+// c is 0 past the root.
 fn total_with_shifts(c: Operand, h: Product, shifts: [(Int, Int)]) -> Number {
+  spec is_proved = h.is_of_tables() and shifts.size == 1 and shifts[0] == (1, 1)
+  claim every f: Values {
+    if is_proved
+        and c.totals.are_of(f.items)
+        and total_to(f.items, c.totals.n) == total_to(f.items, c.totals.root) {
+      result.value() == rows_to(f.items, h.first_values(c.totals.n), c.totals.n, c.totals.root)
+    }
+  }
+
   (n, root) = (c.totals.n, c.totals.root)
+  proof operand.root_of(c.totals)
   if h.factors.is_empty() {
-    return sharing.sum(
-      shifts.size,
-      false,
-      i => c.totals.up_to_quotient(shifts[i].0).mul(Number(shifts[i].1)),
-    )
+    var sum = Number(0)
+    for i, shift in shifts {
+      invariant if is_proved { sum.value() == i * c.totals.total_over(1) }
+
+      sum = sum.add(c.totals.up_to_quotient(shift.0).mul(Number(shift.1)))
+    }
+
+    prove every f: Values {
+      if c.totals.are_of(f.items) {
+        c.totals.total_over(1) == total_to(f.items, n)
+          and rows_to(f.items, identity_of(n), n, root) == total_to(f.items, root)
+      }
+    } by {
+      rows.total_is_right(c.totals, f.items, 1)
+      rows_of_identity(f.items, n, root)
+    }
+
+    return sum
   }
 
   weighted = shifts.map(((z, sign)) => {
     (Number(sign), Rows { z, limit: n / z, after: 0, last: min(root, n / z) })
   })
 
-  rows.weighted_sum(c, totals_of(h, n), weighted)
+  totals = totals_of(h, n)
+  proof if is_proved { rows.same_root(c.totals, totals) }
+  prove every f: Values {
+    if is_proved and c.totals.are_of(f.items) {
+      rows.sum_with_weights(c, totals, weighted) == rows_to(f.items, h.first_values(n), n, root)
+    }
+  } by {
+    rows.rows_are_right(c, totals, f.items, h.first_values(n), 1, root)
+  }
+
+  rows.weighted_sum(c, totals, weighted)
 }
 
 // These are for a product with no inverses.
 fn totals_of(product: Product, n: Int) -> Totals {
+  proved require n >= 1
+  claim if product.is_of_tables() { result.n == n and result.are_of(product.first_values(n)) }
+
   if product.factors is [f] and f.exponent == Number(1) {
-    return Totals.new(
-      n,
-      listing.column_of(product, n.isqrt()),
-      f.base.totals(n, operand.high_count(n)),
-    )
+    values = listing.column_of(product, n.isqrt())
+    proof if product.is_of_tables() {
+      one_factor(product, n)
+      one_factor(product, n.isqrt())
+      totals_of_base(f.base, values.items(), n)
+    }
+
+    return Totals.new(n, values, f.base.totals(n, operand.high_count(n)))
   }
 
   operand_of(product, n).into_totals()

@@ -12,8 +12,7 @@ proof fn shortest_totals(product: Product, n: Int) {
   prove every x in 1..n + 1 { total_to(identity_of(n), x) == 1 }
 
   if product.factors is [f] {
-    laws.low_powers(f.base.first_values(n))
-    laws.identity_changes_nothing(f.base.first_values(n))
+    one_factor(product, n)
     base.sums_are_totals(f.base, n)
   }
 }
@@ -29,4 +28,44 @@ proof fn totals_of_base(function: Base, low: [Int], n: Int) {
 
   base.sums_are_totals(function, n)
   laws.totals_agree(low, function.first_values(n), n.isqrt())
+}
+
+proof fn one_factor(product: Product, count: Int) {
+  claim if product.factors is [f] and f.exponent.value() == 1 {
+    product.first_values(count) == f.base.first_values(count)
+  }
+
+  if product.factors is [f] {
+    laws.low_powers(f.base.first_values(count))
+    laws.identity_changes_nothing(f.base.first_values(count))
+  }
+}
+
+proof fn totals_of_head(function: Product, low: [Int], n: Int) {
+  spec root = n.isqrt()
+  spec head = head_of(function.first_values(n), root)
+
+  require 1 <= n <= Int.max_value(), low == function.first_values(root)
+
+  claim every x in 0..root + 1 { total_to(low, x) == total_to(head, x) }
+  claim every z in 1..n / (root + 1) + 1 { total_to(head, n / z) == total_to(head, root) } by {
+    regions.under_the_curve(n, z, root + 1)
+    prove root <= n / z <= n
+  }
+
+  product.values_agree(function.factors, root, n)
+  laws.totals_agree(low, head, root)
+  fractions.head_ends(function.first_values(n), [], n, root)
+}
+
+proof fn rows_of_identity(f: [Int], n: Int, last: Int) {
+  require 0 <= last <= n
+  decreases last
+  claim rows_to(f, identity_of(n), n, last) == total_to(f, last)
+
+  if last >= 1 {
+    rows_of_identity(f, n, last - 1)
+    prove every x in 1..n + 1 { total_to(identity_of(n), x) == 1 }
+    prove 1 <= n / last <= n
+  }
 }

@@ -1,0 +1,139 @@
+// Why a fraction's total up to n needs its values, and its divisor's inverse, only up to the root.
+
+import ./definitions { identity_of, product_of, splits_up_to, total_to, value_at }
+import ./laws
+import ./regions { rows_to }
+
+// Has f's values up to `root`, and zeros after them.
+pub spec fn head_of(f: [Int], root: Int) -> [Int] {
+  opaque
+
+  claim result.size == f.size
+  claim every i in 0..f.size {
+    result[i] == if i < root { f[i] } else { 0 }
+  }
+
+  range_list(0, f.size).map(i => if i < root { f[i] } else { 0 })
+}
+
+spec fn minus(f: [Int], g: [Int]) -> [Int] {
+  opaque
+
+  claim result.size == f.size
+  claim every i in 0..f.size { result[i] == f[i] - value_at(g, i + 1) }
+
+  range_list(0, f.size).map(i => f[i] - value_at(g, i + 1))
+}
+
+proof fn splits_subtract(f: [Int], g: [Int], h: [Int], n: Int, last: Int) {
+  require f.size == g.size
+  decreases last
+  claim splits_up_to(minus(f, g), h, n, last)
+    == splits_up_to(f, h, n, last) - splits_up_to(g, h, n, last)
+
+  if last >= 1 { splits_subtract(f, g, h, n, last - 1) }
+}
+
+proof fn distributes(f: [Int], g: [Int], h: [Int]) {
+  spec left = product_of(minus(f, g), h)
+  spec right = minus(product_of(f, h), product_of(g, h))
+
+  require f.size == g.size
+
+  claim left == right
+
+  prove every i in 0..f.size { left[i] == right[i] } by { splits_subtract(f, g, h, i + 1, i + 1) }
+}
+
+proof fn totals_subtract(f: [Int], g: [Int], n: Int) {
+  require f.size == g.size
+  decreases n
+  claim total_to(minus(f, g), n) == total_to(f, n) - total_to(g, n)
+
+  if n >= 1 { totals_subtract(f, g, n - 1) }
+}
+
+spec fn is_zero_to(f: [Int], root: Int) -> Bool {
+  every x in 1..root + 1 { value_at(f, x) == 0 }
+}
+
+proof fn product_stays_zero(f: [Int], g: [Int], root: Int) {
+  require is_zero_to(f, root)
+  claim is_zero_to(product_of(f, g), root)
+
+  prove every x in 1..root + 1 { value_at(product_of(f, g), x) == 0 } by {
+    prove every last in 0..x + 1 { splits_up_to(f, g, x, last) == 0 }
+  }
+}
+
+// Two numbers above the root have a product above n.
+proof fn tails_never_meet(f: [Int], g: [Int], n: Int, root: Int) {
+  require root >= 0,
+    0 <= n <= f.size,
+    n < (root + 1) * (root + 1),
+    is_zero_to(f, root),
+    is_zero_to(g, root)
+  claim total_to(product_of(f, g), n) == 0
+
+  regions.total_of_product(f, g, n)
+  prove every x in 0..root + 1 { total_to(g, x) == 0 }
+  prove every x in 1..n + 1 { value_at(f, x) * total_to(g, n / x) == 0 } by {
+    regions.under_the_curve(n, x, root + 1)
+  }
+
+  prove every last in 0..n + 1 { rows_to(f, g, n, last) == 0 }
+}
+
+pub proof fn from_heads(q: [Int], d: [Int], c: [Int], root: Int) {
+  spec n = q.size
+  spec q_head = head_of(q, root)
+  spec c_head = head_of(c, root)
+
+  require d.size == n,
+    c.size == n,
+    product_of(d, c) == identity_of(n),
+    root >= 0,
+    n < (root + 1) * (root + 1)
+
+  claim total_to(q, n)
+    == total_to(q_head, n)
+      + total_to(product_of(c_head, product_of(q, d)), n)
+      - total_to(product_of(c_head, product_of(d, q_head)), n)
+
+  spec tail = minus(q, q_head)
+  spec excess = product_of(tail, d)
+  totals_subtract(q, q_head, n)
+
+  // Dividing the excess by d gives the tail back, and only the head of c matters for that.
+  laws.cancels(tail, d, c)
+  laws.commutes(c, excess)
+  product_stays_zero(tail, d, root)
+  tails_never_meet(minus(c, c_head), excess, n, root)
+  distributes(c, c_head, excess)
+  totals_subtract(product_of(c, excess), product_of(c_head, excess), n)
+
+  // The excess is `h - d * q'`.
+  laws.commutes(c_head, excess)
+  distributes(q, q_head, d)
+  distributes(product_of(q, d), product_of(q_head, d), c_head)
+  totals_subtract(
+    product_of(product_of(q, d), c_head),
+    product_of(product_of(q_head, d), c_head),
+    n,
+  )
+  laws.commutes(c_head, product_of(q, d))
+  laws.commutes(d, q_head)
+  laws.commutes(c_head, product_of(d, q_head))
+}
+
+// Nothing past the root adds to a head's totals, or to its rows.
+pub proof fn head_ends(f: [Int], g: [Int], n: Int, root: Int) {
+  require root >= 0
+  claim every x in root..n + 1 {
+    total_to(head_of(f, root), x) == total_to(head_of(f, root), root)
+  }
+
+  claim every x in root..n + 1 {
+    rows_to(head_of(f, root), g, n, x) == rows_to(head_of(f, root), g, n, root)
+  }
+}
