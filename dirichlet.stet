@@ -153,6 +153,11 @@ pub fn from_rule(take rule: fn(Int) -> Number) -> Function {
 // The exponent is at least 1. The value at 1 is 1, and any other is the product of the values at
 // its prime powers.
 pub fn from_prime_powers(take rule: fn(Int, Int) -> Number) -> Function {
+  claim result.is_known_multiplicative()
+  claim every count: Size {
+    result.first_values(count) == Base.prime_powers(old rule).first_values(count)
+  }
+
   from_base(:prime_powers(rule))
 }
 

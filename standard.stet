@@ -3,19 +3,43 @@
 part of dirichlet
 
 // ε: 1 at 1, and 0 elsewhere. Convolving with it changes nothing.
-pub fn identity() -> Function { from_base(:identity) }
+pub fn identity() -> Function {
+  claim every count: Size { result.first_values(count) == identity_of(count) }
+
+  from_base(:identity)
+}
 
 // 1 everywhere. Convolving with it sums a function over the divisors of n.
 pub fn one() -> Function { power(0) }
 
 // n to the power `exponent`, so `power(1)` is n itself.
-pub fn power(exponent: Size) -> Function { from_base(:power(exponent)) }
+pub fn power(exponent: Size) -> Function {
+  claim every count: Size {
+    every i in 0..count { result.first_values(count)[i] == (i + 1).power(exponent) }
+  }
+
+  from_base(:power(exponent))
+}
 
 // `letters` to the power n, which counts the words of length n.
-pub fn exponential(letters: Int) -> Function { from_base(:exponential(letters)) }
+pub fn exponential(letters: Int) -> Function {
+  claim every count: Size {
+    every i in 0..count { result.first_values(count)[i] == letters.power(i + 1) }
+  }
+
+  from_base(:exponential(letters))
+}
 
 // 1 at the perfect squares, and 0 elsewhere.
-pub fn squares() -> Function { from_base(:squares) }
+pub fn squares() -> Function {
+  claim every count: Size {
+    every i in 0..count {
+      result.first_values(count)[i] == Int((i + 1).isqrt().power(2) == i + 1)
+    }
+  }
+
+  from_base(:squares)
+}
 
 // μ: 0 if a prime divides n twice, and otherwise -1 to the number of its primes. Convolving with it
 // undoes a sum over divisors.

@@ -111,6 +111,8 @@ fn totals_at(
 type Tally { recent: Int = 0, rest: Number = Number(0) }
 
 inline fn Tally.add(edit self, take number: Number) {
+  claim @recent + @rest.value() == old @recent + (old self).rest.value() + (old number).value()
+
   if number.to_int() is some(n) and @recent.checked_add(n) is some(sum) {
     @recent = sum
   } else {

@@ -136,3 +136,36 @@ test "running totals agree with the model" (start: Start, steps: [Step?; 4]) {
     expect built.real.total(i + 1).to_integer() == sum
   }
 }
+
+// Makes a function whose values stay short enough to list by the thousand.
+fn tame(start: Start) -> Function {
+  begin(match start {
+    :exponential(letters) => :exponential(letters.sign())
+    :table(first, rest) => :table(first, rest.first_items(5).list())
+    else => start
+  }).real
+}
+
+// The model stops at 72, before the sieve has a pattern or a row of totals is taken in floats.
+test "singly, in bulk and in total, the values agree further out" (
+  above: [Start?; 3],
+  below: [Start?; 2],
+  extra: u16,
+) {
+  set_time_limit(120s)
+  var f = dirichlet.identity()
+  for start in above { f = f.convolve(tame(start else continue)) }
+  for start in below {
+    f = f.convolve(tame(start else continue).inverse() catch _ { continue })
+  }
+
+  n = 7300 + Int(extra) * 7919 % 3000
+  values = f.values(n)
+  for at in [n, n - 1, 5040, 6561, 7200, 7207] { expect f.at(at) == values[at - 1] }
+
+  var sum = Integer.from_int(0)
+  for i, value in values {
+    sum = sum.add(value.to_integer())
+    if i + 1 == n or i + 1 == n / 3 { expect f.total(i + 1).to_integer() == sum }
+  }
+}
