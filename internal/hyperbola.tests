@@ -110,3 +110,9 @@ test "periods add up exactly in the earliest rows that floats are allowed" {
   expect g.period is not none
   expect sum_of_share(f, g, n, after, after + size) == plain_rows(f, g, n, after, after + size)
 }
+
+test "a batch's moments don't overflow where they're largest" {
+  f = Formula.new(repeating([1 << each(50, 54, 58, 62)]), Int.max_value())
+  (g, n, start) = (Formula.new(:power(0), Int.max_value()), Int.max_value(), each(0, 64, 512))
+  expect sum_of_batch(f, g, n, start, batch_size) == plain_rows(f, g, n, start, start + batch_size)
+}

@@ -113,6 +113,13 @@ fn Plan.new(parts: [PrimePower], table: [Int], kept: Int) -> Plan? {
 fn Plan.with_rows_of(room: Int, parts: [PrimePower], table: [Int], kept: Int) -> Plan? {
   require table[0] == 1 or table[0] == -1
 
+  // A digit times each of the table's values, over all the divisors, stays exact.
+  claim if result is some(plan) {
+    plan.digit_bits >= 2 and every value in table {
+      plan.row_count * plan.lanes_used * max(value, -value) * (1 << (plan.digit_bits - 1)) < 1 << 51
+    }
+  }
+
   inner =
     List.filled_by(parts.size, first => fill_row(room, parts, first)).max_by(divisor_count) else []
   outer = parts.filter(part => not inner.has(part))

@@ -76,3 +76,20 @@ test "the low bits pin down any value below the limit, however its float was rou
     expect i128(high) * (1 << 64) + Int.wrap(lows[i]) == values[i] * sign
   }
 }
+
+test "a value at a limit is left to the next kind of arithmetic" {
+  sign = each(1.0, -1.0)
+  below = 1.0 - F64.epsilon()
+  values = [
+    0.0,
+    exact_limit - 1.0,
+    exact_limit,
+    near_limit * below,
+    near_limit,
+    F64.infinity(),
+    0.0 / 0.0,
+    1.0,
+  ]
+  var slots = List.filled_by(8, i => [values[i] * sign, F64(i + 1)])
+  expect finish(0, edit slots, []) == (5, 3)
+}
