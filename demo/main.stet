@@ -26,6 +26,9 @@ fn points_in_circle(radius: Int) -> Number {
 // A prime's power can go to either side of a coprime split, but not to both.
 fn two_sides(_prime: Int, _exponent: Int) -> Number { Number(2) }
 
+// A number is a sum of consecutive positive numbers in one way for each of its odd divisors.
+fn one_if_odd(n: Int) -> Number { Number(n % 2) }
+
 fn main() {
   Console.print("Reduced fractions in (0, 1] with denominators up to 8: {reduced_fractions(8)}")
   Console.print("Coprime pairs up to 100 million: {coprime_pairs(100_000_000)}")
@@ -34,6 +37,9 @@ fn main() {
 
   coprime_splits = dirichlet.from_prime_powers(two_sides)
   Console.print("Coprime splits of 1 to 12: {coprime_splits.values(12)}")
+
+  runs = dirichlet.from_rule(one_if_odd).convolve(dirichlet.one())
+  Console.print("Runs that add up to 1 to 12: {runs.values(12)}")
 
   table = dirichlet.from_table([1, 2, 3, 4, 5, 6])
   Console.print("The inverse of {table.values(6)}: {table.inverse().values(6)}")

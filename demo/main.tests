@@ -10,6 +10,7 @@ test "the demo prints its answers" {
     "Words of 20 letters that never repeat: 19928148895209267985244087700",
     "Whole points within 1000 of the origin: 3141549",
     "Coprime splits of 1 to 12: [1, 2, 2, 2, 2, 4, 2, 2, 2, 4, 2, 4]",
+    "Runs that add up to 1 to 12: [1, 1, 2, 1, 2, 2, 2, 1, 3, 2, 2, 2]",
     "The inverse of [1, 2, 3, 4, 5, 6]: [1, -2, -3, 0, -5, 6]",
     "Their product: [1, 0, 0, 0, 0, 0]",
     "For [2, 1], there's no inverse, since the first value is 2 and not 1 or -1",

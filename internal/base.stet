@@ -25,6 +25,18 @@ pub type Base =
   | rule(fn(Int) -> Number)
   | prime_powers(fn(Int, Int) -> Number)  // The value at a prime to a power.
 
+// These two call a caller's rule. A proof takes an optional to be none if the call would panic, so
+// the definitions below mean something whatever rules a program has, and even if it has none.
+fn Base.answer(self, n: Int) -> Number? {
+  :rule(rule) = self else return none
+  rule(n)
+}
+
+fn Base.answer_at_power(self, prime: Int, exponent: Int) -> Number? {
+  :prime_powers(rule) = self else return none
+  rule(prime, exponent)
+}
+
 // The definition of the value at n.
 pub spec fn Base.value(self, n: Int) -> Int {
   if not 1 <= n <= Int.max_value() { return 0 }
@@ -35,18 +47,27 @@ pub spec fn Base.value(self, n: Int) -> Int {
     :rough => Int(n == 1 or least_divisor(n, 2) > rough.largest_prime)
     :exponential(ratio) => ratio.power(n)
     :table(table) => table.value.value(n)
-    :rule(rule) => rule(n).value()
+    :rule(_) => if @answer(n) is some(answer) { answer.value() } else { 0 }
     :prime_powers(_) => @over_prime_powers(n)
   }
+}
+
+// Whether it has an inverse.
+pub spec fn Base.is_unit(self) -> Bool {
+  opaque
+
+  claim result == (@value(1) == 1 or @value(1) == -1)
+
+  @value(1) == 1 or @value(1) == -1
 }
 
 pub spec fn Base.over_prime_powers(self, n: Int) -> Int {
   decreases n
 
-  :prime_powers(rule) = self else return 1
-  if not 2 <= n <= Int.max_value() { return 1 }
+  if self is not :prime_powers(_) or not 2 <= n <= Int.max_value() { return 1 }
   prime = least_divisor(n, 2)
-  rule(prime, exponent_in(n, prime)).value() * @over_prime_powers(rid_of(n, prime))
+  answer = @answer_at_power(prime, exponent_in(n, prime)) else return 0
+  answer.value() * @over_prime_powers(rid_of(n, prime))
 }
 
 pub spec fn Base.first_values(self, count: Int) -> [Int] {
@@ -112,7 +133,7 @@ pub inline fn Base.at(self, n: Int) -> Number {
     :rough => Number(Int(rough.is_rough(n)))
     :exponential(ratio) => Number(ratio).pow(n)
     :table(table) => table.at(n)
-    :rule(rule) => rule(n)
+    :rule(_) => @answer(n) else never
     :prime_powers(_) => @at_by_prime_powers(n)
   }
 }
@@ -121,7 +142,6 @@ fn Base.at_by_prime_powers(self, n: Int) -> Number {
   proved require self is :prime_powers(_), n >= 1
   claim if n == 1 or factors_are_primes() { result.value() == @value(n) }
 
-  :prime_powers(rule) = self else never
   parts = primes.factorize(n)
   var value = Number(1)
   for at, part in parts {
@@ -133,7 +153,7 @@ fn Base.at_by_prime_powers(self, n: Int) -> Number {
       divisibility.parts_of_power(part.prime, part.exponent)
     }
 
-    value = value.mul(rule(part.prime, part.exponent))
+    value = value.mul(@answer_at_power(part.prime, part.exponent) else never)
   }
 
   value
@@ -150,7 +170,7 @@ pub fn Base.at_prime(self, prime: Int) -> Number {
 
   match self {
     :squares => Number(0)
-    :prime_powers(rule) => rule(prime, 1)
+    :prime_powers(_) => @answer_at_power(prime, 1) else never
     else => @at(prime)
   }
 }

@@ -108,7 +108,7 @@ inline fn fill_block_by(
 }
 
 // Fills the blocks of a column that begin at `start`.
-pub fn fill(edit cells: [Int], edit spills: [List<Number>], start: Int, source: any Source) {
+internal fn fill(edit cells: [Int], edit spills: [List<Number>], start: Int, source: any Source) {
   proved require cells.size <= spills.size * block_size
   claim every i in 0..cells.size { source.may_give(start + i, item_of(cells, spills, i)) }
 

@@ -53,7 +53,7 @@ pub spec fn Totals.is_from(self, n: Int, values: Column, high: Column?) -> Bool 
 }
 
 // `values` are those at 1 to the square root of n.
-pub fn Totals.new(n: Int, take values: Column, take high: Column?) -> Totals {
+internal fn Totals.new(n: Int, take values: Column, take high: Column?) -> Totals {
   require n >= 1
   proved require values.cells.size == n.isqrt()
   proved require if high is some(totals) { totals.cells.size == high_count(n) }
@@ -126,7 +126,7 @@ pub spec fn counted(counts: [u32], x: Int) -> Int {
   if 1 <= x <= counts.size { Int(counts[x - 1]) } else { 0 }
 }
 
-pub fn Operand.new(n: Int, take values: Column, take high: Column?) -> Operand {
+internal fn Operand.new(n: Int, take values: Column, take high: Column?) -> Operand {
   require n >= 1, values.spills.size == values.cells.size.ceil_div(block_size)
   proved require values.cells.size == n.isqrt()
   proved require if high is some(totals) { totals.cells.size == high_count(n) }

@@ -29,7 +29,7 @@ pub spec fn Factor.first_values(self, count: Int) -> [Int] {
 }
 
 pub spec fn Factor.is_defined(self) -> Bool {
-  @base is not :rough and (@exponent.value() >= 0 or @base.value(1) == 1 or @base.value(1) == -1)
+  @base is not :rough and (@exponent.value() >= 0 or @base.is_unit())
 }
 
 // No two factors have the same base. With no factors, it's the identity.
@@ -53,8 +53,10 @@ pub spec fn Product.is_defined(self) -> Bool {
 }
 
 // Whether every base has an inverse.
-pub spec fn Product.has_only_units(self) -> Bool {
-  every factor in @factors { factor.base.value(1) == 1 or factor.base.value(1) == -1 }
+pub spec fn Product.has_only_units(self) -> Bool { are_units(@factors) }
+
+pub spec fn are_units(factors: [Factor]) -> Bool {
+  every factor in factors { factor.base.is_unit() }
 }
 
 // Whether it's made of tables and exponentials alone.
@@ -229,6 +231,8 @@ pub fn Product.inverse(self) -> Product {
 
   prove are_opposite(@factors, inverse.factors)
   proof if has_inverse and not @has_only_units() { each_is_invertible(@factors) }
+  prove if has_inverse { are_units(@factors) }
+  prove if has_inverse { are_units(inverse.factors) }
   prove every count: Int {
     if has_inverse and count >= 1 {
       product_of(@first_values(count), inverse.first_values(count)) == identity_of(count)
@@ -359,7 +363,7 @@ pub fn Product.polynomial_at_primes(self, root: Int) -> List<Int>? {
 
 // A prime only splits into 1 and itself. So where the first values are 1, a product adds the values
 // at a prime, and an inverse negates them.
-pub fn Product.at_prime(self, prime: Int) -> Number {
+internal fn Product.at_prime(self, prime: Int) -> Number {
   proved require @is_multiplicative()
   claim if @is_defined() and is_prime(prime) { result.value() == @value(prime) }
 

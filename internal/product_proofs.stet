@@ -25,7 +25,7 @@ proof fn moves_to_end(factors: [Factor], at: Int, count: Int) {
 proof fn each_is_invertible(factors: [Factor]) {
   require is_invertible(values_of(factors, 1)), every factor in factors { factor.is_defined() }
   decreases factors.size
-  claim every factor in factors { factor.base.value(1) == 1 or factor.base.value(1) == -1 }
+  claim are_units(factors)
 
   if factors.last() is some(last) {
     laws.first_of_product(values_of(factors[..factors.size - 1], 1), last.first_values(1))
@@ -40,7 +40,7 @@ proof fn opposites_cancel(a: [Factor], b: [Factor], count: Int) {
   spec last = a.size - 1
 
   require count >= 1, are_opposite(a, b)
-  require every factor in a { factor.base.value(1) == 1 or factor.base.value(1) == -1 }
+  require are_units(a)
   decreases a.size
 
   claim product_of(values_of(a, count), values_of(b, count)) == identity_of(count)

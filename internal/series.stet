@@ -28,7 +28,7 @@ pub spec fn is_geometric(g: [Int], part: PrimePower, ratio: Int, gap: Int) -> Bo
 }
 
 // Convolves with such a function this many times, or with its inverse if that's negative.
-pub inline fn work_in(
+internal inline fn work_in(
   edit series: [Number],
   part: PrimePower,
   ratio: Number,

@@ -39,7 +39,7 @@ pub type Sieve {
   claim @product.is_multiplicative()
 
 // Prepares to find the values up to `limit`.
-pub fn Sieve.new(take product: Product, limit: Int) -> Sieve {
+internal fn Sieve.new(take product: Product, limit: Int) -> Sieve {
   proved require product.is_multiplicative()
   require limit >= 0
 

@@ -61,7 +61,10 @@ fn check_totals() {
   )
   check("the divisors of every Int", divisors.total(Int.max_value()), "404193099932803760669")
   check("a prime-power rule", dirichlet.from_prime_powers(two).total(100_000_000), "1198530315")
+  check("a plain rule", dirichlet.from_rule(last_digit).total(100_000_000), "450000000")
 }
+
+fn last_digit(n: Int) -> Number { Number(n % 10) }
 
 fn two(_prime: Int, _exponent: Int) -> Number { Number(2) }
 

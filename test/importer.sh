@@ -1,0 +1,26 @@
+#!/bin/sh
+# A program that imports the package proves again whichever of its claims it relies on, with less
+# taken for granted than here. This checks that one can, even if it has no rules of its own.
+set -e
+package=$(pwd)
+folder=$(mktemp -d)
+trap 'rm -rf "$folder"' EXIT
+cd "$folder"
+stet new . tool empty
+stet add "$package" local/dirichlet
+rm -f src/main.tests
+cat > src/main.stet <<'END'
+import local/dirichlet { Function, Number }
+
+fn inverse_at(f: Function, n: Int) -> Number {
+  claim fails == (n < 1 or not f.is_known_at(n) or not f.first.is_unit())
+
+  f.inverse().at(n)
+}
+
+fn main() {
+  totient = dirichlet.totient()
+  Console.print("{inverse_at(totient, 8)} {totient.values(8)} {totient.total(800)}")
+}
+END
+stet prove
