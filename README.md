@@ -35,6 +35,8 @@ demo/main.stet counts reduced fractions, coprime pairs, words that never repeat 
 | `f.convolve(g)` | The sum of `f(a) * g(b)` where `a * b == n` |
 | `f.inverse()` | What makes its product with f the identity. It fails with `NoInverse` unless `f.first` is 1 or -1 |
 
+A rule may have arguments filled in, as in `digit_sum(_, 10)`. A product takes two rules for the same one if those are `==`. So a rule mustn't depend on the order of a Set or a Map that it's given, or on the sign of a float's zero.
+
 ## Asking for values
 | Call | What it returns |
 |-|-|
@@ -68,16 +70,39 @@ There's no limit but the machine's, so a call that needs more memory than there 
 bench/main.stet times a batch of such questions. Build it with `stet build bench/main.stet -o tmp/bench`.
 
 ## What's proved
-- Adding, subtracting and multiplying Numbers is exact, and so is converting them.
-- The plain routine that convolves two lists of values gives the sum over every split. The plain one that divides lists gives values whose product with the divisor is the dividend, which for an inverse is one at one and zero elsewhere. `values` uses the second for a quotient's first 32,768 values. Otherwise it uses faster routines, which are only tested against these two.
-- An inverse is refused exactly when `f.first` isn't 1 or -1. A table's `first` is its first item, and a product's is the product of its parts'.
-- The shortcut is only ever given parts that are of a kind that's multiplicative. A table or a plain rule never counts as one.
-- `at`, `values` and `total` fail exactly when n is past a table that the function was made from, or for `at`, when n is below 1.
+The proofs are about calls that return. They compare the code with the definitions in internal/definitions.stet and `Base.value`, which claims reach by `f.first_values(count)`.
+
+**Making functions**
+- Arithmetic on Numbers is exact: adding, subtracting, multiplying, powers and converting.
+- A table, a rule, `identity`, `power`, `exponential` and `squares` each stand for the values given above.
+- `f.convolve(g)` stands for the sum over every split, however its factors were merged or canceled. That leaves out two rules that are `==` and yet differ.
+- A function combined with its inverse stands for one at one and zero elsewhere.
+- An inverse is refused exactly when `f.first` isn't 1 or -1. That's the defined value at 1, and what `at(1)` returns.
+- Whatever gets the prime-power shortcut really is multiplicative. A table or a plain rule never counts as such.
+
+**Answers**
+
+`at`, `values` and `total` fail exactly when n is past a table that the function was made from, or for `at`, when n is below 1. Otherwise they're proved to give the defined answer for these functions, going by what's left after canceling:
+
+| Call | Proved from end to end for | Only tested for |
+|-|-|-|
+| `at` | Every function but those on the right, provided that factoring gives different primes | One that divides by a repeating table exactly once |
+| `values` | Products and inverses of tables, plain rules and exponentials, times at most one power or `squares()` | The rest, which are sieved. They include `mobius()`, `totient()` and `divisor_sum()` |
+| `total` | One table or exponential, `identity()`, `one()`, `power(1)` and `squares()`. Any product of tables and exponentials that has an inverse in it | The rest, including those same three |
+
+**Parts that the other functions use too**
+- The fast product and quotient of lists are right for any lists, including the bound that keeps their vectors from wrapping. A column gives back what was stored in it.
+- Given the right totals of two or three functions, the general method gives the right total of their product. That includes dividing by reciprocals, and holds wherever its floats choose to split the work.
+- A number's factors multiply back to it. Trial division takes a prime out completely, and its quick comparison passes every multiple. Multiplying modulo n is exact, and the elliptic curves only ever return a true divisor.
+- The tests that let work go into floats leave room there: for a quotient and a lane's sum in a short product's total, for a digit of a repeating table's inverse, and for the coefficients of the sieve's polynomial.
 
 ## What's only tested
-- That `at`, `values` and `total` give the right answers from end to end. Generated products and inverses of every kind of function are compared with a plain model, and large totals with published values and with the answers from before the package was tuned.
-- So these parts are tested and not proved: the standard functions, storing a table, canceling and repeating factors, the fast products and quotients of lists, a repeating table's inverse at one number, factoring, the prime-power shortcut's arithmetic, running totals, and `pow`.
-- The fast routines work in floats, or modulo 2^64, where a bound says that the result is exact, and otherwise fall back on Numbers. The bounds are argued in comments and tested on both sides, but not proved.
-- Factoring relies on the published result that no composite below 2^64 passes the Baillie-PSW test.
+- **Arithmetic in floats,** which the prover can't show to be exact. That's the sieve, the totals of short products such as `divisor_count()`, and a repeating table's inverse at one number. That the room above is enough is argued in comments, and so are the sieve's limits of 2^51 and 2^100. Tests ask the code where its limits are, and compare it with exact arithmetic right at them.
+- **That the factors are primes.** This relies on the published result that no composite below 2^64 passes the Baillie-PSW test. Factors of every size are checked by a second, independent test.
+- **The other steps of totals:** the formulas for powers above 1, totals of a caller's rules, the shortcuts for `squares()` and for short products, splitting up a product with no inverse, and leaving out the multiples of small primes.
+- That `mobius`, `totient` and the other functions that are built from the basic ones count what they should.
 
-Indexes and Int arithmetic that aren't proved safe are checked at run time, and so are the exponents of `power`, `divisor_sum` and `pow` and the count for `values`, which panic if they're negative.
+Generated products and inverses of every kind of function are compared with a plain model up to 72, and their single values, lists and totals with each other up to about 10,000. Large totals are compared with published values, and with the answers from before the package was tuned.
+
+## What's checked at run time
+Indexes and Int arithmetic that aren't proved safe are checked, and so is each inverse modulo 2^64. The exponents of `power`, `divisor_sum` and `pow` and the count for `values` panic if they're negative. It isn't proved that no call panics, or that every call ends.

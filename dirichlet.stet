@@ -139,7 +139,9 @@ fn from_column(take values: Column, take first: Number, then: Tail) -> Function 
 }
 
 // Returns the function whose value at n is `rule(n)`. The rule is a named function, which may have
-// some of its arguments filled in, as in `digit_sum(_, 10)`.
+// some of its arguments filled in, as in `digit_sum(_, 10)`. A product takes two rules for one if
+// their arguments are `==`, so a rule mustn't depend on the order of a Set or a Map, or on the sign
+// of a zero.
 pub fn from_rule(take rule: fn(Int) -> Number) -> Function {
   claim not result.is_known_multiplicative()
   claim every count: Size {

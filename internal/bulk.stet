@@ -1,7 +1,7 @@
 // Arithmetic on the first values of functions. Item `n - 1` of each list is the value at `n`.
 //
-// These are the plain, proved versions. splits.stet has the fast ones, which are tested against
-// them.
+// These are the plain versions. splits.stet has the fast ones, which use `divide` for their first
+// block. The tests use both as a reference.
 
 import ./definitions { is_quotient, product_at }
 import ./number { Number, exact }

@@ -1,4 +1,5 @@
-// Why adding up pairs of factors gives the sum over divisors.
+// Why adding up pairs of factors gives the sum over divisors, and why a quotient can be found a
+// value at a time.
 
 import ./definitions {
   is_invertible, is_quotient, product_at, quotient, quotient_at, splits_up_to, value_at,

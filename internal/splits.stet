@@ -1,5 +1,5 @@
 // Products and quotients of columns, a block at a time. Item `n - 1` of each is the value at n.
-// The tests compare these with the plain, proved versions in bulk.stet.
+// Each source's `may_give` says what its items are, and column.stet proves that of what it stores.
 
 part splits_proofs
 
