@@ -177,7 +177,6 @@ pub fn Function.convolve(self, other: Function) -> Function {
     result.is_known_at(n) == (@is_known_at(n) and other.is_known_at(n))
   }
 
-  proof laws.first_of_product(@first_values(1), other.first_values(1))
   Function {
     product: @product.convolve(other.product),
     first: @first.mul(other.first),
@@ -298,7 +297,4 @@ pub proof fn earlier_values_stay(f: Function, count: Size, more: Size) {
   claim f.first_values(count) == f.first_values(more)[..count]
 
   product.values_agree(f.product.factors, count, more)
-  prove every i in 0..count {
-    value_at(f.first_values(count), i + 1) == value_at(f.first_values(more), i + 1)
-  }
 }

@@ -83,17 +83,9 @@ pub fn evaluate<A: Arithmetic>(arithmetic: A, product: Product, take start: A.Vi
   prove Base.identity.first_values(count) == identity_of(count)
   numerator =
     multiply_out(arithmetic, product, start, negative: false) else arithmetic.view(:identity)
-  prove every f: Values {
-    if is_covered and shows_or_none(arithmetic, given, f) {
-      arithmetic.shows(numerator, Values { items: product_of(f.items, above) })
-    }
-  }
 
   found = multiply_out(arithmetic, product, none, negative: true)
   proof laws.identity_changes_nothing(below)
-  prove if is_covered {
-    shows_or_none(arithmetic, none, Values { items: identity_of(count) })
-  }
 
   prove if is_covered { shows_or_none(arithmetic, found, Values { items: below }) }
   prove every f: Values {
@@ -140,9 +132,7 @@ fn multiply_out<A: Arithmetic>(
   }
 
   spec given = start
-  prove every f: Values { product_of(f.items, identity_of(f.items.size)) == f.items } by {
-    laws.identity_changes_nothing(f.items)
-  }
+  prove every f: Values { product_of(f.items, identity_of(f.items.size)) == f.items }
 
   var so_far = start
   for at, factor in product.factors {
@@ -161,7 +151,6 @@ fn multiply_out<A: Arithmetic>(
       side_of(product.factors[..at], negative, count),
       power_of(factor.base.first_values(count), exponent.magnitude.value()),
     )
-    prove side_of(product.factors[..at + 1], negative, count) == product_of(done, more)
     proof laws.identity_changes_nothing(more)
     prove every f: Values {
       if f.items.size == count {
@@ -188,7 +177,6 @@ fn power<A: Arithmetic>(arithmetic: A, base: Base, exponent: big.Nat) -> A.View 
 
   proof laws.low_powers(values)
   view = arithmetic.view(base)
-  prove exponent.value() / big.power(2, exponent.bit_length() - 1) == 1
   if exponent.bit_length() == 1 { return view }
   once = arithmetic.keep(view)
   var so_far = once
@@ -201,10 +189,7 @@ fn power<A: Arithmetic>(arithmetic: A, base: Base, exponent: big.Nat) -> A.View 
 
     spec half = exponent.value() / big.power(2, bit + 1)
     proof laws.divides_in_turn(exponent.value(), big.power(2, bit), 2)
-    prove half >= 0
-      and exponent.value() / big.power(2, bit) == 2 * half + Int(exponent.has_bit(bit))
     proof laws.exponents_add(values, half, half)
-    proof laws.next_power(values, 2 * half)
     so_far = arithmetic.keep(so_far)
     so_far = arithmetic.convolve(so_far, so_far)
     if exponent.has_bit(bit) { so_far = arithmetic.convolve(so_far, once) }

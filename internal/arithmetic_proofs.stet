@@ -18,14 +18,11 @@ proof fn sides_balance(factors: [Factor], count: Int) {
     laws.exchanges(f, x, below)
     if times < 0 {
       laws.exponents_add(base, times, -times)
-      laws.low_powers(base)
       laws.first_of_product(x, power_of(base, -times))
       laws.first_of_product(below, power_of(base, -times))
       laws.associates(product_of(f, x), below, power_of(base, -times))
       laws.cancels(product_of(f, below), x, power_of(base, -times))
     }
-  } else {
-    laws.identity_changes_nothing(identity_of(count))
   }
 }
 

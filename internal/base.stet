@@ -163,10 +163,7 @@ fn Base.at_by_prime_powers(self, n: Int) -> Number {
 pub fn Base.at_prime(self, prime: Int) -> Number {
   claim if is_prime(prime) and self is not :rough { result.value() == @value(prime) }
 
-  proof if is_prime(prime) {
-    square_power(prime, 1)
-    divisibility.parts_of_power(prime, 1)
-  }
+  proof if is_prime(prime) { square_power(prime, 1) }
 
   match self {
     :squares => Number(0)

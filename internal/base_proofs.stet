@@ -18,7 +18,6 @@ pub proof fn square_power(prime: Int, exponent: Int) {
 
   if exponent % 2 == 0 {
     power_of_sum(prime, exponent / 2, exponent / 2)
-    has_a_root(prime.power(exponent / 2))
   } else if is_square(n) {
     divisibility.parts_of_product(n.isqrt(), n.isqrt(), prime)
     divisibility.parts_of_power(prime, exponent)
@@ -39,7 +38,6 @@ proof fn squares_split(n: Int, prime: Int) {
     square_power(prime, exponent_in(n, prime))
     has_a_root(rid_of(n.isqrt(), prime))
   } else if is_square(power) and is_square(rest) {
-    prove n == power.isqrt() * rest.isqrt() * (power.isqrt() * rest.isqrt())
     has_a_root(power.isqrt() * rest.isqrt())
   }
 }
@@ -66,7 +64,6 @@ proof fn rule_splits(base: Base, n: Int, prime: Int) {
       divisibility.primes_are_apart(n, prime, least)
       divisibility.takes_apart(rest, least)
       prove rest % least == 0 and rest >= 2
-      divisibility.is_multiple(power, rest)
       divisibility.divides_on(least_divisor(rest, 2), rest, n)
       prove least_divisor(rest, 2) == least
       prove rid_of(rest, least) == rid_of(rid_of(n, least), prime)
@@ -83,11 +80,7 @@ pub proof fn value_splits(base: Base, n: Int, prime: Int) {
   claim 1 <= power <= n, base.value(n) == base.value(power) * base.value(rest), base.value(1) == 1
 
   divisibility.takes_apart(n, prime)
-  prove power <= n
-  if base is :power(exponent) {
-    power_of_product(power, rest, exponent)
-    prove every k in 0..exponent + 1 { Int(1).power(k) == 1 }
-  }
+  if base is :power(exponent) { power_of_product(power, rest, exponent) }
 
   if base is :squares { squares_split(n, prime) }
   if base is :prime_powers(_) { rule_splits(base, n, prime) }
@@ -103,8 +96,6 @@ pub proof fn splits(base: Base, count: Int, prime: Int) {
 
   claim splits_at(f, prime)
 
-  unfold splits_at(f, prime)
-  value_splits(base, 1, prime)
   prove every n in 1..count + 1 {
     value_at(f, n)
       == value_at(f, prime.power(exponent_in(n, prime))) * value_at(f, rid_of(n, prime))
@@ -155,10 +146,7 @@ pub proof fn closed_form(base: Base, n: Int) {
   claim if base is :exponential(ratio) { base.sum_to(n) == power_sums.powers_to(ratio, n) }
   claim if base is :table(table) { base.sum_to(n) == table.sum_to(n) }
 
-  if n >= 1 {
-    closed_form(base, n - 1)
-    prove n.isqrt() == (n - 1).isqrt() + Int(n.isqrt() * n.isqrt() == n)
-  }
+  if n >= 1 { closed_form(base, n - 1) }
 }
 
 pub proof fn sums_are_totals(base: Base, count: Int) {

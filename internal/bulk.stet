@@ -19,18 +19,12 @@ pub fn convolve(f: [Number], g: [Number]) -> List<Number> {
   var product: List<Number> = [f[0].mul(g[0])]
   product.reserve(f.size - 1)
   while product.size < f.size {
-    invariant every k in 0..product.size {
-      product[k].value() == product_at(exact(f), exact(g), k + 1)
-    }
-
     done = product.size
     for i, sum in proper_splits(f, g, done, min(done + block_size, f.size)) {
-      invariant product.size == done + i
       invariant every k in 0..product.size {
         product[k].value() == product_at(exact(f), exact(g), k + 1)
       }
 
-      proof pairs.whole_from_proper(exact(f), exact(g), done + i + 1)
       product.push(sum.add(f[0].mul(g[done + i])).add(f[done + i].mul(g[0])))
     }
   }
@@ -48,8 +42,6 @@ pub fn divide(h: [Number], g: [Number]) -> List<Number> {
   var quotient: List<Number> = [h[0].mul(g[0])]
   quotient.reserve(h.size - 1)
   while quotient.size < h.size {
-    invariant 1 <= quotient.size <= h.size and is_quotient(exact(quotient), exact(h), exact(g))
-
     spec known = quotient
 
     // A proper divisor is at most half its number, so up to `2 * done` they're all known.

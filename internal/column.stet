@@ -96,15 +96,7 @@ inline fn fill_block_by(
     }
   }
 
-  for i in 0..cells.size {
-    invariant every k in start..start + i {
-      if item(k) returns number {
-        decoded(cells[k - start], spill, k - start) == number.value()
-      }
-    }
-
-    store(edit cells, edit spill, i, item(start + i))
-  }
+  for i in 0..cells.size { store(edit cells, edit spill, i, item(start + i)) }
 }
 
 // Fills the blocks of a column that begin at `start`.
@@ -216,8 +208,6 @@ pub fn View.sum(self, start: Int, end: Int) -> Number {
 
   var small: i128 = 0, large = Number(0)
   for i, cell in @cells[start..end] {
-    invariant small + large.value() == total_to(@items(), start + i) - total_to(@items(), start)
-
     if cell != spilled { small += cell } else { large = large.add(@at(start + i)) }
   }
 
@@ -243,11 +233,6 @@ pub fn Column.accumulate(edit self) {
     }
 
     edit chunk = cells.chunk_up_to(block, block_size)
-    spec here = block_items(chunk, spills[block])
-    prove every k in 0..here.size + 1 {
-      total_to(items, block * block_size + k)
-        == total_to(items, block * block_size) + total_to(here, k)
-    }
 
     accumulate_block(edit chunk, edit spills[block], before[block])
   })
@@ -263,16 +248,7 @@ fn Column.totals_before_blocks(self) -> List<Number> {
     @sum(max(block - 1, 0) * block_size, block * block_size)
   })
 
-  spec sums = before
-  for block in 1..before.size {
-    invariant before.size == sums.size
-    invariant every k in 0..before.size {
-      before[k].value()
-        == if k < block { total_to(@items(), k * block_size) } else { sums[k].value() }
-    }
-
-    before[block] = before[block].add(before[block - 1])
-  }
+  for block in 1..before.size { before[block] = before[block].add(before[block - 1]) }
 
   before
 }
@@ -295,16 +271,12 @@ fn accumulate_block(edit cells: [Int], edit spill: List<Number>, before: Number)
   items = spill.take()
   var sum = before, done = 0
   if items.is_empty() and sum.to_int() is some(start) {
-    prove given == cells
     done = accumulate_ints(edit cells, start)
     if done > 0 { sum = Number(cells[done - 1]) }
   }
 
   for i in done..cells.size {
     invariant sum.value() == before.value() + total_to(given, i)
-    invariant every k in 0..i {
-      decoded(cells[k], spill, k) == before.value() + total_to(given, k + 1)
-    }
 
     invariant every k in i..cells.size { cells[k] == (old cells)[k] }
 
@@ -324,13 +296,6 @@ fn accumulate_ints(edit cells: [Int], start: Int) -> Int {
 
   var sum = start
   for i, edit cell in cells {
-    invariant sum == start + total_to(old cells, i)
-    invariant every k in 0..i {
-      cells[k] != spilled and cells[k] == start + total_to(old cells, k + 1)
-    }
-
-    invariant every k in i..cells.size { cells[k] == (old cells)[k] }
-
     sum = sum.checked_add(cell) else return i
     if sum == spilled { return i }
     cell = sum

@@ -10,10 +10,6 @@ pub proof fn is_multiple(times: Int, divisor: Int) {
 pub proof fn divides_on(a: Int, b: Int, c: Int) {
   require a >= 1, b >= 1, b % a == 0, c % b == 0
   claim c % a == 0
-
-  prove c == c / b * (b / a) * a
-
-  is_multiple(c / b * (b / a), a)
 }
 
 // Euclid's lemma.
@@ -23,13 +19,10 @@ pub proof fn prime_divides_one(prime: Int, a: Int, b: Int) {
   claim a % prime == 0 or b % prime == 0
 
   if a >= prime {
-    prove a % prime * b == (a * b / prime - a / prime * b) * prime
-    is_multiple(a * b / prime - a / prime * b, prime)
     prime_divides_one(prime, a % prime, b)
   } else if a >= 2 {
-    prove prime % a != 0
+    // The prime's remainder by a is smaller than a, isn't 0, and has the same property.
     prove prime % a * b == (b - prime / a * (a * b / prime)) * prime
-    is_multiple(b - prime / a * (a * b / prime), prime)
     prime_divides_one(prime, prime % a, b)
   }
 }
@@ -48,11 +41,7 @@ pub proof fn puts_together(rest: Int, prime: Int, exponent: Int) {
   claim exponent_in(rest * prime.power(exponent), prime) == exponent
   claim rid_of(rest * prime.power(exponent), prime) == rest
 
-  if exponent >= 1 {
-    puts_together(rest, prime, exponent - 1)
-    prove rest * prime.power(exponent) == rest * prime.power(exponent - 1) * prime
-    is_multiple(rest * prime.power(exponent - 1), prime)
-  }
+  if exponent >= 1 { puts_together(rest, prime, exponent - 1) }
 }
 
 pub proof fn parts_of_product(a: Int, b: Int, prime: Int) {
@@ -64,10 +53,8 @@ pub proof fn parts_of_product(a: Int, b: Int, prime: Int) {
   claim exponent_in(a * b, prime) == exponent, rid_of(a * b, prime) == rest
 
   takes_apart(a, prime)
-  takes_apart(b, prime)
   if rest % prime == 0 { prime_divides_one(prime, rid_of(a, prime), rid_of(b, prime)) }
   power_of_sum(prime, exponent_in(a, prime), exponent_in(b, prime))
-  prove a * b == rest * prime.power(exponent)
   puts_together(rest, prime, exponent)
 }
 
@@ -78,7 +65,6 @@ pub proof fn other_prime_misses(prime: Int, other: Int, exponent: Int) {
 
   if exponent >= 1 {
     other_prime_misses(prime, other, exponent - 1)
-    prove other % prime != 0
     if other.power(exponent) % prime == 0 {
       prime_divides_one(prime, other, other.power(exponent - 1))
     }
@@ -88,10 +74,6 @@ pub proof fn other_prime_misses(prime: Int, other: Int, exponent: Int) {
 pub proof fn least_is_prime(n: Int) {
   require n >= 2
   claim is_prime(least_divisor(n, 2))
-
-  prove every d in 2..least_divisor(n, 2) { least_divisor(n, 2) % d != 0 } by {
-    divides_on(d, least_divisor(n, 2), n)
-  }
 }
 
 pub proof fn parts_of_power(prime: Int, exponent: Int) {
@@ -104,8 +86,6 @@ pub proof fn parts_of_power(prime: Int, exponent: Int) {
 
   puts_together(1, prime, exponent)
   if exponent >= 1 {
-    prove n >= prime
-    least_is_prime(n)
     if least_divisor(n, 2) != prime { other_prime_misses(least_divisor(n, 2), prime, exponent) }
   }
 }

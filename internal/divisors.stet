@@ -70,16 +70,10 @@ pub fn list(parts: [PrimePower]) -> List<Int> {
     invariant every k in 0..divisors.size { divisors[k] == point(parts[..at], k) }
 
     spec size = divisors.size
-    prove every k in 0..size { divisors[k] == point(parts[..at + 1], k) } by {
-      indexes.digits(k, 0, size)
-    }
 
     for i in 0..divisors.size * part.exponent {
       invariant divisors.size == size + i
-      invariant every k in 0..divisors.size { divisors[k] == point(parts[..at + 1], k) }
 
-      proof indexes.digits(i % size, i / size + 1, size)
-      prove point(parts[..at + 1], size + i) == point(parts[..at + 1], i) * part.prime
       divisors.push(divisors[i] * part.prime)
     }
   }
@@ -104,7 +98,6 @@ pub fn convolve(parts: [PrimePower], f: [Number], g: [Number]) -> List<Number> {
 
   var product = List.filled(f.size, Number(0))
   for a, weight in f {
-    invariant product.size == f.size
     invariant every c in 0..f.size {
       product[c].value() == terms_before(parts, exact(f), exact(g), c, a)
     }
@@ -132,7 +125,6 @@ pub fn divide(parts: [PrimePower], h: [Number], g: [Number]) -> List<Number> {
 
   var values = copy h
   for a in 0..h.size {
-    invariant values.size == h.size
     invariant every c in 0..h.size {
       values[c].value()
         == if c < a {
@@ -192,12 +184,6 @@ inline fn add_multiples(
 
     values[a + b] = values[a + b].add(weight.mul(g[b]))
   }
-
-  prove every c in 0..values.size {
-    if fit(parts, a, c - a) { rank_of(parts, a, c - a) < partner_count(parts, a) }
-  } by {
-    rank_finds(parts, a, c - a)
-  }
 }
 
 // Returns the indexes of the divisors whose product with the one at `index` is a divisor too.
@@ -211,18 +197,13 @@ fn partners(parts: [PrimePower], index: Int) -> List<Int> {
     invariant every k in 0..found.size { found[k] == partner(parts[..at], index, k) }
 
     spec size = found.size
-    prove every k in 0..size { found[k] == partner(parts[..at + 1], index, k) } by {
-      indexes.digits(k, 0, size)
-    }
 
     spare = part.exponent - index / stride % (part.exponent + 1)
-    prove spare == spare_of(parts[..at + 1], index)
     for i in 0..found.size * spare {
       invariant found.size == size + i
       invariant every k in 0..found.size { found[k] == partner(parts[..at + 1], index, k) }
 
       proof indexes.digits(i % size, i / size + 1, size)
-      prove partner(parts[..at + 1], index, size + i) == partner(parts[..at + 1], index, i) + stride
       found.push(found[i] + stride)
     }
 

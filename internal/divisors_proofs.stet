@@ -38,8 +38,6 @@ proof fn partner_fits(parts: [PrimePower], a: Int, rank: Int) {
     spec (low, high) = (rank % partner_count(rest, a), rank / partner_count(rest, a))
     partner_fits(rest, a, low)
     indexes.digits(partner(rest, a, low), high, count_of(rest))
-    prove high <= spare_of(parts, a) <= last.exponent
-    mul_monotonic(high, last.exponent, count_of(rest))
   }
 }
 
@@ -55,8 +53,6 @@ proof fn rank_finds(parts: [PrimePower], a: Int, b: Int) {
     spec rest = parts[..parts.size - 1]
     spec (low, high) = (b % count_of(rest), b / count_of(rest))
     rank_finds(rest, a, low)
-    indexes.digits(rank_of(rest, a, low), high, partner_count(rest, a))
-    mul_monotonic(high, spare_of(parts, a), partner_count(rest, a))
   }
 }
 
@@ -98,10 +94,7 @@ proof fn one_more_index(parts: [PrimePower], f: [Int], g: [Int], n: Int, last: I
   if last >= 1 {
     one_more_index(parts, f, g, n, last - 1, a)
     indexes.index_undoes_point(parts, a)
-    if n % last == 0 {
-      divisibility.divides_on(last, n, multiplied(parts))
-      indexes.point_undoes_index(parts, last)
-    }
+    if n % last == 0 { indexes.point_undoes_index(parts, last) }
   }
 }
 
@@ -113,10 +106,7 @@ proof fn none_or_all(parts: [PrimePower], f: [Int], g: [Int], n: Int, last: Int)
 
   if last >= 1 {
     none_or_all(parts, f, g, n, last - 1)
-    if n % last == 0 {
-      divisibility.divides_on(last, n, multiplied(parts))
-      indexes.point_undoes_index(parts, last)
-    }
+    if n % last == 0 { indexes.point_undoes_index(parts, last) }
   }
 }
 
@@ -142,9 +132,6 @@ proof fn terms_are_splits(
     terms_are_splits(parts, f_view, g_view, f, g, c, end - 1)
     one_more_index(parts, f, g, n, n, end - 1)
     indexes.fit_is_dividing(parts, end - 1, c)
-    prove if n % point(parts, end - 1) == 0 { point(parts, end - 1) <= n }
-  } else {
-    none_or_all(parts, f, g, n, n)
   }
 }
 
@@ -161,7 +148,6 @@ proof fn terms_are_the_product(
       == value_at(product_of(f, g), point(parts, c))
   } by {
     indexes.point_divides(parts, c)
-    prove point(parts, c) <= f.size
     terms_are_splits(parts, f_view, g_view, f, g, c, f_view.size)
     none_or_all(parts, f, g, point(parts, c), point(parts, c))
   }
@@ -193,7 +179,6 @@ proof fn solved_in_turn(parts: [PrimePower], h: [Int], g: [Int], count: Int, a: 
 
   claim all[a] == (value_at(h, a + 1) - terms_before(parts, all, g, a, a)) * value_at(g, 1)
 
-  unfold solved(parts, h, g, count)
   same_terms(parts, all, solved(parts, h, g, count - 1), g, a, a)
   if a < count - 1 { solved_in_turn(parts, h, g, count - 1, a) }
 }
@@ -213,8 +198,6 @@ proof fn only_one_solution(parts: [PrimePower], q: [Int], h: [Int], g: [Int], en
     prove every later in end..q.size + 1 {
       terms_before(parts, q, g, c, later) == terms_before(parts, q, g, c, end)
     }
-
-    prove h[c] == terms_before(parts, q, g, c, c) + q[c] * value_at(g, 1)
   }
 }
 

@@ -57,15 +57,6 @@ spec fn is_zero_to(f: [Int], root: Int) -> Bool {
   every x in 1..root + 1 { value_at(f, x) == 0 }
 }
 
-proof fn product_stays_zero(f: [Int], g: [Int], root: Int) {
-  require is_zero_to(f, root)
-  claim is_zero_to(product_of(f, g), root)
-
-  prove every x in 1..root + 1 { value_at(product_of(f, g), x) == 0 } by {
-    prove every last in 0..x + 1 { splits_up_to(f, g, x, last) == 0 }
-  }
-}
-
 // Two numbers above the root have a product above n.
 proof fn tails_never_meet(f: [Int], g: [Int], n: Int, root: Int) {
   require root >= 0,
@@ -107,7 +98,6 @@ pub proof fn from_heads(q: [Int], d: [Int], c: [Int], root: Int) {
   // Dividing the excess by d gives the tail back, and only the head of c matters for that.
   laws.cancels(tail, d, c)
   laws.commutes(c, excess)
-  product_stays_zero(tail, d, root)
   tails_never_meet(minus(c, c_head), excess, n, root)
   distributes(c, c_head, excess)
   totals_subtract(product_of(c, excess), product_of(c_head, excess), n)

@@ -154,13 +154,10 @@ fn can_add_in_floats(values: [Int], n: Int, after: Int, last: Int) -> Bool {
   steps = (last - after) / lanes + 1
   gain = values.sum(value => value.abs()) + 32
   largest = n / (after + 1)
-  prove gain - 32 == values.sum(value => max(value, -value))
   prove gain >= 32
   prove every x in after + 1..last + 1 {
     0 <= n / x <= largest
       and (last - after).ceil_div(lanes) * (n / x) * (gain - 32) <= steps * largest * gain
-  } by {
-    prove 0 <= (last - after).ceil_div(lanes) * (n / x) <= steps * largest
   }
 
   can_divide_in_floats(n, after + 1) and (i128(largest) + 1) * steps * gain < 1 << 51

@@ -54,13 +54,6 @@ proof fn top_digit(index: Int, base: Int, limit: Int) {
   claim index % (base * limit) / base == index / base % limit
   claim index % (base * limit) % base == index % base
   claim (index < base * limit) == (index / base < limit)
-
-  prove index
-    == base * limit * (index / base / limit) + base * (index / base % limit) + index % base
-  prove 0 <= base * (index / base % limit) <= base * (limit - 1)
-
-  digits(index % base + base * (index / base % limit), index / base / limit, base * limit)
-  digits(index % base, index / base % limit, base)
 }
 
 pub proof fn prime_is_new(parts: [PrimePower], prime: Int) {
@@ -104,11 +97,7 @@ pub proof fn point_divides(parts: [PrimePower], index: Int) {
     spec rest = parts[..parts.size - 1]
     spec (low, high) = (index % count_of(rest), index / count_of(rest))
     point_divides(rest, low)
-    top_digit(index, count_of(rest), last.exponent + 1)
     power_of_sum(last.prime, high, last.exponent - high)
-    spec other = multiplied(rest) / point(rest, low) * last.prime.power(last.exponent - high)
-    prove multiplied(parts) == other * point(parts, index)
-    is_multiple(other, point(parts, index))
   }
 }
 
@@ -125,7 +114,6 @@ proof fn last_in_point(parts: [PrimePower], index: Int) {
   spec (prime, low) = (parts[parts.size - 1].prime, point(rest, index % count_of(rest)))
   prime_is_new(rest, prime)
   point_divides(rest, index % count_of(rest))
-  if low % prime == 0 { divisibility.divides_on(prime, low, multiplied(rest)) }
   puts_together(low, prime, index / count_of(rest))
 }
 
@@ -151,10 +139,7 @@ pub proof fn point_undoes_index(parts: [PrimePower], divisor: Int) {
     spec rest = parts[..parts.size - 1]
     spec (low, high) = (rid_of(divisor, last.prime), exponent_in(divisor, last.prime))
     share_the_last(parts, multiplied(parts) / divisor, divisor)
-    is_multiple(rid_of(multiplied(parts) / divisor, last.prime), low)
     point_undoes_index(rest, low)
-    digits(index_of(rest, low), high, count_of(rest))
-    top_digit(index_of(parts, divisor), count_of(rest), last.exponent + 1)
     takes_apart(divisor, last.prime)
   }
 }
@@ -185,7 +170,6 @@ proof fn fit_multiplies(parts: [PrimePower], a: Int, b: Int) {
     spec base = count_of(rest)
     fit_multiplies(rest, a, b % base)
     top_digit(a, base, last.exponent + 1)
-    prove own + b == own % base + b % base + (own / base + b / base) * base
     digits(own % base + b % base, own / base + b / base, base)
     top_digit(own + b, base, last.exponent + 1)
     power_of_sum(last.prime, own / base, b / base)
@@ -226,17 +210,13 @@ pub proof fn fit_is_dividing(parts: [PrimePower], a: Int, c: Int) {
   prove a % count_of(parts) == a
   if fit(parts, a, c - a) {
     fit_multiplies(parts, a, c - a)
-    is_multiple(point(parts, c - a), point(parts, a))
   } else if divides {
     spec other = point(parts, c) / point(parts, a)
     point_divides(parts, c)
-    is_multiple(point(parts, a), other)
-    divisibility.divides_on(other, point(parts, c), multiplied(parts))
     point_undoes_index(parts, other)
     factors_fit(parts, a, index_of(parts, other))
     indexes_add(parts, point(parts, a), other)
     index_undoes_point(parts, a)
-    index_undoes_point(parts, c)
   }
 }
 
@@ -249,7 +229,6 @@ pub proof fn ends(parts: [PrimePower], a: Int) {
   if parts.last() is some(last) {
     spec rest = parts[..parts.size - 1]
     ends(rest, a)
-    digits(count_of(rest) - 1, last.exponent, count_of(rest))
   }
 }
 
@@ -265,5 +244,4 @@ pub proof fn next_part(parts: [PrimePower], at: Int) {
 
   prime_is_new(parts[..at], parts[at].prime)
   puts_together(multiplied(parts[..at]), parts[at].prime, parts[at].exponent)
-  prove every end in at + 1..parts.size + 1 { so_far <= multiplied(parts[..end]) }
 }

@@ -68,11 +68,6 @@ proof fn rows_gain_splits(f: [Int], g: [Int], weights: [Int], n: Int, last: Int)
   if last >= 1 {
     rows_gain_splits(f, g, weights, n, last - 1)
     quotient_steps(n, last)
-    if n % last == 0 {
-      prove weighted_row(g, weights, last, n / last)
-        == weighted_row(g, weights, last, (n - 1) / last)
-          + value_at(g, n / last) * value_at(weights, n)
-    }
   }
 }
 
@@ -84,7 +79,6 @@ proof fn product_by_rows(f: [Int], g: [Int], weights: [Int], n: Int) {
   if n >= 1 {
     product_by_rows(f, g, weights, n - 1)
     rows_gain_splits(f, g, weights, n, n)
-    prove (n - 1) / n == 0
   }
 }
 
@@ -104,11 +98,6 @@ pub proof fn divides_in_turn(n: Int, a: Int, b: Int) {
   require n >= 0, a >= 1, b >= 1
   claim n / (a * b) == n / a / b
   claim (n % (a * b) == 0) == (n % a == 0 and n / a % b == 0)
-
-  prove n == a * b * (n / a / b) + a * (n / a % b) + n % a
-  prove 0 <= a * (n / a % b) <= a * (b - 1)
-  prove n / (a * b) == n / a / b
-  prove n % (a * b) == a * (n / a % b) + n % a
 }
 
 proof fn mirrored_row(g: [Int], h: [Int], n: Int, a: Int, last: Int) {
@@ -120,7 +109,6 @@ proof fn mirrored_row(g: [Int], h: [Int], n: Int, a: Int, last: Int) {
   if last >= 1 {
     mirrored_row(g, h, n, a, last - 1)
     divides_in_turn(n, a, last)
-    prove 1 <= a * last <= n
   }
 }
 
@@ -132,7 +120,6 @@ proof fn mirrored_rows(f: [Int], g: [Int], h: [Int], n: Int, last: Int) {
   if last >= 1 {
     mirrored_rows(f, g, h, n, last - 1)
     mirrored_row(g, h, n, last, n / last)
-    prove 1 <= n / last <= n
   }
 }
 
@@ -155,7 +142,6 @@ pub proof fn exchanges(f: [Int], g: [Int], h: [Int]) {
   claim product_of(product_of(f, g), h) == product_of(product_of(f, h), g)
 
   associates(f, g, h)
-  associates(f, h, g)
   commutes(g, h)
 }
 
@@ -166,7 +152,6 @@ pub proof fn regroups(a: [Int], b: [Int], c: [Int], d: [Int]) {
 
   associates(product_of(a, b), c, d)
   exchanges(a, b, c)
-  associates(product_of(a, c), b, d)
 }
 
 pub proof fn first_of_product(f: [Int], g: [Int]) {
@@ -179,9 +164,6 @@ pub proof fn quotient_undoes(h: [Int], g: [Int]) {
   claim product_of(quotient(h, g, h.size), g) == h
 
   pairs.quotient_is_right(h, g, h.size)
-  prove every i in 0..h.size { product_of(quotient(h, g, h.size), g)[i] == h[i] } by {
-    prove product_at(quotient(h, g, h.size), g, i + 1) == value_at(h, i + 1)
-  }
 }
 
 pub proof fn quotient_is_unique(f: [Int], g: [Int]) {
@@ -217,10 +199,7 @@ pub proof fn next_power(f: [Int], times: Int) {
   require has_power(f, times)
   claim power_of(f, times + 1) == product_of(power_of(f, times), f)
 
-  if times >= 0 {
-    unfold power_of(f, times + 1)
-  } else {
-    unfold power_of(f, times)
+  if times < 0 {
     inverse_cancels(f)
     cancels(power_of(f, times + 1), inverse_of(f), f)
   }
@@ -230,7 +209,6 @@ pub proof fn previous_power(f: [Int], times: Int) {
   require is_invertible(f)
   claim power_of(f, times - 1) == product_of(power_of(f, times), inverse_of(f))
 
-  next_power(f, times - 1)
   inverse_cancels(f)
   cancels(power_of(f, times - 1), f, inverse_of(f))
 }
@@ -238,8 +216,6 @@ pub proof fn previous_power(f: [Int], times: Int) {
 pub proof fn low_powers(f: [Int]) {
   claim power_of(f, 0) == identity_of(f.size), power_of(f, 1) == f
 
-  unfold power_of(f, 0)
-  next_power(f, 0)
   identity_changes_nothing(f)
 }
 
@@ -249,17 +225,14 @@ pub proof fn exponents_add(f: [Int], a: Int, b: Int) {
   claim product_of(power_of(f, a), power_of(f, b)) == power_of(f, a + b)
 
   if b == 0 {
-    low_powers(f)
     identity_changes_nothing(power_of(f, a))
   } else if b > 0 {
     exponents_add(f, a, b - 1)
     next_power(f, b - 1)
-    next_power(f, a + b - 1)
     associates(power_of(f, a), power_of(f, b - 1), f)
   } else {
     exponents_add(f, a, b + 1)
     previous_power(f, b + 1)
-    previous_power(f, a + b + 1)
     associates(power_of(f, a), power_of(f, b + 1), inverse_of(f))
   }
 }
@@ -268,7 +241,6 @@ pub proof fn first_of_power(f: [Int], times: Int) {
   require times >= 1, is_invertible(power_of(f, times))
   claim is_invertible(f)
 
-  next_power(f, times - 1)
   first_of_product(power_of(f, times - 1), f)
 }
 
@@ -290,8 +262,6 @@ pub proof fn powers_agree(f: [Int], long: [Int], times: Int) {
   decreases max(times, -times)
   claim agree(power_of(f, times), power_of(long, times), f.size)
 
-  unfold power_of(f, times)
-  unfold power_of(long, times)
   if times > 0 {
     powers_agree(f, long, times - 1)
     products_agree(power_of(f, times - 1), f, power_of(long, times - 1), long)
@@ -313,8 +283,6 @@ pub proof fn product_agrees(found: [Int], f: [Int], g: [Int], long_f: [Int], lon
   require found.size <= long_f.size, agree(f, long_f, found.size), agree(g, long_g, found.size)
   require every i in 0..found.size { found[i] == product_at(f, g, i + 1) }
   claim agree(found, product_of(long_f, long_g), found.size)
-
-  pairs.same_start(f, g, long_f, long_g, found.size)
 }
 
 pub proof fn totals_agree(f: [Int], g: [Int], count: Int) {

@@ -101,10 +101,7 @@ pub fn Recipe.new(product: Product, count: Size) -> Recipe {
   // The factors that are sure to be multiplicative are sieved together, whatever the others are.
   (sure, others) = product.split_off_multiplicative()
   start = Recipe.of_multiplicative(sure, count)
-  proof if sure.factors.size == 1 {
-    laws.low_powers(sure.factors[0].base.first_values(count))
-    laws.identity_changes_nothing(sure.factors[0].base.first_values(count))
-  }
+  proof if sure.factors.size == 1 { laws.low_powers(sure.factors[0].base.first_values(count)) }
 
   prove if needs_no_sieve(product) {
     arithmetic.shows_or_none(Recipes { count }, start, Values { items: sure.first_values(count) })
@@ -145,8 +142,6 @@ Recipes is Arithmetic {
           }
         }
       }
-    } by {
-      pairs.same_start(left.items(), right.items(), a.items, b.items, @count)
     }
 
     :convolution(Convolution { f: left, g: right })

@@ -49,7 +49,6 @@ pub inline fn Modulus.mul(self, a: Int, b: Int) -> Int {
   spec gap = Int(x.mul_high(y)) - Int(multiple.mul_high(u64(@n)))
   prove gap * (1 << 64) == Int(x) * Int(y) - Int(multiple) * @n
   prove if 0 <= a < @n and 0 <= b < @n { -@n < gap < @n }
-  proof divisibility.is_multiple(-Int(multiple), @n)
   proof divisibility.is_multiple((1 << 64) - Int(multiple), @n)
   @lift(Int.wrap(x.mul_high(y) -% multiple.mul_high(u64.wrap(@n))))
 }
@@ -59,7 +58,6 @@ pub proof fn inverse_undoes(x: u64, n: u64, inverse: u64) {
   claim x *% inverse *% n == x, x *% n *% inverse == x
 
   undoes(x, inverse, n)
-  undoes(x, n, inverse)
 }
 
 proof fn undoes(x: Int, a: Int, b: Int) {
@@ -68,11 +66,6 @@ proof fn undoes(x: Int, a: Int, b: Int) {
   require 0 <= x < word, a >= 0, b >= 0, a * b % word == 1
 
   claim x * a % word * b % word == x
-
-  spec times = x * (a * b / word) - x * a / word * b
-  prove x * a % word * b == x * (a * b) - x * a / word * b * word
-  prove x * (a * b) == x + x * (a * b / word) * word
-  prove x * a % word * b == x + times * word
 }
 
 // Adds n to a negative number, with no branch to mispredict.

@@ -77,7 +77,6 @@ proof fn only_one_split(f: [Int], prime: Int, n: Int, last: Int) {
     } else if n % last == 0 {
       parts_of_product(last, n / last, prime)
       takes_apart(last, prime)
-      prove not (is_on(:powers, last, prime) and is_on(:others, n / last, prime))
     }
   }
 }
@@ -86,18 +85,12 @@ proof fn splitting_is_rejoining(f: [Int], prime: Int) {
   require is_prime(prime)
   claim splits_at(f, prime) == (value_at(f, 1) == 1 and rejoined(f, prime) == f)
 
-  unfold splits_at(f, prime)
   prove every n in 1..f.size + 1 {
     rejoined(f, prime)[n - 1]
       == value_at(f, prime.power(exponent_in(n, prime))) * value_at(f, rid_of(n, prime))
   } by {
     only_one_split(f, prime, n, n)
     takes_apart(n, prime)
-    prove prime.power(exponent_in(n, prime)) <= n
-  }
-
-  if splits_at(f, prime) {
-    prove every i in 0..f.size { rejoined(f, prime)[i] == value_at(f, i + 1) }
   }
 }
 
@@ -118,12 +111,6 @@ proof fn rejoined_product(f: [Int], g: [Int], prime: Int) {
 pub proof fn identity_splits(count: Int, prime: Int) {
   require is_prime(prime), count >= 1
   claim splits_at(identity_of(count), prime)
-
-  prove part_on(:powers, identity_of(count), prime) == identity_of(count)
-  prove part_on(:others, identity_of(count), prime) == identity_of(count)
-
-  laws.identity_changes_nothing(identity_of(count))
-  splitting_is_rejoining(identity_of(count), prime)
 }
 
 pub proof fn product_splits(f: [Int], g: [Int], prime: Int) {
@@ -131,8 +118,6 @@ pub proof fn product_splits(f: [Int], g: [Int], prime: Int) {
   claim splits_at(product_of(f, g), prime)
 
   splitting_is_rejoining(f, prime)
-  splitting_is_rejoining(g, prime)
-  splitting_is_rejoining(product_of(f, g), prime)
   rejoined_product(f, g, prime)
   laws.first_of_product(f, g)
 }
@@ -146,9 +131,7 @@ proof fn inverse_splits(f: [Int], prime: Int) {
   laws.first_of_product(inverse_of(f), f)
   rejoined_product(inverse_of(f), f, prime)
   identity_splits(f.size, prime)
-  splitting_is_rejoining(identity_of(f.size), prime)
   laws.quotient_is_unique(rejoined(inverse_of(f), prime), f)
-  splitting_is_rejoining(inverse_of(f), prime)
 }
 
 pub proof fn power_splits(f: [Int], times: Int, prime: Int) {
@@ -156,16 +139,12 @@ pub proof fn power_splits(f: [Int], times: Int, prime: Int) {
   decreases max(times, -times)
   claim splits_at(power_of(f, times), prime)
 
-  unfold power_of(f, times)
-  if times == 0 {
-    identity_splits(f.size, prime)
-  } else if times > 0 {
+  if times > 0 {
     power_splits(f, times - 1, prime)
     product_splits(power_of(f, times - 1), f, prime)
-  } else {
+  } else if times < 0 {
     power_splits(f, times + 1, prime)
     inverse_splits(f, prime)
-    product_splits(power_of(f, times + 1), inverse_of(f), prime)
   }
 }
 
@@ -176,8 +155,6 @@ pub proof fn product_at_prime(f: [Int], g: [Int], prime: Int) {
   claim value_at(product_of(f, g), 1) == 1
 
   prove every last in 1..prime { splits_up_to(f, g, prime, last) == value_at(g, prime) }
-
-  laws.first_of_product(f, g)
 }
 
 pub proof fn power_at_prime(f: [Int], times: Int, prime: Int) {
@@ -186,13 +163,10 @@ pub proof fn power_at_prime(f: [Int], times: Int, prime: Int) {
   claim value_at(power_of(f, times), prime) == times * value_at(f, prime)
   claim value_at(power_of(f, times), 1) == 1
 
-  if times == 0 {
-    laws.low_powers(f)
-  } else {
+  if times != 0 {
     spec lower = if times > 0 { times - 1 } else { times }
     power_at_prime(f, if times > 0 { times - 1 } else { times + 1 }, prime)
     laws.next_power(f, lower)
-    laws.first_of_product(power_of(f, lower), f)
     product_at_prime(power_of(f, lower), f, prime)
   }
 }

@@ -157,7 +157,6 @@ pub fn Number.pow(self, exponent: Int) -> Number {
   claim result.value() == @value().power(exponent)
 
   var power = Number(1)
-  prove exponent >> exponent.bit_width() == 0
   for bit in reverse 0..exponent.bit_width() {
     invariant power.value() == @value().power(exponent >> bit)
 

@@ -179,7 +179,6 @@ fn terms_before_blocks(cells: [Int], blocks: Size) -> List<Int> {
       bounds[k] == terms_in(cells, min(k * block_size, cells.size))
     }
 
-    proof terms_between(cells, block * block_size, min((block + 1) * block_size, cells.size))
     bounds.push(bounds[block] + count)
   }
 
@@ -210,7 +209,6 @@ inline fn find_terms(edit places: [u32], cells: [Int], start: Int) {
   var x = start, found = 0
   while found < places.size {
     invariant 0 <= found <= places.size and terms_in(cells, x) == terms_in(cells, start) + found
-    invariant every k in 0..found { is_place(cells, terms_in(cells, start) + k, places[k]) }
 
     places[found] = u32(x + 1)
     found += Int(cells[x] != 0)

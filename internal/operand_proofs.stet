@@ -15,14 +15,6 @@ spec fn is_place(cells: [Int], term: Int, x: Int) -> Bool {
   value_at(cells, x) != 0 and terms_in(cells, x - 1) == term
 }
 
-proof fn terms_between(cells: [Int], start: Int, end: Int) {
-  require 0 <= start <= end <= cells.size
-  decreases end
-  claim terms_in(cells, end) == terms_in(cells, start) + cells[start..end].count(cell => cell != 0)
-
-  if end > start { terms_between(cells, start, end - 1) }
-}
-
 // The sum of `f(x) * weights(x)` for each x up to `last`.
 pub spec fn Operand.weighted_to(self, weights: [Int], last: Int) -> Int {
   decreases last
@@ -77,7 +69,6 @@ pub proof fn terms_are_enough(f: Operand, weights: [Int], x: Int) {
     if counted(f.counts, x) > counted(f.counts, x - 1) {
       places_up_to(f, x)
       places_up_to(f, x - 1)
-      prove f.places[counted(f.counts, x) - 1] == x
     }
   }
 }

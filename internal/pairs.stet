@@ -71,10 +71,7 @@ pub proof fn same_proper_splits(f: [Int], other: [Int], g: [Int], n: Int, last: 
   decreases last
   claim splits_up_to(f, g, n, last) == splits_up_to(other, g, n, last)
 
-  if last >= 1 {
-    prove if n % last == 0 { last <= n / 2 }
-    same_proper_splits(f, other, g, n, last - 1)
-  }
+  if last >= 1 { same_proper_splits(f, other, g, n, last - 1) }
 }
 
 pub proof fn quotient_grows(quotient: [Int], next: Int, h: [Int], g: [Int]) {
@@ -86,9 +83,7 @@ pub proof fn quotient_grows(quotient: [Int], next: Int, h: [Int], g: [Int]) {
   claim is_quotient(quotient + [next], h, g)
 
   // The new value is in none of the earlier sums, and in just one term of its own.
-  prove every m in 1..n + 1 { product_at(quotient + [next], g, m) == value_at(h, m) } by {
-    same_proper_splits(quotient, quotient + [next], g, m, m - 1)
-  }
+  prove every m in 1..n + 1 { product_at(quotient + [next], g, m) == value_at(h, m) }
 }
 
 // The terms of the splits of n whose smaller factor is from `least`, which is 1 or 2, to `last`.
@@ -105,12 +100,7 @@ pub proof fn root_is_far_enough(f: [Int], g: [Int], n: Int, least: Int, root: In
   require 1 <= least <= 2, n >= least, root >= 1, (root + 1) * (root + 1) > n
   claim between(f, g, n, least, root) == all_from(f, g, n, least)
 
-  if n >= 2 {
-    pairs_are_proper(f, g, n, root)
-    whole_from_proper(f, g, n)
-  } else {
-    prove every last in 0..root + 1 { pairs_up_to(f, g, n, last) == 0 }
-  }
+  if n >= 2 { pairs_are_proper(f, g, n, root) }
 }
 
 pub proof fn quotient_is_right(h: [Int], g: [Int], count: Int) {
@@ -119,7 +109,6 @@ pub proof fn quotient_is_right(h: [Int], g: [Int], count: Int) {
   claim is_quotient(quotient(h, g, count), h, g)
 
   if count >= 1 {
-    unfold quotient(h, g, count)
     quotient_is_right(h, g, count - 1)
     if count >= 2 {
       quotient_grows(quotient(h, g, count - 1), quotient_at(h, g, count), h, g)
@@ -131,10 +120,7 @@ pub proof fn quotient_has_its_values(h: [Int], g: [Int], count: Int) {
   decreases count
   claim every i in 0..count { quotient(h, g, count)[i] == quotient_at(h, g, i + 1) }
 
-  if count >= 1 {
-    unfold quotient(h, g, count)
-    quotient_has_its_values(h, g, count - 1)
-  }
+  if count >= 1 { quotient_has_its_values(h, g, count - 1) }
 }
 
 // A quotient's value at n follows from those up to half of n.
@@ -143,7 +129,6 @@ pub proof fn quotient_from_half(known: [Int], h: [Int], g: [Int], n: Int) {
   require every i in 0..n / 2 { known[i] == quotient_at(h, g, i + 1) }
   claim quotient_at(h, g, n) == (value_at(h, n) - splits_up_to(known, g, n, n - 1)) * value_at(g, 1)
 
-  unfold quotient(h, g, n)
   quotient_has_its_values(h, g, n - 1)
   same_proper_splits(known, quotient(h, g, n - 1), g, n, n - 1)
 }
@@ -156,7 +141,6 @@ pub proof fn only_one_quotient(q: [Int], h: [Int], g: [Int], count: Int) {
   if count >= 1 {
     only_one_quotient(q, h, g, count - 1)
     quotient_from_half(q, h, g, count)
-    prove product_at(q, g, count) == value_at(h, count)
   }
 }
 
@@ -170,10 +154,7 @@ pub proof fn same_splits(f: [Int], g: [Int], other_f: [Int], other_g: [Int], n: 
   decreases last
   claim splits_up_to(f, g, n, last) == splits_up_to(other_f, other_g, n, last)
 
-  if last >= 1 {
-    prove 1 <= n / last <= n
-    same_splits(f, g, other_f, other_g, n, last - 1)
-  }
+  if last >= 1 { same_splits(f, g, other_f, other_g, n, last - 1) }
 }
 
 pub proof fn still_a_quotient(q: [Int], h: [Int], g: [Int], other_h: [Int], other_g: [Int]) {
@@ -183,10 +164,6 @@ pub proof fn still_a_quotient(q: [Int], h: [Int], g: [Int], other_h: [Int], othe
   }
 
   claim is_quotient(q, other_h, other_g)
-
-  prove every n in 1..q.size + 1 { product_at(q, other_g, n) == value_at(other_h, n) } by {
-    same_splits(q, g, q, other_g, n, n)
-  }
 }
 
 // So does a quotient's.
@@ -198,8 +175,6 @@ pub proof fn same_quotient(h: [Int], g: [Int], other_h: [Int], other_g: [Int], n
   decreases n
   claim quotient(h, g, n) == quotient(other_h, other_g, n)
 
-  unfold quotient(h, g, n)
-  unfold quotient(other_h, other_g, n)
   if n >= 1 {
     same_quotient(h, g, other_h, other_g, n - 1)
     same_splits(quotient(h, g, n - 1), g, quotient(h, g, n - 1), other_g, n, n - 1)
@@ -213,8 +188,6 @@ pub proof fn same_start(f: [Int], g: [Int], other_f: [Int], other_g: [Int], coun
 
   claim every i in 0..count {
     product_at(f, g, i + 1) == product_at(other_f, other_g, i + 1)
-  } by {
-    same_splits(f, g, other_f, other_g, i + 1, i + 1)
   }
 
   claim every i in 0..count {

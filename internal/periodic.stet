@@ -209,7 +209,6 @@ fn digit_bits_for(solver: [Int], table: [Int], count: Int) -> Int? {
 
   if not 1 <= gain <= 1 << 32 or i128(gain) * solver_gain > 1 << 49 { return none }
   bits = 50 - gain.bit_width()
-  prove gain < 1 << gain.bit_width() and 17 <= bits <= 49
   prove every value in table { has_room(bits, solver_gain, value, count) } by {
     room_for_digits(bits, gain, solver_gain, value, count)
   }

@@ -12,11 +12,5 @@ proof fn room_for_digits(bits: Int, gain: Int, solver_gain: Int, value: Int, cou
 
   spec (digit, spread) = (1 << (bits - 1), count * max(value, -value))
   shift_of_sum(50 - bits, bits - 1)
-  prove gain * digit < 1 << 49
   mul_monotonic(spread, gain, digit)
-  mul_monotonic(solver_gain, gain, digit)
-  prove spread * digit / (2 * digit) <= gain
-  mul_monotonic(spread * digit / (2 * digit), gain, solver_gain)
-  prove digit >= 1 << 16
-  prove (1 << 51) / (2 * digit) <= 1 << 34
 }

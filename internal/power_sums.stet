@@ -111,7 +111,6 @@ pub fn geometric(ratio: Number, n: Int) -> Number {
   claim result.value() == powers_to(ratio.value(), n)
 
   proof closed_form(ratio.value(), n)
-  proof number.equal_by_value(ratio, Number(1))
 
   if ratio == Number(1) { return Number(n) }
   ratio.pow(n).sub(Number(1)).mul(ratio).exact_div(ratio.sub(Number(1)))

@@ -107,20 +107,14 @@ simd fn remove_small_primes(n: u64, edit parts: List<PrimePower>) -> u64 {
 
   var rest = n
   for group in groups {
-    invariant multiplied(parts) * rest == multiplied(old parts) * n
-
     if rest < u64(group.primes[0][0]) * u64(group.primes[0][0]) { break }
 
     // Few runs have a divisor, and one comparison rules out most of the others.
     least = group.least_quotients(rest)
     var runs = u64(masks.bitmask_x32(k => least[k] <= group.bounds[k]))
     while runs != 0 {
-      invariant multiplied(parts) * rest == multiplied(old parts) * n
-
       k = masks.first_set_bit(runs)
       for j, prime in group.primes[k] {
-        invariant multiplied(parts) * rest == multiplied(old parts) * n
-
         rest = remove_prime(rest, prime, group.inverses[j][k], edit parts)
       }
 
@@ -145,14 +139,7 @@ inline fn Group.least_quotients(self, n: u64) -> [u64; lanes] {
       every j in 0..at { least[k] <= n *% @inverses[j][k] }
     }
 
-    spec before = least
-    for k in 0..lanes {
-      invariant every i in 0..lanes {
-        least[i] == if i < k { min(before[i], n *% row[i]) } else { before[i] }
-      }
-
-      least[k] = min(least[k], n *% row[k])
-    }
+    for k in 0..lanes { least[k] = min(least[k], n *% row[k]) }
   }
 
   prove every k in 0..lanes {
@@ -200,9 +187,7 @@ fn add_large_primes(n: Int, edit parts: List<PrimePower>) {
   at = parts.partition_point(part => part.prime < n)
   if at < parts.size and parts[at].prime == n {
     proof part_between(parts[..at], parts[at], parts[at + 1..])
-    prove parts == parts[..at] + [parts[at]] + parts[at + 1..]
     parts[at] = PrimePower { prime: n, exponent: parts[at].exponent + 1 }
-    prove parts == (old parts)[..at] + [parts[at]] + (old parts)[at + 1..]
     proof part_between((old parts)[..at], parts[at], (old parts)[at + 1..])
   } else {
     parts.insert(at, PrimePower { prime: n, exponent: 1 })

@@ -11,20 +11,14 @@ proof fn inverse_divides(n: u64, prime: u16, inverse: u64) {
   claim if n % prime == 0 { quotient * prime == n }
 
   montgomery.inverse_undoes(n, prime, inverse)
-  if n % prime == 0 {
-    montgomery.inverse_undoes(n / prime, prime, inverse)
-    prove (n / prime) *% u64(prime) == n
-  }
+  if n % prime == 0 { montgomery.inverse_undoes(n / prime, prime, inverse) }
 }
 
 proof fn joined_parts(a: [PrimePower], b: [PrimePower]) {
   decreases b.size
   claim multiplied(a + b) == multiplied(a) * multiplied(b)
 
-  if b.size > 0 {
-    joined_parts(a, b[..b.size - 1])
-    prove (a + b)[..a.size + b.size - 1] == a + b[..b.size - 1]
-  }
+  if b.size > 0 { joined_parts(a, b[..b.size - 1]) }
 }
 
 proof fn part_between(before: [PrimePower], part: PrimePower, after: [PrimePower]) {

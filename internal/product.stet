@@ -83,11 +83,6 @@ pub fn Product.of(take base: Base) -> Product {
 
   claim every count: Int { result.first_values(count) == (old base).first_values(count) }
 
-  prove every count: Int {
-    values_of([], count)
-      == if base is :identity { base.first_values(count) } else { identity_of(count) }
-  }
-
   spec given = base
   product = Product {
     factors: if base is :identity { [] } else { [Factor { base, exponent: Number(1) }] },
@@ -95,7 +90,6 @@ pub fn Product.of(take base: Base) -> Product {
 
   prove every count: Int { product.first_values(count) == given.first_values(count) } by {
     laws.low_powers(given.first_values(count))
-    laws.identity_changes_nothing(given.first_values(count))
   }
 
   product
@@ -207,7 +201,6 @@ fn multiply_in(edit factors: List<Factor>, factor: Factor) {
     moves_to_end(old factors, at, count)
     laws.associates(values_of(others, count), was.first_values(count), factor.first_values(count))
     laws.exponents_add(was.base.first_values(count), was.exponent.value(), factor.exponent.value())
-    laws.low_powers(was.base.first_values(count))
     laws.identity_changes_nothing(values_of(others, count))
   }
 }
@@ -229,10 +222,7 @@ pub fn Product.inverse(self) -> Product {
     factors: @factors.map(factor => Factor { ..factor, exponent: factor.exponent.neg() }),
   }
 
-  prove are_opposite(@factors, inverse.factors)
   proof if has_inverse and not @has_only_units() { each_is_invertible(@factors) }
-  prove if has_inverse { are_units(@factors) }
-  prove if has_inverse { are_units(inverse.factors) }
   prove every count: Int {
     if has_inverse and count >= 1 {
       product_of(@first_values(count), inverse.first_values(count)) == identity_of(count)
@@ -369,11 +359,6 @@ internal fn Product.at_prime(self, prime: Int) -> Number {
 
   var sum = Number(0)
   for at, factor in @factors {
-    invariant if @is_defined() and is_prime(prime) {
-      sum.value() == value_at(values_of(@factors[..at], prime), prime)
-        and value_at(values_of(@factors[..at], prime), 1) == 1
-    }
-
     proof if @is_defined() and is_prime(prime) {
       base.value_splits(factor.base, 1, prime)
       multiplicative.power_at_prime(factor.base.first_values(prime), factor.exponent.value(), prime)

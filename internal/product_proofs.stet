@@ -45,9 +45,7 @@ proof fn opposites_cancel(a: [Factor], b: [Factor], count: Int) {
 
   claim product_of(values_of(a, count), values_of(b, count)) == identity_of(count)
 
-  if last < 0 {
-    laws.identity_changes_nothing(identity_of(count))
-  } else {
+  if last >= 0 {
     opposites_cancel(a[..last], b[..last], count)
     spec (f, g) = (values_of(a[..last], count), values_of(b[..last], count))
     spec (x, y) = (a[last].first_values(count), b[last].first_values(count))
@@ -56,7 +54,6 @@ proof fn opposites_cancel(a: [Factor], b: [Factor], count: Int) {
       a[last].exponent.value(),
       b[last].exponent.value(),
     )
-    laws.low_powers(a[last].base.first_values(count))
     laws.associates(product_of(f, x), g, y)
     laws.exchanges(f, x, g)
     laws.identity_changes_nothing(x)
@@ -94,8 +91,6 @@ pub proof fn splits(factors: [Factor], count: Int, prime: Int) {
       last.first_values(count),
       prime,
     )
-  } else {
-    multiplicative.identity_splits(count, prime)
   }
 }
 

@@ -145,14 +145,12 @@ fn totals_in_run(f: Operand, g: Operand, first: Int, last: Int) -> List<Number> 
     return List.filled_by(last - first + 1, i => sum_of_pairs(f, g, first + i, 0, 0))
   }
 
-  proof regions.under_the_curve(top, small + 1, f.totals.root + 1)
   prove (small + 1) * (small + 1) <= bottom
   steps = steps_in_run(f, g, first, last, small)
   var totals = List.filled(steps.size, Number(0))
   corner = f.totals.up_to(small).mul(g.totals.up_to(small))
   var rest = sum_of_pairs(f, g, last, small, small).sub(corner)
   for i in reverse 0..steps.size {
-    invariant totals.size == steps.size
     invariant every a: Values {
       every b: Values {
         if are_of(f, g, a, b) {
@@ -168,7 +166,6 @@ fn totals_in_run(f: Operand, g: Operand, first: Int, last: Int) -> List<Number> 
 
     rest = rest.add(steps[i].total())
     prove bottom <= n / (first + i)
-    prove (small + 1) * (small + 1) <= bottom
     totals[i] = rest.add(sum_of_arms(f, g, first + i, small))
   }
 
@@ -189,7 +186,6 @@ inline fn sum_of_arms(f: Operand, g: Operand, z: Int, small: Int) -> Number {
       }
     }
   } by {
-    rows.same_root(f.totals, g.totals)
     regions.arms_and_rest(a.items, b.items, limit, small)
     rows.rows_are_right(f, g.totals, a.items, b.items, z, small)
     rows.rows_are_right(g, f.totals, b.items, a.items, z, small)

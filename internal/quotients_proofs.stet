@@ -32,9 +32,6 @@ proof fn terms_are_slices(
 
   operand.terms_are_enough(outer, weights, side)
   prove every x in 1..side + 1 { outer.totals.low_value(x) == value_at(values, x) }
-  prove every x in 0..side + 1 {
-    outer.weighted_to(weights, x) == slices_to(values, f, g, outer.totals.n, f_after, g_after, x)
-  }
 }
 
 // The part of a wedge that's under `n / z`, but not under the next limit of a run.
@@ -74,13 +71,10 @@ proof fn same_quotients(g: Operand, limit: Int, z: Int, end: Int) {
   claim g.weighted_to(with_quotient(limit, z), end)
     == g.totals.low_total(min(end, limit / z)) - g.totals.low_total(min(end, limit / (z + 1)))
 
-  prove limit / (z + 1) <= limit / z <= limit
-
   if end >= 1 {
     same_quotients(g, limit, z, end - 1)
     regions.under_the_curve(limit, z, end)
     regions.under_the_curve(limit, z + 1, end)
-    prove value_at(with_quotient(limit, z), end) == Int(limit / (z + 1) < end <= limit / z)
   }
 }
 
@@ -99,14 +93,12 @@ proof fn row_has_its_step(g: Operand, n: Int, x: Int, first: Int, last: Int, z: 
       - g.weighted_terms(weights, counted(g.counts, after))
     == row_step(g.totals, n, z, last, slack, x)
 
-  operand.terms_are_enough(g, weights, after)
   operand.terms_are_enough(g, weights, end)
   operand.counts_grow(g, min(after, end), max(after, end))
   same_quotients(g, n / x, z, after)
   same_quotients(g, n / x, z, end)
   laws.quotients_swap(n, x, z, z + 1)
   laws.quotients_swap(n, x, first, z)
-  laws.quotients_swap(n, x, z, last)
   if z < last { laws.quotients_swap(n, x, z + 1, last) }
 }
 
@@ -138,8 +130,6 @@ proof fn rows_are_a_wedge(
     rows_are_a_wedge(f, g, a, b, z, last, slack, after, end - 1)
     laws.quotients_swap(n, z, after + 1, end)
     laws.quotients_swap(n, end, z, min(z + 1, last))
-    laws.quotients_swap(n, z, end, end)
-    prove 0 <= n / min(z + 1, last) / end <= n / z / end <= f.totals.root
     prove f.totals.low_value(end) == value_at(a, end)
     prove value_at(weights, end)
       == total_to(b, max(n / z / end, end - slack))
@@ -172,10 +162,7 @@ proof fn terms_are_wedges(
         - f.weighted_terms(row_steps(g.totals, n, z, last, slack), counted(f.counts, small))
       == wedge_step(a, b, n, z, last, slack, end) - wedge_step(a, b, n, z, last, slack, small)
   } by {
-    rows.same_root(f.totals, g.totals)
-    laws.quotients_swap(n, small + 1, first, z)
     operand.terms_are_enough(f, row_steps(g.totals, n, z, last, slack), end)
-    operand.terms_are_enough(f, row_steps(g.totals, n, z, last, slack), small)
     rows_are_a_wedge(f, g, a, b, z, last, slack, small, end)
   }
 }
@@ -194,11 +181,7 @@ proof fn run_is_in_wedges(f: [Int], g: [Int], n: Int, first: Int, last: Int, sma
         + wedge_step(g, f, n, first + k, last, 0, end)
         - wedge_step(g, f, n, first + k, last, 0, small)
   } by {
-    prove 0 <= n / (first + k) <= n / first and 0 <= n / min(first + k + 1, last) <= n / first
     regions.two_wedges(f, g, n / (first + k), small, end)
     regions.two_wedges(f, g, n / min(first + k + 1, last), small, end)
   }
-
-  prove n / last <= n / first
-  prove small <= end
 }

@@ -34,10 +34,7 @@ pub proof fn no_pairs(f: [Int], g: [Int], limit: Int, f_after: Int, g_after: Int
   decreases limit - f_after
   claim pairs_above(f, g, limit, f_after, g_after) == 0
 
-  if f_after < limit {
-    prove limit / (f_after + 2) <= limit / (f_after + 1)
-    no_pairs(f, g, limit, f_after + 1, g_after)
-  }
+  if f_after < limit { no_pairs(f, g, limit, f_after + 1, g_after) }
 }
 
 proof fn first_column(f: [Int], g: [Int], limit: Int, f_after: Int, y: Int) {
@@ -50,9 +47,6 @@ proof fn first_column(f: [Int], g: [Int], limit: Int, f_after: Int, y: Int) {
   if f_after < limit {
     first_column(f, g, limit, f_after + 1, y)
     under_the_curve(limit, f_after + 1, y)
-    cases y <= limit / (f_after + 1)
-  } else {
-    prove limit / y <= limit
   }
 }
 
@@ -64,9 +58,6 @@ pub proof fn by_columns(f: [Int], g: [Int], limit: Int, f_after: Int, g_after: I
   if g_after < limit {
     first_column(f, g, limit, f_after, g_after + 1)
     by_columns(f, g, limit, f_after, g_after + 1)
-  } else {
-    prove limit / (f_after + 1) <= limit
-    no_pairs(f, g, limit, f_after, g_after)
   }
 }
 
@@ -83,11 +74,7 @@ pub proof fn first_rows(f: [Int], g: [Int], limit: Int, f_after: Int, g_after: I
       - rows_to(f, g, limit, f_after)
       - (total_to(f, side) - total_to(f, f_after)) * total_to(g, g_after)
 
-  if side > f_after {
-    first_rows(f, g, limit, f_after, g_after, side - 1)
-    under_the_curve(limit, side, g_after + 1)
-    prove side <= limit
-  }
+  if side > f_after { first_rows(f, g, limit, f_after, g_after, side - 1) }
 }
 
 // Dirichlet's hyperbola method: rows up to any side, and columns past it.
@@ -117,7 +104,6 @@ pub proof fn rows_and_columns(
   first_rows(f, g, limit, f_after, g_after, side)
   by_columns(f, g, limit, side, g_after)
   first_rows(g, f, limit, g_after, side, other)
-  by_columns(g, f, limit, other, side)
   no_pairs(f, g, limit, side, other)
 }
 
@@ -126,11 +112,7 @@ proof fn rows_gain_splits(f: [Int], g: [Int], n: Int, last: Int) {
   decreases last
   claim rows_to(f, g, n, last) == rows_to(f, g, n - 1, last) + splits_up_to(f, g, n, last)
 
-  if last >= 1 {
-    rows_gain_splits(f, g, n, last - 1)
-    laws.quotient_steps(n, last)
-    cases n % last == 0
-  }
+  if last >= 1 { rows_gain_splits(f, g, n, last - 1) }
 }
 
 // The running total of a product is the sum over all the pairs.
@@ -144,7 +126,6 @@ pub proof fn total_of_product(f: [Int], g: [Int], n: Int) {
   if n >= 1 {
     total_of_product(f, g, n - 1)
     rows_gain_splits(f, g, n, n)
-    prove (n - 1) / n == 0
   }
 }
 
@@ -153,7 +134,6 @@ pub proof fn totals_of_product(f: [Int], g: [Int], n: Int) {
   claim every z in 1..n + 1 {
     total_to(product_of(f, g), n / z) == pairs_above(f, g, n / z, 0, 0)
   } by {
-    prove 0 <= n / z <= n
     total_of_product(f, g, n / z)
   }
 }
@@ -183,9 +163,7 @@ pub proof fn two_wedges(f: [Int], g: [Int], limit: Int, after: Int, last: Int) {
   if after < last {
     two_wedges(f, g, limit, after + 1, last)
     first_column(f, g, limit, after + 1, after + 1)
-    prove after < limit or limit / (after + 1) == 0
   } else {
-    under_the_curve(limit, last + 1, last + 1)
     no_pairs(f, g, limit, last, last)
   }
 }
@@ -199,11 +177,9 @@ pub proof fn arms_and_rest(f: [Int], g: [Int], limit: Int, small: Int) {
       + rows_to(g, f, limit, small)
       - total_to(f, small) * total_to(g, small)
 
-  under_the_curve(limit, small + 1, small + 1)
   first_rows(f, g, limit, 0, 0, small)
   by_columns(f, g, limit, small, 0)
   first_rows(g, f, limit, 0, small, small)
-  by_columns(f, g, limit, small, small)
 }
 
 // The sum of `outer(x) * f(y) * g(z)`, where x is at most `last`, y is above `f_after`, z is above
@@ -256,10 +232,6 @@ proof fn first_of_second(f: [Int], g: [Int], h: [Int], n: Int, f_after: Int, y: 
     laws.divides_in_turn(n, y, x)
     prove pairs_above(g, h, n / x, y - 1, h_after)
       == value_at(g, y) * row + pairs_above(g, h, n / x, y, h_after)
-    prove pairs_above(f, h, n / y, f_after, h_after)
-      == value_at(f, x) * row + pairs_above(f, h, n / y, x, h_after)
-  } else {
-    prove n / y <= n
   }
 }
 
@@ -319,8 +291,6 @@ proof fn no_triples(
 
   if f_after < n {
     no_pairs(g, h, n / (f_after + 1), g_after, h_after)
-    prove n / (f_after + 2) <= n / (f_after + 1)
-    prove n / (f_after + 2) / (g_after + 1) <= n / (f_after + 1) / (g_after + 1)
     no_triples(f, g, h, n, f_after + 1, g_after, h_after)
   }
 }
@@ -334,7 +304,6 @@ proof fn slices_of_first(f: [Int], g: [Int], h: [Int], n: Int, side: Int) {
 
   if side >= 1 {
     slices_of_first(f, g, h, n, side - 1)
-    prove 0 <= n / side <= n
     total_of_product(g, h, n / side)
   }
 }

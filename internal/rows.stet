@@ -53,7 +53,6 @@ pub fn add_rows(edit sum: SumOfProducts, f: Operand, g: Totals, rows: Rows) {
   spec (weights, is_right) = (totals_over(g, z), rows.is_for(f, g))
   proof {
     operand.terms_are_enough(f, weights, after)
-    operand.terms_are_enough(f, weights, last)
     operand.places_up_to(f, after)
     operand.places_up_to(f, last)
     operand.counts_grow(f, min(after, last), max(after, last))
@@ -69,10 +68,7 @@ pub fn add_rows(edit sum: SumOfProducts, f: Operand, g: Totals, rows: Rows) {
       regions.under_the_curve(g.high_count, z, f.places[term])
       operand.terms_are_enough(f, weights, last_high)
       operand.places_up_to(f, last_high)
-      operand.counts_grow(f, last_high, last)
-      prove every i in high_end..end { f.places[i] >= 2 and z * f.places[i] > g.high_count } by {
-        regions.under_the_curve(g.high_count, z, f.places[i])
-      }
+      prove every i in high_end..end { f.places[i] >= 2 and z * f.places[i] > g.high_count }
     }
 
     add_high_rows(edit sum, f, g, z, after, last_high)
@@ -82,11 +78,6 @@ pub fn add_rows(edit sum: SumOfProducts, f: Operand, g: Totals, rows: Rows) {
       every i in term..end { f.places[i] >= f.places[term] + Int(i > term) }
     } by {
       operand.places_up_to(f, f.places[term])
-      operand.places_up_to(f, f.places[term] - 1)
-    }
-
-    prove if is_right {
-      every i in term..end { z * f.places[i] > g.high_count }
     }
 
     if f.places[term] == 1 {
@@ -120,12 +111,8 @@ inline fn add_high_rows(
   (start, end) = (f.count_to(after), f.count_to(last))
   proof if is_right {
     operand.terms_are_enough(f, weights, after)
-    operand.terms_are_enough(f, weights, last)
     operand.places_up_to(f, last)
-    operand.counts_grow(f, after, last)
-    prove every x in 1..last + 1 { z * x <= g.high_count } by {
-      regions.under_the_curve(g.high_count, z, x)
-    }
+    prove every x in 1..last + 1 { z * x <= g.high_count }
   }
 
   if g.high is some(high) {
@@ -239,11 +226,6 @@ fn high_rows(terms: [Term], places: [u32], totals: [Int], z: Int) -> Int? {
 
   var sum = 0
   for i, term in terms {
-    invariant sum == high_sum(terms, places, totals, z, i)
-    invariant every k in 0..i {
-      terms[k].value != spilled and value_at(totals, z * places[k]) != spilled
-    }
-
     total = totals[z * places[i] - 1]
     if total == spilled or term.value == spilled { return none }
     sum = try sum.checked_add(try total.checked_mul(term.value))
@@ -259,8 +241,6 @@ simd fn low_rows(terms: [Term], totals: [Int], limit: u64) -> Int? {
 
   var sum = 0, at = 0
   while at + 4 <= terms.size {
-    invariant 0 <= at <= terms.size and sum == low_sum(terms, totals, limit, at)
-
     four = terms[at..at + 4]
     for k in 0..4 {
       invariant sum == low_sum(terms, totals, limit, at + k)
@@ -310,7 +290,6 @@ pub fn weighted_sum(f: Operand, g: Totals, weighted: [Weighted]) -> Number {
   is_long = g.root > band_size / 8
   var bands = List<Band>(), y = 0
   while y < g.root {
-    invariant 0 <= y <= g.root
     invariant sum_of_bands(f, g, weighted, bands)
       == all_up_to(f, g, weighted, g.n) - all_up_to(f, g, weighted, g.n / (y + 1))
 
@@ -335,7 +314,6 @@ pub fn weighted_sum(f: Operand, g: Totals, weighted: [Weighted]) -> Number {
   high_step = if g.high is none { g.high_count + 1 } else { 2 * band_size }
   var above = 0
   while above < g.high_count {
-    invariant 0 <= above <= g.high_count
     invariant sum_of_bands(f, g, weighted, bands)
       == all_up_to(f, g, weighted, g.n)
         - all_up_to(f, g, weighted, g.high_count)
@@ -431,7 +409,6 @@ pub fn Pairs.new(f: Operand, g: Operand, z: Int, f_after: Int, g_after: Int) -> 
   other_side = max(limit / (side + 1), g_after)
 
   proof if is_right { same_root(f.totals, g.totals) }
-  prove if is_right and 0 <= g_after <= root { limit / (root + 1) <= limit / (g_after + 1) }
 
   // Each row and column starts at 1, so what's outside its own part is taken out.
   (f_side, g_before) = (f.totals.up_to(side), g.totals.up_to(g_after))

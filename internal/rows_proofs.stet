@@ -10,12 +10,9 @@ proof fn reciprocal_divides(limit: Int, x: Int, last: Int) {
 
   claim limit * reciprocal / (1 << 64) == limit / x
 
-  spec excess = reciprocal * x - (1 << 64)
-  prove 0 <= excess < x
-  prove 0 <= limit * excess < 1 << 64
-  prove limit * reciprocal * x == limit * (1 << 64) + limit * excess
+  // Rounding the reciprocal up adds too little to reach the next quotient.
+  prove 0 <= limit * (reciprocal * x - (1 << 64)) < 1 << 64
   prove limit / x * (1 << 64) * x <= limit * reciprocal * x < (limit / x + 1) * (1 << 64) * x
-  prove limit / x * (1 << 64) <= limit * reciprocal < (limit / x + 1) * (1 << 64)
 }
 
 spec fn high_sum(terms: [Term], places: [u32], totals: [Int], z: Int, count: Int) -> Int {
@@ -52,8 +49,6 @@ pub proof fn same_root(f: Totals, g: Totals) {
 pub proof fn total_is_right(g: Totals, b: [Int], z: Int) {
   require g.are_of(b), z >= 1
   claim g.total_over(z) == total_to(b, g.n / z)
-
-  regions.under_the_curve(g.n, z, g.root + 1)
 }
 
 pub proof fn rows_are_right(f: Operand, g: Totals, a: [Int], b: [Int], z: Int, last: Int) {
@@ -64,7 +59,6 @@ pub proof fn rows_are_right(f: Operand, g: Totals, a: [Int], b: [Int], z: Int, l
   if last >= 1 {
     rows_are_right(f, g, a, b, z, last - 1)
     total_is_right(g, b, z * last)
-    laws.divides_in_turn(g.n, z, last)
     prove f.totals.low_value(last) == value_at(a, last)
   }
 }
@@ -158,7 +152,6 @@ proof fn nothing_or_everything(f: Operand, g: Totals, weighted: [Weighted], firs
 
   if first < weighted.size {
     nothing_or_everything(f, g, weighted, first + 1)
-    prove clipped(f, g, weighted[first].1, 0) == 0
     prove clipped(f, g, weighted[first].1, g.n) == weighted[first].1.sum(f, g)
   }
 }
@@ -175,10 +168,6 @@ proof fn part_in_band(f: Operand, g: Totals, rows: Rows, above: Int, top: Int) {
     min(rows.last, top / rows.z),
   )
   claim if rows.z * rows.last <= above or rows.z * (rows.after + 1) > top { part == 0 }
-
-  prove above / rows.z <= top / rows.z
-  regions.under_the_curve(top, rows.z, rows.after + 1)
-  if rows.last >= 1 { regions.under_the_curve(above, rows.z, rows.last) }
 }
 
 proof fn sides_are_enough(
@@ -215,8 +204,4 @@ proof fn sides_are_enough(
   rows_are_right(f, g.totals, a, b, z, side)
   rows_are_right(g, f.totals, b, a, z, g_after)
   rows_are_right(g, f.totals, b, a, z, other)
-  prove f.totals.low_total(side) == total_to(a, side)
-    and f.totals.low_total(f_after) == total_to(a, f_after)
-  prove g.totals.low_total(other) == total_to(b, other)
-    and g.totals.low_total(g_after) == total_to(b, g_after)
 }

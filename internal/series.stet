@@ -50,24 +50,10 @@ internal inline fn work_in(
       if f.items.size == g.items.size { product_of(f.items, power_of(g.items, 0)) == f.items }
     }
   } by {
-    laws.low_powers(g.items)
     laws.identity_changes_nothing(f.items)
   }
 
   for done in 0..times.abs() {
-    invariant every f: Values {
-      every g: Values {
-        if is_series_of(exact(old series), f.items, part)
-            and is_geometric(g.items, part, ratio.value(), gap) {
-          is_series_of(
-            exact(series),
-            product_of(f.items, power_of(g.items, if times > 0 { done } else { -done })),
-            part,
-          )
-        }
-      }
-    }
-
     spec before = exact(series)
     if times > 0 { multiply(edit series, ratio, gap) } else { divide(edit series, ratio, gap) }
     prove every f: Values {

@@ -8,12 +8,7 @@ proof fn terms_recur(f: [Int], g: [Int], part: PrimePower, ratio: Int, gap: Int,
   claim powers_before(f, g, part.prime, i, end)
     == ratio * powers_before(f, g, part.prime, i - gap, min(end, i - gap + 1))
 
-  if end >= 1 {
-    terms_recur(f, g, part, ratio, gap, i, end - 1)
-    spec k = i - (end - 1)
-    prove value_at(g, part.prime.power(k))
-      == if k >= gap { ratio * value_at(g, part.prime.power(k - gap)) } else { 0 }
-  }
+  if end >= 1 { terms_recur(f, g, part, ratio, gap, i, end - 1) }
 }
 
 proof fn product_recurs(f: [Int], g: [Int], part: PrimePower, ratio: Int, gap: Int, i: Int) {
@@ -31,7 +26,6 @@ proof fn product_recurs(f: [Int], g: [Int], part: PrimePower, ratio: Int, gap: I
 
   divisors.at_a_prime_power(f, g, part, i)
   terms_recur(f, g, part, ratio, gap, i, i)
-  if i >= gap { divisors.at_a_prime_power(f, g, part, i - gap) }
 }
 
 proof fn step_up(

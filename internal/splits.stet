@@ -50,7 +50,6 @@ pub fn Quotient.new(take h: Frozen<Column>, take g: Frozen<Column>, count: Size)
   first_size = min(count, block_size)
   first_block = first_quotients(h.view(), g.view(), first_size)
   for i, value in first_block {
-    invariant known.cells.size == size and size <= known.spills.size * block_size
     invariant every k in 0..min(i, size) {
       known.items()[k] == quotient_at(h.items(), g.items(), k + 1)
     }
@@ -60,7 +59,7 @@ pub fn Quotient.new(take h: Frozen<Column>, take g: Frozen<Column>, count: Size)
 
   var blocks = 1
   while blocks < known.spills.size {
-    invariant blocks >= 1 and known.cells.size <= known.spills.size * block_size
+    // The first `blocks` blocks are right.
     invariant are_known(known.view(), h.items(), g.items(), blocks * block_size)
 
     double_known(edit known.cells, edit known.spills, blocks, h.view(), g.view())
@@ -183,7 +182,6 @@ fn Sums.of_splits(f: View, g: View, start: Int, size: Int, least: Int) -> Sums {
   last = start + size
   root = last.isqrt()
   for a in least..root + 1 {
-    invariant sums.ints.size == size
     invariant every i in 0..size {
       sums.item(i) == pairs.between(f.items(), g.items(), start + i + 1, least, a - 1)
     }
@@ -213,15 +211,7 @@ inline fn Sums.add_splits_by(edit self, a: Int, f: View, g: View, start: Int) {
   if a * a > start { @add_slowly(a * a - start - 1, f_a.mul(g_a)) }
   after = max(a, start / a)
   last = (start + @ints.size) / a
-  spec before = self
   @add_row(a * (after + 1) - start - 1, a, f_a, g, g_a, f, after, last)
-  prove every i in 0..@ints.size {
-    @item(i)
-      == before.item(i)
-        + if start + i + 1 == a * a { 0 } else { pair(f.items(), g.items(), start + i + 1, a) }
-  } by {
-    row_has_the_pairs(f.items(), g.items(), a, start, @ints.size, i)
-  }
 }
 
 // What a row adds to the sum that's `offset` past its first, once it has got to `last`.
@@ -310,8 +300,7 @@ simd fn add_pairs(edit sums: [Int], stride: Stride, x: Int, xs: [Int], y: Int, y
 
   var done = 0
   while done + lanes <= xs.size {
-    invariant 0 <= done <= xs.size
-    invariant every b in 0..done { xs[b] != spilled and ys[b] != spilled }
+    // The sums have just the first `done` terms added, and none of those wrapped.
     invariant every i in 0..sums.size {
       sums[i] == (old sums)[i] + row_term(i, stride, x, xs, y, ys, 0, done)
     }
@@ -319,7 +308,6 @@ simd fn add_pairs(edit sums: [Int], stride: Stride, x: Int, xs: [Int], y: Int, y
     (by_x, by_y) = (xs[done..done + lanes], ys[done..done + lanes])
     var terms = [0; lanes], seen = 0
     for k in 0..lanes {
-      invariant every j in 0..k { terms[j] == x *% by_x[j] +% y *% by_y[j] }
       invariant if u64.wrap(seen) < 2 * half {
         every j in 0..k { -half <= by_x[j] < half and -half <= by_y[j] < half }
       }
@@ -341,10 +329,6 @@ simd fn add_pairs(edit sums: [Int], stride: Stride, x: Int, xs: [Int], y: Int, y
 
     edit span = sums[done * stride..][..=(lanes - 1) * stride]
     for k in 0..lanes {
-      invariant every i in 0..sums.size {
-        sums[i] == (old sums)[i] + row_term(i, stride, x, xs, y, ys, 0, done + k)
-      }
-
       span[k * stride] = span[k * stride].checked_add(terms[k]) else return done + k
     }
 
@@ -352,16 +336,10 @@ simd fn add_pairs(edit sums: [Int], stride: Stride, x: Int, xs: [Int], y: Int, y
   }
 
   for i in done..min(done + lanes, xs.size) {
-    invariant every b in 0..i { xs[b] != spilled and ys[b] != spilled }
-    invariant every k in 0..sums.size {
-      sums[k] == (old sums)[k] + row_term(k, stride, x, xs, y, ys, 0, i)
-    }
-
     if u64.wrap((xs[i] +% half) | (ys[i] +% half)) >= u64(2 * half) { return i }
     proof are_within(xs[i], ys[i], half)
     proof fits_in_a_term(x, xs[i], weight_bits)
     proof fits_in_a_term(y, ys[i], weight_bits)
-    prove x *% xs[i] +% y *% ys[i] == x * xs[i] + y * ys[i]
     sums[i * stride] = sums[i * stride].checked_add(x *% xs[i] +% y *% ys[i]) else return i
   }
 
@@ -374,7 +352,6 @@ inline fn signed_width(x: Int, y: Int) -> Int {
 
   spread = (x ^ (x >> 63)) | (y ^ (y >> 63))
   prove -spread - 1 <= x <= spread and -spread - 1 <= y <= spread by bits
-  prove spread < 1 << spread.bit_width()
   spread.bit_width()
 }
 

@@ -2,33 +2,6 @@
 
 part of splits
 
-proof fn row_has_the_pairs(f: [Int], g: [Int], a: Int, start: Int, size: Int, i: Int) {
-  spec after = max(a, start / a)
-  spec n = start + i + 1
-
-  require a >= 1, start >= 0, 0 <= i < size
-
-  claim row_term(
-    i - (a * (after + 1) - start - 1),
-    a,
-    value_at(f, a),
-    g,
-    value_at(g, a),
-    f,
-    after,
-    (start + size) / a,
-  ) == if n == a * a { 0 } else { pair(f, g, n, a) }
-
-  if n >= a * (after + 1) {
-    prove (n - a * (after + 1)) / a == n / a - after - 1
-    prove (n - a * (after + 1)) % a == n % a
-    prove n / a <= (start + size) / a
-  } else {
-    prove n / a <= after
-    prove if n % a == 0 { n / a > start / a }
-  }
-}
-
 proof fn keeps_high_bits(a: Int, b: Int) {
   require Int.min_value() <= a <= Int.max_value(), Int.min_value() <= b <= Int.max_value()
   claim u64.wrap(a | b) >= u64.wrap(a), u64.wrap(a | b) >= u64.wrap(b)
@@ -45,6 +18,4 @@ proof fn fits_in_a_term(weight: Int, value: Int, bits: Int) {
   require 0 <= bits <= 60, -(1 << bits) <= weight < 1 << bits
   require -(1 << (61 - bits)) <= value < 1 << (61 - bits)
   claim -(1 << 61) <= weight * value <= 1 << 61
-
-  shift_of_sum(bits, 61 - bits)
 }

@@ -56,11 +56,6 @@ pub fn Table.new(take values: Column, tail: Tail) -> Table {
   })
 
   spec steps = totals.items()
-  prove every n in 0..steps.size {
-    steps[n]
-      == total_to(values.items(), n << total_shift)
-        - total_to(values.items(), max(n - 1, 0) << total_shift)
-  }
 
   prove every n in 0..steps.size {
     total_to(steps, n + 1) == total_to(values.items(), n << total_shift)

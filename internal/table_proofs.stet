@@ -16,8 +16,5 @@ proof fn sum_by_rounds(table: Table, n: Int) {
       total_to(items, min(n, items.size))
     }
 
-  if n >= 1 {
-    sum_by_rounds(table, n - 1)
-    cases n % items.size == 0
-  }
+  if n >= 1 { sum_by_rounds(table, n - 1) }
 }

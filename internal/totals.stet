@@ -66,8 +66,6 @@ pub fn total(product: Product, n: Int) -> Number {
   if n <= most_added { return total_by_adding(product, n) }
   (numerator, denominator) = product.as_fraction()
   if denominator.factors.is_empty() { return total_without_inverses(product, n) }
-  spec q = Values { items: product.first_values(n) }
-  prove if product.is_of_tables() { is_fraction(q, numerator, denominator, n) }
   total_of_fraction(numerator, denominator, n, is_rough: n >= least_rough)
 }
 
@@ -247,7 +245,6 @@ fn totals_of(product: Product, n: Int) -> Totals {
   if product.factors is [f] and f.exponent == Number(1) {
     values = listing.column_of(product, n.isqrt())
     proof if product.is_of_tables() {
-      one_factor(product, n)
       one_factor(product, n.isqrt())
       totals_of_base(f.base, values.items(), n)
     }

@@ -9,12 +9,7 @@ proof fn shortest_totals(product: Product, n: Int) {
     total_to(product.first_values(n), n) == f.base.sum_to(n)
   }
 
-  prove every x in 1..n + 1 { total_to(identity_of(n), x) == 1 }
-
-  if product.factors is [f] {
-    one_factor(product, n)
-    base.sums_are_totals(f.base, n)
-  }
+  if product.factors is [f] { one_factor(product, n) }
 }
 
 proof fn totals_of_base(function: Base, low: [Int], n: Int) {
@@ -22,12 +17,7 @@ proof fn totals_of_base(function: Base, low: [Int], n: Int) {
   claim every x in 0..n.isqrt() + 1 { total_to(low, x) == total_to(function.first_values(n), x) }
   claim every z in 1..n + 1 {
     function.sum_to(n / z) == total_to(function.first_values(n), n / z)
-  } by {
-    prove 0 <= n / z <= n
   }
-
-  base.sums_are_totals(function, n)
-  laws.totals_agree(low, function.first_values(n), n.isqrt())
 }
 
 proof fn one_factor(product: Product, count: Int) {
@@ -35,10 +25,7 @@ proof fn one_factor(product: Product, count: Int) {
     product.first_values(count) == f.base.first_values(count)
   }
 
-  if product.factors is [f] {
-    laws.low_powers(f.base.first_values(count))
-    laws.identity_changes_nothing(f.base.first_values(count))
-  }
+  if product.factors is [f] { laws.low_powers(f.base.first_values(count)) }
 }
 
 proof fn totals_of_head(function: Product, low: [Int], n: Int) {
@@ -50,12 +37,9 @@ proof fn totals_of_head(function: Product, low: [Int], n: Int) {
   claim every x in 0..root + 1 { total_to(low, x) == total_to(head, x) }
   claim every z in 1..n / (root + 1) + 1 { total_to(head, n / z) == total_to(head, root) } by {
     regions.under_the_curve(n, z, root + 1)
-    prove root <= n / z <= n
   }
 
   product.values_agree(function.factors, root, n)
-  laws.totals_agree(low, head, root)
-  fractions.head_ends(function.first_values(n), [], n, root)
 }
 
 proof fn rows_of_identity(f: [Int], n: Int, last: Int) {
@@ -66,6 +50,5 @@ proof fn rows_of_identity(f: [Int], n: Int, last: Int) {
   if last >= 1 {
     rows_of_identity(f, n, last - 1)
     prove every x in 1..n + 1 { total_to(identity_of(n), x) == 1 }
-    prove 1 <= n / last <= n
   }
 }
