@@ -74,3 +74,14 @@ test "a short total of a huge power doesn't wait for a formula" {
   expect dirichlet.power(1 << 50).total(1) == Number(1)
   expect dirichlet.divisor_sum(100_000).total(2) == Number(2).pow(100_000).add(Number(2))
 }
+
+// A reading that's missing is a NaN, and counts as low.
+fn is_high(n: Int, readings: List<F64>) -> Number {
+  Number(Int(readings[(n - 1) % readings.size] > 0.5))
+}
+
+test "a rule whose arguments hold a NaN has a total in a product" {
+  f = dirichlet.from_rule(is_high(_, [1.0, 0.0 / 0.0, 0.7].list())).convolve(dirichlet.one())
+  n = each(48, 49, 1000)
+  expect f.total(n) == Number(model.one_to(n).filter(d => d % 3 != 2).sum(d => n / d))
+}
