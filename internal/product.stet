@@ -52,6 +52,10 @@ pub spec fn Product.is_defined(self) -> Bool {
   every factor in @factors { factor.is_defined() }
 }
 
+pub spec fn Product.has_no_inverses(self) -> Bool {
+  every factor in @factors { factor.exponent.value() >= 0 }
+}
+
 // Whether every base has an inverse.
 pub spec fn Product.has_only_units(self) -> Bool { are_units(@factors) }
 
@@ -252,7 +256,8 @@ pub fn Product.is_multiplicative(self) -> Bool {
 
 // Returns a numerator and a denominator, neither of which has an inverse in it.
 pub fn Product.as_fraction(self) -> (Product, Product) {
-  claim result.1.factors.is_empty() == every factor in @factors { factor.exponent.value() >= 0 }
+  claim result.0.has_no_inverses() and result.1.has_no_inverses()
+  claim result.1.factors.is_empty() == @has_no_inverses()
   claim if @is_of_tables() {
     result.0.is_of_tables() and result.1.is_of_tables() and result.1.has_only_units()
   }
@@ -283,8 +288,12 @@ pub fn Product.as_fraction(self) -> (Product, Product) {
 
 // Returns the product with half the exponents, if they're all even.
 pub fn Product.square_root(self) -> Product? {
+  claim if @has_no_inverses() and result is some(root) { root.has_no_inverses() }
+
   var factors = List<Factor>()
   for factor in @factors {
+    invariant if @has_no_inverses() { Product { factors }.has_no_inverses() }
+
     factors.push(Factor { ..factor, exponent: try factor.exponent.exact_div(Number(2)) })
   }
 

@@ -105,6 +105,8 @@ fn at_roots(factor: Factor) -> Product {
 
 // The last convolution is only needed up to n itself, which takes `√n` steps.
 fn total_without_inverses(product: Product, n: Int) -> Number {
+  proved require product.has_no_inverses()
+
   if product.square_root() is some(root) {
     half = operand_of(root, n)
     return sum_of_pairs(half, half, 1, 0, 0)
@@ -124,6 +126,7 @@ fn total_without_inverses(product: Product, n: Int) -> Number {
 // primes. That leaves c and d with far fewer values that aren't 0.
 fn total_of_fraction(h: Product, d: Product, n: Int, is_rough: Bool) -> Number {
   require n >= 1
+  proved require h.has_no_inverses(), d.has_no_inverses()
   claim every f: Values {
     if is_fraction(f, h, d, n) { result.value() == total_to(f.items, n) }
   }
@@ -189,6 +192,7 @@ fn head_operand(product: Product, n: Int) -> Operand {
 // c is 0 past the root.
 fn total_with_shifts(c: Operand, h: Product, shifts: [(Int, Int)]) -> Number {
   spec is_proved = h.is_of_tables() and shifts.size == 1 and shifts[0] == (1, 1)
+  proved require h.has_no_inverses()
   claim every f: Values {
     if is_proved
         and c.totals.are_of(f.items)
@@ -237,9 +241,8 @@ fn total_with_shifts(c: Operand, h: Product, shifts: [(Int, Int)]) -> Number {
   rows.weighted_sum(c, totals, weighted)
 }
 
-// These are for a product with no inverses.
 fn totals_of(product: Product, n: Int) -> Totals {
-  proved require n >= 1
+  proved require n >= 1, product.has_no_inverses()
   claim if product.is_of_tables() { result.n == n and result.are_of(product.first_values(n)) }
 
   if product.factors is [f] and f.exponent == Number(1) {
@@ -255,7 +258,9 @@ fn totals_of(product: Product, n: Int) -> Totals {
   operand_of(product, n).into_totals()
 }
 
+// Totals can be multiplied, but not divided.
 fn operand_of(product: Product, n: Int) -> Operand {
+  proved require product.has_no_inverses()
   claim if n >= 1
       and product.is_defined()
       and every factor in product.factors { factor.base.has_plain_total() } {

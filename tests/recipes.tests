@@ -18,15 +18,20 @@ type Start =
   | table(Letters, List<Int>)
   | repeating(Letters, List<i8>)
   | rule(Letters)
+  | rule_unequal_to_itself(Letters)
   | prime_powers(i8)
+  | prime_powers_unequal_to_itself(i8)
 
 type Step = multiply(Start) | divide(Start) | invert | square
 
 data Pair { real: Function, plain: List<Integer> }
 
-fn line(n: Int, first: Int) -> Number { Number(first + 3 * (n - 1)) }
+// A rule that holds a NaN isn't `==` to itself, so a product can't merge or cancel it.
+const nan = 0.0 / 0.0
 
-fn at_prime_power(prime: Int, exponent: Int, shift: Int) -> Number {
+fn line(n: Int, first: Int, _held: F64) -> Number { Number(first + 3 * (n - 1)) }
+
+fn at_prime_power(prime: Int, exponent: Int, shift: Int, _held: F64) -> Number {
   Number(prime * exponent + shift)
 }
 
@@ -65,12 +70,20 @@ fn begin(start: Start) -> Pair {
       values = [Int(first)].list() + rest.map(value => Int(value))
       pair(dirichlet.from_table(values, then: :repeats), n => values[(n - 1) % values.size])
     }
-    :rule(first) => pair(dirichlet.from_rule(line(_, first)), n => first + 3 * (n - 1))
-    :prime_powers(shift) => pair(
-      dirichlet.from_prime_powers(at_prime_power(_, _, Int(shift))),
-      n => over_prime_powers(n, shift),
-    )
+    :rule(first) => by_rule(first, held: 0.0)
+    :rule_unequal_to_itself(first) => by_rule(first, held: nan)
+    :prime_powers(shift) => by_prime_powers(shift, held: 0.0)
+    :prime_powers_unequal_to_itself(shift) => by_prime_powers(shift, held: nan)
   }
+}
+
+fn by_rule(first: Int, held: F64) -> Pair {
+  pair(dirichlet.from_rule(line(_, first, held)), n => first + 3 * (n - 1))
+}
+
+fn by_prime_powers(shift: Int, held: F64) -> Pair {
+  real = dirichlet.from_prime_powers(at_prime_power(_, _, shift, held))
+  pair(real, n => over_prime_powers(n, shift))
 }
 
 fn Pair.convolve(self, other: Pair) -> Pair {
