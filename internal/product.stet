@@ -32,7 +32,7 @@ pub spec fn Factor.is_defined(self) -> Bool {
   @base is not :rough and (@exponent.value() >= 0 or @base.is_unit())
 }
 
-// No two factors have the same base. With no factors, it's the identity.
+// No two factors' bases match. With no factors, it's the identity.
 pub type Product { pub readonly factors: List<Factor> }
 
 // The definition of the values at 1 to `count`.
@@ -105,6 +105,7 @@ pub fn Product.convolve(self, other: Product) -> Product {
   spec are_defined = @is_defined() and other.is_defined()
   spec is_clear = not @has_lookalike_in(other) and not other.has_lookalike_in(other)
   claim if are_defined { result.is_defined() }
+  claim if @has_no_inverses() and other.has_no_inverses() { result.has_no_inverses() }
   claim if @is_of_tables() and other.is_of_tables() { result.is_of_tables() }
   claim if not @has_lookalike_in(self) { not result.has_lookalike_in(result) }
   claim every count: Int {
@@ -127,6 +128,10 @@ pub fn Product.convolve(self, other: Product) -> Product {
 
     invariant if are_defined {
       every each in factors { each.is_defined() }
+    }
+
+    invariant if @has_no_inverses() and other.has_no_inverses() {
+      every each in factors { each.exponent.value() >= 0 }
     }
 
     invariant if is_clear {
@@ -168,6 +173,11 @@ fn multiply_in(edit factors: List<Factor>, factor: Factor) {
   spec are_defined = factor.is_defined() and every each in old factors { each.is_defined() }
   claim if are_defined {
     every each in factors { each.is_defined() }
+  }
+
+  claim if factor.exponent.value() >= 0
+      and every each in old factors { each.exponent.value() >= 0 } {
+    every each in factors { each.exponent.value() >= 0 }
   }
 
   claim every each in factors {
@@ -284,6 +294,17 @@ pub fn Product.as_fraction(self) -> (Product, Product) {
   }
 
   (above, below)
+}
+
+// Returns the product with the exponent at `index` lowered by one. Convolving with that base's
+// inverse wouldn't do, since a rule that holds a NaN doesn't match itself.
+pub fn Product.with_one_fewer(self, index: Int) -> Product {
+  claim if @has_no_inverses() { result.has_no_inverses() }
+
+  var factors = @factors
+  exponent = factors[index].exponent.sub(Number(1))
+  if exponent.is_zero() { _ = factors.remove(index) } else { factors[index].exponent = exponent }
+  Product { factors }
 }
 
 // Returns the product with half the exponents, if they're all even.

@@ -112,10 +112,10 @@ fn total_without_inverses(product: Product, n: Int) -> Number {
     return sum_of_pairs(half, half, 1, 0, 0)
   }
 
-  odd = product.factors.first_where(factor => factor.exponent.exact_div(Number(2)) is none)
+  odd = product.factors.find_where(factor => factor.exponent.exact_div(Number(2)) is none)
     else panic("a product of even powers has a square root")
-  last = Product.of(odd.base)
-  sum_of_pairs(operand_of(product.convolve(last.inverse()), n), operand_of(last, n), 1, 0, 0)
+  last = Product.of(product.factors[odd].base)
+  sum_of_pairs(operand_of(product.with_one_fewer(odd), n), operand_of(last, n), 1, 0, 0)
 }
 
 // Say that q is `h / d`, and write `q'` for q up to the root of n and 0 after it. Then `q - q'` is
@@ -137,12 +137,7 @@ fn total_of_fraction(h: Product, d: Product, n: Int, is_rough: Bool) -> Number {
   whole = h.convolve(inverse)
   q = head_operand(whole, n)
   has_ones = is_rough and d.factors.any(factor => factor.base is :power(0))
-  sparse = if has_ones {
-    d.convolve(Product.of(:power(0)).inverse()).convolve(Product.of(:rough))
-  } else {
-    d
-  }
-
+  sparse = if has_ones { with_rough_for_ones(d) } else { d }
   c = head_operand(if has_ones { sparse.inverse() } else { inverse }, n)
   with_h = total_with_shifts(c, h, if has_ones { rough.signed_divisors } else { no_shift })
   triple = quotients.total_of_triple(c, operand_of(sparse, n), q)
@@ -173,6 +168,15 @@ fn total_of_fraction(h: Product, d: Product, n: Int, is_rough: Bool) -> Number {
   }
 
   total
+}
+
+// Replaces one factor of all ones with the rough numbers.
+fn with_rough_for_ones(product: Product) -> Product {
+  claim if product.has_no_inverses() { result.has_no_inverses() }
+
+  ones = product.factors.find_where(factor => factor.base is :power(0))
+    else panic("the product has a factor of all ones")
+  product.with_one_fewer(ones).convolve(Product.of(:rough))
 }
 
 // Returns the operand of the function that has these values up to the root of n, and zeros after.
