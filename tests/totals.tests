@@ -85,3 +85,10 @@ test "a rule whose arguments hold a NaN has a total in a product" {
   n = each(48, 49, 1000)
   expect f.total(n) == Number(model.one_to(n).filter(d => d % 3 != 2).sum(d => n / d))
 }
+
+test "a high power's total up to millions doesn't add up every value" {
+  // By Fermat's theorem, x^2002 is 1 more than a multiple of the prime 2003, unless that divides x.
+  (n, prime) = (4_000_000, 2003)
+  rest = dirichlet.power(prime - 1).total(n).sub(Number(n - n / prime))
+  expect rest.exact_div(Number(prime)) is not none
+}
