@@ -92,3 +92,20 @@ test "a high power's total up to millions doesn't add up every value" {
   rest = dirichlet.power(prime - 1).total(n).sub(Number(n - n / prime))
   expect rest.exact_div(Number(prime)) is not none
 }
+
+test "a high power's total is quick in a product too, with the exponent past the root of n" {
+  // Modulo this prime, the power repeats.
+  prime = 1499
+  power = dirichlet.power(prime - 1)
+  remainders = dirichlet.from_table(List.filled(prime - 1, 1) + [0].list(), then: :repeats)
+  other = each(
+    dirichlet.from_table([1, -1], then: :zeros),
+    dirichlet.squares(),
+    dirichlet.one(),
+    dirichlet.mobius(),
+  )
+
+  n = 2_000_000
+  gap = power.convolve(other).total(n).sub(remainders.convolve(other).total(n))
+  expect gap.exact_div(Number(prime)) is not none
+}
