@@ -175,8 +175,9 @@ pub fn Base.at_prime(self, prime: Int) -> Number {
 // Whether the totals up to n are best found by a formula, and not by a pass over all the values.
 pub fn Base.has_total_formula(self, n: Int) -> Bool {
   match self {
-    // It takes about `exponent²` steps to make the formula.
-    :power(exponent) => n >= 0 and exponent <= n.isqrt()
+    // It takes `exponent²` steps to make the formula, but they're far shorter than finding a power.
+    // From 100 to 3,000, they measured about the same as adding up `16 * exponent` values.
+    :power(exponent) => n >= 0 and exponent <= max(n.isqrt(), n / 16)
     :identity | :squares | :rough | :exponential(_) | :table(_) => true
     :rule(_) | :prime_powers(_) => false
   }

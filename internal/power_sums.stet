@@ -1,6 +1,7 @@
 // Closed forms for sums of powers.
 
 import ./number { Number }
+import ./primes
 
 // Past this, multiplying the formula out takes longer than it's likely to save.
 const largest_expanded = 24
@@ -11,7 +12,9 @@ const largest_expanded = 24
 // of the second kind, and the total of each of those is a longer falling product over `j + 1`.
 pub type PowerSum {
   pub readonly exponent: Size,
-  stirling: List<Number>,
+  // Item j over the denominator is the weight of the falling product of `j + 1` numbers.
+  weights: List<Number>,
+  denominator: Number,
   pub readonly polynomial: Polynomial?,
 }
 
@@ -31,30 +34,47 @@ pub fn PowerSum.new(exponent: Size) -> PowerSum {
     stirling[0] = Number(0)
   }
 
-  polynomial: Polynomial? = if exponent <= largest_expanded { expand(stirling) } else { none }
-  PowerSum { exponent, stirling, polynomial }
-}
+  denominator = least_multiple_up_to(stirling.size)
+  weights = List.filled_by(stirling.size, j => {
+    stirling[j].mul(denominator.exact_div(Number(j + 1)) else panic("it's a multiple of each"))
+  })
 
-fn expand(stirling: [Number]) -> Polynomial {
-  degree = stirling.size
-  if degree == 1 {
-    return Polynomial { coefficients: [Number(0), Number(1)], denominator: Number(1) }
+  polynomial: Polynomial? = if exponent <= largest_expanded {
+    expand(weights, denominator)
+  } else {
+    none
   }
 
-  var denominator = 1
-  for j in 2..=degree { denominator = denominator / denominator.gcd(j) * j }
+  PowerSum { exponent, weights, denominator, polynomial }
+}
+
+// Returns the least number that 1 to `last` all divide.
+fn least_multiple_up_to(last: Int) -> Number {
+  var multiple = Number(1)
+  for j in 2..=last {
+    if primes.factorize(j) is [part] { multiple = multiple.mul(Number(part.prime)) }
+  }
+
+  multiple
+}
+
+fn expand(weights: [Number], take denominator: Number) -> Polynomial {
+  degree = weights.size
+  if degree == 1 {
+    return Polynomial { coefficients: [Number(0), Number(1)], denominator }
+  }
 
   // The falling products start from `n + 1`, and are multiplied out from the inside.
   var coefficients = List.filled(degree + 1, Number(0))
   for j in reverse 0..degree {
-    coefficients[0] = coefficients[0].add(stirling[j].mul(Number(denominator / (j + 1))))
+    coefficients[0] = coefficients[0].add(weights[j])
     for i in reverse 0..=degree - j {
       scaled = coefficients[i].mul(Number(1 - j))
       coefficients[i] = if i == 0 { scaled } else { scaled.add(coefficients[i - 1]) }
     }
   }
 
-  Polynomial { coefficients, denominator: Number(denominator) }
+  Polynomial { coefficients, denominator }
 }
 
 pub inline fn PowerSum.up_to(self, n: Int) -> Number {
@@ -67,16 +87,11 @@ pub inline fn PowerSum.up_to(self, n: Int) -> Number {
   if @polynomial is some(polynomial) { polynomial.at(n) } else { @by_falling_products(n) }
 }
 
+// Multiplying from the inside keeps one side of each product short.
 fn PowerSum.by_falling_products(self, n: Int) -> Number {
-  var sum = Number(0), falling = Number(n).add(Number(1))
-  for j in 1..@stirling.size {
-    falling = falling.mul(Number(n - (j - 1)))
-    share =
-      falling.exact_div(Number(j + 1)) else panic("j + 1 numbers in a row have a multiple of it")
-    sum = sum.add(share.mul(@stirling[j]))
-  }
-
-  sum
+  var sum = Number(0)
+  for j, weight in reverse @weights { sum = sum.add(weight).mul(Number(n).add(Number(1 - j))) }
+  sum.exact_div(@denominator) else panic("a sum of powers is whole")
 }
 
 fn Polynomial.at(self, n: Int) -> Number {
