@@ -68,6 +68,7 @@ NoInverse is Shown {
 
 fn from_base(take base: Base) -> Function {
   proved require base is not :rough
+  claim result.known_up_to is none
   claim every count: Size { result.first_values(count) == (old base).first_values(count) }
 
   first = base.at(1)
@@ -143,6 +144,7 @@ fn from_column(take values: Column, take first: Number, then: Tail) -> Function 
 // their arguments are `==`, so a rule mustn't depend on the order of a Set or a Map, or on the sign
 // of a zero.
 pub fn from_rule(take rule: fn(Int) -> Number) -> Function {
+  claim result.known_up_to is none
   claim not result.is_known_multiplicative()
   claim every count: Size {
     every i in 0..count { result.first_values(count)[i] == (old rule)(i + 1).value() }
@@ -155,6 +157,7 @@ pub fn from_rule(take rule: fn(Int) -> Number) -> Function {
 // The exponent is at least 1. The value at 1 is 1, and any other is the product of the values at
 // its prime powers.
 pub fn from_prime_powers(take rule: fn(Int, Int) -> Number) -> Function {
+  claim result.known_up_to is none
   claim result.is_known_multiplicative()
   claim every count: Size {
     result.first_values(count) == Base.prime_powers(old rule).first_values(count)

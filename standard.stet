@@ -4,6 +4,7 @@ part of dirichlet
 
 // ε: 1 at 1, and 0 elsewhere. Convolving with it changes nothing.
 pub fn identity() -> Function {
+  claim result.known_up_to is none
   claim every count: Size { result.first_values(count) == identity_of(count) }
 
   from_base(:identity)
@@ -14,6 +15,7 @@ pub fn one() -> Function { power(0) }
 
 // n to the power `exponent`, so `power(1)` is n itself.
 pub fn power(exponent: Size) -> Function {
+  claim result.known_up_to is none
   claim every count: Size {
     every i in 0..count { result.first_values(count)[i] == (i + 1).power(exponent) }
   }
@@ -23,6 +25,7 @@ pub fn power(exponent: Size) -> Function {
 
 // `letters` to the power n, which counts the words of length n.
 pub fn exponential(letters: Int) -> Function {
+  claim result.known_up_to is none
   claim every count: Size {
     every i in 0..count { result.first_values(count)[i] == letters.power(i + 1) }
   }
@@ -32,6 +35,7 @@ pub fn exponential(letters: Int) -> Function {
 
 // 1 at the perfect squares, and 0 elsewhere.
 pub fn squares() -> Function {
+  claim result.known_up_to is none
   claim every count: Size {
     every i in 0..count {
       result.first_values(count)[i] == Int((i + 1).isqrt().power(2) == i + 1)
