@@ -8,9 +8,13 @@
 - **Should a rule cancel against another copy of itself?** It does, which takes comparing the two
   with `==`. But Sets or Maps in different orders are `==`, and so are 0.0 and -0.0. If a rule's
   values depend on such a difference in its arguments, and both versions start with the same value
-  and go into one product, the product is wrong, against rule 2. Stet has no stricter comparison.
-  The only cure is never to merge rules. Then none would cancel, and squaring one again and again
-  would double its recipe each time. For now README.md tells callers not to write such a rule.
+  and go into one product, the product is wrong with no warning, against rules 2 and 5. Say that a
+  rule returns a Set's n-th item. Its versions for {1, 2, 3} and {1, 3, 2} have the product
+  1, 4, 6, 4, which should be 1, 5, 5, 6. Stet has no stricter comparison, so the choices are:
+  - Keep merging, as now, and tell callers in README.md not to write such a rule.
+  - Never merge rules. Every answer would be right, but no rule would cancel, and each squaring of
+    one would double its work. Listing 10,000 values of a rule that's been squared 15 times would
+    take 37 s and not 12 ms.
 
 ## Rules that must always hold
 1. Every value and total is exact, however large. Nothing wraps or rounds.
@@ -26,6 +30,7 @@
 - A total up to a number below 1 is 0, and `values(0)` is empty.
 - Equal tables, and the same rule with `==` arguments and the same first value, cancel against their
   inverses. So a product gets the shortcut back once its tables and plain rules have all canceled.
+  A rule that holds a NaN never cancels.
 - `from_rule` calls its rule at 1 straight away. A rule may be called more than once for a number,
   in any order, and on several cores at once.
 - A prime-power rule is only called with a prime and an exponent of at least 1.

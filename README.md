@@ -35,7 +35,7 @@ demo/main.stet counts reduced fractions, coprime pairs, words that never repeat 
 | `f.convolve(g)` | The sum of `f(a) * g(b)` where `a * b == n` |
 | `f.inverse()` | What makes its product with f the identity. It fails with `NoInverse` unless `f.first` is 1 or -1 |
 
-A rule may have arguments filled in, as in `digit_sum(_, 10)`. A product takes two rules for the same one if those are `==`. So a rule mustn't depend on the order of a Set or a Map that it's given, or on the sign of a float's zero.
+A rule may have arguments filled in, as in `digit_sum(_, 10)`. A product takes two rules for the same one if those are `==`. So a rule mustn't depend on the order of a Set or a Map that it's given, or on the sign of a float's zero. A rule that holds a NaN is never taken for another, so each copy of it in a product is worked out separately.
 
 ## Asking for values
 | Call | What it returns |
@@ -50,7 +50,7 @@ The first three fail with `PastTable` if n is past the end of a table whose late
 Answers are `Number`s, which are whole numbers of any size. They print, compare with `==`, and have `add`, `sub`, `mul`, `neg`, `pow` and `exact_div`. `Number(5)` makes one. `to_int()` returns an Int if it fits, and `to_integer()` returns a `big.Integer`.
 
 ## Time and memory
-There's no limit but the machine's, so a call that needs more memory than there is stops the program. Long calls of `values` and `total` use every core, and `STET_CORES=1` keeps them to one. These were measured on four cores with AVX-512. Values that outgrow an Int take longer.
+There's no limit but the machine's, so a call that needs more memory than there is stops the program. Long calls of `values` and `total` use every core, and `STET_CORES=1` keeps them to one. These were measured on four cores with AVX-512. Values that outgrow an Int take longer, and a total with `power(k)` in it first takes up to k² steps to make a formula.
 
 | Call | Steps | Example | Time | Memory |
 |-|-|-|-|-|
@@ -72,10 +72,12 @@ bench/main.stet times a batch of such questions. Build it with `stet build bench
 ## What's proved
 The proofs are about calls that return. They compare the code with the definitions in internal/definitions.stet and `Base.value`, which claims reach by `f.first_values(count)`.
 
+None of this covers a product of two rules that are `==` and yet give different values. It silently uses one of them for both, so its answers are wrong, and so may be what `is_known_multiplicative` says.
+
 **Making functions**
 - Arithmetic on Numbers is exact: adding, subtracting, multiplying, powers and converting.
-- A table, a rule, `identity`, `power`, `exponential` and `squares` each stand for the values given above.
-- `f.convolve(g)` stands for the sum over every split, however its factors were merged or canceled. That leaves out two rules that are `==` and yet differ.
+- A table, a rule, `identity`, `power`, `exponential` and `squares` each stand for the values given above. Only a table can have an end.
+- `f.convolve(g)` stands for the sum over every split, however its factors were merged or canceled.
 - A function combined with its inverse stands for one at one and zero elsewhere.
 - An inverse is refused exactly when `f.first` isn't 1 or -1. That's the defined value at 1, and what `at(1)` returns.
 - Whatever gets the prime-power shortcut really is multiplicative. A table or a plain rule never counts as such.
