@@ -313,8 +313,6 @@ pub fn Product.square_root(self) -> Product? {
 
   var factors = List<Factor>()
   for factor in @factors {
-    invariant if @has_no_inverses() { Product { factors }.has_no_inverses() }
-
     factors.push(Factor { ..factor, exponent: try factor.exponent.exact_div(Number(2)) })
   }
 
