@@ -1,0 +1,50 @@
+// Rules whose arguments are `==` can still differ, so a product can't go by that.
+
+import dirichlet { Function, Number }
+
+fn item(n: Int, items: Set<Int>) -> Number { Number(items.keys().get(n - 1) else 0) }
+
+fn items_of(items: [Int]) -> Function { dirichlet.from_rule(item(_, Set.of(items))) }
+
+test "rules that hold a Set in different orders have their own product" {
+  (f, g) = (items_of([1, 2, 3]), items_of([1, 3, 2]))
+  expect "{f.values(4)} {g.values(4)}" == "[1, 2, 3, 0] [1, 3, 2, 0]"
+
+  product = f.convolve(g)
+  expect "{product.values(4)}" == "[1, 5, 5, 6]"
+  expect product.at(6) == Number(13) and product.total(4) == Number(17)
+}
+
+test "one such rule doesn't cancel the other" {
+  quotient = items_of([1, 2, 3]).convolve(items_of([1, 3, 2]).inverse())
+  expect "{quotient.values(4)}" == "[1, -1, 1, 3]"
+  expect not quotient.is_known_multiplicative()
+}
+
+fn item_at_exponent(_prime: Int, exponent: Int, items: Set<Int>) -> Number { item(exponent, items) }
+
+test "prime-power rules that hold a Set in different orders have their own product" {
+  f = dirichlet.from_prime_powers(item_at_exponent(_, _, Set.of([2, 3])))
+  g = dirichlet.from_prime_powers(item_at_exponent(_, _, Set.of([3, 2])))
+  expect "{f.convolve(g).values(6)}" == "[1, 5, 5, 11, 5, 25]"
+  expect f.convolve(g).is_known_multiplicative()
+}
+
+fn signed_like(n: Int, zero: F64) -> Number {
+  Number(if n == 1 or 1.0 / zero > 0.0 { n } else { -n })
+}
+
+test "rules that hold 0.0 and -0.0 have their own product" {
+  (f, g) = (dirichlet.from_rule(signed_like(_, 0.0)), dirichlet.from_rule(signed_like(_, -0.0)))
+  expect "{f.convolve(g).values(6)}" == "[1, 0, 0, -4, 0, -12]"
+}
+
+fn item_far_out(n: Int, items: Set<Int>) -> Number {
+  if n == 1_000_003 { item(1, items) } else { Number(Int(n == 1)) }
+}
+
+test "rules that only differ far out have their own product" {
+  f = dirichlet.from_rule(item_far_out(_, Set.of([2, 3])))
+  g = dirichlet.from_rule(item_far_out(_, Set.of([3, 2])))
+  expect f.convolve(g).at(1_000_003) == Number(5)
+}
