@@ -32,7 +32,7 @@ pub type Function {
   pub readonly known_up_to: Int?,
 }
   claim @first.value() == @product.first_values(1)[0]
-  claim @product.is_defined() and not @product.has_lookalike_in(@product)
+  claim @product.is_defined()
 
 // A table has to give at least the value at 1.
 pub data EmptyTable {}
@@ -170,9 +170,7 @@ pub fn from_prime_powers(take rule: fn(Int, Int) -> Number) -> Function {
 // and `b` with `a * b == n`.
 pub fn Function.convolve(self, other: Function) -> Function {
   claim every count: Size {
-    if not @has_lookalike_in(other) {
-      result.first_values(count) == product_of(@first_values(count), other.first_values(count))
-    }
+    result.first_values(count) == product_of(@first_values(count), other.first_values(count))
   }
 
   claim result.first.value() == @first.value() * other.first.value()
@@ -199,7 +197,6 @@ pub fn Function.inverse(self) -> Function fails NoInverse {
     }
   }
 
-  claim if succeeds { not @has_lookalike_in(result) }
   claim if succeeds { result.first.value() * @first.value() == 1 }
   claim if succeeds { result.known_up_to == @known_up_to }
   claim if succeeds {
@@ -273,11 +270,6 @@ pub spec fn Function.is_known_at(self, n: Int) -> Bool {
 // For claims: the values at 1 to `count`, by the definitions of the functions that this one was
 // made from, and of a product and an inverse.
 pub spec fn Function.first_values(self, count: Int) -> [Int] { @product.first_values(count) }
-
-// For claims: whether the two were made from rules that are `==` and yet differ.
-pub spec fn Function.has_lookalike_in(self, other: Function) -> Bool {
-  @product.has_lookalike_in(other.product)
-}
 
 // A function combined with its inverse gives one at one and zero elsewhere.
 pub proof fn inverse_gives_identity(f: Function, count: Size) {

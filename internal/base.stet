@@ -82,7 +82,7 @@ pub spec fn Base.first_values(self, count: Int) -> [Int] {
 // Whether a product may treat the two as one function.
 pub fn Base.matches(self, other: Base) -> Bool {
   claim result == (self == other and other == self and @value(1) == other.value(1))
-  claim if result and not @is_lookalike_of(other) { identical(self, other) }
+  claim if result { identical(self, other) }
 
   if self != other { return false }
   if self is not :rule(_) | :prime_powers(_) { return true }
@@ -91,15 +91,6 @@ pub fn Base.matches(self, other: Base) -> Bool {
   // The proofs need `==` tried both ways round, since they know nothing of a caller's arguments.
   proof number.equal_by_value(@at(1), other.at(1))
   other == self and @at(1) == other.at(1)
-}
-
-// Whether two rules are `==` but not the same, as when one's argument is 0.0 and the other's -0.0.
-// No code can tell such rules apart, except by their values.
-pub spec fn Base.is_lookalike_of(self, other: Base) -> Bool {
-  self is :rule(_) | :prime_powers(_)
-    and self == other
-    and other == self
-    and not identical(self, other)
 }
 
 // Whether the value at 1 is 1, and the others are products of the values at prime powers. This goes

@@ -68,19 +68,8 @@ pub spec fn Product.is_of_tables(self) -> Bool {
   @is_defined() and every factor in @factors { factor.base is :table(_) | :exponential(_) }
 }
 
-pub spec fn Product.has_lookalike_in(self, other: Product) -> Bool {
-  any factor in other.factors { has_lookalike(@factors, factor.base) }
-}
-
-spec fn has_lookalike(factors: [Factor], base: Base) -> Bool {
-  any factor in factors {
-    factor.base.is_lookalike_of(base) and factor.base.value(1) == base.value(1)
-  }
-}
-
 pub fn Product.of(take base: Base) -> Product {
   claim result.is_defined() or old base is :rough
-  claim not result.has_lookalike_in(result)
   claim result.factors.size <= 1 and every factor in result.factors {
     identical(factor.base, old base) and factor.exponent.value() == 1
   }
@@ -103,13 +92,11 @@ pub fn Product.of_factor(take factor: Factor) -> Product { Product { factors: [f
 
 pub fn Product.convolve(self, other: Product) -> Product {
   spec are_defined = @is_defined() and other.is_defined()
-  spec is_clear = not @has_lookalike_in(other) and not other.has_lookalike_in(other)
   claim if are_defined { result.is_defined() }
   claim if @has_no_inverses() and other.has_no_inverses() { result.has_no_inverses() }
   claim if @is_of_tables() and other.is_of_tables() { result.is_of_tables() }
-  claim if not @has_lookalike_in(self) { not result.has_lookalike_in(result) }
   claim every count: Int {
-    if are_defined and (count == 1 or (count > 1 and is_clear)) {
+    if are_defined and count >= 1 {
       result.first_values(count) == product_of(@first_values(count), other.first_values(count))
     }
   }
@@ -134,16 +121,8 @@ pub fn Product.convolve(self, other: Product) -> Product {
       every each in factors { each.exponent.value() >= 0 }
     }
 
-    invariant if is_clear {
-      every each in other.factors { not has_lookalike(factors, each.base) }
-    }
-
-    invariant if not @has_lookalike_in(self) {
-      every each in factors { not has_lookalike(factors, each.base) }
-    }
-
     invariant every count: Int {
-      if are_defined and (count == 1 or (count > 1 and is_clear)) {
+      if are_defined and count >= 1 {
         values_of(factors, count)
           == product_of(@first_values(count), values_of(other.factors[..at], count))
       }
@@ -151,7 +130,7 @@ pub fn Product.convolve(self, other: Product) -> Product {
 
     multiply_in(edit factors, factor)
     prove every count: Int {
-      if are_defined and (count == 1 or (count > 1 and is_clear)) {
+      if are_defined and count >= 1 {
         values_of(factors, count)
           == product_of(@first_values(count), values_of(other.factors[..at + 1], count))
       }
@@ -182,15 +161,11 @@ fn multiply_in(edit factors: List<Factor>, factor: Factor) {
 
   claim every each in factors {
     (any earlier in old factors { identical(each.base, earlier.base) })
-      or (identical(each.base, factor.base) and not has_lookalike(old factors, factor.base))
-  }
-
-  claim if every each in old factors { not has_lookalike(old factors, each.base) } {
-    every each in factors { not has_lookalike(factors, each.base) }
+      or identical(each.base, factor.base)
   }
 
   claim every count: Int {
-    if are_defined and (count == 1 or (count > 1 and not has_lookalike(old factors, factor.base))) {
+    if are_defined and count >= 1 {
       values_of(factors, count)
         == product_of(values_of(old factors, count), factor.first_values(count))
     }
@@ -206,7 +181,7 @@ fn multiply_in(edit factors: List<Factor>, factor: Factor) {
   exponent = found.exponent.add(factor.exponent)
   if not exponent.is_zero() { factors.push(Factor { base: found.base, exponent }) }
   prove every count: Int {
-    if are_defined and (count == 1 or (count > 1 and not has_lookalike(old factors, factor.base))) {
+    if are_defined and count >= 1 {
       values_of(factors, count)
         == product_of(values_of(old factors, count), factor.first_values(count))
     }

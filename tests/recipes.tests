@@ -21,6 +21,10 @@ type Start =
   | rule_unequal_to_itself(Letters)
   | prime_powers(i8)
   | prime_powers_unequal_to_itself(i8)
+  | lookalike(Lookalike)
+
+// Picks one of several rules whose arguments are all `==`, and whose values differ past the first.
+data Lookalike { is_for_prime_powers: Bool, is_negative: Bool, is_reversed: Bool }
 
 type Step = multiply(Start) | divide(Start) | invert | square
 
@@ -74,6 +78,7 @@ fn begin(start: Start) -> Pair {
     :rule_unequal_to_itself(first) => by_rule(first, held: nan)
     :prime_powers(shift) => by_prime_powers(shift, held: 0.0)
     :prime_powers_unequal_to_itself(shift) => by_prime_powers(shift, held: nan)
+    :lookalike(lookalike) => by_lookalike(lookalike)
   }
 }
 
@@ -84,6 +89,30 @@ fn by_rule(first: Int, held: F64) -> Pair {
 fn by_prime_powers(shift: Int, held: F64) -> Pair {
   real = dirichlet.from_prime_powers(at_prime_power(_, _, shift, held))
   pair(real, n => over_prime_powers(n, shift))
+}
+
+fn shift_from(zero: F64, items: Set<Int>) -> Int {
+  if 1.0 / zero > 0.0 { items.keys()[0] } else { -items.keys()[0] }
+}
+
+fn lookalike_line(n: Int, zero: F64, items: Set<Int>) -> Number {
+  Number(1 + shift_from(zero, items) * (n - 1))
+}
+
+fn lookalike_at_prime_power(prime: Int, exponent: Int, zero: F64, items: Set<Int>) -> Number {
+  Number(prime * exponent + shift_from(zero, items))
+}
+
+fn by_lookalike(lookalike: Lookalike) -> Pair {
+  (zero, sign) = if lookalike.is_negative { (-0.0, -1) } else { (0.0, 1) }
+  order = if lookalike.is_reversed { [2, 1] } else { [1, 2] }
+  shift = sign * order[0]
+  if lookalike.is_for_prime_powers {
+    real = dirichlet.from_prime_powers(lookalike_at_prime_power(_, _, zero, Set.of(order)))
+    return pair(real, n => over_prime_powers(n, shift))
+  }
+
+  pair(dirichlet.from_rule(lookalike_line(_, zero, Set.of(order))), n => 1 + shift * (n - 1))
 }
 
 fn Pair.convolve(self, other: Pair) -> Pair {
@@ -148,6 +177,29 @@ test "running totals agree with the model" (start: Start, steps: [Step?; 4]) {
     sum = sum.add(value)
     expect built.real.total(i + 1).to_integer() == sum
   }
+}
+
+// Among all the other starts, two of these would seldom meet.
+test "products and quotients of rules that are == agree with the model" (
+  above: [Lookalike?; 3],
+  below: [Lookalike?; 2],
+) {
+  var built = begin(:identity)
+  for rule in above { built = built.convolve(by_lookalike(rule else continue)) }
+  for rule in below {
+    built = built.convolve(by_lookalike(rule else continue).try_inverse())
+  }
+
+  expect model.from_numbers(built.real.values(count)) == built.plain
+  var sum = Integer.from_int(0)
+  for i, value in built.plain {
+    sum = sum.add(value)
+    expect built.real.at(i + 1).to_integer() == value
+  }
+
+  expect built.real.total(count).to_integer() == sum
+  rules = (above.list() + below.list()).filter_map(rule => rule)
+  expect built.real.is_known_multiplicative() == rules.all(rule => rule.is_for_prime_powers)
 }
 
 // Makes a function whose values stay short enough to list by the thousand.
