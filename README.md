@@ -35,7 +35,7 @@ demo/main.stet counts reduced fractions, coprime pairs, words that never repeat 
 | `f.convolve(g)` | The sum of `f(a) * g(b)` where `a * b == n` |
 | `f.inverse()` | What makes its product with f the identity. It fails with `NoInverse` unless `f.first` is 1 or -1 |
 
-A rule may have arguments filled in, as in `digit_sum(_, 10)`. A product takes two rules for the same one if those are `==`. So a rule mustn't depend on the order of a Set or a Map that it's given, or on the sign of a float's zero. A rule that holds a NaN is never taken for another, so each copy of it in a product is worked out separately.
+A rule may have arguments filled in, as in `digit_sum(_, 10)`. Equal tables and standard functions merge in a product, and cancel against their inverses. Rules of either kind never do, so each copy of one costs its own work, and squaring doubles it. A rule times its inverse has the identity's values, but takes as long as any other product of two rules.
 
 ## Asking for values
 | Call | What it returns |
@@ -72,12 +72,10 @@ bench/main.stet times a batch of such questions. Build it with `stet build bench
 ## What's proved
 The proofs are about calls that return. They compare the code with the definitions in internal/definitions.stet and `Base.value`, which claims reach by `f.first_values(count)`.
 
-None of this covers a product of two rules that are `==` and yet give different values. It silently uses one of them for both, so its answers are wrong, and so may be what `is_known_multiplicative` says.
-
 **Making functions**
 - Arithmetic on Numbers is exact: adding, subtracting, multiplying, powers and converting.
 - A table, a rule, `identity`, `power`, `exponential` and `squares` each stand for the values given above. Only a table can have an end.
-- `f.convolve(g)` stands for the sum over every split, however its factors were merged or canceled.
+- `f.convolve(g)` stands for the sum over every split, whatever rules it was made from, and however its other factors were merged or canceled.
 - A function combined with its inverse stands for one at one and zero elsewhere.
 - An inverse is refused exactly when `f.first` isn't 1 or -1. That's the defined value at 1, and what `at(1)` returns.
 - Whatever gets the prime-power shortcut really is multiplicative. A table or a plain rule never counts as such.

@@ -140,9 +140,7 @@ fn from_column(take values: Column, take first: Number, then: Tail) -> Function 
 }
 
 // Returns the function whose value at n is `rule(n)`. The rule is a named function, which may have
-// some of its arguments filled in, as in `digit_sum(_, 10)`. A product takes two rules for one if
-// their arguments are `==`, so a rule mustn't depend on the order of a Set or a Map, or on the sign
-// of a zero.
+// some of its arguments filled in, as in `digit_sum(_, 10)`.
 pub fn from_rule(take rule: fn(Int) -> Number) -> Function {
   claim result.known_up_to is none
   claim not result.is_known_multiplicative()
@@ -167,7 +165,7 @@ pub fn from_prime_powers(take rule: fn(Int, Int) -> Number) -> Function {
 }
 
 // Returns the Dirichlet product, whose value at n is the sum of `self(a) * other(b)` over every `a`
-// and `b` with `a * b == n`.
+// and `b` with `a * b == n`. Rules never merge or cancel, so each copy of one costs its own work.
 pub fn Function.convolve(self, other: Function) -> Function {
   claim every count: Size {
     result.first_values(count) == product_of(@first_values(count), other.first_values(count))

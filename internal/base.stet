@@ -79,18 +79,16 @@ pub spec fn Base.first_values(self, count: Int) -> [Int] {
   range_list(0, count).map(i => @value(i + 1))
 }
 
-// Whether a product may treat the two as one function.
+// Whether it's a caller's rule, of either kind.
+pub fn Base.is_rule(self) -> Bool { self is :rule(_) | :prime_powers(_) }
+
+// Whether the two are sure to be one function. A rule matches nothing, since `==` can't tell some
+// arguments apart, such as 0.0 and -0.0, and no number of values can show that two rules agree.
 pub fn Base.matches(self, other: Base) -> Bool {
-  claim result == (self == other and other == self and @value(1) == other.value(1))
   claim if result { identical(self, other) }
+  claim if self is not :rule(_) | :prime_powers(_) { result == (self == other) }
 
-  if self != other { return false }
-  if self is not :rule(_) | :prime_powers(_) { return true }
-
-  // A lookalike mustn't change a product's first value, which decides whether it has an inverse.
-  // The proofs need `==` tried both ways round, since they know nothing of a caller's arguments.
-  proof number.equal_by_value(@at(1), other.at(1))
-  other == self and @at(1) == other.at(1)
+  not @is_rule() and self == other
 }
 
 // Whether the value at 1 is 1, and the others are products of the values at prime powers. This goes

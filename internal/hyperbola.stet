@@ -24,7 +24,7 @@ pub fn total_of_pair(f: Formula, g: Formula, n: Int) -> Number {
   // In each pair whose product is at most n, one number or both are at most the root.
   root = n.isqrt()
   f_small = sum_of_rows(f, g, n, 0, root)
-  g_small = if f.base == g.base { f_small } else { sum_of_rows(g, f, n, 0, root) }
+  g_small = if f.base.matches(g.base) { f_small } else { sum_of_rows(g, f, n, 0, root) }
   f_small.add(g_small).sub(f.total(root).mul(g.total(root)))
 }
 

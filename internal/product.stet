@@ -1,7 +1,7 @@
 // A function as a product of powers of base functions.
 //
 // The order of a convolution doesn't matter, so this flat form loses nothing. Unlike a tree, it
-// doesn't grow when a function is combined with itself, and evaluating it needs no recursion.
+// only grows by its rules when it's combined with itself, and evaluating it needs no recursion.
 
 part product_proofs
 
@@ -32,7 +32,8 @@ pub spec fn Factor.is_defined(self) -> Bool {
   @base is not :rough and (@exponent.value() >= 0 or @base.is_unit())
 }
 
-// No two factors' bases match. With no factors, it's the identity.
+// No two factors' bases match, but a rule may come more than once. With no factors, it's the
+// identity.
 pub type Product { pub readonly factors: List<Factor> }
 
 // The definition of the values at 1 to `count`.
@@ -171,10 +172,9 @@ fn multiply_in(edit factors: List<Factor>, factor: Factor) {
     }
   }
 
-  at = factors.find_where(each => each.base.matches(factor.base)) else {
-    factors.push(factor)
-    return
-  }
+  // Searching for each copy of a rule would take the square of their number, and find nothing.
+  if factor.base.is_rule() { return factors.push(factor) }
+  at = factors.find_where(each => each.base.matches(factor.base)) else return factors.push(factor)
 
   found = factors.remove(at)
   spec (was, others) = (found, factors)
@@ -272,7 +272,7 @@ pub fn Product.as_fraction(self) -> (Product, Product) {
 }
 
 // Returns the product with the exponent at `index` lowered by one. Convolving with that base's
-// inverse wouldn't do, since a rule that holds a NaN doesn't match itself.
+// inverse wouldn't do, since a rule doesn't cancel.
 pub fn Product.with_one_fewer(self, index: Int) -> Product {
   claim if @has_no_inverses() { result.has_no_inverses() }
 

@@ -30,7 +30,7 @@ type Step = multiply(Start) | divide(Start) | invert | square
 
 data Pair { real: Function, plain: List<Integer> }
 
-// A rule that holds a NaN isn't `==` to itself, so a product can't merge or cancel it.
+// A rule that holds a NaN isn't `==` to itself.
 const nan = 0.0 / 0.0
 
 fn line(n: Int, first: Int, _held: F64) -> Number { Number(first + 3 * (n - 1)) }

@@ -48,3 +48,33 @@ test "rules that only differ far out have their own product" {
   g = dirichlet.from_rule(item_far_out(_, Set.of([3, 2])))
   expect f.convolve(g).at(1_000_003) == Number(5)
 }
+
+fn digit_sum(n: Int) -> Number {
+  var sum = 0, rest = n
+  while rest > 0 { (sum, rest) = (sum + rest % 10, rest / 10) }
+  Number(sum)
+}
+
+test "a rule can be combined with itself and with its inverse, but doesn't cancel" {
+  d = dirichlet.from_rule(digit_sum)
+  expect "{d.convolve(d).values(6)}" == "[1, 4, 6, 12, 10, 24]"
+
+  both = d.convolve(d.inverse())
+  expect "{both.values(6)}" == "[1, 0, 0, 0, 0, 0]"
+  expect both.at(720_720) == Number(0) and both.total(100_000) == Number(1)
+  expect not both.is_known_multiplicative()
+}
+
+test "a prime-power rule times its inverse is the identity, and keeps the shortcut" {
+  f = dirichlet.from_prime_powers(item_at_exponent(_, _, Set.of([2, 3])))
+  both = f.convolve(f.inverse())
+  expect both.values(10_000) == dirichlet.identity().values(10_000)
+  expect both.at(720_720) == Number(0) and both.total(100_000) == Number(1)
+  expect both.is_known_multiplicative()
+}
+
+test "a product of very many copies of a rule is quick to make" {
+  var f = dirichlet.from_rule(digit_sum)
+  for _ in 0..18 { f = f.convolve(f) }
+  expect f.at(2) == Number(2 << 18)
+}
