@@ -16,11 +16,14 @@ None.
    asked for zeros or repeats, even after the table has canceled.
 8. A product never takes two rules for one, whether they're plain or for prime powers, and whatever
    arguments they hold. A right answer matters more than canceling.
+9. `f.convolution_power(k)` has the values of k copies of f convolved together.
 
 ## Other rules
 - A total up to a number below 1 is 0, and `values(0)` is empty.
 - A product gets the shortcut back once its tables and exponentials have all canceled. A plain rule
   never cancels, so even its product with its own inverse isn't known to be multiplicative.
+- `convolution_power` costs no more than squaring a table over and over does, even for a rule. But a
+  rule that's already in f twice is raised twice, since each copy costs its own work.
 - `from_rule` calls its rule at 1 straight away. A rule may be called more than once for a number,
   in any order, and on several cores at once.
 - A prime-power rule is only called with a prime and an exponent of at least 1.

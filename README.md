@@ -33,9 +33,10 @@ demo/main.stet counts reduced fractions, coprime pairs, words that never repeat 
 | `from_rule(rule)` | `rule(n)`, for a named function of yours |
 | `from_prime_powers(rule)` | The product of `rule(prime, exponent)` over n's prime powers |
 | `f.convolve(g)` | The sum of `f(a) * g(b)` where `a * b == n` |
+| `f.convolution_power(k)` | The product of k copies of f, for any Int k from 0 up. With none it has the identity's values, but it's always known just as far as f is |
 | `f.inverse()` | What makes its product with f the identity. It fails with `NoInverse` unless `f.first` is 1 or -1 |
 
-A rule may have arguments filled in, as in `digit_sum(_, 10)`. Equal tables and standard functions merge in a product, and cancel against their inverses. Rules of either kind never do, so each copy of one costs its own work, and squaring doubles it. A rule times its inverse has the identity's values, but takes as long as any other product of two rules.
+A rule may have arguments filled in, as in `digit_sum(_, 10)`. Equal tables and standard functions merge in a product, and cancel against their inverses. Rules of either kind never do, so each copy of one costs its own work, and squaring doubles it. A rule times its inverse has the identity's values, but takes as long as any other product of two rules. For a high power, use `f.convolution_power(k)`, which takes about log k convolutions for each part of f, rule or not.
 
 ## Asking for values
 | Call | What it returns |
@@ -45,7 +46,7 @@ A rule may have arguments filled in, as in `digit_sum(_, 10)`. Equal tables and 
 | `f.total(n)` | The sum of those values, usually without listing them |
 | `f.is_known_multiplicative()` | Whether `at` and `values` will take the prime-power shortcut |
 
-The first three fail with `PastTable` if n is past the end of a table whose later values are unknown. The shortcut is for `from_prime_powers`, every standard function but `exponential`, and their products and inverses. In any other product, `values` and `total` take it for just those parts.
+The first three fail with `PastTable` if n is past the end of a table whose later values are unknown. The shortcut is for `from_prime_powers`, every standard function but `exponential`, and their products, powers and inverses, and for `convolution_power(0)` of anything. In any other product, `values` and `total` take it for just those parts.
 
 Answers are `Number`s, which are whole numbers of any size. They print, compare with `==`, and have `add`, `sub`, `mul`, `neg`, `pow` and `exact_div`. `Number(5)` makes one. `to_int()` returns an Int if it fits, and `to_integer()` returns a `big.Integer`.
 
@@ -105,4 +106,4 @@ The proofs are about calls that return. They compare the code with the definitio
 Generated products and inverses of every kind of function are compared with a plain model up to 72, and their single values, lists and totals with each other up to about 10,000. Large totals are compared with published values, and with the answers from before the package was tuned.
 
 ## What's checked at run time
-Indexes and Int arithmetic that aren't proved safe are checked, and so is each inverse modulo 2^64. The exponents of `power`, `divisor_sum` and `pow` and the count for `values` panic if they're negative. It isn't proved that no call panics, or that every call ends.
+Indexes and Int arithmetic that aren't proved safe are checked, and so is each inverse modulo 2^64. The exponents of `power`, `divisor_sum`, `convolution_power` and `pow` and the count for `values` panic if they're negative. It isn't proved that no call panics, or that every call ends.

@@ -6,7 +6,9 @@ part standard
 
 import ./internal/base { Base }
 import ./internal/column { Column }
-import ./internal/definitions { identity_of, is_prime, product_of, splits_at, total_to, value_at }
+import ./internal/definitions {
+  identity_of, is_prime, power_of, product_of, splits_at, total_to, value_at,
+}
 import ./internal/laws
 import ./internal/listing
 import ./internal/number
@@ -166,6 +168,7 @@ pub fn from_prime_powers(take rule: fn(Int, Int) -> Number) -> Function {
 
 // Returns the Dirichlet product, whose value at n is the sum of `self(a) * other(b)` over every `a`
 // and `b` with `a * b == n`. Rules never merge or cancel, so each copy of one costs its own work.
+// For a high power, use `convolution_power`.
 pub fn Function.convolve(self, other: Function) -> Function {
   claim every count: Size {
     result.first_values(count) == product_of(@first_values(count), other.first_values(count))
@@ -184,6 +187,15 @@ pub fn Function.convolve(self, other: Function) -> Function {
       (a, b) => a else b
     },
   }
+}
+
+// Returns the product of `exponent` copies of this function, whose values take about
+// `log(exponent)` convolutions. With no copies it has the identity's values, but is still only
+// known as far as this function is.
+pub fn Function.convolution_power(self, exponent: Int) -> Function {
+  require exponent >= 0
+
+  Function { ..self, product: @product.convolution_power(exponent), first: @first.pow(exponent) }
 }
 
 // Returns the function whose product with this one is `identity()`.

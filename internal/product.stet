@@ -194,6 +194,20 @@ fn multiply_in(edit factors: List<Factor>, factor: Factor) {
   }
 }
 
+// Returns the product of `times` copies. No factors are compared, so a rule's exponent grows like
+// any other.
+pub fn Product.convolution_power(self, times: Int) -> Product {
+  require times >= 0
+
+  if times == 0 { return Product { factors: [] } }
+  Product {
+    factors: @factors.map(factor => Factor {
+      ..factor,
+      exponent: factor.exponent.mul(Number(times)),
+    }),
+  }
+}
+
 // The caller has to check that the first value is 1 or -1. Each base's first value divides it, and
 // so is 1 or -1 too.
 pub fn Product.inverse(self) -> Product {

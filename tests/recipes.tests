@@ -7,6 +7,7 @@ import ./model
 const count = 72
 
 type Exponent = Int where 0 <= it <= 12
+type Copies = Int where 0 <= it <= 3
 type Letters = Int where -2 <= it <= 2
 
 type Start =
@@ -26,7 +27,7 @@ type Start =
 // Picks one of several rules whose arguments are all `==`, and whose values differ past the first.
 data Lookalike { is_for_prime_powers: Bool, is_negative: Bool, is_reversed: Bool }
 
-type Step = multiply(Start) | divide(Start) | invert | square
+type Step = multiply(Start) | divide(Start) | invert | square | raise(Copies)
 
 data Pair { real: Function, plain: List<Integer> }
 
@@ -119,6 +120,12 @@ fn Pair.convolve(self, other: Pair) -> Pair {
   Pair { real: @real.convolve(other.real), plain: model.convolve(@plain, other.plain) }
 }
 
+fn Pair.convolution_power(self, copies: Int) -> Pair {
+  var plain = model.identity(count)
+  for _ in 0..copies { plain = model.convolve(plain, @plain) }
+  Pair { real: @real.convolution_power(copies), plain }
+}
+
 // If there's no inverse, this expects the refusal and returns the pair as it was.
 fn Pair.try_inverse(self) -> Pair {
   if @plain[0].abs() == Integer.from_int(1) {
@@ -138,6 +145,7 @@ fn build(start: Start, steps: [Step?; 4]) -> Pair {
       :divide(other) => built.convolve(begin(other).try_inverse())
       :invert => built.try_inverse()
       :square => built.convolve(built)
+      :raise(copies) => built.convolution_power(copies)
     }
   }
 
