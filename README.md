@@ -77,6 +77,7 @@ The proofs are about calls that return. They compare the code with the definitio
 - Arithmetic on Numbers is exact: adding, subtracting, multiplying, powers and converting.
 - A table, a rule, `identity`, `power`, `exponential` and `squares` each stand for the values given above. Only a table can have an end.
 - `f.convolve(g)` stands for the sum over every split, whatever rules it was made from, and however its other factors were merged or canceled.
+- `f.convolution_power(k)` stands for k copies of f convolved together, and is known just as far as f is. It has the shortcut exactly when k is 0 or f has it.
 - A function combined with its inverse stands for one at one and zero elsewhere.
 - An inverse is refused exactly when `f.first` isn't 1 or -1. That's the defined value at 1, and what `at(1)` returns.
 - Whatever gets the prime-power shortcut really is multiplicative. A table or a plain rule never counts as such.

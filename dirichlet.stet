@@ -194,7 +194,15 @@ pub fn Function.convolve(self, other: Function) -> Function {
 // known as far as this function is.
 pub fn Function.convolution_power(self, exponent: Int) -> Function {
   require exponent >= 0
+  claim every count: Size {
+    result.first_values(count) == power_of(@first_values(count), exponent)
+  }
 
+  claim result.first.value() == @first.value().power(exponent)
+  claim result.known_up_to == @known_up_to
+  claim result.is_known_multiplicative() == (exponent == 0 or @is_known_multiplicative())
+
+  proof laws.first_is_raised(@first_values(1), exponent)
   Function { ..self, product: @product.convolution_power(exponent), first: @first.pow(exponent) }
 }
 
@@ -286,6 +294,19 @@ pub proof fn inverse_gives_identity(f: Function, count: Size) {
   claim if f.inverse() returns inverse {
     if f.convolve(inverse) returns both { both.first_values(count) == identity_of(count) }
   }
+}
+
+// No copies make the identity, and each one more is what `convolve` would give.
+pub proof fn power_is_repeated_product(f: Function, copies: Int, count: Size) {
+  require 0 <= copies < Int.max_value()
+  claim if f.convolution_power(0) returns empty { empty.first_values(count) == identity_of(count) }
+  claim if f.convolution_power(copies) returns power
+      and f.convolution_power(copies + 1) returns next {
+    if power.convolve(f) returns both { next.first_values(count) == both.first_values(count) }
+  }
+
+  laws.low_powers(f.first_values(count))
+  laws.next_power(f.first_values(count), copies)
 }
 
 // Whatever gets the shortcut really is determined by its values at prime powers.

@@ -237,6 +237,52 @@ pub proof fn exponents_add(f: [Int], a: Int, b: Int) {
   }
 }
 
+pub proof fn exponents_multiply(f: [Int], a: Int, times: Int) {
+  require has_power(f, a), times >= 0
+  decreases times
+  claim power_of(power_of(f, a), times) == power_of(f, a * times)
+
+  if times > 0 {
+    exponents_multiply(f, a, times - 1)
+    exponents_add(f, a * (times - 1), a)
+  }
+}
+
+pub proof fn powers_distribute(f: [Int], g: [Int], times: Int) {
+  require f.size == g.size, times >= 0
+  decreases times
+  claim power_of(product_of(f, g), times) == product_of(power_of(f, times), power_of(g, times))
+
+  if times > 0 {
+    powers_distribute(f, g, times - 1)
+    regroups(power_of(f, times - 1), power_of(g, times - 1), f, g)
+  } else {
+    identity_changes_nothing(identity_of(f.size))
+  }
+}
+
+pub proof fn identity_stays(count: Int, times: Int) {
+  require count >= 0, times >= 0
+  decreases times
+  claim power_of(identity_of(count), times) == identity_of(count)
+
+  if times > 0 {
+    identity_stays(count, times - 1)
+    identity_changes_nothing(identity_of(count))
+  }
+}
+
+pub proof fn first_is_raised(f: [Int], times: Int) {
+  require f.size >= 1, times >= 0
+  decreases times
+  claim value_at(power_of(f, times), 1) == value_at(f, 1).power(times)
+
+  if times > 0 {
+    first_is_raised(f, times - 1)
+    first_of_product(power_of(f, times - 1), f)
+  }
+}
+
 pub proof fn first_of_power(f: [Int], times: Int) {
   require times >= 1, is_invertible(power_of(f, times))
   claim is_invertible(f)

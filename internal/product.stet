@@ -198,13 +198,36 @@ fn multiply_in(edit factors: List<Factor>, factor: Factor) {
 // any other.
 pub fn Product.convolution_power(self, times: Int) -> Product {
   require times >= 0
+  claim if @is_defined() { result.is_defined() }
+  claim result.is_multiplicative() == (times == 0 or @is_multiplicative())
+  claim every count: Int {
+    if @is_defined() and count >= 1 {
+      result.first_values(count) == power_of(@first_values(count), times)
+    }
+  }
 
   if times == 0 { return Product { factors: [] } }
-  Product {
+  power = Product {
     factors: @factors.map(factor => Factor {
       ..factor,
       exponent: factor.exponent.mul(Number(times)),
     }),
+  }
+
+  prove every count: Int {
+    if @is_defined() and count >= 1 {
+      power.first_values(count) == power_of(@first_values(count), times)
+    }
+  } by {
+    each_is_raised(@factors, power.factors, times, count)
+  }
+
+  power
+}
+
+spec fn are_scaled(a: [Factor], b: [Factor], times: Int) -> Bool {
+  a.size == b.size and every i in 0..a.size {
+    identical(a[i].base, b[i].base) and b[i].exponent.value() == a[i].exponent.value() * times
   }
 }
 

@@ -1,4 +1,5 @@
-// Why factors can be merged, and why negating their exponents gives the inverse.
+// Why factors can be merged, and why negating or multiplying their exponents gives the inverse or a
+// power.
 
 part of product
 
@@ -57,6 +58,24 @@ proof fn opposites_cancel(a: [Factor], b: [Factor], count: Int) {
     laws.associates(product_of(f, x), g, y)
     laws.exchanges(f, x, g)
     laws.identity_changes_nothing(x)
+  }
+}
+
+proof fn each_is_raised(a: [Factor], b: [Factor], times: Int, count: Int) {
+  spec last = a.size - 1
+
+  require count >= 1, times >= 0, are_scaled(a, b, times)
+  require every factor in a { factor.is_defined() }
+  decreases a.size
+
+  claim values_of(b, count) == power_of(values_of(a, count), times)
+
+  if last >= 0 {
+    each_is_raised(a[..last], b[..last], times, count)
+    laws.exponents_multiply(a[last].base.first_values(count), a[last].exponent.value(), times)
+    laws.powers_distribute(values_of(a[..last], count), a[last].first_values(count), times)
+  } else {
+    laws.identity_stays(count, times)
   }
 }
 

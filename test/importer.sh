@@ -18,9 +18,16 @@ fn inverse_at(f: Function, n: Int) -> Number {
   f.inverse().at(n)
 }
 
+fn cube(f: Function) -> Function {
+  claim result.first_values(1)[0] == f.first.value().power(3)
+
+  f.convolution_power(3)
+}
+
 fn main() {
   totient = dirichlet.totient()
   Console.print("{inverse_at(totient, 8)} {totient.values(8)} {totient.total(800)}")
+  Console.print("{cube(totient).values(8)}")
 }
 END
 stet prove
