@@ -305,7 +305,6 @@ pub proof fn power_is_repeated_product(f: Function, copies: Int, count: Size) {
     if power.convolve(f) returns both { next.first_values(count) == both.first_values(count) }
   }
 
-  laws.low_powers(f.first_values(count))
   laws.next_power(f.first_values(count), copies)
 }
 

@@ -277,10 +277,7 @@ pub proof fn first_is_raised(f: [Int], times: Int) {
   decreases times
   claim value_at(power_of(f, times), 1) == value_at(f, 1).power(times)
 
-  if times > 0 {
-    first_is_raised(f, times - 1)
-    first_of_product(power_of(f, times - 1), f)
-  }
+  if times > 0 { first_is_raised(f, times - 1) }
 }
 
 pub proof fn first_of_power(f: [Int], times: Int) {

@@ -110,18 +110,11 @@ pub fn Product.convolve(self, other: Product) -> Product {
   }
 
   for at, factor in other.factors {
-    invariant if @is_of_tables() and other.is_of_tables() {
-      every each in factors { each.base is :table(_) | :exponential(_) }
-    }
-
     invariant if are_defined {
       every each in factors { each.is_defined() }
     }
 
-    invariant if @has_no_inverses() and other.has_no_inverses() {
-      every each in factors { each.exponent.value() >= 0 }
-    }
-
+    // The list stands for this product times the other's factors so far.
     invariant every count: Int {
       if are_defined and count >= 1 {
         values_of(factors, count)
@@ -186,7 +179,6 @@ fn multiply_in(edit factors: List<Factor>, factor: Factor) {
         == product_of(values_of(old factors, count), factor.first_values(count))
     }
   } by {
-    prove was.base.first_values(count) == factor.base.first_values(count)
     moves_to_end(old factors, at, count)
     laws.associates(values_of(others, count), was.first_values(count), factor.first_values(count))
     laws.exponents_add(was.base.first_values(count), was.exponent.value(), factor.exponent.value())
