@@ -36,7 +36,7 @@ demo/main.stet counts reduced fractions, coprime pairs, words that never repeat 
 | `f.convolution_power(k)` | The product of k copies of f, for any Int k from 0 up. With none it has the identity's values, but it's always known just as far as f is |
 | `f.inverse()` | What makes its product with f the identity. It fails with `NoInverse` unless `f.first` is 1 or -1 |
 
-A rule may have arguments filled in, as in `digit_sum(_, 10)`. Equal tables and standard functions merge in a product, and cancel against their inverses. Rules of either kind never do, so each copy of one costs its own work, and squaring doubles it. A rule times its inverse has the identity's values, but takes as long as any other product of two rules. For a high power, use `f.convolution_power(k)`, which takes about log k convolutions for each part of f, rule or not.
+A rule may have arguments filled in, as in `digit_sum(_, 10)`. Equal tables and standard functions merge in a product, and cancel against their inverses. Rules of either kind never do, so each copy of one costs its own work, and squaring doubles it. A rule times its inverse has the identity's values, but takes as long as any other product of two rules. For a high power, use `f.convolution_power(k)`, which takes about log k convolutions for each part of f, rule or not. A rule that's in f twice is two parts, so start from `d.convolution_power(2)` and not `d.convolve(d)`.
 
 ## Asking for values
 | Call | What it returns |
@@ -51,7 +51,7 @@ The first three fail with `PastTable` if n is past the end of a table whose late
 Answers are `Number`s, which are whole numbers of any size. They print, compare with `==`, and have `add`, `sub`, `mul`, `neg`, `pow` and `exact_div`. `Number(5)` makes one. `to_int()` returns an Int if it fits, and `to_integer()` returns a `big.Integer`.
 
 ## Time and memory
-There's no limit but the machine's, so a call that needs more memory than there is stops the program. Long calls of `values` and `total` use every core, and `STET_CORES=1` keeps them to one. These were measured on four cores with AVX-512. Values that outgrow an Int take longer, and a total with `power(k)` in it first takes up to k² steps to make a formula.
+There's no limit but the machine's, so a call that needs more memory than there is stops the program. Long calls of `values` and `total` use every core, and `STET_CORES=1` keeps them to one. These were measured on four cores with AVX-512. Values that outgrow an Int take longer, and a total with `power(k)` in it first takes up to k² steps to make a formula. `convolution_power(k)` raises `f.first` to the power k straight away, so a huge k only fits if that's 0, 1 or -1.
 
 | Call | Steps | Example | Time | Memory |
 |-|-|-|-|-|
