@@ -17,6 +17,8 @@ None.
 8. A product never takes two rules for one, whether they're plain or for prime powers, and whatever
    arguments they hold. A right answer matters more than canceling.
 9. `f.convolution_power(k)` has the values of k copies of f convolved together.
+10. A sum over quotients is exactly what adding its terms one by one gives.
+11. A kept total is the running total up to the very number that I asked about, or else is refused.
 
 ## Other rules
 - A total up to a number below 1 is 0, and `values(0)` is empty.
@@ -28,3 +30,10 @@ None.
   in any order, and on several cores at once.
 - A prime-power rule is only called with a prime and an exponent of at least 1.
 - Functions can't be compared with `==`, since different recipes can have the same values.
+- A sum over quotients calls its weight at most once for each run, and only with quotients that some
+  d in the sum gives. It skips a run over which f adds up to 0, so a weight that would fail or panic
+  there goes unnoticed.
+- A sum with a limit below 1 is 0, whatever its other limits are, and calls no weight.
+- A sum asks nothing of f past its smallest limit, whether f is made from tables or from rules.
+- Kept totals for n refuse every number above 0 that isn't a quotient of n, even where the total
+  would be the same as a neighbor's.
