@@ -10,7 +10,7 @@ import ./number { Number, SumOfProducts, exact }
 import ./operand { Operand, Totals, counted }
 import ./regions { pairs_above, slices_to, wedge_to }
 import ./rows { Pairs, Rows, Weighted, add_rows, sum_of_pairs }
-import ./splits { Convolution }
+import ./splits { Convolution, Quotient }
 
 // Below this, a total takes less time than waking the other cores.
 const least_shared = 1 << 20
@@ -54,6 +54,27 @@ pub fn convolve(f: Operand, g: Operand) -> Operand {
   }
 
   Operand.new(n, values, high)
+}
+
+// Returns the totals of `h / g`, where g's first value is 1 or -1.
+//
+// Call that q, and write `q'` for q up to the root of n and 0 after it. Then `q - q'` is
+// `(h - q' * g) / g`. What's divided there is 0 up to the root, so only the first values of `1 / g`
+// matter, and multiplying by them is quick.
+pub fn divide(h: Operand, g: Operand) -> Operand {
+  require h.totals.n == g.totals.n
+
+  (n, root, count) = (h.totals.n, h.totals.root, h.totals.high_count)
+  divisor = values_of(g.totals)
+  values = Column.from_source(root, Quotient.new(values_of(h.totals), divisor, root))
+  head = Operand.new(n, values, none)
+  near = high_totals(head, g)
+  excess = Column.filled_by(count, i => h.totals.up_to_quotient(i + 1).sub(near.at(i)))
+
+  identity = Frozen.of(Column.filled_by(root, i => Number(Int(i == 0))))
+  inverse = Column.from_source(root, Quotient.new(identity, divisor, root))
+  tail = high_totals(Operand.new(n, inverse, none), Operand.new(n, Column.zeros(root), excess))
+  Operand.new(n, values, Column.filled_by(count, i => head.totals.up_to(root).add(tail.at(i))))
 }
 
 // Returns the product's totals up to `n / z`, while that's above the root.

@@ -18,7 +18,9 @@ fn noise(first: Int, count: Size, bound: Int, seed: u64) -> List<Number> {
 fn expect_agreement(f: [Number], g: [Number]) {
   product = bulk.convolve(f, g)
   (left, right) = (by_adding(f), by_adding(g))
-  expect convolve(left, right).totals == by_adding(product).totals
+  both = by_adding(product)
+  expect convolve(left, right).totals == both.totals
+  if g[0].is_unit() { expect divide(both, right).totals == left.totals }
   expect total_of_triple(left, right, left)
     == bulk.running_totals(bulk.convolve(product, f))[f.size]
 }
@@ -44,6 +46,7 @@ test "every total is right for sparse functions" {
   (f, g) = (thin(noise(2, n, 9, 5), each(1, 5, 1000)), thin(noise(0, n, 9, 6), each(3, 10_000)))
   expect_agreement(f, g)
   expect_agreement(g, f)
+  expect_agreement(f, [Number(-1)].list() + g[1..].list())
 }
 
 test "every total is right where they're shared out in runs" {
