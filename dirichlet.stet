@@ -2,7 +2,7 @@
 
 pub module
 
-part standard
+part standard, by_quotients
 
 import ./internal/base { Base }
 import ./internal/column { Column }
@@ -12,6 +12,7 @@ import ./internal/definitions {
 import ./internal/laws
 import ./internal/listing
 import ./internal/number
+import ./internal/operand { Totals }
 import ./internal/primes
 import ./internal/product { Product }
 import ./internal/table { Table }

@@ -13,6 +13,15 @@ import ./number { Number }
 // Returns how many of `n / 1`, `n / 2` and so on are above the square root of n.
 pub fn high_count(n: Int) -> Int { n / (n.isqrt() + 1) }
 
+// Returns each different `n / z` that's above 0, smallest first.
+pub fn quotients_of(n: Int) -> List<Int> {
+  require n >= 1
+
+  root = n.isqrt()
+  size = root + high_count(n)
+  List.filled_by(size, i => if i < root { i + 1 } else { n / (size - i) })
+}
+
 pub type Totals {
   pub readonly n: Int,
   pub readonly root: Int,

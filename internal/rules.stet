@@ -3,6 +3,7 @@
 
 import parallel
 import ./number { Number }
+import ./operand
 import ./primes
 import ./wheel
 
@@ -32,8 +33,8 @@ pub fn prime_power_totals(take rule: fn(Int, Int) -> Number, n: Int, count: Int)
 
   // The totals are kept at each different `n / z`, smallest first.
   root = n.isqrt()
-  size = root + n / (root + 1)
-  limits = List.filled_by(size, i => if i < root { i + 1 } else { n / (size - i) })
+  limits = operand.quotients_of(n)
+  size = limits.size
   sieve_limit = max(root, 17)
   small_primes = primes.up_to(sieve_limit)
   var sums = totals_at(limits, 30 * least_share, cuts => {

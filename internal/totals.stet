@@ -245,8 +245,9 @@ fn total_with_shifts(c: Operand, h: Product, shifts: [(Int, Int)]) -> Number {
   rows.weighted_sum(c, totals, weighted)
 }
 
-fn totals_of(product: Product, n: Int) -> Totals {
-  proved require n >= 1, product.has_no_inverses()
+// Returns the totals at every quotient of n.
+pub fn totals_of(product: Product, n: Int) -> Totals {
+  require n >= 1
   claim if product.is_of_tables() { result.n == n and result.are_of(product.first_values(n)) }
 
   if product.factors is [f] and f.exponent == Number(1) {
@@ -262,9 +263,7 @@ fn totals_of(product: Product, n: Int) -> Totals {
   operand_of(product, n).into_totals()
 }
 
-// Totals can be multiplied, but not divided.
 fn operand_of(product: Product, n: Int) -> Operand {
-  proved require product.has_no_inverses()
   claim if n >= 1
       and product.is_defined()
       and every factor in product.factors { factor.base.has_plain_total() } {
@@ -303,7 +302,7 @@ Operands is Arithmetic {
     Frozen.of(quotients.convolve(f.value, g.value))
   }
 
-  fn divide(self, _h: Frozen<Operand>, _g: Frozen<Operand>) -> Frozen<Operand> {
-    panic("the product has no inverses")
+  fn divide(self, h: Frozen<Operand>, g: Frozen<Operand>) -> Frozen<Operand> {
+    Frozen.of(quotients.divide(h.value, g.value))
   }
 }

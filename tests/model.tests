@@ -53,3 +53,12 @@ pub fn inverse(f: [Integer]) -> List<Integer> {
 
   inverse
 }
+
+pub fn total(values: [Integer]) -> Integer {
+  var sum = Integer.from_int(0)
+  for value in values { sum = sum.add(value) }
+  sum
+}
+
+// Returns the different values of `n / d`, in rising order.
+pub fn quotients(n: Int) -> List<Int> { Set.of(one_to(max(n, 0)).map(d => n / d)).keys().sorted() }

@@ -187,6 +187,15 @@ test "running totals agree with the model" (start: Start, steps: [Step?; 4]) {
   }
 }
 
+test "kept totals agree with the model" (start: Start, steps: [Step?; 4], size: u8) {
+  built = build(start, steps)
+  n = count - Int(size) % count
+  kept = built.real.totals_at_quotients(n)
+  for x in model.quotients(n) {
+    expect kept.total(x).to_integer() == model.total(built.plain[..x])
+  }
+}
+
 // Among all the other starts, two of these would seldom meet.
 test "products and quotients of rules that are == agree with the model" (
   above: [Lookalike?; 3],
@@ -236,9 +245,11 @@ test "singly, in bulk and in total, the values agree further out" (
   values = f.values(n)
   for at in [n, n - 1, 5040, 6561, 7200, 7207] { expect f.at(at) == values[at - 1] }
 
+  kept = f.totals_at_quotients(n)
   var sum = Integer.from_int(0)
   for i, value in values {
     sum = sum.add(value.to_integer())
     if i + 1 == n or i + 1 == n / 3 { expect f.total(i + 1).to_integer() == sum }
+    if n / (n / (i + 1)) == i + 1 { expect kept.total(i + 1).to_integer() == sum }
   }
 }
