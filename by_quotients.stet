@@ -2,6 +2,13 @@
 
 part of dirichlet
 
+// A sum over quotients goes up to its smallest limit, so it has to have one.
+pub data NoLimits {}
+
+NoLimits is Shown {
+  fn text(self) -> Text { "a sum over quotients needs at least one limit" }
+}
+
 // The number isn't `n / d` for any d, so its total wasn't kept.
 pub data NotAQuotient { asked: Int, n: Int }
 
@@ -9,6 +16,22 @@ NotAQuotient is Shown {
   fn text(self) -> Text {
     "{@asked} isn't a quotient of {@n}, so there's no total kept for it"
   }
+}
+
+// Returns the sum, for d from 1 to the smallest limit, of the value at d times the weight of the
+// limits' quotients by d. It's 0 if any limit is less than 1.
+//
+// The weight is given one quotient for each limit, in their order. It's called at most once for
+// each longest run of d over which none of them changes. If it fails, so does the sum.
+pub fn Function.sum_over_quotients<E>(
+  self,
+  limits: [Int],
+  weight: fn([Int]) -> Number fails E,
+) -> Number fails NoLimits | PastTable | E {
+  least = limits.min() else fail NoLimits {}
+  if least < 1 { return Number(0) }
+  @check_known(least)
+  runs.sum(@product, limits, least, weight)
 }
 
 // A function's running totals at every quotient of n. It's cheap to copy.

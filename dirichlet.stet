@@ -15,6 +15,7 @@ import ./internal/number
 import ./internal/operand { Totals }
 import ./internal/primes
 import ./internal/product { Product }
+import ./internal/runs
 import ./internal/table { Table }
 import ./internal/totals
 

@@ -62,3 +62,16 @@ pub fn total(values: [Integer]) -> Integer {
 
 // Returns the different values of `n / d`, in rising order.
 pub fn quotients(n: Int) -> List<Int> { Set.of(one_to(max(n, 0)).map(d => n / d)).keys().sorted() }
+
+// A weight that depends on each quotient and on its place, and may be of any size.
+pub fn weight(quotients: [Int]) -> Number {
+  var weight = Integer.from_int(1)
+  for quotient in quotients { weight = weight.mul_int(-1_000_003).add_int(quotient) }
+  Number.from_integer(weight)
+}
+
+// Adds the terms one by one, with that weight.
+pub fn sum_over_quotients(f: [Integer], limits: [Int]) -> Integer {
+  least = limits.min() else panic("there's a limit")
+  total(one_to(least).map(d => f[d - 1].mul(weight(limits.map(limit => limit / d)).to_integer())))
+}

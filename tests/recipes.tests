@@ -196,6 +196,21 @@ test "kept totals agree with the model" (start: Start, steps: [Step?; 4], size: 
   }
 }
 
+test "sums over quotients agree with the model" (
+  start: Start,
+  steps: [Step?; 4],
+  size: u8,
+  before: List<Int>,
+  after: List<u8>,
+) {
+  built = build(start, steps)
+  limits = before.map(limit => if limit < 0 { ~limit } else { limit }).filter(limit => limit > 0)
+    + [count - Int(size) % count].list()
+    + after.map(limit => Int(limit) + 1)
+  expect built.real.sum_over_quotients(limits, model.weight).to_integer()
+    == model.sum_over_quotients(built.plain, limits)
+}
+
 // Among all the other starts, two of these would seldom meet.
 test "products and quotients of rules that are == agree with the model" (
   above: [Lookalike?; 3],
