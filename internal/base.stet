@@ -189,25 +189,27 @@ pub fn Base.total(self, n: Int) -> Number {
   require n >= 1
   claim if @has_plain_total() { result.value() == @sum_to(n) }
 
-  if @has_total_formula(n) { Formula.new(self, n).total(n) } else { @totals(n, 1).at(0) }
+  if @has_total_formula(n) { Formula.new(self, n).total(n) } else { @totals(n, 1, 1).at(0) }
 }
 
-// Returns the totals up to `n / z`, for each z from 1 to `count`.
-pub fn Base.totals(self, n: Int, count: Int) -> Column {
-  require 0 <= count <= n
-  claim result.cells.size == count
+// Returns the totals up to `n / z`, for each z from `first` to `last`. It needs no value past
+// those.
+pub fn Base.totals(self, n: Int, first: Int, last: Int) -> Column {
+  require 0 <= first - 1 <= last <= n
+  claim result.cells.size == last - first + 1
   claim if @has_plain_total() {
-    every z in 1..count + 1 { result.items()[z - 1] == @sum_to(n / z) }
+    every z in first..last + 1 { result.items()[z - first] == @sum_to(n / z) }
   }
 
-  if @has_total_formula(n) {
-    return Column.from_source(count, AtQuotients { formula: Formula.new(self, n), n })
+  (count, reach) = (last - first + 1, n / first)
+  if @has_total_formula(reach) {
+    return Column.from_source(count, AtQuotients { formula: Formula.new(self, reach), n, first })
   }
 
   totals = match self {
-    :rule(rule) => rules.totals(rule, n, count)
-    :prime_powers(rule) => rules.prime_power_totals(rule, n, count)
-    else => @totals_by_adding(List.filled_by(count, i => n / (i + 1)))
+    :rule(rule) => rules.totals(rule, n, first, last)
+    :prime_powers(rule) => rules.prime_power_totals(rule, n, first, last)
+    else => @totals_by_adding(List.filled_by(count, i => n / (first + i)))
   }
 
   Column.filled_by(count, i => totals[i])

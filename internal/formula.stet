@@ -55,15 +55,15 @@ pub inline fn Formula.total(self, n: Int) -> Number {
   }
 }
 
-// Gives the totals up to `n / 1`, `n / 2` and so on.
-pub data AtQuotients { formula: Formula, n: Int }
+// Gives the totals up to `n / first`, `n / (first + 1)` and so on.
+pub data AtQuotients { formula: Formula, n: Int, first: Int } where first >= 1
 
 pub AtQuotients is Source {
   fn produce(self, start: Int, size: Int, emit: fn(Int, Number)) {
-    for i in 0..size { emit(i, @formula.total(@n / (start + i + 1))) }
+    for i in 0..size { emit(i, @formula.total(@n / (@first + start + i))) }
   }
 
   spec fn may_give(self, i: Int, item: Int) -> Bool {
-    i < 0 or not @formula.base.has_plain_total() or item == @formula.base.sum_to(@n / (i + 1))
+    i < 0 or not @formula.base.has_plain_total() or item == @formula.base.sum_to(@n / (@first + i))
   }
 }

@@ -22,6 +22,15 @@ pub fn quotients_of(n: Int) -> List<Int> {
   List.filled_by(size, i => if i < root { i + 1 } else { n / (size - i) })
 }
 
+// Takes a function's totals up to `n / z` from the first z on, and returns them from 1 on, as if
+// its values past `n / first` were 0. A product's totals that far don't depend on those values.
+pub fn cut_off(take totals: Column, first: Int) -> Column {
+  require first == 1 or (first > 1 and not totals.cells.is_empty())
+
+  if first == 1 { return totals }
+  Column.filled_by(totals.cells.size + first - 1, i => totals.at(max(i + 1 - first, 0)))
+}
+
 pub type Totals {
   pub readonly n: Int,
   pub readonly root: Int,

@@ -15,14 +15,14 @@ import ./splits { Convolution, Quotient }
 // Below this, a total takes less time than waking the other cores.
 const least_shared = 1 << 20
 
-// Returns the totals of the product of two functions.
-pub fn convolve(f: Operand, g: Operand) -> Operand {
+// Returns the totals of the product of two functions, cut off after `n / first`.
+pub fn convolve(f: Operand, g: Operand, first: Int = 1) -> Operand {
   require f.totals.n == g.totals.n
 
   claim result.totals.n == f.totals.n
   claim every a: Values {
     every b: Values {
-      if are_of(f, g, a, b) and f.totals.n <= a.items.size {
+      if are_of(f, g, a, b) and min(a.items.size, f.totals.n) == f.totals.n / first {
         result.totals.are_of(product_of(a.items, b.items))
       }
     }
@@ -31,12 +31,12 @@ pub fn convolve(f: Operand, g: Operand) -> Operand {
   (n, root) = (f.totals.n, f.totals.root)
   proof operand.root_of(f.totals)
   proof rows.same_root(f.totals, g.totals)
-  high = high_totals(f, g)
+  high = operand.cut_off(high_totals(f, g, first), first)
   products = Convolution { f: values_of(f.totals), g: values_of(g.totals) }
   values = Column.from_source(root, products)
   prove every a: Values {
     every b: Values {
-      if are_of(f, g, a, b) and n <= a.items.size {
+      if are_of(f, g, a, b) and min(a.items.size, n) == n / first {
         (every x in 0..root + 1 {
           total_to(values.items(), x) == total_to(product_of(a.items, b.items), x)
         })
@@ -56,44 +56,47 @@ pub fn convolve(f: Operand, g: Operand) -> Operand {
   Operand.new(n, values, high)
 }
 
-// Returns the totals of `h / g`, where g's first value is 1 or -1.
+// Returns the totals of `h / g`, cut off after `n / first`. The first value of g is 1 or -1.
 //
 // Call that q, and write `q'` for q up to the root of n and 0 after it. Then `q - q'` is
 // `(h - q' * g) / g`. What's divided there is 0 up to the root, so only the first values of `1 / g`
 // matter, and multiplying by them is quick.
-pub fn divide(h: Operand, g: Operand) -> Operand {
+pub fn divide(h: Operand, g: Operand, first: Int = 1) -> Operand {
   require h.totals.n == g.totals.n
 
-  (n, root, count) = (h.totals.n, h.totals.root, h.totals.high_count)
+  (n, root, count) = (h.totals.n, h.totals.root, h.totals.high_count - first + 1)
   divisor = values_of(g.totals)
   values = Column.from_source(root, Quotient.new(values_of(h.totals), divisor, root))
   head = Operand.new(n, values, none)
-  near = high_totals(head, g)
-  excess = Column.filled_by(count, i => h.totals.up_to_quotient(i + 1).sub(near.at(i)))
+  near = high_totals(head, g, first)
+  gaps = Column.filled_by(count, i => h.totals.up_to_quotient(first + i).sub(near.at(i)))
+  excess = Operand.new(n, Column.zeros(root), operand.cut_off(gaps, first))
 
   identity = Frozen.of(Column.filled_by(root, i => Number(Int(i == 0))))
   inverse = Column.from_source(root, Quotient.new(identity, divisor, root))
-  tail = high_totals(Operand.new(n, inverse, none), Operand.new(n, Column.zeros(root), excess))
-  Operand.new(n, values, Column.filled_by(count, i => head.totals.up_to(root).add(tail.at(i))))
+  tail = high_totals(Operand.new(n, inverse, none), excess, first)
+  high = Column.filled_by(count, i => head.totals.up_to(root).add(tail.at(i)))
+  Operand.new(n, values, operand.cut_off(high, first))
 }
 
-// Returns the product's totals up to `n / z`, while that's above the root.
-fn high_totals(f: Operand, g: Operand) -> Column {
-  claim result.cells.size == f.totals.high_count
+// Returns the product's totals up to `n / z`, from the first z on, while that's above the root.
+fn high_totals(f: Operand, g: Operand, first: Int) -> Column {
+  require 1 <= first <= f.totals.high_count + 1
+  claim result.cells.size == f.totals.high_count - first + 1
   claim every a: Values {
     every b: Values {
       if are_of(f, g, a, b) {
-        are_totals(result.items(), f.totals.high_count, 1, a, b, f.totals.n)
+        are_totals(result.items(), result.cells.size, first, a, b, f.totals.n)
       }
     }
   }
 
   (n, count) = (f.totals.n, f.totals.high_count)
-  var bounds: List<Int> = [1]
+  var bounds: List<Int> = [first]
   while bounds[bounds.size - 1] <= count {
-    invariant bounds.size >= 1 and bounds[0] == 1
+    invariant bounds.size >= 1 and bounds[0] == first
     invariant every k in 0..bounds.size {
-      1 <= bounds[k] <= count + 1 and (k == 0 or bounds[k - 1] < bounds[k])
+      first <= bounds[k] <= count + 1 and (k == 0 or bounds[k - 1] < bounds[k])
     }
 
     z = bounds[bounds.size - 1]
@@ -101,24 +104,26 @@ fn high_totals(f: Operand, g: Operand) -> Column {
   }
 
   runs = parallel.filled_by(bounds.size - 1, i => totals_in_run(f, g, bounds[i], bounds[i + 1] - 1))
-  var high = Column.zeros(count)
+  var high = Column.zeros(count - first + 1)
   for i, run in runs {
-    invariant high.cells.size == count
+    invariant high.cells.size == count - first + 1
     invariant every a: Values {
       every b: Values {
-        if are_of(f, g, a, b) { are_totals(high.items(), bounds[i] - 1, 1, a, b, n) }
+        if are_of(f, g, a, b) { are_totals(high.items(), bounds[i] - first, first, a, b, n) }
       }
     }
 
     for j, total in run {
-      invariant high.cells.size == count
+      invariant high.cells.size == count - first + 1
       invariant every a: Values {
         every b: Values {
-          if are_of(f, g, a, b) { are_totals(high.items(), bounds[i] - 1 + j, 1, a, b, n) }
+          if are_of(f, g, a, b) {
+            are_totals(high.items(), bounds[i] - first + j, first, a, b, n)
+          }
         }
       }
 
-      high.set(bounds[i] - 1 + j, total)
+      high.set(bounds[i] - first + j, total)
     }
   }
 

@@ -10,11 +10,11 @@ import ./wheel
 // A core is given at least this many numbers at a time, or 32 times as many to look for primes in.
 const least_share = 1 << 15
 
-// Returns the totals up to `n / z`, for each z from 1 to `count`.
-pub fn totals(take rule: fn(Int) -> Number, n: Int, count: Int) -> List<Number> {
-  require 0 <= count <= n
+// Returns the totals up to `n / z`, for each z from `first` to `last`.
+pub fn totals(take rule: fn(Int) -> Number, n: Int, first: Int, last: Int) -> List<Number> {
+  require 0 <= first - 1 <= last <= n
 
-  limits = List.filled_by(count, i => n / (count - i))
+  limits = List.filled_by(last - first + 1, i => n / (last - i))
   var found = totals_at(limits, least_share, cuts => {
     List.filled_by(cuts.size - 1, i => {
       var sum = Tally {}
@@ -28,14 +28,20 @@ pub fn totals(take rule: fn(Int) -> Number, n: Int, count: Int) -> List<Number> 
 }
 
 // The same for the multiplicative function that has these values at prime powers.
-pub fn prime_power_totals(take rule: fn(Int, Int) -> Number, n: Int, count: Int) -> List<Number> {
-  require n >= 1, 0 <= count <= max(n / (n.isqrt() + 1), 1)
+pub fn prime_power_totals(
+  take rule: fn(Int, Int) -> Number,
+  n: Int,
+  first: Int,
+  last: Int,
+) -> List<Number> {
+  require n >= 1, 0 <= first - 1 <= last <= max(n / (n.isqrt() + 1), 1)
 
-  // The totals are kept at each different `n / z`, smallest first.
-  root = n.isqrt()
-  limits = operand.quotients_of(n)
+  // The totals are kept at each different `n / z` from the first z on, smallest first.
+  (root, reach) = (n.isqrt(), n / first)
+  var limits = operand.quotients_of(n)
   size = limits.size
-  sieve_limit = max(root, 17)
+  limits.truncate(size - first + 1)
+  sieve_limit = max(reach.isqrt(), 17)
   small_primes = primes.up_to(sieve_limit)
   var sums = totals_at(limits, 30 * least_share, cuts => {
     var pieces = List<Number>(), sum = Tally {}, cut = cuts[1]
@@ -56,15 +62,15 @@ pub fn prime_power_totals(take rule: fn(Int, Int) -> Number, n: Int, count: Int)
   // So far they cover the primes. Each round adds the other numbers whose least prime is this one:
   // its higher powers, and its powers times the numbers that are made of larger primes.
   for prime in reverse small_primes {
-    if prime > root { continue }
+    if prime * prime > reach { continue }
     var values: List<Number> = [rule(prime, 1)], power = prime
-    while power <= n / prime {
+    while power <= reach / prime {
       power *= prime
       values.push(rule(prime, values.size + 1))
     }
 
     up_to_prime = copy sums[prime - 1]
-    for i in reverse 0..size {
+    for i in reverse 0..limits.size {
       if limits[i] < prime * prime { break }
       var sum = sums[i], rest = limits[i] / prime, z = size - i, exponent = 1
       while rest >= prime {
@@ -78,7 +84,7 @@ pub fn prime_power_totals(take rule: fn(Int, Int) -> Number, n: Int, count: Int)
     }
   }
 
-  List.filled_by(count, i => sums[size - 1 - i].add(Number(1)))
+  List.filled_by(last - first + 1, i => sums[size - first - i].add(Number(1)))
 }
 
 // Returns the totals up to each of `limits`, which are smallest first. `sum_between` is given some

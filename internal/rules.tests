@@ -2,9 +2,9 @@ import ./bulk
 import ./listing
 import ./product { Product }
 
-fn expect_sums(found: [Number], product: Product, n: Int) {
+fn expect_sums(found: [Number], product: Product, n: Int, first: Int) {
   sums = bulk.running_totals(listing.list(product, n))
-  expect found == List.filled_by(found.size, i => sums[n / (i + 1)])
+  expect found == List.filled_by(found.size, i => sums[n / (first + i)])
 }
 
 fn scattered(n: Int, scale: Int) -> Number { Number(n * n % 13 - 6).mul(Number(scale)) }
@@ -15,10 +15,16 @@ fn scattered_at_power(prime: Int, exponent: Int, scale: Int) -> Number {
 
 fn expect_totals(n: Int, scale: Int) {
   count = max(n / (n.isqrt() + 1), 1)
-  expect_sums(totals(scattered(_, scale), n, count), Product.of(:rule(scattered(_, scale))), n)
-
-  rule = scattered_at_power(_, _, scale)
-  expect_sums(prime_power_totals(rule, n, count), Product.of(:prime_powers(rule)), n)
+  (plain, rule) = (scattered(_, scale), scattered_at_power(_, _, scale))
+  for first in Set.of([1, min(2, count), count]) {
+    expect_sums(totals(plain, n, first, count), Product.of(:rule(plain)), n, first)
+    expect_sums(
+      prime_power_totals(rule, n, first, count),
+      Product.of(:prime_powers(rule)),
+      n,
+      first,
+    )
+  }
 }
 
 test "every total of a rule is the sum of its values, for every small n" {

@@ -245,10 +245,13 @@ fn total_with_shifts(c: Operand, h: Product, shifts: [(Int, Int)]) -> Number {
   rows.weighted_sum(c, totals, weighted)
 }
 
-// Returns the totals at every quotient of n.
-pub fn totals_of(product: Product, n: Int) -> Totals {
-  require n >= 1
-  claim if product.is_of_tables() { result.n == n and result.are_of(product.first_values(n)) }
+// Returns the totals at every quotient of n, cut off after `n / first`. Unless that's n itself, it
+// has to be above the root of n. No value past it is asked for.
+pub fn totals_of(product: Product, n: Int, first: Int = 1) -> Totals {
+  require n >= 1, first == 1 or 1 < first <= operand.high_count(n)
+  claim if product.is_of_tables() {
+    result.n == n and result.are_of(product.first_values(n / first))
+  }
 
   if product.factors is [f] and f.exponent == Number(1) {
     values = listing.column_of(product, n.isqrt())
@@ -257,29 +260,33 @@ pub fn totals_of(product: Product, n: Int) -> Totals {
       totals_of_base(f.base, values.items(), n)
     }
 
-    return Totals.new(n, values, f.base.totals(n, operand.high_count(n)))
+    return Totals.new(n, values, high_totals(f.base, n, first))
   }
 
-  operand_of(product, n).into_totals()
+  operand_of(product, n, first).into_totals()
 }
 
-fn operand_of(product: Product, n: Int) -> Operand {
+fn high_totals(base: Base, n: Int, first: Int) -> Column {
+  operand.cut_off(base.totals(n, first, operand.high_count(n)), first)
+}
+
+fn operand_of(product: Product, n: Int, first: Int = 1) -> Operand {
   claim if n >= 1
       and product.is_defined()
       and every factor in product.factors { factor.base.has_plain_total() } {
-    result.totals.n == n and result.totals.are_of(product.first_values(n))
+    result.totals.n == n and result.totals.are_of(product.first_values(n / first))
   }
 
-  proof laws.identity_changes_nothing(product.first_values(n))
+  proof laws.identity_changes_nothing(product.first_values(n / first))
   prove if n >= 1 {
-    arithmetic.shows_or_none(Operands { n }, none, Values { items: identity_of(n) })
+    arithmetic.shows_or_none(Operands { n, first }, none, Values { items: identity_of(n / first) })
   }
 
-  arithmetic.evaluate(Operands { n }, product, none).into_owned()
+  arithmetic.evaluate(Operands { n, first }, product, none).into_owned()
 }
 
-// Shows a function by its totals at the quotients of n.
-data Operands { n: Int }
+// Shows a function by its totals at the quotients of n, cut off after `n / first`.
+data Operands { n: Int, first: Int } where n >= 1, first == 1 or 1 < first <= operand.high_count(n)
 
 Operands is Arithmetic {
   View = Frozen<Operand>
@@ -288,21 +295,21 @@ Operands is Arithmetic {
     view.totals.n == @n and view.totals.are_of(f.items)
   }
 
-  spec fn reach(self) -> Int { @n }
+  spec fn reach(self) -> Int { @n / @first }
 
   spec fn covers(self, base: Base) -> Bool { base.has_plain_total() }
 
   fn view(self, base: Base) -> Frozen<Operand> {
     values = listing.column_of(Product.of(base), @n.isqrt())
     proof if base.has_plain_total() { totals_of_base(base, values.items(), @n) }
-    Frozen.of(Operand.new(@n, values, base.totals(@n, operand.high_count(@n))))
+    Frozen.of(Operand.new(@n, values, high_totals(base, @n, @first)))
   }
 
   fn convolve(self, f: Frozen<Operand>, g: Frozen<Operand>) -> Frozen<Operand> {
-    Frozen.of(quotients.convolve(f.value, g.value))
+    Frozen.of(quotients.convolve(f.value, g.value, @first))
   }
 
   fn divide(self, h: Frozen<Operand>, g: Frozen<Operand>) -> Frozen<Operand> {
-    Frozen.of(quotients.divide(h.value, g.value))
+    Frozen.of(quotients.divide(h.value, g.value, @first))
   }
 }

@@ -48,3 +48,37 @@ test "a product with no inverses is right for every small n, with even exponents
   totals = bulk.running_totals(listing.list(product, 200))
   for n in 1..=200 { expect total_without_inverses(product, n) == totals[n] }
 }
+
+// These two may only be asked about numbers up to `reach`.
+fn short_rule(n: Int, reach: Int) -> Number {
+  if n > reach { panic("{n} is past {reach}") }
+  Number(n * n % 13)
+}
+
+fn short_at_power(prime: Int, exponent: Int, reach: Int) -> Number {
+  short_rule(prime.pow(exponent), reach)
+}
+
+test "totals that are cut off are right, and ask for no value past the cut" {
+  n = each(6, 9, 10, 99, 1000, 4095, 30_000)
+  for first in [1, 2, (operand.high_count(n) + 1) / 2, operand.high_count(n)] {
+    reach = n / first
+    table = table_of(noise(-1, reach, 9, 9), :unknown)
+    rule = Product.of(:rule(short_rule(_, reach)))
+    powers = Product.of(:prime_powers(short_at_power(_, _, reach)))
+    squares = Product.of(:power(2))
+    for product in [
+      table,
+      rule,
+      powers,
+      table.inverse().convolve(rule),
+      squares.convolve(powers.inverse()),
+    ] {
+      sums = bulk.running_totals(listing.list(product, reach))
+      found = totals_of(product, n, first)
+      for z in 1..=min(n, 2 * found.root) {
+        expect found.up_to_quotient(z) == sums[min(n / z, reach)]
+      }
+    }
+  }
+}
