@@ -1,7 +1,7 @@
 // Goes once through a function's values, for running totals that are asked for in rising order. It
 // holds one window of them at a time, so it needs no more memory than their recipe does.
 
-import ./column { Column, Source, block_size }
+import ./column { Source, block_size }
 import ./listing { Recipe }
 import ./number { Number }
 import ./product { Product }
@@ -12,12 +12,12 @@ const usual_window = 64 * block_size
 pub type Scan {
   recipe: Frozen<Recipe>,
   count: Size,
-  window_size: Size,
-  // The window begins after `start`, and this is the total up to there.
+  // The next values after `start`.
+  window: List<Number>,
   start: Size,
-  before: Number,
-  // Item i is the sum of the window's first `i + 1` values.
-  sums: Column,
+  // The last number that was asked about, and the total up to there.
+  done: Size,
+  total: Number,
 }
 
 // Prepares to find the totals up to `count`.
@@ -25,28 +25,28 @@ pub fn Scan.new(product: Product, count: Size, window_size: Size = usual_window)
   require count >= 1, window_size >= 1
 
   recipe = Frozen.of(Recipe.new(product, count))
-  sums = sums_of(recipe, 0, min(window_size, count))
-  Scan { recipe, count, window_size, start: 0, before: Number(0), sums }
+  var window = List.filled(min(window_size, count), Number(0))
+  column.fill_list(edit window, Later { recipe, skipped: 0 })
+  Scan { recipe, count, window, start: 0, done: 0, total: Number(0) }
 }
 
 // Returns the total up to x, which is no less than the last number that was asked about.
 pub inline fn Scan.total_to(edit self, x: Int) -> Number {
-  require @start < x <= @count
+  require @done <= x <= @count
 
-  while x > @start + @sums.cells.size { @advance() }
-  @before.add(@sums.at(x - @start - 1))
+  while @done < x {
+    if @done == @start + @window.size { @advance() }
+    @total = @total.add(@window[@done - @start])
+    @done += 1
+  }
+
+  @total
 }
 
 fn Scan.advance(edit self) {
-  @before = @before.add(@sums.at(@sums.cells.size - 1))
-  @start += @sums.cells.size
-  @sums = sums_of(@recipe, @start, min(@window_size, @count - @start))
-}
-
-fn sums_of(recipe: Frozen<Recipe>, start: Size, size: Size) -> Column {
-  var sums = Column.from_source(size, Later { recipe, skipped: start })
-  sums.accumulate()
-  sums
+  @start = @done
+  @window.truncate(@count - @start)
+  column.fill_list(edit @window, Later { recipe: @recipe, skipped: @start })
 }
 
 // Gives a recipe's values, without the first ones.
