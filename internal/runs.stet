@@ -15,7 +15,7 @@ pub fn sum<E>(
 ) -> Number fails E {
   var scan = Scan.new(product, least)
   var quotients = List.filled(limits.size, 0), found = SumOfProducts.new()
-  var done = 0, before = Number(0)
+  var done = 0
   while done < least {
     var end = least
     for i, limit in limits {
@@ -23,9 +23,9 @@ pub fn sum<E>(
       end = min(end, limit / quotients[i])
     }
 
-    total = scan.total_to(end)
-    if total != before { found.add(total.sub(before), weight(quotients)) }
-    (done, before) = (end, total)
+    values = scan.sum_to(end)
+    if not values.is_zero() { found.add(values, weight(quotients)) }
+    done = end
   }
 
   found.total()

@@ -1,9 +1,9 @@
-// Goes once through a function's values, for running totals that are asked for in rising order. It
-// holds one window of them at a time, so it needs no more memory than their recipe does.
+// Goes once through a function's values, and adds up one stretch of them after another. It holds
+// one window of them at a time, so it needs little more memory than their recipe does.
 
 import ./column { Source, block_size }
 import ./listing { Recipe }
-import ./number { Number }
+import ./number { Number, SumOfProducts }
 import ./product { Product }
 
 // A window has enough blocks to keep the cores busy.
@@ -15,32 +15,32 @@ pub type Scan {
   // The next values after `start`.
   window: List<Number>,
   start: Size,
-  // The last number that was asked about, and the total up to there.
+  // Where the last stretch ended.
   done: Size,
-  total: Number,
 }
 
-// Prepares to find the totals up to `count`.
+// Prepares to go through the values up to `count`.
 pub fn Scan.new(product: Product, count: Size, window_size: Size = usual_window) -> Scan {
   require count >= 1, window_size >= 1
 
   recipe = Frozen.of(Recipe.new(product, count))
   var window = List.filled(min(window_size, count), Number(0))
   column.fill_list(edit window, Later { recipe, skipped: 0 })
-  Scan { recipe, count, window, start: 0, done: 0, total: Number(0) }
+  Scan { recipe, count, window, start: 0, done: 0 }
 }
 
-// Returns the total up to x, which is no less than the last number that was asked about.
-pub inline fn Scan.total_to(edit self, x: Int) -> Number {
-  require @done <= x <= @count
+// Returns the sum of the values that are after the last stretch, and up to `end`.
+pub inline fn Scan.sum_to(edit self, end: Int) -> Number {
+  require @done <= end <= @count
 
-  while @done < x {
+  var sum = SumOfProducts.new()
+  while @done < end {
     if @done == @start + @window.size { @advance() }
-    @total = @total.add(@window[@done - @start])
+    sum.add(@window[@done - @start], Number(1))
     @done += 1
   }
 
-  @total
+  sum.total()
 }
 
 fn Scan.advance(edit self) {

@@ -4,7 +4,7 @@ fn scattered(n: Int) -> Number {
   Number(n * n % 13).mul(Number(Int.max_value())).add(Number(1))
 }
 
-test "a scan gives the same totals as the list does, whichever windows it skips" {
+test "a scan gives the same sums as the list does, within a window and across several" {
   (ones, rule) = (Product.of(:power(0)), Product.of(:rule(scattered)))
   product = each(
     ones,
@@ -17,6 +17,6 @@ test "a scan gives the same totals as the list does, whichever windows it skips"
   totals = bulk.running_totals(listing.list(product, count))
   for step in [1, block_size, count] {
     var scan = Scan.new(product, count, window_size: block_size)
-    for x in step..=count by step { expect scan.total_to(x) == totals[x] }
+    for x in step..=count by step { expect scan.sum_to(x) == totals[x].sub(totals[x - step]) }
   }
 }
