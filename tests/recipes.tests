@@ -260,6 +260,10 @@ test "singly, in bulk and in total, the values agree further out" (
   values = f.values(n)
   for at in [n, n - 1, 5040, 6561, 7200, 7207] { expect f.at(at) == values[at - 1] }
 
+  limits = [n + Int(extra), n]
+  expect f.sum_over_quotients(limits, model.weight).to_integer()
+    == model.sum_over_quotients(model.from_numbers(values), limits)
+
   kept = f.totals_at_quotients(n)
   var sum = Integer.from_int(0)
   for i, value in values {

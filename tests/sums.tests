@@ -16,6 +16,13 @@ test "sums count coprime pairs and triples, and add up greatest common divisors"
   expect model.one_to(100).sum(x => model.one_to(60).sum(y => x.gcd(y))) == 17_094
 }
 
+test "a sum counts the coprime pairs in a huge rectangle" {
+  set_time_limit(120s)
+  (a, b) = (100_000_000_000, 70_000_000_001)
+  expect "{dirichlet.mobius().sum_over_quotients(each([a, b], [b, a]), product)}"
+    == "4255489713101065311949"
+}
+
 test "the weight gets its quotients in the order of the limits" {
   expect dirichlet.one().sum_over_quotients([4, 6], q => Number(10 * q[0] + q[1])) == Number(92)
   expect dirichlet.one().sum_over_quotients([6, 4], q => Number(10 * q[0] + q[1])) == Number(128)
