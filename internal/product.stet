@@ -18,6 +18,7 @@ import ./number { Number, exact }
 import ./periodic
 import ./primes { PrimePower, are_primes, factors_are_primes, multiplied }
 import ./rough
+import ./rules { Summed }
 import ./series { is_series_of }
 
 // A base function, convolved with itself `exponent` times. If that's negative, it's the inverse
@@ -309,6 +310,17 @@ pub fn Product.with_one_fewer(self, index: Int) -> Product {
   exponent = factors[index].exponent.sub(Number(1))
   if exponent.is_zero() { _ = factors.remove(index) } else { factors[index].exponent = exponent }
   Product { factors }
+}
+
+// Returns the same function, with each plain rule's totals found at these numbers' quotients, as
+// far as `reach`. Only those totals may be asked of it.
+pub fn Product.with_rules_summed(self, numbers: [Int], reach: Int) -> Product {
+  Product {
+    factors: @factors.map(factor => {
+      :rule(rule) = factor.base else return factor
+      Factor { ..factor, base: :summed_rule(rule, Frozen.of(Summed.new(rule, numbers, reach))) }
+    }),
+  }
 }
 
 // Returns the product with half the exponents, if they're all even.

@@ -14,20 +14,40 @@ const least_share = 1 << 15
 pub fn totals(take rule: fn(Int) -> Number, n: Int, first: Int, last: Int) -> List<Number> {
   require 0 <= first - 1 <= last <= n
 
-  limits = List.filled_by(last - first + 1, i => n / (last - i))
-  var found = totals_at(limits, least_share, cuts => {
+  var found = in_one_pass(rule, List.filled_by(last - first + 1, i => n / (last - i)))
+  found.reverse()
+  found
+}
+
+// A rule's totals at the quotients of several numbers, which all share one pass.
+pub type Summed { ends: List<Int>, totals: List<Number> }
+
+// It leaves out the quotients that are past `reach`.
+pub fn Summed.new(take rule: fn(Int) -> Number, numbers: [Int], reach: Int) -> Summed {
+  var ends = Set.of(numbers).keys().flat_map(n => operand.quotients_of(n).filter(x => x <= reach))
+  ends.sort()
+  ends.dedup()
+  Summed { totals: in_one_pass(rule, ends), ends }
+}
+
+pub fn Summed.total(self, end: Int) -> Number {
+  at = @ends.partition_point(each => each < end)
+  if @ends[at] != end { panic("the pass should have kept this total") }
+  @totals[at]
+}
+
+// Returns the totals up to each of `limits`, which are smallest first.
+fn in_one_pass(take rule: fn(Int) -> Number, limits: [Int]) -> List<Number> {
+  totals_at(limits, least_share, cuts => {
     List.filled_by(cuts.size - 1, i => {
       var sum = Tally {}
       for done in cuts[i]..cuts[i + 1] { sum.add(rule(done + 1)) }
       sum.total()
     })
   })
-
-  found.reverse()
-  found
 }
 
-// The same for the multiplicative function that has these values at prime powers.
+// The same as `totals`, for the multiplicative function that has these values at prime powers.
 pub fn prime_power_totals(
   take rule: fn(Int, Int) -> Number,
   n: Int,

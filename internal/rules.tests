@@ -1,3 +1,4 @@
+import ./base { Base }
 import ./bulk
 import ./listing
 import ./product { Product }
@@ -34,4 +35,16 @@ test "every total of a rule is the sum of its values, for every small n" {
 
 test "so it is where the work is shared out" {
   expect_totals(each(2 * least_share, 30 * least_share + 2), 1)
+}
+
+fn never_asked(_n: Int) -> Number { panic("the pass has been made already") }
+
+test "one pass gives the totals for several numbers, as far as the least" {
+  numbers = [1000, 77_777, 1001, 1000]
+  rule = scattered(_, Int.max_value())
+  base = Base.summed_rule(never_asked, Frozen.of(Summed.new(rule, numbers, 1000)))
+  for n in numbers {
+    (first, last) = (n / 1001 + 1, operand.high_count(n))
+    expect base.totals(n, first, last) == Base.rule(rule).totals(n, first, last)
+  }
 }

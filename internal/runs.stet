@@ -63,10 +63,12 @@ pub fn sum_of_runs<E>(
 pub type Differences { kept: Map<Int, Totals>, before: Number }
 
 pub fn Differences.new(product: Product, limits: [Int], least: Int) -> Differences {
+  // A pass for each limit would take many times as long as listing a slow rule's values does.
+  summed = product.with_rules_summed(limits, least)
   var kept = Map<Int, Totals>()
   for limit in limits {
     if kept.has(limit) { continue }
-    kept[limit] = totals.totals_of(product, limit, first_within(limit, least))
+    kept[limit] = totals.totals_of(summed, limit, first_within(limit, least))
   }
 
   Differences { kept, before: Number(0) }
