@@ -41,14 +41,18 @@ pub fn sum_of_runs<E>(
   least: Int,
   weight: fn([Int]) -> Number fails E,
 ) -> Number fails E {
-  var quotients = List.filled(limits.size, 0), found = SumOfProducts.new()
-  var done = 0
+  // Each limit's quotient, and the last d that gives it.
+  var quotients = List.filled(limits.size, 0), lasts = List.filled(limits.size, 0)
+  var done = 0, found = SumOfProducts.new()
   while done < least {
     var end = least, ending_limit = least
     for i, limit in limits {
-      quotients[i] = limit / (done + 1)
-      last = limit / quotients[i]
-      if last < end { (end, ending_limit) = (last, limit) }
+      if lasts[i] == done {
+        quotients[i] = limit / (done + 1)
+        lasts[i] = limit / quotients[i]
+      }
+
+      if lasts[i] < end { (end, ending_limit) = (lasts[i], limit) }
     }
 
     values = source.sum_to(end, ending_limit)
