@@ -41,10 +41,19 @@ pub type QuotientTotals {
   totals: Frozen<Totals>?,
 }
 
+// For claims: whether these are the totals of the function that has these values at 1 to n.
+pub spec fn QuotientTotals.are_of(self, values: [Int]) -> Bool {
+  if @totals is some(kept) { kept.n == @n and kept.value.are_of(values) } else { @n < 1 }
+}
+
 // Returns the running totals at every quotient of n, to keep and to ask many times.
 //
 // It takes about `n^(2/3)` steps and memory for `√n` numbers. A rule adds one pass, as in `total`.
 pub fn Function.totals_at_quotients(self, n: Int) -> QuotientTotals fails PastTable {
+  claim fails == (n >= 1 and not @is_known_at(n))
+  claim if succeeds { result.n == n }
+  claim if succeeds and totals.has_plain_totals(@product) { result.are_of(@first_values(n)) }
+
   if n < 1 { return QuotientTotals { n, totals: none } }
   @check_known(n)
   QuotientTotals { n, totals: Frozen.of(totals.totals_of(@product, n)) }
@@ -52,17 +61,42 @@ pub fn Function.totals_at_quotients(self, n: Int) -> QuotientTotals fails PastTa
 
 // Returns the different values of `n / d` for d from 1 to n, in rising order.
 pub fn QuotientTotals.quotients(self) -> List<Int> {
+  claim every i in 1..result.size { result[i - 1] < result[i] }
+  claim every x in result { is_quotient_of(@n, x) }
+  claim every d in 1..@n + 1 { result.has(@n / d) }
+
   if @n < 1 { return [] }
   operand.quotients_of(@n)
 }
 
 // Returns the running total up to a quotient of n, or 0 for a number that's less than 1.
 pub fn QuotientTotals.total(self, quotient: Int) -> Number fails NotAQuotient {
+  claim fails == (quotient >= 1 and not is_quotient_of(@n, quotient))
+  claim every f: Values {
+    if succeeds and @are_of(f.items) { result.value() == total_to(f.items, quotient) }
+  } by {
+    if @totals is some(kept) and 1 <= quotient <= @n {
+      rows.total_is_right(kept.value, f.items, @n / quotient)
+    }
+  }
+
   if quotient < 1 { return Number(0) }
+  proof operand.comes_back(@n, quotient)
   if quotient > @n or @n / (@n / quotient) != quotient {
     fail NotAQuotient { asked: quotient, n: @n }
   }
 
   kept = @totals else panic("a number that has a quotient has totals")
   kept.up_to_quotient(@n / quotient)
+}
+
+// A kept total is the running total up to the very number that was asked about.
+pub proof fn kept_total_is_the_total(f: Function, n: Int, x: Int) {
+  require totals.has_plain_totals(f.product)
+  claim if f.totals_at_quotients(n) returns kept {
+    if kept.total(x) returns total { total.value() == total_to(f.first_values(n), x) }
+  }
+
+  spec values = Values { items: f.first_values(n) }
+  prove if f.totals_at_quotients(n) returns kept { kept.are_of(values.items) }
 }

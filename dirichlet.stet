@@ -7,7 +7,8 @@ part standard, by_quotients
 import ./internal/base { Base }
 import ./internal/column { Column }
 import ./internal/definitions {
-  identity_of, is_prime, power_of, product_of, splits_at, total_to, value_at,
+  Values, identity_of, is_prime, is_quotient_of, power_of, product_of, splits_at, total_to,
+  value_at,
 }
 import ./internal/laws
 import ./internal/listing
@@ -15,6 +16,7 @@ import ./internal/number
 import ./internal/operand { Totals }
 import ./internal/primes
 import ./internal/product { Product }
+import ./internal/rows
 import ./internal/runs
 import ./internal/table { Table }
 import ./internal/totals

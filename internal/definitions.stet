@@ -91,6 +91,11 @@ pub spec fn total_to(f: [Int], n: Int) -> Int {
   if n < 1 { 0 } else { total_to(f, n - 1) + value_at(f, n) }
 }
 
+// Whether x is `n / d` for some d from 1 to n.
+pub spec fn is_quotient_of(n: Int, x: Int) -> Bool {
+  any d in 1..n + 1 { n / d == x }
+}
+
 pub spec fn is_prime(n: Int) -> Bool {
   n >= 2 and every d in 2..n { n % d != 0 }
 }

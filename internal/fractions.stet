@@ -1,7 +1,10 @@
 // Why a fraction's total up to n needs its values, and its divisor's inverse, only up to the root.
 
-import ./definitions { identity_of, product_of, splits_up_to, total_to, value_at }
+import ./definitions {
+  identity_of, inverse_of, is_invertible, product_of, quotient, splits_up_to, total_to, value_at,
+}
 import ./laws
+import ./pairs
 import ./regions { rows_to }
 
 // Has f's values up to `root`, and zeros after them.
@@ -16,7 +19,7 @@ pub spec fn head_of(f: [Int], root: Int) -> [Int] {
   range_list(0, f.size).map(i => if i < root { f[i] } else { 0 })
 }
 
-spec fn minus(f: [Int], g: [Int]) -> [Int] {
+pub spec fn minus(f: [Int], g: [Int]) -> [Int] {
   opaque
 
   claim result.size == f.size
@@ -45,7 +48,7 @@ proof fn distributes(f: [Int], g: [Int], h: [Int]) {
   prove every i in 0..f.size { left[i] == right[i] } by { splits_subtract(f, g, h, i + 1, i + 1) }
 }
 
-proof fn totals_subtract(f: [Int], g: [Int], n: Int) {
+pub proof fn totals_subtract(f: [Int], g: [Int], n: Int) {
   require f.size == g.size
   decreases n
   claim total_to(minus(f, g), n) == total_to(f, n) - total_to(g, n)
@@ -53,7 +56,7 @@ proof fn totals_subtract(f: [Int], g: [Int], n: Int) {
   if n >= 1 { totals_subtract(f, g, n - 1) }
 }
 
-spec fn is_zero_to(f: [Int], root: Int) -> Bool {
+pub spec fn is_zero_to(f: [Int], root: Int) -> Bool {
   every x in 1..root + 1 { value_at(f, x) == 0 }
 }
 
@@ -114,6 +117,39 @@ pub proof fn from_heads(q: [Int], d: [Int], c: [Int], root: Int) {
   laws.commutes(c_head, product_of(q, d))
   laws.commutes(d, q_head)
   laws.commutes(c_head, product_of(d, q_head))
+}
+
+// What's left of h, once the head of `h / d` has been multiplied by d.
+pub spec fn excess_of(h: [Int], d: [Int], root: Int) -> [Int] {
+  minus(h, product_of(head_of(quotient(h, d, h.size), root), d))
+}
+
+// The rest of `h / d` is that excess times the head of `1 / d`.
+pub proof fn tail_from_heads(h: [Int], d: [Int], root: Int, n: Int) {
+  spec q = quotient(h, d, h.size)
+  spec excess = excess_of(h, d, root)
+  spec c_head = head_of(inverse_of(d), root)
+
+  require h.size == d.size, is_invertible(d), 0 <= root <= h.size, 0 <= n <= h.size
+  require n < (root + 1) * (root + 1)
+
+  claim is_zero_to(excess, root)
+  claim total_to(q, n) == total_to(head_of(q, root), n) + total_to(product_of(c_head, excess), n)
+
+  spec c = inverse_of(d)
+  spec tail = minus(q, head_of(q, root))
+  laws.quotient_undoes(h, d)
+  distributes(q, head_of(q, root), d)
+  prove excess == product_of(tail, d)
+  pairs.same_start(head_of(q, root), d, q, d, root)
+  prove is_zero_to(excess, root)
+  totals_subtract(q, head_of(q, root), n)
+  laws.inverse_cancels(d)
+  laws.cancels(tail, d, c)
+  laws.commutes(c, excess)
+  tails_never_meet(minus(c, c_head), excess, n, root)
+  distributes(c, c_head, excess)
+  totals_subtract(product_of(c, excess), product_of(c_head, excess), n)
 }
 
 // Nothing past the root adds to a head's totals, or to its rows.

@@ -7,8 +7,10 @@ part operand_proofs
 
 import parallel
 import ./column { Column, Source, block_size, spilled }
-import ./definitions { total_to, value_at }
+import ./definitions { Values, is_quotient_of, total_to, value_at }
+import ./laws
 import ./number { Number }
+import ./regions
 
 // Returns how many of `n / 1`, `n / 2` and so on are above the square root of n.
 pub fn high_count(n: Int) -> Int { n / (n.isqrt() + 1) }
@@ -16,19 +18,64 @@ pub fn high_count(n: Int) -> Int { n / (n.isqrt() + 1) }
 // Returns each different `n / z` that's above 0, smallest first.
 pub fn quotients_of(n: Int) -> List<Int> {
   require n >= 1
+  claim every i in 1..result.size { result[i - 1] < result[i] } by { places_rise(n, i) }
+  claim every i in 0..result.size { is_quotient_of(n, result[i]) } by { place_has_a_quotient(n, i) }
+  claim every d in 1..n + 1 { result.has(n / d) } by {
+    quotient_has_a_place(n, d)
+    prove result[place_of(n, d)] == n / d
+  }
 
   root = n.isqrt()
   size = root + high_count(n)
-  List.filled_by(size, i => if i < root { i + 1 } else { n / (size - i) })
+  found = List.filled_by(size, i => if i < root { i + 1 } else { n / (size - i) })
+  prove every i in 0..size { found[i] == quotient_at_place(n, i) }
+  found
+}
+
+// Whether the totals at n's quotients can be cut off after `n / first`, which has to be above the
+// root unless it's n itself.
+pub fn can_cut_off(n: Int, first: Int) -> Bool {
+  claim if result { n >= 1 and 1 <= first <= n and n.isqrt() <= n / first <= n }
+
+  n >= 1 and (first == 1 or 1 < first <= high_count(n))
+}
+
+// Whether f is cut off there, as far as the totals up to n can tell.
+pub spec fn is_cut_off(f: [Int], n: Int, first: Int) -> Bool {
+  n >= 1 and first >= 1 and min(f.size, n) == n / first
+}
+
+// Whether these are f's totals up to `n / z`, from the first z on.
+pub spec fn are_high(totals: [Int], f: [Int], n: Int, first: Int) -> Bool {
+  first >= 1 and every i in 0..totals.size { totals[i] == total_to(f, n / (first + i)) }
 }
 
 // Takes a function's totals up to `n / z` from the first z on, and returns them from 1 on, as if
 // its values past `n / first` were 0. A product's totals that far don't depend on those values.
 pub fn cut_off(take totals: Column, first: Int) -> Column {
   require first == 1 or (first > 1 and not totals.cells.is_empty())
+  claim result.cells.size == (old totals).cells.size + first - 1
+  claim every f: Values {
+    every n: Int {
+      if is_cut_off(f.items, n, first) and are_high((old totals).items(), f.items, n, first) {
+        are_high(result.items(), f.items, n, 1)
+      }
+    }
+  } by {
+    nothing_past_the_cut(f.items, n, first)
+  }
 
   if first == 1 { return totals }
-  Column.filled_by(totals.cells.size + first - 1, i => totals.at(max(i + 1 - first, 0)))
+  size = totals.cells.size + first - 1
+  var cut = Column.zeros(size)
+  for i in 0..size {
+    invariant cut.cells.size == size
+    invariant every k in 0..i { cut.items()[k] == totals.items()[max(k + 1 - first, 0)] }
+
+    cut.set(i, totals.at(max(i + 1 - first, 0)))
+  }
+
+  cut
 }
 
 pub type Totals {

@@ -263,7 +263,9 @@ pub spec fn are_opposite(a: [Factor], b: [Factor]) -> Bool {
 pub fn Product.is_multiplicative(self) -> Bool {
   // Values that a caller chose freely are never taken on trust.
   claim if result {
-    every factor in @factors { factor.base is not :table(_) | :rule(_) | :exponential(_) }
+    every factor in @factors {
+      factor.base is not :table(_) | :rule(_) | :summed_rule(_, _) | :exponential(_)
+    }
   }
 
   @factors.all(factor => factor.base.is_multiplicative())

@@ -4,10 +4,15 @@ part quotients_proofs
 
 import parallel
 import ./column { Column }
-import ./definitions { Values, product_of, total_to, value_at }
+import ./definitions {
+  Values, identity_of, inverse_of, is_invertible, product_of, quotient, quotient_at, total_to,
+  value_at,
+}
+import ./fractions { head_of, is_zero_to, minus }
 import ./laws
 import ./number { Number, SumOfProducts, exact }
-import ./operand { Operand, Totals, counted }
+import ./operand { Operand, Totals, are_high, counted, is_cut_off }
+import ./pairs
 import ./regions { pairs_above, slices_to, wedge_to }
 import ./rows { Pairs, Rows, Weighted, add_rows, sum_of_pairs }
 import ./splits { Convolution, Quotient }
@@ -17,12 +22,12 @@ const least_shared = 1 << 20
 
 // Returns the totals of the product of two functions, cut off after `n / first`.
 pub fn convolve(f: Operand, g: Operand, first: Int = 1) -> Operand {
-  require f.totals.n == g.totals.n
+  require f.totals.n == g.totals.n, operand.can_cut_off(f.totals.n, first)
 
   claim result.totals.n == f.totals.n
   claim every a: Values {
     every b: Values {
-      if are_of(f, g, a, b) and min(a.items.size, f.totals.n) == f.totals.n / first {
+      if are_of(f, g, a, b) and is_cut_off(a.items, f.totals.n, first) {
         result.totals.are_of(product_of(a.items, b.items))
       }
     }
@@ -36,21 +41,20 @@ pub fn convolve(f: Operand, g: Operand, first: Int = 1) -> Operand {
   values = Column.from_source(root, products)
   prove every a: Values {
     every b: Values {
-      if are_of(f, g, a, b) and min(a.items.size, n) == n / first {
+      if are_of(f, g, a, b) and is_cut_off(a.items, n, first) {
         (every x in 0..root + 1 {
           total_to(values.items(), x) == total_to(product_of(a.items, b.items), x)
-        })
-          and every z in 1..high.cells.size + 1 {
-            value_at(high.items(), z) == total_to(product_of(a.items, b.items), n / z)
-          }
+        }) and are_high(high.items(), product_of(a.items, b.items), n, 1)
       }
     }
   } by {
+    spec both = Values { items: product_of(a.items, b.items) }
+    prove is_cut_off(both.items, n, first)
+    prove are_high(high.items(), both.items, n, 1)
     prove laws.agree(products.f.items(), a.items, root)
       and laws.agree(products.g.items(), b.items, root)
     laws.product_agrees(values.items(), products.f.items(), products.g.items(), a.items, b.items)
     laws.totals_agree(values.items(), product_of(a.items, b.items), root)
-    regions.totals_of_product(a.items, b.items, n)
   }
 
   Operand.new(n, values, high)
@@ -62,21 +66,213 @@ pub fn convolve(f: Operand, g: Operand, first: Int = 1) -> Operand {
 // `(h - q' * g) / g`. What's divided there is 0 up to the root, so only the first values of `1 / g`
 // matter, and multiplying by them is quick.
 pub fn divide(h: Operand, g: Operand, first: Int = 1) -> Operand {
-  require h.totals.n == g.totals.n
+  require h.totals.n == g.totals.n, operand.can_cut_off(h.totals.n, first)
 
-  (n, root, count) = (h.totals.n, h.totals.root, h.totals.high_count - first + 1)
-  divisor = values_of(g.totals)
-  values = Column.from_source(root, Quotient.new(values_of(h.totals), divisor, root))
-  head = Operand.new(n, values, none)
-  near = high_totals(head, g, first)
-  gaps = Column.filled_by(count, i => h.totals.up_to_quotient(first + i).sub(near.at(i)))
-  excess = Operand.new(n, Column.zeros(root), operand.cut_off(gaps, first))
+  spec size = h.totals.n / first
+  claim result.totals.n == h.totals.n
+  claim every a: Values {
+    every b: Values {
+      if are_of(h, g, a, b) and a.items.size == size and b.items.size == size {
+        result.totals.are_of(quotient(a.items, b.items, size))
+      }
+    }
+  }
 
+  (n, root) = (h.totals.n, h.totals.root)
+  proof operand.root_of(h.totals)
+  proof rows.same_root(h.totals, g.totals)
+  (dividend, divisor) = (values_of(h.totals), values_of(g.totals))
   identity = Frozen.of(Column.filled_by(root, i => Number(Int(i == 0))))
-  inverse = Column.from_source(root, Quotient.new(identity, divisor, root))
-  tail = high_totals(Operand.new(n, inverse, none), excess, first)
-  high = Column.filled_by(count, i => head.totals.up_to(root).add(tail.at(i)))
-  Operand.new(n, values, operand.cut_off(high, first))
+  head = head_of_quotient(dividend, divisor, n)
+  inverse = head_of_quotient(identity, divisor, n)
+  proof rows.same_root(h.totals, inverse.totals)
+  proof rows.same_root(h.totals, head.totals)
+  excess = excess_of(h, head, g, first)
+  tail = high_totals(inverse, excess, first)
+  found = with_tail(head.totals, tail, first)
+  prove every a: Values {
+    every b: Values {
+      if are_of(h, g, a, b) and a.items.size == size and b.items.size == size {
+        found.totals.are_of(quotient(a.items, b.items, size))
+      }
+    }
+  } by {
+    spec (q, one) =
+      (Values { items: quotient(a.items, b.items, size) }, Values { items: identity_of(size) })
+    spec q_head = Values { items: head_of(q.items, root) }
+    spec c_head = Values { items: head_of(inverse_of(b.items), root) }
+    spec e = Values { items: fractions.excess_of(a.items, b.items, root) }
+    prove laws.agree(dividend.items(), a.items, root) and laws.agree(divisor.items(), b.items, root)
+    prove root <= size and laws.agree(identity.items(), one.items, root)
+    prove is_invertible(b.items)
+    fractions.tail_from_heads(a.items, b.items, root, 0)
+    prove are_of(head, g, q_head, b)
+    prove inverse.totals.are_of(head_of(quotient(one.items, b.items, size), root))
+    prove are_of(inverse, excess, c_head, e)
+    prove are_high(tail.items(), product_of(c_head.items, e.items), n, first)
+    prove tail.items().size == n / (root + 1) - first + 1
+    prove first >= 1 and a.items.size == n / first and 0 <= root <= a.items.size
+    prove 0 <= n < (root + 1) * (root + 1)
+    prove are_high(
+      tail.items(),
+      product_of(head_of(inverse_of(b.items), root), fractions.excess_of(a.items, b.items, root)),
+      n,
+      first,
+    )
+    tail_is_right(tail.items(), a.items, b.items, n, root, first)
+    prove head.totals.n == n and head.totals.root == root
+    prove head.totals.are_of(head_of(q.items, head.totals.root))
+    prove is_cut_off(q.items, head.totals.n, first)
+    prove is_tail(tail.items(), q.items, head.totals.n, head.totals.root, first)
+    prove found.totals.are_of(q.items)
+  }
+
+  found
+}
+
+// Returns the totals of the function that's `h / g` up to the root of n, and 0 after it.
+fn head_of_quotient(h: Frozen<Column>, g: Frozen<Column>, n: Int) -> Operand {
+  spec root = n.isqrt()
+  proved require n >= 1
+  claim result.totals.n == n, is_invertible(g.items())
+  claim every a: Values {
+    every b: Values {
+      if laws.agree(h.items(), a.items, root)
+          and laws.agree(g.items(), b.items, root)
+          and root <= a.items.size {
+        result.totals.are_of(head_of(quotient(a.items, b.items, a.items.size), root))
+      }
+    }
+  }
+
+  values = Column.from_source(n.isqrt(), Quotient.new(h, g, n.isqrt()))
+  spec low = values
+  head = Operand.new(n, values, none)
+  prove every a: Values {
+    every b: Values {
+      if laws.agree(h.items(), a.items, root)
+          and laws.agree(g.items(), b.items, root)
+          and root <= a.items.size {
+        head.totals.are_of(head_of(quotient(a.items, b.items, a.items.size), root))
+      }
+    }
+  } by {
+    quotients_agree(low.items(), h.items(), g.items(), a.items, b.items)
+    operand.root_of(head.totals)
+    is_a_head(head.totals, low, quotient(a.items, b.items, a.items.size))
+  }
+
+  head
+}
+
+// Returns the totals of a function from those of its head, and of its values past the root.
+fn with_tail(head: Totals, tail: Column, first: Int) -> Operand {
+  proved require operand.can_cut_off(head.n, first), tail.cells.size == head.high_count - first + 1
+  claim result.totals.n == head.n
+  claim every f: Values {
+    if head.are_of(head_of(f.items, head.root))
+        and is_cut_off(f.items, head.n, first)
+        and is_tail(tail.items(), f.items, head.n, head.root, first) {
+      result.totals.are_of(f.items)
+    }
+  }
+
+  proof operand.root_of(head)
+  var sums = Column.zeros(tail.cells.size)
+  for i in 0..tail.cells.size {
+    invariant sums.cells.size == tail.cells.size
+    invariant every k in 0..i {
+      sums.items()[k] == head.low_total(head.root) + tail.items()[k]
+    }
+
+    sums.set(i, head.up_to(head.root).add(tail.at(i)))
+  }
+
+  values = Column.from_source(head.root, head)
+  spec (low, high) = (values, sums.items())
+  whole = Operand.new(head.n, values, operand.cut_off(sums, first))
+  prove every f: Values {
+    if head.are_of(head_of(f.items, head.root))
+        and is_cut_off(f.items, head.n, first)
+        and is_tail(tail.items(), f.items, head.n, head.root, first) {
+      whole.totals.are_of(f.items)
+    }
+  } by {
+    prove every x in 1..head.root + 1 {
+      head.low_value(x) == value_at(head_of(f.items, head.root), x)
+    }
+
+    prove laws.agree(low.items(), f.items, head.root)
+    laws.totals_agree(head_of(f.items, head.root), f.items, head.root)
+    prove are_high(high, f.items, head.n, first)
+    operand.are_right(whole.totals, low, f.items)
+  }
+
+  whole
+}
+
+// Returns the totals of `h - f * g`, where that's 0 up to the root.
+fn excess_of(h: Operand, f: Operand, g: Operand, first: Int) -> Operand {
+  spec size = h.totals.n / first
+  proved require h.totals.n == f.totals.n, f.totals.n == g.totals.n
+  proved require operand.can_cut_off(h.totals.n, first)
+  claim result.totals.n == h.totals.n
+  claim every c: Values {
+    every a: Values {
+      every b: Values {
+        if h.totals.are_of(c.items)
+            and are_of(f, g, a, b)
+            and c.items.size == size
+            and a.items.size == size
+            and is_zero_to(minus(c.items, product_of(a.items, b.items)), h.totals.root) {
+          result.totals.are_of(minus(c.items, product_of(a.items, b.items)))
+        }
+      }
+    }
+  }
+
+  (n, root) = (h.totals.n, h.totals.root)
+  proof operand.root_of(h.totals)
+  proof rows.same_root(h.totals, f.totals)
+  near = high_totals(f, g, first)
+  var gaps = Column.zeros(near.cells.size)
+  for i in 0..near.cells.size {
+    invariant gaps.cells.size == near.cells.size
+    invariant every k in 0..i {
+      gaps.items()[k] == h.totals.total_over(first + k) - near.items()[k]
+    }
+
+    gaps.set(i, h.totals.up_to_quotient(first + i).sub(near.at(i)))
+  }
+
+  zeros = Column.filled_by(root, _ => Number(0))
+  spec (low, high) = (zeros, gaps.items())
+  excess = Operand.new(n, zeros, operand.cut_off(gaps, first))
+  prove every c: Values {
+    every a: Values {
+      every b: Values {
+        if h.totals.are_of(c.items)
+            and are_of(f, g, a, b)
+            and c.items.size == size
+            and a.items.size == size
+            and is_zero_to(minus(c.items, product_of(a.items, b.items)), root) {
+          excess.totals.are_of(minus(c.items, product_of(a.items, b.items)))
+        }
+      }
+    }
+  } by {
+    spec e = Values { items: minus(c.items, product_of(a.items, b.items)) }
+    prove are_high(near.items(), product_of(a.items, b.items), n, first)
+    prove every i in 0..near.cells.size { high[i] == total_to(e.items, n / (first + i)) } by {
+      fractions.totals_subtract(c.items, product_of(a.items, b.items), n / (first + i))
+      rows.total_is_right(h.totals, c.items, first + i)
+    }
+
+    prove is_cut_off(e.items, n, first) and are_high(high, e.items, n, first)
+    operand.are_right(excess.totals, low, e.items)
+  }
+
+  excess
 }
 
 // Returns the product's totals up to `n / z`, from the first z on, while that's above the root.
@@ -85,10 +281,13 @@ fn high_totals(f: Operand, g: Operand, first: Int) -> Column {
   claim result.cells.size == f.totals.high_count - first + 1
   claim every a: Values {
     every b: Values {
-      if are_of(f, g, a, b) {
-        are_totals(result.items(), result.cells.size, first, a, b, f.totals.n)
+      if are_of(f, g, a, b) and f.totals.n / first <= a.items.size {
+        are_high(result.items(), product_of(a.items, b.items), f.totals.n, first)
       }
     }
+  } by {
+    prove are_totals(result.items(), result.cells.size, first, a, b, f.totals.n)
+    totals_are_high(result.items(), first, a, b, f.totals.n)
   }
 
   (n, count) = (f.totals.n, f.totals.high_count)

@@ -185,3 +185,68 @@ proof fn run_is_in_wedges(f: [Int], g: [Int], n: Int, first: Int, last: Int, sma
     regions.two_wedges(f, g, n / min(first + k + 1, last), small, end)
   }
 }
+
+// The first values of a quotient come from the first values of its two sides.
+proof fn quotients_agree(found: [Int], h: [Int], g: [Int], long_h: [Int], long_g: [Int]) {
+  require found.size <= long_h.size
+  require laws.agree(h, long_h, found.size), laws.agree(g, long_g, found.size)
+  require every i in 0..found.size { found[i] == quotient_at(h, g, i + 1) }
+  claim laws.agree(found, quotient(long_h, long_g, long_h.size), found.size)
+
+  pairs.same_start(h, g, long_h, long_g, found.size)
+  pairs.quotient_has_its_values(long_h, long_g, long_h.size)
+}
+
+// With no high totals, f's first values give the totals of its head.
+proof fn is_a_head(totals: Totals, values: Column, f: [Int]) {
+  spec head = head_of(f, totals.root)
+
+  require totals.is_from(totals.n, values, none), laws.agree(values.items(), f, totals.root)
+
+  claim totals.are_of(head)
+
+  laws.totals_agree(values.items(), head, totals.root)
+  fractions.head_ends(f, f, totals.n, totals.root)
+  prove every z in 1..totals.high_count + 1 {
+    total_to(head, totals.n / z) == total_to(head, totals.root)
+  } by {
+    regions.under_the_curve(totals.n, z, totals.root + 1)
+  }
+}
+
+proof fn totals_are_high(items: [Int], first: Int, a: Values, b: Values, n: Int) {
+  require n >= 1, are_totals(items, items.size, first, a, b, n), n / first <= a.items.size
+  claim are_high(items, product_of(a.items, b.items), n, first)
+
+  prove every i in 0..items.size {
+    items[i] == total_to(product_of(a.items, b.items), n / (first + i))
+  } by {
+    laws.quotients_swap(n, 1, first, first + i)
+    regions.total_of_product(a.items, b.items, n / (first + i))
+  }
+}
+
+// Whether these are the sums of f's values past the root and up to `n / z`, from the first z on.
+spec fn is_tail(sums: [Int], f: [Int], n: Int, root: Int, first: Int) -> Bool {
+  first >= 1
+    and every i in 0..sums.size { sums[i] == total_to(f, n / (first + i)) - total_to(f, root) }
+}
+
+proof fn tail_is_right(sums: [Int], h: [Int], g: [Int], n: Int, root: Int, first: Int) {
+  spec q = quotient(h, g, h.size)
+  spec tail = product_of(head_of(inverse_of(g), root), fractions.excess_of(h, g, root))
+
+  require first >= 1, h.size == n / first, g.size == h.size, is_invertible(g)
+  require 0 <= root <= h.size, 0 <= n < (root + 1) * (root + 1)
+  require sums.size <= n / (root + 1) - first + 1, are_high(sums, tail, n, first)
+
+  claim is_tail(sums, q, n, root, first)
+
+  fractions.head_ends(q, q, n, root)
+  laws.totals_agree(head_of(q, root), q, root)
+  prove every i in 0..sums.size { sums[i] == total_to(q, n / (first + i)) - total_to(q, root) } by {
+    laws.quotients_swap(n, 1, first, first + i)
+    regions.under_the_curve(n, first + i, root + 1)
+    fractions.tail_from_heads(h, g, root, n / (first + i))
+  }
+}

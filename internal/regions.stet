@@ -129,15 +129,6 @@ pub proof fn total_of_product(f: [Int], g: [Int], n: Int) {
   }
 }
 
-pub proof fn totals_of_product(f: [Int], g: [Int], n: Int) {
-  require 0 <= n <= f.size
-  claim every z in 1..n + 1 {
-    total_to(product_of(f, g), n / z) == pairs_above(f, g, n / z, 0, 0)
-  } by {
-    total_of_product(f, g, n / z)
-  }
-}
-
 // The sum of `f(x) * g(y)`, where x is at most `last`, y is above `x - slack` and `x * y <= limit`.
 pub spec fn wedge_to(f: [Int], g: [Int], limit: Int, slack: Int, last: Int) -> Int {
   decreases last

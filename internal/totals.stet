@@ -245,19 +245,26 @@ fn total_with_shifts(c: Operand, h: Product, shifts: [(Int, Int)]) -> Number {
   rows.weighted_sum(c, totals, weighted)
 }
 
-// Returns the totals at every quotient of n, cut off after `n / first`. Unless that's n itself, it
-// has to be above the root of n. No value past it is asked for.
+// Whether the totals at every quotient are proved for this product. The others need a caller's
+// rule or a higher power's formula.
+pub spec fn has_plain_totals(product: Product) -> Bool {
+  product.is_defined() and every factor in product.factors { factor.base.has_plain_total() }
+}
+
+// Returns the totals at every quotient of n, cut off after `n / first`. It asks for no value past
+// there.
 pub fn totals_of(product: Product, n: Int, first: Int = 1) -> Totals {
-  require n >= 1, first == 1 or 1 < first <= operand.high_count(n)
-  claim if product.is_of_tables() {
+  require operand.can_cut_off(n, first)
+  claim if has_plain_totals(product) {
     result.n == n and result.are_of(product.first_values(n / first))
   }
 
   if product.factors is [f] and f.exponent == Number(1) {
     values = listing.column_of(product, n.isqrt())
-    proof if product.is_of_tables() {
+    proof if has_plain_totals(product) {
       one_factor(product, n.isqrt())
-      totals_of_base(f.base, values.items(), n)
+      one_factor(product, n / first)
+      totals_of_base(f.base, values.items(), n, n / first)
     }
 
     return Totals.new(n, values, high_totals(f.base, n, first))
@@ -267,13 +274,26 @@ pub fn totals_of(product: Product, n: Int, first: Int = 1) -> Totals {
 }
 
 fn high_totals(base: Base, n: Int, first: Int) -> Column {
-  operand.cut_off(base.totals(n, first, operand.high_count(n)), first)
+  proved require operand.can_cut_off(n, first)
+  claim result.cells.size == operand.high_count(n)
+  claim if base.has_plain_total() {
+    operand.are_high(result.items(), base.first_values(n / first), n, 1)
+  }
+
+  found = base.totals(n, first, operand.high_count(n))
+  spec f = Values { items: base.first_values(n / first) }
+  proof if base.has_plain_total() {
+    high_of_base(base, found.items(), n, first)
+    prove operand.is_cut_off(f.items, n, first)
+      and operand.are_high(found.items(), f.items, n, first)
+  }
+
+  operand.cut_off(found, first)
 }
 
 fn operand_of(product: Product, n: Int, first: Int = 1) -> Operand {
-  claim if n >= 1
-      and product.is_defined()
-      and every factor in product.factors { factor.base.has_plain_total() } {
+  require operand.can_cut_off(n, first)
+  claim if has_plain_totals(product) {
     result.totals.n == n and result.totals.are_of(product.first_values(n / first))
   }
 
@@ -286,13 +306,13 @@ fn operand_of(product: Product, n: Int, first: Int = 1) -> Operand {
 }
 
 // Shows a function by its totals at the quotients of n, cut off after `n / first`.
-data Operands { n: Int, first: Int } where n >= 1, first == 1 or 1 < first <= operand.high_count(n)
+data Operands { n: Int, first: Int } where operand.can_cut_off(n, first)
 
 Operands is Arithmetic {
   View = Frozen<Operand>
 
   spec fn shows(self, view: Frozen<Operand>, f: Values) -> Bool {
-    view.totals.n == @n and view.totals.are_of(f.items)
+    view.totals.n == @n and f.items.size == @reach() and view.totals.are_of(f.items)
   }
 
   spec fn reach(self) -> Int { @n / @first }
@@ -301,7 +321,7 @@ Operands is Arithmetic {
 
   fn view(self, base: Base) -> Frozen<Operand> {
     values = listing.column_of(Product.of(base), @n.isqrt())
-    proof if base.has_plain_total() { totals_of_base(base, values.items(), @n) }
+    proof if base.has_plain_total() { totals_of_base(base, values.items(), @n, @reach()) }
     Frozen.of(Operand.new(@n, values, high_totals(base, @n, @first)))
   }
 

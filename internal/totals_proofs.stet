@@ -12,11 +12,25 @@ proof fn shortest_totals(product: Product, n: Int) {
   if product.factors is [f] { one_factor(product, n) }
 }
 
-proof fn totals_of_base(function: Base, low: [Int], n: Int) {
-  require 1 <= n <= Int.max_value(), low == function.first_values(n.isqrt())
-  claim every x in 0..n.isqrt() + 1 { total_to(low, x) == total_to(function.first_values(n), x) }
-  claim every z in 1..n + 1 {
-    function.sum_to(n / z) == total_to(function.first_values(n), n / z)
+proof fn totals_of_base(function: Base, low: [Int], n: Int, reach: Int) {
+  require 1 <= n <= Int.max_value(), n.isqrt() <= reach, low == function.first_values(n.isqrt())
+  claim every x in 0..n.isqrt() + 1 {
+    total_to(low, x) == total_to(function.first_values(reach), x)
+  }
+}
+
+proof fn high_of_base(function: Base, high: [Int], n: Int, first: Int) {
+  spec f = function.first_values(n / first)
+
+  require n >= 1, first >= 1
+  require every z in first..first + high.size { high[z - first] == function.sum_to(n / z) }
+
+  claim operand.are_high(high, f, n, first)
+
+  base.sums_are_totals(function, n / first)
+  prove every i in 0..high.size { high[i] == total_to(f, n / (first + i)) } by {
+    laws.quotients_swap(n, 1, first, first + i)
+    prove high[first + i - first] == function.sum_to(n / (first + i))
   }
 }
 
