@@ -28,6 +28,22 @@ pub fn Function.sum_over_quotients<E>(
   limits: [Int],
   weight: fn([Int]) -> Number fails E,
 ) -> Number fails NoLimits | PastTable | E {
+  claim if limits.is_empty() { fails NoLimits }
+  claim if limits.min() is some(last) {
+    if last < 1 { succeeds and result.value() == 0 } else { @is_known_at(last) or fails PastTable }
+  }
+
+  // Any other failure is the weight's own.
+  claim if limits.min() is some(last)
+      and @is_known_at(last)
+      and (every given: List<Int> { weight(given) returns _ }) {
+    succeeds
+  }
+
+  claim if succeeds and runs.is_proved_for(@product) and limits.min() is some(last) {
+    result.value() == terms_to(@first_values(last), limits, weight, last)
+  }
+
   least = limits.min() else fail NoLimits {}
   if least < 1 { return Number(0) }
   @check_known(least)

@@ -7,8 +7,8 @@ part standard, by_quotients
 import ./internal/base { Base }
 import ./internal/column { Column }
 import ./internal/definitions {
-  Values, identity_of, is_prime, is_quotient_of, power_of, product_of, splits_at, total_to,
-  value_at,
+  Values, identity_of, is_prime, is_quotient_of, power_of, product_of, splits_at, terms_to,
+  total_to, value_at,
 }
 import ./internal/laws
 import ./internal/listing

@@ -54,7 +54,7 @@ spec fn Recipe.item(self, i: Int) -> Int {
   }
 }
 
-spec fn Recipe.gives(self, values: [Int], count: Int) -> Bool {
+pub spec fn Recipe.gives(self, values: [Int], count: Int) -> Bool {
   @is_proved() and every i in 0..count { @item(i) == value_at(values, i + 1) }
 }
 

@@ -317,6 +317,10 @@ pub fn Product.with_one_fewer(self, index: Int) -> Product {
 // Returns the same function, with each plain rule's totals found at these numbers' quotients, as
 // far as `reach`. Only those totals may be asked of it.
 pub fn Product.with_rules_summed(self, numbers: [Int], reach: Int) -> Product {
+  claim if every factor in @factors { factor.base is not :rule(_) } {
+    identical(result.factors, @factors)
+  }
+
   Product {
     factors: @factors.map(factor => {
       :rule(rule) = factor.base else return factor

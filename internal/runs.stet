@@ -1,11 +1,27 @@
 // Sums over quotients, a run at a time. A run is a longest stretch of d over which no `limit / d`
 // changes, so all of its terms have one weight, and their values add up to a difference of totals.
 
+part runs_proofs
+
+import ./definitions { Values, terms_to, total_to, weight_at }
+import ./laws
+import ./listing
 import ./number { Number, SumOfProducts }
 import ./operand { Totals }
 import ./product { Product }
+import ./regions
+import ./rows
 import ./scan { Scan }
 import ./totals
+
+// Whether `sum` is proved from end to end for this product, whichever way it goes.
+pub spec fn is_proved_for(product: Product) -> Bool {
+  listing.needs_no_sieve(product) and totals.has_plain_totals(product)
+}
+
+pub spec fn is_least(least: Int, limits: [Int]) -> Bool {
+  least >= 1 and limits.has(least) and every limit in limits { limit >= least }
+}
 
 // Returns the sum of `f(d)` times the weight of the quotients by d, for d from 1 to `least`. That's
 // the smallest limit.
@@ -15,46 +31,116 @@ pub fn sum<E>(
   least: Int,
   weight: fn([Int]) -> Number fails E,
 ) -> Number fails E {
+  proved require is_least(least, limits)
+  claim if every given: List<Int> { weight(given) returns _ } { succeeds }
+  claim if succeeds and is_proved_for(product) {
+    result.value() == terms_to(product.first_values(least), limits, weight, least)
+  }
+
   source = if is_better_to_scan(product, limits, least) {
     RunSums.scanned(Scan.new(product, least))
   } else {
     RunSums.from_totals(Differences.new(product, limits, least))
   }
 
+  spec f = Values { items: product.first_values(least) }
+  prove if is_proved_for(product) { source.is_at(f.items, 0, least) }
   sum_of_runs(source, limits, least, weight)
 }
 
 // Gives the sum of the values in each run, one after another.
-pub type RunSums = scanned(Scan) | from_totals(Differences)
+type RunSums = scanned(Scan) | from_totals(Differences)
+
+// Whether it has f's values up to `least`, and has given those up to `done`.
+spec fn RunSums.is_at(self, f: [Int], done: Int, least: Int) -> Bool {
+  match self {
+    :scanned(scan) => scan.is_of(f) and scan.done == done
+    :from_totals(differences) =>
+      are_kept(differences.kept, f, least) and differences.before.value() == total_to(f, done)
+  }
+}
 
 // The next run ends at `end`, which is a quotient of this limit.
 inline fn RunSums.sum_to(edit self, end: Int, limit: Int) -> Number {
+  claim every f: Values {
+    every done: Int {
+      every least: Int {
+        if (old self).is_at(f.items, done, least)
+            and 1 <= end <= least
+            and end <= limit
+            and limit / (limit / end) == end {
+          @is_at(f.items, end, least)
+            and result.value() == total_to(f.items, end) - total_to(f.items, done)
+        }
+      }
+    }
+  }
+
   match edit self {
     :scanned(scan) => scan.sum_to(end)
     :from_totals(differences) => differences.sum_to(end, limit)
   }
 }
 
-pub fn sum_of_runs<E>(
+// The same as `sum`, wherever the runs' values come from.
+fn sum_of_runs<E>(
   take source: RunSums,
   limits: [Int],
   least: Int,
   weight: fn([Int]) -> Number fails E,
 ) -> Number fails E {
+  proved require is_least(least, limits)
+  claim if every given: List<Int> { weight(given) returns _ } { succeeds }
+  claim every f: Values {
+    if succeeds and (old source).is_at(f.items, 0, least) {
+      result.value() == terms_to(f.items, limits, weight, least)
+    }
+  }
+
+  spec start = source
+
   // Each limit's quotient, and the last d that gives it.
   var quotients = List.filled(limits.size, 0), lasts = List.filled(limits.size, 0)
   var done = 0, found = SumOfProducts.new()
   while done < least {
+    invariant 0 <= done <= least and quotients.size == limits.size and lasts.size == limits.size
+    invariant every k in 0..limits.size {
+      lasts[k] == done or is_in_run(limits[k], quotients[k], lasts[k], done + 1)
+    }
+
+    invariant every f: Values {
+      if start.is_at(f.items, 0, least) {
+        source.is_at(f.items, done, least)
+          and found.value() == terms_to(f.items, limits, weight, done)
+      }
+    }
+
     var end = least, ending_limit = least
     for i, limit in limits {
+      invariant quotients.size == limits.size and lasts.size == limits.size
+      invariant done < end <= least
+        and end <= ending_limit
+        and ending_limit / (ending_limit / end) == end
+      invariant every k in 0..i {
+        is_in_run(limits[k], quotients[k], lasts[k], done + 1) and end <= lasts[k]
+      }
+
+      invariant every k in i..limits.size {
+        lasts[k] == done or is_in_run(limits[k], quotients[k], lasts[k], done + 1)
+      }
+
       if lasts[i] == done {
         quotients[i] = limit / (done + 1)
         lasts[i] = limit / quotients[i]
+        proof run_begins(limit, done + 1)
       }
+
+      proof run_goes_on(limit, quotients[i], lasts[i], done + 1)
 
       if lasts[i] < end { (end, ending_limit) = (lasts[i], limit) }
     }
 
+    proof run_is_one_term(limits, weight, quotients, lasts, done, end)
     values = source.sum_to(end, ending_limit)
     if not values.is_zero() { found.add(values, weight(quotients)) }
     done = end
@@ -64,15 +150,28 @@ pub fn sum_of_runs<E>(
 }
 
 // Each limit's totals as far as the smallest limit, and the total up to the end of the last run.
-pub type Differences { kept: Map<Int, Totals>, before: Number }
+type Differences { kept: Map<Int, Totals>, before: Number }
 
-pub fn Differences.new(product: Product, limits: [Int], least: Int) -> Differences {
+fn Differences.new(product: Product, limits: [Int], least: Int) -> Differences {
+  proved require is_least(least, limits)
+  claim result.before.value() == 0
+  claim if totals.has_plain_totals(product) {
+    are_kept(result.kept, product.first_values(least), least)
+  }
+
   // A pass for each limit would take many times as long as listing a slow rule's values does.
   summed = product.with_rules_summed(limits, least)
   var kept = Map<Int, Totals>()
   for limit in limits {
+    invariant if totals.has_plain_totals(product) {
+      are_kept(kept, product.first_values(least), least)
+    }
+
     if kept.has(limit) { continue }
-    kept[limit] = totals.totals_of(summed, limit, first_within(limit, least))
+    first = first_within(limit, least)
+    found = totals.totals_of(summed, limit, first)
+    proof if totals.has_plain_totals(product) { cut_is_far_enough(found, product, least, first) }
+    kept[limit] = found
   }
 
   Differences { kept, before: Number(0) }
@@ -86,13 +185,16 @@ inline fn Differences.sum_to(edit self, end: Int, limit: Int) -> Number {
 
 // Returns the first z for which `limit / z` is at most `least`.
 fn first_within(limit: Int, least: Int) -> Int {
+  proved require 1 <= least <= limit
+  claim result == limit / (least + 1) + 1
+
   if limit <= least { 1 } else { limit / (least + 1) + 1 }
 }
 
 // Whether to go through the values up to `least`, and not to find each different limit's totals.
 // A step is about as long as it takes to list a value and add its term. The figures were measured
 // on four cores.
-pub fn is_better_to_scan(product: Product, limits: [Int], least: Int) -> Bool {
+fn is_better_to_scan(product: Product, limits: [Int], least: Int) -> Bool {
   var steps = 0.0
   for limit in Set.of(limits) { steps += steps_for_totals(product, limit, least) }
 

@@ -2,6 +2,7 @@
 // one window of them at a time, so it needs little more memory than their recipe does.
 
 import ./column { Source, block_size }
+import ./definitions { Values, total_to, value_at }
 import ./listing { Recipe }
 import ./number { Number, SumOfProducts }
 import ./product { Product }
@@ -16,12 +17,21 @@ pub type Scan {
   window: List<Number>,
   start: Size,
   // Where the last stretch ended.
-  done: Size,
+  pub readonly done: Size,
+}
+
+// Whether it's going through these values.
+pub spec fn Scan.is_of(self, f: [Int]) -> Bool {
+  @recipe.value.gives(f, @count)
+    and @start <= @done <= @start + @window.size <= @count
+    and every i in 0..@window.size { @window[i].value() == value_at(f, @start + i + 1) }
 }
 
 // Prepares to go through the values up to `count`.
 pub fn Scan.new(product: Product, count: Size, window_size: Size = usual_window) -> Scan {
   require count >= 1, window_size >= 1
+  claim result.done == 0
+  claim if listing.needs_no_sieve(product) { result.is_of(product.first_values(count)) }
 
   recipe = Frozen.of(Recipe.new(product, count))
   var window = List.filled(min(window_size, count), Number(0))
@@ -32,9 +42,22 @@ pub fn Scan.new(product: Product, count: Size, window_size: Size = usual_window)
 // Returns the sum of the values that are after the last stretch, and up to `end`.
 pub inline fn Scan.sum_to(edit self, end: Int) -> Number {
   require @done <= end <= @count
+  claim @done == end
+  claim every f: Values {
+    if (old self).is_of(f.items) {
+      @is_of(f.items) and result.value() == total_to(f.items, end) - total_to(f.items, old @done)
+    }
+  }
 
   var sum = SumOfProducts.new()
   while @done < end {
+    invariant @done <= end <= @count
+    invariant every f: Values {
+      if (old self).is_of(f.items) {
+        @is_of(f.items) and sum.value() == total_to(f.items, @done) - total_to(f.items, old @done)
+      }
+    }
+
     if @done == @start + @window.size { @advance() }
     sum.add(@window[@done - @start], Number(1))
     @done += 1
@@ -44,6 +67,11 @@ pub inline fn Scan.sum_to(edit self, end: Int) -> Number {
 }
 
 fn Scan.advance(edit self) {
+  claim @done == old @done, @start == @done, @count == old @count
+  claim every f: Values {
+    if (old self).is_of(f.items) { @is_of(f.items) }
+  }
+
   @start = @done
   @window.truncate(@count - @start)
   column.fill_list(edit @window, Later { recipe: @recipe, skipped: @start })
@@ -56,4 +84,6 @@ Later is Source {
   fn produce(self, start: Int, size: Int, emit: fn(Int, Number)) {
     @recipe.value.produce(@skipped + start, size, emit)
   }
+
+  spec fn may_give(self, i: Int, item: Int) -> Bool { @recipe.value.may_give(@skipped + i, item) }
 }
