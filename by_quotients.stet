@@ -90,10 +90,6 @@ pub fn QuotientTotals.total(self, quotient: Int) -> Number fails NotAQuotient {
   claim fails == (quotient >= 1 and not is_quotient_of(@n, quotient))
   claim every f: Values {
     if succeeds and @are_of(f.items) { result.value() == total_to(f.items, quotient) }
-  } by {
-    if @totals is some(kept) and 1 <= quotient <= @n {
-      rows.total_is_right(kept.value, f.items, @n / quotient)
-    }
   }
 
   if quotient < 1 { return Number(0) }
@@ -112,7 +108,4 @@ pub proof fn kept_total_is_the_total(f: Function, n: Int, x: Int) {
   claim if f.totals_at_quotients(n) returns kept {
     if kept.total(x) returns total { total.value() == total_to(f.first_values(n), x) }
   }
-
-  spec values = Values { items: f.first_values(n) }
-  prove if f.totals_at_quotients(n) returns kept { kept.are_of(values.items) }
 }

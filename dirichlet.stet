@@ -16,7 +16,6 @@ import ./internal/number
 import ./internal/operand { Totals }
 import ./internal/primes
 import ./internal/product { Product }
-import ./internal/rows
 import ./internal/runs
 import ./internal/table { Table }
 import ./internal/totals

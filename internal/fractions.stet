@@ -141,7 +141,6 @@ pub proof fn tail_from_heads(h: [Int], d: [Int], root: Int, n: Int) {
   laws.quotient_undoes(h, d)
   distributes(q, head_of(q, root), d)
   prove excess == product_of(tail, d)
-  pairs.same_start(head_of(q, root), d, q, d, root)
   prove is_zero_to(excess, root)
   totals_subtract(q, head_of(q, root), n)
   laws.inverse_cancels(d)

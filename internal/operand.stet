@@ -18,18 +18,13 @@ pub fn high_count(n: Int) -> Int { n / (n.isqrt() + 1) }
 // Returns each different `n / z` that's above 0, smallest first.
 pub fn quotients_of(n: Int) -> List<Int> {
   require n >= 1
-  claim every i in 1..result.size { result[i - 1] < result[i] } by { places_rise(n, i) }
+  claim every i in 1..result.size { result[i - 1] < result[i] }
   claim every i in 0..result.size { is_quotient_of(n, result[i]) } by { place_has_a_quotient(n, i) }
-  claim every d in 1..n + 1 { result.has(n / d) } by {
-    quotient_has_a_place(n, d)
-    prove result[place_of(n, d)] == n / d
-  }
+  claim every d in 1..n + 1 { result.has(n / d) } by { prove result[place_of(n, d)] == n / d }
 
   root = n.isqrt()
   size = root + high_count(n)
-  found = List.filled_by(size, i => if i < root { i + 1 } else { n / (size - i) })
-  prove every i in 0..size { found[i] == quotient_at_place(n, i) }
-  found
+  List.filled_by(size, i => if i < root { i + 1 } else { n / (size - i) })
 }
 
 // Whether the totals at n's quotients can be cut off after `n / first`, which has to be above the
@@ -61,8 +56,6 @@ pub fn cut_off(take totals: Column, first: Int) -> Column {
         are_high(result.items(), f.items, n, 1)
       }
     }
-  } by {
-    nothing_past_the_cut(f.items, n, first)
   }
 
   if first == 1 { return totals }

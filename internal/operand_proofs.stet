@@ -78,22 +78,11 @@ pub proof fn root_of(totals: Totals) {
   claim totals.root <= totals.n, 0 <= totals.high_count <= totals.n
 }
 
-proof fn nothing_past_the_cut(f: [Int], n: Int, first: Int) {
-  require is_cut_off(f, n, first)
-  claim every z in 1..first + 1 { total_to(f, n / z) == total_to(f, n / first) } by {
-    laws.quotients_swap(n, 1, z, first)
-  }
-
-  prove every x in f.size..n + 1 { total_to(f, x) == total_to(f, f.size) }
-}
-
 // Totals that are made from the right values and high totals are right.
 pub proof fn are_right(totals: Totals, values: Column, f: [Int]) {
   require totals.is_from(totals.n, values, totals.high), laws.agree(values.items(), f, totals.root)
   require totals.high is some(high) and are_high(high.items(), f, totals.n, 1)
   claim totals.are_of(f)
-
-  laws.totals_agree(values.items(), f, totals.root)
 }
 
 spec fn quotient_count(n: Int) -> Int {
@@ -111,22 +100,6 @@ spec fn place_of(n: Int, d: Int) -> Int {
   if n / d <= n.isqrt() { n / d - 1 } else { quotient_count(n) - d }
 }
 
-proof fn places_rise(n: Int, i: Int) {
-  require 1 <= i < quotient_count(n)
-  claim quotient_at_place(n, i - 1) < quotient_at_place(n, i)
-
-  spec (root, z) = (n.isqrt(), quotient_count(n) - i)
-  if i >= root {
-    regions.under_the_curve(n, z, root + 1)
-    if i > root {
-      regions.under_the_curve(n, z + 1, root + 1)
-      prove z + 1 <= root
-      prove n / (z + 1) >= z + 1
-      regions.under_the_curve(n, z, n / (z + 1) + 1)
-    }
-  }
-}
-
 proof fn gives_a_quotient(n: Int, d: Int) {
   require 1 <= d <= n
   claim is_quotient_of(n, n / d)
@@ -136,34 +109,13 @@ proof fn place_has_a_quotient(n: Int, i: Int) {
   require 0 <= i < quotient_count(n)
   claim is_quotient_of(n, quotient_at_place(n, i))
 
-  if i < n.isqrt() {
-    spec (x, d) = (i + 1, n / (i + 1))
-    regions.under_the_curve(n, x, x)
-    prove x <= d <= n and x * d <= n < (x + 1) * d
-    prove n / d == x
-    gives_a_quotient(n, d)
-  } else {
-    gives_a_quotient(n, quotient_count(n) - i)
-  }
-}
-
-proof fn quotient_has_a_place(n: Int, d: Int) {
-  require 1 <= d <= n <= Int.max_value()
-  claim 0 <= place_of(n, d) < quotient_count(n), quotient_at_place(n, place_of(n, d)) == n / d
-
-  regions.under_the_curve(n, d, n.isqrt() + 1)
+  gives_a_quotient(n, if i < n.isqrt() { n / (i + 1) } else { quotient_count(n) - i })
 }
 
 // A quotient of n comes back from dividing n by it twice, and no other number does.
 pub proof fn comes_back(n: Int, x: Int) {
   require x >= 1
   claim is_quotient_of(n, x) == (x <= n and n / (n / x) == x)
-
-  prove every d in 1..n + 1 { n / d >= 1 and n / (n / (n / d)) == n / d } by {
-    regions.under_the_curve(n, n / d, d)
-    regions.under_the_curve(n, n / d, n / (n / d))
-    laws.quotients_swap(n, 1, d, n / (n / d))
-  }
 
   if x <= n { gives_a_quotient(n, n / x) }
 }

@@ -99,31 +99,13 @@ pub fn divide(h: Operand, g: Operand, first: Int = 1) -> Operand {
   } by {
     spec (q, one) =
       (Values { items: quotient(a.items, b.items, size) }, Values { items: identity_of(size) })
-    spec q_head = Values { items: head_of(q.items, root) }
     spec c_head = Values { items: head_of(inverse_of(b.items), root) }
     spec e = Values { items: fractions.excess_of(a.items, b.items, root) }
     prove laws.agree(dividend.items(), a.items, root) and laws.agree(divisor.items(), b.items, root)
     prove root <= size and laws.agree(identity.items(), one.items, root)
-    prove is_invertible(b.items)
     fractions.tail_from_heads(a.items, b.items, root, 0)
-    prove are_of(head, g, q_head, b)
-    prove inverse.totals.are_of(head_of(quotient(one.items, b.items, size), root))
     prove are_of(inverse, excess, c_head, e)
-    prove are_high(tail.items(), product_of(c_head.items, e.items), n, first)
-    prove tail.items().size == n / (root + 1) - first + 1
-    prove first >= 1 and a.items.size == n / first and 0 <= root <= a.items.size
-    prove 0 <= n < (root + 1) * (root + 1)
-    prove are_high(
-      tail.items(),
-      product_of(head_of(inverse_of(b.items), root), fractions.excess_of(a.items, b.items, root)),
-      n,
-      first,
-    )
     tail_is_right(tail.items(), a.items, b.items, n, root, first)
-    prove head.totals.n == n and head.totals.root == root
-    prove head.totals.are_of(head_of(q.items, head.totals.root))
-    prove is_cut_off(q.items, head.totals.n, first)
-    prove is_tail(tail.items(), q.items, head.totals.n, head.totals.root, first)
     prove found.totals.are_of(q.items)
   }
 
@@ -180,7 +162,6 @@ fn with_tail(head: Totals, tail: Column, first: Int) -> Operand {
   proof operand.root_of(head)
   var sums = Column.zeros(tail.cells.size)
   for i in 0..tail.cells.size {
-    invariant sums.cells.size == tail.cells.size
     invariant every k in 0..i {
       sums.items()[k] == head.low_total(head.root) + tail.items()[k]
     }

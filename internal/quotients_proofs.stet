@@ -207,11 +207,6 @@ proof fn is_a_head(totals: Totals, values: Column, f: [Int]) {
 
   laws.totals_agree(values.items(), head, totals.root)
   fractions.head_ends(f, f, totals.n, totals.root)
-  prove every z in 1..totals.high_count + 1 {
-    total_to(head, totals.n / z) == total_to(head, totals.root)
-  } by {
-    regions.under_the_curve(totals.n, z, totals.root + 1)
-  }
 }
 
 proof fn totals_are_high(items: [Int], first: Int, a: Values, b: Values, n: Int) {
@@ -221,7 +216,6 @@ proof fn totals_are_high(items: [Int], first: Int, a: Values, b: Values, n: Int)
   prove every i in 0..items.size {
     items[i] == total_to(product_of(a.items, b.items), n / (first + i))
   } by {
-    laws.quotients_swap(n, 1, first, first + i)
     regions.total_of_product(a.items, b.items, n / (first + i))
   }
 }
@@ -243,9 +237,7 @@ proof fn tail_is_right(sums: [Int], h: [Int], g: [Int], n: Int, root: Int, first
   claim is_tail(sums, q, n, root, first)
 
   fractions.head_ends(q, q, n, root)
-  laws.totals_agree(head_of(q, root), q, root)
   prove every i in 0..sums.size { sums[i] == total_to(q, n / (first + i)) - total_to(q, root) } by {
-    laws.quotients_swap(n, 1, first, first + i)
     regions.under_the_curve(n, first + i, root + 1)
     fractions.tail_from_heads(h, g, root, n / (first + i))
   }

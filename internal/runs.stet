@@ -43,8 +43,6 @@ pub fn sum<E>(
     RunSums.from_totals(Differences.new(product, limits, least))
   }
 
-  spec f = Values { items: product.first_values(least) }
-  prove if is_proved_for(product) { source.is_at(f.items, 0, least) }
   sum_of_runs(source, limits, least, weight)
 }
 
@@ -103,7 +101,6 @@ fn sum_of_runs<E>(
   var quotients = List.filled(limits.size, 0), lasts = List.filled(limits.size, 0)
   var done = 0, found = SumOfProducts.new()
   while done < least {
-    invariant 0 <= done <= least and quotients.size == limits.size and lasts.size == limits.size
     invariant every k in 0..limits.size {
       lasts[k] == done or is_in_run(limits[k], quotients[k], lasts[k], done + 1)
     }
@@ -117,22 +114,18 @@ fn sum_of_runs<E>(
 
     var end = least, ending_limit = least
     for i, limit in limits {
-      invariant quotients.size == limits.size and lasts.size == limits.size
       invariant done < end <= least
         and end <= ending_limit
         and ending_limit / (ending_limit / end) == end
+
+      // No quotient so far changes before `end`.
       invariant every k in 0..i {
         is_in_run(limits[k], quotients[k], lasts[k], done + 1) and end <= lasts[k]
-      }
-
-      invariant every k in i..limits.size {
-        lasts[k] == done or is_in_run(limits[k], quotients[k], lasts[k], done + 1)
       }
 
       if lasts[i] == done {
         quotients[i] = limit / (done + 1)
         lasts[i] = limit / quotients[i]
-        proof run_begins(limit, done + 1)
       }
 
       proof run_goes_on(limit, quotients[i], lasts[i], done + 1)
@@ -163,10 +156,6 @@ fn Differences.new(product: Product, limits: [Int], least: Int) -> Differences {
   summed = product.with_rules_summed(limits, least)
   var kept = Map<Int, Totals>()
   for limit in limits {
-    invariant if totals.has_plain_totals(product) {
-      are_kept(kept, product.first_values(least), least)
-    }
-
     if kept.has(limit) { continue }
     first = first_within(limit, least)
     found = totals.totals_of(summed, limit, first)

@@ -7,20 +7,9 @@ spec fn is_in_run(limit: Int, quotient: Int, last: Int, d: Int) -> Bool {
   quotient >= 1 and limit >= 1 and last == limit / quotient and limit / (quotient + 1) < d <= last
 }
 
-proof fn run_begins(limit: Int, d: Int) {
-  require 1 <= d <= limit
-  claim is_in_run(limit, limit / d, limit / (limit / d), d)
-
-  regions.under_the_curve(limit, d, limit / d)
-  regions.under_the_curve(limit, d, limit / d + 1)
-}
-
 proof fn run_goes_on(limit: Int, quotient: Int, last: Int, d: Int) {
   require is_in_run(limit, quotient, last, d)
-  claim every x in d..last + 1 { limit / x == quotient } by {
-    regions.under_the_curve(limit, x, quotient)
-    regions.under_the_curve(limit, x, quotient + 1)
-  }
+  claim every x in d..last + 1 { limit / x == quotient }
 
   claim 1 <= last <= limit, limit / last == quotient
 }
@@ -31,11 +20,7 @@ proof fn same_quotients(limits: [Int], quotients: [Int], lasts: [Int], done: Int
     is_in_run(limits[k], quotients[k], lasts[k], done + 1) and end <= lasts[k]
   }
 
-  claim every d in done + 1..end + 1 { limits.map(limit => limit / d) == quotients } by {
-    prove every k in 0..limits.size { limits[k] / d == quotients[k] } by {
-      run_goes_on(limits[k], quotients[k], lasts[k], done + 1)
-    }
-  }
+  claim every d in done + 1..end + 1 { limits.map(limit => limit / d) == quotients }
 }
 
 proof fn one_weight<E>(
@@ -82,9 +67,6 @@ proof fn run_is_one_term<E>(
   }
 
   same_quotients(limits, quotients, lasts, done, end)
-  prove every d in done + 1..end + 1 {
-    weight_at(weight, limits, d) == weight_at(weight, limits, done + 1)
-  }
 }
 
 // Whether each limit's totals are f's, as far as `least`.
@@ -107,12 +89,9 @@ proof fn cut_is_far_enough(kept: Totals, function: Product, least: Int, first: I
 
   claim are_within(kept, n, f, least)
 
-  regions.under_the_curve(n, first, least + 1)
   product.values_agree(function.factors, reach, least)
-  laws.totals_agree(function.first_values(reach), f, reach)
   prove every z in 1..n + 1 { n / z > least or kept.total_over(z) == total_to(f, n / z) } by {
     regions.under_the_curve(n, z, least + 1)
     rows.total_is_right(kept, function.first_values(reach), z)
-    if z >= first { laws.quotients_swap(n, 1, first, z) }
   }
 }

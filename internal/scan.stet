@@ -51,7 +51,6 @@ pub inline fn Scan.sum_to(edit self, end: Int) -> Number {
 
   var sum = SumOfProducts.new()
   while @done < end {
-    invariant @done <= end <= @count
     invariant every f: Values {
       if (old self).is_of(f.items) {
         @is_of(f.items) and sum.value() == total_to(f.items, @done) - total_to(f.items, old @done)

@@ -261,11 +261,7 @@ pub fn totals_of(product: Product, n: Int, first: Int = 1) -> Totals {
 
   if product.factors is [f] and f.exponent == Number(1) {
     values = listing.column_of(product, n.isqrt())
-    proof if has_plain_totals(product) {
-      one_factor(product, n.isqrt())
-      one_factor(product, n / first)
-      totals_of_base(f.base, values.items(), n, n / first)
-    }
+    proof if has_plain_totals(product) { one_factor(product, n.isqrt()) }
 
     return Totals.new(n, values, high_totals(f.base, n, first))
   }

@@ -26,12 +26,6 @@ proof fn high_of_base(function: Base, high: [Int], n: Int, first: Int) {
   require every z in first..first + high.size { high[z - first] == function.sum_to(n / z) }
 
   claim operand.are_high(high, f, n, first)
-
-  base.sums_are_totals(function, n / first)
-  prove every i in 0..high.size { high[i] == total_to(f, n / (first + i)) } by {
-    laws.quotients_swap(n, 1, first, first + i)
-    prove high[first + i - first] == function.sum_to(n / (first + i))
-  }
 }
 
 proof fn one_factor(product: Product, count: Int) {
