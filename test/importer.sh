@@ -24,25 +24,18 @@ fn cube(f: Function) -> Function {
   f.convolution_power(3)
 }
 
-fn area(sides: [Int]) -> Number { Number(sides[0]).mul(Number(sides[1])) }
-
-fn coprime_pairs(width: Int, height: Int) -> Number {
-  claim if width < 1 { succeeds and result.value() == 0 }
-
-  dirichlet.mobius().sum_over_quotients([width, height], area)
-}
-
-fn total_to_half(f: Function, n: Int) -> Number {
-  claim if n >= 1 and not f.is_known_at(n) { fails }
-
-  f.totals_at_quotients(n).total(n / 2)
-}
-
 fn main() {
   totient = dirichlet.totient()
   Console.print("{inverse_at(totient, 8)} {totient.values(8)} {totient.total(800)}")
   Console.print("{cube(totient).values(8)}")
-  Console.print("{coprime_pairs(4, 6)} {total_to_half(totient, 100)}")
+
+  var calls = 0
+  sum = totient.sum_over_quotients([4, 6], quotients => {
+    calls += 1
+    totient.totals_at_quotients(4).total(quotients[0])
+  })
+
+  Console.print("{sum} {calls}")
 }
 END
 stet prove
