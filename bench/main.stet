@@ -1,4 +1,4 @@
-// Times a batch of counting questions, in five parts. Name the parts to run, as in `bench 1 4`, or
+// Times a batch of counting questions, in six parts. Name the parts to run, as in `bench 1 4`, or
 // none for them all. Answers go to standard output and times to the log.
 
 import dirichlet { Function, Number }
@@ -100,12 +100,22 @@ fn single_values() {
   timed("table inverse singly", () => sum_at(inverse, smooth))
 }
 
+fn area(sides: [Int]) -> Number { Number(sides[0]).mul(Number(sides[1])) }
+
+fn by_quotients() {
+  (mobius, n) = (dirichlet.mobius(), 100_000_000_000)
+  timed("totient kept totals", () => "{dirichlet.totient().totals_at_quotients(10 * n).total(n)}")
+  timed("rectangle", () => "{mobius.sum_over_quotients([n, 70_000_000_001], area)}")
+  timed("thin rectangle", () => "{mobius.sum_over_quotients([10_000_000, Int.max_value()], area)}")
+}
+
 fn main() {
   parts = Env.args()
-  wanted = List.filled_by(5, i => parts.is_empty() or parts.any(part => part.to_int() == i + 1))
+  wanted = List.filled_by(6, i => parts.is_empty() or parts.any(part => part.to_int() == i + 1))
   if wanted[0] { general_totals() }
   if wanted[1] { totals_of_pairs() }
   if wanted[2] { totals_of_rules() }
   if wanted[3] { values_in_bulk() }
   if wanted[4] { single_values() }
+  if wanted[5] { by_quotients() }
 }

@@ -10,6 +10,13 @@ fn reduced_fractions(largest_denominator: Int) -> Number {
 // Each of those fractions gives two ordered pairs, apart from 1/1.
 fn coprime_pairs(limit: Int) -> Number { reduced_fractions(limit).mul(Number(2)).sub(Number(1)) }
 
+// The pairs that d divides make a smaller rectangle, and the Möbius function leaves just those that
+// nothing but 1 divides.
+fn coprime_pairs_in_rectangle(width: Int, height: Int) -> Number {
+  dirichlet.mobius()
+    .sum_over_quotients([width, height], sides => Number(sides[0]).mul(Number(sides[1])))
+}
+
 // Every word is one unrepeated word, repeated. So the count of all words is a sum over the divisors
 // of their length, and the Möbius function undoes that sum.
 fn unrepeated_words(letters: Int, length: Int) -> Number {
@@ -32,6 +39,8 @@ fn one_if_odd(n: Int) -> Number { Number(n % 2) }
 fn main() {
   Console.print("Reduced fractions in (0, 1] with denominators up to 8: {reduced_fractions(8)}")
   Console.print("Coprime pairs up to 100 million: {coprime_pairs(100_000_000)}")
+  in_rectangle = coprime_pairs_in_rectangle(100_000_000_000, 70_000_000_001)
+  Console.print("Coprime pairs in a rectangle of 100000000000 by 70000000001: {in_rectangle}")
   Console.print("Words of 20 letters that never repeat: {unrepeated_words(26, 20)}")
   Console.print("Whole points within 1000 of the origin: {points_in_circle(1000)}")
 

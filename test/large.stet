@@ -30,6 +30,7 @@ fn main() {
 
   check_totals()
   check_values()
+  check_quotients()
 }
 
 // The answers with no source named are the ones that the package gave before it was tuned.
@@ -86,4 +87,31 @@ fn check_values() {
   n = 897_612_484_786_617_600
   check("a table over itself", twice.convolve(table.inverse()).at(n), "0")
   check("two tables' inverses", table.inverse().at(n), "{twice.inverse().at(n)}")
+}
+
+fn area(sides: [Int]) -> Number { Number(sides[0]).mul(Number(sides[1])) }
+
+fn check_quotients() {
+  // `total` finds these another way.
+  n = 10_000_000_000_000
+  kept = dirichlet.totient().totals_at_quotients(n)
+  for d in [1, 2, 77, 21_544, 1_000_000, 3_162_277, 3_162_278] {
+    check("a kept total", kept.total(n / d), "{dirichlet.totient().total(n / d)}")
+  }
+
+  // The shorter rectangles take totals, and the longest a scan of several windows.
+  least = 5_000_000
+  inverse = dirichlet.from_table([-1, 2, 0, 5], then: :repeats).inverse()
+  for f in [
+    dirichlet.mobius(),
+    dirichlet.from_prime_powers(two),
+    dirichlet.from_rule(last_digit).convolve(inverse),
+    dirichlet.from_number_table(inverse.values(least)).inverse(),
+  ] {
+    values = f.values(least)
+    for other in [least + 1, 20 * least + 7, Int.max_value()] {
+      terms = List.filled_by(least, i => values[i].mul(area([other / (i + 1), least / (i + 1)])))
+      check("a sum over quotients", f.sum_over_quotients([other, least], area), "{sum(terms)}")
+    }
+  }
 }
