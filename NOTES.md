@@ -30,10 +30,8 @@ None.
   in any order, and on several cores at once.
 - A prime-power rule is only called with a prime and an exponent of at least 1.
 - Functions can't be compared with `==`, since different recipes can have the same values.
-- A sum over quotients calls its weight at most once for each run, and only with quotients that some
-  d in the sum gives. It skips a run over which f adds up to 0, so a weight that would fail or panic
-  there goes unnoticed.
-- A sum with a limit below 1 is 0, whatever its other limits are, and calls no weight.
-- A sum asks nothing of f past its smallest limit, whether f is made from tables or from rules.
-- Kept totals for n refuse every number above 0 that isn't a quotient of n, even where the total
-  would be the same as a neighbor's.
+- A sum over quotients only calls its weight with quotients that some d in the sum gives, and so never
+  if a limit is below 1. It skips a run over which f adds up to 0, so a weight that would fail or
+  panic there goes unnoticed.
+- A sum asks a rule about nothing past its smallest limit, and never takes more than a few times as
+  long as listing the values that far and adding the terms. That comes before saving memory.

@@ -4,7 +4,7 @@ A Stet package for sums over divisors. Number-theoretic functions are values, wh
 Add it to your project with `stet add PATH/TO/THIS/FOLDER local/dirichlet`, and then:
 
 ```stet
-import local/dirichlet
+import local/dirichlet { Number }
 
 fn main() {
   // Summing φ over the divisors of n gives n, so φ is n convolved with the inverse of all ones.
@@ -16,10 +16,18 @@ fn main() {
   f = dirichlet.from_table([1, 2, 3, 4])
   Console.print("{f.inverse().values(4)}")  // [1, -2, -3, 0]
   Console.print("{f.convolve(f.inverse()).values(4)}")  // [1, 0, 0, 0]
+
+  // The coprime pairs in an a by b rectangle are the sum over d of μ(d) * (a / d) * (b / d).
+  sides = [100_000_000_000, 70_000_000_001]
+  pairs = dirichlet.mobius().sum_over_quotients(sides, q => Number(q[0]).mul(Number(q[1])))
+  Console.print("{pairs}")  // 4255489713101065311949
+
+  kept = totient.totals_at_quotients(100)
+  Console.print("{kept.total(100 / 3)}")  // 344
 }
 ```
 
-demo/main.stet counts reduced fractions, coprime pairs, words that never repeat and points in a circle. Build it with `stet build demo/main.stet -o tmp/demo`.
+demo/main.stet counts reduced fractions, coprime pairs in a square and in that rectangle, words that never repeat and points in a circle. Build it with `stet build demo/main.stet -o tmp/demo`.
 
 ## Making a function
 | Call | Its value at n |
@@ -50,6 +58,20 @@ The first three fail with `PastTable` if n is past the end of a table whose late
 
 Answers are `Number`s, which are whole numbers of any size. They print, compare with `==`, and have `add`, `sub`, `mul`, `neg`, `pow` and `exact_div`. `Number(5)` makes one. `to_int()` returns an Int if it fits, and `to_integer()` returns a `big.Integer`.
 
+## Asking about quotients
+A quotient `n / d` is always rounded down.
+
+| Call | What it returns |
+|-|-|
+| `f.sum_over_quotients(limits, weight)` | The sum, for d from 1 to the smallest limit, of f(d) times the weight of the limits' quotients by d. It's 0 if a limit is below 1. With no limits it fails with `NoLimits` |
+| `f.totals_at_quotients(n)` | A `QuotientTotals`, to keep and ask many times |
+| `kept.quotients()` | The different values of `n / d` for d from 1 to n, in rising order |
+| `kept.total(x)` | f's total up to one of those, at once, or 0 if x is below 1. Any other x fails with `NotAQuotient` |
+
+The first two fail with `PastTable` if the smallest limit, or n, is past the end of a table whose later values are unknown. The other limits may be any Ints.
+
+The weight is a function or a closure, which gets a `[Int]` with one quotient for each limit, in their order, and returns a Number. It's called on your own core, at most once for each run of d over which no quotient changes. If it fails, so does the sum.
+
 ## Time and memory
 There's no limit but the machine's, so a call that needs more memory than there is stops the program. Long calls of `values` and `total` use every core, and `STET_CORES=1` keeps them to one. These were measured on four cores with AVX-512. Values that outgrow an Int take longer, and a total with `power(k)` in it first takes up to k² steps to make a formula. `convolution_power(k)` raises `f.first` to the power k straight away, so a huge k only fits if that's 0, 1 or -1.
 
@@ -67,6 +89,12 @@ There's no limit but the machine's, so a call that needs more memory than there 
 | `total` of one table or power, taken three times | n^(2/3) | Ordered triples to 10^15 | 0.7 s | 2 MB |
 | `total` of anything made from a prime-power rule | A call for each prime | To 10^9 | 0.1 s | 6 MB |
 | `total` of anything made from a plain rule | A call for each number | The last digit to 10^9 | 0.3 s | 2 MB |
+| `totals_at_quotients` | n^(2/3), and memory for √n numbers. A rule adds one pass | φ for 10^12 | 0.6 s | 190 MB |
+| | | μ for 10^14 | 14 s | 1.5 GB |
+| `sum_over_quotients` | That for each different limit | The rectangle above | 0.2 s | 50 MB |
+| The same, beside a far larger limit | As `values` up to the smallest limit | μ, with 10^8 and the largest Int | 1.6 s | 40 MB |
+
+A sum chooses between those two ways by a rough count of their steps. The second holds all the values, as `values` does, if f is a product or an inverse that has a table, an exponential or a plain rule in it.
 
 bench/main.stet times a batch of such questions. Build it with `stet build bench/main.stet -o tmp/bench`.
 
@@ -92,6 +120,12 @@ The proofs are about calls that return. They compare the code with the definitio
 | `values` | Products and inverses of tables, plain rules and exponentials, times at most one power or `squares()` | The rest, which are sieved. They include `mobius()`, `totient()` and `divisor_sum()` |
 | `total` | One table or exponential, `identity()`, `one()`, `power(1)` and `squares()`. Any product of tables and exponentials that has an inverse in it | The rest, including those same three |
 
+**Quotients**
+- Kept totals list exactly the quotients of n, in rising order, and refuse exactly the other numbers from 1 up. Making them fails exactly when n is past a table.
+- A kept total is the defined total up to the number that was asked about, for any product, power or inverse of tables, exponentials, `one()`, `power(1)` and `squares()`. That includes `mobius()` and `totient()`. With a rule or a higher power in it, that's only tested.
+- A sum is refused if it has no limits, or if its smallest is past a table. It's 0 if a limit is below 1. Otherwise it succeeds, provided that its weight always does.
+- A sum is what its terms add up to one by one, for products, powers and inverses of tables and exponentials, times at most one of `one()`, `power(1)` and `squares()`. For other functions, including `mobius()`, it's only tested, though their terms are grouped into runs by the same proved code. These proofs are for a weight that changes nothing and uses no ports.
+
 **Parts that the other functions use too**
 - The fast product and quotient of lists are right for any lists, including the bound that keeps their vectors from wrapping. A column gives back what was stored in it.
 - Given the right totals of two or three functions, the general method gives the right total of their product. That includes dividing by reciprocals, and holds wherever its floats choose to split the work.
@@ -102,9 +136,10 @@ The proofs are about calls that return. They compare the code with the definitio
 - **Arithmetic in floats,** which the prover can't show to be exact. That's the sieve, the totals of short products such as `divisor_count()`, and a repeating table's inverse at one number. That the room above is enough is argued in comments, and so are the sieve's limits of 2^51 and 2^100. Tests ask the code where its limits are, and compare it with exact arithmetic right at them.
 - **That the factors are primes.** This relies on the published result that no composite below 2^64 passes the Baillie-PSW test. Factors of every size are checked by a second, independent test.
 - **The other steps of totals:** the formulas for powers above 1, totals of a caller's rules, the shortcuts for `squares()` and for short products, splitting up a product with no inverse, and leaving out the multiples of small primes.
+- **How a sum calls its weight,** and that it asks a rule about nothing past its smallest limit.
 - That `mobius`, `totient` and the other functions that are built from the basic ones count what they should.
 
-Generated products and inverses of every kind of function are compared with a plain model up to 72, and their single values, lists and totals with each other up to about 10,000. Large totals are compared with published values, and with the answers from before the package was tuned.
+Generated products and inverses of every kind of function are compared with a plain model up to 72, and their single values, lists, totals, kept totals and sums over quotients with each other up to about 10,000. Large totals are compared with published values, and with the answers from before the package was tuned. slow/importer_by_quotients.sh, which `stet test --scripts` leaves out, checks that an importer can rely on the claims about quotients.
 
 ## What's checked at run time
 Indexes and Int arithmetic that aren't proved safe are checked, and so is each inverse modulo 2^64. The exponents of `power`, `divisor_sum`, `convolution_power` and `pow` and the count for `values` panic if they're negative. It isn't proved that no call panics, or that every call ends.
