@@ -123,7 +123,7 @@ The proofs are about calls that return. They compare the code with the definitio
 **Quotients**
 - Kept totals list exactly the quotients of n, in rising order, and refuse exactly the other numbers from 1 up. Making them fails exactly when n is past a table.
 - A kept total is the defined total up to the number that was asked about, for any product, power or inverse of tables, exponentials, `one()`, `power(1)` and `squares()`. That includes `mobius()` and `totient()`. With a rule or a higher power in it, that's only tested.
-- A sum is refused if it has no limits, or if its smallest is past a table. It's 0 if a limit is below 1. Otherwise it succeeds, provided that its weight always does.
+- A sum is refused if it has no limits, or if its smallest is past a table. It's 0 if a limit is below 1. Otherwise it succeeds, provided that its weight does for the quotients by each d.
 - A sum is what its terms add up to one by one, for products, powers and inverses of tables and exponentials, times at most one of `one()`, `power(1)` and `squares()`. For other functions, including `mobius()`, it's only tested, though their terms are grouped into runs by the same proved code. These proofs are for a weight that changes nothing and uses no ports.
 
 **Parts that the other functions use too**

@@ -36,12 +36,21 @@ pub fn Function.sum_over_quotients<E>(
   // Any other failure is the weight's own.
   claim if limits.min() is some(last)
       and @is_known_at(last)
-      and (every given: List<Int> { weight(given) returns _ }) {
+      and (every d in 1..last + 1 { weight(limits.map(limit => limit / d)) returns _ }) {
     succeeds
   }
 
-  claim if succeeds and runs.is_proved_for(@product) and limits.min() is some(last) {
-    result.value() == terms_to(@first_values(last), limits, weight, last)
+  // Item `d - 1` of the weights is the weight of the quotients by d.
+  claim every weights: Values {
+    if succeeds
+        and runs.is_proved_for(@product)
+        and limits.min() is some(last)
+        and (every d in 1..last + 1 {
+          weight(limits.map(limit => limit / d)) returns each
+            and each.value() == value_at(weights.items, d)
+        }) {
+      result.value() == terms_to(@first_values(last), weights.items, last)
+    }
   }
 
   least = limits.min() else fail NoLimits {}

@@ -3,8 +3,6 @@
 //
 // A function is given by a list of its first values, so item `n - 1` is the value at n.
 
-import ./number { Number }
-
 // Lets a claim be about every such list, however large its values.
 pub spec data Values { items: List<Int> }
 
@@ -98,30 +96,12 @@ pub spec fn is_quotient_of(n: Int, x: Int) -> Bool {
   any d in 1..n + 1 { n / d == x }
 }
 
-// The weight of the limits' quotients by d, or 0 if it doesn't give one.
-pub spec fn weight_at<E>(weight: fn([Int]) -> Number fails E, limits: [Int], d: Int) -> Int {
-  if d < 1 { return 0 }
-  quotients = limits.map(limit => limit / d)
-  if quotients.size <= Size.max_items()
-      and (every x in quotients { 0 <= x <= Int.max_value() })
-      and weight(quotients) returns found {
-    found.value()
-  } else {
-    0
-  }
-}
-
-// The sum of `f(d)` times the weight of the limits' quotients by d, for each d up to `last`.
-pub spec fn terms_to<E>(
-  f: [Int],
-  limits: [Int],
-  weight: fn([Int]) -> Number fails E,
-  last: Int,
-) -> Int {
+// The sum of `f(d) * weights(d)`, for each d up to `last`.
+pub spec fn terms_to(f: [Int], weights: [Int], last: Int) -> Int {
   decreases last
 
   if last < 1 { return 0 }
-  terms_to(f, limits, weight, last - 1) + value_at(f, last) * weight_at(weight, limits, last)
+  terms_to(f, weights, last - 1) + value_at(f, last) * value_at(weights, last)
 }
 
 pub spec fn is_prime(n: Int) -> Bool {

@@ -3,7 +3,7 @@
 
 part runs_proofs
 
-import ./definitions { Values, terms_to, total_to, weight_at }
+import ./definitions { Values, terms_to, total_to, value_at }
 import ./laws
 import ./listing
 import ./number { Number, SumOfProducts }
@@ -32,9 +32,16 @@ pub fn sum<E>(
   weight: fn([Int]) -> Number fails E,
 ) -> Number fails E {
   proved require is_least(least, limits)
-  claim if every given: List<Int> { weight(given) returns _ } { succeeds }
-  claim if succeeds and is_proved_for(product) {
-    result.value() == terms_to(product.first_values(least), limits, weight, least)
+  claim if every d in 1..least + 1 { weight(limits.map(limit => limit / d)) returns _ } { succeeds }
+  claim every weights: Values {
+    if succeeds
+        and is_proved_for(product)
+        and (every d in 1..least + 1 {
+          weight(limits.map(limit => limit / d)) returns each
+            and each.value() == value_at(weights.items, d)
+        }) {
+      result.value() == terms_to(product.first_values(least), weights.items, least)
+    }
   }
 
   source = if is_better_to_scan(product, limits, least) {
@@ -88,10 +95,17 @@ fn sum_of_runs<E>(
   weight: fn([Int]) -> Number fails E,
 ) -> Number fails E {
   proved require is_least(least, limits)
-  claim if every given: List<Int> { weight(given) returns _ } { succeeds }
+  claim if every d in 1..least + 1 { weight(limits.map(limit => limit / d)) returns _ } { succeeds }
   claim every f: Values {
-    if succeeds and (old source).is_at(f.items, 0, least) {
-      result.value() == terms_to(f.items, limits, weight, least)
+    every weights: Values {
+      if succeeds
+          and (old source).is_at(f.items, 0, least)
+          and (every d in 1..least + 1 {
+            weight(limits.map(limit => limit / d)) returns each
+              and each.value() == value_at(weights.items, d)
+          }) {
+        result.value() == terms_to(f.items, weights.items, least)
+      }
     }
   }
 
@@ -106,9 +120,18 @@ fn sum_of_runs<E>(
     }
 
     invariant every f: Values {
-      if start.is_at(f.items, 0, least) {
-        source.is_at(f.items, done, least)
-          and found.value() == terms_to(f.items, limits, weight, done)
+      if start.is_at(f.items, 0, least) { source.is_at(f.items, done, least) }
+    }
+
+    invariant every f: Values {
+      every weights: Values {
+        if start.is_at(f.items, 0, least)
+            and (every d in 1..least + 1 {
+              weight(limits.map(limit => limit / d)) returns each
+                and each.value() == value_at(weights.items, d)
+            }) {
+          found.value() == terms_to(f.items, weights.items, done)
+        }
       }
     }
 
@@ -133,7 +156,30 @@ fn sum_of_runs<E>(
       if lasts[i] < end { (end, ending_limit) = (lasts[i], limit) }
     }
 
-    proof run_is_one_term(limits, weight, quotients, lasts, done, end)
+    proof same_quotients(limits, quotients, lasts, done, end)
+    prove limits.map(limit => limit / (done + 1)) == quotients
+    prove every f: Values {
+      every weights: Values {
+        if (every d in 1..least + 1 {
+          weight(limits.map(limit => limit / d)) returns each
+            and each.value() == value_at(weights.items, d)
+        }) {
+          terms_to(f.items, weights.items, end)
+            == terms_to(f.items, weights.items, done)
+              + (total_to(f.items, end) - total_to(f.items, done)) * value_at(
+                weights.items,
+                done + 1,
+              )
+        }
+      }
+    } by {
+      prove every d in done + 1..end + 1 {
+        value_at(weights.items, d) == value_at(weights.items, done + 1)
+      }
+
+      one_weight(f.items, weights.items, done, end)
+    }
+
     values = source.sum_to(end, ending_limit)
     if not values.is_zero() { found.add(values, weight(quotients)) }
     done = end

@@ -23,50 +23,17 @@ proof fn same_quotients(limits: [Int], quotients: [Int], lasts: [Int], done: Int
   claim every d in done + 1..end + 1 { limits.map(limit => limit / d) == quotients }
 }
 
-proof fn one_weight<E>(
-  f: [Int],
-  limits: [Int],
-  weight: fn([Int]) -> Number fails E,
-  done: Int,
-  end: Int,
-) {
-  require 0 <= done <= end,
-    every d in done + 1..end + 1 {
-      weight_at(weight, limits, d) == weight_at(weight, limits, done + 1)
-    }
+// Terms with one weight come to the sum of their values, times that weight.
+proof fn one_weight(f: [Int], weights: [Int], done: Int, end: Int) {
+  spec weight = value_at(weights, done + 1)
 
+  require 0 <= done <= end, every d in done + 1..end + 1 { value_at(weights, d) == weight }
   decreases end
-  claim terms_to(f, limits, weight, end)
-    == terms_to(f, limits, weight, done)
-      + (total_to(f, end) - total_to(f, done)) * weight_at(weight, limits, done + 1)
 
-  if done < end { one_weight(f, limits, weight, done, end - 1) }
-}
+  claim terms_to(f, weights, end)
+    == terms_to(f, weights, done) + (total_to(f, end) - total_to(f, done)) * weight
 
-// The terms after `done` and up to `end` come to the sum of their values, times one weight.
-proof fn run_is_one_term<E>(
-  limits: [Int],
-  weight: fn([Int]) -> Number fails E,
-  quotients: [Int],
-  lasts: [Int],
-  done: Int,
-  end: Int,
-) {
-  require quotients.size == limits.size, lasts.size == limits.size, 0 <= done < end
-  require every k in 0..limits.size {
-    is_in_run(limits[k], quotients[k], lasts[k], done + 1) and end <= lasts[k]
-  }
-
-  claim limits.map(limit => limit / (done + 1)) == quotients
-  claim every f: Values {
-    terms_to(f.items, limits, weight, end)
-      == terms_to(f.items, limits, weight, done)
-        + (total_to(f.items, end) - total_to(f.items, done)) * weight_at(weight, limits, done + 1)
-  } by {
-    one_weight(f.items, limits, weight, done, end)
-  }
-
-  same_quotients(limits, quotients, lasts, done, end)
+  if done < end { one_weight(f, weights, done, end - 1) }
 }
 
 // Whether each limit's totals are f's, as far as `least`.
