@@ -173,10 +173,6 @@ fn sum_of_runs<E>(
         }
       }
     } by {
-      prove every d in done + 1..end + 1 {
-        value_at(weights.items, d) == value_at(weights.items, done + 1)
-      }
-
       one_weight(f.items, weights.items, done, end)
     }
 
