@@ -19,8 +19,8 @@ pub spec fn is_proved_for(product: Product) -> Bool {
   listing.needs_no_sieve(product) and totals.has_plain_totals(product)
 }
 
-pub spec fn is_least(least: Int, limits: [Int]) -> Bool {
-  least >= 1 and limits.has(least) and every limit in limits { limit >= least }
+fn is_least(least: Int, limits: [Int]) -> Bool {
+  least >= 1 and limits.has(least) and limits.all(limit => limit >= least)
 }
 
 // Returns the sum of `f(d)` times the weight of the quotients by d, for d from 1 to `least`. That's
@@ -31,7 +31,7 @@ pub fn sum<E>(
   least: Int,
   weight: fn([Int]) -> Number fails E,
 ) -> Number fails E {
-  proved require is_least(least, limits)
+  require is_least(least, limits)
   claim if every d in 1..least + 1 { weight(limits.map(limit => limit / d)) returns _ } { succeeds }
   claim every weights: Values {
     if succeeds
@@ -94,7 +94,7 @@ fn sum_of_runs<E>(
   least: Int,
   weight: fn([Int]) -> Number fails E,
 ) -> Number fails E {
-  proved require is_least(least, limits)
+  require is_least(least, limits)
   claim if every d in 1..least + 1 { weight(limits.map(limit => limit / d)) returns _ } { succeeds }
   claim every f: Values {
     every weights: Values {
@@ -188,7 +188,7 @@ fn sum_of_runs<E>(
 type Differences { kept: Map<Int, Totals>, before: Number }
 
 fn Differences.new(product: Product, limits: [Int], least: Int) -> Differences {
-  proved require is_least(least, limits)
+  require is_least(least, limits)
   claim result.before.value() == 0
   claim if totals.has_plain_totals(product) {
     are_kept(result.kept, product.first_values(least), least)
