@@ -1,7 +1,10 @@
 # Notes
 
 ## Open questions
-None.
+- Should 0 times a table be known past the table's end? You asked for "0 everywhere, whatever f was",
+  but rule 7 refuses a question past the end even after the table has canceled. Rule 7 is kept, as it
+  is for `convolution_power(0)`, so 0 times `[2, 1, 5]` is refused at 4. With `then: :zeros` it's 0
+  everywhere.
 
 ## Rules that must always hold
 1. Every value and total is exact, however large. Nothing wraps or rounds.
@@ -19,6 +22,7 @@ None.
 9. `f.convolution_power(k)` has the values of k copies of f convolved together.
 10. A sum over quotients is exactly what adding its terms one by one gives.
 11. A kept total is the running total up to the very number that I asked about, or else is refused.
+12. A multiple's values, totals and sums are exactly c times f's.
 
 ## Other rules
 - A total up to a number below 1 is 0, and `values(0)` is empty.
@@ -26,6 +30,11 @@ None.
   never cancels, so even its product with its own inverse isn't known to be multiplicative.
 - `convolution_power` costs no more than squaring a table over and over does, even for a rule. But a
   rule that's already in f twice is raised twice, since each copy costs its own work.
+- A constant costs only the multiplying of each answer. Whatever makes f quick makes its multiples as
+  quick, in about the same memory, and so too their products and powers.
+- `is_known_multiplicative()` is false unless a function's constants multiply to 1, since its first
+  value isn't 1. It still gets f's shortcut, for the part that's f.
+- 0 times f, and any product with that in it, answers at once and calls no rule and no weight.
 - `from_rule` calls its rule at 1 straight away. A rule may be called more than once for a number,
   in any order, and on several cores at once.
 - A prime-power rule is only called with a prime and an exponent of at least 1.
