@@ -56,19 +56,23 @@ pub fn Function.sum_over_quotients<E>(
   least = limits.min() else fail NoLimits {}
   if least < 1 { return Number(0) }
   @check_known(least)
-  runs.sum(@product, limits, least, weight)
+  scaled(runs.sum(@product, limits, least, weight), @constant)
 }
 
 // A function's running totals at every quotient of n. It's cheap to copy.
 pub type QuotientTotals {
   pub readonly n: Int,
-  // It's none if n is less than 1.
+  constant: Number,
+  // These are still to be multiplied by the constant. It's none if n is less than 1.
   totals: Frozen<Totals>?,
 }
 
 // For claims: whether these are the totals of the function that has these values at 1 to n.
 pub spec fn QuotientTotals.are_of(self, values: [Int]) -> Bool {
-  if @totals is some(kept) { kept.n == @n and kept.value.are_of(values) } else { @n < 1 }
+  kept = @totals else return @n < 1
+  every z in 1..@n + 1 {
+    @constant.value() * kept.value.total_over(z) == total_to(values, @n / z)
+  }
 }
 
 // Returns the running totals at every quotient of n, to keep and to ask many times.
@@ -79,9 +83,12 @@ pub fn Function.totals_at_quotients(self, n: Int) -> QuotientTotals fails PastTa
   claim if succeeds { result.n == n }
   claim if succeeds and totals.has_plain_totals(@product) { result.are_of(@first_values(n)) }
 
-  if n < 1 { return QuotientTotals { n, totals: none } }
+  if n < 1 {
+    return QuotientTotals { n, constant: @constant, totals: none }
+  }
+
   @check_known(n)
-  QuotientTotals { n, totals: Frozen.of(totals.totals_of(@product, n)) }
+  QuotientTotals { n, constant: @constant, totals: Frozen.of(totals.totals_of(@product, n)) }
 }
 
 // Returns the different values of `n / d` for d from 1 to n, in rising order.
@@ -108,7 +115,7 @@ pub fn QuotientTotals.total(self, quotient: Int) -> Number fails NotAQuotient {
   }
 
   kept = @totals else panic("a number that has a quotient has totals")
-  kept.up_to_quotient(@n / quotient)
+  scaled(kept.up_to_quotient(@n / quotient), @constant)
 }
 
 // A kept total is the running total up to the very number that was asked about.

@@ -7,8 +7,8 @@ part standard, by_quotients
 import ./internal/base { Base }
 import ./internal/column { Column }
 import ./internal/definitions {
-  Values, identity_of, is_prime, is_quotient_of, power_of, product_of, splits_at, terms_to,
-  total_to, value_at,
+  Values, identity_of, is_prime, is_quotient_of, multiple_of, power_of, product_of, splits_at,
+  terms_to, total_to, value_at,
 }
 import ./internal/laws
 import ./internal/listing
@@ -30,13 +30,16 @@ pub type Tail = table.Tail
 // A function from 1, 2, 3, … to the whole numbers. It's a recipe, which is cheap to copy and to
 // combine, and only does work when you ask for its values.
 pub type Function {
+  // The function is the constant times the product. They're kept apart, so that a constant never
+  // changes how the product is worked out.
+  constant: Number,
   product: Product,
   // The value at 1.
   pub readonly first: Number,
   // The last number at which the value is known, or none if it's known everywhere.
   pub readonly known_up_to: Int?,
 }
-  claim @first.value() == @product.first_values(1)[0]
+  claim @first.value() == @constant.value() * @product.first_values(1)[0]
   claim @product.is_defined()
 
 // A table has to give at least the value at 1.
@@ -77,7 +80,7 @@ fn from_base(take base: Base) -> Function {
   claim every count: Size { result.first_values(count) == (old base).first_values(count) }
 
   first = base.at(1)
-  Function { product: Product.of(base), first, known_up_to: none }
+  Function { constant: Number(1), product: Product.of(base), first, known_up_to: none }
 }
 
 // Returns the function whose values at 1, 2, 3, … are `values`, followed by what `then` says.
@@ -141,7 +144,8 @@ fn from_column(take values: Column, take first: Number, then: Tail) -> Function 
   }
 
   known_up_to: Int? = if then is :unknown { values.cells.size } else { none }
-  Function { product: Product.of(:table(Frozen.of(Table.new(values, then)))), first, known_up_to }
+  product = Product.of(:table(Frozen.of(Table.new(values, then))))
+  Function { constant: Number(1), product, first, known_up_to }
 }
 
 // Returns the function whose value at n is `rule(n)`. The rule is a named function, which may have
@@ -169,6 +173,20 @@ pub fn from_prime_powers(take rule: fn(Int, Int) -> Number) -> Function {
   from_base(:prime_powers(rule))
 }
 
+// Returns the function whose value at n is `constant` times this one's. It's as quick as this one,
+// and known just as far.
+pub fn Function.times(self, constant: Number) -> Function {
+  claim every count: Size {
+    result.first_values(count) == multiple_of(@first_values(count), constant.value())
+  }
+
+  claim result.first.value() == constant.value() * @first.value()
+  claim result.known_up_to == @known_up_to
+  claim if constant.value() == 1 { identical(result, self) }
+
+  Function { ..self, constant: @constant.mul(constant), first: @first.mul(constant) }
+}
+
 // Returns the Dirichlet product, whose value at n is the sum of `self(a) * other(b)` over every `a`
 // and `b` with `a * b == n`. Rules never merge or cancel, so each copy of one costs its own work.
 // For a high power, use `convolution_power`.
@@ -183,6 +201,7 @@ pub fn Function.convolve(self, other: Function) -> Function {
   }
 
   Function {
+    constant: @constant.mul(other.constant),
     product: @product.convolve(other.product),
     first: @first.mul(other.first),
     known_up_to: match (@known_up_to, other.known_up_to) {
@@ -203,10 +222,18 @@ pub fn Function.convolution_power(self, exponent: Int) -> Function {
 
   claim result.first.value() == @first.value().power(exponent)
   claim result.known_up_to == @known_up_to
-  claim result.is_known_multiplicative() == (exponent == 0 or @is_known_multiplicative())
+  claim result.is_known_multiplicative()
+    == (exponent == 0
+      or @is_known_multiplicative()
+      or (exponent % 2 == 0 and @times(Number(-1)).is_known_multiplicative()))
 
   proof laws.first_is_raised(@first_values(1), exponent)
-  Function { ..self, product: @product.convolution_power(exponent), first: @first.pow(exponent) }
+  Function {
+    ..self,
+    constant: @constant.pow(exponent),
+    product: @product.convolution_power(exponent),
+    first: @first.pow(exponent),
+  }
 }
 
 // Returns the function whose product with this one is `identity()`.
@@ -225,6 +252,8 @@ pub fn Function.inverse(self) -> Function fails NoInverse {
   }
 
   if not @first.is_unit() { fail NoInverse { first: @first } }
+
+  // The constant divides the first value, so it's 1 or -1, and is its own inverse.
   product = @product.inverse()
   proof laws.first_of_product(@first_values(1), product.first_values(1))
   Function { ..self, product }
@@ -232,8 +261,11 @@ pub fn Function.inverse(self) -> Function fails NoInverse {
 
 // Whether the way that the function was built guarantees that its values at prime powers determine
 // it. Only then is that shortcut used for the whole of it. A table or a plain rule gives no
-// guarantee, whatever its values are.
-pub fn Function.is_known_multiplicative(self) -> Bool { @product.is_multiplicative() }
+// guarantee, whatever its values are. A multiple of such a function still gets the shortcut, but
+// isn't multiplicative itself unless its constant is 1.
+pub fn Function.is_known_multiplicative(self) -> Bool {
+  @constant == Number(1) and @product.is_multiplicative()
+}
 
 // Returns the value at n. It only looks at n's divisors, so n may be as large as any Int.
 pub fn Function.at(self, n: Int) -> Number fails NotPositive | PastTable {
@@ -245,7 +277,7 @@ pub fn Function.at(self, n: Int) -> Number fails NotPositive | PastTable {
 
   if n < 1 { fail NotPositive { asked: n } }
   @check_known(n)
-  if n == 1 { @first } else { @product.at(n) }
+  if n == 1 { @first } else { scaled(@product.at(n), @constant) }
 }
 
 // Returns the values at 1 to `count`, so item 0 is the value at 1.
@@ -257,7 +289,7 @@ pub fn Function.values(self, count: Size) -> List<Number> fails PastTable {
   }
 
   @check_known(count)
-  listing.list(@product, count)
+  listing.list(@product, count, @constant)
 }
 
 // Returns the sum of the values at 1 to n, which is 0 if n is less than 1.
@@ -274,7 +306,14 @@ pub fn Function.total(self, n: Int) -> Number fails PastTable {
 
   if n < 1 { return Number(0) }
   @check_known(n)
-  totals.total(@product, n)
+  scaled(totals.total(@product, n), @constant)
+}
+
+// Multiplying a long answer by 1 would copy it.
+inline fn scaled(take answer: Number, constant: Number) -> Number {
+  claim result.value() == constant.value() * (old answer).value()
+
+  if constant == Number(1) { answer } else { answer.mul(constant) }
 }
 
 fn Function.check_known(self, n: Int) fails PastTable {
@@ -289,8 +328,10 @@ pub spec fn Function.is_known_at(self, n: Int) -> Bool {
 }
 
 // For claims: the values at 1 to `count`, by the definitions of the functions that this one was
-// made from, and of a product and an inverse.
-pub spec fn Function.first_values(self, count: Int) -> [Int] { @product.first_values(count) }
+// made from, and of a multiple, a product and an inverse.
+pub spec fn Function.first_values(self, count: Int) -> [Int] {
+  multiple_of(@product.first_values(count), @constant.value())
+}
 
 // A function combined with its inverse gives one at one and zero elsewhere.
 pub proof fn inverse_gives_identity(f: Function, count: Size) {

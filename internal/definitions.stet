@@ -44,6 +44,16 @@ pub spec fn identity_of(count: Int) -> [Int] {
   range_list(0, count).map(i => if i == 0 { 1 } else { 0 })
 }
 
+// Each of f's values times a constant.
+pub spec fn multiple_of(f: [Int], constant: Int) -> [Int] {
+  opaque
+
+  claim result.size == f.size
+  claim every i in 0..f.size { result[i] == constant * f[i] }
+
+  f.map(value => constant * value)
+}
+
 // Whether the first value is 1 or -1.
 pub spec fn is_invertible(f: [Int]) -> Bool { value_at(f, 1) == 1 or value_at(f, 1) == -1 }
 

@@ -5,7 +5,9 @@ import parallel
 import ./arithmetic { Arithmetic }
 import ./base { Base }
 import ./column { Column, Source }
-import ./definitions { Values, identity_of, product_at, product_of, quotient_at, value_at }
+import ./definitions {
+  Values, identity_of, multiple_of, product_at, product_of, quotient_at, value_at,
+}
 import ./laws
 import ./number { Number, exact }
 import ./pairs
@@ -66,10 +68,25 @@ pub spec fn needs_no_sieve(product: Product) -> Bool {
     and every factor in sure { factor.exponent.value() == 1 and factor.base.is_direct() }
 }
 
-// Returns the values at 1 to `count`.
-pub fn list(product: Product, count: Size) -> List<Number> {
+// Multiplies each value on its way to the list, which saves a second pass over all of its memory.
+data Multiple { recipe: Recipe, constant: Number }
+
+Multiple is Source {
+  fn produce(self, start: Int, size: Int, emit: fn(Int, Number)) {
+    @recipe.produce(start, size, (i, value) => emit(i, value.mul(@constant)))
+  }
+
+  spec fn may_give(self, i: Int, item: Int) -> Bool {
+    not @recipe.is_proved() or i < 0 or item == @constant.value() * @recipe.item(i)
+  }
+}
+
+// Returns the values at 1 to `count`, each times the constant.
+pub fn list(product: Product, count: Size, constant: Number = Number(1)) -> List<Number> {
   claim result.size == count
-  claim if needs_no_sieve(product) { exact(result) == product.first_values(count) }
+  claim if needs_no_sieve(product) {
+    exact(result) == multiple_of(product.first_values(count), constant.value())
+  }
 
   if count == 0 { return [] }
 
@@ -80,7 +97,12 @@ pub fn list(product: Product, count: Size) -> List<Number> {
     parallel.both_complete(() => List.filled(count, Number(0)), () => Recipe.new(product, count))
   }
 
-  column.fill_list(edit numbers, recipe)
+  if constant == Number(1) {
+    column.fill_list(edit numbers, recipe)
+  } else {
+    column.fill_list(edit numbers, Multiple { recipe, constant })
+  }
+
   numbers
 }
 

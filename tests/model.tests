@@ -19,6 +19,10 @@ pub fn convolve(f: [Integer], g: [Integer]) -> List<Integer> {
   })
 }
 
+pub fn times(f: [Integer], constant: Integer) -> List<Integer> {
+  f.map(value => constant.mul(value))
+}
+
 pub fn identity(count: Size) -> List<Integer> {
   List.filled_by(count, i => Integer.from_int(if i == 0 { 1 } else { 0 }))
 }

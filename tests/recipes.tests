@@ -27,7 +27,10 @@ type Start =
 // Picks one of several rules whose arguments are all `==`, and whose values differ past the first.
 data Lookalike { is_for_prime_powers: Bool, is_negative: Bool, is_reversed: Bool }
 
-type Step = multiply(Start) | divide(Start) | invert | square | raise(Copies)
+// The small ones keep 0, 1 and -1 common, and the large ones go past what a Number holds inline.
+type Constant = small(Letters) | large(i128)
+
+type Step = multiply(Start) | divide(Start) | invert | square | raise(Copies) | times(Constant)
 
 data Pair { real: Function, plain: List<Integer> }
 
@@ -126,6 +129,17 @@ fn Pair.convolution_power(self, copies: Int) -> Pair {
   Pair { real: @real.convolution_power(copies), plain }
 }
 
+fn Constant.integer(self) -> Integer {
+  match self {
+    :small(n) => Integer.from_int(n)
+    :large(n) => Integer.from_i128(n)
+  }
+}
+
+fn Pair.times(self, constant: Integer) -> Pair {
+  Pair { real: @real.times(Number.from_integer(constant)), plain: model.times(@plain, constant) }
+}
+
 // If there's no inverse, this expects the refusal and returns the pair as it was.
 fn Pair.try_inverse(self) -> Pair {
   if @plain[0].abs() == Integer.from_int(1) {
@@ -146,6 +160,7 @@ fn build(start: Start, steps: [Step?; 4]) -> Pair {
       :invert => built.try_inverse()
       :square => built.convolve(built)
       :raise(copies) => built.convolution_power(copies)
+      :times(constant) => built.times(constant.integer())
     }
   }
 
@@ -209,6 +224,21 @@ test "sums over quotients agree with the model" (
     + after.map(limit => Int(limit) + 1)
   expect built.real.sum_over_quotients(limits, model.weight).to_integer()
     == model.sum_over_quotients(built.plain, limits)
+}
+
+// Among all the other steps, two constants would seldom meet.
+test "products, powers and inverses of multiples agree with the model" (
+  starts: [Start; 2],
+  constants: [Constant; 2],
+  copies: Copies,
+) {
+  f = begin(starts[0]).times(constants[0].integer()).try_inverse()
+  g = begin(starts[1]).times(constants[1].integer()).convolution_power(copies)
+  built = f.convolve(g).try_inverse()
+  expect built.real.first.to_integer() == built.plain[0]
+  expect model.from_numbers(built.real.values(count)) == built.plain
+  expect built.real.at(count).to_integer() == built.plain[count - 1]
+  expect built.real.total(count).to_integer() == model.total(built.plain)
 }
 
 // Among all the other starts, two of these would seldom meet.

@@ -1,0 +1,82 @@
+import dirichlet { NoInverse, Number, PastTable }
+import ./model
+
+fn area(sides: [Int]) -> Number { Number(sides[0]).mul(Number(sides[1])) }
+
+test "the ways to write n as a sum of two squares are 4 times a sum over divisors" {
+  set_time_limit(120s)
+  ways =
+    dirichlet.from_table([1, 0, -1, 0], then: :repeats).convolve(dirichlet.one()).times(Number(4))
+  expect "{ways.values(10)}" == "[4, 4, 0, 4, 8, 0, 0, 4, 4, 8]"
+  expect ways.total(100) == Number(316)
+  expect ways.total(100_000_000_000_000) == Number(314_159_265_350_588)
+}
+
+test "an Eisenstein series has 240 times the sum of the divisors' cubes" {
+  f = dirichlet.divisor_sum(3).times(Number(240))
+  expect "{f.values(5)}" == "[240, 2160, 6720, 17520, 30240]"
+  expect "{f.at(897_612_484_786_617_600)}"
+    == "208626026344593180030086658656805897481744421255774208000"
+}
+
+test "multiples can be convolved and raised to a power" {
+  twos = dirichlet.one().times(Number(2))
+  expect "{twos.convolve(dirichlet.mobius().times(Number(3))).values(4)}" == "[6, 0, 0, 0]"
+  expect "{twos.convolution_power(3).values(6)}" == "[8, 24, 24, 48, 24, 72]"
+}
+
+test "a multiple has an inverse if its own first value is one or minus one" {
+  expect "{dirichlet.mobius().times(Number(-1)).inverse().values(4)}" == "[-1, -1, -1, -1]"
+  constant = Number(each(0, 2, -2))
+  expect dirichlet.mobius().times(constant).inverse() fails NoInverse { first }
+    and first == constant
+}
+
+test "a multiple has sums over quotients and kept totals" {
+  expect dirichlet.mobius().times(Number(4)).sum_over_quotients([4, 6], area) == Number(64)
+  expect dirichlet.totient().times(Number(-3)).totals_at_quotients(100).total(33) == Number(-1032)
+}
+
+test "a constant may be of any size, and a multiple can be multiplied again" {
+  huge = Number(10).pow(30)
+  expect "{dirichlet.totient().times(huge).total(100)}" == "3044" + "0".repeat(30)
+  f = dirichlet.from_table([2, 1, 5]).times(Number(3)).times(Number(-2))
+  expect "{f.values(3)}" == "[-12, -6, -30]"
+}
+
+test "a multiple is known just as far as its table, even if the constant is 0" {
+  f = dirichlet.from_table([2, 1, 5]).times(Number(each(0, 1, -7)))
+  expect f.values(3).size == 3
+  expect f.at(4) fails PastTable { asked: 4, known_up_to: 3 }
+  expect f.values(4) fails PastTable { asked: 4, known_up_to: 3 }
+  expect f.total(4) fails PastTable { asked: 4, known_up_to: 3 }
+  expect f.totals_at_quotients(4) fails PastTable { asked: 4, known_up_to: 3 }
+  expect f.sum_over_quotients([4, 6], area) fails PastTable { asked: 4, known_up_to: 3 }
+}
+
+test "a function is only known to be multiplicative if its constants multiply to 1" {
+  f = dirichlet.totient()
+  expect f.times(Number(1)).is_known_multiplicative()
+  expect not f.times(Number(each(0, -1, 4))).is_known_multiplicative()
+
+  negated = f.times(Number(-1))
+  expect negated.times(Number(-1)).is_known_multiplicative()
+  expect negated.convolve(negated).is_known_multiplicative()
+  expect negated.convolution_power(Int.max_value() - 1).is_known_multiplicative()
+  expect not negated.convolution_power(Int.max_value()).is_known_multiplicative()
+  expect not dirichlet.from_table([-1, 2]).times(Number(-1)).is_known_multiplicative()
+}
+
+test "a table's multiple cancels against the table's inverse" {
+  table = dirichlet.from_table([1, 2, -1], then: :repeats)
+  expect table.times(Number(5)).convolve(table.inverse()).total(Int.max_value()) == Number(5)
+}
+
+test "a multiple's values are c times its function's, over several blocks" {
+  count = 70_000
+  inverse = dirichlet.from_table([-1, 2, 0, 5], then: :repeats).inverse()
+  f = each(dirichlet.divisor_sum(3), inverse, inverse.convolve(dirichlet.totient()))
+  constant = each(Number(-3), Number(Int.min_value()), Number(10).pow(30))
+  expect model.from_numbers(f.times(constant).values(count))
+    == model.times(model.from_numbers(f.values(count)), constant.to_integer())
+}
