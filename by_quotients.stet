@@ -43,7 +43,7 @@ pub fn Function.sum_over_quotients<E>(
   // Item `d - 1` of the weights is the weight of the quotients by d.
   claim every weights: Values {
     if succeeds
-        and runs.is_proved_for(@product)
+        and (@constant.is_zero() or runs.is_proved_for(@product))
         and limits.min() is some(last)
         and (every d in 1..last + 1 {
           weight(limits.map(limit => limit / d)) returns each
@@ -56,6 +56,7 @@ pub fn Function.sum_over_quotients<E>(
   least = limits.min() else fail NoLimits {}
   if least < 1 { return Number(0) }
   @check_known(least)
+  if @constant.is_zero() { return Number(0) }
   scaled(runs.sum(@product, limits, least, weight), @constant)
 }
 
@@ -63,13 +64,13 @@ pub fn Function.sum_over_quotients<E>(
 pub type QuotientTotals {
   pub readonly n: Int,
   constant: Number,
-  // These are still to be multiplied by the constant. It's none if n is less than 1.
+  // These are still to be multiplied by the constant. It's none if that's 0, or n is less than 1.
   totals: Frozen<Totals>?,
 }
 
 // For claims: whether these are the totals of the function that has these values at 1 to n.
 pub spec fn QuotientTotals.are_of(self, values: [Int]) -> Bool {
-  kept = @totals else return @n < 1
+  kept = @totals else return every x in 1..@n + 1 { total_to(values, x) == 0 }
   every z in 1..@n + 1 {
     @constant.value() * kept.value.total_over(z) == total_to(values, @n / z)
   }
@@ -81,13 +82,19 @@ pub spec fn QuotientTotals.are_of(self, values: [Int]) -> Bool {
 pub fn Function.totals_at_quotients(self, n: Int) -> QuotientTotals fails PastTable {
   claim fails == (n >= 1 and not @is_known_at(n))
   claim if succeeds { result.n == n }
-  claim if succeeds and totals.has_plain_totals(@product) { result.are_of(@first_values(n)) }
+  claim if succeeds and (@constant.is_zero() or totals.has_plain_totals(@product)) {
+    result.are_of(@first_values(n))
+  }
 
   if n < 1 {
     return QuotientTotals { n, constant: @constant, totals: none }
   }
 
   @check_known(n)
+  if @constant.is_zero() {
+    return QuotientTotals { n, constant: @constant, totals: none }
+  }
+
   QuotientTotals { n, constant: @constant, totals: Frozen.of(totals.totals_of(@product, n)) }
 }
 
@@ -114,13 +121,13 @@ pub fn QuotientTotals.total(self, quotient: Int) -> Number fails NotAQuotient {
     fail NotAQuotient { asked: quotient, n: @n }
   }
 
-  kept = @totals else panic("a number that has a quotient has totals")
+  kept = @totals else return Number(0)
   scaled(kept.up_to_quotient(@n / quotient), @constant)
 }
 
 // A kept total is the running total up to the very number that was asked about.
 pub proof fn kept_total_is_the_total(f: Function, n: Int, x: Int) {
-  require totals.has_plain_totals(f.product)
+  require f.constant.is_zero() or totals.has_plain_totals(f.product)
   claim if f.totals_at_quotients(n) returns kept {
     if kept.total(x) returns total { total.value() == total_to(f.first_values(n), x) }
   }

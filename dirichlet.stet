@@ -174,7 +174,7 @@ pub fn from_prime_powers(take rule: fn(Int, Int) -> Number) -> Function {
 }
 
 // Returns the function whose value at n is `constant` times this one's. It's as quick as this one,
-// and known just as far.
+// and known just as far. If the constant is 0, every answer comes at once.
 pub fn Function.times(self, constant: Number) -> Function {
   claim every count: Size {
     result.first_values(count) == multiple_of(@first_values(count), constant.value())
@@ -271,12 +271,15 @@ pub fn Function.is_known_multiplicative(self) -> Bool {
 pub fn Function.at(self, n: Int) -> Number fails NotPositive | PastTable {
   claim fails == (n < 1 or not @is_known_at(n))
   claim if succeeds and n == 1 { result == @first }
-  claim if succeeds and primes.factors_are_primes() and not @product.inverts_a_period() {
+  claim if succeeds
+      and (@constant.is_zero()
+        or (primes.factors_are_primes() and not @product.inverts_a_period())) {
     result.value() == @first_values(n)[n - 1]
   }
 
   if n < 1 { fail NotPositive { asked: n } }
   @check_known(n)
+  if @constant.is_zero() { return Number(0) }
   if n == 1 { @first } else { scaled(@product.at(n), @constant) }
 }
 
@@ -284,11 +287,12 @@ pub fn Function.at(self, n: Int) -> Number fails NotPositive | PastTable {
 pub fn Function.values(self, count: Size) -> List<Number> fails PastTable {
   claim fails == not @is_known_at(count)
   claim if succeeds { result.size == count }
-  claim if succeeds and listing.needs_no_sieve(@product) {
+  claim if succeeds and (@constant.is_zero() or listing.needs_no_sieve(@product)) {
     number.exact(result) == @first_values(count)
   }
 
   @check_known(count)
+  if @constant.is_zero() { return List.filled(count, Number(0)) }
   listing.list(@product, count, @constant)
 }
 
@@ -300,12 +304,13 @@ pub fn Function.values(self, count: Size) -> List<Number> fails PastTable {
 // primes if the rule is for prime powers.
 pub fn Function.total(self, n: Int) -> Number fails PastTable {
   claim fails == (n >= 1 and not @is_known_at(n))
-  claim if succeeds and totals.is_proved_for(@product) {
+  claim if succeeds and (@constant.is_zero() or totals.is_proved_for(@product)) {
     result.value() == total_to(@first_values(n), n)
   }
 
   if n < 1 { return Number(0) }
   @check_known(n)
+  if @constant.is_zero() { return Number(0) }
   scaled(totals.total(@product, n), @constant)
 }
 

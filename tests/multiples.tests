@@ -1,4 +1,4 @@
-import dirichlet { NoInverse, Number, PastTable }
+import dirichlet { NoInverse, NotAQuotient, Number, PastTable }
 import ./model
 
 fn area(sides: [Int]) -> Number { Number(sides[0]).mul(Number(sides[1])) }
@@ -79,4 +79,40 @@ test "a multiple's values are c times its function's, over several blocks" {
   constant = each(Number(-3), Number(Int.min_value()), Number(10).pow(30))
   expect model.from_numbers(f.times(constant).values(count))
     == model.times(model.from_numbers(f.values(count)), constant.to_integer())
+}
+
+test "0 times the totient is 0, however far out" {
+  zero = dirichlet.totient().times(Number(0))
+  expect "{zero.values(3)}" == "[0, 0, 0]"
+  expect zero.at(Int.max_value()) == Number(0) and zero.total(Int.max_value()) == Number(0)
+}
+
+fn only_at_one(n: Int) -> Number {
+  if n != 1 { panic("the rule shouldn't be called") }
+  Number(1)
+}
+
+test "nothing that has a multiple by 0 in it calls a rule or a weight" {
+  (rule, most) = (dirichlet.from_rule(only_at_one), Int.max_value())
+  zero = rule.times(Number(0))
+  f = each(
+    zero,
+    zero.times(Number(5)),
+    zero.convolve(rule),
+    dirichlet.exponential(3).convolve(zero),
+    zero.convolution_power(most),
+  )
+
+  expect f.values(100) == List.filled(100, Number(0))
+  expect f.at(most) == Number(0) and f.total(most) == Number(0)
+  expect f.sum_over_quotients([most], q => only_at_one(-q[0])) == Number(0)
+
+  kept = f.totals_at_quotients(most)
+  expect kept.total(most / 3) == Number(0)
+  expect kept.total(most - 1) fails NotAQuotient { .. }
+}
+
+test "no copies of a multiple make the identity, even if the constant is 0" {
+  f = dirichlet.from_rule(only_at_one).times(Number(each(0, 3))).convolution_power(0)
+  expect "{f.values(3)}" == "[1, 0, 0]" and f.is_known_multiplicative()
 }
