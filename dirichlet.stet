@@ -200,10 +200,13 @@ pub fn Function.convolve(self, other: Function) -> Function {
     result.is_known_at(n) == (@is_known_at(n) and other.is_known_at(n))
   }
 
+  constant = @constant.mul(other.constant)
+  product = @product.convolve(other.product)
+  first = @first.mul(other.first)
   Function {
-    constant: @constant.mul(other.constant),
-    product: @product.convolve(other.product),
-    first: @first.mul(other.first),
+    constant: if should_drop(constant, product, first) { Number(0) } else { constant },
+    product,
+    first,
     known_up_to: match (@known_up_to, other.known_up_to) {
       (some(a), some(b)) => min(a, b)
       (a, b) => a else b
@@ -228,12 +231,21 @@ pub fn Function.convolution_power(self, exponent: Int) -> Function {
       or (exponent % 2 == 0 and @times(Number(-1)).is_known_multiplicative()))
 
   proof laws.first_is_raised(@first_values(1), exponent)
-  Function {
-    ..self,
-    constant: @constant.pow(exponent),
-    product: @product.convolution_power(exponent),
-    first: @first.pow(exponent),
+  product = @product.convolution_power(exponent)
+  first = @first.pow(exponent)
+  constant = if should_drop(@constant, product, first) {
+    Number(0)
+  } else {
+    @constant.pow(exponent)
   }
+
+  Function { ..self, constant, product, first }
+}
+
+// A function that's 0 at 1 can be raised to any power, but its constant would outgrow memory. Long
+// before that every value is 0, so the constant may as well be. One of 0, 1 or -1 never grows.
+fn should_drop(constant: Number, product: Product, first: Number) -> Bool {
+  first.is_zero() and not constant.is_zero() and not constant.is_unit() and product.vanishes()
 }
 
 // Returns the function whose product with this one is `identity()`.

@@ -271,6 +271,20 @@ pub fn Product.is_multiplicative(self) -> Bool {
   @factors.all(factor => factor.base.is_multiplicative())
 }
 
+// Whether so many of its factors are 0 at 1 that it's 0 at every Int. With k of them it's 0 below
+// `2^k`, since each needs a divisor of at least 2.
+pub fn Product.vanishes(self) -> Bool {
+  var needed = 63
+  for factor in @factors {
+    if not factor.base.at(1).is_zero() { continue }
+    copies = factor.exponent.to_int() else return true
+    if copies >= needed { return true }
+    needed -= copies
+  }
+
+  false
+}
+
 // Returns a numerator and a denominator, neither of which has an inverse in it.
 pub fn Product.as_fraction(self) -> (Product, Product) {
   claim result.0.has_no_inverses() and result.1.has_no_inverses()

@@ -116,3 +116,28 @@ test "no copies of a multiple make the identity, even if the constant is 0" {
   f = dirichlet.from_rule(only_at_one).times(Number(each(0, 3))).convolution_power(0)
   expect "{f.values(3)}" == "[1, 0, 0]" and f.is_known_multiplicative()
 }
+
+test "a multiple that's 0 at 1 can be raised to any power, as its function can" {
+  f = dirichlet.from_table([0, 1, 5], then: :zeros).times(Number(3))
+  var squared = f
+  for _ in 0..100 { squared = squared.convolve(squared) }
+  var raised = f
+  for _ in 0..100 { raised = raised.convolution_power(62) }
+
+  power = each(f.convolution_power(Int.max_value()), squared, raised)
+  expect "{power.values(3)}" == "[0, 0, 0]" and power.at(1 << 62) == Number(0)
+}
+
+test "a power keeps its constant while it has a value at any Int that isn't 0" {
+  // The k-th power of each of these tables is 0 below 2^k, and 1 there.
+  f = dirichlet.from_table([0, 1], then: :zeros).times(Number(3))
+  g = dirichlet.from_table([0, 1, 5], then: :zeros).times(Number(3))
+  copies = each(0, 1, 31, 62)
+  power = f.convolution_power(copies).convolve(g.convolution_power(62 - copies))
+  expect power.at(1 << 62) == Number(3).pow(62)
+  expect power.convolve(f).at(1 << 62) == Number(0)
+
+  // Factors that aren't 0 at 1 don't count, however many there are.
+  ones = dirichlet.one().convolution_power(100)
+  expect f.convolve(ones).at(4) == Number(300)
+}
