@@ -54,6 +54,13 @@ pub fn Function.sum_over_quotients<E>(
   }
 
   least = limits.min() else fail NoLimits {}
+  prove every weights: Values {
+    terms_to(@first_values(least), weights.items, least)
+      == @constant.value() * terms_to(@product.first_values(least), weights.items, least)
+  } by {
+    multiples.of_terms(@product.first_values(least), @constant.value(), weights.items, least)
+  }
+
   if least < 1 { return Number(0) }
   @check_known(least)
   if @constant.is_zero() { return Number(0) }
@@ -84,6 +91,12 @@ pub fn Function.totals_at_quotients(self, n: Int) -> QuotientTotals fails PastTa
   claim if succeeds { result.n == n }
   claim if succeeds and (@constant.is_zero() or totals.has_plain_totals(@product)) {
     result.are_of(@first_values(n))
+  }
+
+  prove every x: Int {
+    total_to(@first_values(n), x) == @constant.value() * total_to(@product.first_values(n), x)
+  } by {
+    multiples.of_total(@product.first_values(n), @constant.value(), x)
   }
 
   if n < 1 {
@@ -130,5 +143,26 @@ pub proof fn kept_total_is_the_total(f: Function, n: Int, x: Int) {
   require f.constant.is_zero() or totals.has_plain_totals(f.product)
   claim if f.totals_at_quotients(n) returns kept {
     if kept.total(x) returns total { total.value() == total_to(f.first_values(n), x) }
+  }
+}
+
+// A multiple's kept totals are exactly c times its function's, whichever way those are found.
+pub proof fn kept_totals_are_multiplied(f: Function, c: Number, n: Int, x: Int) {
+  claim if f.times(c) returns multiple and f.totals_at_quotients(n) returns kept {
+    if multiple.totals_at_quotients(n) returns multiplied and kept.total(x) returns total {
+      if multiplied.total(x) returns found { found.value() == c.value() * total.value() }
+    }
+  }
+
+  prove if f.times(c) returns multiple and f.totals_at_quotients(n) returns kept {
+    if multiple.totals_at_quotients(n) returns multiplied {
+      multiplied.constant.value() == c.value() * kept.constant.value()
+    }
+  }
+
+  prove if f.times(c) returns multiple and f.totals_at_quotients(n) returns kept {
+    if multiple.totals_at_quotients(n) returns multiplied {
+      c.value() == 0 or identical(multiplied.totals, kept.totals)
+    }
   }
 }

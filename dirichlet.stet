@@ -12,10 +12,12 @@ import ./internal/definitions {
 }
 import ./internal/laws
 import ./internal/listing
+import ./internal/multiples
 import ./internal/number
 import ./internal/operand { Totals }
 import ./internal/primes
 import ./internal/product { Product }
+import ./internal/rows
 import ./internal/runs
 import ./internal/table { Table }
 import ./internal/totals
@@ -178,13 +180,18 @@ pub fn from_prime_powers(take rule: fn(Int, Int) -> Number) -> Function {
 pub fn Function.times(self, constant: Number) -> Function {
   claim every count: Size {
     result.first_values(count) == multiple_of(@first_values(count), constant.value())
+  } by {
+    multiples.constants_multiply(@product.first_values(count), @constant.value(), constant.value())
   }
 
   claim result.first.value() == constant.value() * @first.value()
   claim result.known_up_to == @known_up_to
   claim if constant.value() == 1 { identical(result, self) }
 
-  Function { ..self, constant: @constant.mul(constant), first: @first.mul(constant) }
+  multiple = Function { ..self, constant: @constant.mul(constant), first: @first.mul(constant) }
+  proof number.equal_by_value(multiple.constant, @constant)
+  proof number.equal_by_value(multiple.first, @first)
+  multiple
 }
 
 // Returns the Dirichlet product, whose value at n is the sum of `self(a) * other(b)` over every `a`
@@ -193,6 +200,13 @@ pub fn Function.times(self, constant: Number) -> Function {
 pub fn Function.convolve(self, other: Function) -> Function {
   claim every count: Size {
     result.first_values(count) == product_of(@first_values(count), other.first_values(count))
+  } by {
+    multiples.of_product(
+      @product.first_values(count),
+      @constant.value(),
+      other.product.first_values(count),
+      other.constant.value(),
+    )
   }
 
   claim result.first.value() == @first.value() * other.first.value()
@@ -221,6 +235,8 @@ pub fn Function.convolution_power(self, exponent: Int) -> Function {
   require exponent >= 0
   claim every count: Size {
     result.first_values(count) == power_of(@first_values(count), exponent)
+  } by {
+    multiples.of_power(@product.first_values(count), @constant.value(), exponent)
   }
 
   claim result.first.value() == @first.value().power(exponent)
@@ -231,6 +247,8 @@ pub fn Function.convolution_power(self, exponent: Int) -> Function {
       or (exponent % 2 == 0 and @times(Number(-1)).is_known_multiplicative()))
 
   proof laws.first_is_raised(@first_values(1), exponent)
+  proof multiples.of_power(@product.first_values(1), @constant.value(), exponent)
+  proof multiples.power_is_one(@constant.value(), exponent)
   product = @product.convolution_power(exponent)
   first = @first.pow(exponent)
   constant = if should_drop(@constant, product, first) {
@@ -267,7 +285,20 @@ pub fn Function.inverse(self) -> Function fails NoInverse {
 
   // The constant divides the first value, so it's 1 or -1, and is its own inverse.
   product = @product.inverse()
-  proof laws.first_of_product(@first_values(1), product.first_values(1))
+  prove @constant.is_unit()
+  proof laws.first_of_product(@product.first_values(1), product.first_values(1))
+  prove every count: Size {
+    product_of(@first_values(count), multiple_of(product.first_values(count), @constant.value()))
+      == identity_of(count)
+  } by {
+    multiples.of_product(
+      @product.first_values(count),
+      @constant.value(),
+      product.first_values(count),
+      @constant.value(),
+    )
+  }
+
   Function { ..self, product }
 }
 
@@ -320,6 +351,7 @@ pub fn Function.total(self, n: Int) -> Number fails PastTable {
     result.value() == total_to(@first_values(n), n)
   }
 
+  proof multiples.of_total(@product.first_values(n), @constant.value(), n)
   if n < 1 { return Number(0) }
   @check_known(n)
   if @constant.is_zero() { return Number(0) }
@@ -383,4 +415,16 @@ pub proof fn earlier_values_stay(f: Function, count: Size, more: Size) {
   claim f.first_values(count) == f.first_values(more)[..count]
 
   product.values_agree(f.product.factors, count, more)
+}
+
+// A multiple's single values and totals are exactly c times its function's, whichever way those are
+// found.
+pub proof fn answers_are_multiplied(f: Function, c: Number, n: Int) {
+  claim if f.times(c) returns multiple and f.at(n) returns value {
+    if multiple.at(n) returns found { found.value() == c.value() * value.value() }
+  }
+
+  claim if f.times(c) returns multiple and f.total(n) returns total {
+    if multiple.total(n) returns found { found.value() == c.value() * total.value() }
+  }
 }

@@ -50,6 +50,7 @@ pub spec fn multiple_of(f: [Int], constant: Int) -> [Int] {
 
   claim result.size == f.size
   claim every i in 0..f.size { result[i] == constant * f[i] }
+  claim if constant == 1 { result == f }
 
   f.map(value => constant * value)
 }

@@ -13,6 +13,7 @@ import ./definitions {
 import ./divisors
 import ./indexes
 import ./laws
+import ./multiples { is_zero_below }
 import ./multiplicative
 import ./number { Number, exact }
 import ./periodic
@@ -274,8 +275,17 @@ pub fn Product.is_multiplicative(self) -> Bool {
 // Whether so many of its factors are 0 at 1 that it's 0 at every Int. With k of them it's 0 below
 // `2^k`, since each needs a divisor of at least 2.
 pub fn Product.vanishes(self) -> Bool {
+  claim if result and @is_defined() { zeros_in(@factors) >= 63 }
+  claim every count: Size {
+    if result and @is_defined() { is_zero_below(@first_values(count), count + 1) }
+  } by {
+    enough_zeros(@factors, count)
+  }
+
   var needed = 63
-  for factor in @factors {
+  for at, factor in @factors {
+    invariant if @is_defined() { needed == 63 - zeros_in(@factors[..at]) }
+
     if not factor.base.at(1).is_zero() { continue }
     copies = factor.exponent.to_int() else return true
     if copies >= needed { return true }
