@@ -17,7 +17,6 @@ import ./internal/number
 import ./internal/operand { Totals }
 import ./internal/primes
 import ./internal/product { Product }
-import ./internal/rows
 import ./internal/runs
 import ./internal/table { Table }
 import ./internal/totals
@@ -180,8 +179,6 @@ pub fn from_prime_powers(take rule: fn(Int, Int) -> Number) -> Function {
 pub fn Function.times(self, constant: Number) -> Function {
   claim every count: Size {
     result.first_values(count) == multiple_of(@first_values(count), constant.value())
-  } by {
-    multiples.constants_multiply(@product.first_values(count), @constant.value(), constant.value())
   }
 
   claim result.first.value() == constant.value() * @first.value()

@@ -4,24 +4,12 @@ import ./definitions {
   multiple_of, power_of, product_of, splits_up_to, terms_to, total_to, value_at,
 }
 
-pub proof fn constants_multiply(f: [Int], a: Int, b: Int) {
-  claim multiple_of(multiple_of(f, a), b) == multiple_of(f, a * b)
-}
-
 proof fn of_splits(f: [Int], a: Int, g: [Int], b: Int, n: Int, last: Int) {
   decreases last
   claim splits_up_to(multiple_of(f, a), multiple_of(g, b), n, last)
     == a * b * splits_up_to(f, g, n, last)
 
-  if last >= 1 {
-    of_splits(f, a, g, b, n, last - 1)
-    of_value(f, a, last)
-    of_value(g, b, n / last)
-  }
-}
-
-proof fn of_value(f: [Int], constant: Int, n: Int) {
-  claim value_at(multiple_of(f, constant), n) == constant * value_at(f, n)
+  if last >= 1 { of_splits(f, a, g, b, n, last - 1) }
 }
 
 pub proof fn of_product(f: [Int], a: Int, g: [Int], b: Int) {
@@ -50,20 +38,14 @@ pub proof fn of_total(f: [Int], constant: Int, n: Int) {
   decreases n
   claim total_to(multiple_of(f, constant), n) == constant * total_to(f, n)
 
-  if n >= 1 {
-    of_total(f, constant, n - 1)
-    of_value(f, constant, n)
-  }
+  if n >= 1 { of_total(f, constant, n - 1) }
 }
 
 pub proof fn of_terms(f: [Int], constant: Int, weights: [Int], last: Int) {
   decreases last
   claim terms_to(multiple_of(f, constant), weights, last) == constant * terms_to(f, weights, last)
 
-  if last >= 1 {
-    of_terms(f, constant, weights, last - 1)
-    of_value(f, constant, last)
-  }
+  if last >= 1 { of_terms(f, constant, weights, last - 1) }
 }
 
 // A constant's power is 1 only in these ways.
