@@ -23,11 +23,13 @@ fn unrepeated_words(letters: Int, length: Int) -> Number {
   dirichlet.exponential(letters).convolve(dirichlet.mobius()).at(length)
 }
 
-// The whole points within a circle, other than its center, are four times a total. The table says
-// whether a divisor is 1 or 3 more than a multiple of 4.
+// The ways to write n as a sum of two squares are 4 times a sum over its divisors, and their total
+// counts every whole point within a circle but its center. The table says whether a divisor is 1 or
+// 3 more than a multiple of 4.
 fn points_in_circle(radius: Int) -> Number {
-  quarter = dirichlet.from_table([1, 0, -1, 0], then: :repeats).convolve(dirichlet.one())
-  quarter.total(radius * radius).mul(Number(4)).add(Number(1))
+  turns = dirichlet.from_table([1, 0, -1, 0], then: :repeats)
+  two_squares = turns.convolve(dirichlet.one()).times(Number(4))
+  two_squares.total(radius * radius).add(Number(1))
 }
 
 // A prime's power can go to either side of a coprime split, but not to both.

@@ -31,6 +31,7 @@ fn main() {
   check_totals()
   check_values()
   check_quotients()
+  check_multiples()
 }
 
 // The answers with no source named are the ones that the package gave before it was tuned.
@@ -114,4 +115,29 @@ fn check_quotients() {
       check("a sum over quotients", f.sum_over_quotients([other, least], area), "{sum(terms)}")
     }
   }
+}
+
+// A constant that got in the way of a shortcut would make these take far too long, or too much
+// memory.
+fn check_multiples() {
+  (one, most) = (dirichlet.one(), Int.max_value())
+  turns = dirichlet.from_table([1, 0, -1, 0], then: :repeats)
+  circle = turns.times(Number(-2)).convolve(one.times(Number(-2)))
+  check("a product of multiples", circle.total(10_000_000_000_000_000), "31415926535867960")
+
+  divisors = one.times(Number(10)).convolution_power(2)
+  check("a multiple's power", divisors.total(most), "40419309993280376066900")
+
+  totient = dirichlet.totient().times(Number(-10))
+  check("a multiple's values", sum(totient.values(10_000_000)), "-303963564272420")
+  n = 10_000_000_000
+  check(
+    "a multiple's kept total",
+    totient.totals_at_quotients(n).total(n),
+    "-303963550928862163660",
+  )
+
+  sides = [100_000_000_000, 70_000_000_001]
+  pairs = dirichlet.mobius().times(Number(10)).sum_over_quotients(sides, area)
+  check("a multiple's sum over quotients", pairs, "42554897131010653119490")
 }
