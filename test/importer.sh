@@ -24,10 +24,16 @@ fn cube(f: Function) -> Function {
   f.convolution_power(3)
 }
 
+fn doubled(f: Function) -> Function {
+  claim result.first_values(3)[2] == 2 * f.first_values(3)[2]
+
+  f.times(Number(2))
+}
+
 fn main() {
   totient = dirichlet.totient()
   Console.print("{inverse_at(totient, 8)} {totient.values(8)} {totient.total(800)}")
-  Console.print("{cube(totient).values(8)}")
+  Console.print("{cube(totient).values(8)} {doubled(totient).values(8)}")
 
   var calls = 0
   sum = totient.sum_over_quotients([4, 6], quotients => {
