@@ -406,6 +406,14 @@ pub proof fn shortcut_is_sound(f: Function, count: Size, prime: Int) {
   product.splits(f.product.factors, count, prime)
 }
 
+// A multiple gets the shortcut too, but only for its product, before the constant comes in.
+pub proof fn shortcut_is_sound_for_multiples(f: Function, count: Size, prime: Int) {
+  require f.product.is_multiplicative(), count >= 1, is_prime(prime)
+  claim splits_at(f.product.first_values(count), prime)
+
+  product.splits(f.product.factors, count, prime)
+}
+
 // Asking for more values doesn't change the earlier ones, so `at` and `values` mean one function.
 pub proof fn earlier_values_stay(f: Function, count: Size, more: Size) {
   require count <= more
