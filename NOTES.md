@@ -30,11 +30,8 @@
   never cancels, so even its product with its own inverse isn't known to be multiplicative.
 - `convolution_power` costs no more than squaring a table over and over does, even for a rule. But a
   rule that's already in f twice is raised twice, since each copy costs its own work.
-- A constant costs only the multiplying of each answer. Whatever makes f quick makes its multiples as
-  quick, in about the same memory, and so too their products and powers.
-- `is_known_multiplicative()` is false unless a function's constants multiply to 1, since its first
-  value isn't 1. It still gets f's shortcut, for the part that's f.
-- 0 times f, and any product with that in it, answers at once and calls no rule and no weight.
+- 0 times f, and any product with that in it, answers without calling a rule or a weight.
+- A multiple that's 0 at 1 can be raised to any power, though its constant's power wouldn't fit.
 - `from_rule` calls its rule at 1 straight away. A rule may be called more than once for a number,
   in any order, and on several cores at once.
 - A prime-power rule is only called with a prime and an exponent of at least 1.

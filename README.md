@@ -17,6 +17,12 @@ fn main() {
   Console.print("{f.inverse().values(4)}")  // [1, -2, -3, 0]
   Console.print("{f.convolve(f.inverse()).values(4)}")  // [1, 0, 0, 0]
 
+  // The ways to write n as a sum of two squares are 4 times a sum over its divisors. Their total
+  // to r² counts the whole points in a circle of radius r, other than its center.
+  turns = dirichlet.from_table([1, 0, -1, 0], then: :repeats)
+  two_squares = turns.convolve(dirichlet.one()).times(Number(4))
+  Console.print("{two_squares.total(100_000_000_000_000)}")  // 314159265350588
+
   // The coprime pairs in an a by b rectangle are the sum over d of μ(d) * (a / d) * (b / d).
   sides = [100_000_000_000, 70_000_000_001]
   pairs = dirichlet.mobius().sum_over_quotients(sides, q => Number(q[0]).mul(Number(q[1])))
@@ -40,6 +46,7 @@ demo/main.stet counts reduced fractions, coprime pairs in a square and in that r
 | `from_table(values, then: :unknown)` | The n-th of some Ints. Past them it's `:unknown`, `:zeros`, or the table `:repeats`. `from_number_table` takes Numbers. An empty table fails with `EmptyTable` |
 | `from_rule(rule)` | `rule(n)`, for a named function of yours |
 | `from_prime_powers(rule)` | The product of `rule(prime, exponent)` over n's prime powers |
+| `f.times(c)` | `c * f(n)`, for any Number c. It's known just as far as f is, even if c is 0 |
 | `f.convolve(g)` | The sum of `f(a) * g(b)` where `a * b == n` |
 | `f.convolution_power(k)` | The product of k copies of f, for any Int k from 0 up. With none it has the identity's values, but it's always known just as far as f is |
 | `f.inverse()` | What makes its product with f the identity. It fails with `NoInverse` unless `f.first` is 1 or -1 |
@@ -52,9 +59,9 @@ A rule may have arguments filled in, as in `digit_sum(_, 10)`. Equal tables and 
 | `f.at(n)` | The value at any positive Int. Below 1 it fails with `NotPositive` |
 | `f.values(n)` | The values at 1 to n, so item 0 is the value at 1 |
 | `f.total(n)` | The sum of those values, usually without listing them |
-| `f.is_known_multiplicative()` | Whether `at` and `values` will take the prime-power shortcut |
+| `f.is_known_multiplicative()` | Whether the way it was made guarantees that it's multiplicative. If so, `at` and `values` take the prime-power shortcut |
 
-The first three fail with `PastTable` if n is past the end of a table whose later values are unknown. The shortcut is for `from_prime_powers`, every standard function but `exponential`, and their products, powers and inverses, and for `convolution_power(0)` of anything. In any other product, `values` and `total` take it for just those parts.
+The first three fail with `PastTable` if n is past the end of a table whose later values are unknown. The shortcut is for `from_prime_powers`, every standard function but `exponential`, and their products, powers and inverses, and for `convolution_power(0)` of anything. In any other product, `values` and `total` take it for just those parts. A multiple takes it wherever f does, but is only known to be multiplicative if its constants multiply to 1.
 
 Answers are `Number`s, which are whole numbers of any size. They print, compare with `==`, and have `add`, `sub`, `mul`, `neg`, `pow` and `exact_div`. `Number(5)` makes one. `to_int()` returns an Int if it fits, and `to_integer()` returns a `big.Integer`.
 
@@ -94,7 +101,9 @@ There's no limit but the machine's, so a call that needs more memory than there 
 | `sum_over_quotients` | That for each different limit | The rectangle above | 0.2 s | 50 MB |
 | The same, beside a far larger limit | As `values` up to the smallest limit | μ, with 10^8 and the largest Int | 1.6 s | 40 MB |
 
-A sum chooses between those two ways by a rough count of their steps. The second holds all the values, as `values` does, if f is a product or an inverse that has a table, an exponential or a plain rule in it.
+A multiple takes f's steps and memory, and then multiplies each answer once. So do products and powers of multiples. The circle above takes 4 ms. With a constant of 0, single values, totals, kept totals and sums come at once.
+
+A sum chooses between its two ways by a rough count of their steps. The second holds all the values, as `values` does, if f is a product or an inverse that has a table, an exponential or a plain rule in it.
 
 bench/main.stet times a batch of such questions. Build it with `stet build bench/main.stet -o tmp/bench`.
 
@@ -104,21 +113,27 @@ The proofs are about calls that return. They compare the code with the definitio
 **Making functions**
 - Arithmetic on Numbers is exact: adding, subtracting, multiplying, powers and converting.
 - A table, a rule, `identity`, `power`, `exponential` and `squares` each stand for the values given above. Only a table can have an end.
+- `f.times(c)` stands for c times each of f's values, and is known just as far as f is. With 1, it's f itself.
 - `f.convolve(g)` stands for the sum over every split, whatever rules it was made from, and however its other factors were merged or canceled.
-- `f.convolution_power(k)` stands for k copies of f convolved together, and is known just as far as f is. It has the shortcut exactly when k is 0 or f has it.
+- `f.convolution_power(k)` stands for k copies of f convolved together, and is known just as far as f is. It's known to be multiplicative exactly when k is 0, or f is, or k is even and -1 times f is.
 - A function combined with its inverse stands for one at one and zero elsewhere.
 - An inverse is refused exactly when `f.first` isn't 1 or -1. That's the defined value at 1, and what `at(1)` returns.
-- Whatever gets the prime-power shortcut really is multiplicative. A table or a plain rule never counts as such.
+- Whatever is known to be multiplicative really is, and so is the part of a multiple that gets the prime-power shortcut. A table or a plain rule never counts as such.
 
 **Answers**
 
-`at`, `values` and `total` fail exactly when n is past a table that the function was made from, or for `at`, when n is below 1. Otherwise they're proved to give the defined answer for these functions, going by what's left after canceling:
+`at`, `values` and `total` fail exactly when n is past a table that the function was made from, or for `at`, when n is below 1. Otherwise they're proved to give the defined answer for these functions, going by what's left after canceling and leaving out constants:
 
 | Call | Proved from end to end for | Only tested for |
 |-|-|-|
 | `at` | Every function but those on the right, provided that factoring gives different primes | One that divides by a repeating table exactly once |
 | `values` | Products and inverses of tables, plain rules and exponentials, times at most one power or `squares()` | The rest, which are sieved. They include `mobius()`, `totient()` and `divisor_sum()` |
 | `total` | One table or exponential, `identity()`, `one()`, `power(1)` and `squares()`. Any product of tables and exponentials that has an inverse in it | The rest, including those same three |
+
+**Multiples**
+- For every f, a multiple's single values, totals and kept totals are exactly c times the ones that f gives.
+- Its lists of values and its sums over quotients are proved right wherever f's are, and are otherwise only tested.
+- With a constant of 0, every kind of answer is 0, whatever f is. That it comes at once is only tested.
 
 **Quotients**
 - Kept totals list exactly the quotients of n, in rising order, and refuse exactly the other numbers from 1 up. Making them fails exactly when n is past a table.
@@ -139,7 +154,7 @@ The proofs are about calls that return. They compare the code with the definitio
 - **How a sum calls its weight,** and that it asks a rule about nothing past its smallest limit.
 - That `mobius`, `totient` and the other functions that are built from the basic ones count what they should.
 
-Generated products and inverses of every kind of function are compared with a plain model up to 72, and their single values, lists, totals, kept totals and sums over quotients with each other up to about 10,000. Large totals are compared with published values, and with the answers from before the package was tuned. slow/importer_by_quotients.sh, which `stet test --scripts` leaves out, checks that an importer can rely on the claims about quotients.
+Generated products, multiples and inverses of every kind of function are compared with a plain model up to 72. The single values, lists, totals, kept totals and sums over quotients of such products and inverses are compared with each other up to about 10,000. Large totals are compared with published values, and with the answers from before the package was tuned. slow/importer_by_quotients.sh, which `stet test --scripts` leaves out, checks that an importer can rely on the claims about quotients.
 
 ## What's checked at run time
 Indexes and Int arithmetic that aren't proved safe are checked, and so is each inverse modulo 2^64. The exponents of `power`, `divisor_sum`, `convolution_power` and `pow` and the count for `values` panic if they're negative. It isn't proved that no call panics, or that every call ends.
