@@ -108,11 +108,14 @@ A sum chooses between its two ways by a rough count of their steps. The second h
 bench/main.stet times a batch of such questions. Build it with `stet build bench/main.stet -o tmp/bench`.
 
 ## What's proved
-The proofs are about calls that return. They compare the code with the definitions in internal/definitions.stet and `Base.value`, which claims reach by `f.first_values(count)`.
+Each function *stands for* the values that its definition gives. The proofs come in two steps: that a function you make stands for the right values, and that a call returns those values. The second step is only proved for some functions, which are listed below. All of the proofs are about calls that return, and say nothing of time or memory.
+
+The definitions are in internal/definitions.stet and `Base.value`. Your own claims can name a function's defined values as `f.first_values(count)`.
 
 **Making functions**
-- Arithmetic on Numbers is exact: adding, subtracting, multiplying, powers and converting.
-- A table, a rule, `identity`, `power`, `exponential` and `squares` each stand for the values given above. Only a table can have an end.
+- Arithmetic on Numbers is exact: adding, subtracting, multiplying, powers, and converting to and from an Int or a `big.Integer`.
+- A table, a rule, `identity`, `one`, `power`, `exponential` and `squares` each stand for the values given above. Of these, only a table can have an end.
+- The other standard functions, such as `mobius()` and `totient()`, are products and inverses of those. That each is the right one for its name is only tested.
 - `f.times(c)` stands for c times each of f's values, and is known just as far as f is. With 1, it's f itself.
 - `f.convolve(g)` stands for the sum over every split, whatever rules it was made from, and however its other factors were merged or canceled.
 - `f.convolution_power(k)` stands for k copies of f convolved together, and is known just as far as f is. It's known to be multiplicative exactly when k is 0, or f is, or k is even and -1 times f is.
@@ -122,13 +125,13 @@ The proofs are about calls that return. They compare the code with the definitio
 
 **Answers**
 
-`at`, `values` and `total` fail exactly when n is past a table that the function was made from, or for `at`, when n is below 1. Otherwise they're proved to give the defined answer for these functions, going by what's left after canceling and leaving out constants:
+`at`, `values` and `total` fail exactly when n is past a table that the function was made from, or for `at`, when n is below 1. Whether the answer is proved right depends on what the function is made of, once its constants and any parts that cancel are left out:
 
 | Call | Proved from end to end for | Only tested for |
 |-|-|-|
-| `at` | Every function but those on the right, provided that factoring gives different primes | One that divides by a repeating table exactly once |
-| `values` | Products and inverses of tables, plain rules and exponentials, times at most one power or `squares()` | The rest, which are sieved. They include `mobius()`, `totient()` and `divisor_sum()` |
-| `total` | One table or exponential, `identity()`, `one()`, `power(1)` and `squares()`. Any product of tables and exponentials that has an inverse in it | The rest, including those same three |
+| `at` | Every function but those on the right, provided that factoring always gives the right primes | One that has a repeating table's inverse in it exactly once |
+| `values` | Products and inverses of tables, plain rules and exponentials, convolved with at most one of `one()`, `power(k)` and `squares()` | The rest, which are sieved. They include `mobius()`, `totient()` and `divisor_sum()` |
+| `total` | A table, an exponential, `identity()`, `one()`, `power(1)` or `squares()` by itself. Any product of tables and exponentials that has an inverse in it | The rest. They include `mobius()`, `totient()`, `divisor_sum()`, the circle above and any rule |
 
 **Multiples**
 - For every f, a multiple's single values, totals and kept totals are exactly c times the ones that f gives.
@@ -137,22 +140,23 @@ The proofs are about calls that return. They compare the code with the definitio
 
 **Quotients**
 - Kept totals list exactly the quotients of n, in rising order, and refuse exactly the other numbers from 1 up. Making them fails exactly when n is past a table.
-- A kept total is the defined total up to the number that was asked about, for any product, power or inverse of tables, exponentials, `one()`, `power(1)` and `squares()`. That includes `mobius()` and `totient()`. With a rule or a higher power in it, that's only tested.
+- A kept total is the defined total up to the number that was asked about, for any product, power or inverse of tables, exponentials, `one()`, `power(1)` and `squares()`. That includes `mobius()` and `totient()`. With a rule in it, or `power(k)` for k above 1, that's only tested.
 - A sum is refused if it has no limits, or if its smallest is past a table. It's 0 if a limit is below 1. Otherwise it succeeds, provided that its weight does for the quotients by each d.
-- A sum is what its terms add up to one by one, for products, powers and inverses of tables and exponentials, times at most one of `one()`, `power(1)` and `squares()`. For other functions, including `mobius()`, it's only tested, though their terms are grouped into runs by the same proved code. These proofs are for a weight that changes nothing and uses no ports.
+- A sum is what its terms add up to one by one, for products, powers and inverses of tables and exponentials, convolved with at most one of `one()`, `power(1)` and `squares()`. For other functions, including `mobius()`, it's only tested, though their terms are grouped into runs by the same proved code.
+- The proofs about sums are for a weight that changes nothing and uses no ports.
 
 **Parts that the other functions use too**
 - The fast product and quotient of lists are right for any lists, including the bound that keeps their vectors from wrapping. A column gives back what was stored in it.
 - Given the right totals of two or three functions, the general method gives the right total of their product. That includes dividing by reciprocals, and holds wherever its floats choose to split the work.
 - A number's factors multiply back to it. Trial division takes a prime out completely, and its quick comparison passes every multiple. Multiplying modulo n is exact, and the elliptic curves only ever return a true divisor.
-- The tests that let work go into floats leave room there: for a quotient and a lane's sum in a short product's total, for a digit of a repeating table's inverse, and for the coefficients of the sieve's polynomial.
+- These numbers stay within set limits when they go into floats: the quotients and partial sums in a short product's total, the digits of a repeating table's inverse, and the coefficients of the sieve's polynomial.
 
 ## What's only tested
-- **Arithmetic in floats,** which the prover can't show to be exact. That's the sieve, the totals of short products such as `divisor_count()`, and a repeating table's inverse at one number. That the room above is enough is argued in comments, and so are the sieve's limits of 2^51 and 2^100. Tests ask the code where its limits are, and compare it with exact arithmetic right at them.
+- **Arithmetic in floats,** which the prover can't show to be exact. That's the sieve, the totals of short products such as `divisor_count()`, and a repeating table's inverse at one number. That the limits above keep floats exact is argued in comments, and so are the sieve's limits of 2^51 and 2^100. Tests ask the code where its limits are, and compare it with exact arithmetic right at them.
 - **That the factors are primes.** This relies on the published result that no composite below 2^64 passes the Baillie-PSW test. Factors of every size are checked by a second, independent test.
 - **The other steps of totals:** the formulas for powers above 1, totals of a caller's rules, the shortcuts for `squares()` and for short products, splitting up a product with no inverse, and leaving out the multiples of small primes.
-- **How a sum calls its weight,** and that it asks a rule about nothing past its smallest limit.
-- That `mobius`, `totient` and the other functions that are built from the basic ones count what they should.
+- **How a sum calls its weight,** that it fails when a call of the weight does, and that it asks a rule about nothing past its smallest limit.
+- **How a Number prints,** and that `exact_div` gives a quotient whenever there's a whole one.
 
 Generated products, multiples and inverses of every kind of function are compared with a plain model up to 72. The single values, lists, totals, kept totals and sums over quotients of such products and inverses are compared with each other up to about 10,000. Large totals are compared with published values, and with the answers from before the package was tuned. slow/importer_by_quotients.sh, which `stet test --scripts` leaves out, checks that an importer can rely on the claims about quotients.
 
