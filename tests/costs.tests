@@ -1,7 +1,7 @@
 // Questions that have to be cheap. Memory is the same on every machine and in every run, so most of
 // these tests limit that, and not the time.
 
-import dirichlet { Number }
+import dirichlet { Function, Number }
 import tasks
 
 fn within_megabytes<E: Copy>(megabytes: Int, question: fn() -> Number fails E) -> Number
@@ -28,4 +28,56 @@ test "small totals of a rule don't copy the long list that it holds" {
   })
 
   expect found == Number(expected)
+}
+
+type Question = at | values | total | kept_total | sum | thin_sum
+
+fn area_and_one(sides: [Int]) -> Number { Number(sides[0]).mul(Number(sides[1])).add(Number(1)) }
+
+fn ask(f: Function, question: Question, n: Size) -> Number {
+  match question {
+    :at => f.at(n)
+    :values => f.values(n)[n - 1]
+    :total => f.total(n)
+    :kept_total => f.totals_at_quotients(n).total(n)
+    :sum => f.sum_over_quotients([n, n + n / 2], area_and_one)
+    :thin_sum => f.sum_over_quotients([n, Int.max_value()], area_and_one)
+  }
+}
+
+type Step = copy_of | times | square | raise | invert | with_mobius | with_ones | with_table
+
+fn after(f: Function, step: Step) -> Function {
+  match step {
+    :copy_of => [f, f][1]
+    :times => f.times(Number(-1))
+    :square => f.convolve(f)
+    :raise => f.convolution_power(3)
+    :invert => f.inverse()
+    :with_mobius => f.convolve(dirichlet.mobius())
+    :with_ones => dirichlet.one().convolve(f)
+    :with_table => f.convolve(dirichlet.from_table([1, 2, -1], then: :repeats).inverse())
+  }
+}
+
+test "nothing that's done with a function copies its rule's arguments" (
+  is_for_prime_powers: Bool,
+  steps: [Step?; 3],
+  size: u8,
+) {
+  // The list takes 8 MB.
+  items = List.filled(1 << 20, 1)
+  start = if is_for_prime_powers {
+    dirichlet.from_prime_powers(item_at_prime(_, _, items))
+  } else {
+    dirichlet.from_rule(item(_, items))
+  }
+
+  for question in Question.all {
+    expect within_megabytes(4, () => {
+      var f = start
+      for step in steps { f = after(f, step else continue) }
+      ask(f, question, 1 + Int(size) * Int(size) / 8)
+    }) succeeds
+  }
 }
