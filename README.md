@@ -51,7 +51,7 @@ demo/main.stet counts reduced fractions, coprime pairs in a square and in that r
 | `f.convolution_power(k)` | The product of k copies of f, for any Int k from 0 up. With none it has the identity's values, but it's always known just as far as f is |
 | `f.inverse()` | What makes its product with f the identity. It fails with `NoInverse` unless `f.first` is 1 or -1 |
 
-A rule may have arguments filled in, as in `digit_sum(_, 10)`. Equal tables and standard functions merge in a product, and cancel against their inverses. Rules of either kind never do, so each copy of one costs its own work, and squaring doubles it. A rule times its inverse has the identity's values, but takes as long as any other product of two rules. For a high power, use `f.convolution_power(k)`, which takes about log k convolutions for each part of f, rule or not. A rule that's in f twice is two parts, so start from `d.convolution_power(2)` and not `d.convolve(d)`.
+A rule may have arguments filled in, as in `digit_sum(_, 10)`. They're shared by everything that's made from it, so their size adds nothing to the cost of using it. Equal tables and standard functions merge in a product, and cancel against their inverses. Rules of either kind never do, so each copy of one costs its own work, and squaring doubles it. A rule times its inverse has the identity's values, but takes as long as any other product of two rules. For a high power, use `f.convolution_power(k)`, which takes about log k convolutions for each part of f, rule or not. A rule that's in f twice is two parts, so start from `d.convolution_power(2)` and not `d.convolve(d)`.
 
 ## Asking for values
 | Call | What it returns |

@@ -158,7 +158,7 @@ pub fn from_rule(take rule: fn(Int) -> Number) -> Function {
     every i in 0..count { result.first_values(count)[i] == (old rule)(i + 1).value() }
   }
 
-  from_base(:rule(rule))
+  from_base(:rule(Frozen.of(rule)))
 }
 
 // Returns the multiplicative function whose value at a prime to a power is `rule(prime, exponent)`.
@@ -168,10 +168,10 @@ pub fn from_prime_powers(take rule: fn(Int, Int) -> Number) -> Function {
   claim result.known_up_to is none
   claim result.is_known_multiplicative()
   claim every count: Size {
-    result.first_values(count) == Base.prime_powers(old rule).first_values(count)
+    result.first_values(count) == Base.prime_powers(Frozen.of(old rule)).first_values(count)
   }
 
-  from_base(:prime_powers(rule))
+  from_base(:prime_powers(Frozen.of(rule)))
 }
 
 // Returns the function whose value at n is `constant` times this one's. It's as quick as this one,

@@ -15,6 +15,11 @@ import ./rules { Summed }
 import ./series
 import ./table { Table }
 
+// A rule holds the arguments that were filled in, which may be as large as any table. Bases are
+// copied freely, so their copies share both.
+type Rule = Frozen<fn(Int) -> Number>
+type PrimePowerRule = Frozen<fn(Int, Int) -> Number>
+
 pub type Base =
   | identity
   | power(Size)       // n to this power.
@@ -22,21 +27,25 @@ pub type Base =
   | rough             // 1 where no small prime divides n, and 0 elsewhere.
   | exponential(Int)  // This number to the power n.
   | table(Frozen<Table>)
-  | rule(fn(Int) -> Number)
-  | summed_rule(fn(Int) -> Number, Frozen<Summed>)  // A rule whose pass has been made already.
-  | prime_powers(fn(Int, Int) -> Number)            // The value at a prime to a power.
+  | rule(Rule)
+  | summed_rule(Rule, Frozen<Summed>)  // A rule whose pass has been made already.
+  | prime_powers(PrimePowerRule)       // The value at a prime to a power.
 
 // These two call a caller's rule. A proof takes an optional to be none if the call would panic, so
 // the definitions below mean something whatever rules a program has, and even if it has none.
 fn Base.answer(self, n: Int) -> Number? {
   match self {
-    :rule(rule) | :summed_rule(rule, _) => rule(n)
+    :rule(shared) | :summed_rule(shared, _) => {
+      rule = shared.value
+      rule(n)
+    }
     else => none
   }
 }
 
 fn Base.answer_at_power(self, prime: Int, exponent: Int) -> Number? {
-  :prime_powers(rule) = self else return none
+  :prime_powers(shared) = self else return none
+  rule = shared.value
   rule(prime, exponent)
 }
 
@@ -212,9 +221,9 @@ pub fn Base.totals(self, n: Int, first: Int, last: Int) -> Column {
   }
 
   totals = match self {
-    :rule(rule) => rules.totals(rule, n, first, last)
+    :rule(rule) => rules.totals(rule.value, n, first, last)
     :summed_rule(_, summed) => List.filled_by(count, i => summed.value.total(n / (first + i)))
-    :prime_powers(rule) => rules.prime_power_totals(rule, n, first, last)
+    :prime_powers(rule) => rules.prime_power_totals(rule.value, n, first, last)
     else => @totals_by_adding(List.filled_by(count, i => n / (first + i)))
   }
 

@@ -348,7 +348,10 @@ pub fn Product.with_rules_summed(self, numbers: [Int], reach: Int) -> Product {
   Product {
     factors: @factors.map(factor => {
       :rule(rule) = factor.base else return factor
-      Factor { ..factor, base: :summed_rule(rule, Frozen.of(Summed.new(rule, numbers, reach))) }
+      Factor {
+        ..factor,
+        base: :summed_rule(rule, Frozen.of(Summed.new(rule.value, numbers, reach))),
+      }
     }),
   }
 }

@@ -11,7 +11,7 @@ import ./wheel
 const least_share = 1 << 15
 
 // Returns the totals up to `n / z`, for each z from `first` to `last`.
-pub fn totals(take rule: fn(Int) -> Number, n: Int, first: Int, last: Int) -> List<Number> {
+pub fn totals(rule: pure fn(Int) -> Number, n: Int, first: Int, last: Int) -> List<Number> {
   require 0 <= first - 1 <= last <= n
 
   var found = in_one_pass(rule, List.filled_by(last - first + 1, i => n / (last - i)))
@@ -23,7 +23,7 @@ pub fn totals(take rule: fn(Int) -> Number, n: Int, first: Int, last: Int) -> Li
 pub type Summed { ends: List<Int>, totals: List<Number> }
 
 // It leaves out the quotients that are past `reach`.
-pub fn Summed.new(take rule: fn(Int) -> Number, numbers: [Int], reach: Int) -> Summed {
+pub fn Summed.new(rule: pure fn(Int) -> Number, numbers: [Int], reach: Int) -> Summed {
   var ends = Set.of(numbers).keys().flat_map(n => operand.quotients_of(n).filter(x => x <= reach))
   ends.sort()
   ends.dedup()
@@ -37,7 +37,7 @@ pub fn Summed.total(self, end: Int) -> Number {
 }
 
 // Returns the totals up to each of `limits`, which are smallest first.
-fn in_one_pass(take rule: fn(Int) -> Number, limits: [Int]) -> List<Number> {
+fn in_one_pass(rule: pure fn(Int) -> Number, limits: [Int]) -> List<Number> {
   totals_at(limits, least_share, cuts => {
     List.filled_by(cuts.size - 1, i => {
       var sum = Tally {}
@@ -49,7 +49,7 @@ fn in_one_pass(take rule: fn(Int) -> Number, limits: [Int]) -> List<Number> {
 
 // The same as `totals`, for the multiplicative function that has these values at prime powers.
 pub fn prime_power_totals(
-  take rule: fn(Int, Int) -> Number,
+  rule: pure fn(Int, Int) -> Number,
   n: Int,
   first: Int,
   last: Int,

@@ -18,10 +18,10 @@ fn expect_totals(n: Int, scale: Int) {
   count = max(n / (n.isqrt() + 1), 1)
   (plain, rule) = (scattered(_, scale), scattered_at_power(_, _, scale))
   for first in Set.of([1, min(2, count), count]) {
-    expect_sums(totals(plain, n, first, count), Product.of(:rule(plain)), n, first)
+    expect_sums(totals(plain, n, first, count), Product.of(:rule(Frozen.of(plain))), n, first)
     expect_sums(
       prime_power_totals(rule, n, first, count),
-      Product.of(:prime_powers(rule)),
+      Product.of(:prime_powers(Frozen.of(rule))),
       n,
       first,
     )
@@ -42,9 +42,9 @@ fn never_asked(_n: Int) -> Number { panic("the pass has been made already") }
 test "one pass gives the totals for several numbers, as far as the least" {
   numbers = [1000, 77_777, 1001, 1000]
   rule = scattered(_, Int.max_value())
-  base = Base.summed_rule(never_asked, Frozen.of(Summed.new(rule, numbers, 1000)))
+  base = Base.summed_rule(Frozen.of(never_asked), Frozen.of(Summed.new(rule, numbers, 1000)))
   for n in numbers {
     (first, last) = (n / 1001 + 1, operand.high_count(n))
-    expect base.totals(n, first, last) == Base.rule(rule).totals(n, first, last)
+    expect base.totals(n, first, last) == Base.rule(Frozen.of(rule)).totals(n, first, last)
   }
 }

@@ -19,8 +19,8 @@ fn short_table(least: Size) -> Product {
 
 fn examples(least: Size) -> List<Product> {
   (mobius, table) = (Product.of(:power(0)).inverse(), short_table(least))
-  rule = Product.of(:rule(short_rule(_, least)))
-  powers = Product.of(:prime_powers(short_at_power(_, _, least)))
+  rule = Product.of(:rule(Frozen.of(short_rule(_, least))))
+  powers = Product.of(:prime_powers(Frozen.of(short_at_power(_, _, least))))
   [
     Product.of(:identity),
     table,

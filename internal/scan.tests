@@ -5,7 +5,7 @@ fn scattered(n: Int) -> Number {
 }
 
 test "a scan gives the same sums as the list does, within a window and across several" {
-  (ones, rule) = (Product.of(:power(0)), Product.of(:rule(scattered)))
+  (ones, rule) = (Product.of(:power(0)), Product.of(:rule(Frozen.of(scattered))))
   product = each(
     ones,
     Product.of(:power(3)).convolve(ones.inverse()),

@@ -64,8 +64,8 @@ test "totals that are cut off are right, and ask for no value past the cut" {
   for first in [1, 2, (operand.high_count(n) + 1) / 2, operand.high_count(n)] {
     reach = n / first
     table = table_of(noise(-1, reach, 9, 9), :unknown)
-    rule = Product.of(:rule(short_rule(_, reach)))
-    powers = Product.of(:prime_powers(short_at_power(_, _, reach)))
+    rule = Product.of(:rule(Frozen.of(short_rule(_, reach))))
+    powers = Product.of(:prime_powers(Frozen.of(short_at_power(_, _, reach))))
     squares = Product.of(:power(2))
     for product in [
       table,
