@@ -81,3 +81,22 @@ test "nothing that's done with a function copies its rule's arguments" (
     }) succeeds
   }
 }
+
+// `from_rule` asks about 1 straight away.
+fn refuse_all_but(asked: Int, n: Int) {
+  if n != 1 and n != asked {
+    panic("the rule was asked about {n}, for its value at {asked}")
+  }
+}
+
+fn twist(n: Int, f: Function, asked: Int) -> Number {
+  refuse_all_but(asked, n)
+  Number(n).mul(f.at(n) catch _ { panic("f is known everywhere") })
+}
+
+test "one value of a rule doesn't ask it about every divisor" {
+  set_time_limit(120s)
+  f = dirichlet.from_table([1, -2], then: :zeros).convolve(dirichlet.divisor_sum())
+  n = 897_612_484_786_617_600
+  expect "{dirichlet.from_rule(twist(_, f, n)).at(n)}" == "10162221533907038296306844958720000"
+}
