@@ -100,3 +100,33 @@ test "one value of a rule doesn't ask it about every divisor" {
   n = 897_612_484_786_617_600
   expect "{dirichlet.from_rule(twist(_, f, n)).at(n)}" == "10162221533907038296306844958720000"
 }
+
+fn line(n: Int, first: Int, asked: Int) -> Number {
+  refuse_all_but(asked, n)
+  Number(first).add(Number(n - 1))
+}
+
+// Ways of going on from a function that leave a multiple of it.
+type Detour = times(i8) | with_identity | first_power | canceled_table | canceled_ones
+
+test "a single value of any multiple of a rule asks it about that number alone" (
+  first: i8,
+  detours: [Detour?; 3],
+  number: Size,
+) {
+  (n, table) = (number + 1, dirichlet.from_table([1, 2, -1], then: :repeats))
+  var f = dirichlet.from_rule(line(_, first, n)), expected = line(n, first, n)
+  for detour in detours {
+    f = match detour else continue {
+      :times(constant) => f.times(Number(constant))
+      :with_identity => dirichlet.identity().convolve(f)
+      :first_power => f.convolution_power(1)
+      :canceled_table => table.inverse().convolve(f).convolve(table)
+      :canceled_ones => f.convolve(dirichlet.one()).convolve(dirichlet.mobius())
+    }
+
+    if detour is :times(constant) { expected = expected.mul(Number(constant)) }
+  }
+
+  expect f.at(n) == expected
+}
