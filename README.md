@@ -87,6 +87,7 @@ There's no limit but the machine's, so a call that needs more memory than there 
 | `at`, with the shortcut | Factoring n | An average number near 10^18 | 2 µs | |
 | | | A product of two primes near 3 × 10^9 | 0.8 ms | |
 | `at`, without it | Pairs of n's divisors | An Int with 161,280 divisors | 1 s | 12 MB |
+| `at` of one table, exponential or plain rule | Just that value, so one call of a rule | | | |
 | `at` of a short repeating table's inverse | n's divisors × its primes × the period | The same Int, with a period of 7 | 5 ms | 7 MB |
 | `values`, with the shortcut | n log log n | φ to 10^8 | 0.3 s | 1.5 GB |
 | `values`, without it | n log n | A table's inverse to 10^7 | 50 ms | 300 MB |

@@ -93,6 +93,22 @@ pub fn Product.of(take base: Base) -> Product {
 
 pub fn Product.of_factor(take factor: Factor) -> Product { Product { factors: [factor] } }
 
+// Returns the base, if the product is just one copy of one.
+pub fn Product.lone_base(self) -> read Base? {
+  claim if result is some(base) {
+    (@is_defined() == (base is not :rough))
+      and every count: Int { @first_values(count) == base.first_values(count) }
+  }
+
+  [factor] = @factors else return none
+  if factor.exponent != Number(1) { return none }
+  prove every count: Int { @first_values(count) == factor.base.first_values(count) } by {
+    laws.low_powers(factor.base.first_values(count))
+  }
+
+  factor.base
+}
+
 pub fn Product.convolve(self, other: Product) -> Product {
   spec are_defined = @is_defined() and other.is_defined()
   claim if are_defined { result.is_defined() }
@@ -465,6 +481,7 @@ pub fn Product.at(self, n: Int) -> Number {
     result.value() == @value(n)
   }
 
+  if @lone_base() is some(base) { return base.at(n) }
   if @is_multiplicative() { return @at_by_prime_powers(n) }
   parts = primes.factorize(n)
   for i, factor in @factors {
