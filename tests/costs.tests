@@ -4,7 +4,7 @@
 import dirichlet { Function, Number }
 import tasks
 
-fn within_megabytes<E: Copy>(megabytes: Int, question: fn() -> Number fails E) -> Number
+fn within_megabytes<R: Copy + Owned, E: Copy>(megabytes: Int, question: fn() -> R fails E) -> R
     fails tasks.StopReport | E {
   tasks.isolated(limits: tasks.Limits { memory: megabytes << 20 }, question)
 }
@@ -129,4 +129,20 @@ test "a single value of any multiple of a rule asks it about that number alone" 
   }
 
   expect f.at(n) == expected
+}
+
+fn two_tables() -> Function {
+  dirichlet.from_table([2, 1], then: :zeros).convolve(dirichlet.from_table([0, 1], then: :zeros))
+}
+
+test "a huge power of a product that's 0 at 1 comes at once" {
+  (g, copies) = (two_tables(), 1_000_000_000_000)
+  expect g.convolution_power(3).at(16) == Number(12)
+  expect g.convolution_power(3).total(100) == Number(27)
+  expect g.convolution_power(62).at(1 << 62) == Number(1 << 62)
+  expect g.convolution_power(63).at(1 << 62) == Number(0)
+
+  expect within_megabytes(1, () => g.convolution_power(copies).values(5))
+    == List.filled(5, Number(0))
+  expect within_megabytes(1, () => g.times(Number(-1)).convolution_power(copies).at(6)) == Number(0)
 }
