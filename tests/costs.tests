@@ -34,13 +34,13 @@ type Question = at | values | total | kept_total | sum | thin_sum
 
 fn area_and_one(sides: [Int]) -> Number { Number(sides[0]).mul(Number(sides[1])).add(Number(1)) }
 
-fn ask(f: Function, question: Question, n: Size) -> Number {
+fn ask(f: Function, question: Question, n: Int) -> Number {
   match question {
     :at => f.at(n)
     :values => f.values(n)[n - 1]
     :total => f.total(n)
     :kept_total => f.totals_at_quotients(n).total(n)
-    :sum => f.sum_over_quotients([n, n + n / 2], area_and_one)
+    :sum => f.sum_over_quotients([n, n - n / 3], area_and_one)
     :thin_sum => f.sum_over_quotients([n, Int.max_value()], area_and_one)
   }
 }
@@ -145,4 +145,67 @@ test "a huge power of a product that's 0 at 1 comes at once" {
   expect within_megabytes(1, () => g.convolution_power(copies).values(5))
     == List.filled(5, Number(0))
   expect within_megabytes(1, () => g.times(Number(-1)).convolution_power(copies).at(6)) == Number(0)
+}
+
+type Zeros = Int where 1 <= it <= 9
+type Source = table | repeating | rule
+
+fn after_zeros(n: Int, zeros: Int) -> Number {
+  Number(if n <= zeros { 0 } else { 3 })
+}
+
+// Returns a function whose first value that isn't 0 is 3, and comes after this many that are.
+fn starting_after(zeros: Zeros, source: Source) -> Function {
+  values = List.filled(zeros, 0) + [3].list()
+  match source {
+    :table => dirichlet.from_table(values, then: :zeros)
+    :repeating => dirichlet.from_table(values, then: :repeats)
+    :rule => dirichlet.from_rule(after_zeros(_, zeros))
+  }
+}
+
+// None of these is 0 at 1.
+type Partner = constant(i8) | table | exponential | rule | mobius
+
+fn with_partner(f: Function, partner: Partner) -> Function {
+  match partner {
+    :constant(constant) => f.times(Number(constant | 1))
+    :table => f.convolve(dirichlet.from_table([2, 1], then: :zeros))
+    :exponential => dirichlet.exponential(-3).convolve(f)
+    :rule => dirichlet.from_rule(after_zeros(_, 0)).convolve(f)
+    :mobius => f.convolve(dirichlet.mobius())
+  }
+}
+
+fn expect_zeros_at_once(f: Function, n: Int) {
+  for question in Question.all {
+    reach = if question is :values { min(n, 1000) } else { n }
+    expect within_megabytes(1, () => ask(f, question, reach)) == Number(0)
+  }
+}
+
+test "every question about a power comes at once, as far as it has only zeros" (
+  zeros: Zeros,
+  source: Source,
+  partners: [Partner?; 3],
+  few: u8,
+  many: Size?,
+) {
+  var f = starting_after(zeros, source)
+  for partner in partners { f = with_partner(f, partner else continue) }
+  copies = 2 + (many else Int(few) % 64)
+  power = f.convolution_power(copies)
+  start = (zeros + 1).checked_pow(copies) else return expect_zeros_at_once(power, Int.max_value())
+  expect_zeros_at_once(power, start - 1)
+
+  // Only equal factors add anything to the next value. Far out, an exponential's values don't fit.
+  if not partners.has(:exponential) or start <= 1000 {
+    expect power.at(start) == f.at(zeros + 1).pow(copies)
+  }
+}
+
+test "so it does for a function that's 0 everywhere" {
+  zero = each(dirichlet.exponential(0), dirichlet.from_table([0, 0], then: each(:zeros, :repeats)))
+  power = with_partner(zero, :table).convolution_power(each(1, 2, Int.max_value()))
+  expect_zeros_at_once(power, Int.max_value())
 }
