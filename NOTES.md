@@ -31,7 +31,8 @@
 - `convolution_power` costs no more than squaring a table over and over does, even for a rule. But a
   rule that's already in f twice is raised twice, since each copy costs its own work.
 - 0 times f, and any product with that in it, answers without calling a rule or a weight.
-- A multiple that's 0 at 1 can be raised to any power, though its constant's power wouldn't fit.
+- Any function that's 0 at 1 can be raised to any power, though the power of its constant, or of one
+  of its parts' first values, wouldn't fit.
 - `from_rule` calls its rule at 1 straight away. A rule may be called more than once for a number,
   in any order, and on several cores at once.
 - A prime-power rule is only called with a prime and an exponent of at least 1.

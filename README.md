@@ -80,7 +80,7 @@ The first two fail with `PastTable` if the smallest limit, or n, is past the end
 The weight is a function or a closure, which gets a `[Int]` with one quotient for each limit, in their order, and returns a Number. It's called on your own core, at most once for each run of d over which no quotient changes. If it fails, so does the sum.
 
 ## Time and memory
-There's no limit but the machine's, so a call that needs more memory than there is stops the program. Long calls of `values` and `total` use every core, and `STET_CORES=1` keeps them to one. These were measured on four cores with AVX-512. Values that outgrow an Int take longer, and a total with `power(k)` in it first takes up to k² steps to make a formula. `convolution_power(k)` raises `f.first` to the power k straight away, so a huge k only fits if that's 0, 1 or -1.
+There's no limit but the machine's, so a call that needs more memory than there is stops the program. Long calls of `values` and `total` use every core, and `STET_CORES=1` keeps them to one. These were measured on four cores with AVX-512. Values that outgrow an Int take longer, and a total with `power(k)` in it first takes up to k² steps to make a formula. `convolution_power(k)` raises `f.first` to the power k straight away, so a huge k only fits if that's 0, 1 or -1. If f's first value that isn't 0 is at s, its k-th power is 0 below s^k, and every question that stops short of there is answered at once. To find s, a rule in f is asked about its first few numbers, or for `at`, about n's divisors up to 1,000.
 
 | Call | Steps | Example | Time | Memory |
 |-|-|-|-|-|

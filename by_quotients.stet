@@ -63,7 +63,7 @@ pub fn Function.sum_over_quotients<E>(
 
   if least < 1 { return Number(0) }
   @check_known(least)
-  if @constant.is_zero() { return Number(0) }
+  if @is_zero_up_to(least) { return Number(0) }
   scaled(runs.sum(@product, limits, least, weight), @constant)
 }
 
@@ -71,7 +71,7 @@ pub fn Function.sum_over_quotients<E>(
 pub type QuotientTotals {
   pub readonly n: Int,
   constant: Number,
-  // These are still to be multiplied by the constant. It's none if that's 0, or n is less than 1.
+  // These are still to be multiplied by the constant. It's none if they're all known to be 0.
   totals: Frozen<Totals>?,
 }
 
@@ -104,7 +104,7 @@ pub fn Function.totals_at_quotients(self, n: Int) -> QuotientTotals fails PastTa
   }
 
   @check_known(n)
-  if @constant.is_zero() {
+  if @is_zero_up_to(n) {
     return QuotientTotals { n, constant: @constant, totals: none }
   }
 

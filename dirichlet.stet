@@ -258,9 +258,10 @@ pub fn Function.convolution_power(self, exponent: Int) -> Function {
 }
 
 // A function that's 0 at 1 can be raised to any power, but its constant would outgrow memory. Long
-// before that every value is 0, so the constant may as well be. One of 0, 1 or -1 never grows.
+// before that every value is 0, so the constant may as well be. Then no answer needs the product,
+// whose factors' values would outgrow memory too.
 fn should_drop(constant: Number, product: Product, first: Number) -> Bool {
-  first.is_zero() and not constant.is_zero() and not constant.is_unit() and product.vanishes()
+  first.is_zero() and not constant.is_zero() and product.vanishes()
 }
 
 // Returns the function whose product with this one is `identity()`.
@@ -319,7 +320,7 @@ pub fn Function.at(self, n: Int) -> Number fails NotPositive | PastTable {
 
   if n < 1 { fail NotPositive { asked: n } }
   @check_known(n)
-  if @constant.is_zero() { return Number(0) }
+  if @constant.is_zero() or (@may_start_late() and @product.is_zero_at(n)) { return Number(0) }
   if n == 1 { @first } else { scaled(@product.at(n), @constant) }
 }
 
@@ -332,7 +333,7 @@ pub fn Function.values(self, count: Size) -> List<Number> fails PastTable {
   }
 
   @check_known(count)
-  if @constant.is_zero() { return List.filled(count, Number(0)) }
+  if count == 0 or @is_zero_up_to(count) { return List.filled(count, Number(0)) }
   listing.list(@product, count, @constant)
 }
 
@@ -351,9 +352,22 @@ pub fn Function.total(self, n: Int) -> Number fails PastTable {
   proof multiples.of_total(@product.first_values(n), @constant.value(), n)
   if n < 1 { return Number(0) }
   @check_known(n)
-  if @constant.is_zero() { return Number(0) }
+  if @is_zero_up_to(n) { return Number(0) }
   scaled(totals.total(@product, n), @constant)
 }
+
+// Whether the way that it was made shows that every value up to n is 0.
+fn Function.is_zero_up_to(self, n: Int) -> Bool {
+  proved require n >= 1
+  claim if @constant.is_zero() { result }
+  claim if result { multiples.is_zero_below(@first_values(n), n + 1, 0) }
+
+  @constant.is_zero() or (@may_start_late() and @product.is_zero_up_to(n))
+}
+
+// Whether it's worth looking for the zeros that the product begins with. One base by itself is just
+// asked for its answer.
+fn Function.may_start_late(self) -> Bool { @first.is_zero() and @product.lone_base() is none }
 
 // Multiplying a long answer by 1 would copy it.
 inline fn scaled(take answer: Number, constant: Number) -> Number {

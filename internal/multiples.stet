@@ -3,6 +3,7 @@
 import ./definitions {
   multiple_of, power_of, product_of, splits_up_to, terms_to, total_to, value_at,
 }
+import ./divisibility
 
 proof fn of_splits(f: [Int], a: Int, g: [Int], b: Int, n: Int, last: Int) {
   decreases last
@@ -59,37 +60,49 @@ pub proof fn power_is_one(constant: Int, times: Int) {
   if times > 0 { power_is_one(constant, times - 1) }
 }
 
-pub spec fn is_zero_below(f: [Int], start: Int) -> Bool {
-  every n in 1..start { value_at(f, n) == 0 }
+// Whether f is 0 at each divisor of `multiple` below `start`. With 0, that's each number.
+pub spec fn is_zero_below(f: [Int], start: Int, multiple: Int) -> Bool {
+  every n in 1..start { multiple % n != 0 or value_at(f, n) == 0 }
 }
 
-proof fn zero_splits(f: [Int], a: Int, g: [Int], b: Int, n: Int, last: Int) {
-  require a >= 1, b >= 1, is_zero_below(f, a), is_zero_below(g, b), 1 <= n < a * b
+proof fn zero_splits(f: [Int], a: Int, g: [Int], b: Int, multiple: Int, n: Int, last: Int) {
+  require a >= 1, b >= 1, is_zero_below(f, a, multiple), is_zero_below(g, b, multiple)
+  require 1 <= n < a * b, multiple >= 0, multiple % n == 0
   decreases last
   claim splits_up_to(f, g, n, last) == 0
 
   if last >= 1 {
-    zero_splits(f, a, g, b, n, last - 1)
+    zero_splits(f, a, g, b, multiple, n, last - 1)
     prove last < a or n / last < b
+    if n % last == 0 {
+      divisibility.divides_on(last, n, multiple)
+      divisibility.divides_on(n / last, n, multiple)
+    }
   }
 }
 
-pub proof fn zeros_of_product(f: [Int], a: Int, g: [Int], b: Int) {
-  require a >= 1, b >= 1, is_zero_below(f, a), is_zero_below(g, b)
-  claim is_zero_below(product_of(f, g), a * b)
+pub proof fn zeros_of_product(f: [Int], a: Int, g: [Int], b: Int, multiple: Int) {
+  require a >= 1,
+    b >= 1,
+    multiple >= 0,
+    is_zero_below(f, a, multiple),
+    is_zero_below(g, b, multiple)
+  claim is_zero_below(product_of(f, g), a * b, multiple)
 
-  prove every n in 1..a * b { value_at(product_of(f, g), n) == 0 } by {
-    zero_splits(f, a, g, b, n, n)
+  prove every n in 1..a * b {
+    if multiple % n == 0 { value_at(product_of(f, g), n) == 0 }
+  } by {
+    zero_splits(f, a, g, b, multiple, n, n)
   }
 }
 
-pub proof fn zeros_of_power(f: [Int], times: Int) {
-  require value_at(f, 1) == 0, times >= 0
+pub proof fn zeros_of_power(f: [Int], start: Int, times: Int, multiple: Int) {
+  require start >= 1, multiple >= 0, is_zero_below(f, start, multiple), times >= 0
   decreases times
-  claim is_zero_below(power_of(f, times), 2.power(times))
+  claim is_zero_below(power_of(f, times), start.power(times), multiple)
 
   if times > 0 {
-    zeros_of_power(f, times - 1)
-    zeros_of_product(power_of(f, times - 1), 2.power(times - 1), f, 2)
+    zeros_of_power(f, start, times - 1, multiple)
+    zeros_of_product(power_of(f, times - 1), start.power(times - 1), f, start, multiple)
   }
 }

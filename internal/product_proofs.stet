@@ -157,41 +157,3 @@ proof fn splits_by_sign(factors: [Factor], count: Int) {
     laws.identity_changes_nothing(identity_of(count))
   }
 }
-
-// How many copies there are of bases that are 0 at 1.
-spec fn zeros_in(factors: [Factor]) -> Int { factors.sum(factor => zeros_of(factor)) }
-
-spec fn zeros_of(factor: Factor) -> Int {
-  if factor.base.value(1) == 0 { max(factor.exponent.value(), 0) } else { 0 }
-}
-
-proof fn zeros_add_up(factors: [Factor], count: Int) {
-  decreases factors.size
-  claim zeros_in(factors) >= 0
-  claim is_zero_below(values_of(factors, count), 2.power(zeros_in(factors)))
-
-  if factors.last() is some(last) {
-    spec rest = factors[..factors.size - 1]
-    zeros_add_up(rest, count)
-    if zeros_of(last) > 0 {
-      multiples.zeros_of_power(last.base.first_values(count), zeros_of(last))
-    }
-
-    multiples.zeros_of_product(
-      values_of(rest, count),
-      2.power(zeros_in(rest)),
-      last.first_values(count),
-      2.power(zeros_of(last)),
-    )
-    power_of_sum(2, zeros_in(rest), zeros_of(last))
-  }
-}
-
-proof fn enough_zeros(factors: [Factor], count: Int) {
-  claim if zeros_in(factors) >= 63 and count <= Int.max_value() {
-    is_zero_below(values_of(factors, count), count + 1)
-  }
-
-  zeros_add_up(factors, count)
-  if zeros_in(factors) >= 63 { power_of_sum(2, 63, zeros_in(factors) - 63) }
-}

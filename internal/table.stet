@@ -19,12 +19,16 @@ pub type Table {
   total_shift: Int where 0 <= it <= 4,
   whole: Number,
   pub readonly tail: Tail,
+  // How many zeros it begins with, which is the largest Int if it has no other value.
+  pub readonly leading_zeros: Int,
 } where not values.cells.is_empty()
   claim @totals.cells.size == (@values.cells.size >> @total_shift) + 1
   claim every n in 0..@totals.cells.size {
     @totals.items()[n] == total_to(@values.items(), n << @total_shift)
   }
   claim @whole.value() == total_to(@values.items(), @values.cells.size)
+  claim @leading_zeros >= 0
+    and every i in 0..min(@leading_zeros, @values.cells.size) { @values.items()[i] == 0 }
 
 // The value at n of a table with these items. One that's unknown counts as 0.
 pub spec fn value_in(items: [Int], tail: Tail, n: Int) -> Int {
@@ -63,7 +67,8 @@ pub fn Table.new(take values: Column, tail: Tail) -> Table {
 
   totals.accumulate()
   whole = totals.at(size >> total_shift).add(values.sum(size >> total_shift << total_shift, size))
-  Table { values: Frozen.of(values), totals, total_shift, whole, tail }
+  leading_zeros = values.cells.find_where(cell => cell != 0) else Int.max_value()
+  Table { values: Frozen.of(values), totals, total_shift, whole, tail, leading_zeros }
 }
 
 // What each of the totals that are kept adds to the one before it.
