@@ -1,11 +1,5 @@
 # Notes
 
-## Open questions
-- Should 0 times a table be known past the table's end? You asked for "0 everywhere, whatever f was",
-  but rule 7 refuses a question past the end even after the table has canceled. Rule 7 is kept, as it
-  is for `convolution_power(0)`, so 0 times `[2, 1, 5]` is refused at 4. With `then: :zeros` it's 0
-  everywhere.
-
 ## Rules that must always hold
 1. Every value and total is exact, however large. Nothing wraps or rounds.
 2. A product's value at n is the sum over every way of splitting n into two factors, whatever
@@ -16,7 +10,7 @@
    never because the values look right.
 6. I get the same values singly as in bulk, and a running total is their sum.
 7. A value that my table doesn't give is never made up. A question past its end is refused unless I
-   asked for zeros or repeats, even after the table has canceled.
+   asked for zeros or repeats, even after the table has canceled or been multiplied by 0.
 8. A product never takes two rules for one, whether they're plain or for prime powers, and whatever
    arguments they hold. A right answer matters more than canceling.
 9. `f.convolution_power(k)` has the values of k copies of f convolved together.
