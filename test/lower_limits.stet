@@ -28,7 +28,43 @@ fn check(actual: Number, expected: Str) {
   if "{actual}" != expected { panic("the sum is {actual}, and should be {expected}") }
 }
 
+// Halves the smallest limit until it's near the other's root. Each sum is held against the quickest
+// of those with more terms, so a slow rise would count as well as a jump.
+fn check_halving(name: Str, f: Function) {
+  other = 1_000_000_000_000
+  var best = 1 << 29, best_time = timed_sum(f, best, other).0
+  for bits in reverse 22..29 {
+    (time, _) = timed_sum(f, 1 << bits, other)
+    if is_much_slower(time, best_time) { _ = check_no_slower(name, f, 1 << bits, best, other) }
+    if time < best_time { (best, best_time) = (1 << bits, time) }
+  }
+}
+
+fn last_digit(n: Int) -> Number { Number(n % 10) }
+
+// There's one for each kind of base by itself, and products that are sieved or listed, dense or
+// not. A prime-power rule's totals this far take too long.
+fn check_every_kind() {
+  (ones, squares) = (dirichlet.one(), dirichlet.squares())
+  short = dirichlet.from_table([1, -2], then: :zeros)
+  turns = dirichlet.from_table([1, 0, -1, 0], then: :repeats)
+  check_halving("cubes", dirichlet.power(3))
+  check_halving("the squares", squares)
+  check_halving("the identity", dirichlet.identity())
+  check_halving("alternating signs", dirichlet.exponential(-1))
+  check_halving("a table", turns)
+  check_halving("a rule", dirichlet.from_rule(last_digit))
+  check_halving("the Möbius function", dirichlet.mobius())
+  check_halving("the count of divisors", dirichlet.divisor_count())
+  check_halving("the count of square divisors", squares.convolve(ones))
+  check_halving("a short table times ones", short.convolve(ones))
+  check_halving("a short table's power", short.convolution_power(7))
+  check_halving("a repeating table times ones", turns.convolve(ones))
+}
+
 fn main() {
+  check_every_kind()
+
   billion = 1_000_000_000
   (ones, numbers) = (dirichlet.one(), dirichlet.power(1))
   check(
