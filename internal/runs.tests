@@ -91,3 +91,18 @@ test "totals are only chosen where they can be cut off" {
     }
   }
 }
+
+test "a product's long values aren't all held while its runs are far fewer than its terms" (
+  ratio: Int,
+  copies: u8,
+  size: u32,
+  other: Int,
+) {
+  if -1 <= ratio <= 1 { return }
+  least = 100_000 + Int(size) / 2
+  limit = least + other.floor_mod(least * least / 8)
+  for partner in examples(5) {
+    product = Product.of(:exponential(ratio)).convolution_power(2 + Int(copies)).convolve(partner)
+    expect not is_better_to_scan(product, [limit, least], least)
+  }
+}

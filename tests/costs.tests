@@ -209,3 +209,40 @@ test "so it does for a function that's 0 everywhere" {
   power = with_partner(zero, :table).convolution_power(each(1, 2, Int.max_value()))
   expect_zeros_at_once(power, Int.max_value())
 }
+
+// Values of 32 to 63 more bits each take as much room by the thousand as those of 2^n do by the
+// million.
+fn large_ratio(bits: u32, is_negative: Bool) -> Int {
+  if is_negative { Int.min_value() + bits } else { (1 << 32) + bits }
+}
+
+test "a sum of an exponential by itself holds just a few of its values" (
+  bits: u32,
+  is_negative: Bool,
+  constant: i8,
+  others: [Size?; 2],
+) {
+  set_time_limit(120s)
+
+  // All the values take at least 4 MB.
+  least = 1500
+  f = dirichlet.exponential(large_ratio(bits, is_negative)).times(Number(constant))
+  limits = [least, 1 << 16].list() + others.filter_map(other => other).map(other => least + other)
+  expect within_megabytes(1, () => f.sum_over_quotients(limits, area_and_one)) succeeds
+}
+
+test "a sum of a product with an exponential needs memory for its runs, and not for its terms" (
+  bits: u32,
+  is_negative: Bool,
+  partners: [Partner; 2],
+  spread: u8,
+) {
+  set_time_limit(120s)
+
+  // All the values take at least 32 MB, and there are at most 600 runs.
+  least = 4000
+  var f = dirichlet.exponential(large_ratio(bits, is_negative))
+  for partner in partners { f = with_partner(f, partner) }
+  limits = [least, least + 250 * Int(spread)]
+  expect within_megabytes(12, () => f.sum_over_quotients(limits, area_and_one)) succeeds
+}
