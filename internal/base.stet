@@ -195,6 +195,12 @@ pub fn Base.zeros_among(self, multiple: Int, reach: Int) -> Int {
   }
 }
 
+// Returns how many bits longer each value is than the one before. Only an exponential's keep
+// growing like that.
+pub fn Base.growth(self) -> F64 {
+  if self is :exponential(ratio) and ratio != 0 { F64(ratio).abs().log2() } else { 0.0 }
+}
+
 // Whether the totals up to n are best found by a formula, and not by a pass over all the values.
 pub fn Base.has_total_formula(self, n: Int) -> Bool {
   match self {

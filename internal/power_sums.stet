@@ -120,6 +120,20 @@ proof fn closed_form(ratio: Int, n: Int) {
   if n >= 1 { closed_form(ratio, n - 1) }
 }
 
+// The powers after `done` are the first of them times 1, the ratio, its square and so on.
+pub proof fn later_powers(ratio: Int, done: Int, more: Int) {
+  spec sum = powers_to(ratio, done + 1 + more) - powers_to(ratio, done)
+
+  require done >= 0, more >= 0
+  decreases more
+
+  claim sum == ratio.power(done + 1) * (powers_to(ratio, more) + 1)
+  claim ratio.power(done + more + 2) == ratio.power(done + 1) + sum * (ratio - 1)
+
+  if more >= 1 { later_powers(ratio, done, more - 1) }
+  power_of_sum(ratio, done + 1, more)
+}
+
 // Returns `ratio + ratio^2 + … + ratio^n`.
 pub fn geometric(ratio: Number, n: Int) -> Number {
   require n >= 0

@@ -3,11 +3,14 @@
 
 part runs_proofs
 
+import ./base
 import ./definitions { Values, terms_to, total_to, value_at }
+import ./geometric { Geometric }
 import ./laws
 import ./listing
 import ./number { Number, SumOfProducts }
 import ./operand { Totals }
+import ./power_sums
 import ./product { Product }
 import ./regions
 import ./rows
@@ -44,17 +47,33 @@ pub fn sum<E>(
     }
   }
 
-  source = if is_better_to_scan(product, limits, least) {
-    RunSums.scanned(Scan.new(product, least))
-  } else {
-    RunSums.from_totals(Differences.new(product, limits, least))
-  }
-
-  sum_of_runs(source, limits, least, weight)
+  sum_of_runs(RunSums.new(product, limits, least), limits, least, weight)
 }
 
 // Gives the sum of the values in each run, one after another.
-type RunSums = scanned(Scan) | from_totals(Differences)
+type RunSums = scanned(Scan) | from_totals(Differences) | geometric(Geometric)
+
+fn RunSums.new(product: Product, limits: [Int], least: Int) -> RunSums {
+  proved require is_least(least, limits)
+  claim if is_proved_for(product) { result.is_at(product.first_values(least), 0, least) }
+
+  if product.lone_base() is some(lone) {
+    proof base.sums_are_totals(lone, least)
+    if lone is :exponential(ratio) and lone.growth() > 0.0 {
+      prove every x in 0..least + 1 { power_sums.powers_to(ratio, x) == lone.sum_to(x) } by {
+        base.closed_form(lone, x)
+      }
+
+      return :geometric(Geometric.new(ratio))
+    }
+  }
+
+  if is_better_to_scan(product, limits, least) {
+    :scanned(Scan.new(product, least))
+  } else {
+    :from_totals(Differences.new(product, limits, least))
+  }
+}
 
 // Whether it has f's values up to `least`, and has given those up to `done`.
 spec fn RunSums.is_at(self, f: [Int], done: Int, least: Int) -> Bool {
@@ -62,6 +81,8 @@ spec fn RunSums.is_at(self, f: [Int], done: Int, least: Int) -> Bool {
     :scanned(scan) => scan.is_of(f) and scan.done == done
     :from_totals(differences) =>
       are_kept(differences.kept, f, least) and differences.before.value() == total_to(f, done)
+    :geometric(geometric) => geometric.done == done
+      and every x in 0..least + 1 { power_sums.powers_to(geometric.ratio, x) == total_to(f, x) }
   }
 }
 
@@ -84,6 +105,7 @@ inline fn RunSums.sum_to(edit self, end: Int, limit: Int) -> Number {
   match edit self {
     :scanned(scan) => scan.sum_to(end)
     :from_totals(differences) => differences.sum_to(end, limit)
+    :geometric(geometric) => geometric.sum_to(end)
   }
 }
 
