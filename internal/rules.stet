@@ -37,7 +37,7 @@ pub fn Summed.total(self, end: Int) -> Number {
 }
 
 // Returns the totals up to each of `limits`, which are smallest first.
-fn in_one_pass(rule: pure fn(Int) -> Number, limits: [Int]) -> List<Number> {
+pub fn in_one_pass(rule: pure fn(Int) -> Number, limits: [Int]) -> List<Number> {
   totals_at(limits, least_share, cuts => {
     List.filled_by(cuts.size - 1, i => {
       var sum = Tally {}

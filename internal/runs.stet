@@ -4,6 +4,7 @@
 part runs_proofs
 
 import ./base
+import ./batches { Batches }
 import ./definitions { Values, terms_to, total_to, value_at }
 import ./geometric { Geometric }
 import ./laws
@@ -51,7 +52,7 @@ pub fn sum<E>(
 }
 
 // Gives the sum of the values in each run, one after another.
-type RunSums = scanned(Scan) | from_totals(Differences) | geometric(Geometric)
+type RunSums = scanned(Scan) | from_totals(Differences) | batched(Batches) | geometric(Geometric)
 
 fn RunSums.new(product: Product, limits: [Int], least: Int) -> RunSums {
   proved require is_least(least, limits)
@@ -65,6 +66,13 @@ fn RunSums.new(product: Product, limits: [Int], least: Int) -> RunSums {
       }
 
       return :geometric(Geometric.new(ratio))
+    }
+
+    // A prime-power rule's values have to be sieved. For the other bases, a run in a batch takes as
+    // long as several values in a scan, so that's only quicker if the runs are short.
+    if lone is not :prime_powers(_) {
+      if F64(least) <= 8.0 * root_of(limits) { return :scanned(Scan.new(product, least)) }
+      return :batched(Batches.new(lone, limits, least))
     }
   }
 
@@ -81,6 +89,10 @@ spec fn RunSums.is_at(self, f: [Int], done: Int, least: Int) -> Bool {
     :scanned(scan) => scan.is_of(f) and scan.done == done
     :from_totals(differences) =>
       are_kept(differences.kept, f, least) and differences.before.value() == total_to(f, done)
+    :batched(batches) => 0 <= done <= least
+      and batches.done() == done
+      and batches.base.has_plain_total()
+      and every x in 0..least + 1 { batches.base.sum_to(x) == total_to(f, x) }
     :geometric(geometric) => geometric.done == done
       and every x in 0..least + 1 { power_sums.powers_to(geometric.ratio, x) == total_to(f, x) }
   }
@@ -105,6 +117,7 @@ inline fn RunSums.sum_to(edit self, end: Int, limit: Int) -> Number {
   match edit self {
     :scanned(scan) => scan.sum_to(end)
     :from_totals(differences) => differences.sum_to(end, limit)
+    :batched(batches) => batches.sum_to(end)
     :geometric(geometric) => geometric.sum_to(end)
   }
 }
@@ -242,6 +255,14 @@ fn first_within(limit: Int, least: Int) -> Int {
   claim result == limit / (least + 1) + 1
 
   if limit <= least { 1 } else { limit / (least + 1) + 1 }
+}
+
+// Returns the root of the sum of the different limits. About that far, each term is a run of its
+// own, and there are about as many runs again after it.
+fn root_of(limits: [Int]) -> F64 {
+  var sum = 0.0
+  for limit in Set.of(limits) { sum += F64(limit) }
+  sum.sqrt()
 }
 
 // Whether to go through the values up to `least`, and not to find each different limit's totals.

@@ -1,0 +1,47 @@
+import ./bulk
+import ./listing
+import ./product { Product }
+import ./table { Table }
+
+// It may only be asked about numbers up to `least`.
+fn short_rule(n: Int, least: Int) -> Number {
+  if n > least { panic("{n} is past {least}") }
+  Number(n * n % 13).mul(Number(Int.max_value()))
+}
+
+fn bases(least: Size) -> List<Base> {
+  values = Column.filled_by(least, i => Number(i * i % 7 - 1))
+  [
+    :power(0),
+    :power(3),
+    :power(17),
+    :power(60),
+    :squares,
+    :exponential(-1),
+    :table(Frozen.of(Table.new(values, :unknown))),
+    :rule(Frozen.of(short_rule(_, least))),
+  ]
+}
+
+test "each run's sum is that of its values, within a batch and across several" (
+  size: u8,
+  others: [u16?; 3],
+  batch: u8,
+) {
+  least = 1 + 2 * Int(size)
+  limits = others.filter_map(other => other).map(other => least + other) + [least].list()
+  ends = List.filled_by(least, i => i + 1).filter(d => limits.any(n => n / d != n / (d + 1)))
+  for base in bases(least) {
+    totals = bulk.running_totals(listing.list(Product.of(base), least))
+    var batches = Batches.new(base, limits, least, batch_size: 1 + Int(batch)), done = 0
+    for end in ends {
+      expect batches.sum_to(end) == totals[end].sub(totals[done])
+      done = end
+    }
+  }
+}
+
+test "a run may end at the largest Int" {
+  most = Int.max_value()
+  expect next_ends([most], most / 3, most, 5) == [most / 3, most / 2, most]
+}
