@@ -93,13 +93,16 @@ pub fn Product.of(take base: Base) -> Product {
 
 pub fn Product.of_factor(take factor: Factor) -> Product { Product { factors: [factor] } }
 
-// Returns the base, if the product is just one copy of one.
+const identity: Base = :identity
+
+// Returns the base, if the product is just one copy of one. With no factors, that's the identity.
 pub fn Product.lone_base(self) -> read Base? {
   claim if result is some(base) {
     (@is_defined() == (base is not :rough))
       and every count: Int { @first_values(count) == base.first_values(count) }
   }
 
+  if @factors.is_empty() { return identity }
   [factor] = @factors else return none
   if factor.exponent != Number(1) { return none }
   prove every count: Int { @first_values(count) == factor.base.first_values(count) } by {

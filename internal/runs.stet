@@ -6,6 +6,7 @@ part runs_proofs
 import ./base
 import ./batches { Batches }
 import ./definitions { Values, terms_to, total_to, value_at }
+import ./estimates { Cost }
 import ./geometric { Geometric }
 import ./laws
 import ./listing
@@ -266,37 +267,14 @@ fn root_of(limits: [Int]) -> F64 {
 }
 
 // Whether to go through the values up to `least`, and not to find each different limit's totals.
-// A step is about as long as it takes to list a value and add its term. The figures were measured
-// on four cores.
 fn is_better_to_scan(product: Product, limits: [Int], least: Int) -> Bool {
-  var steps = 0.0
-  for limit in Set.of(limits) { steps += steps_for_totals(product, limit, least) }
+  // Most terms are runs of their own here. Totals can only be cut off well above a limit's root.
+  if F64(least) <= 2.0 * root_of(limits) { return true }
 
-  // A scan has to hold all the values of what it can't sieve. Once those take a gigabyte, it's
-  // worth two or three times as long to do without them.
-  (_, unsieved) = product.split_off_multiplicative()
-  is_large = least > 1 << 26 and not unsieved.factors.is_empty()
-  allowance = if is_large { 12.0 + 2.0 * convolutions(unsieved) } else { 1.0 }
-  steps > allowance * F64(least)
-}
-
-// The steps for each number up to the root are more than the allowance above. So totals are only
-// chosen if every limit's root is below half of `least`, and they can be cut off there.
-fn steps_for_totals(product: Product, limit: Int, least: Int) -> F64 {
-  n = F64(limit)
-  var steps = max(convolutions(product), 1.0) * (n.cbrt().powi(2) + 32.0 * n.sqrt())
-  for factor in product.factors {
-    match factor.base {
-      :power(exponent) => steps += 64.0 * F64(exponent)
-      :prime_powers(_) => steps += n.pow(0.75) + F64(least) / 64.0
-      else => {}
-    }
+  var of_totals = Cost {}
+  for limit in Set.of(limits) {
+    of_totals = of_totals.add(estimates.of_totals(product, limit, least))
   }
 
-  steps
-}
-
-// Returns about how many convolutions it takes to multiply a product out by squaring.
-fn convolutions(product: Product) -> F64 {
-  F64(product.factors.sum(factor => 2 * factor.exponent.to_integer().magnitude.bit_length() - 1))
+  estimates.of_scan(product, least).is_below(of_totals)
 }

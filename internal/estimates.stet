@@ -1,0 +1,79 @@
+// Estimates what a product's sum over quotients costs in each of its two ways. A sum gets slower
+// with fewer terms by just as much as these are wrong, so they count only work that's really done.
+// The figures were measured on four cores, around where the two ways take equally long.
+
+import ./base { Base }
+import ./product { Factor, Product }
+
+// A step is about as long as it takes to sieve a value and add it up.
+pub data Cost { steps: F64 = 0.0, bytes: F64 = 0.0 }
+
+pub fn Cost.add(self, other: Cost) -> Cost {
+  Cost { steps: @steps + other.steps, bytes: @bytes + other.bytes }
+}
+
+pub fn Cost.is_below(self, other: Cost) -> Bool { @steps_beside(other) < other.steps_beside(self) }
+
+// Once memory comes to a gigabyte, it's worth twice as long to do with less than half as much.
+fn Cost.steps_beside(self, other: Cost) -> F64 {
+  if @bytes > max(1e9, 2.0 * other.bytes) { 2.0 * @steps } else { @steps }
+}
+
+// Returns the cost of going through the values up to `least`.
+pub fn of_scan(product: Product, least: Int) -> Cost {
+  var steps = 1.0, bytes = 0.0
+  if product.factors.any(factor => factor.base is :prime_powers(_)) { steps += 1.0 }
+
+  // It has to hold all the values of what it can't sieve.
+  (sieved, others) = product.split_off_multiplicative()
+  if not others.factors.is_empty() {
+    steps += 1.0 + F64(convolutions(others.factors) + min(sieved.factors.size, 1)) / 2.0
+    bytes = 16.0
+  }
+
+  // Each of an exponential's values is found by squaring.
+  steps += 6.0 * F64(others.factors.count(factor => factor.base is :exponential(_)))
+  Cost { steps: steps * F64(least), bytes: bytes * F64(least) }
+}
+
+// Returns the cost of finding the totals at one limit's quotients, as far as `least`.
+pub fn of_totals(product: Product, limit: Int, least: Int) -> Cost {
+  (n, root) = (F64(limit), F64(limit).sqrt())
+
+  // A convolution only takes `n^(2/3)` steps if neither side is sparse.
+  dense = product.factors.filter(factor => not is_sparse(factor.base, limit))
+  var steps = F64(convolutions(dense)) * n.cbrt().powi(2) / 3.0
+    + 8.0 * F64(convolutions(product.factors) + 1) * root
+
+  // A high convolution power's totals outgrow an Int.
+  bits = product.factors.map(factor => factor.exponent.to_integer().magnitude.bit_length())
+  steps *= max(F64(bits.max() else 0) / 5.0, 1.0)
+
+  for factor in product.factors {
+    match factor.base {
+      :power(exponent) => steps += 64.0 * F64(exponent)
+      :prime_powers(_) => steps += n.pow(0.75) + F64(least) / 64.0
+      :rule(_) => steps += 16.0 * root
+      else => {}
+    }
+  }
+
+  Cost { steps, bytes: 128.0 * root }
+}
+
+// Whether it's sure to be 0 as often as the squares are, up to the root of the limit.
+fn is_sparse(base: Base, limit: Int) -> Bool {
+  match base {
+    :squares => true
+    :table(table) => table.tail is :zeros and table.size() <= limit.isqrt().isqrt()
+    else => false
+  }
+}
+
+// Returns about how many convolutions it takes to multiply the factors out by squaring. A division
+// counts as one more.
+fn convolutions(factors: [Factor]) -> Int {
+  exponents = factors.map(factor => factor.exponent.to_integer())
+  products = exponents.sum(each => each.magnitude.bit_length() + each.magnitude.count_ones() - 1)
+  max(products - 1, 0) + Int(exponents.any(each => each.negative))
+}
