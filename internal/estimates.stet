@@ -33,7 +33,8 @@ pub fn of_scan(product: Product, least: Int) -> Cost {
 
   // Each of an exponential's values is found by squaring.
   steps += 6.0 * F64(others.factors.count(factor => factor.base is :exponential(_)))
-  Cost { steps: steps * F64(least), bytes: bytes * F64(least) }
+  n = F64(least)
+  Cost { steps: steps * n, bytes: bytes * n }.add(of_long_numbers(product, n * n / 2.0))
 }
 
 // Returns the cost of finding the totals at one limit's quotients, as far as `least`.
@@ -58,7 +59,17 @@ pub fn of_totals(product: Product, limit: Int, least: Int) -> Cost {
     }
   }
 
-  Cost { steps, bytes: 128.0 * root }
+  // Where the ways meet, a limit is a quarter of `least²`, and its long totals cost a little less
+  // than the scan's long values. Further down they cost far less.
+  Cost { steps, bytes: 128.0 * root }.add(of_long_numbers(product, 1.6 * n))
+}
+
+// With an exponential in a product, its value or total at x has about x times `growth` bits.
+// Returns the cost of those at some numbers that add up to `sum`.
+fn of_long_numbers(product: Product, sum: F64) -> Cost {
+  var growth = 0.0
+  for factor in product.factors { growth = max(growth, factor.base.growth()) }
+  Cost { steps: growth * sum / 8.0, bytes: growth * sum / 4.0 }
 }
 
 // Whether it's sure to be 0 as often as the squares are, up to the root of the limit.
