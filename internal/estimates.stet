@@ -41,10 +41,13 @@ pub fn of_scan(product: Product, least: Int) -> Cost {
 pub fn of_totals(product: Product, limit: Int, least: Int) -> Cost {
   (n, root) = (F64(limit), F64(limit).sqrt())
 
-  // A convolution only takes `n^(2/3)` steps if neither side is sparse.
+  // Each convolution makes lists as long as the root, and a division makes twice as many.
+  divides = product.factors.any(factor => factor.exponent.to_integer().negative)
+  var steps = 10.0 * F64(convolutions(product.factors) + Int(divides) + 1) * (root + 50.0)
+
+  // It only takes `n^(2/3)` steps if neither side is sparse.
   dense = product.factors.filter(factor => not is_sparse(factor.base, limit))
-  var steps = F64(convolutions(dense)) * n.cbrt().powi(2) / 3.0
-    + 8.0 * F64(convolutions(product.factors) + 1) * root
+  steps += F64(convolutions(dense)) * n.cbrt().powi(2) / 3.0
 
   // A high convolution power's totals outgrow an Int.
   bits = product.factors.map(factor => factor.exponent.to_integer().magnitude.bit_length())
