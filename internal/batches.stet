@@ -103,13 +103,22 @@ fn next_ends(limits: [Int], done: Int, stop: Int, count: Size) -> List<Int> {
 
   least = limits.min() else panic("there's a limit")
 
-  // Each limit's last d with the quotient that it has now.
+  // Up to a limit's root, each d ends a run. After it, each quotient does, from the largest down.
+  // Counting those is much quicker than dividing by each end to find the next.
+  roots = limits.map(limit => limit.isqrt())
+  var quotients = limits.map(limit => limit / (max(done, limit.isqrt()) + 1))
   var lasts = List.filled(limits.size, done)
   var ends: List<Int> = [done], end = done
   while end < min(stop, least) and ends.size <= count {
     var next = least
     for i, limit in limits {
-      if lasts[i] == end { lasts[i] = limit / (limit / (end + 1)) }
+      if end < roots[i] {
+        lasts[i] = end + 1
+      } else if lasts[i] == end {
+        lasts[i] = limit / quotients[i]
+        quotients[i] -= 1
+      }
+
       next = min(next, lasts[i])
     }
 
