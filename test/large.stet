@@ -115,6 +115,13 @@ fn check_quotients() {
       check("a sum over quotients", f.sum_over_quotients([other, least], area), "{sum(terms)}")
     }
   }
+
+  // One base by itself takes three batches of runs here.
+  for f in [dirichlet.from_rule(last_digit), dirichlet.power(17), dirichlet.exponential(-1)] {
+    (values, other) = (f.values(least), 100_000_000_000)
+    terms = List.filled_by(least, i => values[i].mul(area([other / (i + 1), least / (i + 1)])))
+    check("a sum in batches", f.sum_over_quotients([other, least], area), "{sum(terms)}")
+  }
 }
 
 // A constant that got in the way of a shortcut would make these take far too long, or too much
