@@ -1,6 +1,9 @@
-// Checks that lowering a sum's smallest limit never makes it much slower.
+// Checks at full size that lowering a sum's smallest limit never makes it much slower, and that
+// sums of exponentials stay within their memory.
 
+import big { Integer }
 import dirichlet { Function, Number }
+import tasks
 
 fn area_and_one(sides: [Int]) -> Number { Number(sides[0]).mul(Number(sides[1])).add(Number(1)) }
 
@@ -30,8 +33,7 @@ fn check(actual: Number, expected: Str) {
 
 // Halves the smallest limit until it's near the other's root. Each sum is held against the quickest
 // of those with more terms, so a slow rise would count as well as a jump.
-fn check_halving(name: Str, f: Function) {
-  other = 1_000_000_000_000
+fn check_halving(name: Str, f: Function, other: Int = 1_000_000_000_000) {
   var best = 1 << 29, best_time = timed_sum(f, best, other).0
   for bits in reverse 22..29 {
     (time, _) = timed_sum(f, 1 << bits, other)
@@ -42,8 +44,10 @@ fn check_halving(name: Str, f: Function) {
 
 fn last_digit(n: Int) -> Number { Number(n % 10) }
 
+fn two(_prime: Int, _exponent: Int) -> Number { Number(2) }
+
 // There's one for each kind of base by itself, and products that are sieved or listed, dense or
-// not. A prime-power rule's totals this far take too long.
+// not.
 fn check_every_kind() {
   (ones, squares) = (dirichlet.one(), dirichlet.squares())
   short = dirichlet.from_table([1, -2], then: :zeros)
@@ -54,6 +58,7 @@ fn check_every_kind() {
   check_halving("alternating signs", dirichlet.exponential(-1))
   check_halving("a table", turns)
   check_halving("a rule", dirichlet.from_rule(last_digit))
+  check_halving("a prime-power rule", dirichlet.from_prime_powers(two), other: 10_000_000_000)
   check_halving("the Möbius function", dirichlet.mobius())
   check_halving("the count of divisors", dirichlet.divisor_count())
   check_halving("the count of square divisors", squares.convolve(ones))
@@ -62,9 +67,8 @@ fn check_every_kind() {
   check_halving("a repeating table times ones", turns.convolve(ones))
 }
 
-fn main() {
-  check_every_kind()
-
+// Adding up remainders has this shape.
+fn check_far_limits() {
   billion = 1_000_000_000
   (ones, numbers) = (dirichlet.one(), dirichlet.power(1))
   check(
@@ -75,4 +79,38 @@ fn main() {
     check_no_slower("n", numbers, 25 * billion, 30 * billion, 4_000_000 * billion),
     "2409657354219863809717220048",
   )
+}
+
+// The remainder is modulo 2^61 - 1.
+fn check_within(f: Function, limits: [Int], megabytes: Int, remainder: Int) {
+  sum = tasks.isolated(
+    limits: tasks.Limits { memory: megabytes << 20 },
+    () => f.sum_over_quotients(limits, area_and_one),
+  )
+
+  // Work that has a limit stays on one core.
+  if f.sum_over_quotients(limits, area_and_one) != sum { panic("the sum differs on several cores") }
+
+  division =
+    sum.to_integer().div_rem_floor(Integer.from_int((1 << 61) - 1)) else panic("it's not 0")
+  if division.remainder != Integer.from_int(remainder) {
+    panic("the remainder is {division.remainder}, and should be {remainder}")
+  }
+}
+
+// An exponential's values grow very long.
+fn check_exponentials() {
+  words = dirichlet.exponential(2)
+  check_within(words, [300_000, 40_000_000], 50, 1_706_087_524_969_265_445)
+  check_within(words, [1_000_000, 300_000_000], 50, 1_511_838_243_098_917_618)
+  check_within(words, [100_000, 1_000_000_000_000_000_000], 50, 480_436_067_329_960_259)
+
+  never_repeating = words.convolve(dirichlet.mobius())
+  check_within(never_repeating, [1_000_000, 100_000_000], 400, 1_537_684_632_368_854_228)
+}
+
+fn main() {
+  check_exponentials()
+  check_every_kind()
+  check_far_limits()
 }
