@@ -74,6 +74,8 @@ proof fn zero_splits(f: [Int], a: Int, g: [Int], b: Int, multiple: Int, n: Int, 
   if last >= 1 {
     zero_splits(f, a, g, b, multiple, n, last - 1)
     prove last < a or n / last < b
+
+    // Both factors of a split divide n, and so the multiple.
     if n % last == 0 {
       divisibility.divides_on(last, n, multiple)
       divisibility.divides_on(n / last, n, multiple)

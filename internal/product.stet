@@ -332,6 +332,8 @@ fn Product.starts_after(self, n: Int, multiple: Int, reach: Int) -> Bool {
   for at, factor in @factors {
     invariant start.value() >= 1 and is_past == (start.value() > n)
     invariant if @is_multiplicative() { start.value() == 1 }
+
+    // The factors so far have a product that's 0 below `start`.
     invariant every count: Int {
       if @is_defined() {
         is_zero_below(values_of(@factors[..at], count), start.value(), multiple)
@@ -380,13 +382,11 @@ fn Factor.start(self, n: Int, multiple: Int, reach: Int) -> Number {
   root = (1 << n.bit_width().ceil_div(max(copies, 2))) - 1
   zeros = @base.zeros_among(multiple, min(root, reach))
   if zeros == 0 { return Number(1) }
-  prove if @is_defined() { copies <= @exponent.value() }
   prove every count: Int {
     if @is_defined() {
       is_zero_below(@first_values(count), (zeros + 1).power(copies), multiple)
     }
   } by {
-    prove is_zero_below(@base.first_values(count), zeros + 1, multiple)
     multiples.zeros_of_power(@base.first_values(count), zeros + 1, @exponent.value(), multiple)
     power_grows_with_exponent(zeros + 1, copies, @exponent.value())
   }
