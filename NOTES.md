@@ -28,11 +28,12 @@
 - Any function that's 0 at 1 can be raised to any power, though the power of its constant, or of one
   of its parts' first values, wouldn't fit.
 - `from_rule` calls its rule at 1 straight away. A rule may be called more than once for a number,
-  in any order, and on several cores at once.
+  in any order, and on several cores at once. `at` only asks it about n's divisors.
 - A prime-power rule is only called with a prime and an exponent of at least 1.
 - Functions can't be compared with `==`, since different recipes can have the same values.
 - A sum over quotients only calls its weight with quotients that some d in the sum gives, and so never
   if a limit is below 1. It skips a run over which f adds up to 0, so a weight that would fail or
   panic there goes unnoticed.
 - A sum asks a rule about nothing past its smallest limit, and never takes more than a few times as
-  long as listing the values that far and adding the terms. That comes before saving memory.
+  long as listing the values that far and adding the terms. Lowering the smallest limit never makes
+  it much slower. Both come before saving memory, but it may take twice as long to save a gigabyte.

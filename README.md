@@ -80,7 +80,7 @@ The first two fail with `PastTable` if the smallest limit, or n, is past the end
 The weight is a function or a closure, which gets a `[Int]` with one quotient for each limit, in their order, and returns a Number. It's called on your own core, at most once for each run of d over which no quotient changes. If it fails, so does the sum.
 
 ## Time and memory
-There's no limit but the machine's, so a call that needs more memory than there is stops the program. Long calls of `values` and `total` use every core, and `STET_CORES=1` keeps them to one. These were measured on four cores with AVX-512. Values that outgrow an Int take longer, and a total with `power(k)` in it first takes up to k² steps to make a formula. `convolution_power(k)` raises `f.first` to the power k straight away, so a huge k only fits if that's 0, 1 or -1. If f's first value that isn't 0 is at s, its k-th power is 0 below s^k, and every question that stops short of there is answered at once. To find s, a rule in f is asked about its first few numbers, or for `at`, about n's divisors up to 1,000.
+There's no limit but the machine's, so a call that needs more memory than there is stops the program. Long calls of `values` and `total` use every core, and `STET_CORES=1` keeps them to one. These were measured on four cores with AVX-512. Values that outgrow an Int take longer, and a total with `power(k)` in it first takes up to k² steps to make a formula. `convolution_power(k)` raises `f.first` to the power k straight away, so a huge k only fits if that's 0, 1 or -1.
 
 | Call | Steps | Example | Time | Memory |
 |-|-|-|-|-|
@@ -101,10 +101,18 @@ There's no limit but the machine's, so a call that needs more memory than there 
 | | | μ for 10^14 | 14 s | 1.5 GB |
 | `sum_over_quotients` | That for each different limit | The rectangle above | 0.2 s | 50 MB |
 | The same, beside a far larger limit | As `values` up to the smallest limit | μ, with 10^8 and the largest Int | 1.6 s | 40 MB |
+| The same, of one table, power, plain rule or `squares()` | Its runs, which are about 2√n for each limit n. A rule adds one pass | All ones, with 2 × 10^9 and 10^14 | 0.6 s | 10 MB |
+| The same, of one exponential | Its runs × the length of a value | 2^n, with 10^6 and 3 × 10^8 | 0.2 s | 3 MB |
+| | | 2^n, with 10^5 and 10^18 | 0.3 s | 2 MB |
+| The same, of a product with an exponential | A little more than its larger limits | 2^n convolved with μ, with 10^6 and 10^8 | 1.3 s | 230 MB |
 
 A multiple takes f's steps and memory, and then multiplies each answer once. So do products and powers of multiples. The circle above takes 4 ms. With a constant of 0, single values, totals, kept totals and sums come at once.
 
-A sum chooses between its two ways by a rough count of their steps. The second holds all the values, as `values` does, if f is a product or an inverse that has a table, an exponential or a plain rule in it.
+If f's first value that isn't 0 is at s, its k-th power is 0 below s^k. From k = 2 up, every question that stops short of there is answered at once, however f was made. To find s, a rule in f is asked about its first numbers, but `at` only asks it about n's divisors up to 1,000.
+
+A product's sum either finds each limit's totals, or goes through the values up to the smallest limit. It takes the quicker way by a rough count of their steps, so lowering the smallest limit shouldn't make it more than about three times as slow. The count takes a rule to be quick, so with a slow prime-power rule that can be several times more. Totals take about 100 bytes times each limit's root. Going through the values holds them all, as `values` does, if f is a product or an inverse that has a table, an exponential or a plain rule in it.
+
+An exponential's values get long. k^n has n log₂|k| bits, so the values of 2^n up to m take m²/16 bytes, which is 600 MB at 10^5 and 60 GB at 10^6. A sum of an exponential by itself only holds a few of them. A product with one in it holds them all, about three times over, once the different limits add up to a quarter of the smallest one's square, where most terms are runs of their own. Short of that it holds totals, which for 2^n take about 1 to 3 bytes times the sum of the limits. It only holds the values sooner while they're short enough that the product's other parts cost more.
 
 bench/main.stet times a batch of such questions. Build it with `stet build bench/main.stet -o tmp/bench`.
 
@@ -138,6 +146,7 @@ The definitions are in internal/definitions.stet and `Base.value`. Your own clai
 - For every f, a multiple's single values, totals and kept totals are exactly c times the ones that f gives.
 - Its lists of values and its sums over quotients are proved right wherever f's are, and are otherwise only tested.
 - With a constant of 0, every kind of answer is 0, whatever f is. That it comes at once is only tested.
+- Where a product is found to begin with zeros, so that a question needn't be worked out, those values really are 0. That it's found for every power is only tested.
 
 **Quotients**
 - Kept totals list exactly the quotients of n, in rising order, and refuse exactly the other numbers from 1 up. Making them fails exactly when n is past a table.
@@ -159,7 +168,7 @@ The definitions are in internal/definitions.stet and `Base.value`. Your own clai
 - **How a sum calls its weight,** that it fails when a call of the weight does, and that it asks a rule about nothing past its smallest limit.
 - **How a Number prints,** and that `exact_div` gives a quotient whenever there's a whole one.
 
-Generated products, multiples and inverses of every kind of function are compared with a plain model up to 72. The single values, lists, totals, kept totals and sums over quotients of such products and inverses are compared with each other up to about 10,000. Large totals are compared with published values, and with the answers from before the package was tuned. slow/importer_by_quotients.sh, which `stet test --scripts` leaves out, checks that an importer can rely on the claims about quotients.
+Generated products, multiples and inverses of every kind of function are compared with a plain model up to 72. The single values, lists, totals, kept totals and sums over quotients of such products and inverses are compared with each other up to about 10,000. Large totals are compared with published values, and with the answers from before the package was tuned. slow/importer_by_quotients.sh, which `stet test --scripts` leaves out, checks that an importer can rely on the claims about quotients. tests/costs.tests and test/sum_costs.stet check what some questions cost in memory, in calls of a rule and in time.
 
 ## What's checked at run time
-Indexes and Int arithmetic that aren't proved safe are checked, and so is each inverse modulo 2^64. The exponents of `power`, `divisor_sum`, `convolution_power` and `pow` and the count for `values` panic if they're negative. It isn't proved that no call panics, or that every call ends.
+Indexes and Int arithmetic that aren't proved safe are checked, and so is each inverse modulo 2^64. A sum of one table or power finds its runs ahead of time, and checks each against the run that it has reached. The exponents of `power`, `divisor_sum`, `convolution_power` and `pow` and the count for `values` panic if they're negative. It isn't proved that no call panics, or that every call ends.
