@@ -358,7 +358,7 @@ pub fn Function.total(self, n: Int) -> Number fails PastTable {
 
 // Whether the way that it was made shows that every value up to n is 0.
 fn Function.is_zero_up_to(self, n: Int) -> Bool {
-  proved require n >= 1
+  require n >= 1
   claim if @constant.is_zero() { result }
   claim if result { multiples.is_zero_below(@first_values(n), n + 1, 0) }
 

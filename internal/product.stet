@@ -322,7 +322,7 @@ pub fn Product.is_zero_at(self, n: Int) -> Bool {
 // Whether it's sure to be 0 at every divisor of `multiple` up to n. Every number divides 0. If two
 // functions are 0 below a and b, their product is 0 below `a * b`.
 fn Product.starts_after(self, n: Int, multiple: Int, reach: Int) -> Bool {
-  proved require n >= 1, multiple >= 0
+  require n >= 1, multiple >= 0
   claim if result { not @is_multiplicative() }
   claim every count: Int {
     if result and @is_defined() { is_zero_below(@first_values(count), n + 1, multiple) }
@@ -365,7 +365,7 @@ fn Product.starts_after(self, n: Int, multiple: Int, reach: Int) -> Bool {
 // Returns a number below which the factor is 0 at every divisor of `multiple`. Once that's past n,
 // it looks no further.
 fn Factor.start(self, n: Int, multiple: Int, reach: Int) -> Number {
-  proved require n >= 1, multiple >= 0
+  require n >= 1, multiple >= 0
   claim result.value() >= 1
   claim if @base.is_multiplicative() { result.value() == 1 }
   claim every count: Int {

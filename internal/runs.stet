@@ -55,9 +55,10 @@ pub fn sum<E>(
 // Gives the sum of the values in each run, one after another.
 type RunSums = scanned(Scan) | from_totals(Differences) | batched(Batches) | geometric(Geometric)
 
+// It has no claim of its own, so the proof of `sum` reads it. With one, the importer in
+// slow/importer_by_quotients.sh isn't proved.
 fn RunSums.new(product: Product, limits: [Int], least: Int) -> RunSums {
-  proved require is_least(least, limits)
-  claim if is_proved_for(product) { result.is_at(product.first_values(least), 0, least) }
+  require is_least(least, limits)
 
   if product.lone_base() is some(lone) {
     proof base.sums_are_totals(lone, least)
