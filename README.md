@@ -77,7 +77,7 @@ A quotient `n / d` is always rounded down.
 
 The first two fail with `PastTable` if the smallest limit, or n, is past the end of a table whose later values are unknown. The other limits may be any Ints.
 
-The weight is a function or a closure, which gets a `[Int]` with one quotient for each limit, in their order, and returns a Number. It's called on your own core, at most once for each run of d over which no quotient changes. If it fails, so does the sum.
+The weight is a function or a closure, which gets a `[Int]` with one quotient for each limit, in their order, and returns a Number. It's called on your own core, at most once for each run of d over which no quotient changes. If a call of it fails, so does the sum. But it isn't called on a run where f adds up to 0, so a weight that would fail or panic there goes unnoticed.
 
 ## Time and memory
 There's no limit but the machine's, so a call that needs more memory than there is stops the program. Long calls of `values` and `total` use every core, and `STET_CORES=1` keeps them to one. These were measured on four cores with AVX-512. Values that outgrow an Int take longer, and a total with `power(k)` in it first takes up to k² steps to make a formula. `convolution_power(k)` raises `f.first` to the power k straight away, so a huge k only fits if that's 0, 1 or -1.

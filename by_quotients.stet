@@ -22,7 +22,8 @@ NotAQuotient is Shown {
 // limits' quotients by d. It's 0 if any limit is less than 1.
 //
 // The weight is given one quotient for each limit, in their order. It's called at most once for
-// each longest run of d over which none of them changes. If it fails, so does the sum.
+// each longest run of d over which none of them changes. If a call fails, so does the sum. But it
+// isn't called on a run whose values add up to 0, so a failure there goes unnoticed.
 pub fn Function.sum_over_quotients<E>(
   self,
   limits: [Int],
