@@ -3,6 +3,7 @@
 
 import dirichlet { Function, Number }
 import random
+import /tests/samples { digit_sum, product, two }
 
 fn timed<E>(question: Str, answer: fn() -> Text fails E) fails E {
   start = Clock.monotonic()
@@ -29,14 +30,6 @@ fn totals_of_pairs() {
   timed("divisor count total", () => "{dirichlet.divisor_count().total(n)}")
   timed("circle total", () => "{quarter_turns().convolve(dirichlet.one()).total(n)}")
   timed("divisors' squares total", () => "{dirichlet.divisor_sum(2).total(n / 100)}")
-}
-
-fn two(_prime: Int, _exponent: Int) -> Number { Number(2) }
-
-fn digit_sum(n: Int) -> Number {
-  var sum = 0, rest = n
-  while rest > 0 { (sum, rest) = (sum + rest % 10, rest / 10) }
-  Number(sum)
 }
 
 fn totals_of_rules() {
@@ -100,13 +93,14 @@ fn single_values() {
   timed("table inverse singly", () => sum_at(inverse, smooth))
 }
 
-fn area(sides: [Int]) -> Number { Number(sides[0]).mul(Number(sides[1])) }
-
 fn by_quotients() {
   (mobius, n) = (dirichlet.mobius(), 100_000_000_000)
   timed("totient kept totals", () => "{dirichlet.totient().totals_at_quotients(10 * n).total(n)}")
-  timed("rectangle", () => "{mobius.sum_over_quotients([n, 70_000_000_001], area)}")
-  timed("thin rectangle", () => "{mobius.sum_over_quotients([10_000_000, Int.max_value()], area)}")
+  timed("rectangle", () => "{mobius.sum_over_quotients([n, 70_000_000_001], product)}")
+  timed(
+    "thin rectangle",
+    () => "{mobius.sum_over_quotients([10_000_000, Int.max_value()], product)}",
+  )
 }
 
 fn main() {

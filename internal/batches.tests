@@ -1,16 +1,9 @@
 import ./bulk
+import ./helpers { short_rule, short_table }
 import ./listing
 import ./product { Product }
-import ./table { Table }
-
-// It may only be asked about numbers up to `least`.
-fn short_rule(n: Int, least: Int) -> Number {
-  if n > least { panic("{n} is past {least}") }
-  Number(n * n % 13).mul(Number(Int.max_value()))
-}
 
 fn bases(least: Size) -> List<Base> {
-  values = Column.filled_by(least, i => Number(i * i % 7 - 1))
   [
     :power(0),
     :power(3),
@@ -18,8 +11,8 @@ fn bases(least: Size) -> List<Base> {
     :power(60),
     :squares,
     :exponential(-1),
-    :table(Frozen.of(Table.new(values, :unknown))),
-    :rule(Frozen.of(short_rule(_, least))),
+    short_table(least),
+    short_rule(least, scale: Int.max_value()),
   ]
 }
 

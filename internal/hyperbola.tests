@@ -1,10 +1,7 @@
 import ./base { Base }
-import ./column { Column }
-import ./table { Table }
+import ./helpers { table_of }
 
-fn repeating(values: [Int]) -> Base {
-  :table(Frozen.of(Table.new(Column.filled_by(values.size, i => Number(values[i])), :repeats)))
-}
+fn repeating(values: [Int]) -> Base { table_of(values.map(value => Number(value)), :repeats) }
 
 fn bases() -> List<Base> {
   [

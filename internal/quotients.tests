@@ -1,5 +1,5 @@
-import random
 import ./bulk
+import ./helpers { noise }
 
 // Returns the totals of the function with these values, for n equal to their count.
 fn by_adding(values: [Number]) -> Operand {
@@ -7,12 +7,6 @@ fn by_adding(values: [Number]) -> Operand {
   totals = bulk.running_totals(values)
   high = Column.filled_by(operand.high_count(n), i => totals[n / (i + 1)])
   Operand.new(n, Column.filled_by(n.isqrt(), i => values[i]), high)
-}
-
-// Values with no pattern, so that any pair that's missed or counted twice shows.
-fn noise(first: Int, count: Size, bound: Int, seed: u64) -> List<Number> {
-  var rng = random.new(seed)
-  List.filled_by(count, i => Number(if i == 0 { first } else { rng.below(bound) - bound / 2 }))
 }
 
 fn expect_agreement(f: [Number], g: [Number]) {

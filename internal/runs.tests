@@ -1,26 +1,10 @@
-import ./column { Column }
+import ./helpers { short_prime_power_rule, short_rule, short_table }
 import ./listing
-import ./table { Table }
-
-// These three may only be asked about numbers up to `least`.
-fn short_rule(n: Int, least: Int) -> Number {
-  if n > least { panic("{n} is past {least}") }
-  Number(n * n % 13)
-}
-
-fn short_at_power(prime: Int, exponent: Int, least: Int) -> Number {
-  short_rule(prime.pow(exponent), least)
-}
-
-fn short_table(least: Size) -> Product {
-  values = Column.filled_by(least, i => Number(i * i % 7 - 1))
-  Product.of(:table(Frozen.of(Table.new(values, :unknown))))
-}
 
 fn examples(least: Size) -> List<Product> {
-  (mobius, table) = (Product.of(:power(0)).inverse(), short_table(least))
-  rule = Product.of(:rule(Frozen.of(short_rule(_, least))))
-  powers = Product.of(:prime_powers(Frozen.of(short_at_power(_, _, least))))
+  (mobius, table) = (Product.of(:power(0)).inverse(), Product.of(short_table(least)))
+  rule = Product.of(short_rule(least))
+  powers = Product.of(short_prime_power_rule(least))
   [
     Product.of(:identity),
     table,
@@ -76,7 +60,7 @@ test "limits that are close take totals, and a huge one beside a small one takes
 }
 
 test "a scan that would hold a billion values gives way to totals" {
-  inverse = short_table(5).inverse()
+  inverse = Product.of(short_table(5)).inverse()
   expect not is_better_to_scan(inverse, [1_000_000_000, 1 << 50], 1_000_000_000)
 }
 

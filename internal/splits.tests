@@ -22,7 +22,7 @@ test "products and quotients agree with the plain ones" (pairs: List<(Int, i128)
 }
 
 // Mostly small values, with some zeros and a few that overflow a product, a sum or a cell.
-fn noise(count: Size, seed: u64) -> List<Number> {
+fn with_overflows(count: Size, seed: u64) -> List<Number> {
   var rng = random.new(seed)
   List.filled_by(count, i => match if i == 0 { 0 } else { rng.below(2000) } {
     0 => Number(-1)
@@ -37,5 +37,5 @@ fn noise(count: Size, seed: u64) -> List<Number> {
 
 test "they agree over several blocks, with some values that don't fit" {
   count = each(block_size + 1, 2 * block_size, 4 * block_size + 3)
-  expect_agreement(noise(count, 1), noise(count, 2))
+  expect_agreement(with_overflows(count, 1), with_overflows(count, 2))
 }

@@ -1,19 +1,9 @@
-import random
 import ./bulk
-import ./table { Table }
-
-fn table_of(values: [Number], tail: table.Tail) -> Product {
-  Product.of(:table(Frozen.of(Table.new(Column.filled_by(values.size, i => values[i]), tail))))
-}
-
-fn noise(first: Int, count: Size, bound: Int, seed: u64) -> List<Number> {
-  var rng = random.new(seed)
-  List.filled_by(count, i => Number(if i == 0 { first } else { rng.below(bound) - bound / 2 }))
-}
+import ./helpers { noise, short_prime_power_rule, short_rule, table_of }
 
 // Expects a division's total to undo a plain convolution, at each of the sizes.
 fn expect_division(f: [Number], g: [Number], sizes: [Int]) {
-  (h, d) = (table_of(bulk.convolve(f, g), :unknown), table_of(g, :unknown))
+  (h, d) = (Product.of(table_of(bulk.convolve(f, g), :unknown)), Product.of(table_of(g, :unknown)))
   totals = bulk.running_totals(f)
   for n in sizes {
     expect total_of_fraction(h, d, n, is_rough: false) == totals[n]
@@ -32,9 +22,13 @@ test "it's right around a sixth power, with values as large as an Int" {
 
 test "leaving out the multiples of small primes changes nothing" {
   ones = Product.of(:power(0))
-  table = table_of(noise(1, 5, 7, 5), :repeats)
+  table = Product.of(table_of(noise(1, 5, 7, 5), :repeats))
   h = each(Product.of(:identity), Product.of(:power(3)), table.convolve(Product.of(:squares)))
-  d = each(ones, ones.convolve(ones), ones.convolve(table_of(noise(-1, 4, 5, 6), :repeats)))
+  d = each(
+    ones,
+    ones.convolve(ones),
+    ones.convolve(Product.of(table_of(noise(-1, 4, 5, 6), :repeats))),
+  )
   totals = bulk.running_totals(listing.list(h.convolve(d.inverse()), 62_000))
   for n in [1, 2, 12, 13, 168, 169, 170, 28_560, 28_561, 30_029, 30_030, 30_031, 62_000] {
     expect total_of_fraction(h, d, n, is_rough: true) == totals[n]
@@ -42,30 +36,23 @@ test "leaving out the multiples of small primes changes nothing" {
 }
 
 test "a product with no inverses is right for every small n, with even exponents or odd" {
-  (f, g) = (table_of(noise(3, 200, 9, 7), :unknown), table_of(noise(0, 9, 9, 8), :zeros))
+  (f, g) = (
+    Product.of(table_of(noise(3, 200, 9, 7), :unknown)),
+    Product.of(table_of(noise(0, 9, 9, 8), :zeros)),
+  )
   square = f.convolve(f).convolve(g).convolve(g)
   product = each(square, square.convolve(square), square.convolve(g))
   totals = bulk.running_totals(listing.list(product, 200))
   for n in 1..=200 { expect total_without_inverses(product, n) == totals[n] }
 }
 
-// These two may only be asked about numbers up to `reach`.
-fn short_rule(n: Int, reach: Int) -> Number {
-  if n > reach { panic("{n} is past {reach}") }
-  Number(n * n % 13)
-}
-
-fn short_at_power(prime: Int, exponent: Int, reach: Int) -> Number {
-  short_rule(prime.pow(exponent), reach)
-}
-
 test "totals that are cut off are right, and ask for no value past the cut" {
   n = each(6, 9, 10, 99, 1000, 4095, 30_000)
   for first in [1, 2, (operand.high_count(n) + 1) / 2, operand.high_count(n)] {
     reach = n / first
-    table = table_of(noise(-1, reach, 9, 9), :unknown)
-    rule = Product.of(:rule(Frozen.of(short_rule(_, reach))))
-    powers = Product.of(:prime_powers(Frozen.of(short_at_power(_, _, reach))))
+    table = Product.of(table_of(noise(-1, reach, 9, 9), :unknown))
+    rule = Product.of(short_rule(reach))
+    powers = Product.of(short_prime_power_rule(reach))
     squares = Product.of(:power(2))
     for product in [
       table,

@@ -2,6 +2,7 @@
 // ones or with each other. Unlike those tests, it runs on all the cores at once.
 
 import dirichlet { Number }
+import /tests/samples { last_digit, product, two }
 
 fn check(name: Str, actual: Number, expected: Str) {
   if "{actual}" != expected { panic("{name} is {actual}, and should be {expected}") }
@@ -66,10 +67,6 @@ fn check_totals() {
   check("a plain rule", dirichlet.from_rule(last_digit).total(100_000_000), "450000000")
 }
 
-fn last_digit(n: Int) -> Number { Number(n % 10) }
-
-fn two(_prime: Int, _exponent: Int) -> Number { Number(2) }
-
 fn check_values() {
   cubes = dirichlet.divisor_sum(3)
   values = cubes.values(10_000_000)
@@ -90,8 +87,6 @@ fn check_values() {
   check("two tables' inverses", table.inverse().at(n), "{twice.inverse().at(n)}")
 }
 
-fn area(sides: [Int]) -> Number { Number(sides[0]).mul(Number(sides[1])) }
-
 fn check_quotients() {
   // `total` finds these another way.
   n = 10_000_000_000_000
@@ -111,16 +106,16 @@ fn check_quotients() {
   ] {
     values = f.values(least)
     for other in [least + 1, 20 * least + 7, Int.max_value()] {
-      terms = List.filled_by(least, i => values[i].mul(area([other / (i + 1), least / (i + 1)])))
-      check("a sum over quotients", f.sum_over_quotients([other, least], area), "{sum(terms)}")
+      terms = List.filled_by(least, i => values[i].mul(product([other / (i + 1), least / (i + 1)])))
+      check("a sum over quotients", f.sum_over_quotients([other, least], product), "{sum(terms)}")
     }
   }
 
   // One base by itself takes three batches of runs here.
   for f in [dirichlet.from_rule(last_digit), dirichlet.power(17), dirichlet.exponential(-1)] {
     (values, other) = (f.values(least), 100_000_000_000)
-    terms = List.filled_by(least, i => values[i].mul(area([other / (i + 1), least / (i + 1)])))
-    check("a sum in batches", f.sum_over_quotients([other, least], area), "{sum(terms)}")
+    terms = List.filled_by(least, i => values[i].mul(product([other / (i + 1), least / (i + 1)])))
+    check("a sum in batches", f.sum_over_quotients([other, least], product), "{sum(terms)}")
   }
 }
 
@@ -145,6 +140,6 @@ fn check_multiples() {
   )
 
   sides = [100_000_000_000, 70_000_000_001]
-  pairs = dirichlet.mobius().times(Number(10)).sum_over_quotients(sides, area)
+  pairs = dirichlet.mobius().times(Number(10)).sum_over_quotients(sides, product)
   check("a multiple's sum over quotients", pairs, "42554897131010653119490")
 }

@@ -4,12 +4,11 @@
 import big { Integer }
 import dirichlet { Function, Number }
 import tasks
-
-fn area_and_one(sides: [Int]) -> Number { Number(sides[0]).mul(Number(sides[1])).add(Number(1)) }
+import /tests/samples { last_digit, product_plus_one, two }
 
 fn timed_sum(f: Function, least: Int, other: Int) -> (Duration, Number) {
   start = Clock.monotonic()
-  sum = f.sum_over_quotients([least, other], area_and_one)
+  sum = f.sum_over_quotients([least, other], product_plus_one)
   (Clock.monotonic() - start, sum)
 }
 
@@ -41,10 +40,6 @@ fn check_halving(name: Str, f: Function, other: Int = 1_000_000_000_000) {
     if time < best_time { (best, best_time) = (1 << bits, time) }
   }
 }
-
-fn last_digit(n: Int) -> Number { Number(n % 10) }
-
-fn two(_prime: Int, _exponent: Int) -> Number { Number(2) }
 
 // There's one for each kind of base by itself, and products that are sieved or listed, dense or
 // not.
@@ -85,11 +80,13 @@ fn check_far_limits() {
 fn check_within(f: Function, limits: [Int], megabytes: Int, remainder: Int) {
   sum = tasks.isolated(
     limits: tasks.Limits { memory: megabytes << 20 },
-    () => f.sum_over_quotients(limits, area_and_one),
+    () => f.sum_over_quotients(limits, product_plus_one),
   )
 
   // Work that has a limit stays on one core.
-  if f.sum_over_quotients(limits, area_and_one) != sum { panic("the sum differs on several cores") }
+  if f.sum_over_quotients(limits, product_plus_one) != sum {
+    panic("the sum differs on several cores")
+  }
 
   division =
     sum.to_integer().div_rem_floor(Integer.from_int((1 << 61) - 1)) else panic("it's not 0")

@@ -3,6 +3,7 @@
 
 import dirichlet { Function, Number }
 import tasks
+import ./samples { product_plus_one }
 
 fn within_megabytes<R: Copy + Owned, E: Copy>(megabytes: Int, question: fn() -> R fails E) -> R
     fails tasks.StopReport | E {
@@ -32,16 +33,14 @@ test "small totals of a rule don't copy the long list that it holds" {
 
 type Question = at | values | total | kept_total | sum | thin_sum
 
-fn area_and_one(sides: [Int]) -> Number { Number(sides[0]).mul(Number(sides[1])).add(Number(1)) }
-
 fn ask(f: Function, question: Question, n: Int) -> Number {
   match question {
     :at => f.at(n)
     :values => f.values(n)[n - 1]
     :total => f.total(n)
     :kept_total => f.totals_at_quotients(n).total(n)
-    :sum => f.sum_over_quotients([n, n - n / 3], area_and_one)
-    :thin_sum => f.sum_over_quotients([n, Int.max_value()], area_and_one)
+    :sum => f.sum_over_quotients([n, n - n / 3], product_plus_one)
+    :thin_sum => f.sum_over_quotients([n, Int.max_value()], product_plus_one)
   }
 }
 
@@ -228,7 +227,7 @@ test "a sum of an exponential by itself holds just a few of its values" (
   least = 1500
   f = dirichlet.exponential(large_ratio(bits, is_negative)).times(Number(constant))
   limits = [least, 1 << 16].list() + others.filter_map(other => other).map(other => least + other)
-  expect within_megabytes(1, () => f.sum_over_quotients(limits, area_and_one)) succeeds
+  expect within_megabytes(1, () => f.sum_over_quotients(limits, product_plus_one)) succeeds
 }
 
 test "a sum of a product with an exponential needs memory for its runs, and not for its terms" (
@@ -244,5 +243,5 @@ test "a sum of a product with an exponential needs memory for its runs, and not 
   var f = dirichlet.exponential(large_ratio(bits, is_negative))
   for partner in partners { f = with_partner(f, partner) }
   limits = [least, least + 250 * Int(spread)]
-  expect within_megabytes(12, () => f.sum_over_quotients(limits, area_and_one)) succeeds
+  expect within_megabytes(12, () => f.sum_over_quotients(limits, product_plus_one)) succeeds
 }

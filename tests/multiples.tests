@@ -1,7 +1,6 @@
 import dirichlet { NoInverse, NotAQuotient, Number, PastTable }
 import ./model
-
-fn area(sides: [Int]) -> Number { Number(sides[0]).mul(Number(sides[1])) }
+import ./samples { product }
 
 test "the ways to write n as a sum of two squares are 4 times a sum over divisors" {
   set_time_limit(120s)
@@ -33,7 +32,7 @@ test "a multiple has an inverse if its own first value is one or minus one" {
 }
 
 test "a multiple has sums over quotients and kept totals" {
-  expect dirichlet.mobius().times(Number(4)).sum_over_quotients([4, 6], area) == Number(64)
+  expect dirichlet.mobius().times(Number(4)).sum_over_quotients([4, 6], product) == Number(64)
   expect dirichlet.totient().times(Number(-3)).totals_at_quotients(100).total(33) == Number(-1032)
 }
 
@@ -51,7 +50,7 @@ test "a multiple is known just as far as its table, even if the constant is 0" {
   expect f.values(4) fails PastTable { asked: 4, known_up_to: 3 }
   expect f.total(4) fails PastTable { asked: 4, known_up_to: 3 }
   expect f.totals_at_quotients(4) fails PastTable { asked: 4, known_up_to: 3 }
-  expect f.sum_over_quotients([4, 6], area) fails PastTable { asked: 4, known_up_to: 3 }
+  expect f.sum_over_quotients([4, 6], product) fails PastTable { asked: 4, known_up_to: 3 }
 }
 
 test "a function is only known to be multiplicative if its constants multiply to 1" {

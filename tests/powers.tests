@@ -1,12 +1,7 @@
 import dirichlet { NoInverse, Number, PastTable }
 import sim
 import tasks
-
-fn digit_sum(n: Int) -> Number {
-  var sum = 0, rest = n
-  while rest > 0 { (sum, rest) = (sum + rest % 10, rest / 10) }
-  Number(sum)
-}
+import ./samples { digit_sum }
 
 test "a high power of a rule is quick singly, in bulk and in total" {
   f = dirichlet.from_rule(digit_sum).convolution_power(32_768)

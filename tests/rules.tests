@@ -1,6 +1,7 @@
 // Rules whose arguments are `==` can still differ, so a product can't go by that.
 
 import dirichlet { Function, Number }
+import ./samples { digit_sum }
 
 fn item(n: Int, items: Set<Int>) -> Number { Number(items.keys().get(n - 1) else 0) }
 
@@ -39,6 +40,16 @@ test "rules that hold 0.0 and -0.0 have their own product" {
   expect "{f.convolve(g).values(6)}" == "[1, 0, 0, -4, 0, -12]"
 }
 
+fn by_sign_of(n: Int, zero: F64) -> Number {
+  Number(if 1.0 / zero > 0.0 { n + 1 } else { n })
+}
+
+test "rules that hold 0.0 and -0.0 and differ at 1 have their own product and quotient" {
+  (f, g) = (dirichlet.from_rule(by_sign_of(_, 0.0)), dirichlet.from_rule(by_sign_of(_, -0.0)))
+  expect "{f.convolve(g).values(2)}" == "[2, 7]"
+  expect "{f.convolve(g.inverse()).values(2)}" == "[2, -1]"
+}
+
 fn item_far_out(n: Int, items: Set<Int>) -> Number {
   if n == 1_000_003 { item(1, items) } else { Number(Int(n == 1)) }
 }
@@ -47,12 +58,6 @@ test "rules that only differ far out have their own product" {
   f = dirichlet.from_rule(item_far_out(_, Set.of([2, 3])))
   g = dirichlet.from_rule(item_far_out(_, Set.of([3, 2])))
   expect f.convolve(g).at(1_000_003) == Number(5)
-}
-
-fn digit_sum(n: Int) -> Number {
-  var sum = 0, rest = n
-  while rest > 0 { (sum, rest) = (sum + rest % 10, rest / 10) }
-  Number(sum)
 }
 
 test "a rule can be combined with itself and with its inverse, but doesn't cancel" {

@@ -1,7 +1,6 @@
 import dirichlet { Number }
 import ./model
-
-fn two(_prime: Int, _exponent: Int) -> Number { Number(2) }
+import ./samples { two }
 
 test "the guarantee passes through products and inverses" {
   own = dirichlet.from_prime_powers(two)

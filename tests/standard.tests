@@ -59,13 +59,3 @@ test "a rule gives a function, and rules with other arguments aren't mistaken fo
   expect f.convolve(g.inverse()).values(2) == [Number(-1), Number(-2)]
   expect f.convolve(f.inverse()).values(count) == dirichlet.identity().values(count)
 }
-
-fn by_sign_of(n: Int, zero: F64) -> Number {
-  Number(if 1.0 / zero > 0.0 { n + 1 } else { n })
-}
-
-test "rules whose arguments are == aren't merged if their first values differ" {
-  (f, g) = (dirichlet.from_rule(by_sign_of(_, 0.0)), dirichlet.from_rule(by_sign_of(_, -0.0)))
-  expect "{f.convolve(g).values(2)}" == "[2, 7]"
-  expect "{f.convolve(g.inverse()).values(2)}" == "[2, -1]"
-}

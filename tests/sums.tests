@@ -1,11 +1,6 @@
 import dirichlet { NoLimits, NotAQuotient, Number, PastTable }
 import ./model
-
-fn product(quotients: [Int]) -> Number {
-  var found = Number(1)
-  for quotient in quotients { found = found.mul(Number(quotient)) }
-  found
-}
+import ./samples { digit_sum, product }
 
 fn never_called(_quotients: [Int]) -> Number { panic("the weight shouldn't be called") }
 
@@ -65,12 +60,6 @@ test "a limit below 1 makes the sum 0, and no limits at all are refused" {
   limits = each([10, 0], [-5, 10], [Int.min_value(), Int.max_value()])
   expect f.sum_over_quotients(limits, never_called) == Number(0)
   expect f.sum_over_quotients([], never_called) fails NoLimits {}
-}
-
-fn digit_sum(n: Int) -> Number {
-  var sum = 0, rest = n
-  while rest > 0 { (sum, rest) = (sum + rest % 10, rest / 10) }
-  Number(sum)
 }
 
 test "a rule isn't asked about a huge limit that's beside a small one" {

@@ -1,5 +1,6 @@
 import dirichlet { Function, Number, PastTable }
 import ./model
+import ./samples { last_digit }
 
 test "totals agree with published values" {
   n = 100_000_000
@@ -20,8 +21,6 @@ test "a repeating table counts the points in a circle" {
   quarter = dirichlet.from_table([1, 0, -1, 0], then: :repeats).convolve(dirichlet.one())
   expect quarter.total(1000 * 1000) == Number((3_141_549 - 1) / 4)
 }
-
-fn last_digit(n: Int) -> Number { Number(n % 10) }
 
 fn prime_less_exponent(prime: Int, exponent: Int) -> Number { Number(prime - exponent) }
 
