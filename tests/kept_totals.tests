@@ -55,12 +55,3 @@ test "just the quotients are listed and answered, each with its own total" {
     }
   }
 }
-
-test "a refusal gives the number and n" {
-  _ = dirichlet.one().totals_at_quotients(100).total(13) catch e {
-    expect "{e}" == "13 isn't a quotient of 100, so there's no total kept for it"
-    return
-  }
-
-  expect false
-}

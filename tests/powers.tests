@@ -65,3 +65,24 @@ test "a table's power cancels against copies of its inverse" {
     .convolve(t.inverse())
     .is_known_multiplicative()
 }
+
+test "a product of powers that begin with zeros starts where their first values meet" {
+  square = dirichlet.from_table([0, 0, 2], then: :zeros).convolution_power(2)
+  cube = dirichlet.from_table([0, 5, 1], then: :zeros).convolution_power(3)
+  f = square.convolve(cube)
+  expect f.at(72) == Number(500) and f.at(108) == Number(300)
+  expect f.total(71) == Number(0)
+
+  kept = f.totals_at_quotients(200)
+  expect "{[66, 100, 200].map(x => kept.total(x))}" == "[0, 500, 860]"
+}
+
+fn late_threes(n: Int) -> Number {
+  Number(if n <= 1500 { 0 } else { 3 })
+}
+
+test "a rule's power is right where the rule has more zeros than `at` looks for" {
+  f = dirichlet.from_rule(late_threes).convolution_power(2)
+  expect "{[2_251_500, 2_253_001, 2_254_502].map(n => f.at(n))}" == "[0, 9, 18]"
+  expect f.total(2_253_000) == Number(0) and f.total(2_254_502) == Number(27)
+}

@@ -1,6 +1,6 @@
 import dirichlet { NoLimits, NotAQuotient, Number, PastTable }
 import ./model
-import ./samples { digit_sum, product }
+import ./samples { digit_sum, last_digit, product }
 
 fn never_called(_quotients: [Int]) -> Number { panic("the weight shouldn't be called") }
 
@@ -77,4 +77,33 @@ test "a weight can ask for kept totals, and its failure is the sum's" {
   kept = dirichlet.totient().totals_at_quotients(100)
   expect dirichlet.one().sum_over_quotients([100], q => kept.total(q[0])) == Number(5050)
   expect dirichlet.one().sum_over_quotients([99], q => kept.total(q[0])) fails NotAQuotient { .. }
+}
+
+data NoWeight {}
+
+fn one_unless_last(quotients: [Int]) -> Number fails NoWeight {
+  if quotients[0] == 1 { fail NoWeight {} }
+  Number(1)
+}
+
+test "a weight's failure goes unnoticed on a run whose values add up to 0" {
+  expect dirichlet.one().sum_over_quotients([6], one_unless_last) fails NoWeight {}
+  expect dirichlet.mobius().sum_over_quotients([6], one_unless_last) == Number(-1)
+}
+
+test "a repeating table has a sum with three limits that are far apart" {
+  f = dirichlet.from_table([1, 0, -1, 0], then: :repeats)
+  expect "{f.sum_over_quotients([10_000_000, 300_000_000_007, 1_000_000_000_000], product)}"
+    == "2906838454366501519054632221326"
+}
+
+test "an exponential of a negative number has a sum with three limits" {
+  expect dirichlet.exponential(-3).sum_over_quotients([50, 20, 1000], product)
+    == Number(261_414_912_993)
+}
+
+test "a product with two copies of a rule has a sum with three limits" {
+  d = dirichlet.from_rule(last_digit)
+  f = d.convolve(d).convolve(dirichlet.mobius())
+  expect f.sum_over_quotients([100_000, 150_001, 250_000], product) == Number(7_556_977_747_290_746)
 }
