@@ -64,7 +64,7 @@ pub fn Function.sum_over_quotients<E>(
 
   if least < 1 { return Number(0) }
   @check_known(least)
-  if @is_zero_up_to(least) { return Number(0) }
+  if @is_surely_zero(:up_to(least)) { return Number(0) }
   scaled(runs.sum(@product, limits, least, weight), @constant)
 }
 
@@ -105,7 +105,7 @@ pub fn Function.totals_at_quotients(self, n: Int) -> QuotientTotals fails PastTa
   }
 
   @check_known(n)
-  if @is_zero_up_to(n) {
+  if @is_surely_zero(:up_to(n)) {
     return QuotientTotals { n, constant: @constant, totals: none }
   }
 

@@ -20,6 +20,7 @@ import ./internal/product { Product }
 import ./internal/runs
 import ./internal/table { Table }
 import ./internal/totals
+import ./internal/zeros { Places }
 
 // An exact whole number of any size. `Number(5)` makes one, and `to_int` and `to_integer` convert
 // it.
@@ -32,7 +33,8 @@ pub type Tail = table.Tail
 // combine, and only does work when you ask for its values.
 pub type Function {
   // The function is the constant times the product. They're kept apart, so that a constant never
-  // changes how the product is worked out.
+  // changes how the product is worked out. A product or a power that's sure to be 0 everywhere gets
+  // the constant 0, since its own might not fit. internal/zeros.stet explains that.
   constant: Number,
   product: Product,
   // The value at 1.
@@ -214,8 +216,9 @@ pub fn Function.convolve(self, other: Function) -> Function {
   constant = @constant.mul(other.constant)
   product = @product.convolve(other.product)
   first = @first.mul(other.first)
+  is_zero = zeros.is_sure_at(:everywhere, constant, product, first)
   Function {
-    constant: if should_drop(constant, product, first) { Number(0) } else { constant },
+    constant: if is_zero { Number(0) } else { constant },
     product,
     first,
     known_up_to: match (@known_up_to, other.known_up_to) {
@@ -248,20 +251,9 @@ pub fn Function.convolution_power(self, exponent: Int) -> Function {
   proof multiples.power_is_one(@constant.value(), exponent)
   product = @product.convolution_power(exponent)
   first = @first.pow(exponent)
-  constant = if should_drop(@constant, product, first) {
-    Number(0)
-  } else {
-    @constant.pow(exponent)
-  }
-
+  is_zero = zeros.is_sure_at(:everywhere, @constant, product, first)
+  constant = if is_zero { Number(0) } else { @constant.pow(exponent) }
   Function { ..self, constant, product, first }
-}
-
-// A function that's 0 at 1 can be raised to any power, but its constant would outgrow memory. Long
-// before that every value is 0, so the constant may as well be. Then no answer needs the product,
-// whose factors' values would outgrow memory too.
-fn should_drop(constant: Number, product: Product, first: Number) -> Bool {
-  first.is_zero() and not constant.is_zero() and product.vanishes()
 }
 
 // Returns the function whose product with this one is `identity()`.
@@ -320,7 +312,7 @@ pub fn Function.at(self, n: Int) -> Number fails NotPositive | PastTable {
 
   if n < 1 { fail NotPositive { asked: n } }
   @check_known(n)
-  if @constant.is_zero() or (@may_start_late() and @product.is_zero_at(n)) { return Number(0) }
+  if @is_surely_zero(:divisors_of(n)) { return Number(0) }
   if n == 1 { @first } else { scaled(@product.at(n), @constant) }
 }
 
@@ -333,7 +325,7 @@ pub fn Function.values(self, count: Size) -> List<Number> fails PastTable {
   }
 
   @check_known(count)
-  if count == 0 or @is_zero_up_to(count) { return List.filled(count, Number(0)) }
+  if count == 0 or @is_surely_zero(:up_to(count)) { return List.filled(count, Number(0)) }
   listing.list(@product, count, @constant)
 }
 
@@ -352,22 +344,19 @@ pub fn Function.total(self, n: Int) -> Number fails PastTable {
   proof multiples.of_total(@product.first_values(n), @constant.value(), n)
   if n < 1 { return Number(0) }
   @check_known(n)
-  if @is_zero_up_to(n) { return Number(0) }
+  if @is_surely_zero(:up_to(n)) { return Number(0) }
   scaled(totals.total(@product, n), @constant)
 }
 
-// Whether the way that it was made shows that every value up to n is 0.
-fn Function.is_zero_up_to(self, n: Int) -> Bool {
-  require n >= 1
+// Whether the way that it was made shows that its values at all of these places are 0.
+inline fn Function.is_surely_zero(self, places: Places) -> Bool {
   claim if @constant.is_zero() { result }
-  claim if result { multiples.is_zero_below(@first_values(n), n + 1, 0) }
+  claim if result {
+    zeros.is_zero_below(@first_values(places.last()), places.last() + 1, places)
+  }
 
-  @constant.is_zero() or (@may_start_late() and @product.is_zero_up_to(n))
+  zeros.is_sure_at(places, @constant, @product, @first)
 }
-
-// Whether it's worth looking for the zeros that the product begins with. One base by itself is just
-// asked for its answer.
-fn Function.may_start_late(self) -> Bool { @first.is_zero() and @product.lone_base() is none }
 
 // Multiplying a long answer by 1 would copy it.
 inline fn scaled(take answer: Number, constant: Number) -> Number {

@@ -175,26 +175,6 @@ pub fn Base.at_prime(self, prime: Int) -> Number {
   }
 }
 
-// Returns a number up to which it's 0 at every divisor of `multiple`. A rule is only asked about
-// those divisors, and only up to `reach`.
-pub fn Base.zeros_among(self, multiple: Int, reach: Int) -> Int {
-  claim result >= 0 and every n in 1..result + 1 { multiple % n != 0 or @value(n) == 0 }
-  claim if @is_multiplicative() { result == 0 }
-
-  match self {
-    :table(table) => table.leading_zeros
-    :exponential(0) => Int.max_value()
-    :rule(_) => {
-      for n in 1..=reach {
-        if multiple % n == 0 and not @at(n).is_zero() { return n - 1 }
-      }
-
-      max(reach, 0)
-    }
-    else => 0
-  }
-}
-
 // Returns how many bits longer each value is than the one before. Only an exponential's keep
 // growing like that.
 pub fn Base.growth(self) -> F64 {

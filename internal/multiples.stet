@@ -3,7 +3,6 @@
 import ./definitions {
   multiple_of, power_of, product_of, splits_up_to, terms_to, total_to, value_at,
 }
-import ./divisibility
 
 proof fn of_splits(f: [Int], a: Int, g: [Int], b: Int, n: Int, last: Int) {
   decreases last
@@ -58,53 +57,4 @@ pub proof fn power_is_one(constant: Int, times: Int) {
   claim (constant.power(times) == -1) == (constant == -1 and times % 2 == 1)
 
   if times > 0 { power_is_one(constant, times - 1) }
-}
-
-// Whether f is 0 at each divisor of `multiple` below `start`. With 0, that's each number.
-pub spec fn is_zero_below(f: [Int], start: Int, multiple: Int) -> Bool {
-  every n in 1..start { multiple % n != 0 or value_at(f, n) == 0 }
-}
-
-proof fn zero_splits(f: [Int], a: Int, g: [Int], b: Int, multiple: Int, n: Int, last: Int) {
-  require a >= 1, b >= 1, is_zero_below(f, a, multiple), is_zero_below(g, b, multiple)
-  require 1 <= n < a * b, multiple >= 0, multiple % n == 0
-  decreases last
-  claim splits_up_to(f, g, n, last) == 0
-
-  if last >= 1 {
-    zero_splits(f, a, g, b, multiple, n, last - 1)
-    prove last < a or n / last < b
-
-    // Both factors of a split divide n, and so the multiple.
-    if n % last == 0 {
-      divisibility.divides_on(last, n, multiple)
-      divisibility.divides_on(n / last, n, multiple)
-    }
-  }
-}
-
-pub proof fn zeros_of_product(f: [Int], a: Int, g: [Int], b: Int, multiple: Int) {
-  require a >= 1,
-    b >= 1,
-    multiple >= 0,
-    is_zero_below(f, a, multiple),
-    is_zero_below(g, b, multiple)
-  claim is_zero_below(product_of(f, g), a * b, multiple)
-
-  prove every n in 1..a * b {
-    if multiple % n == 0 { value_at(product_of(f, g), n) == 0 }
-  } by {
-    zero_splits(f, a, g, b, multiple, n, n)
-  }
-}
-
-pub proof fn zeros_of_power(f: [Int], start: Int, times: Int, multiple: Int) {
-  require start >= 1, multiple >= 0, is_zero_below(f, start, multiple), times >= 0
-  decreases times
-  claim is_zero_below(power_of(f, times), start.power(times), multiple)
-
-  if times > 0 {
-    zeros_of_power(f, start, times - 1, multiple)
-    zeros_of_product(power_of(f, times - 1), start.power(times - 1), f, start, multiple)
-  }
 }

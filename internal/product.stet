@@ -13,7 +13,6 @@ import ./definitions {
 import ./divisors
 import ./indexes
 import ./laws
-import ./multiples { is_zero_below }
 import ./multiplicative
 import ./number { Number, exact }
 import ./periodic
@@ -289,109 +288,6 @@ pub fn Product.is_multiplicative(self) -> Bool {
   }
 
   @factors.all(factor => factor.base.is_multiplicative())
-}
-
-// Whether its bases begin with so many zeros that it's 0 at every Int. A rule is only asked
-// about 1.
-pub fn Product.vanishes(self) -> Bool {
-  claim if result { not @is_multiplicative() }
-  claim every count: Size {
-    if result and @is_defined() { is_zero_below(@first_values(count), count + 1, 0) }
-  }
-
-  @starts_after(Int.max_value(), multiple: 0, reach: 1)
-}
-
-// The same up to n, which is as far as a rule may be asked about.
-pub fn Product.is_zero_up_to(self, n: Int) -> Bool {
-  require n >= 1
-  claim if result and @is_defined() { is_zero_below(@first_values(n), n + 1, 0) }
-
-  @starts_after(n, multiple: 0, reach: n)
-}
-
-// The same at n, where a rule may only be asked about n's divisors.
-pub fn Product.is_zero_at(self, n: Int) -> Bool {
-  require n >= 1
-  claim if result and @is_defined() { @value(n) == 0 }
-
-  // Any more trial divisions would take longer than factoring n does.
-  @starts_after(n, multiple: n, reach: 1000)
-}
-
-// Whether it's sure to be 0 at every divisor of `multiple` up to n. Every number divides 0. If two
-// functions are 0 below a and b, their product is 0 below `a * b`.
-fn Product.starts_after(self, n: Int, multiple: Int, reach: Int) -> Bool {
-  require n >= 1, multiple >= 0
-  claim if result { not @is_multiplicative() }
-  claim every count: Int {
-    if result and @is_defined() { is_zero_below(@first_values(count), n + 1, multiple) }
-  }
-
-  var start = Number(1), is_past = false
-  for at, factor in @factors {
-    invariant start.value() >= 1 and is_past == (start.value() > n)
-    invariant if @is_multiplicative() { start.value() == 1 }
-
-    // The factors so far have a product that's 0 below `start`.
-    invariant every count: Int {
-      if @is_defined() {
-        is_zero_below(values_of(@factors[..at], count), start.value(), multiple)
-      }
-    }
-
-    next = if is_past { Number(1) } else { factor.start(n, multiple, reach) }
-    prove every count: Int {
-      if @is_defined() {
-        is_zero_below(values_of(@factors[..at + 1], count), start.value() * next.value(), multiple)
-      }
-    } by {
-      multiples.zeros_of_product(
-        values_of(@factors[..at], count),
-        start.value(),
-        factor.first_values(count),
-        next.value(),
-        multiple,
-      )
-    }
-
-    start = start.mul(next)
-    is_past = start.to_int() is not some(small) or small > n
-  }
-
-  is_past
-}
-
-// Returns a number below which the factor is 0 at every divisor of `multiple`. Once that's past n,
-// it looks no further.
-fn Factor.start(self, n: Int, multiple: Int, reach: Int) -> Number {
-  require n >= 1, multiple >= 0
-  claim result.value() >= 1
-  claim if @base.is_multiplicative() { result.value() == 1 }
-  claim every count: Int {
-    if @is_defined() {
-      is_zero_below(@first_values(count), result.value(), multiple)
-    }
-  }
-
-  // 2^63 is past every Int, so more copies would add nothing.
-  copies = (@exponent.to_int() else 63).clamp(0, 63)
-
-  // With zeros up to this root of n, the copies are 0 up to n. For a single copy, it stops at the
-  // square root, so that the search never takes long beside the question itself.
-  root = (1 << n.bit_width().ceil_div(max(copies, 2))) - 1
-  zeros = @base.zeros_among(multiple, min(root, reach))
-  if zeros == 0 { return Number(1) }
-  prove every count: Int {
-    if @is_defined() {
-      is_zero_below(@first_values(count), (zeros + 1).power(copies), multiple)
-    }
-  } by {
-    multiples.zeros_of_power(@base.first_values(count), zeros + 1, @exponent.value(), multiple)
-    power_grows_with_exponent(zeros + 1, copies, @exponent.value())
-  }
-
-  Number(zeros).add(Number(1)).pow(copies)
 }
 
 // Returns a numerator and a denominator, neither of which has an inverse in it.
