@@ -18,6 +18,7 @@ import ./internal/operand { Totals }
 import ./internal/primes
 import ./internal/product { Product }
 import ./internal/runs
+import ./internal/single_values
 import ./internal/table { Table }
 import ./internal/totals
 import ./internal/zeros { Places }
@@ -306,14 +307,14 @@ pub fn Function.at(self, n: Int) -> Number fails NotPositive | PastTable {
   claim if succeeds and n == 1 { result == @first }
   claim if succeeds
       and (@constant.is_zero()
-        or (primes.factors_are_primes() and not @product.inverts_a_period())) {
+        or (primes.factors_are_primes() and not single_values.inverts_a_period(@product))) {
     result.value() == @first_values(n)[n - 1]
   }
 
   if n < 1 { fail NotPositive { asked: n } }
   @check_known(n)
   if @is_surely_zero(:divisors_of(n)) { return Number(0) }
-  if n == 1 { @first } else { scaled(@product.at(n), @constant) }
+  if n == 1 { @first } else { scaled(single_values.at(@product, n), @constant) }
 }
 
 // Returns the values at 1 to `count`, so item 0 is the value at 1.

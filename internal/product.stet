@@ -1,25 +1,18 @@
-// A function as a product of powers of base functions.
+// A function as a product of powers of base functions, and the algebra of such products.
 //
 // The order of a convolution doesn't matter, so this flat form loses nothing. Unlike a tree, it
 // only grows by its rules when it's combined with itself, and evaluating it needs no recursion.
 
 part product_proofs
 
-import ./arithmetic
 import ./base { Base }
 import ./definitions {
-  Values, identity_of, is_invertible, is_prime, power_of, product_of, splits_at, value_at,
+  identity_of, is_invertible, is_prime, power_of, product_of, splits_at, value_at,
 }
-import ./divisors
-import ./indexes
 import ./laws
 import ./multiplicative
-import ./number { Number, exact }
-import ./periodic
-import ./primes { PrimePower, are_primes, factors_are_primes, multiplied }
-import ./rough
+import ./number { Number }
 import ./rules { Summed }
-import ./series { is_series_of }
 
 // A base function, convolved with itself `exponent` times. If that's negative, it's the inverse
 // that's convolved, and the base's first value is 1 or -1.
@@ -322,6 +315,11 @@ pub fn Product.as_fraction(self) -> (Product, Product) {
   (above, below)
 }
 
+// Returns the product of all the factors but the one at `index`.
+pub fn Product.without(self, index: Int) -> Product {
+  Product { factors: @factors[..index].list() + @factors[index + 1..].list() }
+}
+
 // Returns the product with the exponent at `index` lowered by one. Convolving with that base's
 // inverse wouldn't do, since a rule doesn't cancel.
 pub fn Product.with_one_fewer(self, index: Int) -> Product {
@@ -391,186 +389,4 @@ pub fn Product.split_off_multiplicative(self) -> (Product, Product) {
     Product { factors: @factors.filter(factor => factor.base.is_multiplicative()) },
     Product { factors: @factors.filter(factor => not factor.base.is_multiplicative()) },
   )
-}
-
-pub spec fn sizes_of(coefficients: [Int]) -> Int { coefficients.sum(each => max(each, -each)) }
-
-// Returns the coefficients, highest first, of a polynomial that gives the value at each prime above
-// `root`. It's none unless the degree is low and the coefficients' sizes add up to at most half of
-// `root`.
-pub fn Product.polynomial_at_primes(self, root: Int) -> List<Int>? {
-  claim if result is some(found) and root >= 0 { found.size <= 9 and 2 * sizes_of(found) <= root }
-
-  var coefficients = List<Int>(), room = root / 2
-  for factor in @factors {
-    invariant coefficients.size <= 9
-    invariant if root >= 0 { room >= 0 and sizes_of(coefficients) + room <= root / 2 }
-
-    degree = match factor.base {
-      :squares => continue
-      :power(exponent) => exponent
-      :rough if root >= rough.largest_prime => 0
-      else => return none
-    }
-
-    coefficient = try factor.exponent.to_int()
-    if degree > 8 or not -room <= coefficient <= room { return none }
-    room -= coefficient.abs()
-    coefficients.grow_to(degree + 1, 0)
-    coefficients[degree] += coefficient
-  }
-
-  coefficients.reversed()
-}
-
-// A prime only splits into 1 and itself. So where the first values are 1, a product adds the values
-// at a prime, and an inverse negates them.
-internal fn Product.at_prime(self, prime: Int) -> Number {
-  proved require @is_multiplicative()
-  claim if @is_defined() and is_prime(prime) { result.value() == @value(prime) }
-
-  var sum = Number(0)
-  for at, factor in @factors {
-    proof if @is_defined() and is_prime(prime) {
-      base.value_splits(factor.base, 1, prime)
-      multiplicative.power_at_prime(factor.base.first_values(prime), factor.exponent.value(), prime)
-      multiplicative.product_at_prime(
-        values_of(@factors[..at], prime),
-        factor.first_values(prime),
-        prime,
-      )
-    }
-
-    sum = sum.add(factor.exponent.mul(factor.base.at_prime(prime)))
-  }
-
-  sum
-}
-
-// Whether one factor is the inverse of a repeating table, which `at` may work out in floats.
-pub spec fn Product.inverts_a_period(self) -> Bool {
-  any factor in @factors {
-    factor.exponent.value() == -1 and factor.base is :table(table) and table.tail is :repeats
-  }
-}
-
-pub fn Product.at(self, n: Int) -> Number {
-  require n >= 1
-  claim if @is_defined() and factors_are_primes() and not @inverts_a_period() {
-    result.value() == @value(n)
-  }
-
-  if @lone_base() is some(base) { return base.at(n) }
-  if @is_multiplicative() { return @at_by_prime_powers(n) }
-  parts = primes.factorize(n)
-  for i, factor in @factors {
-    if factor.exponent != Number(-1) { continue }
-    :table(table) = factor.base else continue
-    period = table.period() else continue
-    if not periodic.is_worthwhile(parts, period) { continue }
-    values = table.first_ints(period) else continue
-    value = if @factors.size == 1 {
-      periodic.inverse_at(parts, values)
-    } else {
-      periodic.quotient_at(parts, values, order => @without(i).at_divisors(order))
-    }
-
-    return value else continue
-  }
-
-  values = @at_divisors(parts)
-  proof indexes.ends(parts, 0)
-  values[values.size - 1]
-}
-
-fn Product.without(self, index: Int) -> Product {
-  Product { factors: @factors[..index].list() + @factors[index + 1..].list() }
-}
-
-fn Product.at_by_prime_powers(self, n: Int) -> Number {
-  proved require @is_multiplicative(), n >= 1
-  claim if @is_defined() and factors_are_primes() { result.value() == @value(n) }
-
-  parts = primes.factorize(n)
-  spec (f, is_claimed) = (@first_values(n), @is_defined() and factors_are_primes())
-  proof if is_claimed {
-    splits(@factors, n, 2)
-    unfold splits_at(f, 2)
-  }
-
-  var value = Number(1)
-  for at, part in parts {
-    invariant if is_claimed { value.value() == value_at(f, multiplied(parts[..at])) }
-
-    proof if is_claimed {
-      indexes.next_part(parts, at)
-      splits(@factors, n, part.prime)
-      unfold splits_at(f, part.prime)
-      values_agree(@factors, part.prime.power(part.exponent), n)
-      prove value_at(f, multiplied(parts[..at + 1]))
-        == @value(part.prime.power(part.exponent)) * value.value()
-    }
-
-    value = value.mul(
-      if part.exponent == 1 { @at_prime(part.prime) } else { @at_powers(part)[part.exponent] }
-    )
-  }
-
-  value
-}
-
-// Returns the values at a prime's powers, from 0 up to the exponent.
-pub fn Product.at_powers(self, part: PrimePower) -> List<Number> {
-  spec count = part.prime.power(part.exponent)
-  spec is_claimed =
-    @is_defined() and factors_are_primes() and is_prime(part.prime) and count <= Int.max_value()
-  claim if is_claimed { is_series_of(exact(result), @first_values(count), part) }
-
-  var values = List.filled(part.exponent + 1, Number(0))
-  values[0] = Number(1)
-  proof divisors.one_part(part)
-  prove every i in 1..part.exponent + 1 { part.prime.power(i) >= 2 }
-  for at, factor in @factors {
-    invariant if is_claimed {
-      is_series_of(exact(values), values_of(@factors[..at], count), part)
-    }
-
-    // At a prime, a power's values are the series of `1 / (1 - ratio * x)`, and the squares' are
-    // that of `1 / (1 - x²)`. A factor that's taken a few times is worked in, once for each.
-    (ratio, gap) = match factor.base {
-      :power(k) => (Number(part.prime).pow(k), 1)
-      :rough => (Number(Int(part.prime > rough.largest_prime)), 1)
-      :squares => (Number(1), 2)
-      else => return @at_divisors([part])
-    }
-
-    times = factor.exponent.to_int() else return @at_divisors([part])
-    if not -8 <= times <= 8 { return @at_divisors([part]) }
-    proof if is_claimed { base.is_geometric(factor.base, part) }
-    spec (f, g) = (
-      Values { items: values_of(@factors[..at], count) },
-      Values { items: factor.base.first_values(count) },
-    )
-    prove if is_claimed {
-      is_series_of(exact(values), f.items, part)
-        and series.is_geometric(g.items, part, ratio.value(), gap)
-    }
-
-    series.work_in(edit values, part, ratio, gap, times)
-  }
-
-  values
-}
-
-// Returns the values at the divisors of the product of `parts`, in the order of `divisors.list`.
-fn Product.at_divisors(self, parts: [PrimePower]) -> List<Number> {
-  spec count = multiplied(parts)
-  claim if @is_defined() and factors_are_primes() and are_primes(parts) {
-    divisors.is_view_of(parts, exact(result), @first_values(count))
-  }
-
-  points = divisors.Divisors.new(parts)
-  proof laws.identity_changes_nothing(@first_values(count))
-  prove arithmetic.shows_or_none(points, none, Values { items: identity_of(count) })
-  arithmetic.evaluate(points, self, none)
 }

@@ -9,7 +9,9 @@ import ./column { Source }
 import ./floats { exact_limit, whole }
 import ./number { Number }
 import ./primes { PrimePower }
-import ./product { Product, sizes_of }
+import ./product { Product }
+import ./rough
+import ./single_values
 
 // 2^100.
 const near_limit = exact_limit * 562_949_953_421_312.0
@@ -52,14 +54,14 @@ internal fn Sieve.new(take product: Product, limit: Int) -> Sieve {
   small_primes = primes.up_to(root).map(prime => {
     var exponent = 1, power = prime
     while power <= limit / prime { (exponent, power) = (exponent + 1, power * prime) }
-    values = product.at_powers(PrimePower { prime, exponent })
+    values = single_values.at_powers(product, PrimePower { prime, exponent })
     Series {
       prime,
       powers: List.filled_by(exponent, i => Power.new(prime.pow(i + 1), values[i + 1])),
     }
   })
 
-  polynomial = product.polynomial_at_primes(root / 2)
+  polynomial = polynomial_at_primes(product, root / 2)
   var sieve = Sieve { product, small_primes, polynomial, pattern: [] }
   if limit > 2 * period {
     var pattern = List.filled(period, [1.0, 1.0])
@@ -68,6 +70,36 @@ internal fn Sieve.new(take product: Product, limit: Int) -> Sieve {
   }
 
   sieve
+}
+
+spec fn sizes_of(coefficients: [Int]) -> Int { coefficients.sum(each => max(each, -each)) }
+
+// Returns the coefficients, highest first, of a polynomial that gives the value at each prime above
+// `root`. It's none unless the degree is low and the coefficients' sizes add up to at most half of
+// `root`.
+fn polynomial_at_primes(product: Product, root: Int) -> List<Int>? {
+  claim if result is some(found) and root >= 0 { found.size <= 9 and 2 * sizes_of(found) <= root }
+
+  var coefficients = List<Int>(), room = root / 2
+  for factor in product.factors {
+    invariant coefficients.size <= 9
+    invariant if root >= 0 { room >= 0 and sizes_of(coefficients) + room <= root / 2 }
+
+    degree = match factor.base {
+      :squares => continue
+      :power(exponent) => exponent
+      :rough if root >= rough.largest_prime => 0
+      else => return none
+    }
+
+    coefficient = try factor.exponent.to_int()
+    if degree > 8 or not -room <= coefficient <= room { return none }
+    room -= coefficient.abs()
+    coefficients.grow_to(degree + 1, 0)
+    coefficients[degree] += coefficient
+  }
+
+  coefficients.reversed()
 }
 
 fn Power.new(power: Int, take value: Number) -> Power {
@@ -135,7 +167,8 @@ pub Sieve is Source {
     )
     for i, value in values[..wanted] {
       rest = whole(slots[i][1])
-      emit(i, if rest == 1 or value.is_zero() { value } else { value.mul(@product.at_prime(rest)) })
+      is_done = rest == 1 or value.is_zero()
+      emit(i, if is_done { value } else { value.mul(single_values.at_prime(@product, rest)) })
     }
   }
 }

@@ -10,7 +10,7 @@ fn power_of(base: Base, exponent: Int) -> Product {
 fn expect_single_values(product: Product, limit: Int, start: Int) {
   var seen = 0
   Sieve.new(product, limit).produce(start, limit - start, (i, value) => {
-    expect i == seen and value == product.at(start + i + 1)
+    expect i == seen and value == single_values.at(product, start + i + 1)
     seen += 1
   })
 

@@ -29,3 +29,11 @@ test "there's no value below one or past a table" {
   expect f.at(2) == Number(7)
   expect f.at(3) fails PastTable { asked: 3, known_up_to: 2 }
 }
+
+test "a repeating table that's too large for floats doesn't get in the way of a later one" {
+  large = dirichlet.from_table([1, 1 << 60], then: :repeats).inverse()
+  small = dirichlet.from_table([1, 2, -1], then: :repeats).inverse()
+  f = each(large, large.convolve(small), small.convolve(large))
+  n = 55_440
+  expect f.at(n) == f.values(n)[n - 1]
+}
