@@ -26,6 +26,16 @@ pub trait Arithmetic {
       @shows(result, Values { items: base.first_values(@reach()) })
     }
 
+  // The same for the base of the product's factor at this index. Rules can't be compared, so that's
+  // the only way to tell which one it is.
+  pure view_of_factor(self, base: Base, _index: Int) -> Self.View {
+    claim if @covers(base) {
+      @shows(result, Values { items: base.first_values(@reach()) })
+    }
+
+    @view(base)
+  }
+
   // Readies a view to be used more than once.
   pure keep(self, take view: Self.View) -> Self.View {
     claim every f: Values {
@@ -146,7 +156,7 @@ fn multiply_out<A: Arithmetic>(
 
     exponent = factor.exponent.to_integer()
     if exponent.negative != negative { continue }
-    next = power(arithmetic, factor.base, exponent.magnitude)
+    next = power(arithmetic, factor.base, at, exponent.magnitude)
     spec (done, more) = (
       side_of(product.factors[..at], negative, count),
       power_of(factor.base.first_values(count), exponent.magnitude.value()),
@@ -166,8 +176,8 @@ fn multiply_out<A: Arithmetic>(
   so_far
 }
 
-// Convolves a base with itself `exponent` times, by repeated squaring.
-fn power<A: Arithmetic>(arithmetic: A, base: Base, exponent: big.Nat) -> A.View {
+// Convolves the base of the factor at `index` with itself `exponent` times, by repeated squaring.
+fn power<A: Arithmetic>(arithmetic: A, base: Base, index: Int, exponent: big.Nat) -> A.View {
   spec values = base.first_values(arithmetic.reach())
   spec is_covered = arithmetic.reach() >= 0 and arithmetic.covers(base)
   require not exponent.is_zero()
@@ -176,7 +186,7 @@ fn power<A: Arithmetic>(arithmetic: A, base: Base, exponent: big.Nat) -> A.View 
   }
 
   proof laws.low_powers(values)
-  view = arithmetic.view(base)
+  view = arithmetic.view_of_factor(base, index)
   if exponent.bit_length() == 1 { return view }
   once = arithmetic.keep(view)
   var so_far = once

@@ -11,7 +11,7 @@ import ./indexes
 import ./power_sums
 import ./primes { PrimePower, are_primes, factors_are_primes, multiplied }
 import ./rough
-import ./rules { Summed }
+import ./rules
 import ./series
 import ./table { Table }
 
@@ -28,19 +28,14 @@ pub type Base =
   | exponential(Int)  // This number to the power n.
   | table(Frozen<Table>)
   | rule(Rule)
-  | summed_rule(Rule, Frozen<Summed>)  // A rule whose pass has been made already.
-  | prime_powers(PrimePowerRule)       // The value at a prime to a power.
+  | prime_powers(PrimePowerRule)  // The value at a prime to a power.
 
 // These two call a caller's rule. A proof takes an optional to be none if the call would panic, so
 // the definitions below mean something whatever rules a program has, and even if it has none.
 fn Base.answer(self, n: Int) -> Number? {
-  match self {
-    :rule(shared) | :summed_rule(shared, _) => {
-      rule = shared.value
-      rule(n)
-    }
-    else => none
-  }
+  :rule(shared) = self else return none
+  rule = shared.value
+  rule(n)
 }
 
 fn Base.answer_at_power(self, prime: Int, exponent: Int) -> Number? {
@@ -59,7 +54,7 @@ pub spec fn Base.value(self, n: Int) -> Int {
     :rough => Int(n == 1 or least_divisor(n, 2) > rough.largest_prime)
     :exponential(ratio) => ratio.power(n)
     :table(table) => table.value.value(n)
-    :rule(_) | :summed_rule(_, _) => if @answer(n) is some(answer) { answer.value() } else { 0 }
+    :rule(_) => if @answer(n) is some(answer) { answer.value() } else { 0 }
     :prime_powers(_) => @over_prime_powers(n)
   }
 }
@@ -92,15 +87,13 @@ pub spec fn Base.first_values(self, count: Int) -> [Int] {
 }
 
 // Whether it's a caller's rule, of either kind.
-pub fn Base.is_rule(self) -> Bool { self is :rule(_) | :summed_rule(_, _) | :prime_powers(_) }
+pub fn Base.is_rule(self) -> Bool { self is :rule(_) | :prime_powers(_) }
 
 // Whether the two are sure to be one function. A rule matches nothing, since `==` can't tell some
 // arguments apart, such as 0.0 and -0.0, and no number of values can show that two rules agree.
 pub fn Base.matches(self, other: Base) -> Bool {
   claim if result { identical(self, other) }
-  claim if self is not :rule(_) | :summed_rule(_, _) | :prime_powers(_) {
-    result == (self == other)
-  }
+  claim if self is not :rule(_) | :prime_powers(_) { result == (self == other) }
 
   not @is_rule() and self == other
 }
@@ -110,7 +103,7 @@ pub fn Base.matches(self, other: Base) -> Bool {
 pub fn Base.is_multiplicative(self) -> Bool {
   match self {
     :identity | :power(_) | :squares | :rough | :prime_powers(_) => true
-    :exponential(_) | :table(_) | :rule(_) | :summed_rule(_, _) => false
+    :exponential(_) | :table(_) | :rule(_) => false
   }
 }
 
@@ -136,7 +129,7 @@ pub inline fn Base.at(self, n: Int) -> Number {
     :rough => Number(Int(rough.is_rough(n)))
     :exponential(ratio) => Number(ratio).pow(n)
     :table(table) => table.at(n)
-    :rule(_) | :summed_rule(_, _) => @answer(n) else never
+    :rule(_) => @answer(n) else never
     :prime_powers(_) => @at_by_prime_powers(n)
   }
 }
@@ -188,7 +181,7 @@ pub fn Base.has_total_formula(self, n: Int) -> Bool {
     // From 100 to 3,000, they measured about the same as adding up `16 * exponent` values.
     :power(exponent) => n >= 0 and exponent <= max(n.isqrt(), n / 16)
     :identity | :squares | :rough | :exponential(_) | :table(_) => true
-    :rule(_) | :summed_rule(_, _) | :prime_powers(_) => false
+    :rule(_) | :prime_powers(_) => false
   }
 }
 
@@ -228,7 +221,6 @@ pub fn Base.totals(self, n: Int, first: Int, last: Int) -> Column {
 
   totals = match self {
     :rule(rule) => rules.totals(rule.value, n, first, last)
-    :summed_rule(_, summed) => List.filled_by(count, i => summed.value.total(n / (first + i)))
     :prime_powers(rule) => rules.prime_power_totals(rule.value, n, first, last)
     else => @totals_by_adding(List.filled_by(count, i => n / (first + i)))
   }

@@ -51,8 +51,7 @@ pub inline fn Formula.total(self, n: Int) -> Number {
     :rough => Number(rough.count_to(n))
     :exponential(ratio) => power_sums.geometric(Number(ratio), n)
     :table(table) => table.total(n)
-    :power(_) | :rule(_) | :summed_rule(_, _) | :prime_powers(_) =>
-      panic("that has no formula of this kind")
+    :power(_) | :rule(_) | :prime_powers(_) => panic("that has no formula of this kind")
   }
 }
 

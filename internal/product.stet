@@ -12,7 +12,6 @@ import ./definitions {
 import ./laws
 import ./multiplicative
 import ./number { Number }
-import ./rules { Summed }
 
 // A base function, convolved with itself `exponent` times. If that's negative, it's the inverse
 // that's convolved, and the base's first value is 1 or -1.
@@ -275,9 +274,7 @@ pub spec fn are_opposite(a: [Factor], b: [Factor]) -> Bool {
 pub fn Product.is_multiplicative(self) -> Bool {
   // Values that a caller chose freely are never taken on trust.
   claim if result {
-    every factor in @factors {
-      factor.base is not :table(_) | :rule(_) | :summed_rule(_, _) | :exponential(_)
-    }
+    every factor in @factors { factor.base is not :table(_) | :rule(_) | :exponential(_) }
   }
 
   @factors.all(factor => factor.base.is_multiplicative())
@@ -329,24 +326,6 @@ pub fn Product.with_one_fewer(self, index: Int) -> Product {
   exponent = factors[index].exponent.sub(Number(1))
   if exponent.is_zero() { _ = factors.remove(index) } else { factors[index].exponent = exponent }
   Product { factors }
-}
-
-// Returns the same function, with each plain rule's totals found at these numbers' quotients, as
-// far as `reach`. Only those totals may be asked of it.
-pub fn Product.with_rules_summed(self, numbers: [Int], reach: Int) -> Product {
-  claim if every factor in @factors { factor.base is not :rule(_) } {
-    identical(result.factors, @factors)
-  }
-
-  Product {
-    factors: @factors.map(factor => {
-      :rule(rule) = factor.base else return factor
-      Factor {
-        ..factor,
-        base: :summed_rule(rule, Frozen.of(Summed.new(rule.value, numbers, reach))),
-      }
-    }),
-  }
 }
 
 // Returns the product with half the exponents, if they're all even.

@@ -2,6 +2,7 @@
 // number, or every prime.
 
 import parallel
+import ./column { Column }
 import ./number { Number }
 import ./operand
 import ./primes
@@ -30,7 +31,14 @@ pub fn Summed.new(rule: pure fn(Int) -> Number, numbers: [Int], reach: Int) -> S
   Summed { totals: in_one_pass(rule, ends), ends }
 }
 
-pub fn Summed.total(self, end: Int) -> Number {
+// Returns the totals up to `n / z`, for each z from `first` to `last`. n is one of its numbers.
+pub fn Summed.at_quotients(self, n: Int, first: Int, last: Int) -> Column {
+  claim result.cells.size == last - first + 1
+
+  Column.filled_by(last - first + 1, i => @total(n / (first + i)))
+}
+
+fn Summed.total(self, end: Int) -> Number {
   at = @ends.partition_point(each => each < end)
   if @ends[at] != end { panic("the pass should have kept this total") }
   @totals[at]

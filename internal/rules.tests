@@ -37,14 +37,12 @@ test "so it is where the work is shared out" {
   expect_totals(each(2 * least_share, 30 * least_share + 2), 1)
 }
 
-fn never_asked(_n: Int) -> Number { panic("the pass has been made already") }
-
 test "one pass gives the totals for several numbers, as far as the least" {
   numbers = [1000, 77_777, 1001, 1000]
   rule = scattered(_, Int.max_value())
-  base = Base.summed_rule(Frozen.of(never_asked), Frozen.of(Summed.new(rule, numbers, 1000)))
+  summed = Summed.new(rule, numbers, 1000)
   for n in numbers {
     (first, last) = (n / 1001 + 1, operand.high_count(n))
-    expect base.totals(n, first, last) == Base.rule(Frozen.of(rule)).totals(n, first, last)
+    expect summed.at_quotients(n, first, last) == Base.rule(Frozen.of(rule)).totals(n, first, last)
   }
 }

@@ -232,12 +232,12 @@ fn Differences.new(product: Product, limits: [Int], least: Int) -> Differences {
   }
 
   // A pass for each limit would take many times as long as listing a slow rule's values does.
-  summed = product.with_rules_summed(limits, least)
+  summed = totals.sum_rules(product, limits, least)
   var kept = Map<Int, Totals>()
   for limit in limits {
     if kept.has(limit) { continue }
     first = first_within(limit, least)
-    found = totals.totals_of(summed, limit, first)
+    found = totals.totals_of(product, limit, first, summed)
     proof if totals.has_plain_totals(product) { cut_is_far_enough(found, product, least, first) }
     kept[limit] = found
   }

@@ -18,6 +18,7 @@ import ./quotients
 import ./regions { rows_to }
 import ./rough
 import ./rows { Rows, sum_of_pairs }
+import ./rules { Summed }
 
 // Up to this, it's quicker to add up the values than to make lists of totals.
 const most_added = 48
@@ -251,9 +252,17 @@ pub spec fn has_plain_totals(product: Product) -> Bool {
   product.is_defined() and every factor in product.factors { factor.base.has_plain_total() }
 }
 
+// Makes one pass for each plain rule in the product, which finds its totals at the quotients of all
+// these numbers, as far as `reach`. There's an item for each factor.
+pub fn sum_rules(product: Product, numbers: [Int], reach: Int) -> List<Summed?> {
+  product.factors.map(factor => {
+    if factor.base is :rule(rule) { Summed.new(rule.value, numbers, reach) } else { none }
+  })
+}
+
 // Returns the totals at every quotient of n, cut off after `n / first`. It asks for no value past
-// there.
-pub fn totals_of(product: Product, n: Int, first: Int = 1) -> Totals {
+// there. If it's given what `sum_rules` found, a plain rule needs no further pass.
+pub fn totals_of(product: Product, n: Int, first: Int = 1, summed: [Summed?] = []) -> Totals {
   require operand.can_cut_off(n, first)
   claim if has_plain_totals(product) {
     result.n == n and result.are_of(product.first_values(n / first))
@@ -263,20 +272,26 @@ pub fn totals_of(product: Product, n: Int, first: Int = 1) -> Totals {
     values = listing.column_of(product, n.isqrt())
     proof if has_plain_totals(product) { one_factor(product, n.isqrt()) }
 
-    return Totals.new(n, values, high_totals(f.base, n, first))
+    return Totals.new(n, values, high_totals(f.base, n, first, summed.first() else none))
   }
 
-  operand_of(product, n, first).into_totals()
+  operand_of(product, n, first, summed).into_totals()
 }
 
-fn high_totals(base: Base, n: Int, first: Int) -> Column {
+fn high_totals(base: Base, n: Int, first: Int, summed: read Summed?) -> Column {
   proved require operand.can_cut_off(n, first)
   claim result.cells.size == operand.high_count(n)
   claim if base.has_plain_total() {
     operand.are_high(result.items(), base.first_values(n / first), n, 1)
   }
 
-  found = base.totals(n, first, operand.high_count(n))
+  last = operand.high_count(n)
+  found = if base is :rule(_) and summed is some(pass) {
+    pass.at_quotients(n, first, last)
+  } else {
+    base.totals(n, first, last)
+  }
+
   spec f = Values { items: base.first_values(n / first) }
   proof if base.has_plain_total() {
     high_of_base(base, found.items(), n, first)
@@ -287,22 +302,34 @@ fn high_totals(base: Base, n: Int, first: Int) -> Column {
   operand.cut_off(found, first)
 }
 
-fn operand_of(product: Product, n: Int, first: Int = 1) -> Operand {
+fn operand_of(product: Product, n: Int, first: Int = 1, summed: [Summed?] = []) -> Operand {
   require operand.can_cut_off(n, first)
   claim if has_plain_totals(product) {
     result.totals.n == n and result.totals.are_of(product.first_values(n / first))
   }
 
+  operands = Operands { n, first, summed }
   proof laws.identity_changes_nothing(product.first_values(n / first))
   prove if n >= 1 {
-    arithmetic.shows_or_none(Operands { n, first }, none, Values { items: identity_of(n / first) })
+    arithmetic.shows_or_none(operands, none, Values { items: identity_of(n / first) })
   }
 
-  arithmetic.evaluate(Operands { n, first }, product, none).into_owned()
+  arithmetic.evaluate(operands, product, none).into_owned()
+}
+
+fn operand_of_base(base: Base, n: Int, first: Int, summed: read Summed?) -> Operand {
+  proved require operand.can_cut_off(n, first)
+  claim if base.has_plain_total() {
+    result.totals.n == n and result.totals.are_of(base.first_values(n / first))
+  }
+
+  values = listing.column_of(Product.of(base), n.isqrt())
+  proof if base.has_plain_total() { totals_of_base(base, values.items(), n, n / first) }
+  Operand.new(n, values, high_totals(base, n, first, summed))
 }
 
 // Shows a function by its totals at the quotients of n, cut off after `n / first`.
-data Operands { n: Int, first: Int } where operand.can_cut_off(n, first)
+data Operands { n: Int, first: Int, summed: [Summed?] } where operand.can_cut_off(n, first)
 
 Operands is Arithmetic {
   View = Frozen<Operand>
@@ -316,9 +343,11 @@ Operands is Arithmetic {
   spec fn covers(self, base: Base) -> Bool { base.has_plain_total() }
 
   fn view(self, base: Base) -> Frozen<Operand> {
-    values = listing.column_of(Product.of(base), @n.isqrt())
-    proof if base.has_plain_total() { totals_of_base(base, values.items(), @n, @reach()) }
-    Frozen.of(Operand.new(@n, values, high_totals(base, @n, @first)))
+    Frozen.of(operand_of_base(base, @n, @first, none))
+  }
+
+  fn view_of_factor(self, base: Base, index: Int) -> Frozen<Operand> {
+    Frozen.of(operand_of_base(base, @n, @first, @summed.get(index) else none))
   }
 
   fn convolve(self, f: Frozen<Operand>, g: Frozen<Operand>) -> Frozen<Operand> {

@@ -69,3 +69,21 @@ test "totals that are cut off are right, and ask for no value past the cut" {
     }
   }
 }
+
+test "once a product's rules have been summed, its totals only ask them about the root's numbers" {
+  (numbers, reach) = ([1000, 77_777, 1001], 1000)
+  squares = Product.of(:squares)
+  is_alone = each(true, false)
+
+  // Each rule has its own values, so that a pass that went to the wrong factor would show.
+  products = [reach, 77_777.isqrt()].map(last => {
+    (rule, other) = (Product.of(short_rule(last)), Product.of(short_rule(last, scale: -3)))
+    if is_alone { rule } else { rule.convolve(squares.inverse()).convolve(other) }
+  })
+
+  summed = sum_rules(products[0], numbers, reach)
+  for n in numbers {
+    first = n / (reach + 1) + 1
+    expect totals_of(products[1], n, first, summed) == totals_of(products[0], n, first)
+  }
+}
