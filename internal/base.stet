@@ -202,6 +202,8 @@ pub fn Base.total(self, n: Int) -> Number {
   require n >= 1
   claim if @has_plain_total() { result.value() == @sum_to(n) }
 
+  proof closed_form(self, n)
+  if self is :identity { return Number(1) }
   if @has_total_formula(n) { Formula.new(self, n).total(n) } else { @totals(n, 1, 1).at(0) }
 }
 
@@ -219,27 +221,19 @@ pub fn Base.totals(self, n: Int, first: Int, last: Int) -> Column {
     return Column.from_source(count, AtQuotients { formula: Formula.new(self, reach), n, first })
   }
 
-  totals = match self {
-    :rule(rule) => rules.totals(rule.value, n, first, last)
-    :prime_powers(rule) => rules.prime_power_totals(rule.value, n, first, last)
-    else => @totals_by_adding(List.filled_by(count, i => n / (first + i)))
+  totals = if self is :prime_powers(rule) {
+    rules.prime_power_totals(rule.value, n, first, last)
+  } else {
+    @add_up(0, List.filled_by(count, i => n / (last - i)))
   }
 
-  Column.filled_by(count, i => totals[i])
+  Column.filled_by(count, i => totals[count - 1 - i])
 }
 
-// Returns the totals up to each of `limits`, which are largest first, in one pass over the values.
-fn Base.totals_by_adding(self, limits: [Int]) -> List<Number> {
-  largest = limits.first() else return []
-  var totals = List.filled(limits.size, Number(0)), left = limits.size
-  var sum = Number(0)
-  for done in 1..=largest {
-    sum = sum.add(@at(done))
-    while left > 0 and limits[left - 1] == done {
-      left -= 1
-      totals[left] = sum
-    }
-  }
-
-  totals
+// Returns the sum of the values after `start` and up to each of `ends`, which are smallest first.
+// It makes one pass over them.
+pub fn Base.add_up(self, start: Int, ends: [Int]) -> List<Number> {
+  // Going through `at` for each call would make a quick rule take half as long again.
+  if self is :rule(rule) { return rules.in_one_pass(rule.value, start, ends) }
+  rules.in_one_pass(n => @at(n), start, ends)
 }

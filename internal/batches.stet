@@ -5,7 +5,6 @@ import ./base { Base }
 import ./column { Column, Source, block_size }
 import ./formula { Formula }
 import ./number { Number }
-import ./rules
 
 const usual_batch = 8 * block_size
 
@@ -90,7 +89,8 @@ fn Batches.advance(edit self) {
     @totals = Column.from_source(@ends.size, AtEnds { formula, ends: @ends })
   } else {
     @ends = next_ends(@limits, done, @added_up_to, @batch_size)
-    @totals = by_adding(@base, @ends)
+    sums = @base.add_up(done, @ends[1..])
+    @totals = Column.filled_by(@ends.size, i => if i == 0 { Number(0) } else { sums[i - 1] })
   }
 
   @given = 0
@@ -141,20 +141,4 @@ AtEnds is Source {
       or not @formula.base.has_plain_total()
       or item == @formula.base.sum_to(@ends[i])
   }
-}
-
-// Returns the sum of the values after the first end, up to each end.
-fn by_adding(base: Base, ends: [Int]) -> Column {
-  start = ends[0]
-  lengths = ends[1..].map(end => end - start)
-
-  // Going through the base for each call would make a quick rule take half as long again.
-  sums = if base is :rule(shared) {
-    rule = shared.value
-    rules.in_one_pass(n => rule(start + n), lengths)
-  } else {
-    rules.in_one_pass(n => base.at(start + n), lengths)
-  }
-
-  Column.filled_by(ends.size, i => if i == 0 { Number(0) } else { sums[i - 1] })
 }

@@ -11,15 +11,6 @@ import ./wheel
 // A core is given at least this many numbers at a time, or 32 times as many to look for primes in.
 const least_share = 1 << 15
 
-// Returns the totals up to `n / z`, for each z from `first` to `last`.
-pub fn totals(rule: pure fn(Int) -> Number, n: Int, first: Int, last: Int) -> List<Number> {
-  require 0 <= first - 1 <= last <= n
-
-  var found = in_one_pass(rule, List.filled_by(last - first + 1, i => n / (last - i)))
-  found.reverse()
-  found
-}
-
 // A rule's totals at the quotients of several numbers, which all share one pass.
 pub type Summed { ends: List<Int>, totals: List<Number> }
 
@@ -28,7 +19,7 @@ pub fn Summed.new(rule: pure fn(Int) -> Number, numbers: [Int], reach: Int) -> S
   var ends = Set.of(numbers).keys().flat_map(n => operand.quotients_of(n).filter(x => x <= reach))
   ends.sort()
   ends.dedup()
-  Summed { totals: in_one_pass(rule, ends), ends }
+  Summed { totals: in_one_pass(rule, 0, ends), ends }
 }
 
 // Returns the totals up to `n / z`, for each z from `first` to `last`. n is one of its numbers.
@@ -44,18 +35,21 @@ fn Summed.total(self, end: Int) -> Number {
   @totals[at]
 }
 
-// Returns the totals up to each of `limits`, which are smallest first.
-pub fn in_one_pass(rule: pure fn(Int) -> Number, limits: [Int]) -> List<Number> {
-  totals_at(limits, least_share, cuts => {
-    List.filled_by(cuts.size - 1, i => {
-      var sum = Tally {}
-      for done in cuts[i]..cuts[i + 1] { sum.add(rule(done + 1)) }
-      sum.total()
-    })
+// Returns the sum of the values after `start` and up to each of `ends`, which are smallest first.
+pub fn in_one_pass(rule: pure fn(Int) -> Number, start: Int, ends: [Int]) -> List<Number> {
+  in_shares(start, ends, least_share, (low, highs) => {
+    var sums = List.filled(highs.size, Number(0)), sum = Tally {}, after = low
+    for i, high in highs {
+      for done in after..high { sum.add(rule(done + 1)) }
+      (sums[i], after) = (sum.total(), high)
+    }
+
+    sums
   })
 }
 
-// The same as `totals`, for the multiplicative function that has these values at prime powers.
+// Returns the totals of the multiplicative function that has these values at prime powers. They go
+// up to `n / z`, for each z from `last` down to `first`, so the one that stops soonest comes first.
 pub fn prime_power_totals(
   rule: pure fn(Int, Int) -> Number,
   n: Int,
@@ -71,20 +65,19 @@ pub fn prime_power_totals(
   limits.truncate(size - first + 1)
   sieve_limit = max(reach.isqrt(), 17)
   small_primes = primes.up_to(sieve_limit)
-  var sums = totals_at(limits, 30 * least_share, cuts => {
-    var pieces = List<Number>(), sum = Tally {}, cut = cuts[1]
-    wheel.each_prime(cuts[0], cuts[cuts.size - 1], small_primes, sieve_limit, prime => {
-      while prime > cut {
-        pieces.push(replace(edit sum, Tally {}).total())
-        cut = cuts[pieces.size + 1]
+  var sums = in_shares(0, limits, 30 * least_share, (low, highs) => {
+    var found = List<Number>(), sum = Tally {}, high = highs[0]
+    wheel.each_prime(low, highs[highs.size - 1], small_primes, sieve_limit, prime => {
+      while prime > high {
+        found.push(sum.total())
+        high = highs[found.size]
       }
 
       sum.add(rule(prime, 1))
     })
 
-    pieces.push(sum.total())
-    pieces.grow_to(cuts.size - 1, Number(0))
-    pieces
+    found.grow_to(highs.size, sum.total())
+    found
   })
 
   // So far they cover the primes. Each round adds the other numbers whose least prime is this one:
@@ -112,31 +105,34 @@ pub fn prime_power_totals(
     }
   }
 
-  List.filled_by(last - first + 1, i => sums[size - first - i].add(Number(1)))
+  List.filled_by(last - first + 1, i => sums[size - last + i].add(Number(1)))
 }
 
-// Returns the totals up to each of `limits`, which are smallest first. `sum_between` is given some
-// numbers in order, and returns the sum from above each one up to the next.
-fn totals_at(
-  limits: [Int],
+// Returns what `sums_after(start, ends)` would, which is the sum of some terms after `start` and up
+// to each of `ends`. Each core is given at least `least` of those terms at a time.
+fn in_shares(
+  start: Int,
+  ends: [Int],
   least: Int,
-  sum_between: pure fn([Int]) -> List<Number>,
+  sums_after: pure fn(Int, [Int]) -> List<Number>,
 ) -> List<Number> {
-  largest = limits.last() else return []
-  share = least * (largest / least / 1024 + 1)
-  shares = parallel.filled_by(largest.ceil_div(share), i => {
-    low = i * share
+  largest = ends.last() else return []
+  count = largest - start
+  if count <= least { return sums_after(start, ends) }
+
+  share = least * (count / least / 1024 + 1)
+  shares = parallel.filled_by(count.ceil_div(share), i => {
+    low = start + i * share
     high = low + min(share, largest - low)
-    inside = limits[limits.partition_point(x => x <= low)..limits.partition_point(x => x <= high)]
-    sum_between([low].list() + inside.list() + [high].list())
+    inside = ends[ends.partition_point(x => x <= low)..ends.partition_point(x => x <= high)]
+    sums_after(low, inside.list() + [high].list())
   })
 
-  var found = List<Number>(), sum = Number(0)
-  for pieces in shares {
-    for i, piece in pieces {
-      sum = sum.add(piece)
-      if i < pieces.size - 1 { found.push(sum) }
-    }
+  // A share's last sum is that of all its terms.
+  var found = List<Number>(), before = Number(0)
+  for sums in take shares {
+    for sum in sums[..sums.size - 1] { found.push(before.add(sum)) }
+    before = before.add(sums[sums.size - 1])
   }
 
   found
@@ -148,12 +144,13 @@ type Tally { recent: Int = 0, rest: Number = Number(0) }
 inline fn Tally.add(edit self, take number: Number) {
   claim @recent + @rest.value() == old @recent + (old self).rest.value() + (old number).value()
 
-  if number.to_int() is some(n) and @recent.checked_add(n) is some(sum) {
+  if number.to_int() is not some(n) {
+    @rest = @rest.add(number)
+  } else if @recent.checked_add(n) is some(sum) {
     @recent = sum
   } else {
-    @rest = @rest.add(number).add(Number(@recent))
-    @recent = 0
+    (@rest, @recent) = (@rest.add(Number(@recent)), n)
   }
 }
 
-fn Tally.total(self) -> Number { @rest.add(Number(@recent)) }
+inline fn Tally.total(self) -> Number { @rest.add(Number(@recent)) }

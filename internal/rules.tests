@@ -3,11 +3,6 @@ import ./bulk
 import ./listing
 import ./product { Product }
 
-fn expect_sums(found: [Number], product: Product, n: Int, first: Int) {
-  sums = bulk.running_totals(listing.list(product, n))
-  expect found == List.filled_by(found.size, i => sums[n / (first + i)])
-}
-
 fn scattered(n: Int, scale: Int) -> Number { Number(n * n % 13 - 6).mul(Number(scale)) }
 
 fn scattered_at_power(prime: Int, exponent: Int, scale: Int) -> Number {
@@ -16,15 +11,17 @@ fn scattered_at_power(prime: Int, exponent: Int, scale: Int) -> Number {
 
 fn expect_totals(n: Int, scale: Int) {
   count = max(n / (n.isqrt() + 1), 1)
-  (plain, rule) = (scattered(_, scale), scattered_at_power(_, _, scale))
-  for first in Set.of([1, min(2, count), count]) {
-    expect_sums(totals(plain, n, first, count), Product.of(:rule(Frozen.of(plain))), n, first)
-    expect_sums(
-      prime_power_totals(rule, n, first, count),
-      Product.of(:prime_powers(Frozen.of(rule))),
-      n,
-      first,
-    )
+  bases: [Base; 2] = [
+    :rule(Frozen.of(scattered(_, scale))),
+    :prime_powers(Frozen.of(scattered_at_power(_, _, scale))),
+  ]
+
+  for base in bases {
+    sums = bulk.running_totals(listing.list(Product.of(base), n))
+    for first in Set.of([1, min(2, count), count]) {
+      expect base.totals(n, first, count)
+        == Column.filled_by(count - first + 1, i => sums[n / (first + i)])
+    }
   }
 }
 

@@ -43,12 +43,13 @@ pub fn total(product: Product, n: Int) -> Number {
   require n >= 1
   claim if is_proved_for(product) { result.value() == total_to(product.first_values(n), n) }
 
-  proof shortest_totals(product, n)
-
   // The shortest products need no lists of totals, so they reach much further.
+  if product.lone_base() is some(lone) {
+    proof base.sums_are_totals(lone, n)
+    return lone.total(n)
+  }
+
   match product.factors {
-    [] => return Number(1)
-    [f] if f.exponent == Number(1) => return f.base.total(n)
     [f] if f.base is :squares => return total(at_roots(f), n.isqrt())
     [f] if is_formula_times(f, 2, n) => {
       formula = Formula.new(f.base, n)
@@ -268,11 +269,10 @@ pub fn totals_of(product: Product, n: Int, first: Int = 1, summed: [Summed?] = [
     result.n == n and result.are_of(product.first_values(n / first))
   }
 
-  if product.factors is [f] and f.exponent == Number(1) {
+  if product.lone_base() is some(lone) {
     values = listing.column_of(product, n.isqrt())
-    proof if has_plain_totals(product) { one_factor(product, n.isqrt()) }
-
-    return Totals.new(n, values, high_totals(f.base, n, first, summed.first() else none))
+    proof if has_plain_totals(product) { totals_of_base(lone, values.items(), n, n / first) }
+    return Totals.new(n, values, high_totals(lone, n, first, summed.first() else none))
   }
 
   operand_of(product, n, first, summed).into_totals()

@@ -2,16 +2,6 @@
 
 part of totals
 
-proof fn shortest_totals(product: Product, n: Int) {
-  require n >= 1
-  claim if product.factors.is_empty() { total_to(product.first_values(n), n) == 1 }
-  claim if product.factors is [f] and f.exponent.value() == 1 {
-    total_to(product.first_values(n), n) == f.base.sum_to(n)
-  }
-
-  if product.factors is [f] { one_factor(product, n) }
-}
-
 proof fn totals_of_base(function: Base, low: [Int], n: Int, reach: Int) {
   require 1 <= n <= Int.max_value(), n.isqrt() <= reach, low == function.first_values(n.isqrt())
   claim every x in 0..n.isqrt() + 1 {
@@ -26,14 +16,6 @@ proof fn high_of_base(function: Base, high: [Int], n: Int, first: Int) {
   require every z in first..first + high.size { high[z - first] == function.sum_to(n / z) }
 
   claim operand.are_high(high, f, n, first)
-}
-
-proof fn one_factor(product: Product, count: Int) {
-  claim if product.factors is [f] and f.exponent.value() == 1 {
-    product.first_values(count) == f.base.first_values(count)
-  }
-
-  if product.factors is [f] { laws.low_powers(f.base.first_values(count)) }
 }
 
 proof fn totals_of_head(function: Product, low: [Int], n: Int) {
