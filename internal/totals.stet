@@ -14,11 +14,11 @@ import ./listing
 import ./number { Number, exact }
 import ./operand { Operand, Totals }
 import ./product { Factor, Product }
-import ./quotients
 import ./regions { rows_to }
 import ./rough
 import ./rows { Rows, sum_of_pairs }
 import ./rules { Summed }
+import ./total_arithmetic
 
 // Up to this, it's quicker to add up the values than to make lists of totals.
 const most_added = 48
@@ -142,7 +142,7 @@ fn total_of_fraction(h: Product, d: Product, n: Int, is_rough: Bool) -> Number {
   sparse = if has_ones { with_rough_for_ones(d) } else { d }
   c = head_operand(if has_ones { sparse.inverse() } else { inverse }, n)
   with_h = total_with_shifts(c, h, if has_ones { rough.signed_divisors } else { no_shift })
-  triple = quotients.total_of_triple(c, operand_of(sparse, n), q)
+  triple = total_arithmetic.total_of_triple(c, operand_of(sparse, n), q)
 
   spec is_proved = h.is_of_tables() and d.is_of_tables() and d.has_only_units()
   spec q_head = Values { items: head_of(whole.first_values(n), root) }
@@ -351,10 +351,10 @@ Operands is Arithmetic {
   }
 
   fn convolve(self, f: Frozen<Operand>, g: Frozen<Operand>) -> Frozen<Operand> {
-    Frozen.of(quotients.convolve(f.value, g.value, @first))
+    Frozen.of(total_arithmetic.convolve(f.value, g.value, @first))
   }
 
   fn divide(self, h: Frozen<Operand>, g: Frozen<Operand>) -> Frozen<Operand> {
-    Frozen.of(quotients.divide(h.value, g.value, @first))
+    Frozen.of(total_arithmetic.divide(h.value, g.value, @first))
   }
 }

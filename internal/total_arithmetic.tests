@@ -43,7 +43,7 @@ test "every total is right for sparse functions" {
   expect_agreement(f, [Number(-1)].list() + g[1..].list())
 }
 
-test "every total is right where they're shared out in runs" {
+test "every total is right where they're shared out in bands" {
   set_time_limit(120s)
   expect_agreement(thin(noise(2, least_shared, 9, 7), 3), noise(1, least_shared, 9, 8))
 }

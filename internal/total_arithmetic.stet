@@ -1,6 +1,6 @@
 // Arithmetic on running totals, in about `n^(2/3)` steps and with memory for `√n` numbers.
 
-part quotients_proofs
+part total_arithmetic_proofs
 
 import parallel
 import ./column { Column }
@@ -257,6 +257,7 @@ fn excess_of(h: Operand, f: Operand, g: Operand, first: Int) -> Operand {
 }
 
 // Returns the product's totals up to `n / z`, from the first z on, while that's above the root.
+// They're shared out among the cores in bands, each of which is a stretch of z.
 fn high_totals(f: Operand, g: Operand, first: Int) -> Column {
   require 1 <= first <= f.totals.high_count + 1
   claim result.cells.size == f.totals.high_count - first + 1
@@ -283,9 +284,10 @@ fn high_totals(f: Operand, g: Operand, first: Int) -> Column {
     bounds.push(min(z + min(z / 8 + if n < least_shared { count } else { 1 }, 4096), count + 1))
   }
 
-  runs = parallel.filled_by(bounds.size - 1, i => totals_in_run(f, g, bounds[i], bounds[i + 1] - 1))
+  bands =
+    parallel.filled_by(bounds.size - 1, i => totals_in_band(f, g, bounds[i], bounds[i + 1] - 1))
   var high = Column.zeros(count - first + 1)
-  for i, run in runs {
+  for i, band in bands {
     invariant high.cells.size == count - first + 1
     invariant every a: Values {
       every b: Values {
@@ -293,7 +295,7 @@ fn high_totals(f: Operand, g: Operand, first: Int) -> Column {
       }
     }
 
-    for j, total in run {
+    for j, total in band {
       invariant high.cells.size == count - first + 1
       invariant every a: Values {
         every b: Values {
@@ -328,7 +330,7 @@ fn values_of(totals: Totals) -> Frozen<Column> {
 //
 // Once those limits are close together, few pairs lie between one and the next. So only the pairs
 // with a small number in them are taken by rows for each total. The rest are each visited once.
-fn totals_in_run(f: Operand, g: Operand, first: Int, last: Int) -> List<Number> {
+fn totals_in_band(f: Operand, g: Operand, first: Int, last: Int) -> List<Number> {
   require 1 <= first <= last, f.totals.n == g.totals.n
   claim result.size == last - first + 1
 
@@ -352,7 +354,7 @@ fn totals_in_run(f: Operand, g: Operand, first: Int, last: Int) -> List<Number> 
   }
 
   prove (small + 1) * (small + 1) <= bottom
-  steps = steps_in_run(f, g, first, last, small)
+  steps = steps_in_band(f, g, first, last, small)
   var totals = List.filled(steps.size, Number(0))
   corner = f.totals.up_to(small).mul(g.totals.up_to(small))
   var rest = sum_of_pairs(f, g, last, small, small).sub(corner)
@@ -407,8 +409,8 @@ inline fn sum_of_arms(f: Operand, g: Operand, z: Int, small: Int) -> Number {
   sum.total()
 }
 
-// Item `z - first` is for the pairs that are under `n / z`, but not under the run's next limit.
-fn steps_in_run(f: Operand, g: Operand, first: Int, last: Int, small: Int) -> List<SumOfProducts> {
+// Item `z - first` is for the pairs that are under `n / z`, but not under the band's next limit.
+fn steps_in_band(f: Operand, g: Operand, first: Int, last: Int, small: Int) -> List<SumOfProducts> {
   spec n = f.totals.n
   proved require 1 <= first <= last, small >= 0, small * small <= n / last
   proved require f.totals.n == g.totals.n, n / first / (small + 1) <= f.totals.root
@@ -425,7 +427,7 @@ fn steps_in_run(f: Operand, g: Operand, first: Int, last: Int, small: Int) -> Li
       }
     }
   } by {
-    run_is_in_wedges(a.items, b.items, n, first, last, small)
+    band_is_in_wedges(a.items, b.items, n, first, last, small)
   }
 
   proof rows.same_root(f.totals, g.totals)

@@ -1,6 +1,6 @@
 // Why steps and slices add up to a product's totals.
 
-part of quotients
+part of total_arithmetic
 
 // Item `x - 1` is the sum over the pairs under `n / x`.
 spec fn slices_of(f: [Int], g: [Int], n: Int, f_after: Int, g_after: Int) -> [Int] {
@@ -34,7 +34,7 @@ proof fn terms_are_slices(
   prove every x in 1..side + 1 { outer.totals.low_value(x) == value_at(values, x) }
 }
 
-// The part of a wedge that's under `n / z`, but not under the next limit of a run.
+// The part of a wedge that's under `n / z`, but not under the next limit of a band.
 spec fn wedge_step(f: [Int], g: [Int], n: Int, z: Int, last: Int, slack: Int, end: Int) -> Int {
   if z < 1 or last < 1 { return 0 }
   wedge_to(f, g, n / z, slack, end) - wedge_to(f, g, n / min(z + 1, last), slack, end)
@@ -167,7 +167,7 @@ proof fn terms_are_wedges(
   }
 }
 
-proof fn run_is_in_wedges(f: [Int], g: [Int], n: Int, first: Int, last: Int, small: Int) {
+proof fn band_is_in_wedges(f: [Int], g: [Int], n: Int, first: Int, last: Int, small: Int) {
   spec end = (n / first).isqrt()
 
   require 1 <= n <= Int.max_value(), 1 <= first <= last, small >= 0, small * small <= n / last
