@@ -44,7 +44,7 @@ pub fn Function.sum_over_quotients<E>(
   // Item `d - 1` of the weights is the weight of the quotients by d.
   claim every weights: Values {
     if succeeds
-        and (@constant.is_zero() or runs.is_proved_for(@product))
+        and (@constant.is_zero() or sums.is_proved_for(@product))
         and limits.min() is some(last)
         and (every d in 1..last + 1 {
           weight(limits.map(limit => limit / d)) returns each
@@ -65,7 +65,7 @@ pub fn Function.sum_over_quotients<E>(
   if least < 1 { return Number(0) }
   @check_known(least)
   if @is_surely_zero(:up_to(least)) { return Number(0) }
-  scaled(runs.sum(@product, limits, least, weight), @constant)
+  scaled(sums.sum(@product, limits, least, weight), @constant)
 }
 
 // A function's running totals at every quotient of n. It's cheap to copy.

@@ -17,8 +17,8 @@ import ./internal/number
 import ./internal/operand { Totals }
 import ./internal/primes
 import ./internal/product { Product }
-import ./internal/runs
 import ./internal/single_values
+import ./internal/sums
 import ./internal/table { Table }
 import ./internal/totals
 import ./internal/zeros { Places }

@@ -67,7 +67,7 @@ fn where_formula_pays(base: Base, limits: [Int]) -> Int {
 }
 
 // Returns the sum of the values in the next run, which ends at `end`.
-pub inline fn Batches.sum_to(edit self, end: Int) -> Number {
+pub inline fn Batches.sum_next_run(edit self, end: Int) -> Number {
   require end >= 1
   claim identical(@base, old @base), @done() == end
   claim if @base.has_plain_total() {

@@ -28,7 +28,7 @@ test "each run's sum is that of its values, within a batch and across several" (
     totals = bulk.running_totals(listing.list(Product.of(base), least))
     var batches = Batches.new(base, limits, least, batch_size: 1 + Int(batch)), done = 0
     for end in ends {
-      expect batches.sum_to(end) == totals[end].sub(totals[done])
+      expect batches.sum_next_run(end) == totals[end].sub(totals[done])
       done = end
     }
   }

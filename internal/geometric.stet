@@ -1,4 +1,4 @@
-// Adds up one stretch of an exponential's values after another. Those grow long, so it holds just
+// Adds up one run of an exponential's values after another. Those grow long, so it holds just
 // the next one.
 
 import ./number { Number }
@@ -6,7 +6,7 @@ import ./power_sums { powers_to }
 
 pub type Geometric {
   pub readonly ratio: Int,
-  // Where the last stretch ended, and the value after that.
+  // Where the last run ended, and the value after that.
   pub readonly done: Int,
   next: Number,
 }
@@ -18,8 +18,8 @@ pub fn Geometric.new(ratio: Int) -> Geometric {
   Geometric { ratio, done: 0, next: Number(ratio) }
 }
 
-// Returns the sum of the values that are after the last stretch, and up to `end`.
-pub fn Geometric.sum_to(edit self, end: Int) -> Number {
+// Returns the sum of the values that are after the last run, and up to `end`.
+pub fn Geometric.sum_next_run(edit self, end: Int) -> Number {
   require end > @done
   claim @ratio == old @ratio, @done == end
   claim result.value() == powers_to(@ratio, end) - powers_to(@ratio, old @done)

@@ -4,6 +4,7 @@ import random
 import ./base { Base }
 import ./column { Column }
 import ./number { Number }
+import ./product { Product }
 import ./table { Table, Tail }
 
 pub fn table_of(values: [Number], tail: Tail) -> Base {
@@ -27,6 +28,24 @@ pub fn short_rule(reach: Int, scale: Int = 1) -> Base {
 
 pub fn short_prime_power_rule(reach: Int) -> Base {
   :prime_powers(Frozen.of(short_value_at_power(_, _, reach)))
+}
+
+// A product of each kind, none of which may be asked about a number past `reach`.
+pub fn short_products(reach: Size) -> List<Product> {
+  (mobius, table) = (Product.of(:power(0)).inverse(), Product.of(short_table(reach)))
+  rule = Product.of(short_rule(reach))
+  powers = Product.of(short_prime_power_rule(reach))
+  [
+    Product.of(:identity),
+    table,
+    rule,
+    powers,
+    Product.of(:power(9)).convolve(mobius),
+    Product.of(:exponential(2)).convolve(Product.of(:squares)),
+    table.convolution_power(5).inverse().convolve(powers),
+    rule.convolve(rule).convolve(powers.inverse()),
+    table.convolve(rule.inverse()),
+  ]
 }
 
 fn short_value(n: Int, reach: Int, scale: Int) -> Number {

@@ -1,4 +1,4 @@
-// Goes once through a function's values, and adds up one stretch of them after another. It holds
+// Goes once through a function's values, and adds up one run of them after another. It holds
 // one window of them at a time, so it needs little more memory than their recipe does.
 
 import ./column { Source, block_size }
@@ -16,7 +16,7 @@ pub type Scan {
   // The next values after `start`.
   window: List<Number>,
   start: Size,
-  // Where the last stretch ended.
+  // Where the last run ended.
   pub readonly done: Size,
 }
 
@@ -39,8 +39,8 @@ pub fn Scan.new(product: Product, count: Size, window_size: Size = usual_window)
   Scan { recipe, count, window, start: 0, done: 0 }
 }
 
-// Returns the sum of the values that are after the last stretch, and up to `end`.
-pub inline fn Scan.sum_to(edit self, end: Int) -> Number {
+// Returns the sum of the values that are after the last run, and up to `end`.
+pub inline fn Scan.sum_next_run(edit self, end: Int) -> Number {
   require @done <= end <= @count
   claim @done == end
   claim every f: Values {

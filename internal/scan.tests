@@ -17,6 +17,8 @@ test "a scan gives the same sums as the list does, within a window and across se
   totals = bulk.running_totals(listing.list(product, count))
   for step in [1, block_size, count] {
     var scan = Scan.new(product, count, window_size: block_size)
-    for x in step..=count by step { expect scan.sum_to(x) == totals[x].sub(totals[x - step]) }
+    for x in step..=count by step {
+      expect scan.sum_next_run(x) == totals[x].sub(totals[x - step])
+    }
   }
 }

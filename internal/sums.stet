@@ -1,12 +1,11 @@
 // Sums over quotients, a run at a time. A run is a longest stretch of d over which no `limit / d`
 // changes, so all of its terms have one weight, and their values add up to a difference of totals.
 
-part runs_proofs
+part sums_proofs
 
-import ./base
+import ./base { Base }
 import ./batches { Batches }
 import ./definitions { Values, terms_to, total_to, value_at }
-import ./estimates { Cost }
 import ./geometric { Geometric }
 import ./laws
 import ./listing
@@ -17,6 +16,7 @@ import ./product { Product }
 import ./regions
 import ./rows
 import ./scan { Scan }
+import ./sum_method { Method }
 import ./totals
 
 // Whether `sum` is proved from end to end for this product, whichever way it goes.
@@ -49,49 +49,45 @@ pub fn sum<E>(
     }
   }
 
-  sum_of_runs(RunSums.new(product, limits, least), limits, least, weight)
+  method = sum_method.choose(product, limits, least)
+  sum_of_runs(RunSums.new(method, product, limits, least), limits, least, weight)
 }
 
 // Gives the sum of the values in each run, one after another.
-type RunSums = scanned(Scan) | from_totals(Differences) | batched(Batches) | geometric(Geometric)
+type RunSums = scan(Scan) | differences(Differences) | batches(Batches) | geometric(Geometric)
 
 // It has no claim of its own, so the proof of `sum` reads it. With one, the importer in
 // slow/importer_by_quotients.sh isn't proved.
-fn RunSums.new(product: Product, limits: [Int], least: Int) -> RunSums {
+fn RunSums.new(method: Method, product: Product, limits: [Int], least: Int) -> RunSums {
   require is_least(least, limits)
 
-  if product.lone_base() is some(lone) {
-    proof base.sums_are_totals(lone, least)
-    if lone is :exponential(ratio) and lone.growth() > 0.0 {
-      prove every x in 0..least + 1 { power_sums.powers_to(ratio, x) == lone.sum_to(x) } by {
-        base.closed_form(lone, x)
+  match method {
+    :scan => :scan(Scan.new(product, least))
+    :differences => :differences(Differences.new(product, limits, least))
+    :batches(lone) => {
+      proof base.sums_are_totals(lone, least)
+      :batches(Batches.new(lone, limits, least))
+    }
+    :geometric(ratio) => {
+      proof base.sums_are_totals(:exponential(ratio), least)
+      prove every x in 0..least + 1 {
+        power_sums.powers_to(ratio, x) == Base.exponential(ratio).sum_to(x)
+      } by {
+        base.closed_form(:exponential(ratio), x)
       }
 
-      return :geometric(Geometric.new(ratio))
+      :geometric(Geometric.new(ratio))
     }
-
-    // A prime-power rule's values have to be sieved. For the other bases, a run in a batch takes as
-    // long as several values in a scan, so that's only quicker if the runs are short.
-    if lone is not :prime_powers(_) {
-      if F64(least) <= 8.0 * root_of(limits) { return :scanned(Scan.new(product, least)) }
-      return :batched(Batches.new(lone, limits, least))
-    }
-  }
-
-  if is_better_to_scan(product, limits, least) {
-    :scanned(Scan.new(product, least))
-  } else {
-    :from_totals(Differences.new(product, limits, least))
   }
 }
 
 // Whether it has f's values up to `least`, and has given those up to `done`.
 spec fn RunSums.is_at(self, f: [Int], done: Int, least: Int) -> Bool {
   match self {
-    :scanned(scan) => scan.is_of(f) and scan.done == done
-    :from_totals(differences) =>
+    :scan(scan) => scan.is_of(f) and scan.done == done
+    :differences(differences) =>
       are_kept(differences.kept, f, least) and differences.before.value() == total_to(f, done)
-    :batched(batches) => 0 <= done <= least
+    :batches(batches) => 0 <= done <= least
       and batches.done() == done
       and batches.base.has_plain_total()
       and every x in 0..least + 1 { batches.base.sum_to(x) == total_to(f, x) }
@@ -101,7 +97,7 @@ spec fn RunSums.is_at(self, f: [Int], done: Int, least: Int) -> Bool {
 }
 
 // The next run ends at `end`, which is a quotient of this limit.
-inline fn RunSums.sum_to(edit self, end: Int, limit: Int) -> Number {
+inline fn RunSums.sum_next_run(edit self, end: Int, limit: Int) -> Number {
   claim every f: Values {
     every done: Int {
       every least: Int {
@@ -117,10 +113,10 @@ inline fn RunSums.sum_to(edit self, end: Int, limit: Int) -> Number {
   }
 
   match edit self {
-    :scanned(scan) => scan.sum_to(end)
-    :from_totals(differences) => differences.sum_to(end, limit)
-    :batched(batches) => batches.sum_to(end)
-    :geometric(geometric) => geometric.sum_to(end)
+    :scan(scan) => scan.sum_next_run(end)
+    :differences(differences) => differences.sum_next_run(end, limit)
+    :batches(batches) => batches.sum_next_run(end)
+    :geometric(geometric) => geometric.sum_next_run(end)
   }
 }
 
@@ -213,7 +209,7 @@ fn sum_of_runs<E>(
       one_weight(f.items, weights.items, done, end)
     }
 
-    values = source.sum_to(end, ending_limit)
+    values = source.sum_next_run(end, ending_limit)
     if not values.is_zero() { found.add(values, weight(quotients)) }
     done = end
   }
@@ -245,7 +241,7 @@ fn Differences.new(product: Product, limits: [Int], least: Int) -> Differences {
   Differences { kept, before: Number(0) }
 }
 
-inline fn Differences.sum_to(edit self, end: Int, limit: Int) -> Number {
+inline fn Differences.sum_next_run(edit self, end: Int, limit: Int) -> Number {
   kept = @kept.get(limit) else panic("every limit has its totals")
   total = kept.up_to_quotient(limit / end)
   total.sub(replace(edit @before, total))
@@ -257,25 +253,4 @@ fn first_within(limit: Int, least: Int) -> Int {
   claim result == limit / (least + 1) + 1
 
   if limit <= least { 1 } else { limit / (least + 1) + 1 }
-}
-
-// Returns the root of the sum of the different limits. About that far, each term is a run of its
-// own, and there are about as many runs again after it.
-fn root_of(limits: [Int]) -> F64 {
-  var sum = 0.0
-  for limit in Set.of(limits) { sum += F64(limit) }
-  sum.sqrt()
-}
-
-// Whether to go through the values up to `least`, and not to find each different limit's totals.
-fn is_better_to_scan(product: Product, limits: [Int], least: Int) -> Bool {
-  // Most terms are runs of their own here. Totals can only be cut off well above a limit's root.
-  if F64(least) <= 2.0 * root_of(limits) { return true }
-
-  var of_totals = Cost {}
-  for limit in Set.of(limits) {
-    of_totals = of_totals.add(estimates.of_totals(product, limit, least))
-  }
-
-  estimates.of_scan(product, least).is_below(of_totals)
 }

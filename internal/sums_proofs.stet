@@ -1,6 +1,6 @@
 // Why the terms of a run can be taken together.
 
-part of runs
+part of sums
 
 // Whether d gives this quotient, and `last` is the last number that does.
 spec fn is_in_run(limit: Int, quotient: Int, last: Int, d: Int) -> Bool {
