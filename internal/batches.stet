@@ -5,12 +5,14 @@ import ./base { Base }
 import ./column { Column, Source, block_size }
 import ./formula { Formula }
 import ./number { Number }
+import ./runs { Runs }
 
 const usual_batch = 8 * block_size
 
 pub type Batches {
   pub readonly base: Base,
-  limits: List<Int>,
+  // It has got as far as the end of this batch.
+  runs: Runs,
   batch_size: Size,
   // The values are added up until they get this far, or all the way if there's no formula.
   added_up_to: Int,
@@ -47,7 +49,7 @@ pub fn Batches.new(
   formula: Formula? = if added_up_to < least { Formula.new(base, least) } else { none }
   Batches {
     base,
-    limits: Set.of(limits).keys(),
+    runs: Runs.new(limits, least),
     batch_size,
     added_up_to,
     formula,
@@ -85,10 +87,10 @@ fn Batches.advance(edit self) {
 
   done = @ends[@given]
   if @formula is some(formula) and done >= @added_up_to {
-    @ends = next_ends(@limits, done, Int.max_value(), @batch_size)
+    @ends = next_ends(edit @runs, done, Int.max_value(), @batch_size)
     @totals = Column.from_source(@ends.size, AtEnds { formula, ends: @ends })
   } else {
-    @ends = next_ends(@limits, done, @added_up_to, @batch_size)
+    @ends = next_ends(edit @runs, done, @added_up_to, @batch_size)
     sums = @base.add_up(done, @ends[1..])
     @totals = Column.filled_by(@ends.size, i => if i == 0 { Number(0) } else { sums[i - 1] })
   }
@@ -98,32 +100,13 @@ fn Batches.advance(edit self) {
 
 // Returns `done`, and then the ends of up to `count` runs after it. It stops once it reaches
 // `stop`.
-fn next_ends(limits: [Int], done: Int, stop: Int, count: Size) -> List<Int> {
+fn next_ends(edit runs: Runs, done: Int, stop: Int, count: Size) -> List<Int> {
   claim result.size >= 1 and result[0] == done
 
-  least = limits.min() else panic("there's a limit")
-
-  // Up to a limit's root, each d ends a run. After it, each quotient does, from the largest down.
-  // Counting those is much quicker than dividing by each end to find the next.
-  roots = limits.map(limit => limit.isqrt())
-  var quotients = limits.map(limit => limit / (max(done, limit.isqrt()) + 1))
-  var lasts = List.filled(limits.size, done)
-  var ends: List<Int> = [done], end = done
-  while end < min(stop, least) and ends.size <= count {
-    var next = least
-    for i, limit in limits {
-      if end < roots[i] {
-        lasts[i] = end + 1
-      } else if lasts[i] == end {
-        lasts[i] = limit / quotients[i]
-        quotients[i] -= 1
-      }
-
-      next = min(next, lasts[i])
-    }
-
-    end = next
-    ends.push(end)
+  var ends: List<Int> = [done]
+  while runs.end < min(stop, runs.least) and ends.size <= count {
+    runs.advance()
+    ends.push(runs.end)
   }
 
   ends

@@ -33,8 +33,3 @@ test "each run's sum is that of its values, within a batch and across several" (
     }
   }
 }
-
-test "a run may end at the largest Int" {
-  most = Int.max_value()
-  expect next_ends([most], most / 3, most, 5) == [most / 3, most / 2, most]
-}

@@ -1,5 +1,5 @@
-// Sums over quotients, a run at a time. A run is a longest stretch of d over which no `limit / d`
-// changes, so all of its terms have one weight, and their values add up to a difference of totals.
+// Sums over quotients, a run at a time. No quotient changes within a run, so all of its terms have
+// one weight, and only the sum of their values is needed.
 
 part sums_proofs
 
@@ -15,6 +15,7 @@ import ./power_sums
 import ./product { Product }
 import ./regions
 import ./rows
+import ./runs { Runs, is_least }
 import ./scan { Scan }
 import ./sum_method { Method }
 import ./totals
@@ -22,10 +23,6 @@ import ./totals
 // Whether `sum` is proved from end to end for this product, whichever way it goes.
 pub spec fn is_proved_for(product: Product) -> Bool {
   listing.needs_no_sieve(product) and totals.has_plain_totals(product)
-}
-
-fn is_least(least: Int, limits: [Int]) -> Bool {
-  least >= 1 and limits.has(least) and limits.all(limit => limit >= least)
 }
 
 // Returns the sum of `f(d)` times the weight of the quotients by d, for d from 1 to `least`. That's
@@ -144,16 +141,11 @@ fn sum_of_runs<E>(
 
   spec start = source
 
-  // Each limit's quotient, and the last d that gives it.
-  var quotients = List.filled(limits.size, 0), lasts = List.filled(limits.size, 0)
-  var done = 0, found = SumOfProducts.new()
-  while done < least {
-    invariant every k in 0..limits.size {
-      lasts[k] == done or is_in_run(limits[k], quotients[k], lasts[k], done + 1)
-    }
-
+  var runs = Runs.new(limits, least), found = SumOfProducts.new()
+  while runs.end < least {
+    invariant runs.limits == limits and runs.least == least
     invariant every f: Values {
-      if start.is_at(f.items, 0, least) { source.is_at(f.items, done, least) }
+      if start.is_at(f.items, 0, least) { source.is_at(f.items, runs.end, least) }
     }
 
     invariant every f: Values {
@@ -163,34 +155,15 @@ fn sum_of_runs<E>(
               weight(limits.map(limit => limit / d)) returns each
                 and each.value() == value_at(weights.items, d)
             }) {
-          found.value() == terms_to(f.items, weights.items, done)
+          found.value() == terms_to(f.items, weights.items, runs.end)
         }
       }
     }
 
-    var end = least, ending_limit = least
-    for i, limit in limits {
-      invariant done < end <= least
-        and end <= ending_limit
-        and ending_limit / (ending_limit / end) == end
-
-      // No quotient so far changes before `end`.
-      invariant every k in 0..i {
-        is_in_run(limits[k], quotients[k], lasts[k], done + 1) and end <= lasts[k]
-      }
-
-      if lasts[i] == done {
-        quotients[i] = limit / (done + 1)
-        lasts[i] = limit / quotients[i]
-      }
-
-      proof run_goes_on(limit, quotients[i], lasts[i], done + 1)
-
-      if lasts[i] < end { (end, ending_limit) = (lasts[i], limit) }
-    }
-
-    proof same_quotients(limits, quotients, lasts, done, end)
-    prove limits.map(limit => limit / (done + 1)) == quotients
+    spec done = runs.end
+    runs.advance()
+    spec end = runs.end
+    prove limits.map(limit => limit / (done + 1)) == runs.quotients
     prove every f: Values {
       every weights: Values {
         if (every d in 1..least + 1 {
@@ -209,9 +182,8 @@ fn sum_of_runs<E>(
       one_weight(f.items, weights.items, done, end)
     }
 
-    values = source.sum_next_run(end, ending_limit)
-    if not values.is_zero() { found.add(values, weight(quotients)) }
-    done = end
+    values = source.sum_next_run(runs.end, runs.ending_limit)
+    if not values.is_zero() { found.add(values, weight(runs.quotients)) }
   }
 
   found.total()

@@ -2,27 +2,6 @@
 
 part of sums
 
-// Whether d gives this quotient, and `last` is the last number that does.
-spec fn is_in_run(limit: Int, quotient: Int, last: Int, d: Int) -> Bool {
-  quotient >= 1 and limit >= 1 and last == limit / quotient and limit / (quotient + 1) < d <= last
-}
-
-proof fn run_goes_on(limit: Int, quotient: Int, last: Int, d: Int) {
-  require is_in_run(limit, quotient, last, d)
-  claim every x in d..last + 1 { limit / x == quotient }
-
-  claim 1 <= last <= limit, limit / last == quotient
-}
-
-proof fn same_quotients(limits: [Int], quotients: [Int], lasts: [Int], done: Int, end: Int) {
-  require quotients.size == limits.size, lasts.size == limits.size, done >= 0
-  require every k in 0..limits.size {
-    is_in_run(limits[k], quotients[k], lasts[k], done + 1) and end <= lasts[k]
-  }
-
-  claim every d in done + 1..end + 1 { limits.map(limit => limit / d) == quotients }
-}
-
 // Terms with one weight come to the sum of their values, times that weight.
 proof fn one_weight(f: [Int], weights: [Int], done: Int, end: Int) {
   spec weight = value_at(weights, done + 1)
