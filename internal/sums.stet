@@ -1,20 +1,15 @@
 // Sums over quotients, a run at a time. No quotient changes within a run, so all of its terms have
 // one weight, and only the sum of their values is needed.
 
-part sums_proofs
-
 import ./base { Base }
 import ./batches { Batches }
 import ./definitions { Values, terms_to, total_to, value_at }
+import ./differences { Differences, are_kept }
 import ./geometric { Geometric }
-import ./laws
 import ./listing
 import ./number { Number, SumOfProducts }
-import ./operand { Totals }
 import ./power_sums
 import ./product { Product }
-import ./regions
-import ./rows
 import ./runs { Runs, is_least }
 import ./scan { Scan }
 import ./sum_method { Method }
@@ -189,40 +184,15 @@ fn sum_of_runs<E>(
   found.total()
 }
 
-// Each limit's totals as far as the smallest limit, and the total up to the end of the last run.
-type Differences { kept: Map<Int, Totals>, before: Number }
+// Terms with one weight come to the sum of their values, times that weight.
+proof fn one_weight(f: [Int], weights: [Int], done: Int, end: Int) {
+  spec weight = value_at(weights, done + 1)
 
-fn Differences.new(product: Product, limits: [Int], least: Int) -> Differences {
-  require is_least(least, limits)
-  claim result.before.value() == 0
-  claim if totals.has_plain_totals(product) {
-    are_kept(result.kept, product.first_values(least), least)
-  }
+  require 0 <= done <= end, every d in done + 1..end + 1 { value_at(weights, d) == weight }
+  decreases end
 
-  // A pass for each limit would take many times as long as listing a slow rule's values does.
-  summed = totals.sum_rules(product, limits, least)
-  var kept = Map<Int, Totals>()
-  for limit in limits {
-    if kept.has(limit) { continue }
-    first = first_within(limit, least)
-    found = totals.totals_of(product, limit, first, summed)
-    proof if totals.has_plain_totals(product) { cut_is_far_enough(found, product, least, first) }
-    kept[limit] = found
-  }
+  claim terms_to(f, weights, end)
+    == terms_to(f, weights, done) + (total_to(f, end) - total_to(f, done)) * weight
 
-  Differences { kept, before: Number(0) }
-}
-
-inline fn Differences.sum_next_run(edit self, end: Int, limit: Int) -> Number {
-  kept = @kept.get(limit) else panic("every limit has its totals")
-  total = kept.up_to_quotient(limit / end)
-  total.sub(replace(edit @before, total))
-}
-
-// Returns the first z for which `limit / z` is at most `least`.
-fn first_within(limit: Int, least: Int) -> Int {
-  proved require 1 <= least <= limit
-  claim result == limit / (least + 1) + 1
-
-  if limit <= least { 1 } else { limit / (least + 1) + 1 }
+  if done < end { one_weight(f, weights, done, end - 1) }
 }
