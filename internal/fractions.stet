@@ -1,10 +1,14 @@
 // Why a fraction's total up to n needs its values, and its divisor's inverse, only up to the root.
+//
+// Say that q is `h / d`. A function's *head* has its values up to the root of n, and zeros after.
+// Write `q'` for the head of q, and call `h - q' * d` the *excess*. The rest of q is the excess
+// over d. But the excess is 0 up to the root, and two numbers above the root have a product above
+// n, so only the head of `1 / d` matters. Calling that c, q is `q' + c * excess` as far as n.
 
 import ./definitions {
   identity_of, inverse_of, is_invertible, product_of, quotient, splits_up_to, total_to, value_at,
 }
 import ./laws
-import ./pairs
 import ./regions { rows_to }
 
 // Has f's values up to `root`, and zeros after them.
@@ -78,47 +82,6 @@ proof fn tails_never_meet(f: [Int], g: [Int], n: Int, root: Int) {
   prove every last in 0..n + 1 { rows_to(f, g, n, last) == 0 }
 }
 
-pub proof fn from_heads(q: [Int], d: [Int], c: [Int], root: Int) {
-  spec n = q.size
-  spec q_head = head_of(q, root)
-  spec c_head = head_of(c, root)
-
-  require d.size == n,
-    c.size == n,
-    product_of(d, c) == identity_of(n),
-    root >= 0,
-    n < (root + 1) * (root + 1)
-
-  claim total_to(q, n)
-    == total_to(q_head, n)
-      + total_to(product_of(c_head, product_of(q, d)), n)
-      - total_to(product_of(c_head, product_of(d, q_head)), n)
-
-  spec tail = minus(q, q_head)
-  spec excess = product_of(tail, d)
-  totals_subtract(q, q_head, n)
-
-  // Dividing the excess by d gives the tail back, and only the head of c matters for that.
-  laws.cancels(tail, d, c)
-  laws.commutes(c, excess)
-  tails_never_meet(minus(c, c_head), excess, n, root)
-  distributes(c, c_head, excess)
-  totals_subtract(product_of(c, excess), product_of(c_head, excess), n)
-
-  // The excess is `h - d * q'`.
-  laws.commutes(c_head, excess)
-  distributes(q, q_head, d)
-  distributes(product_of(q, d), product_of(q_head, d), c_head)
-  totals_subtract(
-    product_of(product_of(q, d), c_head),
-    product_of(product_of(q_head, d), c_head),
-    n,
-  )
-  laws.commutes(c_head, product_of(q, d))
-  laws.commutes(d, q_head)
-  laws.commutes(c_head, product_of(d, q_head))
-}
-
 // What's left of h, once the head of `h / d` has been multiplied by d.
 pub spec fn excess_of(h: [Int], d: [Int], root: Int) -> [Int] {
   minus(h, product_of(head_of(quotient(h, d, h.size), root), d))
@@ -130,7 +93,7 @@ pub proof fn tail_from_heads(h: [Int], d: [Int], root: Int, n: Int) {
   spec excess = excess_of(h, d, root)
   spec c_head = head_of(inverse_of(d), root)
 
-  require h.size == d.size, is_invertible(d), 0 <= root <= h.size, 0 <= n <= h.size
+  require h.size == d.size, is_invertible(d), root >= 0, 0 <= n <= h.size
   require n < (root + 1) * (root + 1)
 
   claim is_zero_to(excess, root)
@@ -149,6 +112,38 @@ pub proof fn tail_from_heads(h: [Int], d: [Int], root: Int, n: Int) {
   tails_never_meet(minus(c, c_head), excess, n, root)
   distributes(c, c_head, excess)
   totals_subtract(product_of(c, excess), product_of(c_head, excess), n)
+}
+
+// The same with the excess multiplied out, for any q and an inverse c of d.
+pub proof fn multiplied_out(q: [Int], d: [Int], c: [Int], root: Int) {
+  spec n = q.size
+  spec (h, q_head, c_head) = (product_of(q, d), head_of(q, root), head_of(c, root))
+
+  require d.size == n,
+    c.size == n,
+    product_of(d, c) == identity_of(n),
+    root >= 0,
+    n < (root + 1) * (root + 1)
+
+  claim total_to(q, n)
+    == total_to(q_head, n)
+      + total_to(product_of(c_head, h), n)
+      - total_to(product_of(c_head, product_of(d, q_head)), n)
+
+  if n >= 1 {
+    laws.first_of_product(d, c)
+    laws.commutes(d, c)
+    laws.quotient_is_unique(c, d)
+    laws.quotient_is_unique(q, d)
+    tail_from_heads(h, d, root, n)
+
+    laws.commutes(d, q_head)
+    laws.commutes(c_head, excess_of(h, d, root))
+    laws.commutes(c_head, h)
+    laws.commutes(c_head, product_of(d, q_head))
+    distributes(h, product_of(d, q_head), c_head)
+    totals_subtract(product_of(c_head, h), product_of(c_head, product_of(d, q_head)), n)
+  }
 }
 
 // Nothing past the root adds to a head's totals, or to its rows.

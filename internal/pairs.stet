@@ -24,12 +24,6 @@ pub spec fn pairs_up_to(f: [Int], g: [Int], n: Int, last: Int) -> Int {
   if last < 2 { 0 } else { pairs_up_to(f, g, n, last - 1) + pair(f, g, n, last) }
 }
 
-pub proof fn whole_from_proper(f: [Int], g: [Int], n: Int) {
-  require n >= 2
-  claim product_at(f, g, n)
-    == proper_at(f, g, n) + value_at(f, 1) * value_at(g, n) + value_at(f, n) * value_at(g, 1)
-}
-
 // The only divisor whose partner is `a` is `n / a`.
 proof fn one_partner(f: [Int], g: [Int], n: Int, a: Int, last: Int) {
   require n >= 1, a >= 1, n / (a + 1) <= last <= n / a

@@ -62,9 +62,7 @@ pub fn convolve(f: Operand, g: Operand, first: Int = 1) -> Operand {
 
 // Returns the totals of `h / g`, cut off after `n / first`. The first value of g is 1 or -1.
 //
-// Call that q, and write `q'` for q up to the root of n and 0 after it. Then `q - q'` is
-// `(h - q' * g) / g`. What's divided there is 0 up to the root, so only the first values of `1 / g`
-// matter, and multiplying by them is quick.
+// As fractions.stet explains, that's its head, plus the excess times the head of `1 / g`.
 pub fn divide(h: Operand, g: Operand, first: Int = 1) -> Operand {
   require h.totals.n == g.totals.n, operand.can_cut_off(h.totals.n, first)
 

@@ -120,9 +120,8 @@ fn total_without_inverses(product: Product, n: Int) -> Number {
   sum_of_pairs(operand_of(product.with_one_fewer(odd), n), operand_of(last, n), 1, 0, 0)
 }
 
-// Say that q is `h / d`, and write `q'` for q up to the root of n and 0 after it. Then `q - q'` is
-// `(h - d * q') / d`. What's divided there is 0 up to the root, so up to n only the first values of
-// `1 / d` matter. Calling those c, q's total is that of `q' + c * h - c * d * q'`.
+// Returns the total of `q = h / d`, which is that of `q' + c * h - c * d * q'`. Here `q'` and c are
+// the heads of q and of `1 / d`, as fractions.stet explains.
 //
 // If `is_rough` and d has a factor of all ones, both h and d are first rid of that factor's small
 // primes. That leaves c and d with far fewer values that aren't 0.
@@ -166,7 +165,7 @@ fn total_of_fraction(h: Product, d: Product, n: Int, is_rough: Bool) -> Number {
     if is_fraction(f, h, d, n) { total.value() == total_to(f.items, n) }
   } by {
     laws.cancels(f.items, divisor.items, undoing)
-    fractions.from_heads(f.items, divisor.items, undoing, root)
+    fractions.multiplied_out(f.items, divisor.items, undoing, root)
   }
 
   total
