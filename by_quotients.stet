@@ -161,6 +161,13 @@ pub proof fn kept_totals_are_multiplied(f: Function, c: Number, n: Int, x: Int) 
     }
   }
 
+  // Unless c is 0, the two are sure to be 0 in the same places. Saying so keeps the proof quick.
+  prove if f.times(c) returns multiple and c.value() != 0 {
+    multiple.constant.is_zero() == f.constant.is_zero()
+      and multiple.first.is_zero() == f.first.is_zero()
+      and identical(multiple.product, f.product)
+  }
+
   prove if f.times(c) returns multiple and f.totals_at_quotients(n) returns kept {
     if multiple.totals_at_quotients(n) returns multiplied {
       c.value() == 0 or identical(multiplied.totals, kept.totals)

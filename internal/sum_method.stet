@@ -9,12 +9,16 @@ pub type Method =
   | batches(Base)   // The product is this base, whose totals are found at just the runs' ends.
   | geometric(Int)  // The product is this number to the power n, so each run follows from the last.
 
+// Whether the product is one copy of this base.
+pub spec fn is_just(product: Product, base: Base) -> Bool {
+  (every count: Int { product.first_values(count) == base.first_values(count) })
+    and (base is :identity or any factor in product.factors { identical(factor.base, base) })
+}
+
 // `least` is the smallest limit.
 pub fn choose(product: Product, limits: [Int], least: Int) -> Method {
-  claim if result is :batches(base) { product.lone_base() is some(lone) and identical(lone, base) }
-  claim if result is :geometric(ratio) {
-    product.lone_base() is some(lone) and identical(lone, Base.exponential(ratio))
-  }
+  claim if result is :batches(base) { is_just(product, base) }
+  claim if result is :geometric(ratio) { is_just(product, :exponential(ratio)) }
 
   if product.lone_base() is some(lone) {
     if lone is :exponential(ratio) and lone.growth() > 0.0 { return :geometric(ratio) }
