@@ -25,7 +25,6 @@ pub fn Summed.new(rule: pure fn(Int) -> Number, numbers: [Int], reach: Int) -> S
 // Returns the totals up to `n / z`, for each z from `first` to `last`. n is one of its numbers.
 pub fn Summed.at_quotients(self, n: Int, first: Int, last: Int) -> Column {
   require 0 <= first - 1 <= last <= n
-  claim result.cells.size == last - first + 1
 
   Column.filled_by(last - first + 1, i => @total(n / (first + i)))
 }

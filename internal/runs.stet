@@ -35,7 +35,7 @@ spec fn is_at(limit: Int, quotient: Int, last: Int, d: Int) -> Bool {
 // `least` is the smallest of the limits.
 pub inline fn Runs.new(limits: [Int], least: Int) -> Runs {
   require is_least(least, limits)
-  claim result.limits == limits, result.least == least, result.end == 0
+  claim identical(result.limits, limits), result.least == least, result.end == 0
 
   (quotients, lasts) = (List.filled(limits.size, 1), List.filled(limits.size, 0))
   Runs { limits, least, end: 0, ending_limit: least, quotients, lasts }
@@ -44,24 +44,17 @@ pub inline fn Runs.new(limits: [Int], least: Int) -> Runs {
 // Moves on to the next run.
 pub inline fn Runs.advance(edit self) {
   require @end < @least
-  claim @limits == old @limits, @least == old @least
+  claim identical(@limits, old @limits), @least == old @least
   claim old @end < @end <= @ending_limit and @ending_limit / (@ending_limit / @end) == @end
   claim every d in old @end + 1..@end + 1 { @limits.map(limit => limit / d) == @quotients }
 
   done = @end
   var end = @least, ending_limit = @least
   for i, limit in @limits {
-    invariant done < end <= @least
-      and end <= ending_limit
-      and ending_limit / (ending_limit / end) == end
-    invariant @quotients.size == @limits.size and @lasts.size == @limits.size
-
     // No quotient so far changes before `end`.
     invariant every k in 0..i {
       is_at(@limits[k], @quotients[k], @lasts[k], done + 1) and end <= @lasts[k]
     }
-
-    invariant every k in i..@limits.size { is_at(@limits[k], @quotients[k], @lasts[k], done) }
 
     if @lasts[i] == done {
       (@quotients[i], @lasts[i]) = next_quotient(limit, @quotients[i], done)

@@ -135,10 +135,9 @@ fn sum_of_runs<E>(
   }
 
   spec start = source
-
   var runs = Runs.new(limits, least), found = SumOfProducts.new()
   while runs.end < least {
-    invariant runs.limits == limits and runs.least == least
+    invariant identical(runs.limits, limits) and runs.least == least
     invariant every f: Values {
       if start.is_at(f.items, 0, least) { source.is_at(f.items, runs.end, least) }
     }

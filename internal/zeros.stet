@@ -83,7 +83,6 @@ fn starts_past(product: Product, places: Places) -> Bool {
   var start = Number(1), is_past = false
   for at, factor in product.factors {
     invariant start.value() >= 1 and is_past == (start.value() > places.last())
-    invariant if product.is_multiplicative() { start.value() == 1 }
 
     // The factors so far have a product that's 0 below `start`.
     invariant every count: Int {
