@@ -177,8 +177,9 @@ pub fn from_prime_powers(take rule: fn(Int, Int) -> Number) -> Function {
   from_base(:prime_powers(Frozen.of(rule)))
 }
 
-// Returns the function whose value at n is `constant` times this one's. It's as quick as this one,
-// and known just as far. If the constant is 0, every answer comes at once.
+// Returns the function whose value at n is `constant` times this one's. It takes this one's steps
+// and one multiplication for each answer, and is known just as far. If the constant is 0, every
+// answer comes at once.
 pub fn Function.times(self, constant: Number) -> Function {
   claim every count: Size {
     result.first_values(count) == multiple_of(@first_values(count), constant.value())
