@@ -353,8 +353,9 @@ pub fn Function.total(self, n: Int) -> Number fails PastTable {
 // Whether the way that it was made shows that its values at all of these places are 0.
 inline fn Function.is_surely_zero(self, places: Places) -> Bool {
   claim if @constant.is_zero() { result }
-  claim if result {
-    zeros.is_zero_below(@first_values(places.last()), places.last() + 1, places)
+  claim if result and places is :divisors_of(n) { value_at(@first_values(n), n) == 0 }
+  claim if result and places is :up_to(n) {
+    every x in 1..n + 1 { value_at(@first_values(n), x) == 0 }
   }
 
   zeros.is_sure_at(places, @constant, @product, @first)
