@@ -46,8 +46,17 @@ pub fn total(product: Product, n: Int) -> Number {
   // The shortest products need no lists of totals, so they reach much further.
   if product.lone_base() is some(lone) {
     proof base.sums_are_totals(lone, n)
+
+    // The product's total is the base's.
+    prove if is_proved_for(product) {
+      lone.has_plain_total() and total_to(product.first_values(n), n) == lone.sum_to(n)
+    }
+
     return lone.total(n)
   }
+
+  // So what's left to prove is a fraction of tables. Saying so keeps the proof quick.
+  prove if is_proved_for(product) { product.is_of_tables() and not product.has_no_inverses() }
 
   match product.factors {
     [f] if f.base is :squares => return total(at_roots(f), n.isqrt())
